@@ -1,0 +1,3 @@
+# frameseq
+
+Folds a listing of picture files into numbered sequences. SPEC.md has the brief.

@@ -1,0 +1,25 @@
+// Runs of consecutive frame numbers, and how their digits are spelled.
+
+// A longer span of digits wouldn't fit in an Int, so it counts as text.
+pub const max_digits = 18
+
+pub type Width = Int where 1 <= it <= max_digits
+pub type Frame = Int where 0 <= it < 1_000_000_000_000_000_000
+
+// The frames from `first` to `last`, each padded with zeros to at least `width` digits.
+pub data Run { first: Frame, last: Frame, width: Width } where first <= last
+
+pub fn digit_count(frame: Frame) -> Width {
+  if frame == 0 { 1 } else { u64(frame).ilog10() + 1 }
+}
+
+pub fn write_frame(edit out: List<u8>, frame: Frame, width: Width) {
+  for _ in digit_count(frame)..width { out.push('0') }
+  out.extend_number(frame, 10)
+}
+
+test "a frame is padded, and never cut" (frame: Frame, width: Width) {
+  var out = List<u8>()
+  write_frame(edit out, frame, width)
+  expect out == frame.zero_pad(width).bytes
+}

@@ -23,3 +23,7 @@ test "a frame is padded, and never cut" (frame: Frame, width: Width) {
   write_frame(edit out, frame, width)
   expect out == frame.zero_pad(width).bytes
 }
+
+// A number as it's spelled: its digits with a 1 put in front, so that 007 is 1007 and 7 is 17.
+// Numerals sort by length and then by value, and adding 1 gives the next of the same length.
+pub type Numeral = Int

@@ -1,0 +1,41 @@
+// Returns which number is the frame in the first of the names.
+fn frame_in(listed: Str, chosen: Position? = none) -> Size? {
+  var scanner = listing.Scanner.new()
+  scanner.add(listed.replace(" ", "\n"))
+  frame_numbers(scanner.finish(), chosen)[0]
+}
+
+fn grid(rows: Size, columns: Size, name: fn(Int, Int) -> Text) -> Text {
+  List.filled_by(rows * columns, at => name(at / columns + 1, at % columns + 1)).join(" ")
+}
+
+test "the number that varies most is the frame, and the last one wins a tie" {
+  expect frame_in("1_5.jpg 2_5.jpg") == 0
+  expect frame_in("1_5.jpg 1_6.jpg") == 1
+  expect frame_in("1_5.jpg") == 1
+  expect frame_in(grid(30, 9, (frame, pass) => "{frame}_{pass}.jpg")) == 0
+}
+
+test "many shots don't outweigh their frames" {
+  expect frame_in(grid(40, 10, (shot, frame) => "{shot}_{frame}.jpg")) == 1
+  expect frame_in(grid(40, 2, (shot, frame) => "sh{shot}_{frame}.jpg")) == 1
+}
+
+test "a word can rule a number out, unless there's no other" {
+  expect frame_in("1_X1.jpg 1_X2.jpg") == 0
+  expect frame_in("1_light_1.jpg 1_light_2.jpg") == 0
+  expect frame_in(grid(1, 10, (shot, frame) => "{shot}_light_{frame}.jpg")) == 1
+  expect frame_in("shot1.jpg shot2.jpg") == 0
+}
+
+test "a folder or an extension never holds the frame" {
+  expect frame_in("1/7.cr2 2/7.cr3") == 1
+  expect frame_in("1/a.mp4 2/a.mp4") is none
+}
+
+test "a raw file follows its previews" { expect frame_in("1_5.cr2 1_5.jpg 2_5.jpg") == 0 }
+
+test "the user can choose" {
+  expect frame_in("1/2_3.cr2 1/2_4.cr2", 2) == 1
+  expect frame_in("1/2_3.cr2", 3) is none
+}

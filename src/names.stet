@@ -1,0 +1,70 @@
+// What the text of a name says about its numbers.
+import ./runs
+
+// What the word before a number says that it counts. A scene is a shot, a take or the like.
+pub type Mark = unmarked | scene | exposure
+
+const scene_words: List<Text> = [
+  "s", "sc", "scene", "seq", "sq", "sh", "shot", "t", "tk", "take", "v", "ver", "version", "ep",
+  "cam",
+]
+
+const exposure_words: List<Text> = ["x", "e", "ex", "exp", "exposure", "l", "light", "pass"]
+const separators = ascii_set("_-. ")
+const digits = ascii_set("0123456789")
+
+// Returns the mark of the word that `text` ends with, which one separator may follow.
+pub fn mark_after(text: [u8]) -> Mark {
+  end = if ends_with_separator(text) { text.size - 1 } else { text.size }
+  var start = end
+  while start > 0 and text[start - 1].is_letter() { start -= 1 }
+  word = text[start..end]
+  if exposure_words.any(known => word.equals_no_case_ascii(known)) { return :exposure }
+  if scene_words.any(known => word.equals_no_case_ascii(known)) { :scene } else { :unmarked }
+}
+
+pub fn ends_with_separator(text: [u8]) -> Bool {
+  text.last() is some(byte) and separators.has(byte)
+}
+
+// Splits off an extension such as .cr2, with its dot. The answer doesn't depend on how long any
+// number is, so a name and its template agree, and renumbering can't move the split.
+pub fn cut_extension(name: [u8]) -> ([u8], [u8]) {
+  dot = name.find_last('.') else return (name, [])
+  tail = name[dot + 1..]
+  is_extension = tail.any(c => c.is_letter()) and tail.all(c => c.is_letter() or c.is_digit())
+  if is_extension { (name[..dot], name[dot..]) } else { (name, []) }
+}
+
+// A name taken apart. There's one more text than there are numbers, and they alternate.
+pub data Parts { texts: List<[u8]>, numbers: List<[u8]> }
+
+pub fn parts_of(name: [u8]) -> Parts {
+  var texts = List<[u8]>(), numbers = List<[u8]>(), text_start = 0, at = 0
+  loop {
+    start = at + name[at..].find_in_or_end(digits)
+    if start == name.size { break }
+    at = name.skip(start, digits)
+    if at - start <= runs.max_digits {
+      texts.push(name[text_start..start])
+      numbers.push(name[start..at])
+      text_start = at
+    }
+  }
+
+  texts.push(name[text_start..])
+  Parts { texts, numbers }
+}
+
+// Returns how many of the numbers are in the names of folders.
+pub fn Parts.folder_number_count(self) -> Size {
+  @texts.find_last_where(text => text.has('/')) else 0
+}
+
+expect mark_after("a_X") == :exposure and mark_after("a/Light_") == :exposure
+expect mark_after("_take-") == :scene and mark_after("sh") == :scene
+expect mark_after(each("", "_", "box", "x__", "fish")) == :unmarked
+expect cut_extension(each("a.0001", "a.b/c", "a.v2_1", "a.", "a")).1.is_empty()
+expect cut_extension("a.1.cr2").1 == ".cr2".bytes and cut_extension("a.3fr").1 == ".3fr".bytes
+expect parts_of("1/a2/3_1234567890123456789").numbers.size == 3
+expect parts_of("1/a2/3_4").folder_number_count() == 2

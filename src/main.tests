@@ -24,3 +24,14 @@ test "input that can't be read ends with 2" with scenarios {
     }
   })
 }
+
+test "ranges infers the frame, unless it's told" with scenarios {
+  input = "1_5.jpg\n2_5.jpg\nnotes"
+  with_tool(() => {
+    expect run_command("ranges", input) == CommandResult { stdout: "[1-2]_5.jpg\nnotes\n" }
+    expect run_command("ranges --frame 1", input)
+      == CommandResult { stdout: "1_[5].jpg\n2_[5].jpg\nnotes\n" }
+    expect run_command("ranges --frame 0", input).exit_code == 2
+    expect run_command("ranges") == CommandResult {}
+  })
+}

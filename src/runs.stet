@@ -27,3 +27,47 @@ test "a frame is padded, and never cut" (frame: Frame, width: Width) {
 // A number as it's spelled: its digits with a 1 put in front, so that 007 is 1007 and 7 is 17.
 // Numerals sort by length and then by value, and adding 1 gives the next of the same length.
 pub type Numeral = Int
+
+fn width_of(numeral: Numeral) -> Width { u64(numeral).ilog10() }
+
+pub fn write_numeral(edit out: List<u8>, numeral: Numeral) {
+  width = width_of(numeral)
+  write_frame(edit out, numeral - 10.pow(width), width)
+}
+
+// Gathers numerals in any order, and with repeats.
+pub type Collector { spans: List<(Numeral, Numeral)> = [] }
+
+pub fn Collector.new() -> Collector { Collector {} }
+
+// Adds the numerals from `first` to `last`, which have the same length.
+pub fn Collector.add(edit self, first: Numeral, last: Numeral) {
+  if edit @spans.last() is some(top) and top.1 + 1 == first {
+    top.1 = last
+  } else {
+    @spans.push((first, last))
+  }
+}
+
+// Returns runs that spell each numeral once, in the order of their first frames.
+pub fn Collector.finish(take self) -> List<Run> {
+  @spans.sort_by_int(span => span.0)
+  var found = List<Run>(), unseen = 0
+  for (from, to) in @spans {
+    if to < unseen { continue }
+    width = width_of(from)
+    one = 10.pow(width)
+    (first, last) = (max(from, unseen) - one, to - one)
+    unseen = to + 1
+    if edit found.last() is some(run)
+        and run.last + 1 == first
+        and width == max(run.width, digit_count(first)) {
+      run.last = last
+    } else {
+      found.push(Run { first, last, width })
+    }
+  }
+
+  found.sort_by_int(run => run.first)
+  found
+}

@@ -1,4 +1,6 @@
 // Generated listings. Random bytes seldom look alike, so these are made of a few kinds of part.
+import ./inventory { Inventory }
+import ./listing
 
 // Each # is a number. The long ones put numbers on both sides of a 64-byte block's edge.
 pub table Layout | text: Str {
@@ -47,3 +49,12 @@ pub fn Burst.names(self) -> List<List<u8>> {
 pub fn names_of(bursts: [Burst]) -> List<List<u8>> { bursts.flat_map(burst => burst.names()) }
 
 pub fn listing_of(names: [List<u8>]) -> List<u8> { names.flat_map(name => concat([name, "\n"])) }
+
+pub fn inventory_of(names: [List<u8>]) -> Inventory {
+  var scanner = listing.Scanner.new()
+  scanner.add(listing_of(names))
+  inventory.of(scanner.finish(), none)
+}
+
+// Splits a text into names at its spaces and line breaks.
+pub fn names_in(text: Str) -> List<List<u8>> { text.words().map(word => copy word.bytes) }

@@ -2,5 +2,5 @@
 # Runs the built program, $PROGRAM, in an empty folder.
 set -eu
 
-echo 'a[08-10].png' | "$PROGRAM" expand > names
-printf 'a08.png\na09.png\na10.png\n' | cmp - names
+printf 'a08.png\na09.png\na10.png\ncaf\351 [1].png\nIcon\r\n' > names
+"$PROGRAM" ranges names | "$PROGRAM" expand | cmp - names

@@ -1,0 +1,139 @@
+import random
+import ./samples { Burst, inventory_of, names_in, names_of }
+
+fn printed(listed: [List<u8>]) -> List<u8> {
+  var out = List<u8>()
+  inventory_of(listed).write(line => out.extend(line))
+  out
+}
+
+fn folded(listed: Str) -> Text { printed(names_in(listed)).into_text_lossy() }
+
+expect folded("a03.png a01.png notes a02.png a05.png a02.png notes") == "a[01-03,05].png\nnotes\n"
+expect folded("a8 a9 a10 b098 b099 b100 b999 b1000") == "a[8-10]\nb[098-100,999-1000]\n"
+expect folded("1 01 2 02 003 4 0 00") == "[0-2,00-02,003,4]\n"
+expect folded("1_X1.jpg 1_X2.jpg 2_X1.jpg 2_X2.jpg") == "[1-2]_X1.jpg\n[1-2]_X2.jpg\n"
+expect folded("1/a 2/a 3/a [1]") == "\\[[1]\\]\n1/a\n2/a\n3/a\n"
+
+expect folded("999999999999999998 999999999999999999 1000000000000000000")
+  == "[999999999999999998-999999999999999999]\n1000000000000000000\n"
+
+fn expect_round_trip(listed: [List<u8>]) {
+  var back = List<List<u8>>()
+  for line in printed(listed).split('\n') {
+    if line.is_empty() { continue }
+    notation.parse(line).expand(name => back.push(copy name[..name.size - 1]))
+  }
+
+  expect back.sorted() == Set.of(listed).keys().sorted()
+}
+
+test "expanding the ranges gives back the names" (bursts: List<Burst>) {
+  expect_round_trip(names_of(bursts))
+}
+
+test "expanding the ranges gives back names of any bytes" (listed: List<List<u8>>) {
+  expect_round_trip(listed.filter(name => not name.is_empty() and not name.has('\n')))
+}
+
+test "the order of the listing doesn't matter" (bursts: List<Burst>, seed: u32) {
+  var listed = names_of(bursts), rng = random.new(seed)
+  expected = printed(listed)
+  rng.shuffle(edit listed)
+  expect printed(listed) == expected
+}
+
+// The plain version follows README.md a name at a time, and calls nothing of the program's.
+
+// `tokens` are the spans of digits and of other bytes before the extension.
+data PlainName { tokens: List<List<u8>>, extension: List<u8> }
+
+fn plain_name(name: [u8]) -> PlainName {
+  (stem, tail) = name.cut_last('.')
+  if tail is some(end)
+      and end.count(c => c.is_letter()) > 0
+      and end.count(c => c.is_letter() or c.is_digit()) == end.size {
+    return PlainName { tokens: plain_tokens(stem), extension: concat([".", end]) }
+  }
+
+  PlainName { tokens: plain_tokens(name), extension: [] }
+}
+
+fn plain_tokens(text: [u8]) -> List<List<u8>> {
+  text.chunks_by(c => c.is_digit()).map(token => copy token)
+}
+
+fn is_number(token: [u8]) -> Bool { token[0].is_digit() and token.size <= 18 }
+
+fn plain_is_spoken_for(before: [u8], variety: Int) -> Bool {
+  has_gap = before.size > 0 and "_-. ".bytes.has(before[before.size - 1])
+  word = before[..before.size - Int(has_gap)].split_where(c => not c.is_letter()).last() else []
+  known =
+    "s sc scene seq sq sh shot t tk take v ver version ep cam x e ex exp exposure l light pass"
+  known.words().any(one => one.bytes == word.lower_ascii()) and not (has_gap and variety >= 10)
+}
+
+// Returns which token is the frame.
+fn plain_frame(family: [PlainName]) -> Int? {
+  tokens = family[0].tokens
+  var best: (Bool, Int, Int)? = none
+  for at, token in tokens {
+    if not is_number(token) or tokens[at..].any(later => later.has('/')) { continue }
+    variety = min(Set.of(family.map(name => name.tokens[at])).size, 10)
+    rank = (at == 0 or not plain_is_spoken_for(tokens[at - 1], variety), variety, at)
+    if rank >= (best else rank) { best = rank }
+  }
+
+  best.map(rank => rank.2)
+}
+
+// The spellings of the frames that come between two texts, and the names with no frame.
+data Groups { frames: Map<(List<u8>, List<u8>), Set<List<u8>>>, loose: Set<List<u8>> }
+
+fn plain_groups(listed: [List<u8>]) -> Groups {
+  var groups = Groups { frames: Map(), loose: Set() }
+  families = listed
+    .map(name => plain_name(name))
+    .group_by(name => name.tokens.flat_map(token => if is_number(token) { ['\n'] } else { token }))
+  for _, family in families {
+    frame = plain_frame(family)
+    for name in family {
+      if frame is some(at) {
+        around = (name.tokens[..at].flatten(), name.tokens[at + 1..].flatten() + name.extension)
+        groups.frames.get_or_insert(around, Set()).add(name.tokens[at])
+      } else {
+        groups.loose.add(name.tokens.flatten() + name.extension)
+      }
+    }
+  }
+
+  groups
+}
+
+fn expect_plain_grouping(listed: [List<u8>]) {
+  found = inventory_of(listed)
+  var groups = Groups { frames: Map(), loose: Set.of(found.loose) }
+  for sequence in found.sequences {
+    var spellings = Set<List<u8>>()
+    for run in sequence.runs {
+      for frame in run.first..=run.last { spellings.add(frame.zero_pad(run.width).into_bytes()) }
+    }
+
+    expect groups.frames.put((sequence.before, sequence.after), spellings) is none
+  }
+
+  expect groups == plain_groups(listed)
+}
+
+test "the grouping matches a plain version's" (bursts: List<Burst>) {
+  expect_plain_grouping(names_of(bursts))
+}
+
+type Piece = Int where 0 <= it < 12
+
+test "the grouping matches a plain version's on odd names" (listed: List<(Piece, List<Piece>)>) {
+  pieces = ["0", "1", "9", "10", "_", ".", "/", "X", "sh", ".cr2", "a", "123456789"]
+  expect_plain_grouping(listed.map(((first, more)) => {
+    ([first] + more).flat_map(piece => copy pieces[piece].bytes)
+  }))
+}

@@ -68,3 +68,35 @@ expect cut_extension(each("a.0001", "a.b/c", "a.v2_1", "a.", "a")).1.is_empty()
 expect cut_extension("a.1.cr2").1 == ".cr2".bytes and cut_extension("a.3fr").1 == ".3fr".bytes
 expect parts_of("1/a2/3_1234567890123456789").numbers.size == 3
 expect parts_of("1/a2/3_4").folder_number_count() == 2
+
+// Returns the name with no padding in any of its numbers, so that sh010 and sh10 compare equal.
+pub fn without_padding(name: [u8]) -> List<u8> {
+  parts = parts_of(name)
+  var plain = copy parts.texts[0]
+  for index, number in parts.numbers {
+    plain.extend_number(value_of(number), 10)
+    plain.extend(parts.texts[index + 1])
+  }
+
+  plain
+}
+
+pub fn value_of(number: [u8]) -> runs.Frame {
+  number.parse_digits(10) else panic("a number of Parts has 1 to 18 digits")
+}
+
+const picture_extensions: Set<List<u8>> = Set.of(
+  """
+    .3fr .ari .arw .avif .bmp .cin .cr2 .cr3 .crw .dng .dpx .exr .fff .gif .hdr .heic .heif .iff .iiq
+    .j2c .j2k .jp2 .jpe .jpeg .jpg .jxl .nef .nrw .orf .pbm .pef .pgm .pic .png .pnm .ppm .psd .raf
+    .raw .rw2 .sgi .srw .svg .tga .tif .tiff .webp .x3f
+    """.words()
+    .map(word => copy word.bytes)
+)
+
+pub fn is_picture(name: [u8]) -> Bool {
+  picture_extensions.has(cut_extension(name).1.lower_ascii())
+}
+
+expect without_padding("sh010_00") == "sh10_0".bytes
+expect is_picture(each("a.JPG", ".cr2")) and not is_picture(each("a.xmp", "jpg", "a.jpg/b"))

@@ -5,18 +5,23 @@ import ./inference { Position }
 import ./inventory { Inventory }
 import ./listing
 import ./notation
+import ./problems
+import ./takes { ExposurePosition, Takes }
 
 // Folds a listing of picture files, with one name on each line, into numbered sequences.
 data Options {
-  frame: Position?,  // take the Nth number from the end of each name as the frame
+  frame: Position?,             // take the Nth number from the end of each name as the frame
+  exposure: ExposurePosition?,  // take the Nth number from the end as the exposure, or none for 0
+  pass: List<Text>,             // a word that names a lighting pass, such as key or fill
   command: Command,
 }
 
 type Command =
   | ranges(file: cli.FileOrDash?)  // print the names as compact ranges
   | expand(file: cli.FileOrDash?)  // turn ranges back into names
+  | check(file: cli.FileOrDash?)   // list missing frames, incomplete poses and mixed padding
 
-Options is cli.Cli { command as "COMMAND" }
+Options is cli.Cli { pass as "--pass WORD", command as "COMMAND" }
 
 type BadLine { number: Int, error: notation.SyntaxError }
 
@@ -31,6 +36,11 @@ fn read_inventory(file: cli.FileOrDash?, frame: Position?) -> Inventory {
   }
 
   inventory.of(scanner.finish(), frame)
+}
+
+fn read_takes(file: cli.FileOrDash?, options: Options) -> Takes {
+  hints = takes.Hints { exposure: options.exposure, pass_words: options.pass }
+  takes.of(read_inventory(file, options.frame), hints)
 }
 
 fn print_ranges(found: Inventory) -> u8 {
@@ -52,10 +62,36 @@ fn expand(file: cli.FileOrDash?) -> u8 {
   0
 }
 
+fn check(found: Takes) -> u8 {
+  var count = 0
+  io.with_stdout(add => {
+    for one in found.takes {
+      for problem in problems.of(one) {
+        add(problem.line())
+        count += 1
+      }
+    }
+  })
+
+  summarize(count.with_noun("problem", "problems"), found)
+  if count == 0 { 0 } else { 1 }
+}
+
+fn summarize(outcome: Str, found: Takes) {
+  var summary = "{outcome} in {found.takes.size.with_noun("take", "takes")}"
+  if found.other_file_count > 0 {
+    others = found.other_file_count.with_noun("name that isn't", "names that aren't")
+    summary.add(", leaving out {others} in a sequence of pictures")
+  }
+
+  io.print_error(summary)
+}
+
 fn run(options: Options) -> u8 {
   match options.command {
     :ranges(file) => print_ranges(read_inventory(file, options.frame))
     :expand(file) => expand(file)
+    :check(file) => check(read_takes(file, options))
   }
 }
 

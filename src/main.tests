@@ -35,3 +35,20 @@ test "ranges infers the frame, unless it's told" with scenarios {
     expect run_command("ranges") == CommandResult {}
   })
 }
+
+test "check ends with 1 if it finds a problem" with scenarios {
+  input = "key_1.jpg\nkey_2.jpg\nfill_1.jpg\nnotes\n"
+  left_out = "leaving out 1 name that isn't in a sequence of pictures"
+  with_tool(() => {
+    expect run_command("check", input)
+      == CommandResult { stderr: "0 problems in 2 takes, {left_out}\n" }
+    expect run_command("check --pass key --pass fill", input) == CommandResult {
+      exit_code: 1,
+      stdout: "incomplete: fill_[2].jpg\n",
+      stderr: "1 problem in 1 take, {left_out}\n",
+    }
+
+    expect run_command("check --exposure 0", "X1_1.jpg\nX1_2.jpg\nX2_1.jpg")
+      == CommandResult { stderr: "0 problems in 2 takes\n" }
+  })
+}

@@ -7,7 +7,7 @@ import ./runs { Run, max_digits, write_frame }
 // The names that have one of the frames in `runs` between `before` and `after`.
 pub data Sequence { before: List<u8>, after: List<u8>, runs: List<Run> }
 
-pub fn Sequence.file_count(self) -> Size { @runs.sum(run => run.last - run.first + 1) }
+pub fn Sequence.file_count(self) -> Size { @runs.sum(run => run.size()) }
 
 pub type Line = sequence(Sequence) | name(List<u8>)
 

@@ -9,6 +9,8 @@ pub type Frame = Int where 0 <= it < 1_000_000_000_000_000_000
 // The frames from `first` to `last`, each padded with zeros to at least `width` digits.
 pub data Run { first: Frame, last: Frame, width: Width } where first <= last
 
+pub fn Run.size(self) -> Int { @last - @first + 1 }
+
 pub fn digit_count(frame: Frame) -> Width {
   if frame == 0 { 1 } else { u64(frame).ilog10() + 1 }
 }

@@ -6,6 +6,9 @@ import ./inventory { Inventory }
 import ./listing
 import ./notation
 import ./problems
+import ./renumbering { Clash, Style }
+import ./runs
+import ./script
 import ./takes { ExposurePosition, Takes }
 
 // Folds a listing of picture files, with one name on each line, into numbered sequences.
@@ -19,8 +22,15 @@ data Options {
 type Command =
   | ranges(file: cli.FileOrDash?)  // print the names as compact ranges
   | expand(file: cli.FileOrDash?)  // turn ranges back into names
-  | check(file: cli.FileOrDash?)   // list missing frames, incomplete poses and mixed padding
+  | check(file: cli.FileOrDash?)  // list missing frames, incomplete poses and mixed padding
+  | renumber(file: cli.FileOrDash?, Renumber)  // print a shell script that tidies the numbers
 
+data Renumber {
+  start: renumbering.Start = 1,  // the first frame of each take
+  width: runs.Width?,            // pad each frame to N digits
+}
+
+Renumber is cli.Cli
 Options is cli.Cli { pass as "--pass WORD", command as "COMMAND" }
 
 type BadLine { number: Int, error: notation.SyntaxError }
@@ -77,6 +87,31 @@ fn check(found: Takes) -> u8 {
   if count == 0 { 0 } else { 1 }
 }
 
+fn renumber(found: Takes, style: Style) -> u8 {
+  var count = 0, has_clash = false, out = List<u8>()
+  io.with_stdout(add => {
+    add(script.preamble)
+    for one in found.takes {
+      // The heading goes out with the first pose, so a tidy take has none.
+      out.clear()
+      script.write_heading(edit out, one)
+      renumbering.plan(one, style, moves => {
+        script.write_pose(edit out, moves)
+        add(out)
+        out.clear()
+        count += moves.size
+      }) catch Clash(clash) {
+        has_clash = true
+        names = "{clash.first.utf8_lossy()} and {clash.second.utf8_lossy()}"
+        io.print_error("frameseq: {names} are the same frame, so their take is left alone")
+      }
+    }
+  })
+
+  summarize("{count.with_noun("file", "files")} to rename", found)
+  if has_clash { 1 } else { 0 }
+}
+
 fn summarize(outcome: Str, found: Takes) {
   var summary = "{outcome} in {found.takes.size.with_noun("take", "takes")}"
   if found.other_file_count > 0 {
@@ -92,6 +127,9 @@ fn run(options: Options) -> u8 {
     :ranges(file) => print_ranges(read_inventory(file, options.frame))
     :expand(file) => expand(file)
     :check(file) => check(read_takes(file, options))
+    :renumber(file, how) => {
+      renumber(read_takes(file, options), Style { start: how.start, width: how.width })
+    }
   }
 }
 

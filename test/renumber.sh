@@ -1,0 +1,33 @@
+#!/bin/sh
+# Runs the scripts that renumber prints, on real files. Each file holds its first name.
+set -eu
+
+make_files() { for name in "$@"; do printf '%s' "$name" > "./$name"; done; }
+holds() { [ "$(cat "./$1")" = "$2" ] || { echo "$1 should hold $2"; exit 1; }; }
+
+# The shell mustn't act on anything in a name.
+mkdir odd && cd odd
+odd='-it'\''s $(touch oops) "*" \ '
+make_files "${odd}X1_2.jpg" "${odd}X1_3.jpg" "${odd}X1_7.jpg" "${odd}X2_2.jpg" "${odd}X2_7.jpg"
+ls | "$PROGRAM" renumber --start 3 > ../odd.sh
+sh ../odd.sh
+holds "${odd}X1_3.jpg" "${odd}X1_2.jpg"
+holds "${odd}X2_3.jpg" "${odd}X2_2.jpg"
+holds "${odd}X1_4.jpg" "${odd}X1_3.jpg"
+holds "${odd}X1_5.jpg" "${odd}X1_7.jpg"
+holds "${odd}X2_5.jpg" "${odd}X2_7.jpg"
+[ "$(ls | wc -l)" -eq 5 ]
+
+# A second run is refused, and a second plan has nothing to do.
+if sh ../odd.sh; then exit 1; fi
+holds "${odd}X1_4.jpg" "${odd}X1_3.jpg"
+ls | "$PROGRAM" renumber --start 3 2>&1 > /dev/null | grep -q '^0 files to rename'
+
+# A file that came after the listing isn't overwritten, and the pose that it blocks stays whole.
+mkdir ../stale && cd ../stale
+make_files X1_1.jpg X2_1.jpg X1_3.jpg X2_3.jpg
+ls | "$PROGRAM" renumber > ../stale.sh
+make_files X2_2.jpg
+if sh ../stale.sh 2> ../error; then exit 1; fi
+grep -q 'X2_2.jpg is in use' ../error
+for name in X1_3.jpg X2_3.jpg X2_2.jpg; do holds $name $name; done

@@ -31,6 +31,7 @@ test "a folder may repeat the exposure" {
 
 test "extensions and padding don't split a take" {
   expect outlined("sh01_#.jpg sh01_#.cr2 sh1_#.xmp") == "sh01_#.*=3"
+  expect outlined("X1_#.cr2 X1_#.cr2.xmp X2_#.jpg.xmp") == "X*_#.*=3"
 }
 
 test "the user can say what the passes are" {

@@ -1,0 +1,33 @@
+#!/bin/sh
+# Runs each command on two million names, and on one enormous name.
+set -eu
+export LC_ALL=C
+
+# 500 shots of 1,000 frames in 4 passes. Each lacks frame 500, and its third pass lacks frame 7.
+awk 'BEGIN {
+  for (shot = 1; shot <= 500; shot++) for (pass = 1; pass <= 4; pass++)
+    for (frame = 1; frame <= 1000; frame++)
+      if (frame != 500 && !(pass == 3 && frame == 7))
+        printf "sh%03d/X%d/sh%03d_t01_X%d_%04d.jpg\n", shot, pass, shot, pass, frame
+}' > names
+
+"$PROGRAM" ranges names > ranges
+[ "$(wc -l < ranges)" -eq 2000 ]
+"$PROGRAM" expand ranges | cmp - names
+
+# Ordered by frame, no name counts on from its neighbor.
+sort -s -t _ -k 4 names | "$PROGRAM" ranges | cmp - ranges
+
+code=0
+"$PROGRAM" check names > problems || code=$?
+[ $code -eq 1 ]
+[ "$(grep -c '^missing: .*_X\*_\[0500\].jpg$' problems)" -eq 500 ]
+[ "$(grep -c '^incomplete: .*_X3_\[0007\].jpg$' problems)" -eq 500 ]
+[ "$(wc -l < problems)" -eq 1000 ]
+
+[ "$("$PROGRAM" renumber names | grep -c "^  'sh")" -eq 1000000 ]
+
+awk 'BEGIN { for (n = 0; n < 500000; n++) printf "x%d", n % 7; print "_0001.jpg" }' > long
+"$PROGRAM" ranges long | "$PROGRAM" expand | cmp - long
+"$PROGRAM" check long
+"$PROGRAM" renumber long > /dev/null

@@ -53,10 +53,20 @@ fn plain_name(name: [u8]) -> PlainName {
   if tail is some(end)
       and end.count(c => c.is_letter()) > 0
       and end.count(c => c.is_letter() or c.is_digit()) == end.size {
+    (inner, picture) = stem.cut_last('.')
+    if picture is some(kind) and is_picture_kind(kind) {
+      return PlainName { tokens: plain_tokens(inner), extension: name[inner.size..] }
+    }
+
     return PlainName { tokens: plain_tokens(stem), extension: concat([".", end]) }
   }
 
   PlainName { tokens: plain_tokens(name), extension: [] }
+}
+
+// Of the kinds of picture, only .cr2 is generated before another extension.
+fn is_picture_kind(kind: [u8]) -> Bool {
+  kind.strip_prefix("cr") is some(rest) and plain_tokens(rest) is [token] and is_number(token)
 }
 
 fn plain_tokens(text: [u8]) -> List<List<u8>> {

@@ -29,7 +29,17 @@ pub fn ends_with_separator(text: [u8]) -> Bool {
 
 // Splits off an extension such as .cr2, with its dot. The answer doesn't depend on how long any
 // number is, so a name and its template agree, and renumbering can't move the split.
+//
+// A sidecar may be named a.cr2.xmp. Then both parts are its extension, so that it follows a.cr2.
 pub fn cut_extension(name: [u8]) -> ([u8], [u8]) {
+  outer = cut_last_extension(name).0
+  (inner, picture) = cut_last_extension(outer)
+  is_sidecar = not picture.is_empty() and picture_templates.has(template_of(picture.lower_ascii()))
+  stem = if is_sidecar { inner } else { outer }
+  (stem, name[stem.size..])
+}
+
+fn cut_last_extension(name: [u8]) -> ([u8], [u8]) {
   dot = name.find_last('.') else return (name, [])
   tail = name[dot + 1..]
   is_extension = tail.any(c => c.is_letter()) and tail.all(c => c.is_letter() or c.is_digit())
@@ -54,6 +64,17 @@ pub fn parts_of(name: [u8]) -> Parts {
 
   texts.push(name[text_start..])
   Parts { texts, numbers }
+}
+
+// Returns the name with each of its numbers replaced by one 0.
+pub fn template_of(name: [u8]) -> List<u8> {
+  var template = List<u8>()
+  for index, text in parts_of(name).texts {
+    if index > 0 { template.push('0') }
+    template.extend(text)
+  }
+
+  template
 }
 
 // Returns how many of the numbers are in the names of folders.
@@ -94,9 +115,12 @@ const picture_extensions: Set<List<u8>> = Set.of(
     .map(word => copy word.bytes)
 )
 
+const picture_templates: Set<List<u8>> = Set.of(picture_extensions.map(one => template_of(one)))
+
 pub fn is_picture(name: [u8]) -> Bool {
-  picture_extensions.has(cut_extension(name).1.lower_ascii())
+  picture_extensions.has(cut_last_extension(name).1.lower_ascii())
 }
 
 expect without_padding("sh010_00") == "sh10_0".bytes
 expect is_picture(each("a.JPG", ".cr2")) and not is_picture(each("a.xmp", "jpg", "a.jpg/b"))
+expect cut_extension("a.CR2.xmp").0 == "a".bytes and cut_extension("a.f1.xmp").0 == "a.f1".bytes

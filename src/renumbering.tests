@@ -23,6 +23,7 @@ expect planned("01.jpg 02.jpg", Style { start: 9, width: 1 }) == "02.jpg>10.jpg;
 expect planned("X1_1.jpg X1_3.jpg X1_5.jpg X2_1.jpg X2_5.jpg X2_5.xmp")
   == "X1_3.jpg>X1_2.jpg; X1_5.jpg>X1_3.jpg X2_5.jpg>X2_3.jpg X2_5.xmp>X2_3.xmp"
 
+expect planned("1.cr2 5.cr2 5.cr2.xmp") == "5.cr2>2.cr2 5.cr2.xmp>2.cr2.xmp"
 expect planned("7.jpg 07.jpg") fails Clash { .. }
 
 // Makes the moves on a model of a disk, and returns the first name of what each name now holds.

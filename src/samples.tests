@@ -6,6 +6,7 @@ import ./listing
 pub table Layout | text: Str {
   marked         | "sh#_t#_X#_#.jpg"
   raw            | "sh#_t#_X#_#.cr2"
+  sidecar        | "sh#_t#_X#_#.cr2.xmp"
   exposure_last  | "f#_light_#.png"
   unmarked       | "#_#_#.tif"
   in_folders     | "take#/#/#.jpg"

@@ -91,13 +91,6 @@ fn outline(
   (before, text)
 }
 
-// Some editors name a sidecar `a.jpg.xmp`. Left behind, it would describe another picture.
-fn cut_extensions(name: [u8]) -> ([u8], [u8]) {
-  outer = names.cut_extension(name).0
-  stem = if names.is_picture(outer) { names.cut_extension(outer).0 } else { outer }
-  (stem, name[stem.size..])
-}
-
 // In `pose7/light1.jpg` the only number that could be a frame is a pass.
 fn counts_passes(sequence: Sequence) -> Bool {
   names.mark_after(sequence.before) is :exposure
@@ -106,23 +99,17 @@ fn counts_passes(sequence: Sequence) -> Bool {
 
 // Returns each sequence's outline, or none if its family's numbers aren't frames.
 fn outlines(sequences: [Sequence], hints: Hints) -> List<(List<u8>, List<u8>)?> {
-  stems = sequences.map(one => concat([one.before, "0", cut_extensions(one.after).0]))
-  var families = Map<(List<u8>, Size), List<Size>>()
+  stems = sequences.map(one => concat([one.before, "0", names.cut_extension(one.after).0]))
+  var families = Map<List<u8>, List<Size>>()
   for index, stem in stems {
-    var template = List<u8>()
-    for text in names.parts_of(stem).texts {
-      template.extend(text)
-      template.push('\n')
-    }
-
-    frame = names.parts_of(sequences[index].before).numbers.size
-    families.get_or_insert((template, frame), []).push(index)
+    families.get_or_insert(names.template_of(stem), []).push(index)
   }
 
   var found = List<(List<u8>, List<u8>)?>.filled(sequences.size, none)
-  for (_, frame), members in families {
+  for _, members in families {
     if members.all(member => counts_passes(sequences[member])) { continue }
     family = members.map(member => names.parts_of(stems[member]))
+    frame = names.parts_of(sequences[members[0]].before).numbers.size
     is_exposure = exposures(family, frame, hints.exposure)
     for index, member in members {
       found[member] = outline(family[index], frame, is_exposure, hints.pass_words)
@@ -160,6 +147,6 @@ pub fn of(take found: Inventory, hints: Hints) -> Takes {
 }
 
 fn shared_extension(sequences: [Sequence]) -> [u8] {
-  first = cut_extensions(sequences[0].after).1
-  if sequences.all(one => cut_extensions(one.after).1 == first) { first } else { ".*" }
+  first = names.cut_extension(sequences[0].after).1
+  if sequences.all(one => names.cut_extension(one.after).1 == first) { first } else { ".*" }
 }

@@ -14,3 +14,22 @@
    called missing.
 4. Renumbering keeps all exposures of one pose together, and keeps the poses in their order.
 5. Renumbering never overwrites a name that's still in use.
+
+## Other rules
+- Only a line feed ends a name, and empty lines are skipped. Any other byte, even a carriage return,
+  is part of the name.
+- A span of more than 18 digits is text. A minus sign is text too, so there are no negative frames.
+- An extension is a last part of letters and digits with at least one letter. In a sidecar such as
+  a.cr2.xmp, both parts are the extension.
+- check and renumber leave out a take with no picture in it, going by a list of extensions in
+  src/names.stet, so that folders and documents aren't renamed. They also leave out names such as
+  light1.jpg, whose only possible frame is a small exposure number. The summary counts both.
+- Each kind of picture in a take, such as .cr2 and .jpg, is checked as a pass. Other files in the
+  take aren't checked, but they move with their pose, and one with no picture keeps a pose of its own.
+- Frames before a take's first or after its last aren't missing, and nor is a pass with no files.
+- A take's usual padding is the one that fits the most files, and the widest on a tie. If one pass
+  pads its other numbers in two ways, as in sh10 and sh010, the rarer is mixed padding too.
+- Renumbering changes only the frame's digits. Without `--width`, a take keeps its widest padding,
+  or grows to fit its last frame.
+- A take with one pose isn't renumbered, since its number may be a year or a size.
+- A take is refused, and left as it is, if two of its names differ only in the frame's padding.

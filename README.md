@@ -1,3 +1,82 @@
 # frameseq
 
-Folds a listing of picture files into numbered sequences. SPEC.md has the brief.
+Folds a listing of picture files into numbered sequences, shows what's missing, and proposes a tidy
+renumbering. It reads one name per line, from a file or standard input, and changes no file itself.
+
+Build it with `stet build -o frameseq`, and try it on a small listing:
+
+    $ printf 'sh010_t01_%s.jpg\n' X1_0001 X1_0002 X1_0004 X2_0001 X2_04 > listing
+    $ ./frameseq ranges listing
+    sh010_t01_X1_[0001-0002,0004].jpg
+    sh010_t01_X2_[0001,04].jpg
+    $ ./frameseq ranges listing | ./frameseq expand | cmp - listing
+    $ ./frameseq check listing
+    missing: sh010_t01_X*_[0003].jpg
+    incomplete: sh010_t01_X2_[0002].jpg
+    mixed padding: sh010_t01_X2_[04].jpg
+    3 problems in 1 take
+    $ ./frameseq renumber listing > tidy.sh
+    2 files to rename in 1 take
+    $ tail -n 4 tidy.sh
+    # sh010_t01_X*_#.jpg
+    move_pose \
+      'sh010_t01_X1_0004.jpg' 'sh010_t01_X1_0003.jpg' \
+      'sh010_t01_X2_04.jpg' 'sh010_t01_X2_0003.jpg'
+
+For real files, pipe in `find . -type f`.
+
+- **ranges** prints each sequence on a line, and then the names with no frame. A range is padded as
+  its first number is. Brackets, backslashes and control bytes in a name are escaped with `\`.
+- **expand** turns those lines back into names.
+- **check** lists the frames that no pass of a take has (missing), those that one pass lacks
+  (incomplete), and the files that are padded unlike the rest of their take.
+- **renumber** prints a script that numbers each take's poses from 1 (`--start N`), with no gaps and
+  one padding (`--width N`). Read it first: in each heading, `#` is what was taken for the frame and
+  `*` for the exposure. Then run it with `sh`, where the listing was made. It stops if a file has
+  gone, or a name has come into use.
+
+The exit code is 1 if check finds a problem or renumber has to refuse a take, and 2 for a wrong
+option or input that can't be read.
+
+## How names are read
+Names that differ only in their numbers and extension are judged together.
+
+**The frame** is the number in the file's own name, not its folder or extension, that takes the most
+values. Ten values are as good as more, and the last number wins a tie. A number that follows one of
+the words below is the last choice, unless `_`, `-`, `.` or a space comes between and it has ten
+values.
+
+- Shots and takes: s, sc, scene, seq, sq, sh, shot, t, tk, take, v, ver, version, ep, cam
+- Exposures: x, e, ex, exp, exposure, l, light, pass
+
+**The exposure** is each number that follows an exposure word. If none of those goes below 10, it's
+also the last number with none of these words that varies and does go below 10. A number that always
+repeats the exposure, as a folder's may, counts too.
+
+**A take** is the files that differ only in frame, exposure, padding and extension.
+
+Where that's wrong, `--frame N` and `--exposure N` pick the Nth number from the end, and
+`--exposure 0` says that there's none. If passes have names or folders of their own, give each one,
+as in `--pass key --pass fill`, or they'll be renumbered separately.
+
+## What's proved and what's tested
+**Proved:** given a take's poses in rising order, the new numbers keep that order with no gaps, each
+pose moves once, and none lands on a pose that has moved or has yet to.
+
+**Only tested,** mostly on generated listings:
+- Expanding the ranges gives back the names.
+- The SIMD scanner and the grouping match plain versions, and the listing's order doesn't matter.
+- check reports just the files that are absent, and mixed padding just when no one width fits.
+- Finding a pose's files and spelling their new names: on a model disk, the exposures of a pose stay
+  together and no file is overwritten. The script is also run on real files.
+
+**Checked at run time:** indexes, arithmetic, and that the poses are in rising order.
+
+## Speed
+Measured on one core of a busy Xeon, where times varied by a factor of two:
+
+| Listing | ranges | check | renumber | Memory |
+|-|-|-|-|-|
+| 10 million names (420 MB), sorted | 0.3 s | 0.5 s | 2 s | 8 MB |
+| The same, shuffled | 3 s | 3 s | 5 s | 900 MB |
+| 2 million random names, none alike | 6 s | 20 s | 20 s | 1.2 GB |

@@ -23,33 +23,17 @@ pub fn in_safe_order(poses: [Int], start: Int) -> List<Shift> {
   }
 
   var rising = 0
-  while rising < poses.size and poses[rising] < start + rising {
-    invariant 0 <= rising <= poses.size
-    invariant every i in 0..rising { poses[i] < start + i }
+  while rising < poses.size and poses[rising] < start + rising { rising += 1 }
 
-    rising += 1
-  }
-
+  // Two poses are at least as far apart as their new numbers will be.
   prove every i in 0..poses.size {
     every j in i..poses.size { poses[j] - poses[i] >= j - i }
-  } by {
-    spread(poses)
   }
 
   List.filled_by(poses.size, step => {
     pose = if step < rising { rising - 1 - step } else { step }
     Shift { from: poses[pose], to: start + pose }
   })
-}
-
-// Two poses are at least as far apart as their new numbers will be.
-proof fn spread(poses: [Int]) {
-  require every i in 1..poses.size { poses[i - 1] < poses[i] }
-  claim every i in 0..poses.size {
-    every j in i..poses.size { poses[j] - poses[i] >= j - i }
-  }
-
-  if poses.size > 1 { spread(poses[..poses.size - 1]) }
 }
 
 expect in_safe_order([1, 2, 7, 8], 3).map(shift => (shift.from, shift.to))

@@ -75,3 +75,25 @@ test "renumber prints a script, and leaves out a take with a clash" with scenari
     }
   })
 }
+
+test "a named pass that lost a frame stays with its poses" with scenarios {
+  input = """
+    sh010_t01_X1_beauty_0001.jpg
+    sh010_t01_X1_beauty_0002.jpg
+    sh010_t01_X1_beauty_0003.jpg
+    sh010_t01_X2_matte_0001.jpg
+    sh010_t01_X2_matte_0003.jpg
+    """
+  with_tool(() => {
+    expect run_command("renumber", input) == CommandResult {
+      stdout: script.preamble.utf8_lossy(),
+      stderr: "0 files to rename in 1 take\n",
+    }
+
+    expect run_command("check", input) == CommandResult {
+      exit_code: 1,
+      stdout: "incomplete: sh010_t01_X2_matte_[0002].jpg\n",
+      stderr: "1 problem in 1 take\n",
+    }
+  })
+}

@@ -1,4 +1,4 @@
-import ./samples { inventory_of, names_in }
+import ./samples { NamedPass, PassNaming, inventory_of, names_in, photos_of }
 
 fn problems_in(listed: [List<u8>]) -> List<Problem> {
   takes.of(inventory_of(listed), takes.Hints {}).takes.flat_map(one => of(one))
@@ -61,4 +61,25 @@ test "just the absent files are reported, and padding if no one width fits" (pho
   expect reported(found, :missing) == missing
   expect reported(found, :incomplete) == incomplete
   expect reported(found, :padding).is_empty() == is_even
+}
+
+test "a named pass is incomplete just where it lacks a pose of its take" (
+  passes: List<NamedPass>,
+  naming: PassNaming,
+) {
+  photos = photos_of(passes, naming)
+  listed = photos.map(photo => photo.name_at(photo.frame))
+  var wanted = Set<List<u8>>(), incomplete = Set<List<u8>>()
+  for photo in photos {
+    for other in photos {
+      if other.take_number == photo.take_number { wanted.add(photo.name_at(other.frame)) }
+    }
+  }
+
+  for problem in problems_in(listed).filter(problem => problem.kind == :incomplete) {
+    notation.Line.sequence(problem.files)
+      .expand(line => { incomplete.add(copy line[..line.size - 1]) })
+  }
+
+  expect incomplete == wanted.difference(Set.of(listed))
 }

@@ -1,4 +1,4 @@
-import ./samples { Burst, inventory_of, names_in, names_of }
+import ./samples { Burst, NamedPass, PassNaming, inventory_of, names_in, names_of, photos_of }
 
 fn takes_in(listed: [List<u8>]) -> List<Take> {
   takes.of(inventory_of(listed), takes.Hints {}).takes
@@ -85,5 +85,19 @@ test "the exposures of a pose stay together, and poses stay in order" (
     frame = start + frames.count(other => other < photo.frame)
     name = if frames.size == 1 { listed[index] } else { Photo { ..photo, frame }.name(naming, 4) }
     expect disk.get(name) == listed[index]
+  }
+}
+
+test "the exposures of a pose stay together, however its passes are named" (
+  passes: List<NamedPass>,
+  naming: PassNaming,
+  start: Low,
+) {
+  photos = photos_of(passes, naming)
+  disk = renumbered(photos.map(photo => photo.name_at(photo.frame)), Style { start })
+  for photo in photos {
+    same_take = photos.filter(other => other.take_number == photo.take_number)
+    earlier = Set.of(same_take.map(other => other.frame)).count(frame => frame < photo.frame)
+    expect disk.get(photo.name_at(start + earlier)) == photo.name_at(photo.frame)
   }
 }

@@ -59,3 +59,61 @@ pub fn inventory_of(names: [List<u8>]) -> Inventory {
 
 // Splits a text into names at its spaces and line breaks.
 pub fn names_in(text: Str) -> List<List<u8>> { text.words().map(word => copy word.bytes) }
+
+// T is the take, N the pass's name and F the frame. P counts a take's exposures, and E those that
+// share a name.
+pub table PassNaming | text: Str {
+  name_only          | "sh010_tTN_F.jpg"
+  number_and_name    | "fox_T0_XPN_F.jpg"
+  name_and_number    | "shTN_light_P_F.jpg"
+  unmarked_number    | "tTN_E_F.jpg"
+  folders            | "shT/rawN/foxN_shT_F.cr2"
+  after_the_frame    | "take T_FN.jpg"
+  mark_after_frame   | "T/F_XPN.jpg"
+  take_after_name    | "sh010N_take_T_F.jpg"
+}
+
+pub table PassName | text: Str {
+  unnamed          | ""
+  beauty           | "_beauty"
+  matte            | "-matte"
+  green_screen     | "_green_screen"
+}
+
+pub type TakeNumber = Int where 1 <= it <= 2
+
+// One or two exposures of a take, which share a name.
+pub data NamedPass {
+  take_number: TakeNumber,
+  name: PassName,
+  frames: List<Small>,
+  second_exposure_frames: List<Small>,
+}
+
+// `pattern` is the file's name, with F for its frame.
+pub data NamedPhoto { take_number: TakeNumber, frame: Int, pattern: Text }
+
+pub fn NamedPhoto.name_at(self, frame: Int) -> List<u8> {
+  @pattern.replace("F", frame.zero_pad(4)).into_bytes()
+}
+
+pub fn photos_of(passes: [NamedPass], naming: PassNaming) -> List<NamedPhoto> {
+  var photos = List<NamedPhoto>()
+  for pass in passes {
+    // A take with one pose joins nothing, so each name gets two at least.
+    first = pass.frames.first() else 0
+    exposures = pass.frames.map(frame => (1, Int(frame)))
+      + [(1, first), (1, first + 2)]
+      + pass.second_exposure_frames.map(frame => (2, Int(frame)))
+    for (exposure, frame) in exposures {
+      pattern = naming.text
+        .replace("T", "{pass.take_number}")
+        .replace("N", pass.name.text)
+        .replace("P", "{Int(pass.name) * 2 + exposure}")
+        .replace("E", "{exposure}")
+      photos.push(NamedPhoto { take_number: pass.take_number, frame, pattern })
+    }
+  }
+
+  photos
+}

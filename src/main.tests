@@ -97,3 +97,85 @@ test "a named pass that lost a frame stays with its poses" with scenarios {
     }
   })
 }
+
+// Returns a listing of each pattern at each of its frames. A # stands for the frame.
+fn frames_of(patterns: [(Str, List<Int>)]) -> Text {
+  patterns
+    .flat_map(((pattern, frames)) => frames.map(frame => pattern.replace("#", frame.zero_pad(4))))
+    .join("\n")
+}
+
+test "renumber moves named passes together, but not a plate or notes" with scenarios {
+  preamble = script.preamble.utf8_lossy()
+  with_tool(() => {
+    passes =
+      frames_of([("sh010_t01_beauty_#.jpg", [1, 2, 4, 5]), ("sh010_t01_matte_#.jpg", [1, 5])])
+    expect run_command("renumber", passes) == CommandResult {
+      stdout: preamble
+        + "\n# sh010_t01_*_#.jpg\n"
+        + "move_pose 'sh010_t01_beauty_0004.jpg' 'sh010_t01_beauty_0003.jpg'\n"
+        + "move_pose \\\n"
+        + "  'sh010_t01_beauty_0005.jpg' 'sh010_t01_beauty_0004.jpg' \\\n"
+        + "  'sh010_t01_matte_0005.jpg' 'sh010_t01_matte_0004.jpg'\n",
+      stderr: "3 files to rename in 1 take\n",
+    }
+
+    others = frames_of([
+      ("sh010_beauty_#.jpg", [1, 3]),
+      ("sh010_plate_#.jpg", [2]),
+      ("sh010_notes_#.txt", [2, 3]),
+    ])
+    expect run_command("renumber", others) == CommandResult {
+      stdout: preamble
+        + "\n# sh010_beauty_#.jpg\nmove_pose 'sh010_beauty_0003.jpg' 'sh010_beauty_0002.jpg'\n",
+      stderr: "1 file to rename in 2 takes, "
+        + "leaving out 2 names that aren't in a sequence of pictures\n",
+    }
+  })
+}
+
+test "check compares passes that have names or folders" with scenarios {
+  with_tool(() => {
+    folders =
+      frames_of([("sh010/raw/sh010_#.cr2", [1, 2, 4, 5]), ("sh010/jpg/sh010_#.jpg", [1, 2, 4])])
+    expect run_command("check", folders) == CommandResult {
+      exit_code: 1,
+      stdout: "missing: sh010/*/sh010_[0003].*\nincomplete: sh010/jpg/sh010_[0005].jpg\n",
+      stderr: "2 problems in 1 take\n",
+    }
+
+    words =
+      frames_of([("fox_010_X1_#.jpg", [1, 2, 3, 4]), ("fox_010_X2_green_screen_#.jpg", [1, 2, 3])])
+    expect run_command("check", words) == CommandResult {
+      exit_code: 1,
+      stdout: "incomplete: fox_010_X2_green_screen_[0004].jpg\n",
+      stderr: "1 problem in 1 take\n",
+    }
+  })
+}
+
+test "check keeps other takes apart, and goes by --pass alone if it's given" with scenarios {
+  takes_apart = frames_of([
+    ("sh010a_#.jpg", [1, 2, 3]),
+    ("sh010b_#.jpg", [1, 2]),
+    ("fox/sh020_#.jpg", [1, 2, 3]),
+    ("owl/sh020_#.jpg", [1, 2]),
+    ("1920x1080/fox_#.png", [1, 2, 3]),
+    ("1920x1080/owl_#.png", [1, 2]),
+    ("sh030_take_01_#.jpg", [1, 2, 3]),
+    ("sh030_ver_01_#.jpg", [1, 2]),
+  ])
+  with_test = frames_of([
+    ("sh010_key_#.jpg", [1, 2, 3]),
+    ("sh010_fill_#.jpg", [1, 2]),
+    ("sh010_test_#.jpg", [7, 8]),
+  ])
+  with_tool(() => {
+    expect run_command("check", takes_apart) == CommandResult { stderr: "0 problems in 8 takes\n" }
+    expect run_command("check --pass key --pass fill", with_test) == CommandResult {
+      exit_code: 1,
+      stdout: "incomplete: sh010_fill_[0003].jpg\n",
+      stderr: "1 problem in 2 takes\n",
+    }
+  })
+}

@@ -13,15 +13,23 @@ const exposure_words: List<Text> = ["x", "e", "ex", "exp", "exposure", "l", "lig
 const separators = ascii_set("_-. ")
 const digits = ascii_set("0123456789")
 
-// Returns the mark of the word that `text` ends with, which one separator may follow.
-pub fn mark_after(text: [u8]) -> Mark {
+// Splits off the word that `text` ends with, and drops the one separator that may follow it.
+pub fn cut_last_word(text: [u8]) -> ([u8], [u8]) {
   end = if ends_with_separator(text) { text.size - 1 } else { text.size }
   var start = end
   while start > 0 and text[start - 1].is_letter() { start -= 1 }
-  word = text[start..end]
+  (text[..start], text[start..end])
+}
+
+// Returns the mark of the word that `text` ends with.
+pub fn mark_after(text: [u8]) -> Mark {
+  word = cut_last_word(text).1
   if exposure_words.any(known => word.equals_no_case_ascii(known)) { return :exposure }
   if scene_words.any(known => word.equals_no_case_ascii(known)) { :scene } else { :unmarked }
 }
+
+// The name of a pass may have letters of any alphabet.
+pub fn is_word_byte(byte: u8) -> Bool { byte.is_letter() or byte >= 0x80 }
 
 pub fn ends_with_separator(text: [u8]) -> Bool {
   text.last() is some(byte) and separators.has(byte)

@@ -43,6 +43,68 @@ test "the user can say what the passes are" {
     == "*/#.jpg=2 monkey/#.jpg=1"
 }
 
+test "after a shot, a take or an exposure, the text names the pass" {
+  mark = each("sh", "Shot_", "t", "TK", "take-", "a_1_t")
+  expect outlined("{mark}1_key_#.jpg {mark}01_fill_#.jpg") == "{mark}01_*_#.jpg=2"
+  expect outlined("X1_key_#.jpg X2_fill_#.jpg") == "X*_*_#.jpg=2"
+  expect outlined("X1key_#.jpg X2fill_#.jpg") == "X**_#.jpg=2"
+  expect outlined("sh1_key#.jpg sh1_fill#.jpg") == "sh1_*#.jpg=2"
+  expect outlined("sh1_#.jpg sh1_#_key.jpg") == "sh1_#*.jpg=2"
+  expect outlined("#_t1_key.jpg #_t1_fill.cr2") == "#_t1_*.*=2"
+  expect outlined("sh1_key_v2_#.jpg sh1_v2_fill_#.jpg") == "sh1_*v2_*#.jpg=2"
+  expect outlined("sh1_clés_#.jpg sh1_影_#.jpg") == "sh1_*_#.jpg=2"
+}
+
+fn is_apart(first: Str, second: Str, hints: Hints = Hints {}) -> Bool {
+  outlined("{first}.jpg {second}.jpg", hints).words().count() == 2
+}
+
+test "text doesn't name a pass before such a number, or without one" {
+  mark = each("", "s", "seq", "v", "cam", "fish", "1t", "1920x", "1234567890123456789t", "t__")
+  expect is_apart("{mark}10_key_#", "{mark}10_fill_#")
+  expect is_apart("fox/sh1_#", "owl/sh1_#") and is_apart("v1_fox_sh1_#", "v1_owl_sh1_#")
+  expect is_apart("take_#_key", "take_#_fill") and is_apart("#_key_t1", "#_fill_t1")
+}
+
+test "numbers, shot and take words, and letters that touch a number tell takes apart" {
+  expect is_apart("sh1_t1_key_#", each("sh2_t1_fill_#", "sh1_t2_fill_#", "sh1_fill_#"))
+  expect is_apart("sh1_20_key_#", each("sh1_30_fill_#", "sh1_#_fill_20", "sh1_X20_fill_20_#"))
+  expect is_apart("sh1_X1_key_#", each("sh1_fill_#", "sh1_20_fill_#"))
+  expect is_apart("sh1_take_1_#", each("sh1_ver_1_#", "sh1_key_1_#"))
+  expect is_apart("sh1_cam_#", "sh1_key_#")
+  expect is_apart("sh1a_#", each("sh1b_#", "sh1_#", "sh1_a_#")) and is_apart("sh1é_#", "sh1è_#")
+  expect is_apart("sh1_a20_#", each("sh1_b20_#", "sh1_a_20_#"))
+}
+
+test "an unmarked number may be the exposure in just one of the passes" {
+  expect outlined("t1_key_1_#.jpg t1_key_2_#.jpg t1_fill_2_#.jpg") == "t1_*_*_#.jpg=3"
+  expect outlined("t1_X1_#.jpg t1_X2_#.jpg t1_1_fill_#.jpg t1_2_rim_#.jpg") == "t1_**_*#.jpg=4"
+  expect is_apart("t1_1_key_#", "t1_2_fill_#")
+  expect outlined("t1_1_key_#.jpg t1_2_fill_#.jpg", Hints { exposure: 2 }) == "t1_*_*_#.jpg=2"
+}
+
+test "a take with one pose joins nothing, and nor does one with no picture" {
+  expect outlined("t1_key_#.jpg t1_plate_2.jpg t1_plate_02.cr2") == "t1_key_#.jpg=1 t1_plate_#.*=2"
+  expect outlined("t1_X1_2.jpg t1_X2_2.jpg t1_X3_key_#.jpg") == "t1_X*_#.jpg=2 t1_X*_key_#.jpg=1"
+  expect outlined("t1_X1_2.jpg t1_X2_3.jpg t1_X3_key_#.jpg") == "t1_X*_*#.jpg=3"
+  expect outlined("t1_key_#.jpg t1_notes_#.txt t1_light_1.jpg t1_light_2.jpg") == "t1_key_#.jpg=1"
+}
+
+test "--pass and --exposure 0 turn off the rule for named passes" {
+  hints = each(Hints { pass_words: ["rim"] }, Hints { exposure: 0 })
+  expect is_apart("sh1_key_#", "sh1_fill_#", hints)
+}
+
+test "a star stands for the words that differ" {
+  expect outlined("t1_key_#.jpg t1_keys_#.jpg") == "t1_*_#.jpg=2"
+  expect outlined("t1_key_left_#.jpg t1_key_top_#.jpg") == "t1_key_*_#.jpg=2"
+  expect outlined("t1_key_left_#.jpg t1_rim_top_#.jpg t1_fill_#.jpg") == "t1_*_#.jpg=3"
+  expect outlined("t1/key/key_#.jpg t1/rim/rim_#.jpg") == "t1/*/*_#.jpg=2"
+  expect outlined("t1/fox/fox_#.jpg t1/owl/fox_#.jpg") == "t1/*/fox_#.jpg=2"
+  expect outlined("t1/a/a_fox_a_#.jpg t1/b_c/b_c_fox_b_c_#.jpg") == "t1/*/*_fox_*_#.jpg=2"
+  expect outlined("t1_X*_#.jpg t1_X1_#.jpg t1_X2_key_#.jpg") == "t1_X*_#.jpg=3"
+}
+
 test "folders, documents and lone passes are in no take" {
   found =
     of(inventory_of(names_in("sh010 sh020 a_2026.txt notes 7/light1.jpg 7/light3.jpg")), Hints {})

@@ -1,0 +1,139 @@
+// The rule for lighting passes that have names, such as beauty and matte. README.md states it.
+import ./names { Parts, is_word_byte }
+
+// What one of a name's numbers counts.
+pub type Role = frame | exposure | other
+
+// A name without its extension, and the role of each of its numbers.
+pub data Reading { parts: Parts, roles: [Role] }
+
+// A pass's name can follow a number that one of these marks, or that an exposure word does.
+const opening_words: List<Text> = ["sh", "shot", "t", "tk", "take"]
+
+// Returns which number the name of the pass comes after.
+fn Reading.opening_number(self) -> Size? {
+  for index, role in @roles {
+    text = @parts.texts[index]
+    (rest, word) = names.cut_last_word(text)
+    follows_digit = if rest.last() is some(byte) { byte.is_digit() } else { index > 0 }
+    if role is :frame or follows_digit { continue }
+    if opening_words.any(known => word.equals_no_case_ascii(known)) { return index }
+    if names.mark_after(text) is :exposure { return index }
+  }
+
+  none
+}
+
+// Returns the letters at the start of a text, if they touch a number that tells takes apart.
+fn Reading.kept_start(self, index: Size) -> [u8] {
+  text = @parts.texts[index]
+  if @roles[index - 1] is not :other { return [] }
+  text[..text.find_where(byte => not is_word_byte(byte)) else text.size]
+}
+
+// Returns the word at the end of a text, if it's a shot or take word that marks a number, or if it
+// touches a number that tells takes apart.
+fn Reading.kept_end(self, index: Size) -> [u8] {
+  text = @parts.texts[index]
+  role = @roles.get(index) else return []
+  touching = text[text.find_last_where(byte => not is_word_byte(byte)).map(at => at + 1) else 0..]
+  if role is :other and not touching.is_empty() { return touching }
+
+  // The s of clés isn't a word.
+  (rest, word) = names.cut_last_word(text)
+  is_whole = not (rest.last() is some(byte) and is_word_byte(byte))
+  if is_whole and names.mark_after(text) is :scene { word } else { [] }
+}
+
+// Returns all that tells this take from others. Line feeds divide it, since no name has one.
+fn Reading.key(self, opening: Size, with_exposures: Bool) -> List<u8> {
+  var key = List<u8>()
+  for index, text in @parts.texts {
+    if index <= opening {
+      key.extend(text)
+    } else {
+      key.extend(@kept_start(index))
+      key.push('*')
+      key.extend(@kept_end(index))
+    }
+
+    role = @roles.get(index) else break
+    key.push('\n')
+    if role is :frame {
+      key.push('#')
+    } else if role is :other or with_exposures {
+      key.extend_number(names.value_of(@parts.numbers[index]), 10)
+    }
+
+    key.push('\n')
+  }
+
+  key
+}
+
+// Two names that have a key in common are passes of one take.
+//
+// An unmarked number is only seen to be the exposure if it varies, so it may be one in beauty_1 and
+// beauty_2, and not in matte_1. The key that has the exposures in it joins those.
+pub fn Reading.keys(self) -> List<List<u8>> {
+  opening = @opening_number() else return []
+  var keys: List<List<u8>> = [@key(opening, with_exposures: false)]
+  if @roles.has(:exposure) { keys.push(@key(opening, with_exposures: true)) }
+  keys
+}
+
+// Returns the texts of a take's names, with * for the words that differ, and their numbers' roles.
+pub fn in_common(readings: [Reading]) -> (List<List<u8>>, List<Role>) {
+  first = readings[0]
+
+  // A name may have a * of its own where the others have their exposure, and so a number fewer.
+  alike = readings.filter(reading => reading.roles.size == first.roles.size)
+  texts = List.filled_by(first.parts.texts.size, index => {
+    starred(alike.map(reading => reading.parts.texts[index]))
+  })
+
+  roles = List.filled_by(first.roles.size, index => {
+    is_exposure = alike.any(reading => reading.roles[index] is :exposure)
+    if first.roles[index] is :other and is_exposure { Role.exposure } else { first.roles[index] }
+  })
+
+  (texts, roles)
+}
+
+// A text's words, and what's between them.
+type Pieces = [[u8]]
+
+// Keeps the words and slashes that all the texts have, and puts a * where they differ between them.
+fn starred(texts: [[u8]]) -> List<u8> {
+  all = texts.map(text => text.chunks_by(is_word_byte))
+  ending = shared_ends(all.map(pieces => pieces[..])).1
+  var rests = all.map(pieces => pieces[..pieces.size - ending.size]), out = List<u8>()
+  for piece in all[0][..rests[0].size] {
+    is_landmark = is_word_byte(piece[0]) or piece.has('/')
+    if not is_landmark or not rests.all(rest => rest.has(piece)) { continue }
+    cuts = rests.map(rest => rest.find(piece) else panic("each text has the piece"))
+    write_difference(edit out, List.filled_by(rests.size, index => rests[index][..cuts[index]]))
+    out.extend(piece)
+    for index, cut in cuts { rests[index] = rests[index][cut + 1..] }
+  }
+
+  write_difference(edit out, rests)
+  for piece in ending { out.extend(piece) }
+  out
+}
+
+// Returns what all the texts start with, and what the rest of them all end with.
+fn shared_ends(all: [Pieces]) -> (Pieces, Pieces) {
+  var start = all[0]
+  for pieces in all { start = start.common_prefix(pieces) }
+  var end = all[0][start.size..]
+  for pieces in all { end = end.common_suffix(pieces[start.size..]) }
+  (start, end)
+}
+
+fn write_difference(edit out: List<u8>, all: [Pieces]) {
+  (start, end) = shared_ends(all)
+  for piece in start { out.extend(piece) }
+  if all.any(pieces => pieces.size > start.size) { out.push('*') }
+  for piece in end { out.extend(piece) }
+}

@@ -7,6 +7,7 @@ pub table Layout | text: Str {
   marked         | "sh#_t#_X#_#.jpg"
   raw            | "sh#_t#_X#_#.cr2"
   sidecar        | "sh#_t#_X#_#.cr2.xmp"
+  named_pass     | "sh#_t#_X#_matte_#.jpg"
   exposure_last  | "f#_light_#.png"
   unmarked       | "#_#_#.tif"
   in_folders     | "take#/#/#.jpg"

@@ -118,3 +118,29 @@ test "every file is counted once" (bursts: List<Burst>) {
   in_takes = found.takes.sum(one => one.sequences.sum(sequence => sequence.file_count()))
   expect in_takes + found.other_file_count == Set.of(listed).size
 }
+
+type Piece = Int where 0 <= it < 16
+
+// Each name is a shot's, at two frames, with odd pieces on both sides of the frame.
+fn odd_names(drawn: [(List<Piece>, List<Piece>)]) -> List<List<u8>> {
+  pieces = ["1", "2", "01", "_", "_", ".", "/", "*", "X", "t", "v", "a", "key", "é", ".xmp", ".cr2"]
+  drawn.flat_map(((before, after)) => {
+    spelled = [before, after].map(side => side.first_items(4).map(piece => pieces[piece]).join(""))
+    ["10", "30"].map(frame => "sh1_{spelled[0]}_{frame}{spelled[1]}.jpg".into_bytes())
+  })
+}
+
+test "the names of passes only ever join whole takes" (
+  bursts: List<Burst>,
+  drawn: List<(List<Piece>, List<Piece>)>,
+) {
+  found = inventory_of(names_of(bursts) + odd_names(drawn))
+  by_number = of(found, Hints { pass_words: ["unused"] })
+  by_name = of(found, Hints {})
+  expect by_name.other_file_count == by_number.other_file_count
+  for part in by_number.takes {
+    [whole] = by_name.takes.filter(one => one.sequences.has(part.sequences[0]))
+      else panic("a sequence should be in just one take")
+    expect part.sequences.all(sequence => whole.sequences.has(sequence))
+  }
+}

@@ -27,7 +27,21 @@ code=0
 
 [ "$("$PROGRAM" renumber names | grep -c "^  'sh")" -eq 1000000 ]
 
+# The same, with names in place of the passes' numbers.
+sed 's/X1/key/g; s/X2/fill/g; s/X3/green_screen/g; s/X4/matte/g' names > named
+code=0
+"$PROGRAM" check named > problems || code=$?
+[ $code -eq 1 ]
+[ "$(grep -c '^missing: sh.../\*/sh..._t01_\*_\[0500\].jpg$' problems)" -eq 500 ]
+[ "$(grep -c '^incomplete: .*_green_screen_\[0007\].jpg$' problems)" -eq 500 ]
+[ "$(wc -l < problems)" -eq 1000 ]
+[ "$("$PROGRAM" renumber named | grep -c "^  'sh")" -eq 1000000 ]
+
 awk 'BEGIN { for (n = 0; n < 500000; n++) printf "x%d", n % 7; print "_0001.jpg" }' > long
 "$PROGRAM" ranges long | "$PROGRAM" expand | cmp - long
 "$PROGRAM" check long
 "$PROGRAM" renumber long > /dev/null
+
+# Two passes of one take, with enormous names.
+for end in key_0001 key_0003 fill_0001 fill_0003; do sed "s/0001.jpg/$end.jpg/" long; done > longer
+[ "$("$PROGRAM" renumber longer | grep -c '^# .*_\*_#.jpg$')" -eq 1 ]

@@ -31,3 +31,15 @@ make_files X2_2.jpg
 if sh ../stale.sh 2> ../error; then exit 1; fi
 grep -q 'X2_2.jpg is in use' ../error
 for name in X1_3.jpg X2_3.jpg X2_2.jpg; do holds $name $name; done
+
+# Passes in folders of their own move together, though one of them has lost a frame.
+mkdir ../named && cd ../named
+mkdir -p sh1/beauty 'sh1/green screen'
+make_files sh1/beauty/1.jpg sh1/beauty/3.jpg sh1/beauty/4.jpg
+make_files 'sh1/green screen/1.jpg' 'sh1/green screen/4.jpg'
+find . -type f | "$PROGRAM" renumber > ../named.sh
+sh ../named.sh
+holds sh1/beauty/2.jpg sh1/beauty/3.jpg
+holds sh1/beauty/3.jpg sh1/beauty/4.jpg
+holds 'sh1/green screen/3.jpg' 'sh1/green screen/4.jpg'
+[ ! -e 'sh1/green screen/2.jpg' ]

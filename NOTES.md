@@ -1,21 +1,22 @@
 # Notes
 
 ## Open questions
-- **Which number is the exposure?** The spec doesn't say, and variation alone can't tell a take from
-  a lighting pass. We go by the word before the number, and without one we lean toward "exposure",
-  since that mistake makes a renumbering less tidy, while the other would split a pose.
-- **Does "exactly the original names" include their order, and repeats?** We take a listing to be a
-  set of files, so neither is kept.
+- **Does a pass with an exposure number join one with none,** as in sh010_X1_0001 and
+  sh010_matte_0001? We take "match one for one" to mean that both have as many numbers, so it doesn't.
+- **Does text after the last number name a pass,** as in sh010_0001_matte.jpg? It isn't strictly
+  "between numbers", but we count it, since leaving it out would split a pose.
 
 ## Rules that must always hold
 1. Expanding the printed ranges gives back exactly my names, leading zeros included.
 2. The names are grouped just as a plain version would group them, in whatever order I list them.
 3. Every missing frame, incomplete pose and mixed padding is reported, and no file that I have is
    called missing.
-4. Renumbering keeps all exposures of one pose together, and keeps the poses in their order.
+4. Renumbering keeps all exposures of one pose together, whether a number or README.md's rule for
+   named passes tells them apart, and keeps the poses in their order.
 5. Renumbering never overwrites a name that's still in use.
 
 ## Other rules
+- A listing is a set of files, so expand restores neither its order nor its repeats.
 - Only a line feed ends a name, and empty lines are skipped. Any other byte, even a carriage return,
   is part of the name.
 - A span of more than 18 digits is text. A minus sign is text too, so there are no negative frames.
@@ -33,3 +34,6 @@
   or grows to fit its last frame.
 - A take with one pose isn't renumbered, since its number may be a year or a size.
 - A take is refused, and left as it is, if two of its names differ only in the frame's padding.
+- A take's poses include those that only a sidecar has, also when asking whether it has just one.
+- In the rule for named passes, any byte outside ASCII is a letter. The words that tell takes apart
+  are compared in their exact case, so T01 isn't t01.

@@ -32,8 +32,8 @@ For real files, pipe in `find . -type f`.
   (incomplete), and the files that are padded unlike the rest of their take.
 - **renumber** prints a script that numbers each take's poses from 1 (`--start N`), with no gaps and
   one padding (`--width N`). Read it first: in each heading, `#` is what was taken for the frame and
-  `*` for the exposure. Then run it with `sh`, where the listing was made. It stops if a file has
-  gone, or a name has come into use.
+  `*` for the exposure, or the words that differ between passes. Then run it with `sh`, where the
+  listing was made. It stops if a file has gone, or a name has come into use.
 
 The exit code is 1 if check finds a problem or renumber has to refuse a take, and 2 for a wrong
 option or input that can't be read.
@@ -53,11 +53,52 @@ values.
 also the last number with none of these words that varies and does go below 10. A number that always
 repeats the exposure, as a folder's may, counts too.
 
-**A take** is the files that differ only in frame, exposure, padding and extension.
+**A take** is the files that differ only in frame, exposure, padding and extension, and in the name
+of their pass, as below.
 
 Where that's wrong, `--frame N` and `--exposure N` pick the Nth number from the end, and
-`--exposure 0` says that there's none. If passes have names or folders of their own, give each one,
-as in `--pass key --pass fill`, or they'll be renumbered separately.
+`--exposure 0` says that there's none.
+
+## Passes with names
+check and renumber see that `sh010_t01_beauty_0001.jpg` and `sh010_t01_matte_0001.jpg` are one pose,
+and so are `sh010/raw/0001.cr2` and `sh010/jpg/0001.jpg`. The rule is:
+
+1. Find the first number, other than the frame, that's marked by sh, shot, t, tk, take or an
+   exposure word. A word straight after a digit, as in 1920x1080, doesn't count.
+2. After that number, in folders too, the text between numbers names the pass, and so does the text
+   before the extension. It may be several words, or none. Takes that differ only in that text are
+   one take. Their numbers must still match one for one, apart from frame and exposure.
+3. Two things there still tell takes apart: a shot or take word from the list above that marks a
+   number, as in take_01 and ver_01, and letters that touch a number other than the frame or
+   exposure, as in sh010a.
+4. A take with one pose, such as a clean plate, joins nothing. Nor does one with no picture, which
+   is still left out.
+
+In a heading or a missing line, `*` stands for the words that differ. Any `--pass`, or
+`--exposure 0`, turns the rule off.
+
+### When `--pass` is still needed
+Names can't always settle this, so read the script's headings. If you use `--pass`, give every pass,
+as in `--pass key --pass fill`. Each is one word, which counts wherever it is in a name.
+
+| These passes are renumbered separately | Because |
+|-|-|
+| `fox_key_0001`, `fox_fill_0001` | No number is marked as the rule asks. |
+| `key/sh010_0001`, `fill/sh010_0001` | The name comes before the marked number. |
+| `sh010key_0001`, `sh010fill_0001` | The name touches the shot's number. |
+| `sh010_cam_0001`, `sh010_key_0001` | A shot or take word marks the frame. |
+| A pass with one pose left | It looks like a plate, so it stays where it is while the others move. |
+
+The rule can also join too much. It takes `sh010_fox_0001` and `sh010_owl_0001`, or a test beside
+its shot, for passes of one take. Then check calls them incomplete, and renumber only closes the
+gaps that they share. Name the real passes with `--pass`, or give `--exposure 0` if there are none.
+
+`--pass` doesn't help where the numbers differ:
+- `sh010_1_key_0001` and `sh010_2_fill_0001` need `--exposure 2`, since an unmarked number is only
+  seen to be the exposure if it varies among names with the same text. If it's seen in just one of
+  two takes, they join only if it has a value that both have.
+- `sh010_X1_0001` and `sh010_matte_0001` never join, since one has a number more. Nor do passes in
+  which different numbers were taken for the frame, until you give `--frame`.
 
 ## What's proved and what's tested
 **Proved:** given a take's poses in rising order, the new numbers keep that order with no gaps, each
@@ -68,7 +109,10 @@ pose moves once, and none lands on a pose that has moved or has yet to.
 - The SIMD scanner and the grouping match plain versions, and the listing's order doesn't matter.
 - check reports just the files that are absent, and mixed padding just when no one width fits.
 - Finding a pose's files and spelling their new names: on a model disk, the exposures of a pose stay
-  together and no file is overwritten. The script is also run on real files.
+  together, whether numbers or names tell its passes apart, and no file is overwritten. The script
+  is also run on real files.
+- The rule for passes with names only joins whole takes, and brings in no name that was left out.
+  What it keeps apart, and where `*` goes, are tested on examples.
 
 **Checked at run time:** indexes, arithmetic, and that the poses are in rising order.
 
@@ -79,4 +123,4 @@ Measured on one core of a busy Xeon, where times varied by a factor of two:
 |-|-|-|-|-|
 | 10 million names (420 MB), sorted | 0.3 s | 0.5 s | 2 s | 8 MB |
 | The same, shuffled | 3 s | 3 s | 5 s | 900 MB |
-| 2 million random names, none alike | 6 s | 20 s | 20 s | 1.2 GB |
+| 2 million random names, none alike | 6 s | 20 s | 20 s | 1.3 GB |

@@ -1,5 +1,5 @@
 // What the text of a name says about its numbers.
-import ./runs
+import ./runs { value_of }
 
 // What the word before a number says that it counts. A scene is a shot, a take or the like.
 pub type Mark = unmarked | scene | exposure
@@ -108,10 +108,6 @@ pub fn without_padding(name: [u8]) -> List<u8> {
   }
 
   plain
-}
-
-pub fn value_of(number: [u8]) -> runs.Frame {
-  number.parse_digits(10) else panic("a number of Parts has 1 to 18 digits")
 }
 
 const picture_extensions: Set<List<u8>> = Set.of(

@@ -1,5 +1,6 @@
 // The rule for lighting passes that have names, such as beauty and matte. README.md states it.
 import ./names { Parts, is_word_byte }
+import ./runs
 
 // What one of a name's numbers counts.
 pub type Role = frame | exposure | other
@@ -62,7 +63,7 @@ fn Reading.key(self, opening: Size, with_exposures: Bool) -> List<u8> {
     if role is :frame {
       key.push('#')
     } else if role is :other or with_exposures {
-      key.extend_number(names.value_of(@parts.numbers[index]), 10)
+      key.extend_number(runs.value_of(@parts.numbers[index]), 10)
     }
 
     key.push('\n')

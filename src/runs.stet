@@ -15,6 +15,10 @@ pub fn digit_count(frame: Frame) -> Width {
   if frame == 0 { 1 } else { u64(frame).ilog10() + 1 }
 }
 
+pub fn value_of(number: [u8]) -> Frame {
+  number.parse_digits(10) else panic("a number has 1 to 18 digits")
+}
+
 pub fn write_frame(edit out: List<u8>, frame: Frame, width: Width) {
   for _ in digit_count(frame)..width { out.push('0') }
   out.extend_number(frame, 10)
@@ -29,6 +33,8 @@ test "a frame is padded, and never cut" (frame: Frame, width: Width) {
 // A number as it's spelled: its digits with a 1 put in front, so that 007 is 1007 and 7 is 17.
 // Numerals sort by length and then by value, and adding 1 gives the next of the same length.
 pub type Numeral = Int
+
+pub fn numeral_of(frame: Frame, width: Width) -> Numeral { 10.pow(width) + frame }
 
 fn width_of(numeral: Numeral) -> Width { u64(numeral).ilog10() }
 

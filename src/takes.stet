@@ -1,9 +1,10 @@
 // Gathers the sequences that show the same poses under different lighting.
 import graph { UnionFind }
 import ./inventory { Inventory }
-import ./names { Parts, value_of, without_padding }
+import ./names { Parts, without_padding }
 import ./notation { Sequence }
 import ./passes { Reading, Role }
+import ./runs { value_of }
 
 // Which number is the exposure, counting back from the extension. With 0, none is.
 pub type ExposurePosition = Int where it >= 0

@@ -1,0 +1,291 @@
+// A set of names, made to take millions of them in any order.
+//
+// Up to three digits of each name are its *counter*. The names that differ only there are a
+// *series*, which takes one key and a bit for each value. Any digits will do for the counter, but
+// the set is smallest if they are the last of the frame's.
+import hint
+import masks
+import ./notation { Sequence }
+import ./runs { Collector, Numeral, Run, max_digits }
+
+pub const key_size = 64
+
+// A name's last 64 bytes, counting its line break, with these changes:
+// - The first four hold the number of its *head*, which is all that comes before the fifth.
+// - Line breaks fill the room in front of a short name.
+// - The counter's digits are zeros, and its place is in the last byte.
+pub type Key = [u8; key_size]
+
+pub const tail_start = 4
+pub const tail_end = key_size - 1
+
+// The `size` digits of a key that come before `end`. A name has no counter if `size` is 0.
+pub data Counter { end: u8 where tail_start <= it <= tail_end, size: u8 where it <= 3 }
+
+pub const no_counter = Counter { end: tail_end, size: 0 }
+
+pub inline fn Counter.code(self) -> u8 { @end * 4 + @size }
+
+fn counter_in(key: Key) -> Counter { Counter { end: key[tail_end] / 4, size: key[tail_end] % 4 } }
+
+// Bit n says whether a series has the name whose counter is n. Only the first 1,000 are used.
+pub type Values = [u64; 16]
+
+data Series { key: Key, values: Values }
+
+// Where to find up to 8 series, in one cache line. They fill it in order, and no hash is 0.
+data Bucket { hashes: [u32; 8] = [0; 8], indexes: [u32; 8] = [0; 8] }
+
+const series_per_bucket = 4
+
+// Larger numbers are more often times or ids than frames, and each would have a series to itself.
+const max_dense_number = 9999
+
+pub type Tally {
+  heads: Set<List<u8>> = Set.of([List<u8>()]),
+  buckets: List<Bucket> = [Bucket {}],
+  series: List<Series> = [],
+  // The names with larger numbers. All of the number's digits are zeros in the key.
+  scattered: Map<Key, Collector> = Map(),
+}
+
+pub fn Tally.new() -> Tally { Tally {} }
+
+// How many series there are.
+pub fn Tally.size(self) -> Size { @series.size }
+
+// Returns the number that stands for `head` in this tally's keys. An empty head is 0.
+pub fn Tally.head_number(edit self, head: [u8]) -> u32 {
+  if @heads.position(head) is some(number) { return u32(number) }
+  @heads.add(head)
+  u32(@heads.size - 1)
+}
+
+fn Tally.head_of(self, key: Key) -> [u8] { @heads.key_at(key.load_le32(0)) }
+
+const salts: [u64; 8] = [
+  0xa076_1d64_78bd_642f, 0xe703_7ed1_a0b4_28db, 0x8ebc_6af0_9c88_c6e3, 0x5899_65cc_7537_4cc3,
+  0x1d8e_4e27_c47d_124f, 0x9e37_79b9_7f4a_7c15, 0xbf58_476d_1ce4_e5b9, 0x94d0_49bb_1331_11eb,
+]
+
+// This is the NH hash of UMAC, which takes one vector multiplication.
+inline fn hash_of(key: Key) -> u32 {
+  var lanes = [u64(0); 8], sum: u64 = 0
+  for k in 0..8 { lanes[k] = key.load_le64(8 * k) +% salts[k] }
+  for k in 0..8 { lanes[k] = (lanes[k] & 0xffff_ffff) * (lanes[k] >> 32) }
+  for k in 0..8 { sum = sum +% lanes[k] }
+  u32((sum *% 0x9e37_79b9_7f4a_7c15) >> 32) | 0x8000_0000
+}
+
+inline fn is_same(a: Key, b: Key) -> Bool { masks.bitmask_x64(k => a[k] != b[k]) == 0 }
+
+// The number of buckets is a power of two.
+inline fn Tally.home(self, hash: u32) -> Int { Int(hash) & (@buckets.size - 1) }
+
+inline fn Bucket.slots_with(self, hash: u32) -> u32 {
+  var slots: u32 = 0
+  for k in 0..8 {
+    slots |= if @hashes[k] == hash { u32(1) << k } else { 0 }
+  }
+
+  slots
+}
+
+simd fn Tally.find(self, key: Key, hash: u32) -> Size? {
+  var at = @home(hash)
+  loop {
+    bucket = @buckets[at]
+    var slots = u64(bucket.slots_with(hash))
+    while slots != 0 {
+      index = bucket.indexes[masks.first_set_bit(slots)]
+      if is_same(@series[index].key, key) { return index }
+      slots = masks.clear_first_set_bit(slots)
+    }
+
+    if bucket.hashes[7] == 0 { return none }
+    at = (at + 1) & (@buckets.size - 1)
+  }
+}
+
+simd fn Tally.link(edit self, hash: u32, index: u32) {
+  var at = @home(hash)
+  while @buckets[at].hashes[7] != 0 { at = (at + 1) & (@buckets.size - 1) }
+  edit bucket = @buckets[at]
+  slot = bucket.slots_with(0).trailing_zeros()
+  bucket.hashes[slot] = hash
+  bucket.indexes[slot] = index
+}
+
+fn Tally.open_series(edit self, key: Key, hash: u32) -> Size {
+  if @series.size == @buckets.size * series_per_bucket {
+    for bucket in replace(edit @buckets, List.filled(@buckets.size * 2, Bucket {})) {
+      for slot, known in bucket.hashes {
+        if known == 0 { break }
+        @link(known, bucket.indexes[slot])
+      }
+    }
+  }
+
+  @link(hash, u32(@series.size))
+  @series.push(Series { key, values: [0; 16] })
+  @series.size - 1
+}
+
+// Returns where the span of digits that the counter ends begins. It's none unless the tail shows
+// that the span is a whole number.
+fn number_start(key: Key) -> Size? {
+  counter = counter_in(key)
+  if counter.size == 0 or key[counter.end].is_digit() and counter.end < tail_end { return none }
+  var start: Size = counter.end
+  while start > tail_start and key[start - 1].is_digit() { start -= 1 }
+  if start == tail_start or counter.end - start > max_digits { none } else { start }
+}
+
+inline fn Series.add(edit self, value: u32) { @values[value / 64] |= u64(1) << Int(value % 64) }
+
+// Adds a name that wasn't in the first place that a batch looked.
+fn Tally.add_missed(edit self, key: Key, hash: u32, value: u32) {
+  hint.no_inline()
+  if @find(key, hash) is some(index) { return @series[index].add(value) }
+
+  end = counter_in(key).end
+  if number_start(key) is some(start) {
+    number = runs.value_of(key[start..end]) + value
+    if number > max_dense_number {
+      var blank = key
+      blank[start..end].fill('0')
+      numeral = runs.numeral_of(number, end - start)
+      return @scattered.get_or_insert(blank, Collector.new()).add(numeral, numeral)
+    }
+  }
+
+  index = @open_series(key, hash)
+  @series[index].add(value)
+}
+
+// A lookup misses the cache twice, so names are looked up a batch at a time, and each step fetches
+// what the next will need.
+pub const batch_size = 64
+
+// The names to add are the first `size` keys, with their counters in `values`.
+pub data Batch {
+  keys: [Key; batch_size] = [[0; key_size]; batch_size],
+  values: [u32; batch_size] = [0; batch_size],
+  hashes: [u32; batch_size] = [0; batch_size],
+  guesses: [u32; batch_size] = [0; batch_size],
+  size: Int where 0 <= it <= batch_size = 0,
+  padding: [u64; 7] = [0; 7],  // This keeps the keys of a list of batches within cache lines.
+}
+
+// Begins to add `next`, and adds and empties the batch that was begun before it. So one batch's
+// memory arrives while the other is worked on. To finish, pass an empty `next`.
+pub simd fn Tally.add_batch(edit self, edit begun: Batch, edit next: Batch) {
+  for at in 0..next.size {
+    hash = hash_of(next.keys[at])
+    next.hashes[at] = hash
+    @buckets.prefetch(@home(hash))
+  }
+
+  var missed = add_guessed(edit @series, begun)
+  while missed != 0 {
+    at = masks.first_set_bit(missed)
+    @add_missed(begun.keys[at], begun.hashes[at], begun.values[at])
+    missed = masks.clear_first_set_bit(missed)
+  }
+
+  begun.size = 0
+  @guess(edit next)
+}
+
+// Finds the series that each name is probably in, with no branch that depends on the name.
+inline fn Tally.guess(self, edit batch: Batch) {
+  if @series.is_empty() { return }
+  for at in 0..batch.size {
+    hash = batch.hashes[at]
+    bucket = @buckets[@home(hash)]
+    index = bucket.indexes[bucket.slots_with(hash).trailing_zeros() % 8]
+    batch.guesses[at] = index
+    @series[index].key.prefetch(0)
+    @series[index].values.prefetch(batch.values[at] / 64)
+  }
+}
+
+// Adds the names whose guess was right, and returns a mask of the others.
+inline fn add_guessed(edit series: [Series], batch: Batch) -> u64 {
+  var missed: u64 = 0
+  for at in 0..batch.size {
+    index = batch.guesses[at]
+    if index < series.size and is_same(series[index].key, batch.keys[at]) {
+      series[index].add(batch.values[at])
+    } else {
+      hint.cold_path()
+      missed |= u64(1) << at
+    }
+  }
+
+  missed
+}
+
+// Returns the names that have `runs` in place of the key's bytes from `start` to the counter's end.
+fn Tally.sequence_of(self, key: Key, start: Size, take runs: List<Run>) -> Sequence {
+  tail = key[tail_start..start]
+  text = tail[tail.count(byte => byte == '\n')..]
+  Sequence {
+    before: concat([@head_of(key), text]),
+    after: key[counter_in(key).end..tail_end],
+    runs,
+  }
+}
+
+// Calls `found` with the first and the last value of each run, in order.
+inline fn each_run(values: Values, found: fn(Int, Int)) {
+  var first = 0, carry: u64 = 0
+  for index, word in values {
+    var edges = word ^ ((word <<% 1) | carry)
+    carry = word >> 63
+    while edges != 0 {
+      bit = masks.first_set_bit(edges)
+      edges = masks.clear_first_set_bit(edges)
+      value = index * 64 + bit
+      if ((word >> bit) & 1) == 1 { first = value } else { found(first, value - 1) }
+    }
+  }
+}
+
+// Passes on a series as one sequence. If its counter isn't known to be part of a number, it passes
+// on each name by itself, with no runs.
+fn Tally.spell(self, key: Key, values: Values, add: fn(take Sequence)) {
+  (end, size) = (counter_in(key).end, counter_in(key).size)
+  start = number_start(key) else return each_run(values, (first, last) => {
+    for value in first..=last {
+      var name = @sequence_of(key, end - size, [])
+      if size > 0 { runs.write_frame(edit name.before, value, size) }
+      name.before.append(name.after.take())
+      add(name)
+    }
+  })
+
+  base = runs.value_of(key[start..end])
+  var found = List<Run>()
+  each_run(values, (first, last) => {
+    found.push(Run { first: base + first, last: base + last, width: end - start })
+  })
+
+  add(@sequence_of(key, start, found))
+}
+
+// Passes on one of `parts` shares of the names, as sequences around the number that had the
+// counter, or as a name in `before` with no runs. A name may come more than once.
+pub fn Tally.each_sequence(self, part: Size, parts: Size, add: fn(take Sequence)) {
+  require part < parts
+
+  for series in @series[@series.size * part / parts..@series.size * (part + 1) / parts] {
+    @spell(series.key, series.values, add)
+  }
+
+  for index in @scattered.size * part / parts..@scattered.size * (part + 1) / parts {
+    key = @scattered.key_at(index)
+    start = number_start(key) else panic("a scattered name's counter ends a number")
+    add(@sequence_of(key, start, (copy @scattered.value_at(index)).finish()))
+  }
+}

@@ -1,0 +1,82 @@
+// A name whose counter is the last digits of `number`. `lead` says how long it is.
+data Sample { lead: Lead, digit: Bool, number: Number, width: Padding, after: After }
+type Lead = Int where 0 <= it <= 70
+type Number = Int where 0 <= it <= 12_000
+type Padding = Int where 1 <= it <= 20
+
+table After | text: Str {
+  nothing   | ""
+  picture   | ".cr2"
+  digit     | "7"
+}
+
+fn Sample.name(self) -> List<u8> {
+  lead = "a".repeat(@lead) + (if @digit { "1" } else { "" })
+  concat([lead, @number.zero_pad(@width), @after.text])
+}
+
+fn Batch.push(edit self, edit tally: Tally, name: [u8], counter: Counter) {
+  tail = name.last_items(tail_end - tail_start)
+  var key: Key = ['\n'; key_size]
+  key[tail_end - tail.size..tail_end].copy_from(tail)
+  key.store_le32(0, tally.head_number(name[..name.size - tail.size]))
+  @values[@size] = u32(key[counter.end - counter.size..counter.end].parse_digits(10) else 0)
+  key[counter.end - counter.size..counter.end].fill('0')
+  key[tail_end] = counter.code()
+  @keys[@size] = key
+  @size += 1
+}
+
+fn tally_of(samples: [Sample], names_per_batch: Size) -> Tally {
+  var tally = Tally.new(), begun = Batch {}, next = Batch {}
+  for some_samples in samples.chunks(names_per_batch) {
+    for sample in some_samples {
+      size = u8(min(sample.width, sample.lead % 4))
+      next.push(edit tally, sample.name(), Counter {
+        end: u8(tail_end - sample.after.text.size),
+        size,
+      })
+    }
+
+    tally.add_batch(edit begun, edit next)
+    swap(edit begun, edit next)
+  }
+
+  tally.add_batch(edit begun, edit next)
+  tally
+}
+
+fn names_in(tally: Tally) -> Set<List<u8>> {
+  var names = Set<List<u8>>()
+  for part in 0..3 {
+    tally.each_sequence(part, 3, sequence => {
+      if sequence.runs.is_empty() { names.add(sequence.before) }
+      notation.Line.sequence(sequence).expand(line => { names.add(line[..line.size - 1]) })
+    })
+  }
+
+  names
+}
+
+test "a tally gives back just the names that it was given" (samples: List<Sample>) {
+  tally = tally_of(samples + samples, each(1, batch_size))
+  expect names_in(tally) == Set.of(samples.map(sample => sample.name()))
+}
+
+fn frame(number: Number, width: Padding = 5) -> Sample {
+  Sample { lead: 3, digit: false, number, width, after: :picture }
+}
+
+test "a thousand frames take one series, and large numbers none" {
+  samples = List.filled_by(12_000, at => frame(at * 7 % 12_000))
+  tally = tally_of(samples, batch_size)
+  expect tally.size() == 10 and tally.scattered.size == 1
+  expect names_in(tally) == Set.of(samples.map(sample => sample.name()))
+}
+
+test "many series outgrow their buckets" {
+  samples = List.filled_by(3000, at => Sample { ..frame(at / 2), lead: 4 })
+  tally = tally_of(samples, batch_size)
+  expect tally.size() == 1500
+  expect names_in(tally) == Set.of(samples.map(sample => sample.name()))
+}

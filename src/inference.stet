@@ -2,9 +2,9 @@
 //
 // A *family* is the names that differ only in their numbers and their extension. It gets one
 // answer, so that a raw file and its preview can't disagree.
-import ./listing { Shapes }
 import ./names
-import ./runs { Numeral }
+import ./notation { Sequence }
+import ./runs { Numeral, numeral_of }
 
 // A studio has fewer lighting passes than this, so a number with this many values could well be
 // the frame. Counting no higher keeps 500 shots from outweighing the 100 frames that each has.
@@ -13,68 +13,92 @@ const many = 10
 // Which number of a name the user means, counting back from the extension.
 pub type Position = Int where it >= 1
 
-// The first few values that a number takes.
-type Variety { seen: [Numeral; many] = [0; many], size: Size = 0 }
-
-fn Variety.add(edit self, numeral: Numeral) {
-  if @size == many or @seen[..@size].has(numeral) { return }
-  @seen[@size] = numeral
-  @size += 1
+// A number that could be the frame, and the first few values that it takes.
+type Candidate {
+  is_marked: Bool,
+  is_apart: Bool,  // A separator comes before it.
+  seen: [Numeral; many] = [0; many],
+  variety: Size = 0,
 }
 
-// Returns the variety of each number from `from` to `to`, over the shapes in `family`.
-fn varieties(shapes: Shapes, family: [Size], from: Size, to: Size) -> List<Variety> {
-  var found = List.filled(to - from, Variety {})
-  for member in family {
-    shape = shapes.value_at(member)
-    for index in 0..shape.stretch_count() {
-      stretch = shape.stretch(index)
-      for number in from..to {
-        steps = if number == stretch.counter { min(stretch.size, many) } else { 1 }
-        for step in 0..steps { found[number - from].add(stretch.numerals[number] + step) }
-      }
-    }
-  }
-
-  found
+fn Candidate.add(edit self, numeral: Numeral) {
+  if @variety == many or @seen[..@variety].has(numeral) { return }
+  @seen[@variety] = numeral
+  @variety += 1
 }
 
 // `sh010` isn't a frame, and nor is `light_2`. But in `light_0001`, the word may just be a name.
-fn is_spoken_for(text_before: [u8], variety: Size) -> Bool {
-  names.mark_after(text_before) != :unmarked
-    and (variety < many or not names.ends_with_separator(text_before))
-}
+fn Candidate.is_spoken_for(self) -> Bool { @is_marked and (@variety < many or not @is_apart) }
 
-fn frame_of(shapes: Shapes, stem: [u8], family: [Size], chosen: Position?) -> Size? {
-  parts = names.parts_of(stem)
-  (from, to) = (parts.folder_number_count(), parts.numbers.size)
-  if chosen is some(position) {
-    return if position <= to - from { to - position } else { none }
-  }
+// What has been seen of one family's names. The candidates are its numbers from `first` on.
+pub type Census { pub readonly number_count: Size, first: Size, candidates: List<Candidate> }
 
-  if from == to { return none }
-  if to - from == 1 { return from }
+// `stem` is any of the family's names, or their template, without the extension.
+pub fn Census.new(stem: [u8], chosen: Position?) -> Census {
+  own_name_start = stem.find_last('/') else 0
+  var number_count = 0, text_start = 0, candidates = List<Candidate>()
+  names.each_number(stem, (_, start, end) => {
+    text = stem[text_start..start]
+    if start >= own_name_start {
+      is_marked = names.mark_after(text) != :unmarked
+      candidates.push(Candidate { is_marked, is_apart: names.ends_with_separator(text) })
+    }
 
-  found = varieties(shapes, family, from, to)
-  List.filled_by(to - from, index => from + index).max_by(number => {
-    variety = found[number - from].size
-    (not is_spoken_for(parts.texts[number], variety), variety, number)
+    number_count += 1
+    text_start = end
   })
+
+  position = chosen
+    else return Census { number_count, first: number_count - candidates.size, candidates }
+
+  if position > candidates.size { return Census { number_count, first: 0, candidates: [] } }
+  only = candidates[candidates.size - position]
+  Census { number_count, first: number_count - position, candidates: [only] }
 }
 
-// Returns, for each shape, which of its numbers is the frame. It's none if the file's own name has
-// no number, or not the `chosen` one.
-pub fn frame_numbers(shapes: Shapes, chosen: Position?) -> List<Size?> {
-  var families = Map<[u8], List<Size>>()
-  for index in 0..shapes.size {
-    families.get_or_insert(names.cut_extension(shapes.key_at(index)).0, []).push(index)
+// Whether more names couldn't change the answer.
+pub fn Census.is_settled(self) -> Bool {
+  last = @candidates.last() else return true
+  @candidates.size == 1 or (last.variety == many and not last.is_spoken_for())
+}
+
+// Notes the numbers in part of a name, which has `skipped` numbers before it. Returns how many it
+// has had by the end of the part.
+fn Census.add_text(edit self, text: [u8], skipped: Size) -> ignorable Size {
+  var count = skipped
+  names.each_number(text, (_, start, end) => {
+    if edit @candidates.get(count - @first) is some(candidate) {
+      candidate.add(numeral_of(runs.value_of(text[start..end]), end - start))
+    }
+
+    count += 1
+  })
+
+  count
+}
+
+pub fn Census.add_name(edit self, name: [u8]) { @add_text(name, 0) }
+
+// A sequence with no runs stands for the name in its `before`.
+pub fn Census.add_sequence(edit self, sequence: Sequence) {
+  number = @add_text(sequence.before, 0)
+  @add_text(sequence.after, number + 1)
+  edit candidate = @candidates.get(number - @first) else return
+  for run in sequence.runs.first_items(many) {
+    for frame in run.first..=min(run.last, run.first + many) {
+      candidate.add(numeral_of(frame, max(run.width, runs.digit_count(frame))))
+    }
+  }
+}
+
+// Returns which of the family's numbers is the frame. It's none if the file's own name has no
+// number, or not the chosen one.
+pub fn Census.frame(self) -> Size? {
+  var best: (Bool, Size, Size)? = none
+  for index, candidate in @candidates {
+    rank = (not candidate.is_spoken_for(), candidate.variety, index)
+    if rank >= (best else rank) { best = rank }
   }
 
-  var frames = List<Size?>.filled(shapes.size, none)
-  for stem, family in families {
-    frame = frame_of(shapes, stem, family, chosen)
-    for member in family { frames[member] = frame }
-  }
-
-  frames
+  best.map(rank => @first + rank.2)
 }

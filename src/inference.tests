@@ -1,8 +1,12 @@
 // Returns which number is the frame in the first of the names.
 fn frame_in(listed: Str, chosen: Position? = none) -> Size? {
-  var scanner = listing.Scanner.new()
-  scanner.add(listed.replace(" ", "\n"))
-  frame_numbers(scanner.finish(), chosen)[0]
+  all = listed.words().list()
+  var census = Census.new(names.cut_extension(all[0]).0, chosen)
+  for name in all {
+    if not census.is_settled() { census.add_name(name) }
+  }
+
+  census.frame()
 }
 
 fn grid(rows: Size, columns: Size, name: fn(Int, Int) -> Text) -> Text {

@@ -1,79 +1,116 @@
 // Groups the scanned names into sequences.
-import ./inference { Position }
-import ./listing { Shape, Shapes }
+import ./inference { Census, Position }
 import ./names
 import ./notation { Sequence }
-import ./runs { Collector, Numeral, write_numeral }
+import ./runs { Collector, Run }
+import ./tally { Tally }
 
 // Each name of the listing is here once. The names with no frame are `loose`. Both lists are
 // sorted.
 pub data Inventory { sequences: List<Sequence>, loose: List<List<u8>> }
 
-pub fn of(shapes: Shapes, frame_position: Position?) -> Inventory {
-  var sequences = List<Sequence>(), loose = List<List<u8>>()
-  for index, frame in inference.frame_numbers(shapes, frame_position) {
-    texts = names.parts_of(shapes.key_at(index)).texts
-    if frame is some(number) {
-      add_sequences(edit sequences, shapes.value_at(index), texts, number)
-    } else {
-      add_loose(edit loose, shapes.value_at(index), texts)
-    }
+// Some names as a tally gives them. `counter` is which of their numbers the runs are for. If
+// there's none, there's one name, which is in `before`.
+data Fragment { sequence: Sequence, counter: Size? }
+
+// The key is the family's template, without an extension.
+type Families = Map<List<u8>, List<Fragment>>
+
+pub fn of(take tally: Tally, frame_position: Position?) -> Inventory {
+  var found = Inventory { sequences: [], loose: [] }
+  for (stem, fragments) in take families_in(tally).into_list() {
+    found.add_family(stem, fragments, frame_position)
   }
 
-  sequences.sort_by(sequence => (sequence.before[..], sequence.after[..]))
-  loose.sort()
-  loose.dedup()
-  Inventory { sequences, loose }
+  found.sequences.sort_by(sequence => (sequence.before[..], sequence.after[..]))
+  found.loose.sort()
+  found.loose.dedup()
+  Inventory { sequences: joined(take found.sequences), loose: take found.loose }
 }
 
-// Puts the numerals back between the texts.
-fn spell(texts: [[u8]], numerals: [Numeral]) -> List<u8> {
-  require texts.size == numerals.size + 1
+fn families_in(take tally: Tally) -> Families {
+  var families: Families = Map(), template = List<u8>()
+  tally.each_sequence(0, 1, (take sequence) => {
+    template.clear()
+    earlier = names.write_template(edit template, sequence.before)
+    counter = if sequence.runs.is_empty() { none } else { earlier }
+    if counter is not none { template.push('0') }
+    names.write_template(edit template, sequence.after)
 
-  var name = copy texts[0]
-  for index, numeral in numerals {
-    write_numeral(edit name, numeral)
-    name.extend(texts[index + 1])
-  }
+    // An empty line isn't a name.
+    if template.is_empty() { return }
+    families.get_or_insert(names.cut_extension(template).0, []).push(Fragment { sequence, counter })
+  })
 
-  name
+  families
 }
 
-fn add_sequences(edit sequences: List<Sequence>, shape: Shape, texts: [[u8]], frame: Size) {
-  // The key is a sequence's numerals, with 0 in the frame's place.
-  var collectors = Map<List<Numeral>, Collector>(), key = List.filled(shape.number_count, 0)
-  for index in 0..shape.stretch_count() {
-    stretch = shape.stretch(index)
-    key.copy_from(stretch.numerals)
-    first = replace(edit key[frame], 0)
-    if stretch.counter == frame {
-      collectors.get_or_insert(key, Collector.new()).add(first, first + stretch.size - 1)
-    } else {
-      for _ in 0..stretch.size {
-        collectors.get_or_insert(key, Collector.new()).add(first, first)
-        key[stretch.counter] += 1
-      }
-    }
+fn Inventory.add_family(edit self, stem: [u8], take fragments: List<Fragment>, chosen: Position?) {
+  var census = Census.new(stem, chosen)
+  for fragment in fragments {
+    if census.is_settled() { break }
+    census.add_sequence(fragment.sequence)
   }
 
-  for (numerals, collector) in take collectors.into_list() {
-    sequences.push(Sequence {
-      before: spell(texts[..frame + 1], numerals[..frame]),
-      after: spell(texts[frame + 1..], numerals[frame + 1..]),
-      runs: collector.finish(),
+  frame = census.frame() else {
+    for fragment in fragments { fragment.each_name(name => @loose.push(name)) }
+    return
+  }
+
+  // Where the scanner took another number for the frame, the names are regrouped one by one.
+  var regrouped = Map<List<u8>, Collector>(), key = List<u8>()
+  for fragment in take fragments {
+    if fragment.counter == frame {
+      @sequences.push(take fragment.sequence)
+      continue
+    }
+
+    fragment.each_name(name => {
+      (start, end) = names.number_at(name, frame)
+      key.clear()
+      key.extend(name[..start])
+      key.push('\n')
+      key.extend(name[end..])
+      numeral = runs.numeral_of(runs.value_of(name[start..end]), end - start)
+      regrouped.get_or_insert(key, Collector.new()).add(numeral, numeral)
     })
   }
+
+  for (text, collector) in take regrouped.into_list() {
+    (before, some(after)) = text.cut('\n') else panic("a line break stands for the frame")
+    @sequences.push(Sequence { before, after, runs: collector.finish() })
+  }
 }
 
-fn add_loose(edit loose: List<List<u8>>, shape: Shape, texts: [[u8]]) {
-  for index in 0..shape.stretch_count() {
-    stretch = shape.stretch(index)
-    var numerals = copy stretch.numerals
-    for step in 0..stretch.size {
-      if step > 0 { numerals[stretch.counter] += 1 }
-      loose.push(spell(texts, numerals))
+fn Fragment.each_name(self, found: fn([u8])) {
+  if @counter is none { return found(@sequence.before) }
+  @sequence.each_name(found)
+}
+
+// Joins the neighbors that have the same text around their frames.
+fn joined(take sequences: List<Sequence>) -> List<Sequence> {
+  var kept = 0, start = 0
+  while start < sequences.size {
+    var end = start + 1
+    while end < sequences.size
+        and sequences[end].after == sequences[start].after
+        and sequences[end].before == sequences[start].before {
+      end += 1
     }
+
+    if end > start + 1 {
+      var collector = Collector.new()
+      for sequence in sequences[start..end] { collector.add_runs(sequence.runs) }
+      sequences[start].runs = collector.finish()
+    }
+
+    sequences.swap(kept, start)
+    kept += 1
+    start = end
   }
+
+  sequences.truncate(kept)
+  sequences
 }
 
 // Passes each line of the range notation to `add`.

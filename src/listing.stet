@@ -1,58 +1,46 @@
-// Reads a listing as it arrives, and files each name's numbers under the text around them.
+// Reads a listing as it arrives, and adds its names to a tally.
 //
-// Neighbors in a listing usually differ in a digit or two. So each name is first compared with the
-// one before it, 64 bytes at a time, and if only digits differ, only those numbers are read again.
-// A name that merely counts on from the one before it takes no memory.
+// Each name's last 64 bytes are loaded at once. The mask of its digits says where its counter is,
+// going by a guess at the frame that's made once for all the names with that mask.
+import arrays
+import hint
 import masks
-import ./runs { Numeral, max_digits }
-
-const block_size = 64
-
-// The names that differ only in their numbers.
-pub type Shape {
-  pub readonly number_count: Size,
-  // For each stretch: the numerals of its first name, which of them counts up, and its length.
-  rows: List<Int> = [],
+import ./inference { Census, Position }
+import ./names
+import ./tally {
+  Batch, Counter, Key, Tally, batch_size, key_size, no_counter, tail_end, tail_start,
 }
 
-// `size` names in a row. The first has `numerals`, and the one at `counter` goes up by 1 in each.
-pub data Stretch { numerals: [Numeral], counter: Size, size: Size }
+// The scanner loads whole blocks, so it needs this many bytes on each side of the lines.
+pub const margin = key_size
 
-pub fn Shape.stretch_count(self) -> Size { @rows.size / (@number_count + 2) }
+// The counter for names whose key has this mask of `digits`. `bytes` picks the counter's values out
+// of the four bytes that end with it.
+data Layout { digits: u64 = 0, bytes: u32 = 0, counter: Counter = no_counter }
 
-pub fn Shape.stretch(self, index: Size) -> Stretch {
-  at = index * (@number_count + 2)
-  end = at + @number_count
-  Stretch { numerals: @rows[at..end], counter: @rows[end], size: @rows[end + 1] }
-}
+const layout_bits = 11
 
-// The key is a template, which is a name with each of its numbers replaced by one 0.
-pub type Shapes = Map<List<u8>, Shape>
-
-// Where a number is, from the start of its name.
-data Span { start: Size, end: Size }
+// A guess looks at this many bytes of the listing, and only a few guesses do for each piece of it,
+// in case no two names are alike.
+const sample_size = 8192
+const samples_per_piece = 16
 
 pub type Scanner {
-  shapes: Shapes = Map(),
-  // The input that hasn't been scanned, because its line hasn't ended.
-  pending: List<u8> = [],
+  frame: Position?,
+  tally: Tally = Tally.new(),
+  // The two batches take turns.
+  batches: List<Batch> = List.filled(2, Batch {}),
+  turn: Int where 0 <= it <= 1 = 0,
+  counters: Map<u64, Counter> = Map(),
+  layouts: List<Layout> = List.filled(1 << layout_bits, Layout {}),  // A cache of `counters`.
+  forget_at_size: Size = 256,
+  samples_left: Size = 0,
+  // A margin, and then the input that hasn't been scanned, because its line hasn't ended.
+  pending: List<u8> = List.filled(margin, 0),
 }
 
-// The name that was scanned last, and the stretch that it ends.
-type Neighbor {
-  at: Size = 0,
-  size: Size = 0,  // This includes the line break.
-  template: List<u8> = [],
-  shape: Size = 0,
-  spans: List<Span> = [],
-  numerals: List<Numeral> = [],
-  // If this is false, a digit that changes may belong to the template.
-  digits_are_numbers: Bool = false,
-  counter: Size = 0,
-  stretch_size: Size = 0,
-}
-
-pub fn Scanner.new() -> Scanner { Scanner {} }
+// `frame` is the user's choice. It only makes the tally smaller.
+pub fn Scanner.new(frame: Position? = none) -> Scanner { Scanner { frame } }
 
 // Takes the next piece of the listing, which may end in the middle of a name.
 pub fn Scanner.add(edit self, piece: [u8]) {
@@ -61,163 +49,189 @@ pub fn Scanner.add(edit self, piece: [u8]) {
     return
   }
 
-  @pending.extend(piece[..last_break + 1])
-  end = @pending.size
-  @pending.grow_by(block_size, 0)
-  scan_lines(edit @shapes, @pending, end)
-  @pending.clear()
-  @pending.extend(piece[last_break + 1..])
+  var text = @pending.take()
+  text.extend(piece[..last_break + 1])
+  text.grow_by(margin, 0)
+  @add_lines(text)
+  text.truncate(margin)
+  text.extend(piece[last_break + 1..])
+  @pending = text
 }
 
-pub fn Scanner.finish(take self) -> Shapes {
-  @add("\n")
-  take @shapes
-}
+// Takes whole lines, with a margin of any bytes on each side.
+pub fn Scanner.add_lines(edit self, text: [u8]) {
+  require text.size >= 2 * margin
 
-// The lines stop at `end`. The padding after them lets a block start anywhere in a line.
-simd fn scan_lines(edit shapes: Shapes, text: [u8], end: Size) {
-  require end + block_size <= text.size
-
-  var neighbor = Neighbor {}, at: Size = 0
-  while at < end {
-    if text[at] == '\n' {
-      at += 1
-      continue
-    }
-
-    could_match = neighbor.digits_are_numbers and at + neighbor.size <= end
-    if could_match and changed_digits(text, neighbor.at, at, neighbor.size) is some(changed) {
-      neighbor.follow(edit shapes, text[at..], changed)
-    } else {
-      neighbor.close_stretch(edit shapes)
-      neighbor.read_name(text[at..])
-      neighbor.shape = shapes.position_or_insert(neighbor.template[..], Shape {
-        number_count: neighbor.spans.size,
-      })
-
-      neighbor.open_stretch(edit shapes)
-    }
-
-    neighbor.at = at
-    at += neighbor.size
+  // A bad guess makes the tally grow, so guess again whenever it has doubled.
+  if @tally.size() >= @forget_at_size {
+    @forget_at_size = 2 * @tally.size()
+    @counters.clear()
+    @layouts.fill(Layout {})
   }
 
-  neighbor.close_stretch(edit shapes)
+  @samples_left = samples_per_piece
+  var at: Size = margin
+  while at < text.size - margin { at = @add_batch(text, at) }
 }
 
-inline fn digit_mask(block: [u8]) -> u64 {
-  require block.size == block_size
-
-  masks.bitmask_x64(k => block[k] -% '0' < 10)
+pub fn Scanner.finish(take self) -> Tally {
+  if @pending.size > margin { @add("\n") }
+  @pass_on_batch()
+  take @tally
 }
 
-inline fn low_bits(count: Int) -> u64 {
-  require count >= 0
-
-  if count >= block_size { u64.max_value() } else { (u64(1) << count) - 1 }
+fn Scanner.pass_on_batch(edit self) {
+  @batches.edit_two(1 - @turn, @turn, (begun, next) => @tally.add_batch(edit begun, edit next))
+  @turn = 1 - @turn
 }
 
-// Compares `size` bytes at two places. If they differ, and only where both have a digit, returns
-// the span between their shared prefix and their shared suffix.
-inline fn changed_digits(text: [u8], before: Size, at: Size, size: Size) -> Span? {
-  var start = size, end: Size = 0, offset: Size = 0
-  while offset < size {
-    previous = text[before + offset..][..block_size]
-    current = text[at + offset..][..block_size]
-    changed = masks.bitmask_x64(k => previous[k] != current[k]) & low_bits(size - offset)
-    if changed != 0 {
-      if (changed & ~(digit_mask(previous) & digit_mask(current))) != 0 { return none }
-      start = min(start, offset + changed.trailing_zeros())
-      end = offset + changed.bit_width()
-    }
+// Where some lines begin. The one after the last line is where that ends. The rest is spare room.
+type Starts = [Size; batch_size + key_size + 1]
 
-    offset += block_size
-  }
+// Adds a batch of the lines from `at`, and returns where the next line begins.
+simd fn Scanner.add_batch(edit self, text: [u8], at: Size) -> Size {
+  var starts: Starts = [0; batch_size + key_size + 1]
+  count = find_lines(text, at, edit starts)
+  @batches[@turn].size = count
 
-  if end == 0 { none } else { Span { start, end } }
-}
-
-inline fn numeral_at(name: [u8], span: Span) -> Numeral {
-  var numeral = 1
-  for digit in name[span.start..span.end] { numeral = numeral * 10 + Int(digit - '0') }
-  numeral
-}
-
-// Moves on to a name whose numbers are in the same places, and differ only within `changed`.
-inline fn Neighbor.follow(edit self, edit shapes: Shapes, name: [u8], changed: Span) {
-  var last = @spans.size - 1
-  while @spans[last].start >= changed.end { last -= 1 }
-
-  numeral = numeral_at(name, @spans[last])
-  counts_on = @spans[last].start <= changed.start and numeral == @numerals[last] + 1
-  @numerals[last] = numeral
-  if counts_on and (@counter == last or @stretch_size == 1) {
-    @counter = last
-    @stretch_size += 1
-    return
-  }
-
-  for index in reverse 0..last {
-    if @spans[index].end <= changed.start { break }
-    @numerals[index] = numeral_at(name, @spans[index])
-  }
-
-  @close_stretch(edit shapes)
-  @open_stretch(edit shapes)
-}
-
-// Takes apart the name that `text` starts with. A span of digits begins or ends wherever the mask
-// of digits differs from itself shifted by one.
-inline fn Neighbor.read_name(edit self, text: [u8]) {
-  @template.clear()
-  @spans.clear()
-  @numerals.clear()
-  @digits_are_numbers = true
-
-  var offset: Size = 0, copied: Size = 0, start: Size = 0, carry: u64 = 0
+  var done: Size = 0, long: u64 = 0
   loop {
-    block = text[offset..][..block_size]
-    line_end = masks.first_set_bit(masks.bitmask_x64(k => block[k] == '\n'))
-    digits = digit_mask(block) & low_bits(line_end)
-    var edges = digits ^ ((digits <<% 1) | carry)
-    while edges != 0 {
-      lane = masks.first_set_bit(edges)
-      edges = masks.clear_first_set_bit(edges)
-      edge = offset + lane
-      if ((digits >> lane) & 1) == 1 {
-        start = edge
-      } else if edge - start > max_digits {
-        @digits_are_numbers = false
-      } else {
-        @template.extend(text[copied..start])
-        @template.push('0')
-        copied = edge
-        span = Span { start, end: edge }
-        @spans.push(span)
-        @numerals.push(numeral_at(text, span))
+    done = make_keys(text, starts, done, @layouts, edit @batches[@turn], edit long)
+    if done == count { break }
+    @learn_layout(text, starts[done], starts[done + 1])
+  }
+
+  while long != 0 {
+    line = masks.first_set_bit(long)
+    long = masks.clear_first_set_bit(long)
+    head = text[starts[line]..starts[line + 1] - key_size + tail_start]
+    @batches[@turn].keys[line].store_le32(0, @tally.head_number(head))
+  }
+
+  @pass_on_batch()
+  starts[count]
+}
+
+// Finds up to a batch of lines, and returns how many.
+simd fn find_lines(text: [u8], from: Size, edit starts: Starts) -> Size {
+  hint.no_inline()
+  var count: Size = 0, at = from
+  starts[0] = from
+  while count < batch_size and at + key_size < text.size {
+    block = text[at..at + key_size]
+    var breaks = masks.bitmask_x64(k => block[k] == '\n')
+    found = breaks.count_ones()
+
+    // Few blocks have more than two. Storing two regardless saves a branch that's hard to predict.
+    starts[count + 1] = at + 1 + masks.first_set_bit(breaks)
+    breaks = masks.clear_first_set_bit(breaks)
+    starts[count + 2] = at + 1 + masks.first_set_bit(breaks)
+    if found > 2 {
+      hint.cold_path()
+      for line in 3..=found {
+        breaks = masks.clear_first_set_bit(breaks)
+        starts[count + line] = at + 1 + masks.first_set_bit(breaks)
       }
     }
 
-    if line_end < block_size {
-      @template.extend(text[copied..offset + line_end])
-      @size = offset + line_end + 1
-      return
-    }
-
-    carry = digits >> 63
-    offset += block_size
+    count += found
+    at += key_size
   }
+
+  while starts[count] > text.size - margin { count -= 1 }
+  min(count, batch_size)
 }
 
-inline fn Neighbor.open_stretch(edit self, edit shapes: Shapes) {
-  shapes.value_at(@shape).rows.extend(@numerals)
-  @counter = 0
-  @stretch_size = 1
+const blank_key: Key = arrays.filled_by(k => if k < tail_start { 0 } else { '\n' })
+
+// Returns the key of a line as far as it goes without a counter or a head.
+inline fn plain_key(text: [u8], start: Size, end: Size) -> Key {
+  block = text[end - key_size..end]
+  first = u8(max(key_size - (end - start), tail_start))
+  var key: Key = [0; key_size]
+  for k in 0..key_size {
+    key[k] = if u8(k) < first { blank_key[k] } else { block[k] }
+  }
+
+  key
 }
 
-inline fn Neighbor.close_stretch(self, edit shapes: Shapes) {
-  if @stretch_size == 0 { return }
-  edit rows = shapes.value_at(@shape).rows
-  rows.push(@counter)
-  rows.push(@stretch_size)
+inline fn digit_mask(key: Key) -> u64 { masks.bitmask_x64(k => key[k] -% '0' < 10) }
+
+inline fn layout_slot(digits: u64) -> Int {
+  Int((digits *% 0x9e37_79b9_7f4a_7c15) >> (64 - layout_bits))
+}
+
+// Returns the value of a counter whose digits' values are in the top three bytes.
+inline fn counter_value(bytes: u32) -> u32 {
+  ((bytes >> 8) & 15) * 100 + ((bytes >> 16) & 15) * 10 + (bytes >> 24)
+}
+
+// Fills the batch from line `from`, and sets the bits in `long` of the names that have a head.
+// Returns the first line whose layout isn't in the cache, or else the batch's size.
+simd fn make_keys(
+  text: [u8],
+  starts: Starts,
+  from: Size,
+  layouts: [Layout],
+  edit batch: Batch,
+  edit long: u64,
+) -> Size {
+  require layouts.size == 1 << layout_bits
+
+  hint.no_inline()
+  for line in from..batch.size {
+    (start, end) = (starts[line], starts[line + 1])
+    key = plain_key(text, start, end)
+    digits = digit_mask(key)
+    layout = layouts[layout_slot(digits)]
+    if layout.digits != digits { return line }
+
+    at = layout.counter.end - 4
+    word = text[end - key_size..end].load_le32(at)
+    batch.keys[line] = key
+    batch.keys[line].store_le32(at, batch.keys[line].load_le32(at) & ~layout.bytes)
+    batch.keys[line][tail_end] = layout.counter.code()
+    batch.values[line] = word & layout.bytes
+    long |= u64(end - start > key_size - tail_start) << line
+  }
+
+  for edit value in batch.values { value = counter_value(value) }
+  batch.size
+}
+
+// Puts a line's layout in the cache.
+simd fn Scanner.learn_layout(edit self, text: [u8], start: Size, end: Size) {
+  hint.no_inline()
+  digits = digit_mask(plain_key(text, start, end))
+  counter = @counters.get(digits) else @guess_counter(text, start, end)
+  @counters[digits] = counter
+  bytes = u32(0x0f0f_0f0f_0000_0000 >> (8 * counter.size) & 0xffff_ffff)
+  @layouts[layout_slot(digits)] = Layout { digits, bytes, counter }
+}
+
+fn tail_of(name: [u8]) -> [u8] { name.last_items(tail_end - tail_start) }
+
+// Infers a line's frame from the lines near it that have their digits in the same places. If it has
+// none, the counter goes in a folder's number.
+simd fn Scanner.guess_counter(edit self, text: [u8], start: Size, end: Size) -> Counter {
+  tail = tail_of(text[start..end - 1])
+  var census = Census.new(names.cut_extension(tail).0, @frame)
+  if not census.is_settled() and @samples_left > 0 {
+    @samples_left -= 1
+    digits = digit_mask(plain_key(text, start, end))
+    var at = max(margin, min(start, text.size - margin - sample_size))
+    stop = min(at + sample_size, text.size - margin)
+    while not census.is_settled() and text[at..stop].find('\n') is some(size) {
+      if digit_mask(plain_key(text, at, at + size + 1)) == digits {
+        census.add_name(tail_of(text[at..at + size]))
+      }
+
+      at += size + 1
+    }
+  }
+
+  if census.number_count == 0 { return no_counter }
+  (from, to) = names.number_at(tail, census.frame() else census.number_count - 1)
+  Counter { end: u8(tail_end - tail.size + to), size: u8(min(to - from, 3)) }
 }

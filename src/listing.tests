@@ -1,48 +1,23 @@
 import ./samples { Burst, listing_of, names_of }
 
-fn scanned(listing: [u8], piece_size: Int) -> Shapes {
+fn scanned(listing: [u8], piece_size: Int) -> Tally {
   var scanner = Scanner.new()
   for piece in listing.chunks(piece_size) { scanner.add(piece) }
   scanner.finish()
 }
 
-// The numerals of each name, under its template.
-type Filed = Map<List<u8>, List<List<Int>>>
+fn unpacked(found: Tally) -> Set<List<u8>> {
+  var listed = Set<List<u8>>()
+  found.each_sequence(0, 1, sequence => {
+    if sequence.runs.is_empty() and not sequence.before.is_empty() { listed.add(sequence.before) }
+    sequence.each_name(name => { listed.add(name) })
+  })
 
-fn unpacked(shapes: Shapes) -> Filed {
-  var filed: Filed = Map()
-  for template, shape in shapes {
-    for index in 0..shape.stretch_count() {
-      stretch = shape.stretch(index)
-      for step in 0..stretch.size {
-        var numerals = copy stretch.numerals
-        if step > 0 { numerals[stretch.counter] += step }
-        filed.get_or_insert(template, []).push(numerals)
-      }
-    }
-  }
-
-  filed
+  listed
 }
 
-fn plainly_filed(listing: [u8]) -> Filed {
-  var filed: Filed = Map()
-  for name in listing.split('\n') {
-    if name.is_empty() { continue }
-    var template = List<u8>(), numerals = List<Int>()
-    for part in name.chunks_by(byte => byte.is_digit()) {
-      if part[0].is_digit() and part.size <= 18 {
-        template.push('0')
-        numerals.push(concat(["1", part]).to_int() else panic("19 digits fit"))
-      } else {
-        template.extend(part)
-      }
-    }
-
-    filed.get_or_insert(template, []).push(numerals)
-  }
-
-  filed
+fn plainly_filed(listing: [u8]) -> Set<List<u8>> {
+  Set.of(listing.split('\n').filter(name => not name.is_empty()).map(name => copy name))
 }
 
 test "the scanner agrees with a plain one, however the input is cut" (bursts: List<Burst>) {
@@ -67,8 +42,12 @@ test "a neighbor may differ in any one byte, around any edge of a block" {
 }
 
 test "names that count up are stored once" {
-  shapes = scanned("a08.png\na09.png\n\na10.png\na12.png", 1 << 16)
-  shape = shapes.value_at(0)
-  expect shape.stretch_count() == 2
-  expect shape.stretch(0).numerals == [108] and shape.stretch(0).size == 3
+  expect scanned("a08.png\na09.png\na10.png\na12.png", 1 << 16).size() == 1
+}
+
+test "the counter goes where the frame is, in any order" {
+  pattern = each("X1/sh010_#_X1_v001.jpg", "#_1920x1080.png", "#_2.png", "a#/notes.mp4")
+  step = each(1, 37)
+  listed = List.filled_by(100, at => pattern.replace("#", (at * step % 100).zero_pad(4)))
+  expect scanned(listed.join("\n") + "\n", 1 << 16).size() == 1
 }

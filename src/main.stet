@@ -39,7 +39,7 @@ type BadLine { number: Int, error: notation.SyntaxError }
 fn open(file: cli.FileOrDash?) -> io.Reader { io.reader_or_stdin(file?.path()) }
 
 fn read_inventory(file: cli.FileOrDash?, frame: Position?) -> Inventory {
-  var input = open(file), scanner = listing.Scanner.new()
+  var input = open(file), scanner = listing.Scanner.new(frame)
   while input.fill(1) > 0 {
     scanner.add(input.buffered())
     input.skip(input.buffered().size)

@@ -57,37 +57,60 @@ fn cut_last_extension(name: [u8]) -> ([u8], [u8]) {
 // A name taken apart. There's one more text than there are numbers, and they alternate.
 pub data Parts { texts: List<[u8]>, numbers: List<[u8]> }
 
-pub fn parts_of(name: [u8]) -> Parts {
-  var texts = List<[u8]>(), numbers = List<[u8]>(), text_start = 0, at = 0
+// Calls `found` with the index, the start and the end of each of a name's numbers.
+pub inline fn each_number(name: [u8], found: fn(Size, Size, Size)) {
+  var index: Size = 0, at: Size = 0
   loop {
     start = at + name[at..].find_in_or_end(digits)
-    if start == name.size { break }
+    if start == name.size { return }
     at = name.skip(start, digits)
     if at - start <= runs.max_digits {
-      texts.push(name[text_start..start])
-      numbers.push(name[start..at])
-      text_start = at
+      found(index, start, at)
+      index += 1
     }
   }
+}
+
+pub fn parts_of(name: [u8]) -> Parts {
+  var texts = List<[u8]>(), numbers = List<[u8]>(), text_start = 0
+  each_number(name, (_, start, end) => {
+    texts.push(name[text_start..start])
+    numbers.push(name[start..end])
+    text_start = end
+  })
 
   texts.push(name[text_start..])
   Parts { texts, numbers }
 }
 
-// Returns the name with each of its numbers replaced by one 0.
-pub fn template_of(name: [u8]) -> List<u8> {
-  var template = List<u8>()
-  for index, text in parts_of(name).texts {
-    if index > 0 { template.push('0') }
-    template.extend(text)
-  }
+// Returns the start and the end of one of a name's numbers.
+pub fn number_at(name: [u8], number: Size) -> (Size, Size) {
+  var span: (Size, Size)? = none
+  each_number(name, (index, start, end) => {
+    if index == number { span = (start, end) }
+  })
 
-  template
+  span else panic("the name has that many numbers")
 }
 
-// Returns how many of the numbers are in the names of folders.
-pub fn Parts.folder_number_count(self) -> Size {
-  @texts.find_last_where(text => text.has('/')) else 0
+// Writes the name with each of its numbers replaced by one 0, and returns how many it has.
+pub fn write_template(edit out: List<u8>, name: [u8]) -> ignorable Size {
+  var count: Size = 0, text_start = 0
+  each_number(name, (_, start, end) => {
+    out.extend(name[text_start..start])
+    out.push('0')
+    text_start = end
+    count += 1
+  })
+
+  out.extend(name[text_start..])
+  count
+}
+
+pub fn template_of(name: [u8]) -> List<u8> {
+  var template = List<u8>()
+  write_template(edit template, name)
+  template
 }
 
 expect mark_after("a_X") == :exposure and mark_after("a/Light_") == :exposure
@@ -96,7 +119,6 @@ expect mark_after(each("", "_", "box", "x__", "fish")) == :unmarked
 expect cut_extension(each("a.0001", "a.b/c", "a.v2_1", "a.", "a")).1.is_empty()
 expect cut_extension("a.1.cr2").1 == ".cr2".bytes and cut_extension("a.3fr").1 == ".3fr".bytes
 expect parts_of("1/a2/3_1234567890123456789").numbers.size == 3
-expect parts_of("1/a2/3_4").folder_number_count() == 2
 
 // Returns the name with no padding in any of its numbers, so that sh010 and sh10 compare equal.
 pub fn without_padding(name: [u8]) -> List<u8> {

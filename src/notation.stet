@@ -9,6 +9,18 @@ pub data Sequence { before: List<u8>, after: List<u8>, runs: List<Run> }
 
 pub fn Sequence.file_count(self) -> Size { @runs.sum(run => run.size()) }
 
+pub fn Sequence.each_name(self, found: fn([u8])) {
+  var name = copy @before
+  for run in @runs {
+    for frame in run.first..=run.last {
+      name.truncate(@before.size)
+      write_frame(edit name, frame, run.width)
+      name.extend(@after)
+      found(name)
+    }
+  }
+}
+
 pub type Line = sequence(Sequence) | name(List<u8>)
 
 pub table SyntaxError | message: LogLine {

@@ -38,11 +38,6 @@ pub fn numeral_of(frame: Frame, width: Width) -> Numeral { 10.pow(width) + frame
 
 fn width_of(numeral: Numeral) -> Width { u64(numeral).ilog10() }
 
-pub fn write_numeral(edit out: List<u8>, numeral: Numeral) {
-  width = width_of(numeral)
-  write_frame(edit out, numeral - 10.pow(width), width)
-}
-
 // Gathers numerals in any order, and with repeats.
 pub type Collector { spans: List<(Numeral, Numeral)> = [] }
 
@@ -54,6 +49,18 @@ pub fn Collector.add(edit self, first: Numeral, last: Numeral) {
     top.1 = last
   } else {
     @spans.push((first, last))
+  }
+}
+
+pub fn Collector.add_runs(edit self, runs: [Run]) {
+  for run in runs {
+    var first: Int = run.first
+    while first <= run.last {
+      width = max(run.width, digit_count(first))
+      last = min(run.last, 10.pow(width) - 1)
+      @add(numeral_of(first, width), numeral_of(last, width))
+      first = last + 1
+    }
   }
 }
 

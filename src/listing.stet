@@ -1,14 +1,16 @@
 // Reads a listing as it arrives, and adds its names to a tally.
 //
 // Each name's last 64 bytes are loaded at once. The mask of its digits says where its counter is,
-// going by a guess at the frame that's made once for all the names with that mask.
+// going by a guess at the frame that's made once for all the names with that mask. Lines
+// that are like their neighbors are added as a streak, and the others in batches.
 import arrays
 import hint
 import masks
 import ./inference { Census, Position }
 import ./names
+import ./streaks { Marks, Streak }
 import ./tally {
-  Batch, Counter, Key, Tally, batch_size, key_size, no_counter, tail_end, tail_start,
+  counter_value, Batch, Counter, Key, Tally, batch_size, key_size, no_counter, tail_end, tail_start,
 }
 
 // The scanner loads whole blocks, so it needs this many bytes on each side of the lines.
@@ -25,6 +27,9 @@ const layout_bits = 11
 const sample_size = 8192
 const samples_per_piece = 16
 
+const min_streak_size = 8
+const max_pause = 32
+
 pub type Scanner {
   frame: Position?,
   tally: Tally = Tally.new(),
@@ -35,6 +40,10 @@ pub type Scanner {
   layouts: List<Layout> = List.filled(1 << layout_bits, Layout {}),  // A cache of `counters`.
   forget_at_size: Size = 256,
   samples_left: Size = 0,
+  marks: Marks = [[0; 1024]; 2],
+  // How many batches to take before looking for a streak, and how many if that finds none.
+  batches_left: Size = 0,
+  pause: Size = 1,
   // A margin, and then the input that hasn't been scanned, because its line hasn't ended.
   pending: List<u8> = List.filled(margin, 0),
 }
@@ -71,7 +80,18 @@ pub fn Scanner.add_lines(edit self, text: [u8]) {
 
   @samples_left = samples_per_piece
   var at: Size = margin
-  while at < text.size - margin { at = @add_batch(text, at) }
+  while at < text.size - margin {
+    if @batches_left > 0 {
+      @batches_left -= 1
+      at = @add_batch(text, at)
+    } else if @add_streak(text, at) is some(end) {
+      @pause = 1
+      at = end
+    } else {
+      @batches_left = @pause
+      @pause = min(2 * @pause, max_pause)
+    }
+  }
 }
 
 pub fn Scanner.finish(take self) -> Tally {
@@ -83,6 +103,48 @@ pub fn Scanner.finish(take self) -> Tally {
 fn Scanner.pass_on_batch(edit self) {
   @batches.edit_two(1 - @turn, @turn, (begun, next) => @tally.add_batch(edit begun, edit next))
   @turn = 1 - @turn
+}
+
+fn line_end(text: [u8], start: Size) -> Size { start + text[start..].find_or_end('\n') + 1 }
+
+// Adds the streak that begins at `at`, and returns where it ends, unless it's too short to pay.
+fn Scanner.add_streak(edit self, text: [u8], at: Size) -> Size? {
+  (size, limit) = (line_end(text, at) - at, text.size - margin)
+  counter = @counter_of(text, at, at + size)
+  if counter.size == 0 { return none }
+
+  var streak = Streak { models: [at, at], size, counter }
+  var end = streak.follow(text, at, limit, edit @marks)
+  if end < limit
+      and line_end(text, end) == end + size
+      and @counter_of(text, end, end + size) == counter
+      and streaks.share_prefix(text, at, end, size - key_size) {
+    streak.models[1] = end
+    end = streak.follow(text, end, limit, edit @marks)
+  }
+
+  is_long = end - at >= min_streak_size * size
+  for series in 0..=Int(streak.models[1] != at) {
+    values = streaks.take_values(edit @marks[series])
+    if is_long {
+      model = streak.models[series]
+      @tally.add_values(@key_of(text, model, model + size, counter), values)
+    }
+  }
+
+  if is_long { end } else { none }
+}
+
+simd fn Scanner.key_of(edit self, text: [u8], start: Size, end: Size, counter: Counter) -> Key {
+  var key = plain_key(text, start, end)
+  key.store_le32(0, @tally.head_number(head_of(text, start, end)))
+  key[counter.end - counter.size..counter.end].fill('0')
+  key[tail_end] = counter.code()
+  key
+}
+
+fn head_of(text: [u8], start: Size, end: Size) -> [u8] {
+  text[start..max(start, end - key_size + tail_start)]
 }
 
 // Where some lines begin. The one after the last line is where that ends. The rest is spare room.
@@ -98,13 +160,13 @@ simd fn Scanner.add_batch(edit self, text: [u8], at: Size) -> Size {
   loop {
     done = make_keys(text, starts, done, @layouts, edit @batches[@turn], edit long)
     if done == count { break }
-    @learn_layout(text, starts[done], starts[done + 1])
+    @counter_of(text, starts[done], starts[done + 1])
   }
 
   while long != 0 {
     line = masks.first_set_bit(long)
     long = masks.clear_first_set_bit(long)
-    head = text[starts[line]..starts[line + 1] - key_size + tail_start]
+    head = head_of(text, starts[line], starts[line + 1])
     @batches[@turn].keys[line].store_le32(0, @tally.head_number(head))
   }
 
@@ -162,11 +224,6 @@ inline fn layout_slot(digits: u64) -> Int {
   Int((digits *% 0x9e37_79b9_7f4a_7c15) >> (64 - layout_bits))
 }
 
-// Returns the value of a counter whose digits' values are in the top three bytes.
-inline fn counter_value(bytes: u32) -> u32 {
-  ((bytes >> 8) & 15) * 100 + ((bytes >> 16) & 15) * 10 + (bytes >> 24)
-}
-
 // Fills the batch from line `from`, and sets the bits in `long` of the names that have a head.
 // Returns the first line whose layout isn't in the cache, or else the batch's size.
 simd fn make_keys(
@@ -200,14 +257,18 @@ simd fn make_keys(
   batch.size
 }
 
-// Puts a line's layout in the cache.
-simd fn Scanner.learn_layout(edit self, text: [u8], start: Size, end: Size) {
+// Returns a line's counter, and puts its layout in the cache.
+simd fn Scanner.counter_of(edit self, text: [u8], start: Size, end: Size) -> ignorable Counter {
   hint.no_inline()
   digits = digit_mask(plain_key(text, start, end))
-  counter = @counters.get(digits) else @guess_counter(text, start, end)
-  @counters[digits] = counter
-  bytes = u32(0x0f0f_0f0f_0000_0000 >> (8 * counter.size) & 0xffff_ffff)
-  @layouts[layout_slot(digits)] = Layout { digits, bytes, counter }
+  slot = layout_slot(digits)
+  if @layouts[slot].digits != digits {
+    counter = @counters.get(digits) else @guess_counter(text, start, end)
+    @counters[digits] = counter
+    @layouts[slot] = Layout { digits, bytes: counter.bytes(), counter }
+  }
+
+  @layouts[slot].counter
 }
 
 fn tail_of(name: [u8]) -> [u8] { name.last_items(tail_end - tail_start) }

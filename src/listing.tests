@@ -41,6 +41,22 @@ test "a neighbor may differ in any one byte, around any edge of a block" {
   }
 }
 
+test "a streak ends at a name that differs in any one byte" {
+  byte: u8 = each('9', '/', ':', '\n', 0xb9)
+  lead = each(1, 50, 51, 52, 55, 56, 57, 119, 120, 121)
+  changed = each(1, 10)
+  streak = List.filled_by(20, at => {
+    concat(["a".repeat(lead), (at / 2).zero_pad(4), if at % 2 == 0 { ".cr2" } else { ".jpg" }])
+  })
+
+  for at in 0..streak[0].size {
+    var listed = copy streak
+    listed[changed][at] = byte
+    listing = listing_of(listed)
+    expect unpacked(scanned(listing, 1 << 16)) == plainly_filed(listing)
+  }
+}
+
 test "names that count up are stored once" {
   expect scanned("a08.png\na09.png\na10.png\na12.png", 1 << 16).size() == 1
 }

@@ -26,6 +26,16 @@ pub const no_counter = Counter { end: tail_end, size: 0 }
 
 pub inline fn Counter.code(self) -> u8 { @end * 4 + @size }
 
+// Returns the mask that picks the digits' values out of the four bytes that end with the counter.
+pub inline fn Counter.bytes(self) -> u32 { u32.wrap(0x0f0f_0f0f_0000_0000 >> (8 * @size)) }
+
+// Returns the number that such masked bytes spell. One product joins the digits in pairs, and the
+// next joins the pairs. What they carry out of the top isn't needed.
+pub inline fn counter_value(bytes: u32) -> u32 {
+  pairs = ((bytes *% (10 * 0x100 + 1)) >> 8) & 0x00ff_00ff
+  (pairs *% (100 * 0x1_0000 + 1)) >> 16
+}
+
 fn counter_in(key: Key) -> Counter { Counter { end: key[tail_end] / 4, size: key[tail_end] % 4 } }
 
 // Bit n says whether a series has the name whose counter is n. Only the first 1,000 are used.
@@ -161,6 +171,13 @@ fn Tally.add_missed(edit self, key: Key, hash: u32, value: u32) {
 
   index = @open_series(key, hash)
   @series[index].add(value)
+}
+
+// Adds many names of one series.
+pub simd fn Tally.add_values(edit self, key: Key, values: Values) {
+  hash = hash_of(key)
+  index = @find(key, hash) else @open_series(key, hash)
+  for word, bits in values { @series[index].values[word] |= bits }
 }
 
 // A lookup misses the cache twice, so names are looked up a batch at a time, and each step fetches

@@ -80,3 +80,12 @@ test "many series outgrow their buckets" {
   expect tally.size() == 1500
   expect names_in(tally) == Set.of(samples.map(sample => sample.name()))
 }
+
+test "a counter's bytes give its value" {
+  for size in 1..=3 {
+    for value in 0..10.pow(size) {
+      word = "999{value.zero_pad(size)}".bytes.last_items(4).load_le32(0)
+      expect counter_value(word & Counter { end: 4, size: u8(size) }.bytes()) == value
+    }
+  }
+}

@@ -16,9 +16,9 @@ data Fragment { sequence: Sequence, counter: Size? }
 // The key is the family's template, without an extension.
 type Families = Map<List<u8>, List<Fragment>>
 
-pub fn of(take tally: Tally, frame_position: Position?) -> Inventory {
+pub fn of(take tallies: List<Tally>, frame_position: Position?) -> Inventory {
   var found = Inventory { sequences: [], loose: [] }
-  for (stem, fragments) in take families_in(tally).into_list() {
+  for (stem, fragments) in take families_in(tallies).into_list() {
     found.add_family(stem, fragments, frame_position)
   }
 
@@ -28,9 +28,9 @@ pub fn of(take tally: Tally, frame_position: Position?) -> Inventory {
   Inventory { sequences: joined(take found.sequences), loose: take found.loose }
 }
 
-fn families_in(take tally: Tally) -> Families {
+fn families_in(take tallies: List<Tally>) -> Families {
   var families: Families = Map(), template = List<u8>()
-  tally.each_sequence(0, 1, (take sequence) => {
+  tally.each_sequence(tallies, 0, 1, (take sequence) => {
     template.clear()
     earlier = names.write_template(edit template, sequence.before)
     counter = if sequence.runs.is_empty() { none } else { earlier }

@@ -8,7 +8,7 @@ fn scanned(listing: [u8], piece_size: Int) -> Tally {
 
 fn unpacked(found: Tally) -> Set<List<u8>> {
   var listed = Set<List<u8>>()
-  found.each_sequence(0, 1, sequence => {
+  tally.each_sequence([found], 0, 1, sequence => {
     if sequence.runs.is_empty() and not sequence.before.is_empty() { listed.add(sequence.before) }
     sequence.each_name(name => { listed.add(name) })
   })

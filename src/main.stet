@@ -1,11 +1,11 @@
-// The command line, and all input and output.
+// The command line, and all output.
 import cli
 import io
 import ./inference { Position }
 import ./inventory { Inventory }
-import ./listing
 import ./notation
 import ./problems
+import ./reading
 import ./renumbering { Clash, Style }
 import ./runs
 import ./script
@@ -35,17 +35,8 @@ Options is cli.Cli { pass as "--pass WORD", command as "COMMAND" }
 
 type BadLine { number: Int, error: notation.SyntaxError }
 
-// Reads standard input if no file is named.
-fn open(file: cli.FileOrDash?) -> io.Reader { io.reader_or_stdin(file?.path()) }
-
 fn read_inventory(file: cli.FileOrDash?, frame: Position?) -> Inventory {
-  var input = open(file), scanner = listing.Scanner.new(frame)
-  while input.fill(1) > 0 {
-    scanner.add(input.buffered())
-    input.skip(input.buffered().size)
-  }
-
-  inventory.of(scanner.finish(), frame)
+  inventory.of(reading.tallies_of(file?.path(), frame), frame)
 }
 
 fn read_takes(file: cli.FileOrDash?, options: Options) -> Takes {
@@ -59,7 +50,7 @@ fn print_ranges(found: Inventory) -> u8 {
 }
 
 fn expand(file: cli.FileOrDash?) -> u8 {
-  var input = open(file), number = 0
+  var input = io.reader_or_stdin(file?.path()), number = 0
   io.with_stdout(add => {
     while input.read_until('\n') is some(text) {
       number += 1

@@ -55,7 +55,7 @@ pub fn listing_of(names: [List<u8>]) -> List<u8> { names.flat_map(name => concat
 pub fn inventory_of(names: [List<u8>]) -> Inventory {
   var scanner = listing.Scanner.new()
   scanner.add(listing_of(names))
-  inventory.of(scanner.finish(), none)
+  inventory.of([scanner.finish()], none)
 }
 
 // Splits a text into names at its spaces and line breaks.

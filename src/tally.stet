@@ -291,18 +291,38 @@ fn Tally.spell(self, key: Key, values: Values, add: fn(take Sequence)) {
   add(@sequence_of(key, start, found))
 }
 
-// Passes on one of `parts` shares of the names, as sequences around the number that had the
-// counter, or as a name in `before` with no runs. A name may come more than once.
-pub fn Tally.each_sequence(self, part: Size, parts: Size, add: fn(take Sequence)) {
-  require part < parts
-
-  for series in @series[@series.size * part / parts..@series.size * (part + 1) / parts] {
-    @spell(series.key, series.values, add)
+// Returns the series that a key of another tally has here.
+simd fn Tally.find_from(self, other: Tally, key: Key) -> read Series? {
+  var own_key = key
+  if key.load_le32(0) != 0 {
+    own_key.store_le32(0, u32(try @heads.position(other.head_of(key))))
   }
 
-  for index in @scattered.size * part / parts..@scattered.size * (part + 1) / parts {
-    key = @scattered.key_at(index)
-    start = number_start(key) else panic("a scattered name's counter ends a number")
-    add(@sequence_of(key, start, (copy @scattered.value_at(index)).finish()))
+  @series[try @find(own_key, hash_of(own_key))]
+}
+
+// Passes on one of `parts` shares of the names in the tallies, as sequences around the number that
+// had the counter, or as a name in `before` with no runs. A name may come more than once.
+pub fn each_sequence(tallies: [Tally], part: Size, parts: Size, add: fn(take Sequence)) {
+  require part < parts
+
+  for own, one in tallies {
+    // The first tally that has a series speaks for all of them.
+    for series in one.series[one.series.size * part / parts..one.series.size * (part + 1) / parts] {
+      if tallies[..own].any(other => other.find_from(one, series.key) is not none) { continue }
+      var values = series.values
+      for other in tallies[own + 1..] {
+        same = other.find_from(one, series.key) else continue
+        for word, bits in same.values { values[word] |= bits }
+      }
+
+      one.spell(series.key, values, add)
+    }
+
+    for index in one.scattered.size * part / parts..one.scattered.size * (part + 1) / parts {
+      key = one.scattered.key_at(index)
+      start = number_start(key) else panic("a scattered name's counter ends a number")
+      add(one.sequence_of(key, start, (copy one.scattered.value_at(index)).finish()))
+    }
   }
 }

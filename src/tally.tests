@@ -46,10 +46,10 @@ fn tally_of(samples: [Sample], names_per_batch: Size) -> Tally {
   tally
 }
 
-fn names_in(tally: Tally) -> Set<List<u8>> {
+fn names_in(tallies: [Tally]) -> Set<List<u8>> {
   var names = Set<List<u8>>()
   for part in 0..3 {
-    tally.each_sequence(part, 3, sequence => {
+    each_sequence(tallies, part, 3, sequence => {
       if sequence.runs.is_empty() { names.add(sequence.before) }
       notation.Line.sequence(sequence).expand(line => { names.add(line[..line.size - 1]) })
     })
@@ -60,7 +60,13 @@ fn names_in(tally: Tally) -> Set<List<u8>> {
 
 test "a tally gives back just the names that it was given" (samples: List<Sample>) {
   tally = tally_of(samples + samples, each(1, batch_size))
-  expect names_in(tally) == Set.of(samples.map(sample => sample.name()))
+  expect names_in([tally]) == Set.of(samples.map(sample => sample.name()))
+}
+
+test "several tallies give back the names of all" (first: List<Sample>, second: List<Sample>) {
+  neighbors = first.map(sample => Sample { ..sample, number: sample.number / 2 * 2 })
+  tallies = [first, second + neighbors, second].map(samples => tally_of(samples, batch_size))
+  expect names_in(tallies) == Set.of((first + second + neighbors).map(sample => sample.name()))
 }
 
 fn frame(number: Number, width: Padding = 5) -> Sample {
@@ -71,14 +77,14 @@ test "a thousand frames take one series, and large numbers none" {
   samples = List.filled_by(12_000, at => frame(at * 7 % 12_000))
   tally = tally_of(samples, batch_size)
   expect tally.size() == 10 and tally.scattered.size == 1
-  expect names_in(tally) == Set.of(samples.map(sample => sample.name()))
+  expect names_in([tally]) == Set.of(samples.map(sample => sample.name()))
 }
 
 test "many series outgrow their buckets" {
   samples = List.filled_by(3000, at => Sample { ..frame(at / 2), lead: 4 })
   tally = tally_of(samples, batch_size)
   expect tally.size() == 1500
-  expect names_in(tally) == Set.of(samples.map(sample => sample.name()))
+  expect names_in([tally]) == Set.of(samples.map(sample => sample.name()))
 }
 
 test "a counter's bytes give its value" {

@@ -1,4 +1,5 @@
 // Groups the scanned names into sequences.
+import parallel
 import ./inference { Census, Position }
 import ./names
 import ./notation { Sequence }
@@ -16,21 +17,49 @@ data Fragment { sequence: Sequence, counter: Size? }
 // The key is the family's template, without an extension.
 type Families = Map<List<u8>, List<Fragment>>
 
+// Less work than this isn't worth handing to another core.
+const min_part_size = 256
+const max_parts = 16
+
+fn part_count(items: Size) -> Size { (items / min_part_size).clamp(1, max_parts) }
+
 pub fn of(take tallies: List<Tally>, frame_position: Position?) -> Inventory {
-  var found = Inventory { sequences: [], loose: [] }
-  for (stem, fragments) in take families_in(tallies).into_list() {
-    found.add_family(stem, fragments, frame_position)
+  var families = families_in(tallies).into_list()
+  parts = part_count(families.size)
+  bounds = List.filled_by(parts + 1, part => families.size * part / parts)
+  shares = parallel.map_parts(edit families, bounds, (_, edit share) => {
+    var found = Inventory { sequences: [], loose: [] }
+    for edit family in share { found.add_family(family.0, family.1.take(), frame_position) }
+    found
+  })
+
+  var sequences = List<Sequence>(), loose = List<List<u8>>()
+  for share in take shares {
+    sequences.append(take share.sequences)
+    loose.append(take share.loose)
   }
 
-  found.sequences.sort_by(sequence => (sequence.before[..], sequence.after[..]))
-  found.loose.sort()
-  found.loose.dedup()
-  Inventory { sequences: joined(take found.sequences), loose: take found.loose }
+  parallel.sort_owned(edit sequences, (a, b) => a.comes_before(b))
+  parallel.sort_owned(edit loose, (a, b) => a < b)
+  loose.dedup()
+  Inventory { sequences: joined(sequences), loose }
 }
 
 fn families_in(take tallies: List<Tally>) -> Families {
+  parts = part_count(tallies.sum(one => one.size()))
+  var families: Families = Map()
+  for share in take parallel.filled_by(parts, part => families_in_part(tallies, part, parts)) {
+    for (stem, fragments) in take share.into_list() {
+      families.get_or_insert(stem, []).append(fragments)
+    }
+  }
+
+  families
+}
+
+fn families_in_part(tallies: [Tally], part: Size, parts: Size) -> Families {
   var families: Families = Map(), template = List<u8>()
-  tally.each_sequence(tallies, 0, 1, (take sequence) => {
+  tally.each_sequence(tallies, part, parts, (take sequence) => {
     template.clear()
     earlier = names.write_template(edit template, sequence.before)
     counter = if sequence.runs.is_empty() { none } else { earlier }

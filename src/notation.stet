@@ -9,6 +9,13 @@ pub data Sequence { before: List<u8>, after: List<u8>, runs: List<Run> }
 
 pub fn Sequence.file_count(self) -> Size { @runs.sum(run => run.size()) }
 
+// Sequences are sorted by the text before the frame, and then by the text after it.
+pub fn Sequence.comes_before(self, other: Sequence) -> Bool {
+  shared = @before.common_prefix(other.before).size
+  if shared == other.before.size { return shared == @before.size and @after < other.after }
+  shared == @before.size or @before[shared] < other.before[shared]
+}
+
 pub fn Sequence.each_name(self, found: fn([u8])) {
   var name = copy @before
   for run in @runs {

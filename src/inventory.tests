@@ -1,5 +1,5 @@
 import random
-import ./samples { Burst, inventory_of, names_in, names_of }
+import ./samples { Burst, expansion_of, inventory_of, names_in, names_of }
 
 fn printed(listed: [List<u8>]) -> List<u8> {
   var out = List<u8>()
@@ -22,7 +22,7 @@ fn expect_round_trip(listed: [List<u8>]) {
   var back = List<List<u8>>()
   for line in printed(listed).split('\n') {
     if line.is_empty() { continue }
-    notation.parse(line).expand(name => back.push(copy name[..name.size - 1]))
+    back.append(expansion_of(notation.parse(line)))
   }
 
   expect back.sorted() == Set.of(listed).keys().sorted()

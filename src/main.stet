@@ -4,6 +4,7 @@ import io
 import ./inference { Position }
 import ./inventory { Inventory }
 import ./notation
+import ./printer { Form, Printer }
 import ./problems
 import ./reading
 import ./renumbering { Clash, Style }
@@ -50,13 +51,19 @@ fn print_ranges(found: Inventory) -> u8 {
 }
 
 fn expand(file: cli.FileOrDash?) -> u8 {
-  var input = io.reader_or_stdin(file?.path()), number = 0
+  var input = io.reader_or_stdin(file?.path()), out = Printer.new(), form = Form.new(), number = 0
   io.with_stdout(add => {
     while input.read_until('\n') is some(text) {
       number += 1
-      if text.is_empty() { continue }
-      line = notation.parse(text) catch error { fail BadLine { number, error } }
-      line.expand(add)
+      line = notation.parse(text) catch error {
+        out.flush(add)
+        fail BadLine { number, error }
+      }
+
+      if not text.is_empty() { line.print(edit out, edit form, add) }
+
+      // Nothing is held back while we wait for more input.
+      if not input.buffered().has('\n') { out.flush(add) }
     }
   })
 

@@ -2,6 +2,7 @@
 //
 // A line has at most one list in brackets. A range is padded as its first number is. In the text
 // around the list, a bracket or a backslash follows a backslash, and a control byte is `\xNN`.
+import ./printer { Form, Printer }
 import ./runs { Run, max_digits, write_frame }
 
 // The names that have one of the frames in `runs` between `before` and `after`.
@@ -119,20 +120,22 @@ pub fn parse(line: [u8]) -> Line {
   :sequence(Sequence { before, after, runs: list.split(',').map(range => parse_run(range)) })
 }
 
-// Passes each name that a line stands for to `add`, with a line break after it.
-pub fn Line.expand<E>(self, add: fn([u8]) fails E) {
+// Prints each name that a line stands for, with a line break after it. `form` is scratch space.
+pub fn Line.print<E>(self, edit printer: Printer, edit form: Form, add: fn([u8]) fails E) {
   match self {
-    :name(name) => add(concat([name, "\n"]))
-    :sequence(sequence) => {
-      var name = copy sequence.before
-      for run in sequence.runs {
-        for frame in run.first..=run.last {
-          name.truncate(sequence.before.size)
-          write_frame(edit name, frame, run.width)
-          name.extend(sequence.after)
-          name.push('\n')
-          add(name)
-        }
+    :name(name) => {
+      printer.print(name, add)
+      printer.print("\n", add)
+    }
+    :sequence(sequence) => for run in sequence.runs {
+      var frame: Int = run.first
+      while frame <= run.last {
+        form.reset(run.last - frame + 1, :up)
+        form.text.extend(sequence.before)
+        form.add_frame(frame, run.width)
+        form.text.extend(sequence.after)
+        form.text.push('\n')
+        frame += printer.print_copies(edit form, add)
       }
     }
   }

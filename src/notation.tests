@@ -1,10 +1,7 @@
 import ./runs { Frame, Width, digit_count }
+import ./samples { expansion_of, listing_of }
 
-fn expanded(line: Str) -> Text {
-  var out = List<u8>()
-  parse(line).expand(name => out.extend(name))
-  out.into_text_lossy()
-}
+fn expanded(line: Str) -> Text { listing_of(expansion_of(parse(line))).into_text_lossy() }
 
 expect expanded("a[08-10,7].png") == "a08.png\na09.png\na10.png\na7.png\n"
 expect expanded("[9-11]") == "9\n10\n11\n"

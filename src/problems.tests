@@ -77,8 +77,7 @@ test "a named pass is incomplete just where it lacks a pose of its take" (
   }
 
   for problem in problems_in(listed).filter(problem => problem.kind == :incomplete) {
-    notation.Line.sequence(problem.files)
-      .expand(line => { incomplete.add(copy line[..line.size - 1]) })
+    problem.files.each_name(name => { incomplete.add(name) })
   }
 
   expect incomplete == wanted.difference(Set.of(listed))

@@ -1,6 +1,8 @@
 // Generated listings. Random bytes seldom look alike, so these are made of a few kinds of part.
 import ./inventory { Inventory }
 import ./listing
+import ./notation { Line }
+import ./printer { Form, Printer }
 
 // Each # is a number. The long ones put numbers on both sides of a 64-byte block's edge.
 pub table Layout | text: Str {
@@ -56,6 +58,14 @@ pub fn inventory_of(names: [List<u8>]) -> Inventory {
   var scanner = listing.Scanner.new()
   scanner.add(listing_of(names))
   inventory.of([scanner.finish()], none)
+}
+
+// Returns the names that expand prints for a line.
+pub fn expansion_of(line: Line) -> List<List<u8>> {
+  var printer = Printer.new(), form = Form.new(), out = List<u8>()
+  line.print(edit printer, edit form, piece => out.extend(piece))
+  printer.flush(piece => out.extend(piece))
+  out.split_inclusive('\n').map(name => copy (name.strip_suffix("\n") else panic("a line ends")))
 }
 
 // Splits a text into names at its spaces and line breaks.

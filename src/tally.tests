@@ -51,7 +51,7 @@ fn names_in(tallies: [Tally]) -> Set<List<u8>> {
   for part in 0..3 {
     each_sequence(tallies, part, 3, sequence => {
       if sequence.runs.is_empty() { names.add(sequence.before) }
-      notation.Line.sequence(sequence).expand(line => { names.add(line[..line.size - 1]) })
+      sequence.each_name(name => { names.add(name) })
     })
   }
 

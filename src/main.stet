@@ -1,13 +1,14 @@
 // The command line, and all output.
 import cli
 import io
+import parallel
 import ./inference { Position }
 import ./inventory { Inventory }
 import ./notation
 import ./printer { Form, Printer }
 import ./problems
 import ./reading
-import ./renumbering { Clash, Style }
+import ./renumbering { Clash, Plan, Style }
 import ./runs
 import ./script
 import ./takes { ExposurePosition, Takes }
@@ -33,6 +34,9 @@ data Renumber {
 
 Renumber is cli.Cli
 Options is cli.Cli { pass as "--pass WORD", command as "COMMAND" }
+
+// The cores work on this many takes at once, and then those are printed.
+const takes_per_batch = 256
 
 type BadLine { number: Int, error: notation.SyntaxError }
 
@@ -85,25 +89,31 @@ fn check(found: Takes) -> u8 {
   if count == 0 { 0 } else { 1 }
 }
 
+type Outcome = planned(Plan) | refused(Clash)
+
 fn renumber(found: Takes, style: Style) -> u8 {
-  var count = 0, has_clash = false, out = List<u8>()
+  var count = 0, has_clash = false, out = Printer.new(), form = Form.new()
   io.with_stdout(add => {
     add(script.preamble)
-    for one in found.takes {
-      // The heading goes out with the first pose, so a tidy take has none.
-      out.clear()
-      script.write_heading(edit out, one)
-      renumbering.plan(one, style, moves => {
-        script.write_pose(edit out, moves)
-        add(out)
-        out.clear()
-        count += moves.size
-      }) catch Clash(clash) {
-        has_clash = true
-        names = "{clash.first.utf8_lossy()} and {clash.second.utf8_lossy()}"
-        io.print_error("frameseq: {names} are the same frame, so their take is left alone")
+    for batch in found.takes.chunks(takes_per_batch) {
+      outcomes = parallel.map(batch, one => {
+        Outcome.planned(renumbering.plan(one, style)) catch clash { :refused(clash) }
+      })
+
+      for index, outcome in outcomes {
+        match outcome {
+          :planned(plan) => count += script.print_take(batch[index], plan, edit out, edit form, add)
+          :refused(clash) => {
+            has_clash = true
+            out.flush(add)
+            names = "{clash.first.utf8_lossy()} and {clash.second.utf8_lossy()}"
+            io.print_error("frameseq: {names} are the same frame, so their take is left alone")
+          }
+        }
       }
     }
+
+    out.flush(add)
   })
 
   summarize("{count.with_noun("file", "files")} to rename", found)

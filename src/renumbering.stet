@@ -1,8 +1,7 @@
 // Plans a take's new names. Only the frame's digits change, so a file can only ever land on a name
 // of its own sequence, and the order from `shifts` keeps those apart.
-import ./notation { Sequence }
 import ./runs { Frame, Width }
-import ./shifts
+import ./shifts { Shift, Stretch }
 import ./takes { Take }
 
 // With this limit, the last frame of any listing that fits in memory still has at most 18 digits.
@@ -11,69 +10,85 @@ pub type Start = Int where 0 <= it <= 100_000_000_000_000_000
 // With no `width`, a take keeps the widest that it has, or grows to fit its last frame.
 pub data Style { start: Start = 1, width: Width? = none }
 
-pub data Move { from: List<u8>, to: List<u8> }
-
 // Two files have the same frame under different padding, so they would get the same name.
 pub data Clash { first: List<u8>, second: List<u8> }
 
-data File { frame: Frame, width: Width, sequence: Size }
+// One of the take's sequences has a file for each pose from a cut to the next, padded to `width`.
+pub data Files { cut: Size, sequence: Size, width: Width }
 
-fn name_of(sequence: Sequence, frame: Frame, width: Width) -> List<u8> {
-  var name = List<u8>()
-  name.reserve(sequence.before.size + runs.max_digits + sequence.after.size)
-  name.extend(sequence.before)
-  runs.write_frame(edit name, frame, width)
-  name.extend(sequence.after)
-  name
+// The poses are cut into stretches, whose poses all have the same files. The `files` of stretch n
+// begin at `starts[n]`. `width` is the new padding.
+pub type Plan {
+  pub readonly shifts: List<Shift> = [],
+  pub readonly width: Width = 1,
+  files: List<Files> = [],
+  starts: List<Size> = [],
 }
 
-// Returns the files in the order of their frames, or fails if two of them clash.
-fn files_of(one: Take) -> List<File> {
-  var files = List<File>()
+pub fn Plan.files_of(self, shift: Shift) -> [Files] {
+  @files[@starts[shift.index]..@starts[shift.index + 1]]
+}
+
+// Returns the frames at which any run begins, or has just ended, in order.
+fn cuts_in(one: Take) -> List<Int> {
+  var cuts = List<Int>()
+  for sequence in one.sequences {
+    for run in sequence.runs {
+      cuts.push(run.first)
+      cuts.push(run.last + 1)
+    }
+  }
+
+  if not cuts.is_sorted() { cuts.sort_by_int(cut => cut) }
+  cuts.dedup()
+  cuts
+}
+
+// Returns the files from each cut to the next, in order.
+fn files_between(one: Take, cuts: [Int]) -> List<Files> {
+  var files = List<Files>()
   for index, sequence in one.sequences {
     for run in sequence.runs {
-      for frame in run.first..=run.last {
-        files.push(File { frame, width: run.width, sequence: index })
+      var cut = cuts.partition_point(frame => frame < run.first)
+      while cuts[cut] <= run.last {
+        files.push(Files { cut, sequence: index, width: run.width })
+        cut += 1
       }
     }
   }
 
   // The sort is stable, so files that clash end up side by side.
-  files.sort_by_int(file => file.frame)
-  for at in 1..files.size {
-    (a, b) = (files[at - 1], files[at])
-    if a.frame == b.frame and a.sequence == b.sequence {
-      sequence = one.sequences[a.sequence]
-      fail Clash {
-        first: name_of(sequence, a.frame, a.width),
-        second: name_of(sequence, b.frame, b.width),
-      }
-    }
-  }
-
+  files.sort_by_int(some_files => some_files.cut)
   files
 }
 
-// Passes `move_pose` the moves of each pose that changes, in the order to make them. If it fails
-// with a Clash, it has passed on nothing.
-pub fn plan<E>(one: Take, style: Style, move_pose: fn([Move]) fails E) {
-  files = files_of(one)
-  poses = files.chunks_by(file => file.frame)
+fn name_of(one: Take, files: Files, frame: Frame) -> List<u8> {
+  var name = copy one.sequences[files.sequence].before
+  runs.write_frame(edit name, frame, files.width)
+  name + one.sequences[files.sequence].after
+}
+
+pub fn plan(one: Take, style: Style) -> Plan {
+  cuts = cuts_in(one)
+  files = files_between(one, cuts)
+  var stretches = List<Stretch>(), starts = List<Size>(), widest: Width = 1
+  for at, next in files {
+    first = cuts[next.cut]
+    widest = max(widest, next.width)
+    if at == 0 or files[at - 1].cut != next.cut {
+      stretches.push(Stretch { first, size: cuts[next.cut + 1] - first })
+      starts.push(at)
+    } else if files[at - 1].sequence == next.sequence {
+      fail Clash { first: name_of(one, files[at - 1], first), second: name_of(one, next, first) }
+    }
+  }
+
+  starts.push(files.size)
 
   // One pose isn't a sequence. Its number may well be a year, or a size.
-  if poses.size < 2 { return }
+  pose_count = stretches.sum(stretch => stretch.size)
+  if pose_count < 2 { return Plan {} }
 
-  widest = files.max_by(file => file.width)?.width else panic("the take has poses")
-  width = style.width else max(widest, runs.digit_count(style.start + poses.size - 1))
-  var moves = List<Move>()
-  for shift in shifts.in_safe_order(poses.map(pose => Int(pose[0].frame)), style.start) {
-    moves.clear()
-    for file in poses[shift.to - style.start] {
-      from = name_of(one.sequences[file.sequence], shift.from, file.width)
-      to = name_of(one.sequences[file.sequence], shift.to, width)
-      if from != to { moves.push(Move { from, to }) }
-    }
-
-    if not moves.is_empty() { move_pose(moves) }
-  }
+  width = style.width else max(widest, runs.digit_count(style.start + pose_count - 1))
+  Plan { shifts: shifts.in_safe_order(stretches, style.start), width, files, starts }
 }

@@ -1,13 +1,53 @@
+import ./printer { Form, Printer }
+import ./script
 import ./samples { Burst, NamedPass, PassNaming, inventory_of, names_in, names_of, photos_of }
+import ./notation
 
 fn takes_in(listed: [List<u8>]) -> List<Take> {
   takes.of(inventory_of(listed), takes.Hints {}).takes
 }
 
+fn script_for(one: Take, style: Style) -> (List<u8>, Int) {
+  var printer = Printer.new(), form = Form.new(), out = List<u8>()
+  count =
+    script.print_take(one, plan(one, style), edit printer, edit form, text => out.extend(text))
+  printer.flush(text => out.extend(text))
+  (out, count)
+}
+
+data Move { from: List<u8>, to: List<u8> }
+
+// Splits a command into words as the shell does.
+fn words_of(command: [u8]) -> List<List<u8>> {
+  var words: List<List<u8>> = [[]], is_quoted = false, is_escaped = false
+  for byte in command {
+    if byte == '\'' and not is_escaped {
+      is_quoted = not is_quoted
+    } else if byte == ' ' and not is_quoted {
+      words.push([])
+    } else if byte != '\\' or is_quoted {
+      words[words.size - 1].push(byte)
+    }
+
+    is_escaped = byte == '\\' and not is_quoted
+  }
+
+  words
+}
+
+// Reads the moves of each pose back from the take's script.
+fn each_pose(one: Take, style: Style, move_pose: fn([Move])) {
+  text = script_for(one, style).0.replace(" \\\n  ", " ")
+  for line in text.split('\n') {
+    command = line.strip_prefix("move_pose ") else continue
+    move_pose(words_of(command).chunks(2).map(pair => Move { from: pair[0], to: pair[1] }))
+  }
+}
+
 fn planned(listed: Str, style: Style = Style {}) -> Text {
   var poses = List<Text>()
   for one in takes_in(names_in(listed)) {
-    plan(one, style, moves => {
+    each_pose(one, style, moves => {
       poses.push(moves.map(move => "{move.from.utf8_lossy()}>{move.to.utf8_lossy()}").join(" "))
     })
   }
@@ -30,7 +70,7 @@ expect planned("7.jpg 07.jpg") fails Clash { .. }
 fn renumbered(listed: [List<u8>], style: Style) -> Map<List<u8>, List<u8>> {
   var disk = Map.of(listed, name => (name, name))
   for one in takes_in(listed) {
-    plan(one, style, moves => {
+    each_pose(one, style, moves => {
       for move in moves {
         contents = disk.swap_remove(move.from) else panic("moved a file that isn't there")
         expect disk.put(move.to, contents) is none
@@ -100,4 +140,103 @@ test "the exposures of a pose stay together, however its passes are named" (
     earlier = Set.of(same_take.map(other => other.frame)).count(frame => frame < photo.frame)
     expect disk.get(photo.name_at(start + earlier)) == photo.name_at(photo.frame)
   }
+}
+
+// The plain version takes a file at a time, and spells each name in full.
+
+data PlainFile { frame: Frame, width: Width, sequence: Size }
+
+fn plain_name(one: Take, file: PlainFile, frame: Int, width: Int) -> List<u8> {
+  sequence = one.sequences[file.sequence]
+  concat([sequence.before, frame.zero_pad(width), sequence.after])
+}
+
+fn plain_files(one: Take) -> List<PlainFile> {
+  var files = List<PlainFile>()
+  for index, sequence in one.sequences {
+    for run in sequence.runs {
+      for frame in run.first..=run.last {
+        files.push(PlainFile { frame, width: run.width, sequence: index })
+      }
+    }
+  }
+
+  files.sort_by(file => file.frame)
+  for at in 1..files.size {
+    (a, b) = (files[at - 1], files[at])
+    if a.frame == b.frame and a.sequence == b.sequence {
+      fail Clash {
+        first: plain_name(one, a, a.frame, a.width),
+        second: plain_name(one, b, b.frame, b.width),
+      }
+    }
+  }
+
+  files
+}
+
+fn plain_quoted(name: [u8]) -> List<u8> { concat(["'", name.replace("'", `'\''`), "'"]) }
+
+fn plain_script(one: Take, style: Style) -> (List<u8>, Int) {
+  files = plain_files(one)
+  poses = files.chunks_by(file => file.frame)
+  if poses.size < 2 { return ([], 0) }
+
+  widest = files.map(file => file.width).max() else 1
+  width = style.width else max(widest, "{style.start + poses.size - 1}".size)
+  all = List.filled_by(poses.size, pose => pose)
+  rising = all.filter(pose => poses[pose][0].frame < style.start + pose)
+  var out = List<u8>(), count = 0
+  for pose in rising.reversed() + all[rising.size..].list() {
+    moves = poses[pose]
+      .map(file => Move {
+        from: plain_name(one, file, file.frame, file.width),
+        to: plain_name(one, file, style.start + pose, width),
+      })
+      .filter(move => move.from != move.to)
+    if moves.is_empty() { continue }
+    if count == 0 {
+      out.extend("\n# ")
+      notation.write_text(edit out, concat([one.before, "#", one.after]))
+      out.push('\n')
+    }
+
+    out.extend("move_pose")
+    for move in moves {
+      lead = if moves.size == 1 { " " } else { " \\\n  " }
+      out.extend(concat([lead, plain_quoted(move.from), " ", plain_quoted(move.to)]))
+    }
+
+    out.push('\n')
+    count += moves.size
+  }
+
+  (out, count)
+}
+
+fn expect_plain_script(listed: [List<u8>], style: Style) {
+  for one in takes_in(listed) {
+    expected = plain_script(one, style) catch clash {
+      _ = plan(one, style) catch found {
+        expect found == clash
+        continue
+      }
+
+      panic("the plan missed a clash")
+    }
+
+    expect script_for(one, style) == expected
+  }
+}
+
+test "the script matches a plain version's" (bursts: List<Burst>, start: u8, width: Width?) {
+  expect_plain_script(names_of(bursts), Style { start, width })
+}
+
+test "the script matches a plain version's where numbers gain digits" {
+  padding = each(1, 4)
+  frames = List.filled_by(1030, frame => frame).filter(frame => frame != 1020)
+  listed = frames.map(frame => "X1_{frame.zero_pad(padding)}.jpg".into_bytes())
+    + frames[95..105].map(frame => "X2_{frame.zero_pad(3)}.jpg".into_bytes())
+  expect_plain_script(listed, Style { start: each(0, 7, 9990), width: each(none, 2) })
 }

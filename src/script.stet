@@ -1,32 +1,93 @@
 // Writes a renumbering as a shell script, for someone to read and then run.
 import ./notation
-import ./renumbering { Move }
+import ./printer { Form, Printer }
+import ./renumbering { Files, Plan }
+import ./runs { Frame, Width, digit_count }
 import ./takes { Take }
 
 // The listing may be stale, and a disk may ignore case, so the script looks before it moves. It
 // looks at all of a pose's files first, so that a refusal doesn't split one.
 pub const preamble: [u8] = embed "preamble.sh"
 
-pub fn write_heading(edit out: List<u8>, one: Take) {
-  out.extend("\n# ")
-  notation.write_text(edit out, concat([one.before, "#", one.after]))
-  out.push('\n')
+fn heading(one: Take) -> List<u8> {
+  var line = copy "\n# ".bytes
+  notation.write_text(edit line, concat([one.before, "#", one.after]))
+  line.push('\n')
+  line
 }
 
-pub fn write_pose(edit out: List<u8>, moves: [Move]) {
-  out.extend("move_pose")
-  for move in moves {
-    out.extend(if moves.size == 1 { " " } else { " \\\n  " })
-    write_quoted(edit out, move.from)
-    out.push(' ')
-    write_quoted(edit out, move.to)
+// Prints a take's moves, and returns how many files they rename. `form` is scratch space.
+pub fn print_take<E>(
+  one: Take,
+  plan: Plan,
+  edit printer: Printer,
+  edit form: Form,
+  add: fn([u8]) fails E,
+) -> Int {
+  var total = 0
+  for shift in plan.shifts {
+    var moved = 0
+    while moved < shift.size {
+      pose = shift.next_pose(moved)
+      form.reset(shift.size - moved, shift.direction())
+      count = add_pose(
+        edit form,
+        one,
+        plan.files_of(shift),
+        shift.from + pose,
+        shift.to + pose,
+        plan.width,
+      )
+
+      // If a pose keeps its names, so do the higher ones of its stretch.
+      if count == 0 { break }
+
+      // The heading goes out with the first pose, so a tidy take has none.
+      if total == 0 { printer.print(heading(one), add) }
+      copies = printer.print_copies(edit form, add)
+      moved += copies
+      total += copies * count
+    }
   }
 
-  out.push('\n')
+  total
 }
 
-fn write_quoted(edit out: List<u8>, name: [u8]) {
-  out.push('\'')
-  if name.has('\'') { out.extend(name.replace("'", `'\''`)) } else { out.extend(name) }
-  out.push('\'')
+fn gets_new_name(file: Files, from: Frame, to: Frame, width: Width) -> Bool {
+  from != to or (file.width != width and digit_count(from) < max(file.width, width))
+}
+
+// Adds the command that moves one pose, and returns how many of its files get a new name.
+fn add_pose(
+  edit form: Form,
+  one: Take,
+  files: [Files],
+  from: Frame,
+  to: Frame,
+  width: Width,
+) -> Size {
+  count = files.count(file => gets_new_name(file, from, to, width))
+  if count == 0 { return 0 }
+
+  form.text.extend("move_pose")
+  for file in files {
+    if not gets_new_name(file, from, to, width) { continue }
+    sequence = one.sequences[file.sequence]
+    form.text.extend(if count == 1 { " '" } else { " \\\n  '" })
+    write_in_quotes(edit form.text, sequence.before)
+    form.add_frame(from, file.width)
+    write_in_quotes(edit form.text, sequence.after)
+    form.text.extend("' '")
+    write_in_quotes(edit form.text, sequence.before)
+    form.add_frame(to, width)
+    write_in_quotes(edit form.text, sequence.after)
+    form.text.push('\'')
+  }
+
+  form.text.push('\n')
+  count
+}
+
+fn write_in_quotes(edit out: List<u8>, text: [u8]) {
+  if text.has('\'') { out.extend(text.replace("'", `'\''`)) } else { out.extend(text) }
 }

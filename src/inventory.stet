@@ -4,6 +4,7 @@ import ./inference { Census, Position }
 import ./names
 import ./notation { Sequence }
 import ./runs { Collector, Run }
+import ./spread
 import ./tally { Tally }
 
 // Each name of the listing is here once. The names with no frame are `loose`. Both lists are
@@ -17,16 +18,12 @@ data Fragment { sequence: Sequence, counter: Size? }
 // The key is the family's template, without an extension.
 type Families = Map<List<u8>, List<Fragment>>
 
-// Less work than this isn't worth handing to another core.
-const min_part_size = 256
-const max_parts = 16
-
-fn part_count(items: Size) -> Size { (items / min_part_size).clamp(1, max_parts) }
-
 pub fn of(take tallies: List<Tally>, frame_position: Position?) -> Inventory {
   var families = families_in(tallies).into_list()
-  parts = part_count(families.size)
-  bounds = List.filled_by(parts + 1, part => families.size * part / parts)
+  bounds = List.filled_by(spread.part_count(families.size) + 1, part => {
+    Int(spread.part_start(families.size, part))
+  })
+
   shares = parallel.map_parts(edit families, bounds, (_, edit share) => {
     var found = Inventory { sequences: [], loose: [] }
     for edit family in share { found.add_family(family.0, family.1.take(), frame_position) }
@@ -46,15 +43,8 @@ pub fn of(take tallies: List<Tally>, frame_position: Position?) -> Inventory {
 }
 
 fn families_in(take tallies: List<Tally>) -> Families {
-  parts = part_count(tallies.sum(one => one.size()))
-  var families: Families = Map()
-  for share in take parallel.filled_by(parts, part => families_in_part(tallies, part, parts)) {
-    for (stem, fragments) in take share.into_list() {
-      families.get_or_insert(stem, []).append(fragments)
-    }
-  }
-
-  families
+  parts = spread.part_count(tallies.sum(one => one.size()))
+  spread.merged(parallel.filled_by(parts, part => families_in_part(tallies, part, parts)))
 }
 
 fn families_in_part(tallies: [Tally], part: Size, parts: Size) -> Families {

@@ -120,6 +120,11 @@ expect cut_extension(each("a.0001", "a.b/c", "a.v2_1", "a.", "a")).1.is_empty()
 expect cut_extension("a.1.cr2").1 == ".cr2".bytes and cut_extension("a.3fr").1 == ".3fr".bytes
 expect parts_of("1/a2/3_1234567890123456789").numbers.size == 3
 
+// Returns a number without its leading zeros.
+pub fn unpadded(number: [u8]) -> [u8] {
+  number[number.find_where(digit => digit != '0') else number.size - 1..]
+}
+
 // Returns the name with no padding in any of its numbers, so that sh010 and sh10 compare equal.
 pub fn without_padding(name: [u8]) -> List<u8> {
   parts = parts_of(name)

@@ -76,11 +76,13 @@ fn Reading.key(self, opening: Size, with_exposures: Bool) -> List<u8> {
 //
 // An unmarked number is only seen to be the exposure if it varies, so it may be one in beauty_1 and
 // beauty_2, and not in matte_1. The key that has the exposures in it joins those.
-pub fn Reading.keys(self) -> List<List<u8>> {
-  opening = @opening_number() else return []
-  var keys: List<List<u8>> = [@key(opening, with_exposures: false)]
+pub fn Reading.add_keys(self, edit keys: List<List<u8>>) {
+  opening = @opening_number() else return
+  key = @key(opening, with_exposures: false)
+
+  // The names of one take mostly have the same key without their exposures.
+  if keys.first() != key { keys.push(key) }
   if @roles.has(:exposure) { keys.push(@key(opening, with_exposures: true)) }
-  keys
 }
 
 // Returns the texts of a take's names, with * for the words that differ, and their numbers' roles.

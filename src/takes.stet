@@ -1,10 +1,11 @@
 // Gathers the sequences that show the same poses under different lighting.
 import graph { UnionFind }
 import ./inventory { Inventory }
-import ./names { Parts, without_padding }
+import ./names { Mark, Parts }
 import ./notation { Sequence }
 import ./passes { Reading, Role }
-import ./runs { value_of }
+import ./runs { Frame, value_of }
+import ./spread
 
 // Which number is the exposure, counting back from the extension. With 0, none is.
 pub type ExposurePosition = Int where it >= 0
@@ -19,48 +20,55 @@ pub data Take { before: List<u8>, after: List<u8>, sequences: List<Sequence> }
 // `other_file_count` is how many files are in no take.
 pub data Takes { takes: List<Take>, other_file_count: Size }
 
-// The sequences of a family share one list.
-type Roles = Frozen<List<Role>>
+// Neighbors in the inventory that differ only in their extension, from `first` up to `end`. `text`
+// is their name without it, and with 0 for the frame.
+data Stem { first: Size, end: Size, text: List<u8> }
 
-data Member { sequence: Sequence, roles: Roles }
+// The inventory's sequences, and what's known of them. Each stem has one of the families, and each
+// family has its numbers' roles, unless they aren't frames.
+data Archive {
+  sequences: [Sequence],
+  stems: List<Stem>,
+  families: List<Size>,
+  roles: List<List<Role>?>,
+}
 
-// A take that's being gathered. Its `after` has no extension yet.
-data Group { before: List<u8>, after: List<u8>, members: List<Member> }
+// The stems of a take that's being gathered, in order. It `is_joined` if their passes have names.
+data Group { stems: List<Size>, is_joined: Bool = false }
 
 // Passes are numbered from 0 or 1, so even if some are lost, the lowest number is below this.
 const first_pass_limit = 10
 
+// The values of each name's numbers.
+type Family = [List<Frame>]
+
 // Returns which number tells the passes of a family apart. Without a word to go by, it's better to
 // mistake a take for a pass than the other way around, since that can't split a pose.
-fn pass_counter(family: [Parts], frame: Size) -> Size? {
+fn pass_counter(family: Family, marks: [Mark], frame: Size) -> Size? {
   var guess: Size? = none
-  for number in reverse 0..family[0].numbers.size {
-    if number == frame { continue }
-    if family.all(parts => value_of(parts.numbers[number]) >= first_pass_limit) { continue }
-    match names.mark_after(family[0].texts[number]) {
-      :exposure => return number
-      :unmarked => if guess is none and varies(family, number) { guess = number }
-      :scene => {}
-    }
+  for number, mark in reverse marks {
+    if number == frame or mark is :scene { continue }
+    if family.all(values => values[number] >= first_pass_limit) { continue }
+    if mark is :exposure { return number }
+    if guess is none and varies(family, number) { guess = number }
   }
 
   guess
 }
 
-fn varies(family: [Parts], number: Size) -> Bool {
-  family.any(parts => value_of(parts.numbers[number]) != value_of(family[0].numbers[number]))
+fn varies(family: Family, number: Size) -> Bool {
+  family.any(values => values[number] != family[0][number])
 }
 
 // Returns what each number of a family counts.
-fn roles_of(family: [Parts], frame: Size, chosen: ExposurePosition?) -> List<Role> {
-  count = family[0].numbers.size
+fn roles_of(family: Family, marks: [Mark], frame: Size, chosen: ExposurePosition?) -> List<Role> {
   counter = match chosen {
-    some(position) => if 1 <= position <= count { count - position } else { none }
-    none => pass_counter(family, frame)
+    some(position) => if 1 <= position <= marks.size { marks.size - position } else { none }
+    none => pass_counter(family, marks, frame)
   }
 
-  List.filled_by(count, number => {
-    mark = names.mark_after(family[0].texts[number])
+  List.filled_by(marks.size, number => {
+    mark = marks[number]
     if number == frame { return Role.frame }
     if number == counter or (mark is :exposure and chosen is none) { return Role.exposure }
 
@@ -68,12 +76,13 @@ fn roles_of(family: [Parts], frame: Size, chosen: ExposurePosition?) -> List<Rol
     is_repeat = mark is not :scene
       and counter is some(known)
       and varies(family, number)
-      and family.all(parts => value_of(parts.numbers[number]) == value_of(parts.numbers[known]))
+      and family.all(values => values[number] == values[known])
     if is_repeat { Role.exposure } else { Role.other }
   })
 }
 
 fn write_without_passes(edit out: List<u8>, text: [u8], pass_words: [Text]) {
+  if pass_words.is_empty() { return out.extend(text) }
   for word in text.chunks_by(names.is_word_byte) {
     is_pass = pass_words.any(known => word.equals_no_case_ascii(known))
     if is_pass { out.push('*') } else { out.extend(word) }
@@ -102,119 +111,194 @@ fn counts_passes(sequence: Sequence) -> Bool {
     and sequence.runs.all(run => run.width <= 2 and run.last < 100 and run.first < first_pass_limit)
 }
 
-fn stem_of(sequence: Sequence) -> List<u8> {
-  concat([sequence.before, "0", names.cut_extension(sequence.after).0])
-}
-
-// Returns each sequence's outline and roles, or none if its family's numbers aren't frames.
-fn outlines(sequences: [Sequence], hints: Hints) -> List<(List<u8>, List<u8>, Roles)?> {
-  stems = sequences.map(stem_of)
-  var families = Map<List<u8>, List<Size>>()
-  for index, stem in stems {
-    families.get_or_insert(names.template_of(stem), []).push(index)
-  }
-
-  var found = List<(List<u8>, List<u8>, Roles)?>.filled(sequences.size, none)
-  for _, members in families {
-    if members.all(member => counts_passes(sequences[member])) { continue }
-    family = members.map(member => names.parts_of(stems[member]))
-    frame = names.parts_of(sequences[members[0]].before).numbers.size
-    roles = Frozen.of(roles_of(family, frame, hints.exposure))
-    for index, member in members {
-      (before, after) = outline(family[index], roles.value, hints.pass_words)
-      found[member] = (before, after, roles)
+fn stems_of(sequences: [Sequence]) -> List<Stem> {
+  var spans = List<(Size, Size)>()
+  for index, sequence in sequences {
+    if edit spans.last() is some(span) and have_one_stem(sequences[span.0], sequence) {
+      span.1 = index + 1
+    } else {
+      spans.push((index, index + 1))
     }
   }
 
-  found
+  spread.map(spans, ((first, end)) => {
+    text = concat([sequences[first].before, "0", names.cut_extension(sequences[first].after).0])
+    Stem { first, end, text }
+  })
+}
+
+fn have_one_stem(a: Sequence, b: Sequence) -> Bool {
+  a.before == b.before and names.cut_extension(a.after).0 == names.cut_extension(b.after).0
+}
+
+// Returns none if the family's numbers aren't frames.
+fn family_roles(
+  sequences: [Sequence],
+  stems: [Stem],
+  members: [Size],
+  hints: Hints,
+) -> List<Role>? {
+  if members.all(member => sequences[stems[member].first..stems[member].end].all(counts_passes)) {
+    return none
+  }
+
+  first = stems[members[0]]
+  var marks = List<Mark>(), frame = 0, text_start = 0
+  names.each_number(first.text, (index, start, end) => {
+    marks.push(names.mark_after(first.text[text_start..start]))
+    if start == sequences[first.first].before.size { frame = index }
+    text_start = end
+  })
+
+  family = spread.map(members, member => {
+    text = stems[member].text
+    var values = List<Frame>.filled(marks.size, 0)
+    names.each_number(text, (index, start, end) => { values[index] = value_of(text[start..end]) })
+    values
+  })
+
+  roles_of(family, marks, frame, hints.exposure)
+}
+
+fn Archive.new(sequences: [Sequence], hints: Hints) -> Archive {
+  stems = stems_of(sequences)
+  members = spread.grouped(stems.size, (stem, edit key) => {
+    names.write_template(edit key, stems[stem].text)
+  })
+
+  var families = List<Size>.filled(stems.size, 0)
+  for family, indexes in members {
+    for stem in indexes { families[stem] = family }
+  }
+
+  roles = spread.map(members, indexes => family_roles(sequences, stems, indexes, hints))
+  Archive { sequences, stems, families, roles }
+}
+
+fn Archive.sequences_of(self, stem: Size) -> [Sequence] {
+  @sequences[@stems[stem].first..@stems[stem].end]
+}
+
+fn Archive.reading(self, stem: Size) -> Reading {
+  roles = @roles[@families[stem]] else panic("a stem in a group has roles")
+  Reading { parts: names.parts_of(@stems[stem].text), roles }
+}
+
+// Writes a stem's outline with no padding, and a line feed for the frame. It has none if it has no
+// frame.
+fn Archive.write_key(self, edit key: List<u8>, stem: Size, pass_words: [Text]) {
+  roles = @roles[@families[stem]] else return
+  text = @stems[stem].text
+  var text_start = 0
+  names.each_number(text, (index, start, end) => {
+    write_without_passes(edit key, text[text_start..start], pass_words)
+    match roles[index] {
+      :frame => key.push('\n')
+      :exposure => key.push('*')
+      :other => key.extend(names.unpadded(text[start..end]))
+    }
+
+    text_start = end
+  })
+
+  write_without_passes(edit key, text[text_start..], pass_words)
 }
 
 pub fn of(take found: Inventory, hints: Hints) -> Takes {
-  var by_outline = Map<(List<u8>, List<u8>), Group>(), other_file_count = found.loose.size
-  outlined = outlines(found.sequences, hints)
-  for index, sequence in take found.sequences {
-    (before, after, roles) = outlined[index] else {
-      other_file_count += sequence.file_count()
-      continue
-    }
-
-    key = (without_padding(before), without_padding(after))
-    edit group = by_outline.get_or_insert_by(key, () => Group { before, after, members: [] })
-    group.members.push(Member { sequence, roles })
-  }
+  archive = Archive.new(found.sequences, hints)
+  by_outline = spread.grouped(archive.stems.size, (stem, edit key) => {
+    archive.write_key(edit key, stem, hints.pass_words)
+  })
 
   var groups = List<Group>()
-  for (_, group) in take by_outline.into_list() {
-    if group.members.any(member => names.is_picture(member.sequence.after)) {
-      groups.push(group)
-    } else {
-      other_file_count += group.members.sum(member => member.sequence.file_count())
+  for stems in take by_outline {
+    if stems.any(stem => archive.sequences_of(stem).any(one => names.is_picture(one.after))) {
+      groups.push(Group { stems })
     }
   }
 
   // Whole groups are joined, and only now, so that names can't split what numbers put together.
-  if hints.pass_words.is_empty() and hints.exposure != 0 { groups = join_named_passes(groups) }
+  if hints.pass_words.is_empty() and hints.exposure != 0 {
+    groups = archive.join_named_passes(groups)
+  }
 
-  var takes = List<Take>()
-  for group in take groups { takes.push(group.into_take()) }
-  Takes { takes, other_file_count }
-}
-
-fn Group.has_one_pose(self) -> Bool {
-  pose = @members[0].sequence.runs[0].first
-  @members.all(member => member.sequence.runs.all(run => run.first == pose and run.last == pose))
-}
-
-// Joins the groups that differ only in the names of their passes.
-fn join_named_passes(take groups: List<Group>) -> List<Group> {
-  var sets = UnionFind.new(), first_with_key = Map<List<u8>, Size>()
+  var takes = spread.map(groups, group => archive.empty_take(group, hints.pass_words))
+  all_stems = take archive.stems
   for index, group in groups {
-    if group.has_one_pose() { continue }
-    for member in group.members {
-      stem = stem_of(member.sequence)
-      for key in take Reading { parts: names.parts_of(stem), roles: member.roles.value }.keys() {
-        _ = sets.union(index, first_with_key.get_or_insert(key, index))
+    edit one = takes[index]
+    for stem in group.stems {
+      for edit sequence in found.sequences[all_stems[stem].first..all_stems[stem].end] {
+        one.sequences.push(replace(edit sequence, Sequence { before: [], after: [], runs: [] }))
       }
     }
   }
 
-  // The root of a set is its first group, which takes the members of the others.
-  roots = sets.labels(groups.size)
-  var grown = Set<Size>()
-  for index, root in roots {
-    if root == index { continue }
-    members = groups[index].members.take()
-    groups[root].members.append(members)
-    grown.add(root)
+  Takes { takes, other_file_count: found.loose.size + found.sequences.sum(one => one.file_count()) }
+}
+
+fn Archive.has_one_pose(self, group: Group) -> Bool {
+  pose = @sequences_of(group.stems[0])[0].runs[0].first
+  group.stems.all(stem => {
+    @sequences_of(stem).all(one => one.runs.all(run => run.first == pose and run.last == pose))
+  })
+}
+
+// Joins the groups that differ only in the names of their passes.
+fn Archive.join_named_passes(self, take groups: List<Group>) -> List<Group> {
+  keys = spread.map(groups, group => {
+    var found = List<List<u8>>()
+    if not @has_one_pose(group) {
+      for stem in group.stems { @reading(stem).add_keys(edit found) }
+    }
+
+    found
+  })
+
+  var sets = UnionFind.new(), first_with_key = Map<[u8], Size>()
+  first_with_key.reserve(keys.sum(found => found.size))
+  for index, found in keys {
+    for key in found {
+      _ = sets.union(index, first_with_key.get_or_insert(key, index))
+    }
   }
 
-  for root in grown { groups[root].outline_again() }
-  groups.retain(group => not group.members.is_empty())
+  // The root of a set is its first group, which takes the stems of the others.
+  for index, root in sets.labels(groups.size) {
+    if root == index { continue }
+    stems = groups[index].stems.take()
+    groups[root].stems.append(stems)
+    groups[root].is_joined = true
+  }
+
+  groups.retain(group => not group.stems.is_empty())
+  for edit group in groups {
+    if group.is_joined { group.stems.sort() }
+  }
+
   groups
 }
 
-// Puts the members back in the inventory's order, and a * in place of the words that differ.
-fn Group.outline_again(edit self) {
-  @members.sort_by(member => (member.sequence.before[..], member.sequence.after[..]))
-  stems = @members.map(member => stem_of(member.sequence))
-  readings = List.filled_by(stems.size, index => {
-    Reading { parts: names.parts_of(stems[index]), roles: @members[index].roles.value }
+// Returns a group's take, with room for its sequences.
+fn Archive.empty_take(self, group: Group, pass_words: [Text]) -> Take {
+  first = @reading(group.stems[0])
+  (before, after) = if group.is_joined {
+    // A * goes in place of the words that differ.
+    (texts, roles) = passes.in_common(group.stems.map(stem => @reading(stem)))
+    outline(Parts { texts: texts.map(text => text[..]), numbers: first.parts.numbers }, roles, [])
+  } else {
+    outline(first.parts, first.roles, pass_words)
+  }
+
+  var sequences = List<Sequence>()
+  sequences.reserve_exact(group.stems.sum(stem => @sequences_of(stem).size))
+  Take { before, after: after + @shared_extension(group), sequences }
+}
+
+fn Archive.shared_extension(self, group: Group) -> [u8] {
+  first = names.cut_extension(@sequences_of(group.stems[0])[0].after).1
+  is_shared = group.stems.all(stem => {
+    @sequences_of(stem).all(one => names.cut_extension(one.after).1 == first)
   })
 
-  (texts, roles) = passes.in_common(readings)
-  parts = Parts { texts: texts.map(text => text[..]), numbers: readings[0].parts.numbers }
-  (before, after) = outline(parts, roles, [])
-  @before = before
-  @after = after
-}
-
-fn Group.into_take(take self) -> Take {
-  var sequences = List<Sequence>()
-  for member in take @members { sequences.push(take member.sequence) }
-  Take { before: take @before, after: @after + shared_extension(sequences), sequences }
-}
-
-fn shared_extension(sequences: [Sequence]) -> [u8] {
-  first = names.cut_extension(sequences[0].after).1
-  if sequences.all(one => names.cut_extension(one.after).1 == first) { first } else { ".*" }
+  if is_shared { first } else { ".*" }
 }

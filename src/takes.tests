@@ -1,4 +1,5 @@
-import ./samples { Burst, inventory_of, names_in, names_of }
+import ./plain_takes
+import ./samples { Burst, NamedPass, PassNaming, inventory_of, names_in, names_of, photos_of }
 
 // Returns each take's outline and its number of sequences. A # stands for the frames from
 // 0001 to 0010.
@@ -143,4 +144,31 @@ test "the names of passes only ever join whole takes" (
       else panic("a sequence should be in just one take")
     expect part.sequences.all(sequence => whole.sequences.has(sequence))
   }
+}
+
+test "the takes match a plain version's" (
+  bursts: List<Burst>,
+  drawn: List<(List<Piece>, List<Piece>)>,
+  named: (List<NamedPass>, PassNaming),
+) {
+  photos = photos_of(named.0, named.1).map(photo => photo.name_at(photo.frame))
+  found = inventory_of(names_of(bursts) + odd_names(drawn) + photos)
+  for hints in [Hints {}, Hints { pass_words: ["key", "matte"] }, Hints { exposure: 2 }] {
+    expect of(found, hints) == plain_takes.takes_of(found, hints)
+  }
+}
+
+test "the takes of an archive that's spread over the cores match a plain version's" {
+  var listed = List<List<u8>>()
+  for shot in 1..=140 {
+    for pass in if shot % 4 == 0 { ["beauty", "matte"] } else { ["X1", "X2"] } {
+      for file in ["0001.cr2", "0001.jpg", "0003.cr2"] {
+        listed.push("./fox/sh{shot}/take01/{pass}/fox_sh{shot}_t01_{pass}_{file}".into_bytes())
+      }
+    }
+  }
+
+  found = inventory_of(listed)
+  expect of(found, Hints {}).takes.size == 140
+  expect of(found, Hints {}) == plain_takes.takes_of(found, Hints {})
 }

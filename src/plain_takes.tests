@@ -1,0 +1,209 @@
+// The plain version of takes.of, which works everything out again for each sequence, on one core.
+import graph { UnionFind }
+import ./inventory { Inventory }
+import ./names { Parts, without_padding }
+import ./notation { Sequence }
+import ./passes { Reading, Role }
+import ./runs { value_of }
+import ./takes { ExposurePosition, Hints, Take, Takes }
+
+type Roles = List<Role>
+
+data Member { sequence: Sequence, roles: Roles }
+
+// A take that's being gathered. Its `after` has no extension yet.
+data Group { before: List<u8>, after: List<u8>, members: List<Member> }
+
+// Passes are numbered from 0 or 1, so even if some are lost, the lowest number is below this.
+const first_pass_limit = 10
+
+// Returns which number tells the passes of a family apart. Without a word to go by, it's better to
+// mistake a take for a pass than the other way around, since that can't split a pose.
+fn pass_counter(family: [Parts], frame: Size) -> Size? {
+  var guess: Size? = none
+  for number in reverse 0..family[0].numbers.size {
+    if number == frame { continue }
+    if family.all(parts => value_of(parts.numbers[number]) >= first_pass_limit) { continue }
+    match names.mark_after(family[0].texts[number]) {
+      :exposure => return number
+      :unmarked => if guess is none and varies(family, number) { guess = number }
+      :scene => {}
+    }
+  }
+
+  guess
+}
+
+fn varies(family: [Parts], number: Size) -> Bool {
+  family.any(parts => value_of(parts.numbers[number]) != value_of(family[0].numbers[number]))
+}
+
+// Returns what each number of a family counts.
+fn roles_of(family: [Parts], frame: Size, chosen: ExposurePosition?) -> List<Role> {
+  count = family[0].numbers.size
+  counter = match chosen {
+    some(position) => if 1 <= position <= count { count - position } else { none }
+    none => pass_counter(family, frame)
+  }
+
+  List.filled_by(count, number => {
+    mark = names.mark_after(family[0].texts[number])
+    if number == frame { return Role.frame }
+    if number == counter or (mark is :exposure and chosen is none) { return Role.exposure }
+
+    // A pass's folder often repeats its number.
+    is_repeat = mark is not :scene
+      and counter is some(known)
+      and varies(family, number)
+      and family.all(parts => value_of(parts.numbers[number]) == value_of(parts.numbers[known]))
+    if is_repeat { Role.exposure } else { Role.other }
+  })
+}
+
+fn write_without_passes(edit out: List<u8>, text: [u8], pass_words: [Text]) {
+  for word in text.chunks_by(names.is_word_byte) {
+    is_pass = pass_words.any(known => word.equals_no_case_ascii(known))
+    if is_pass { out.push('*') } else { out.extend(word) }
+  }
+}
+
+// Returns the text on each side of the frame, with * in place of each exposure.
+fn outline(parts: Parts, roles: [Role], pass_words: [Text]) -> (List<u8>, List<u8>) {
+  var before = List<u8>(), text = List<u8>()
+  for index, number in parts.numbers {
+    write_without_passes(edit text, parts.texts[index], pass_words)
+    match roles[index] {
+      :frame => before = text.take()
+      :exposure => text.push('*')
+      :other => text.extend(number)
+    }
+  }
+
+  write_without_passes(edit text, parts.texts[parts.numbers.size], pass_words)
+  (before, text)
+}
+
+// In `pose7/light1.jpg` the only number that could be a frame is a pass.
+fn counts_passes(sequence: Sequence) -> Bool {
+  names.mark_after(sequence.before) is :exposure
+    and sequence.runs.all(run => run.width <= 2 and run.last < 100 and run.first < first_pass_limit)
+}
+
+fn stem_of(sequence: Sequence) -> List<u8> {
+  concat([sequence.before, "0", names.cut_extension(sequence.after).0])
+}
+
+// Returns each sequence's outline and roles, or none if its family's numbers aren't frames.
+fn outlines(sequences: [Sequence], hints: Hints) -> List<(List<u8>, List<u8>, Roles)?> {
+  stems = sequences.map(stem_of)
+  var families = Map<List<u8>, List<Size>>()
+  for index, stem in stems {
+    families.get_or_insert(names.template_of(stem), []).push(index)
+  }
+
+  var found = List<(List<u8>, List<u8>, Roles)?>.filled(sequences.size, none)
+  for _, members in families {
+    if members.all(member => counts_passes(sequences[member])) { continue }
+    family = members.map(member => names.parts_of(stems[member]))
+    frame = names.parts_of(sequences[members[0]].before).numbers.size
+    roles = roles_of(family, frame, hints.exposure)
+    for index, member in members {
+      (before, after) = outline(family[index], roles, hints.pass_words)
+      found[member] = (before, after, roles)
+    }
+  }
+
+  found
+}
+
+pub fn takes_of(take found: Inventory, hints: Hints) -> Takes {
+  var by_outline = Map<(List<u8>, List<u8>), Group>(), other_file_count = found.loose.size
+  outlined = outlines(found.sequences, hints)
+  for index, sequence in take found.sequences {
+    (before, after, roles) = outlined[index] else {
+      other_file_count += sequence.file_count()
+      continue
+    }
+
+    key = (without_padding(before), without_padding(after))
+    edit group = by_outline.get_or_insert_by(key, () => Group { before, after, members: [] })
+    group.members.push(Member { sequence, roles })
+  }
+
+  var groups = List<Group>()
+  for (_, group) in take by_outline.into_list() {
+    if group.members.any(member => names.is_picture(member.sequence.after)) {
+      groups.push(group)
+    } else {
+      other_file_count += group.members.sum(member => member.sequence.file_count())
+    }
+  }
+
+  // Whole groups are joined, and only now, so that names can't split what numbers put together.
+  if hints.pass_words.is_empty() and hints.exposure != 0 { groups = join_named_passes(groups) }
+
+  var takes = List<Take>()
+  for group in take groups { takes.push(group.into_take()) }
+  Takes { takes, other_file_count }
+}
+
+fn Group.has_one_pose(self) -> Bool {
+  pose = @members[0].sequence.runs[0].first
+  @members.all(member => member.sequence.runs.all(run => run.first == pose and run.last == pose))
+}
+
+// Joins the groups that differ only in the names of their passes.
+fn join_named_passes(take groups: List<Group>) -> List<Group> {
+  var sets = UnionFind.new(), first_with_key = Map<List<u8>, Size>()
+  for index, group in groups {
+    if group.has_one_pose() { continue }
+    for member in group.members {
+      stem = stem_of(member.sequence)
+      var keys = List<List<u8>>()
+      Reading { parts: names.parts_of(stem), roles: member.roles }.add_keys(edit keys)
+      for key in take keys {
+        _ = sets.union(index, first_with_key.get_or_insert(key, index))
+      }
+    }
+  }
+
+  // The root of a set is its first group, which takes the members of the others.
+  roots = sets.labels(groups.size)
+  var grown = Set<Size>()
+  for index, root in roots {
+    if root == index { continue }
+    members = groups[index].members.take()
+    groups[root].members.append(members)
+    grown.add(root)
+  }
+
+  for root in grown { groups[root].outline_again() }
+  groups.retain(group => not group.members.is_empty())
+  groups
+}
+
+// Puts the members back in the inventory's order, and a * in place of the words that differ.
+fn Group.outline_again(edit self) {
+  @members.sort_by(member => (member.sequence.before[..], member.sequence.after[..]))
+  stems = @members.map(member => stem_of(member.sequence))
+  readings = List.filled_by(stems.size, index => {
+    Reading { parts: names.parts_of(stems[index]), roles: @members[index].roles }
+  })
+
+  (texts, roles) = passes.in_common(readings)
+  parts = Parts { texts: texts.map(text => text[..]), numbers: readings[0].parts.numbers }
+  (before, after) = outline(parts, roles, [])
+  @before = before
+  @after = after
+}
+
+fn Group.into_take(take self) -> Take {
+  var sequences = List<Sequence>()
+  for member in take @members { sequences.push(take member.sequence) }
+  Take { before: take @before, after: @after + shared_extension(sequences), sequences }
+}
+
+fn shared_extension(sequences: [Sequence]) -> [u8] {
+  first = names.cut_extension(sequences[0].after).1
+  if sequences.all(one => names.cut_extension(one.after).1 == first) { first } else { ".*" }
+}

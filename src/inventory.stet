@@ -132,20 +132,15 @@ fn joined(take sequences: List<Sequence>) -> List<Sequence> {
   sequences
 }
 
-// Passes each line of the range notation to `add`.
+// Passes the range notation to `add`, some lines at a time.
 pub fn Inventory.write<E>(self, add: fn([u8]) fails E) {
-  var line = List<u8>()
-  for sequence in @sequences {
-    line.clear()
-    notation.write_ranges(edit line, sequence.before, sequence.runs, sequence.after)
-    line.push('\n')
-    add(line)
-  }
+  spread.write_each(@sequences, (sequence, edit out) => {
+    notation.write_ranges(edit out, sequence.before, sequence.runs, sequence.after)
+    out.push('\n')
+  }, add)
 
-  for name in @loose {
-    line.clear()
-    notation.write_text(edit line, name)
-    line.push('\n')
-    add(line)
-  }
+  spread.write_each(@loose, (name, edit out) => {
+    notation.write_text(edit out, name)
+    out.push('\n')
+  }, add)
 }

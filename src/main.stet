@@ -11,6 +11,7 @@ import ./reading
 import ./renumbering { Clash, Plan, Style }
 import ./runs
 import ./script
+import ./spread
 import ./takes { ExposurePosition, Takes }
 
 // Folds a listing of picture files, with one name on each line, into numbered sequences.
@@ -77,12 +78,14 @@ fn expand(file: cli.FileOrDash?) -> u8 {
 fn check(found: Takes) -> u8 {
   var count = 0
   io.with_stdout(add => {
-    for one in found.takes {
-      for problem in problems.of(one) {
-        add(problem.line())
-        count += 1
-      }
-    }
+    spread.write_each(
+      found.takes,
+      (one, edit out) => problems.write(edit out, one),
+      lines => {
+        add(lines)
+        count += lines.count(byte => byte == '\n')
+      },
+    )
   })
 
   summarize(count.with_noun("problem", "problems"), found)

@@ -1,5 +1,5 @@
 // Finds a take's missing frames, incomplete exposure sets and mixed padding.
-import ./names { without_padding }
+import ./names
 import ./notation { Sequence }
 import ./runs { Run, Width }
 import ./takes { Take }
@@ -10,28 +10,27 @@ pub table Kind | label: Str {
   padding      | "mixed padding"  // These files are padded unlike the rest.
 }
 
-pub data Problem { kind: Kind, files: Sequence }
-
-pub fn Problem.line(self) -> List<u8> {
-  var line = concat([@kind.label, ": "])
-  notation.write_ranges(edit line, @files.before, @files.runs, @files.after)
-  line.push('\n')
-  line
-}
+// Some of a take's sequences.
+type Sequences = [read Sequence]
 
 // Returns the frames that are in any of the sequences, in order, with a gap between any two runs.
-fn frames_in(sequences: [Sequence], width: Width) -> List<Run> {
-  var all = sequences.flat_map(sequence => sequence.runs), merged = List<Run>()
-  all.sort_by_int(run => run.first)
-  for run in all {
-    if edit merged.last() is some(top) and run.first <= top.last + 1 {
-      top.last = max(top.last, run.last)
+fn frames_in(sequences: Sequences, width: Width) -> List<Run> {
+  var all = List<Run>(), kept = 0
+  all.reserve(sequences.sum(sequence => sequence.runs.size))
+  for sequence in sequences { all.extend(sequence.runs) }
+  if sequences.size > 1 { all.sort_by_int(run => run.first) }
+  for at in 0..all.size {
+    run = all[at]
+    if kept > 0 and run.first <= all[kept - 1].last + 1 {
+      all[kept - 1].last = max(all[kept - 1].last, run.last)
     } else {
-      merged.push(Run { ..run, width })
+      all[kept] = Run { ..run, width }
+      kept += 1
     }
   }
 
-  merged
+  all.truncate(kept)
+  all
 }
 
 // Returns the frames of `whole` that `part` lacks. Both are as `frames_in` leaves them, and each
@@ -60,43 +59,72 @@ fn misfit(run: Run, width: Width) -> Run? {
 }
 
 // Returns the padding that fits the most files, and the widest if there's a tie.
-fn usual_width(sequences: [Sequence]) -> Width {
-  all = sequences.flat_map(sequence => sequence.runs)
-  Set.of(all.map(run => run.width)).keys().min_by(width => {
-    (all.filter_map(run => misfit(run, width)).sum(run => run.size()), -width)
-  }) else panic("a take has a picture")
-}
-
-pub fn of(one: Take) -> List<Problem> {
-  pictures = one.sequences.filter(sequence => names.is_picture(sequence.after))
-  width = usual_width(pictures)
-  poses = frames_in(pictures, width)
-  var found = List<Problem>()
-  span = Run { ..poses[0], last: poses[poses.size - 1].last }
-  report(edit found, :missing, one.before, lacking([span], poses), one.after)
-
-  // A pass has several spellings if its other numbers are padded in several ways.
-  passes = pictures.group_by(pass => (without_padding(pass.before), without_padding(pass.after)))
-  for _, spellings in passes {
-    usual = spellings.find_max_by(spelling => spelling.file_count()) else panic("groups have items")
-    absent = lacking(poses, frames_in(spellings, width))
-    report(edit found, :incomplete, spellings[usual].before, absent, spellings[usual].after)
-    for index, spelling in spellings {
-      odd = spelling.runs.filter_map(run => if index == usual { misfit(run, width) } else { run })
-      report(edit found, :padding, spelling.before, odd, spelling.after)
-    }
+fn usual_width(sequences: Sequences) -> Width {
+  var widths = List<Width>()
+  for sequence in sequences {
+    for run in sequence.runs { widths.push_unique(run.width) }
   }
 
-  found
+  if widths is [only] { return only }
+  widths.min_by(width => (misfit_count(sequences, width), -width))
+    else panic("a take has a picture")
 }
 
-fn report(
-  edit found: List<Problem>,
-  kind: Kind,
-  before: [u8],
-  take frames: List<Run>,
-  after: [u8],
-) {
+fn misfit_count(sequences: Sequences, width: Width) -> Int {
+  sequences.sum(sequence => sequence.runs.sum(run => misfit(run, width)?.size() else 0))
+}
+
+// Two spellings of a name differ only in their zeros, which add nothing to this.
+simd fn checksum(text: [u8]) -> Int { text.sum(byte => Int(byte ^ '0')) }
+
+// Calls `found` with the spellings of each pass, which has several if its other numbers are padded
+// in several ways.
+fn each_pass(pictures: Sequences, found: fn(Sequences)) {
+  var sums = pictures.map(pass => (checksum(pass.before), checksum(pass.after)))
+  sums.sort()
+  sums.dedup()
+  if sums.size == pictures.size {
+    for at in 0..pictures.size { found(pictures[at..at + 1]) }
+    return
+  }
+
+  passes = pictures.group_by(pass => {
+    (names.without_padding(pass.before), names.without_padding(pass.after))
+  })
+
+  for _, spellings in passes { found(spellings) }
+}
+
+// Writes a line for each of the take's problems.
+pub fn write(edit out: List<u8>, one: Take) {
+  var pictures = List<read Sequence>()
+  for sequence in one.sequences {
+    if names.is_picture(sequence.after) { pictures.push(sequence) }
+  }
+
+  width = usual_width(pictures)
+  poses = frames_in(pictures, width)
+  span = Run { ..poses[0], last: poses[poses.size - 1].last }
+  report(edit out, :missing, one.before, lacking([span], poses), one.after)
+
+  each_pass(pictures, spellings => {
+    usual = spellings.find_max_by(spelling => spelling.file_count()) else panic("groups have items")
+    if spellings[usual].runs != poses {
+      absent = lacking(poses, frames_in(spellings, width))
+      report(edit out, :incomplete, spellings[usual].before, absent, spellings[usual].after)
+    }
+
+    for index, spelling in spellings {
+      odd = spelling.runs.filter_map(run => if index == usual { misfit(run, width) } else { run })
+      report(edit out, :padding, spelling.before, odd, spelling.after)
+    }
+  })
+}
+
+fn report(edit out: List<u8>, kind: Kind, before: [u8], frames: [Run], after: [u8]) {
   if frames.is_empty() { return }
-  found.push(Problem { kind, files: Sequence { before, after, runs: frames } })
+  out.extend(kind.label)
+  out.extend(": ")
+  notation.write_ranges(edit out, before, frames, after)
+  out.push('\n')
 }

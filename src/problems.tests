@@ -1,12 +1,24 @@
-import ./samples { NamedPass, PassNaming, inventory_of, names_in, photos_of }
+import ./samples { Burst, NamedPass, PassNaming, inventory_of, names_in, names_of, photos_of }
 
+data Problem { kind: Kind, files: Sequence }
+
+fn printed(listed: [List<u8>]) -> List<u8> {
+  var out = List<u8>()
+  for one in takes.of(inventory_of(listed), takes.Hints {}).takes { write(edit out, one) }
+  out
+}
+
+// Reads the problems back from what's printed.
 fn problems_in(listed: [List<u8>]) -> List<Problem> {
-  takes.of(inventory_of(listed), takes.Hints {}).takes.flat_map(one => of(one))
+  printed(listed).lines().map(line => {
+    (label, some(ranges)) = line.cut_bytes(": ") else panic("a line has a label")
+    kind = Kind.all.first_where(kind => kind.label.bytes == label) else panic("it's a known one")
+    :sequence(files) = notation.parse(ranges) else panic("a problem has frames")
+    Problem { kind, files }
+  })
 }
 
-fn checked(listed: Str) -> Text {
-  problems_in(names_in(listed)).flat_map(problem => problem.line()).into_text_lossy()
-}
+fn checked(listed: Str) -> Text { printed(names_in(listed)).into_text_lossy() }
 
 expect checked("a8.jpg a9.jpg a10.jpg b0999.png b1000.png c1001.exr") == ""
 expect checked("a01.jpg a04.jpg a06.jpg") == "missing: a[02-03,05].jpg\n"
@@ -81,4 +93,84 @@ test "a named pass is incomplete just where it lacks a pose of its take" (
   }
 
   expect incomplete == wanted.difference(Set.of(listed))
+}
+
+// The plain version takes a frame at a time.
+
+fn plain_frames(sequences: [Sequence]) -> List<Int> {
+  var frames = Set<Int>()
+  for run in sequences.flat_map(sequence => sequence.runs) {
+    for frame in run.first..=run.last { frames.add(frame) }
+  }
+
+  frames.keys().sorted()
+}
+
+fn plain_runs(frames: [Int], width: Width) -> List<Run> {
+  var found = List<Run>()
+  for frame in frames {
+    if edit found.last() is some(run) and run.last + 1 == frame {
+      run.last = frame
+    } else {
+      found.push(Run { first: frame, last: frame, width })
+    }
+  }
+
+  found
+}
+
+fn plain_misfits(run: Run, width: Width) -> List<Int> {
+  List
+    .filled_by(run.size(), step => run.first + step)
+    .filter(frame => frame.zero_pad(run.width) != frame.zero_pad(width))
+}
+
+fn plain_problems(one: Take) -> List<Problem> {
+  pictures = one.sequences.filter(sequence => names.is_picture(sequence.after))
+  all = pictures.flat_map(sequence => sequence.runs)
+  width = all
+      .map(run => run.width)
+      .min_by(width => (all.sum(run => plain_misfits(run, width).size), -width))
+    else 1
+  poses = plain_frames(pictures)
+  gaps = List
+    .filled_by(poses[poses.size - 1] - poses[0], step => poses[0] + step)
+    .filter(frame => not poses.has(frame))
+  missing = Sequence { before: one.before, after: one.after, runs: plain_runs(gaps, width) }
+  var found: List<Problem> = [Problem { kind: :missing, files: missing }]
+  passes = pictures.group_by(pass => {
+    (names.without_padding(pass.before), names.without_padding(pass.after))
+  })
+
+  for _, spellings in passes {
+    usual = spellings.max_by(spelling => spelling.file_count()) else panic("groups have items")
+    present = plain_frames(spellings)
+    absent = plain_runs(poses.filter(frame => not present.has(frame)), width)
+    found.push(Problem { kind: :incomplete, files: Sequence { ..usual, runs: absent } })
+    for spelling in spellings {
+      misfits = spelling.runs.flat_map(run => plain_runs(plain_misfits(run, width), run.width))
+      odd = if spelling == usual { misfits } else { spelling.runs }
+      found.push(Problem { kind: :padding, files: Sequence { ..spelling, runs: odd } })
+    }
+  }
+
+  found.filter(problem => not problem.files.runs.is_empty())
+}
+
+test "the problems match a plain version's" (bursts: List<Burst>, photos: List<(Photo, Padding)>) {
+  respelled = photos.map(((photo, padding)) => concat(["sh{0.zero_pad(padding)}_", photo.name()]))
+  listed = names_of(bursts) + respelled
+  var expected = List<u8>()
+  for problem in takes.of(inventory_of(listed), takes.Hints {}).takes.flat_map(plain_problems) {
+    expected.extend("{problem.kind.label}: ")
+    notation.write_ranges(
+      edit expected,
+      problem.files.before,
+      problem.files.runs,
+      problem.files.after,
+    )
+    expected.push('\n')
+  }
+
+  expect printed(listed) == expected
 }

@@ -14,6 +14,31 @@ pub inline fn map<T: Any, U>(items: [T], f: pure fn(T) -> U) -> List<U> {
   if items.size < min_part_size { items.map(f) } else { parallel.map(items, f) }
 }
 
+// Passes `add` what `write` writes for each item, in order.
+pub inline fn write_each<T, E>(
+  items: [T],
+  write: pure fn(T, edit List<u8>),
+  add: fn([u8]) fails E,
+) {
+  var texts = List<List<u8>>()
+  for batch in items.chunks(2 * max_parts * min_part_size) {
+    texts.grow_to(part_count(batch.size), [])
+    texts.truncate(part_count(batch.size))
+    texts.parallel_each((part, edit text) => {
+      // Editing the lists where they are would have the cores fight over their sizes.
+      var own = text.take()
+      own.clear()
+      for item in batch[part_start(batch.size, part)..part_start(batch.size, part + 1)] {
+        write(item, edit own)
+      }
+
+      text = own
+    })
+
+    for text in texts { add(text) }
+  }
+}
+
 // Groups the numbers below `count` by the key that's written for each, and leaves out those whose
 // key is empty. The groups are in the order of their first numbers.
 pub inline fn grouped(count: Size, write_key: pure fn(Size, edit List<u8>)) -> List<List<Size>> {
@@ -58,4 +83,11 @@ test "groups keep their order across parts" {
 
   numbers = List.filled_by(count, number => Size(number)).filter(number => number % 4 > 0)
   expect groups == numbers.group_by(number => number % 4).values()
+}
+
+test "what's written keeps its order across parts and batches" {
+  items = List.filled_by(each(0, 5, 5000), number => u8(number % 251))
+  var out = List<u8>()
+  write_each(items, (item, edit text) => text.push(item), text => out.extend(text))
+  expect out == items
 }

@@ -11,7 +11,17 @@ const scene_words: List<Text> = [
 
 const exposure_words: List<Text> = ["x", "e", "ex", "exp", "exposure", "l", "light", "pass"]
 const separators = ascii_set("_-. ")
-const digits = ascii_set("0123456789")
+
+// A word of up to 8 letters and digits as one number, whatever its case. A longer one is 0.
+pub fn code_of(word: [u8]) -> u64 {
+  if word.size > 8 { return 0 }
+  var code: u64 = 0
+  for byte in word { code = code * 256 + (byte | 0x20) }
+  code
+}
+
+const scene_codes: List<u64> = scene_words.map(word => code_of(word))
+const exposure_codes: List<u64> = exposure_words.map(word => code_of(word))
 
 // Splits off the word that `text` ends with, and drops the one separator that may follow it.
 pub fn cut_last_word(text: [u8]) -> ([u8], [u8]) {
@@ -23,9 +33,9 @@ pub fn cut_last_word(text: [u8]) -> ([u8], [u8]) {
 
 // Returns the mark of the word that `text` ends with.
 pub fn mark_after(text: [u8]) -> Mark {
-  word = cut_last_word(text).1
-  if exposure_words.any(known => word.equals_no_case_ascii(known)) { return :exposure }
-  if scene_words.any(known => word.equals_no_case_ascii(known)) { :scene } else { :unmarked }
+  code = code_of(cut_last_word(text).1)
+  if exposure_codes.has(code) { return :exposure }
+  if scene_codes.has(code) { :scene } else { :unmarked }
 }
 
 // The name of a pass may have letters of any alphabet.
@@ -48,10 +58,13 @@ pub fn cut_extension(name: [u8]) -> ([u8], [u8]) {
 }
 
 fn cut_last_extension(name: [u8]) -> ([u8], [u8]) {
-  dot = name.find_last('.') else return (name, [])
-  tail = name[dot + 1..]
-  is_extension = tail.any(c => c.is_letter()) and tail.all(c => c.is_letter() or c.is_digit())
-  if is_extension { (name[..dot], name[dot..]) } else { (name, []) }
+  var has_letter = false
+  for at, byte in reverse name {
+    if byte == '.' and has_letter { return (name[..at], name[at..]) }
+    if byte.is_letter() { has_letter = true } else if not byte.is_digit() { break }
+  }
+
+  (name, [])
 }
 
 // A name taken apart. There's one more text than there are numbers, and they alternate.
@@ -61,9 +74,11 @@ pub data Parts { texts: List<[u8]>, numbers: List<[u8]> }
 pub inline fn each_number(name: [u8], found: fn(Size, Size, Size)) {
   var index: Size = 0, at: Size = 0
   loop {
-    start = at + name[at..].find_in_or_end(digits)
-    if start == name.size { return }
-    at = name.skip(start, digits)
+    // The texts and numbers are too short for a vector search to pay.
+    while at < name.size and not name[at].is_digit() { at += 1 }
+    if at == name.size { return }
+    start = at
+    while at < name.size and name[at].is_digit() { at += 1 }
     if at - start <= runs.max_digits {
       found(index, start, at)
       index += 1
@@ -71,8 +86,12 @@ pub inline fn each_number(name: [u8], found: fn(Size, Size, Size)) {
   }
 }
 
+const usual_number_count = 7
+
 pub fn parts_of(name: [u8]) -> Parts {
   var texts = List<[u8]>(), numbers = List<[u8]>(), text_start = 0
+  texts.reserve(usual_number_count + 1)
+  numbers.reserve(usual_number_count)
   each_number(name, (_, start, end) => {
     texts.push(name[text_start..start])
     numbers.push(name[start..end])
@@ -148,8 +167,11 @@ const picture_extensions: Set<List<u8>> = Set.of(
 
 const picture_templates: Set<List<u8>> = Set.of(picture_extensions.map(one => template_of(one)))
 
-pub fn is_picture(name: [u8]) -> Bool {
-  picture_extensions.has(cut_last_extension(name).1.lower_ascii())
+const picture_codes: List<u64> = picture_extensions.map(one => code_of(one[1..]))
+
+pub simd fn is_picture(name: [u8]) -> Bool {
+  extension = cut_last_extension(name).1
+  not extension.is_empty() and picture_codes.has(code_of(extension[1..]))
 }
 
 expect without_padding("sh010_00") == "sh10_0".bytes

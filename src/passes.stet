@@ -1,6 +1,5 @@
 // The rule for lighting passes that have names, such as beauty and matte. README.md states it.
 import ./names { Parts, is_word_byte }
-import ./runs
 
 // What one of a name's numbers counts.
 pub type Role = frame | exposure | other
@@ -10,6 +9,7 @@ pub data Reading { parts: Parts, roles: [Role] }
 
 // A pass's name can follow a number that one of these marks, or that an exposure word does.
 const opening_words: List<Text> = ["sh", "shot", "t", "tk", "take"]
+const opening_codes: List<u64> = opening_words.map(word => names.code_of(word))
 
 // Returns which number the name of the pass comes after.
 fn Reading.opening_number(self) -> Size? {
@@ -18,7 +18,7 @@ fn Reading.opening_number(self) -> Size? {
     (rest, word) = names.cut_last_word(text)
     follows_digit = if rest.last() is some(byte) { byte.is_digit() } else { index > 0 }
     if role is :frame or follows_digit { continue }
-    if opening_words.any(known => word.equals_no_case_ascii(known)) { return index }
+    if opening_codes.has(names.code_of(word)) { return index }
     if names.mark_after(text) is :exposure { return index }
   }
 
@@ -49,6 +49,7 @@ fn Reading.kept_end(self, index: Size) -> [u8] {
 // Returns all that tells this take from others. Line feeds divide it, since no name has one.
 fn Reading.key(self, opening: Size, with_exposures: Bool) -> List<u8> {
   var key = List<u8>()
+  key.reserve(@parts.texts.sum(text => text.size + 8))
   for index, text in @parts.texts {
     if index <= opening {
       key.extend(text)
@@ -63,7 +64,7 @@ fn Reading.key(self, opening: Size, with_exposures: Bool) -> List<u8> {
     if role is :frame {
       key.push('#')
     } else if role is :other or with_exposures {
-      key.extend_number(runs.value_of(@parts.numbers[index]), 10)
+      key.extend(names.unpadded(@parts.numbers[index]))
     }
 
     key.push('\n')

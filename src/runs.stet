@@ -16,12 +16,21 @@ pub fn digit_count(frame: Frame) -> Width {
 }
 
 pub fn value_of(number: [u8]) -> Frame {
-  number.parse_digits(10) else panic("a number has 1 to 18 digits")
+  require number.size <= max_digits
+
+  var value = 0
+  for digit in number { value = value * 10 + (digit - '0') }
+  value
 }
 
 pub fn write_frame(edit out: List<u8>, frame: Frame, width: Width) {
-  for _ in digit_count(frame)..width { out.push('0') }
-  out.extend_number(frame, 10)
+  var rest = u64(frame)
+  start = out.size
+  out.grow_by(max(width, digit_count(frame)), '0')
+  for at in reverse start..out.size {
+    out[at] = '0' + u8(rest % 10)
+    rest /= 10
+  }
 }
 
 test "a frame is padded, and never cut" (frame: Frame, width: Width) {

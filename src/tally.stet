@@ -254,6 +254,16 @@ fn Tally.sequence_of(self, key: Key, start: Size, take runs: List<Run>) -> Seque
   }
 }
 
+inline fn run_count(values: Values) -> Int {
+  var count = 0, carry: u64 = 0
+  for word in values {
+    count += (word & ~((word <<% 1) | carry)).count_ones()
+    carry = word >> 63
+  }
+
+  count
+}
+
 // Calls `found` with the first and the last value of each run, in order.
 inline fn each_run(values: Values, found: fn(Int, Int)) {
   var first = 0, carry: u64 = 0
@@ -271,7 +281,7 @@ inline fn each_run(values: Values, found: fn(Int, Int)) {
 
 // Passes on a series as one sequence. If its counter isn't known to be part of a number, it passes
 // on each name by itself, with no runs.
-fn Tally.spell(self, key: Key, values: Values, add: fn(take Sequence)) {
+simd fn Tally.spell(self, key: Key, values: Values, add: fn(take Sequence)) {
   (end, size) = (counter_in(key).end, counter_in(key).size)
   start = number_start(key) else return each_run(values, (first, last) => {
     for value in first..=last {
@@ -284,6 +294,7 @@ fn Tally.spell(self, key: Key, values: Values, add: fn(take Sequence)) {
 
   base = runs.value_of(key[start..end])
   var found = List<Run>()
+  found.reserve_exact(run_count(values))
   each_run(values, (first, last) => {
     found.push(Run { first: base + first, last: base + last, width: end - start })
   })
@@ -291,14 +302,18 @@ fn Tally.spell(self, key: Key, values: Values, add: fn(take Sequence)) {
   add(@sequence_of(key, start, found))
 }
 
-// Returns the series that a key of another tally has here.
-simd fn Tally.find_from(self, other: Tally, key: Key) -> read Series? {
+// Whether a series has so many runs that it pays to look for the rest of it in other tallies.
+simd fn is_ragged(values: Values) -> Bool { run_count(values) > 8 }
+
+// Returns the series that a key of another tally has here, if it's ragged.
+simd fn Tally.ragged_match(self, other: Tally, key: Key) -> read Series? {
   var own_key = key
   if key.load_le32(0) != 0 {
     own_key.store_le32(0, u32(try @heads.position(other.head_of(key))))
   }
 
-  @series[try @find(own_key, hash_of(own_key))]
+  series = @series[try @find(own_key, hash_of(own_key))]
+  if is_ragged(series.values) { series } else { none }
 }
 
 // Passes on one of `parts` shares of the names in the tallies, as sequences around the number that
@@ -307,12 +322,18 @@ pub fn each_sequence(tallies: [Tally], part: Size, parts: Size, add: fn(take Seq
   require part < parts
 
   for own, one in tallies {
-    // The first tally that has a series speaks for all of them.
+    // Where cores shared a folder or a shuffled listing, each has a ragged part of the series. The
+    // first of them speaks for all.
     for series in one.series[one.series.size * part / parts..one.series.size * (part + 1) / parts] {
-      if tallies[..own].any(other => other.find_from(one, series.key) is not none) { continue }
+      if not is_ragged(series.values) {
+        one.spell(series.key, series.values, add)
+        continue
+      }
+
+      if tallies[..own].any(other => other.ragged_match(one, series.key) is not none) { continue }
       var values = series.values
       for other in tallies[own + 1..] {
-        same = other.find_from(one, series.key) else continue
+        same = other.ragged_match(one, series.key) else continue
         for word, bits in same.values { values[word] |= bits }
       }
 

@@ -80,6 +80,28 @@ test "a thousand frames take one series, and large numbers none" {
   expect names_in([tally]) == Set.of(samples.map(sample => sample.name()))
 }
 
+test "the ragged parts of a series are joined, whichever tallies have them" {
+  lead = each(3, 67)
+  remainders: List<List<Int>> = [[0, 3], [1], [], [2]]
+  shares = remainders.map(places => {
+    List
+      .filled_by(200, at => Sample { ..frame(at), lead })
+      .filter(one => places.has(one.number % 4))
+  })
+
+  // A long name first gives the heads other numbers in some of the tallies.
+  tallies = shares.map(share => {
+    tally_of([Sample { ..frame(0), lead: if share.size > 50 { 70 } else { 0 } }] + share, 7)
+  })
+
+  var found = List<Sequence>()
+  each_sequence(tallies, 0, 1, sequence => {
+    if sequence.before.size == lead { found.push(sequence) }
+  })
+
+  expect found.map(sequence => sequence.runs) == [[Run { first: 0, last: 199, width: 5 }]]
+}
+
 test "many series outgrow their buckets" {
   samples = List.filled_by(3000, at => Sample { ..frame(at / 2), lead: 4 })
   tally = tally_of(samples, batch_size)

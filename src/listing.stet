@@ -94,6 +94,9 @@ pub fn Scanner.add_lines(edit self, text: [u8]) {
   }
 }
 
+// Whether the names have lately come in streaks, which are several times quicker to scan.
+pub fn Scanner.finds_streaks(self) -> Bool { @pause < max_pause }
+
 pub fn Scanner.finish(take self) -> Tally {
   if @pending.size > margin { @add("\n") }
   @pass_on_batch()

@@ -12,6 +12,8 @@ data Plan { chunk_size: Size where it > 0, chunks_per_turn: Size where it > 0, c
 // More cores would only wait for memory, and in a shuffled listing each needs a whole tally.
 const max_cores = 8
 const min_bytes_per_core = 1 << 20
+const turns_per_core = 16
+const usual_chunk_size = 1 << 17
 
 // The last line of a chunk usually ends within this many bytes after it.
 const usual_overhang = 512
@@ -22,21 +24,45 @@ pub fn tallies_of(path: Path?, frame: Position?) -> List<Tally> {
   size = input.size() else 0
   if size >= min_bytes_per_core and input.position() == 0 and open_file(path) is some(file) {
     core_count = min(min(cores.count(), max_cores), size / min_bytes_per_core)
-    return scan_file(file, size, frame, Plan {
-      chunk_size: 1 << 17,
-      chunks_per_turn: 8,
-      core_count,
-    })
+    chunks_per_turn = size.ceil_div(core_count * turns_per_core * usual_chunk_size)
+    scan_file(file, size, frame, Plan { chunk_size: usual_chunk_size, chunks_per_turn, core_count })
+  } else {
+    [scan_stream(input, frame, piece_size: 1 << 19)]
   }
+}
 
-  // One core keeps up with a pipe, since it scans while the writer fills the pipe again.
+// One core keeps up with a pipe while the names come in streaks, since it scans as the writer fills
+// the pipe again. Otherwise it takes two, with one reading pieces of `piece_size` for the other.
+fn scan_stream(take input: io.Reader, frame: Position?, piece_size: Size) -> Tally {
   var scanner = Scanner.new(frame)
-  while input.fill(1) > 0 {
+  while input.position() < 2 * piece_size or scanner.finds_streaks() {
+    if input.fill(1) == 0 { return scanner.finish() }
     scanner.add(input.buffered())
     input.skip(input.buffered().size)
   }
 
-  [scanner.finish()]
+  (finished, _) = cores.fold_stream(
+    input,
+    (edit rest) => next_piece(edit rest, piece_size),
+    :in_order,
+    scanner,
+    (take piece) => piece,
+    (edit scanning, take piece) => scanning.add(piece),
+  )
+
+  finished.finish()
+}
+
+fn next_piece(edit input: io.Reader, size: Size) -> List<u8>? {
+  var piece = List<u8>()
+  piece.reserve_exact(size)
+  while piece.size < size and input.fill(1) > 0 {
+    more = input.buffered().first_items(size - piece.size)
+    piece.extend(more)
+    input.skip(more.size)
+  }
+
+  if piece.is_empty() { none } else { piece }
 }
 
 fn open_file(path: Path?) -> io.File? {

@@ -38,3 +38,10 @@ test "a file that has grown is read as it was, and one that has shrunk is refuse
     == inventory_of([copy "a1".bytes])
   expect scan_file(io.open("listing"), 7, none, plan) fails io.Error { reason: :busy, .. }
 }
+
+test "a stream with no streaks is read on one core and scanned on another" {
+  listed = List.filled_by(9000, at => "{at % 9}_{at * 7 % 1000}.jpg".into_bytes())
+  Fs.files["listing"] = listing_of(listed)
+  found = scan_stream(io.reader("listing"), none, piece_size: 100)
+  expect inventory.of([found], none) == inventory_of(listed)
+}

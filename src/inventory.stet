@@ -36,10 +36,9 @@ pub fn of(take tallies: List<Tally>, frame_position: Position?) -> Inventory {
     loose.append(take share.loose)
   }
 
-  parallel.sort_owned(edit sequences, (a, b) => a.comes_before(b))
   parallel.sort_owned(edit loose, (a, b) => a < b)
   loose.dedup()
-  Inventory { sequences: joined(sequences), loose }
+  Inventory { sequences: sorted_and_joined(sequences), loose }
 }
 
 fn families_in(take tallies: List<Tally>) -> Families {
@@ -106,30 +105,55 @@ fn Fragment.each_name(self, found: fn([u8])) {
   @sequence.each_name(found)
 }
 
-// Joins the neighbors that have the same text around their frames.
-fn joined(take sequences: List<Sequence>) -> List<Sequence> {
-  var kept = 0, start = 0
-  while start < sequences.size {
-    var end = start + 1
-    while end < sequences.size
-        and sequences[end].after == sequences[start].after
-        and sequences[end].before == sequences[start].before {
+// Sixteen bytes of a sequence's name, which settle most comparisons without a visit to its memory.
+data SortKey { high: u64, low: u64, index: Size }
+
+fn word_at(text: [u8], at: Size) -> u64 {
+  text[min(at, text.size)..].first_items(8).load_le64_padded().swap_bytes()
+}
+
+fn sort_keys(sequences: [Sequence]) -> List<SortKey> {
+  first = sequences.first() else return []
+  var shared = first.before[..]
+  for sequence in sequences { shared = shared.common_prefix(sequence.before) }
+
+  var keys = List.filled_by(sequences.size, index => {
+    before = sequences[index].before
+    SortKey { high: word_at(before, shared.size), low: word_at(before, shared.size + 8), index }
+  })
+
+  parallel.sort_with(edit keys, (a, b) => {
+    if a.high != b.high { return a.high < b.high }
+    if a.low != b.low { return a.low < b.low }
+    sequences[a.index].comes_before(sequences[b.index])
+  })
+
+  keys
+}
+
+// Sorts the sequences, and joins those that have the same text around their frames.
+fn sorted_and_joined(take sequences: List<Sequence>) -> List<Sequence> {
+  keys = sort_keys(sequences)
+  var found = List<Sequence>(), at = 0
+  found.reserve_exact(keys.size)
+  while at < keys.size {
+    var sequence = replace(edit sequences[keys[at].index], Sequence.empty())
+    var more = Collector.new(), end = at + 1
+    while keys.get(end) is some(next)
+        and (next.high, next.low) == (keys[at].high, keys[at].low)
+        and sequences[next.index].after == sequence.after
+        and sequences[next.index].before == sequence.before {
+      if end == at + 1 { more.add_runs(sequence.runs) }
+      more.add_runs(sequences[next.index].runs)
       end += 1
     }
 
-    if end > start + 1 {
-      var collector = Collector.new()
-      for sequence in sequences[start..end] { collector.add_runs(sequence.runs) }
-      sequences[start].runs = collector.finish()
-    }
-
-    sequences.swap(kept, start)
-    kept += 1
-    start = end
+    if end > at + 1 { sequence.runs = more.finish() }
+    found.push(sequence)
+    at = end
   }
 
-  sequences.truncate(kept)
-  sequences
+  found
 }
 
 // Passes the range notation to `add`, some lines at a time.

@@ -133,6 +133,8 @@ fn expect_plain_grouping(listed: [List<u8>]) {
   }
 
   expect groups == plain_groups(listed)
+  expect found.sequences.is_sorted_by(sequence => (sequence.before[..], sequence.after[..]))
+  expect found.loose == groups.loose.keys().sorted()
 }
 
 test "the grouping matches a plain version's" (bursts: List<Burst>) {

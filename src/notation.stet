@@ -8,6 +8,8 @@ import ./runs { Run, max_digits, write_frame }
 // The names that have one of the frames in `runs` between `before` and `after`.
 pub data Sequence { before: List<u8>, after: List<u8>, runs: List<Run> }
 
+pub fn Sequence.empty() -> Sequence { Sequence { before: [], after: [], runs: [] } }
+
 pub fn Sequence.file_count(self) -> Size { @runs.sum(run => run.size()) }
 
 // Sequences are sorted by the text before the frame, and then by the text after it.

@@ -228,7 +228,7 @@ pub fn of(take found: Inventory, hints: Hints) -> Takes {
     edit one = takes[index]
     for stem in group.stems {
       for edit sequence in found.sequences[all_stems[stem].first..all_stems[stem].end] {
-        one.sequences.push(replace(edit sequence, Sequence { before: [], after: [], runs: [] }))
+        one.sequences.push(replace(edit sequence, Sequence.empty()))
       }
     }
   }

@@ -214,13 +214,16 @@ pub simd fn Tally.add_batch(edit self, edit begun: Batch, edit next: Batch) {
   @guess(edit next)
 }
 
-// Finds the series that each name is probably in, with no branch that depends on the name.
+// Returns the series that a key is probably in, with no branch that depends on the key.
+inline fn Tally.likely_index(self, hash: u32) -> u32 {
+  bucket = @buckets[@home(hash)]
+  bucket.indexes[bucket.slots_with(hash).trailing_zeros() % 8]
+}
+
 inline fn Tally.guess(self, edit batch: Batch) {
   if @series.is_empty() { return }
   for at in 0..batch.size {
-    hash = batch.hashes[at]
-    bucket = @buckets[@home(hash)]
-    index = bucket.indexes[bucket.slots_with(hash).trailing_zeros() % 8]
+    index = @likely_index(batch.hashes[at])
     batch.guesses[at] = index
     @series[index].key.prefetch(0)
     @series[index].values.prefetch(batch.values[at] / 64)
@@ -316,28 +319,44 @@ simd fn Tally.ragged_match(self, other: Tally, key: Key) -> read Series? {
   if is_ragged(series.values) { series } else { none }
 }
 
+simd fn Tally.prefetch_matches(self, others: [Series]) {
+  for series in others { @buckets.prefetch(@home(hash_of(series.key))) }
+  for series in others { @series.prefetch(@likely_index(hash_of(series.key))) }
+}
+
+// Where cores shared a folder or a shuffled listing, each has a ragged part of a series. This
+// returns all the parts for the first tally that has one, and none for the others.
+fn whole_values(tallies: [Tally], own: Size, series: Series) -> Values? {
+  if not is_ragged(series.values) { return series.values }
+  one = tallies[own]
+  if tallies[..own].any(other => other.ragged_match(one, series.key) is not none) { return none }
+
+  var values = series.values
+  for other in tallies[own + 1..] {
+    same = other.ragged_match(one, series.key) else continue
+    for word, bits in same.values { values[word] |= bits }
+  }
+
+  values
+}
+
 // Passes on one of `parts` shares of the names in the tallies, as sequences around the number that
 // had the counter, or as a name in `before` with no runs. A name may come more than once.
 pub fn each_sequence(tallies: [Tally], part: Size, parts: Size, add: fn(take Sequence)) {
   require part < parts
 
   for own, one in tallies {
-    // Where cores shared a folder or a shuffled listing, each has a ragged part of the series. The
-    // first of them speaks for all.
-    for series in one.series[one.series.size * part / parts..one.series.size * (part + 1) / parts] {
-      if not is_ragged(series.values) {
-        one.spell(series.key, series.values, add)
-        continue
+    share = one.series[one.series.size * part / parts..one.series.size * (part + 1) / parts]
+    for some_series in share.chunks(32) {
+      if is_ragged(some_series[0].values) {
+        for other in if own == 0 { tallies[1..] } else { tallies[..1] } {
+          other.prefetch_matches(some_series)
+        }
       }
 
-      if tallies[..own].any(other => other.ragged_match(one, series.key) is not none) { continue }
-      var values = series.values
-      for other in tallies[own + 1..] {
-        same = other.ragged_match(one, series.key) else continue
-        for word, bits in same.values { values[word] |= bits }
+      for series in some_series {
+        if whole_values(tallies, own, series) is some(values) { one.spell(series.key, values, add) }
       }
-
-      one.spell(series.key, values, add)
     }
 
     for index in one.scattered.size * part / parts..one.scattered.size * (part + 1) / parts {

@@ -2,6 +2,7 @@
 import cli
 import io
 import parallel
+import tasks
 import ./inference { Position }
 import ./inventory { Inventory }
 import ./notation
@@ -50,9 +51,13 @@ fn read_takes(file: cli.FileOrDash?, options: Options) -> Takes {
   takes.of(read_inventory(file, options.frame), hints)
 }
 
+// Ends the program without freeing the sequences one by one, which would take up to a tenth of the
+// run.
+fn finish(exit_code: u8) -> never { tasks.quit(exit_code) }
+
 fn print_ranges(found: Inventory) -> u8 {
   io.with_stdout(add => found.write(add))
-  0
+  finish(0)
 }
 
 fn expand(file: cli.FileOrDash?) -> u8 {
@@ -89,7 +94,7 @@ fn check(found: Takes) -> u8 {
   })
 
   summarize(count.with_noun("problem", "problems"), found)
-  if count == 0 { 0 } else { 1 }
+  finish(if count == 0 { 0 } else { 1 })
 }
 
 type Outcome = planned(Plan) | refused(Clash)
@@ -120,7 +125,7 @@ fn renumber(found: Takes, style: Style) -> u8 {
   })
 
   summarize("{count.with_noun("file", "files")} to rename", found)
-  if has_clash { 1 } else { 0 }
+  finish(if has_clash { 1 } else { 0 })
 }
 
 fn summarize(outcome: Str, found: Takes) {

@@ -102,7 +102,7 @@ type Outcome = planned(Plan) | refused(Clash)
 fn renumber(found: Takes, style: Style) -> u8 {
   var count = 0, has_clash = false, out = Printer.new(), form = Form.new()
   io.with_stdout(add => {
-    add(script.preamble)
+    out.print(script.preamble, add)
     for batch in found.takes.chunks(takes_per_batch) {
       outcomes = parallel.map(batch, one => {
         Outcome.planned(renumbering.plan(one, style)) catch clash { :refused(clash) }

@@ -5,7 +5,9 @@
 import arrays
 import ./runs { Frame, Width, digit_count }
 
-const buffer_size = 1 << 17
+// The output is passed on in whole, aligned pieces, which the system takes fastest. One fills a
+// pipe.
+const piece_size = 1 << 16
 const block_size = 64
 
 // Whether the frames count up or down.
@@ -51,21 +53,28 @@ pub fn Form.add_frame(edit self, frame: Frame, width: Width) {
   @count = min(@count, 1 + if @direction is :up { highest - first } else { first - lowest })
 }
 
-pub type Printer { buffer: List<u8> = [], used: Size = 0 }
+// `used` bytes of the buffer have yet to be passed on, and `passed` bytes came before them.
+pub type Printer { buffer: List<u8> = [], used: Size = 0, passed: Int = 0 }
 
 pub fn Printer.new() -> Printer { Printer {} }
 
-// Passes on all that has been printed.
-pub fn Printer.flush<E>(edit self, add: fn([u8]) fails E) {
-  used = replace(edit @used, 0)
-  if used > 0 { add(@buffer[..used]) }
+fn Printer.pass_on<E>(edit self, size: Size, add: fn([u8]) fails E) {
+  if size == 0 { return }
+  add(@buffer[..size])
+  @buffer.copy_items(size, 0, @used - size)
+  @used -= size
+  @passed += size
 }
 
+// Passes on all that has been printed.
+pub fn Printer.flush<E>(edit self, add: fn([u8]) fails E) { @pass_on(@used, add) }
+
 // Makes room for at least one of `count` texts of `size` bytes, and a block after them. Returns how
-// many fit.
+// many it's for.
 fn Printer.make_room<E>(edit self, size: Size, count: Int, add: fn([u8]) fails E) -> Size {
-  if @used + size > buffer_size { @flush(add) }
-  fitting = min(count, max((buffer_size - @used) / size, 1))
+  excess = (@passed + @used) % piece_size
+  if excess < @used { @pass_on(@used - excess, add) }
+  fitting = min(count, (piece_size - excess).ceil_div(size))
   @buffer.grow_to(@used + fitting * size + block_size, 0)
   fitting
 }

@@ -37,8 +37,8 @@ test "the copies of a form are what spelling each would give" (
 }
 
 test "texts of any size come out whole and in order" {
-  size = each(200, buffer_size / 2, buffer_size + 1)
-  count = 3 * buffer_size / size + 1
+  size = each(200, piece_size / 2, piece_size + 1)
+  count = 3 * piece_size / size + 1
   var printer = Printer.new(), form = Form.new(), out = List<u8>(), expected = "start"
   printer.print("start", piece => out.extend(piece))
   form.reset(count, :up)

@@ -48,8 +48,11 @@ fn cuts_in(one: Take) -> List<Int> {
 fn files_between(one: Take, cuts: [Int]) -> List<Files> {
   var files = List<Files>()
   for index, sequence in one.sequences {
+    var cut = 0
     for run in sequence.runs {
-      var cut = cuts.partition_point(frame => frame < run.first)
+      // A run usually begins at the cut after the one that ended the run before it.
+      is_next = cuts.get(cut + 1) == run.first
+      cut = if is_next { cut + 1 } else { cuts.partition_point(frame => frame < run.first) }
       while cuts[cut] <= run.last {
         files.push(Files { cut, sequence: index, width: run.width })
         cut += 1
@@ -58,7 +61,7 @@ fn files_between(one: Take, cuts: [Int]) -> List<Files> {
   }
 
   // The sort is stable, so files that clash end up side by side.
-  files.sort_by_int(some_files => some_files.cut)
+  if not files.is_sorted_by(next => next.cut) { files.sort_by_int(next => next.cut) }
   files
 }
 

@@ -1,5 +1,8 @@
 // Runs of consecutive frame numbers, and how their digits are spelled.
 
+import arrays
+import parallel
+
 // A longer span of digits wouldn't fit in an Int, so it counts as text.
 pub const max_digits = 18
 
@@ -10,6 +13,8 @@ pub type Frame = Int where 0 <= it < 1_000_000_000_000_000_000
 pub data Run { first: Frame, last: Frame, width: Width } where first <= last
 
 pub fn Run.size(self) -> Int { @last - @first + 1 }
+
+const powers_of_ten: [Int; max_digits + 1] = arrays.filled_by(n => 10.pow(n))
 
 pub fn digit_count(frame: Frame) -> Width {
   if frame == 0 { 1 } else { u64(frame).ilog10() + 1 }
@@ -24,13 +29,8 @@ pub fn value_of(number: [u8]) -> Frame {
 }
 
 pub fn write_frame(edit out: List<u8>, frame: Frame, width: Width) {
-  var rest = u64(frame)
-  start = out.size
-  out.grow_by(max(width, digit_count(frame)), '0')
-  for at in reverse start..out.size {
-    out[at] = '0' + u8(rest % 10)
-    rest /= 10
-  }
+  for _ in digit_count(frame)..width { out.push('0') }
+  out.extend_number(frame, 10)
 }
 
 test "a frame is padded, and never cut" (frame: Frame, width: Width) {
@@ -43,7 +43,7 @@ test "a frame is padded, and never cut" (frame: Frame, width: Width) {
 // Numerals sort by length and then by value, and adding 1 gives the next of the same length.
 pub type Numeral = Int
 
-pub fn numeral_of(frame: Frame, width: Width) -> Numeral { 10.pow(width) + frame }
+pub fn numeral_of(frame: Frame, width: Width) -> Numeral { powers_of_ten[width] + frame }
 
 fn width_of(numeral: Numeral) -> Width { u64(numeral).ilog10() }
 
@@ -66,7 +66,7 @@ pub fn Collector.add_runs(edit self, runs: [Run]) {
     var first: Int = run.first
     while first <= run.last {
       width = max(run.width, digit_count(first))
-      last = min(run.last, 10.pow(width) - 1)
+      last = min(run.last, powers_of_ten[width] - 1)
       @add(numeral_of(first, width), numeral_of(last, width))
       first = last + 1
     }
@@ -75,12 +75,12 @@ pub fn Collector.add_runs(edit self, runs: [Run]) {
 
 // Returns runs that spell each numeral once, in the order of their first frames.
 pub fn Collector.finish(take self) -> List<Run> {
-  @spans.sort_by_int(span => span.0)
+  parallel.sort_by_int(edit @spans, span => span.0)
   var found = List<Run>(), unseen = 0
   for (from, to) in @spans {
     if to < unseen { continue }
     width = width_of(from)
-    one = 10.pow(width)
+    one = powers_of_ten[width]
     (first, last) = (max(from, unseen) - one, to - one)
     unseen = to + 1
     if edit found.last() is some(run)
@@ -92,6 +92,6 @@ pub fn Collector.finish(take self) -> List<Run> {
     }
   }
 
-  found.sort_by_int(run => run.first)
+  if not found.is_sorted_by(run => run.first) { found.sort_by_int(run => run.first) }
   found
 }

@@ -19,7 +19,7 @@ data Fragment { sequence: Sequence, counter: Size? }
 type Families = Map<List<u8>, List<Fragment>>
 
 pub fn of(take tallies: List<Tally>, frame_position: Position?) -> Inventory {
-  var families = families_in(tallies).into_list()
+  var families = spread.merged(families_in(tallies)).into_list()
   bounds = List.filled_by(spread.part_count(families.size) + 1, part => {
     Int(spread.part_start(families.size, part))
   })
@@ -32,7 +32,12 @@ pub fn of(take tallies: List<Tally>, frame_position: Position?) -> Inventory {
 
   var sequences = List<Sequence>(), loose = List<List<u8>>()
   for share in take shares {
-    sequences.append(take share.sequences)
+    if sequences.is_empty() {
+      sequences = take share.sequences
+    } else {
+      sequences.append(take share.sequences)
+    }
+
     loose.append(take share.loose)
   }
 
@@ -41,9 +46,10 @@ pub fn of(take tallies: List<Tally>, frame_position: Position?) -> Inventory {
   Inventory { sequences: sorted_and_joined(sequences), loose }
 }
 
-fn families_in(take tallies: List<Tally>) -> Families {
+// Returns the families that each core found. The tallies are freed before those are merged.
+fn families_in(take tallies: List<Tally>) -> List<Families> {
   parts = spread.part_count(tallies.sum(one => one.size()))
-  spread.merged(parallel.filled_by(parts, part => families_in_part(tallies, part, parts)))
+  parallel.filled_by(parts, part => families_in_part(tallies, part, parts))
 }
 
 fn families_in_part(tallies: [Tally], part: Size, parts: Size) -> Families {
@@ -76,6 +82,7 @@ fn Inventory.add_family(edit self, stem: [u8], take fragments: List<Fragment>, c
   }
 
   // Where the scanner took another number for the frame, the names are regrouped one by one.
+  @sequences.reserve(fragments.size)
   var regrouped = Map<List<u8>, Collector>(), key = List<u8>()
   for fragment in take fragments {
     if fragment.counter == frame {

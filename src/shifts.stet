@@ -21,8 +21,8 @@ pub fn in_safe_order(stretches: [Stretch], start: Int) -> List<Shift> {
   }
 
   // Each stretch moves once, and the poses keep their order, with no gaps.
-  tested claim result.size == stretches.size
-  tested claim every shift in result {
+  claim result.size == stretches.size
+  claim every shift in result {
     shift.index < stretches.size
       and shift.from == stretches[shift.index].first
       and shift.size == stretches[shift.index].size
@@ -30,7 +30,7 @@ pub fn in_safe_order(stretches: [Stretch], start: Int) -> List<Shift> {
   }
 
   // A stretch never lands on one that has yet to move, or on one that has moved.
-  tested claim every i in 0..result.size {
+  claim every i in 0..result.size {
     every later in i + 1..result.size {
       result[i].index != result[later].index
         and are_apart(result[i].to, result[i].size, result[later].from, result[later].size)
@@ -39,13 +39,26 @@ pub fn in_safe_order(stretches: [Stretch], start: Int) -> List<Shift> {
   }
 
   var targets = List<Int>(), next = start
-  for stretch in stretches {
+  for at, stretch in stretches {
+    invariant targets.size == at
+    invariant next == start + stretches[..at].sum(one => one.size)
+    invariant every i in 0..at { targets[i] == start + stretches[..i].sum(one => one.size) }
+    invariant every i in 1..at { targets[i] == targets[i - 1] + stretches[i - 1].size }
+    invariant at == 0 or next == targets[at - 1] + stretches[at - 1].size
+
     targets.push(next)
     next += stretch.size
   }
 
   var rising = 0
   while rising < stretches.size and stretches[rising].first < targets[rising] { rising += 1 }
+
+  // Two stretches are at least as far apart as they will be, and that's far enough not to overlap.
+  prove every i in 0..stretches.size {
+    every j in i + 1..stretches.size {
+      stretches[j].first - stretches[i].first >= targets[j] - targets[i] >= stretches[i].size
+    }
+  }
 
   List.filled_by(stretches.size, step => {
     index = if step < rising { rising - 1 - step } else { step }
@@ -60,7 +73,21 @@ pub fn Shift.direction(self) -> Direction {
 
 // Returns which of the stretch's poses moves after `moved` others have.
 pub fn Shift.next_pose(self, moved: Int) -> Int {
+  require 0 <= moved < @size
+
+  claim 0 <= result < @size
+
   if @direction() is :down { @size - 1 - moved } else { moved }
+}
+
+// Within a stretch too, each pose moves once, and never lands on one that has yet to move.
+claim every shift: Shift {
+  every moved in 0..shift.size {
+    every later in moved + 1..shift.size {
+      shift.next_pose(moved) != shift.next_pose(later)
+        and shift.to + shift.next_pose(moved) != shift.from + shift.next_pose(later)
+    }
+  }
 }
 
 expect in_safe_order(

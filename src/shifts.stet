@@ -43,8 +43,6 @@ pub fn in_safe_order(stretches: [Stretch], start: Int) -> List<Shift> {
     invariant targets.size == at
     invariant next == start + stretches[..at].sum(one => one.size)
     invariant every i in 0..at { targets[i] == start + stretches[..i].sum(one => one.size) }
-    invariant every i in 1..at { targets[i] == targets[i - 1] + stretches[i - 1].size }
-    invariant at == 0 or next == targets[at - 1] + stretches[at - 1].size
 
     targets.push(next)
     next += stretch.size

@@ -1,16 +1,14 @@
 // Reads a listing as it arrives, and adds its names to a tally.
 //
 // Each name's last 64 bytes are loaded at once. The mask of its digits says where its counter is,
-// going by a guess at the frame that's made once for all the names with that mask. Lines
-// that are like their neighbors are added as a streak, and the others in batches.
-import arrays
-import hint
+// going by a guess at the frame that's made once for all the names with that mask. Lines that are
+// like their neighbors are added as a streak, and the others in batches.
 import masks
 import ./inference { Census, Position }
 import ./names
 import ./streaks { Marks, Streak }
 import ./tally {
-  counter_value, Batch, Counter, Key, Tally, batch_size, key_size, no_counter, tail_end, tail_start,
+  Batch, Counter, Key, Tally, batch_size, counter_value, key_size, no_counter, tail_end, tail_start,
 }
 
 // The scanner loads whole blocks, so it needs this many bytes on each side of the lines.
@@ -27,6 +25,8 @@ const layout_bits = 11
 const sample_size = 8192
 const samples_per_piece = 16
 
+// A shorter streak is quicker in a batch. After each that's too short, twice as many batches are
+// taken before the next try.
 const min_streak_size = 8
 const max_pause = 32
 
@@ -179,7 +179,6 @@ simd fn Scanner.add_batch(edit self, text: [u8], at: Size) -> Size {
 
 // Finds up to a batch of lines, and returns how many.
 simd fn find_lines(text: [u8], from: Size, edit starts: Starts) -> Size {
-  hint.no_inline()
   var count: Size = 0, at = from
   starts[0] = from
   while count < batch_size and at + key_size < text.size {
@@ -192,7 +191,6 @@ simd fn find_lines(text: [u8], from: Size, edit starts: Starts) -> Size {
     breaks = masks.clear_first_set_bit(breaks)
     starts[count + 2] = at + 1 + masks.first_set_bit(breaks)
     if found > 2 {
-      hint.cold_path()
       for line in 3..=found {
         breaks = masks.clear_first_set_bit(breaks)
         starts[count + line] = at + 1 + masks.first_set_bit(breaks)
@@ -207,7 +205,12 @@ simd fn find_lines(text: [u8], from: Size, edit starts: Starts) -> Size {
   min(count, batch_size)
 }
 
-const blank_key: Key = arrays.filled_by(k => if k < tail_start { 0 } else { '\n' })
+// What a key has in front of a name with no head.
+const blank_key: Key = {
+  var key: Key = ['\n'; key_size]
+  key[..tail_start].fill(0)
+  key
+}
 
 // Returns the key of a line as far as it goes without a counter or a head.
 inline fn plain_key(text: [u8], start: Size, end: Size) -> Key {
@@ -239,7 +242,6 @@ simd fn make_keys(
 ) -> Size {
   require layouts.size == 1 << layout_bits
 
-  hint.no_inline()
   for line in from..batch.size {
     (start, end) = (starts[line], starts[line + 1])
     key = plain_key(text, start, end)
@@ -262,7 +264,6 @@ simd fn make_keys(
 
 // Returns a line's counter, and puts its layout in the cache.
 simd fn Scanner.counter_of(edit self, text: [u8], start: Size, end: Size) -> ignorable Counter {
-  hint.no_inline()
   digits = digit_mask(plain_key(text, start, end))
   slot = layout_slot(digits)
   if @layouts[slot].digits != digits {

@@ -2,7 +2,6 @@
 //
 // From one frame to the next, only the last three digits usually change. So a text is spelled once,
 // as a form with those left blank, and each copy takes a few vector stores.
-import arrays
 import ./runs { Frame, Width, digit_count }
 
 // The output is passed on in whole, aligned pieces, which the system takes fastest. One fills a
@@ -105,8 +104,8 @@ pub fn Printer.print_copies<E>(edit self, edit form: Form, add: fn([u8]) fails E
 }
 
 // The values of each number's three digits, in the order that they're stored.
-const digit_values: [u32; 1000] =
-  arrays.filled_by(n => u32(n / 100 + n / 10 % 10 * 0x100 + n % 10 * 0x1_0000))
+const digit_values: List<u32> =
+  List.filled_by(1000, n => u32(n / 100 + n / 10 % 10 * 0x100 + n % 10 * 0x1_0000))
 
 // Writes `count` copies, after the `skipped` ones. It may spill up to a block past the last, and
 // the form's text has a block of padding for that.

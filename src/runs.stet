@@ -1,6 +1,5 @@
 // Runs of consecutive frame numbers, and how their digits are spelled.
 
-import arrays
 import parallel
 
 // A longer span of digits wouldn't fit in an Int, so it counts as text.
@@ -14,7 +13,7 @@ pub data Run { first: Frame, last: Frame, width: Width } where first <= last
 
 pub fn Run.size(self) -> Int { @last - @first + 1 }
 
-const powers_of_ten: [Int; max_digits + 1] = arrays.filled_by(n => 10.pow(n))
+const powers_of_ten: List<Int> = List.filled_by(max_digits + 1, n => 10.pow(n))
 
 pub fn digit_count(frame: Frame) -> Width {
   if frame == 0 { 1 } else { u64(frame).ilog10() + 1 }

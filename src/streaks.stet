@@ -1,6 +1,5 @@
 // Follows a streak of neighbors that belong to the same two series, as a folder's raw files and
 // previews do, whatever their order. Such a name needs no lookup, and no search for its line's end.
-import hint
 import masks
 import ./tally { Counter, Key, Values, counter_value, key_size }
 
@@ -53,7 +52,6 @@ pub inline fn share_prefix(text: [u8], first: Size, second: Size, size: Int) -> 
 pub simd fn Streak.follow(self, text: [u8], from: Size, limit: Size, edit marks: Marks) -> Size {
   require @size > 0, from + @size >= key_size, limit <= text.size
 
-  hint.no_inline()
   first = @pattern(text, @models[0])
   second = @pattern(text, @models[1])
   bytes = @counter.bytes()

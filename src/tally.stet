@@ -3,7 +3,6 @@
 // Up to three digits of each name are its *counter*. The names that differ only there are a
 // *series*, which takes one key and a bit for each value. Any digits will do for the counter, but
 // the set is smallest if they are the last of the frame's.
-import hint
 import masks
 import ./notation { Sequence }
 import ./runs { Collector, Numeral, Run, max_digits }
@@ -155,7 +154,6 @@ inline fn Series.add(edit self, value: u32) { @values[value / 64] |= u64(1) << I
 
 // Adds a name that wasn't in the first place that a batch looked.
 fn Tally.add_missed(edit self, key: Key, hash: u32, value: u32) {
-  hint.no_inline()
   if @find(key, hash) is some(index) { return @series[index].add(value) }
 
   end = counter_in(key).end
@@ -238,7 +236,6 @@ inline fn add_guessed(edit series: [Series], batch: Batch) -> u64 {
     if index < series.size and is_same(series[index].key, batch.keys[at]) {
       series[index].add(batch.values[at])
     } else {
-      hint.cold_path()
       missed |= u64(1) << at
     }
   }

@@ -101,12 +101,16 @@ gaps that they share. Name the real passes with `--pass`, or give `--exposure 0`
   which different numbers were taken for the frame, until you give `--frame`.
 
 ## What's proved and what's tested
-**Proved:** given a take's poses in rising order, the new numbers keep that order with no gaps, each
-pose moves once, and none lands on a pose that has moved or has yet to.
+**Proved:** renumber moves a take in stretches, which are consecutive poses with the same files.
+Given those in rising order, the new numbers keep that order with no gaps, each stretch moves once,
+and none lands on one that has moved or has yet to. Within a stretch too, the order that's chosen
+moves each pose once, and never onto one that has yet to move. Cutting a take into stretches, and
+printing their poses in that order, are only tested.
 
 **Only tested,** mostly on generated listings:
 - Expanding the ranges gives back the names.
-- The SIMD scanner and the grouping match plain versions, and the listing's order doesn't matter.
+- The SIMD scanner, the grouping, the takes, the problems and the script match plain versions.
+- The listing's order doesn't matter, and nor does how it's cut up or shared between cores.
 - check reports just the files that are absent, and mixed padding just when no one width fits.
 - Finding a pose's files and spelling their new names: on a model disk, the exposures of a pose stay
   together, whether numbers or names tell its passes apart, and no file is overwritten. The script
@@ -114,13 +118,31 @@ pose moves once, and none lands on a pose that has moved or has yet to.
 - The rule for passes with names only joins whole takes, and brings in no name that was left out.
   What it keeps apart, and where `*` goes, are tested on examples.
 
-**Checked at run time:** indexes, arithmetic, and that the poses are in rising order.
+**Checked at run time:** indexes, arithmetic, and that the stretches are in rising order.
 
 ## Speed
-Measured on one core of a busy Xeon, where times varied by a factor of two:
+These are for a studio's archive, in which each of some 500 frames of a pass is a .cr2 and a .jpg.
+They were measured on four cores of a shared AMD EPYC, where times varied by a factor of two, with
+the listing in the page cache and the output thrown away.
 
 | Listing | ranges | check | renumber | Memory |
 |-|-|-|-|-|
-| 10 million names (420 MB), sorted | 0.3 s | 0.5 s | 2 s | 8 MB |
-| The same, shuffled | 3 s | 3 s | 5 s | 900 MB |
-| 2 million random names, none alike | 6 s | 20 s | 20 s | 1.3 GB |
+| 5.8 million names (300 MB), sorted or as find lists them | 15 ms | 17 ms | 24 ms | 13 MB |
+| The same, shuffled | 26 ms | 28 ms | 35 ms | 20 MB |
+| 48 million names (2.5 GB), sorted or as find lists them | 0.1 s | 0.2 s | 0.3 s | 60 MB |
+| The same, shuffled | 0.3 s | 0.3 s | 0.4 s | 125 MB |
+| A million random names, none alike | 1 s | 2 s | 2 s | 550 MB |
+
+expand prints the 5.8 million names in 7 ms, with 2.4 MB. A pipe is slower than any of the commands:
+300 MB took 60 to 80 ms to come through one. Saving that much output in a file adds about 30 ms.
+
+Memory goes by the number of sequences, and not of names, except for frames above 9999 that come in
+no order. A file is shared between up to 8 cores, and if it's shuffled, each of them keeps all the
+sequences. `STET_CORES=1` halves the memory then.
+
+- Vector masks find each name's digits, and compare it with its neighbors (src/listing.stet and
+  src/streaks.stet). Its frame then becomes one bit in a table (src/tally.stet).
+- Output is spelled once for many frames, and copied with the last digits filled in
+  (src/printer.stet).
+
+test/archive.sh runs every command on such an archive, and slow/archive.sh on one of the full size.

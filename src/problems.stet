@@ -1,7 +1,7 @@
 // Finds a take's missing frames, incomplete exposure sets and mixed padding.
 import ./names
 import ./notation { Sequence }
-import ./runs { Run, Width }
+import ./runs { Run, Width, has_frame }
 import ./takes { Take }
 
 pub table Kind | label: Str {
@@ -13,13 +13,51 @@ pub table Kind | label: Str {
 // Some of a take's sequences.
 type Sequences = [read Sequence]
 
-// Returns the frames that are in any of the sequences, in order, with a gap between any two runs.
+spec fn is_present(sequences: Sequences, frame: Int) -> Bool {
+  any sequence in sequences { has_frame(sequence.runs, frame) }
+}
+
+// The runs are in order, with a gap between any two.
+spec fn are_spaced(runs: [Run]) -> Bool {
+  every later in 0..runs.size {
+    every earlier in 0..later { runs[earlier].last + 1 < runs[later].first }
+  }
+}
+
+// Returns the frames that are in any of the sequences.
 fn frames_in(sequences: Sequences, width: Width) -> List<Run> {
-  var all = List<Run>(), kept = 0
+  claim are_spaced(result)
+  claim every frame: Int { has_frame(result, frame) == is_present(sequences, frame) }
+
+  var all = List<Run>()
   all.reserve(sequences.sum(sequence => sequence.runs.size))
-  for sequence in sequences { all.extend(sequence.runs) }
-  if sequences.size > 1 { all.sort_by_int(run => run.first) }
+  for at, sequence in sequences {
+    invariant every frame: Int { has_frame(all, frame) == is_present(sequences[..at], frame) }
+
+    all.extend(sequence.runs)
+  }
+
+  if not all.is_sorted_by(run => run.first) { all.sort_by_int(run => run.first) }
+  join_runs(edit all, width)
+  all
+}
+
+// Joins the runs that touch or overlap, and gives them all one width.
+fn join_runs(edit all: List<Run>, width: Width) {
+  proved require all.sorted((a, b) => a.first < b.first)
+  claim are_spaced(all)
+  claim every frame: Int { has_frame(all, frame) == has_frame(old all, frame) }
+
+  var kept = 0
   for at in 0..all.size {
+    invariant 0 <= kept <= at and all.size == (old all).size
+    invariant every i in at..all.size { all[i] == (old all)[i] }
+    invariant are_spaced(all[..kept])
+    invariant every i in at..all.size { kept == 0 or all[kept - 1].first <= all[i].first }
+    invariant every frame: Int {
+      has_frame(all[..kept], frame) == has_frame((old all)[..at], frame)
+    }
+
     run = all[at]
     if kept > 0 and run.first <= all[kept - 1].last + 1 {
       all[kept - 1].last = max(all[kept - 1].last, run.last)
@@ -30,16 +68,44 @@ fn frames_in(sequences: Sequences, width: Width) -> List<Run> {
   }
 
   all.truncate(kept)
-  all
 }
 
-// Returns the frames of `whole` that `part` lacks. Both are as `frames_in` leaves them, and each
-// run of `part` is within one of `whole`.
+// Returns the frames of `whole` that `part` lacks.
 fn lacking(whole: [Run], part: [Run]) -> List<Run> {
+  proved require are_spaced(whole), are_spaced(part)
+  proved require every frame: Int {
+    if has_frame(part, frame) { has_frame(whole, frame) }
+  }
+
+  claim every frame: Int {
+    has_frame(result, frame) == (has_frame(whole, frame) and not has_frame(part, frame))
+  }
+
   var gaps = List<Run>(), next = 0
-  for run in whole {
+  for at, run in whole {
+    invariant 0 <= next <= part.size
+    invariant every i in 0..next { at > 0 and part[i].last <= whole[at - 1].last }
+    invariant every i in next..part.size { at == 0 or part[i].first > whole[at - 1].last }
+    invariant every frame: Int {
+      has_frame(gaps, frame) == (has_frame(whole[..at], frame) and not has_frame(part, frame))
+    }
+
     var first: Int = run.first
+    prove every i in next..part.size { part[i].first >= first } by {
+      prove has_frame(part, part[i].first)
+    }
+
     while part.get(next) is some(present) and present.first <= run.last {
+      invariant 0 <= next <= part.size and run.first <= first <= run.last + 1
+      invariant every i in 0..next { part[i].last < first }
+      invariant every i in next..part.size { part[i].first >= first }
+      invariant every frame: Int {
+        has_frame(gaps, frame)
+          == (frame < first and has_frame(whole, frame) and not has_frame(part, frame))
+      }
+
+      prove not has_frame(whole, run.last + 1)
+      prove not has_frame(part, run.last + 1)
       if present.first > first { gaps.push(Run { ..run, first, last: present.first - 1 }) }
       first = present.last + 1
       next += 1
@@ -88,37 +154,91 @@ fn each_pass(pictures: Sequences, found: fn(Sequences)) {
     return
   }
 
-  passes = pictures.group_by(pass => {
-    (names.without_padding(pass.before), names.without_padding(pass.after))
-  })
+  for spellings in grouped_by_pass(pictures) { found(spellings) }
+}
 
-  for _, spellings in passes { found(spellings) }
+fn grouped_by_pass(pictures: Sequences) -> List<List<read Sequence>> {
+  claim every spellings in result {
+    every spelling in spellings { pictures.has(spelling) }
+  }
+
+  pictures
+    .group_by(pass => (names.without_padding(pass.before), names.without_padding(pass.after)))
+    .values()
+}
+
+// Whether any of the take's pictures has the frame.
+spec fn is_pose(one: Take, frame: Int) -> Bool {
+  any sequence in one.sequences {
+    names.is_picture(sequence.after) and has_frame(sequence.runs, frame)
+  }
 }
 
 // Writes a line for each of the take's problems.
 pub fn write(edit out: List<u8>, one: Take) {
+  // The missing frames are just those that no picture has, between two that some picture has.
+  claim report(kind: :missing) called
+  claim before report(_, kind, _, frames, _) {
+    kind is not :missing or every frame: Int {
+      has_frame(frames, frame)
+        == (not is_pose(one, frame)
+          and (any earlier: Int { earlier < frame and is_pose(one, earlier) })
+          and (any later: Int { later > frame and is_pose(one, later) }))
+    }
+  }
+
+  // Each pass is compared with all the poses.
+  claim before write_pass(_, _, poses, _) {
+    every frame: Int { has_frame(poses, frame) == is_pose(one, frame) }
+  }
+
   var pictures = List<read Sequence>()
-  for sequence in one.sequences {
+  for at, sequence in one.sequences {
+    invariant every frame: Int {
+      is_present(pictures, frame) == any done in one.sequences[..at] {
+        names.is_picture(done.after) and has_frame(done.runs, frame)
+      }
+    }
+
     if names.is_picture(sequence.after) { pictures.push(sequence) }
   }
 
   width = usual_width(pictures)
   poses = frames_in(pictures, width)
   span = Run { ..poses[0], last: poses[poses.size - 1].last }
+  prove has_frame(poses, span.first) and has_frame(poses, span.last)
   report(edit out, :missing, one.before, lacking([span], poses), one.after)
+  each_pass(pictures, spellings => write_pass(edit out, spellings, poses, width))
+}
 
-  each_pass(pictures, spellings => {
-    usual = spellings.find_max_by(spelling => spelling.file_count()) else panic("groups have items")
-    if spellings[usual].runs != poses {
-      absent = lacking(poses, frames_in(spellings, width))
-      report(edit out, :incomplete, spellings[usual].before, absent, spellings[usual].after)
-    }
+// Writes the problems of one pass.
+fn write_pass(edit out: List<u8>, spellings: Sequences, poses: [Run], width: Width) {
+  proved require are_spaced(poses)
+  proved require every frame: Int {
+    if is_present(spellings, frame) { has_frame(poses, frame) }
+  }
 
-    for index, spelling in spellings {
-      odd = spelling.runs.filter_map(run => if index == usual { misfit(run, width) } else { run })
-      report(edit out, :padding, spelling.before, odd, spelling.after)
+  // A pass is incomplete at just the poses that it lacks.
+  claim report(kind: :incomplete) called or every frame: Int {
+    if has_frame(poses, frame) { is_present(spellings, frame) }
+  }
+
+  claim before report(_, kind, _, frames, _) {
+    kind is not :incomplete or every frame: Int {
+      has_frame(frames, frame) == (has_frame(poses, frame) and not is_present(spellings, frame))
     }
-  })
+  }
+
+  usual = spellings.find_max_by(spelling => spelling.file_count()) else panic("groups have items")
+  if spellings[usual].runs != poses {
+    absent = lacking(poses, frames_in(spellings, width))
+    report(edit out, :incomplete, spellings[usual].before, absent, spellings[usual].after)
+  }
+
+  for index, spelling in spellings {
+    odd = spelling.runs.filter_map(run => if index == usual { misfit(run, width) } else { run })
+    report(edit out, :padding, spelling.before, odd, spelling.after)
+  }
 }
 
 fn report(edit out: List<u8>, kind: Kind, before: [u8], frames: [Run], after: [u8]) {

@@ -13,6 +13,10 @@ pub data Run { first: Frame, last: Frame, width: Width } where first <= last
 
 pub fn Run.size(self) -> Int { @last - @first + 1 }
 
+pub spec fn has_frame(runs: [Run], frame: Int) -> Bool {
+  any run in runs { run.first <= frame <= run.last }
+}
+
 const powers_of_ten: List<Int> = List.filled_by(max_digits + 1, n => 10.pow(n))
 
 pub fn digit_count(frame: Frame) -> Width {

@@ -1,7 +1,7 @@
 // Finds a take's missing frames, incomplete exposure sets and mixed padding.
 import ./names
 import ./notation { Sequence }
-import ./runs { Run, Width, has_frame }
+import ./runs { Frame, Run, Width, has_frame }
 import ./takes { Take }
 
 pub table Kind | label: Str {
@@ -119,6 +119,16 @@ fn lacking(whole: [Run], part: [Run]) -> List<Run> {
 
 // Returns the part of a run that padding to `width` would spell differently.
 fn misfit(run: Run, width: Width) -> Run? {
+  claim if result is some(odd) { odd.width == run.width }
+  claim every frame: Frame {
+    (result is some(odd) and odd.first <= frame <= odd.last)
+      == (run.first <= frame <= run.last
+        and zero_padded(frame, run.width) != zero_padded(frame, width))
+  } by {
+    runs.same_spelling(frame, run.width, frame, width)
+    if max(run.width, width) > 1 { runs.digits_and_powers(frame, max(run.width, width) - 1) }
+  }
+
   if run.width == width { return none }
   last_short = 10.pow(max(run.width, width) - 1) - 1
   if run.first > last_short { none } else { Run { ..run, last: min(run.last, last_short) } }

@@ -1,5 +1,7 @@
 // Runs of consecutive frame numbers, and how their digits are spelled.
 
+part proofs/runs
+
 import parallel
 
 // A longer span of digits wouldn't fit in an Int, so it counts as text.
@@ -20,18 +22,43 @@ pub spec fn has_frame(runs: [Run], frame: Int) -> Bool {
 const powers_of_ten: List<Int> = List.filled_by(max_digits + 1, n => 10.pow(n))
 
 pub fn digit_count(frame: Frame) -> Width {
-  if frame == 0 { 1 } else { u64(frame).ilog10() + 1 }
+  claim result == decimal(frame).size
+
+  if frame == 0 { return 1 }
+  count = u64(frame).ilog10() + 1
+  proof digits_and_powers(frame, count)
+  proof if count > 1 { digits_and_powers(frame, count - 1) }
+  count
+}
+
+// How many digits a frame has when it's padded to `width`.
+pub spec fn padded_size(frame: Int, width: Int) -> Int {
+  require frame >= 0
+
+  max(width, decimal(frame).size)
+}
+
+pub spec fn are_digits(text: [u8]) -> Bool {
+  every byte in text { '0' <= byte <= '9' }
 }
 
 pub fn value_of(number: [u8]) -> Frame {
   require number.size <= max_digits
+  claim if are_digits(number) { result == value_of_digits(number, 10) }
 
   var value = 0
-  for digit in number { value = value * 10 + (digit - '0') }
+  for at, digit in number {
+    invariant if are_digits(number) { value == value_of_digits(number[..at], 10) }
+
+    value = value * 10 + (digit - '0')
+  }
+
   value
 }
 
 pub fn write_frame(edit out: List<u8>, frame: Frame, width: Width) {
+  claim out == old out + zero_padded(frame, width)
+
   for _ in digit_count(frame)..width { out.push('0') }
   out.extend_number(frame, 10)
 }

@@ -1,0 +1,39 @@
+// Lemmas about decimal digits.
+part of runs
+
+pub proof fn digits_and_powers(number: Int, digits: Int) {
+  require number >= 0, digits >= 1
+  decreases digits
+  claim (decimal(number).size <= digits) == (number < 10.power(digits))
+
+  if digits > 1 { digits_and_powers(number / 10, digits - 1) }
+}
+
+// Says just how many digits a frame has.
+pub proof fn digit_bounds(frame: Int) {
+  require 0 <= frame < 1_000_000_000_000_000_000
+  claim 1 <= decimal(frame).size <= max_digits
+  claim frame < 10.power(decimal(frame).size)
+  claim decimal(frame).size == 1 or frame >= 10.power(decimal(frame).size - 1)
+
+  digits_and_powers(frame, max_digits)
+  digits_and_powers(frame, decimal(frame).size)
+  if decimal(frame).size > 1 { digits_and_powers(frame, decimal(frame).size - 1) }
+}
+
+pub proof fn digits_grow(low: Int, high: Int) {
+  require 0 <= low <= high
+  claim decimal(low).size <= decimal(high).size
+
+  digits_and_powers(low, decimal(high).size)
+  digits_and_powers(high, decimal(high).size)
+}
+
+// Two frames are spelled alike only if they're the same, and have as many digits.
+pub proof fn same_spelling(frame: Frame, width: Width, other: Frame, other_width: Width) {
+  claim (zero_padded(frame, width) == zero_padded(other, other_width))
+    == (frame == other and padded_size(frame, width) == padded_size(other, other_width))
+
+  number_reads_back(frame, width)
+  number_reads_back(other, other_width)
+}

@@ -96,8 +96,8 @@ fn Inventory.add_family(edit self, stem: [u8], take fragments: List<Fragment>, c
       key.extend(name[..start])
       key.push('\n')
       key.extend(name[end..])
-      numeral = runs.numeral_of(runs.value_of(name[start..end]), end - start)
-      regrouped.get_or_insert(key, Collector.new()).add(numeral, numeral)
+      number = runs.value_of(name[start..end])
+      regrouped.get_or_insert(key, Collector.new()).add(number, number, end - start)
     })
   }
 

@@ -73,55 +73,219 @@ test "a frame is padded, and never cut" (frame: Frame, width: Width) {
 // Numerals sort by length and then by value, and adding 1 gives the next of the same length.
 pub type Numeral = Int
 
-pub fn numeral_of(frame: Frame, width: Width) -> Numeral { powers_of_ten[width] + frame }
+pub fn numeral_of(frame: Frame, width: Width) -> Numeral {
+  claim result == numeral(frame, width)
 
-fn width_of(numeral: Numeral) -> Width { u64(numeral).ilog10() }
+  powers_of_ten[width] + frame
+}
 
-// Gathers numerals in any order, and with repeats.
-pub type Collector { spans: List<(Numeral, Numeral)> = [] }
+spec fn numeral(frame: Int, digits: Int) -> Int { 10.power(digits) + frame }
 
-pub fn Collector.new() -> Collector { Collector {} }
+fn width_of(numeral: Numeral) -> Width {
+  claim 10.power(result) <= numeral < 10.power(result + 1)
 
-// Adds the numerals from `first` to `last`, which have the same length.
-pub fn Collector.add(edit self, first: Numeral, last: Numeral) {
-  if edit @spans.last() is some(top) and top.1 + 1 == first {
-    top.1 = last
+  u64(numeral).ilog10()
+}
+
+// Whether the run has the frame, spelled with just that many digits.
+pub spec fn Run.spells(self, frame: Frame, digits: Width) -> Bool {
+  @first <= frame <= @last and digits == padded_size(frame, @width)
+}
+
+pub spec fn spells(runs: [Run], frame: Frame, digits: Width) -> Bool {
+  any run in runs { run.spells(frame, digits) }
+}
+
+// No name is in two of the runs.
+pub spec fn have_no_repeats(runs: [Run]) -> Bool {
+  every later in 0..runs.size {
+    every earlier in 0..later { are_apart(runs[earlier], runs[later]) }
+  }
+}
+
+pub spec fn are_apart(a: Run, b: Run) -> Bool {
+  every frame: Frame {
+    every digits: Width { not (a.spells(frame, digits) and b.spells(frame, digits)) }
+  }
+}
+
+// The first and the last of some numerals.
+type Span = (Numeral, Numeral)
+
+spec fn has_one_length(span: Span) -> Bool {
+  any digits in 1..=max_digits { 10.power(digits) <= span.0 <= span.1 < 2 * 10.power(digits) }
+}
+
+spec fn has_numeral(spans: [Span], frame: Frame, digits: Width) -> Bool {
+  frame < 10.power(digits) and any span in spans { span.0 <= numeral(frame, digits) <= span.1 }
+}
+
+// Gathers frames as they're spelled, in any order, and with repeats.
+pub type Collector { spans: List<Span> = [] }
+  claim every span in @spans { has_one_length(span) }
+
+pub spec fn Collector.spells(self, frame: Frame, digits: Width) -> Bool {
+  has_numeral(@spans, frame, digits)
+}
+
+pub fn Collector.new() -> Collector {
+  claim every frame: Frame {
+    every digits: Width { not result.spells(frame, digits) }
+  }
+
+  Collector {}
+}
+
+// Adds the frames from `first` to `last`, each with just `width` digits.
+pub fn Collector.add(edit self, first: Frame, last: Frame, width: Width) {
+  require first <= last < powers_of_ten[width]
+  claim every frame: Frame {
+    every digits: Width {
+      @spells(frame, digits)
+        == ((old self).spells(frame, digits) or (first <= frame <= last and digits == width))
+    }
+  }
+
+  (from, to) = (numeral_of(first, width), numeral_of(last, width))
+  if edit @spans.last() is some(top) and top.1 + 1 == from {
+    top.1 = to
   } else {
-    @spans.push((first, last))
+    @spans.push((from, to))
   }
 }
 
 pub fn Collector.add_runs(edit self, runs: [Run]) {
-  for run in runs {
-    var first: Int = run.first
-    while first <= run.last {
-      width = max(run.width, digit_count(first))
-      last = min(run.last, powers_of_ten[width] - 1)
-      @add(numeral_of(first, width), numeral_of(last, width))
-      first = last + 1
+  claim every frame: Frame {
+    every digits: Width {
+      @spells(frame, digits) == ((old self).spells(frame, digits) or spells(runs, frame, digits))
     }
+  }
+
+  for at, run in runs {
+    invariant every frame: Frame {
+      every digits: Width {
+        @spells(frame, digits)
+          == ((old self).spells(frame, digits) or spells(runs[..at], frame, digits))
+      }
+    }
+
+    @add_run(run)
   }
 }
 
-// Returns runs that spell each numeral once, in the order of their first frames.
-pub fn Collector.finish(take self) -> List<Run> {
-  parallel.sort_by_int(edit @spans, span => span.0)
-  var found = List<Run>(), unseen = 0
-  for (from, to) in @spans {
-    if to < unseen { continue }
-    width = width_of(from)
-    one = powers_of_ten[width]
-    (first, last) = (max(from, unseen) - one, to - one)
-    unseen = to + 1
-    if edit found.last() is some(run)
-        and run.last + 1 == first
-        and width == max(run.width, digit_count(first)) {
-      run.last = last
-    } else {
-      found.push(Run { first, last, width })
+fn Collector.add_run(edit self, run: Run) {
+  claim every frame: Frame {
+    every digits: Width {
+      @spells(frame, digits) == ((old self).spells(frame, digits) or run.spells(frame, digits))
     }
   }
 
+  var first: Int = run.first
+  while first <= run.last {
+    invariant first >= run.first
+    invariant every frame: Frame {
+      every digits: Width {
+        @spells(frame, digits)
+          == ((old self).spells(frame, digits) or (frame < first and run.spells(frame, digits)))
+      }
+    }
+
+    width = max(run.width, digit_count(first))
+    last = min(run.last, powers_of_ten[width] - 1)
+    proof same_size_up_to(first, last, run.width)
+    @add(first, last, width)
+    first = last + 1
+  }
+}
+
+// Returns runs in the order of their first frames.
+pub fn Collector.finish(take self) -> List<Run> {
+  // They spell just what was added, and each frame once.
+  claim every frame: Frame {
+    every digits: Width {
+      spells(result, frame, digits) == (old self).spells(frame, digits)
+    }
+  }
+
+  claim have_no_repeats(result)
+
+  var spans = take @spans
+  parallel.sort_by_int(edit spans, span => span.0)
+  var found = runs_of(spans)
   if not found.is_sorted_by(run => run.first) { found.sort_by_int(run => run.first) }
   found
+}
+
+fn runs_of(spans: [Span]) -> List<Run> {
+  proved require spans.sorted((a, b) => a.0 < b.0), every span in spans { has_one_length(span) }
+  claim every frame: Frame {
+    every digits: Width {
+      spells(result, frame, digits) == has_numeral(spans, frame, digits)
+    }
+  }
+
+  claim have_no_repeats(result)
+
+  var found = List<Run>(), unseen = 0
+  for at, (from, to) in spans {
+    invariant every span in spans[..at] { span.1 < unseen }
+    invariant unseen == 0 or any span in spans[..at] { span.1 + 1 == unseen }
+    invariant have_no_repeats(found)
+    invariant every frame: Frame {
+      every digits: Width {
+        spells(found, frame, digits) == has_numeral(spans[..at], frame, digits)
+      }
+    }
+
+    if to < unseen { continue }
+    width = width_of(from)
+    one = powers_of_ten[width]
+    prove to < 2 * one
+    (first, last) = (max(from, unseen) - one, to - one)
+    prove every frame: Frame {
+      every digits: Width {
+        (first <= frame <= last and digits == width)
+          == (frame < 10.power(digits) and max(from, unseen) <= numeral(frame, digits) <= to)
+      }
+    }
+
+    prove every frame in first..=last { not has_numeral(spans[..at], frame, width) }
+    prove every frame: Frame {
+      every digits: Width {
+        has_numeral(spans[..at + 1], frame, digits)
+          == (has_numeral(spans[..at], frame, digits)
+            or (first <= frame <= last and digits == width))
+      }
+    }
+
+    unseen = to + 1
+    append_run(edit found, Run { first, last, width })
+  }
+
+  found
+}
+
+// Adds a run whose frames all have just its width, by making the last run longer if that will do.
+inline fn append_run(edit found: List<Run>, next: Run) {
+  proved require next.last < 10.power(next.width), have_no_repeats(found)
+  proved require every frame in next.first..=next.last { not spells(found, frame, next.width) }
+  claim have_no_repeats(found)
+  claim every frame: Frame {
+    every digits: Width {
+      spells(found, frame, digits)
+        == (spells(old found, frame, digits)
+          or (next.first <= frame <= next.last and digits == next.width))
+    }
+  }
+
+  proof digits_and_powers(next.first, next.width)
+  proof same_size_up_to(next.first, next.last, next.width)
+  if edit found.last() is some(run)
+      and run.last + 1 == next.first
+      and next.width == max(run.width, digit_count(next.first)) {
+    proof same_size_up_to(next.first, next.last, run.width)
+    run.last = next.last
+  } else {
+    found.push(next)
+  }
 }

@@ -162,8 +162,7 @@ fn Tally.add_missed(edit self, key: Key, hash: u32, value: u32) {
     if number > max_dense_number {
       var blank = key
       blank[start..end].fill('0')
-      numeral = runs.numeral_of(number, end - start)
-      return @scattered.get_or_insert(blank, Collector.new()).add(numeral, numeral)
+      return @scattered.get_or_insert(blank, Collector.new()).add(number, number, end - start)
     }
   }
 

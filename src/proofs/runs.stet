@@ -37,3 +37,15 @@ pub proof fn same_spelling(frame: Frame, width: Width, other: Frame, other_width
   number_reads_back(frame, width)
   number_reads_back(other, other_width)
 }
+
+// Frames have as many digits as `first`, until those run out.
+pub proof fn same_size_up_to(first: Int, last: Int, width: Int) {
+  require 0 <= first, width >= 1, last < 10.power(padded_size(first, width))
+  claim first < 10.power(padded_size(first, width))
+  claim every frame in first..=last { padded_size(frame, width) == padded_size(first, width) } by {
+    digits_grow(first, frame)
+    digits_and_powers(frame, padded_size(first, width))
+  }
+
+  digits_and_powers(first, padded_size(first, width))
+}

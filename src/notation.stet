@@ -2,13 +2,35 @@
 //
 // A line has at most one list in brackets. A range is padded as its first number is. In the text
 // around the list, a bracket or a backslash follows a backslash, and a control byte is `\xNN`.
+
+part proofs/notation
+
 import ./printer { Form, Printer }
-import ./runs { Run, max_digits, write_frame }
+import ./runs { Run, max_digits, padded_size, write_frame }
 
 // The names that have one of the frames in `runs` between `before` and `after`.
 pub data Sequence { before: List<u8>, after: List<u8>, runs: List<Run> }
 
 pub fn Sequence.empty() -> Sequence { Sequence { before: [], after: [], runs: [] } }
+
+spec fn Sequence.is_printable(self) -> Bool {
+  @runs.size > 0 and not @before.has('\n') and not @after.has('\n')
+}
+
+pub spec fn Sequence.name(self, frame: Int, width: Int) -> [u8] {
+  @before + zero_padded(frame, width) + @after
+}
+
+// The names from frame `first` up to `end`, with a line break after each.
+spec fn Sequence.lines(self, first: Int, end: Int, width: Int) -> [u8] {
+  range_list(first, end).flat_map(frame => @name(frame, width) + ['\n'])
+}
+
+spec fn Sequence.lines_of(self, frames: [Run]) -> [u8] {
+  frames.flat_map(run => @lines(run.first, run.last + 1, run.width))
+}
+
+pub spec fn Sequence.listing(self) -> [u8] { @lines_of(@runs) }
 
 pub fn Sequence.file_count(self) -> Size { @runs.sum(run => run.size()) }
 
@@ -33,6 +55,13 @@ pub fn Sequence.each_name(self, found: fn([u8])) {
 
 pub type Line = sequence(Sequence) | name(List<u8>)
 
+pub spec fn Line.listing(self) -> [u8] {
+  match self {
+    :sequence(sequence) => sequence.listing()
+    :name(name) => name + ['\n']
+  }
+}
+
 pub table SyntaxError | message: LogLine {
   bad_escape          | "a backslash has to come before a bracket, a backslash or xNN"
   stray_bracket       | "expected at most one list in brackets"
@@ -45,22 +74,66 @@ pub table SyntaxError | message: LogLine {
 const special = ascii_set_where(c => c < ' ' or c is '[' | ']' | '\\' | 0x7f)
 const syntax = ascii_set("[]\\")
 
+const hex_digits = "0123456789abcdef"
+
+spec fn escaped_byte(byte: u8) -> [u8] {
+  if byte is '[' | ']' | '\\' { return ['\\', byte] }
+  if byte >= ' ' and byte != 0x7f { return [byte] }
+  ['\\', 'x', hex_digits[byte / 16], hex_digits[byte % 16]]
+}
+
+pub spec fn escaped(text: [u8]) -> [u8] { text.flat_map(escaped_byte) }
+
+spec fn run_text(run: Run) -> [u8] {
+  first = zero_padded(run.first, run.width)
+  if run.last == run.first { first } else { first + ['-'] + zero_padded(run.last, run.width) }
+}
+
+spec fn list_text(frames: [Run]) -> [u8] {
+  last = frames.last() else return []
+  if frames.size == 1 { return run_text(last) }
+  list_text(frames[..frames.size - 1]) + [','] + run_text(last)
+}
+
+pub spec fn ranges_text(before: [u8], frames: [Run], after: [u8]) -> [u8] {
+  escaped(before) + ['['] + list_text(frames) + [']'] + escaped(after)
+}
+
 pub fn write_text(edit out: List<u8>, text: [u8]) {
+  claim out == old out + escaped(text)
+
   var rest = text
   while rest.find_in(special) is some(at) {
+    invariant out + escaped(rest) == old out + escaped(text)
+
+    byte = rest[at]
+    proof plain_bytes_are_kept(rest[..at])
+    prove escaped(rest) == escaped(rest[..at]) + escaped_byte(byte) + escaped(rest[at + 1..]) by {
+      flat_map_join(rest[..at + 1], rest[at + 1..], escaped_byte)
+    }
+
     out.extend(rest[..at])
-    out.push('\\')
-    if syntax.has(rest[at]) { out.push(rest[at]) } else { out.extend("x{Int(rest[at]).hex(2)}") }
+    if syntax.has(byte) {
+      out.extend(['\\', byte])
+    } else {
+      out.extend(['\\', 'x', hex_digits[byte / 16], hex_digits[byte % 16]])
+    }
+
     rest = rest[at + 1..]
   }
 
+  proof plain_bytes_are_kept(rest)
   out.extend(rest)
 }
 
 pub fn write_ranges(edit out: List<u8>, before: [u8], frames: [Run], after: [u8]) {
+  claim out == old out + ranges_text(before, frames, after)
+
   write_text(edit out, before)
   out.push('[')
   for index, run in frames {
+    invariant out == old out + escaped(before) + ['['] + list_text(frames[..index])
+
     if index > 0 { out.push(',') }
     write_frame(edit out, run.first, run.width)
     if run.last > run.first {
@@ -75,9 +148,16 @@ pub fn write_ranges(edit out: List<u8>, before: [u8], frames: [Run], after: [u8]
 
 // Returns the text up to the first bracket that isn't escaped, and the rest from that bracket on.
 fn parse_text(line: [u8]) -> (List<u8>, [u8]) {
+  claim if not after_text(line).starts_with("\\") {
+    succeeds and result.0 == text_in(line) and result.1 == after_text(line)
+  }
+
   var text = List<u8>(), rest = line
   loop {
+    invariant text + text_in(rest) == text_in(line) and after_text(rest) == after_text(line)
+
     at = rest.find_in_or_end(syntax)
+    proof plain_bytes_are_text(rest, at)
     text.extend(rest[..at])
     rest = rest[at..]
     match rest {
@@ -102,7 +182,23 @@ fn parse_frame(digits: [u8]) -> runs.Frame {
   digits.parse_digits(10) else fail SyntaxError.bad_number
 }
 
+// A run reads back with the width that its first frame is printed in, which spells the same names.
+spec fn is_read_back(found: Run, run: Run) -> Bool {
+  found.first == run.first
+    and found.last == run.last
+    and found.width == padded_size(run.first, run.width)
+}
+
 fn parse_run(range: [u8]) -> Run {
+  claim every run: Run {
+    if range == run_text(run) { succeeds and is_read_back(result, run) }
+  } by {
+    number_reads_back(run.first, run.width)
+    number_reads_back(run.last, run.width)
+    runs.digits_grow(run.first, run.last)
+    runs.digit_bounds(run.last)
+  }
+
   (from, rest) = range.cut('-')
   to = rest else from
   (first, last) = (parse_frame(from), parse_frame(to))
@@ -111,7 +207,46 @@ fn parse_run(range: [u8]) -> Run {
   Run { first, last, width: from.size }
 }
 
+spec fn are_read_back(found: [Run], frames: [Run]) -> Bool {
+  found.size == frames.size and every i in 0..found.size { is_read_back(found[i], frames[i]) }
+}
+
+fn parse_list(list: [u8]) -> List<Run> {
+  claim every frames: List<Run> {
+    if list.parts(',') == frames.map(run_text) { succeeds and are_read_back(result, frames) }
+  }
+
+  list.split(',').map(range => parse_run(range))
+}
+
 pub fn parse(line: [u8]) -> Line {
+  claim every name: List<u8> {
+    if line == escaped(name) and not name.has('\n') { succeeds and result == :name(name) }
+  } by {
+    if not name.has('\n') { text_reads_back(name, []) }
+  }
+
+  claim every sequence: Sequence {
+    if line == ranges_text(sequence.before, sequence.runs, sequence.after)
+        and sequence.is_printable() {
+      succeeds
+        and result is :sequence(found)
+        and found.before == sequence.before
+        and found.after == sequence.after
+        and are_read_back(found.runs, sequence.runs)
+    }
+  } by {
+    if sequence.is_printable() {
+      text_reads_back(
+        sequence.before,
+        ['['] + list_text(sequence.runs) + [']'] + escaped(sequence.after),
+      )
+      text_reads_back(sequence.after, [])
+      list_reads_back(sequence.runs)
+      cut_join(list_text(sequence.runs), ']', escaped(sequence.after))
+    }
+  }
+
   (before, rest) = parse_text(line)
   if rest.is_empty() { return :name(before) }
 
@@ -119,7 +254,29 @@ pub fn parse(line: [u8]) -> Line {
   (list, some(tail)) = opened.cut(']') else fail SyntaxError.stray_bracket
   (after, extra) = parse_text(tail)
   if not extra.is_empty() { fail SyntaxError.stray_bracket }
-  :sequence(Sequence { before, after, runs: list.split(',').map(range => parse_run(range)) })
+  :sequence(Sequence { before, after, runs: parse_list(list) })
+}
+
+// A sequence's ranges take one line, which reads back as the same names in the same order.
+pub proof fn ranges_read_back(sequence: Sequence, line: [u8]) {
+  require sequence.is_printable(),
+    line == ranges_text(sequence.before, sequence.runs, sequence.after)
+  claim not line.has('\n')
+  claim parse(line).listing() == sequence.listing()
+
+  has_no_line_break(sequence.before)
+  has_no_line_break(sequence.after)
+  list_reads_back(sequence.runs)
+  if parse(line) returns :sequence(found) { same_listing(found, sequence) }
+}
+
+// So does a name with no frame.
+pub proof fn name_reads_back(name: List<u8>, line: [u8]) {
+  require not name.has('\n'), line == escaped(name)
+  claim not line.has('\n')
+  claim parse(line).listing() == name + ['\n']
+
+  has_no_line_break(name)
 }
 
 // Prints each name that a line stands for, with a line break after it. `form` is scratch space.

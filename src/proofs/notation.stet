@@ -1,0 +1,114 @@
+// Why what's written reads back.
+part of notation
+
+// What `parse_text` does, a byte at a time: how many bytes of the line spell its first byte of
+// text, and that byte. It's none where the text ends.
+spec fn first_byte(line: [u8]) -> (Int, u8)? {
+  claim if result is some((size, _)) { 1 <= size <= line.size }
+
+  if line.size == 0 { return none }
+  if line[0] is not '[' | ']' | '\\' { return (1, line[0]) }
+  if line[0] != '\\' or line.size < 2 { return none }
+  if line[1] is '[' | ']' | '\\' { return (2, line[1]) }
+  if line[1] != 'x' or line.size < 4 or digit_of(line[2]) > 15 or digit_of(line[3]) > 15 {
+    return none
+  }
+
+  byte = u8(digit_of(line[2]) * 16 + digit_of(line[3]))
+  if byte == '\n' { none } else { (4, byte) }
+}
+
+spec fn text_in(line: [u8]) -> [u8] {
+  decreases line.size
+
+  (size, byte) = first_byte(line) else return []
+  [byte] + text_in(line[size..])
+}
+
+spec fn after_text(line: [u8]) -> [u8] {
+  decreases line.size
+
+  (size, _) = first_byte(line) else return line
+  after_text(line[size..])
+}
+
+proof fn plain_bytes_are_text(line: [u8], count: Int) {
+  require 0 <= count <= line.size, every i in 0..count { not syntax.has(line[i]) }
+  decreases count
+  claim text_in(line) == line[..count] + text_in(line[count..])
+  claim after_text(line) == after_text(line[count..])
+
+  if count > 0 { plain_bytes_are_text(line[1..], count - 1) }
+}
+
+proof fn byte_reads_back(byte: u8, rest: [u8]) {
+  require byte != '\n'
+  claim first_byte(escaped_byte(byte) + rest) == some((escaped_byte(byte).size, byte))
+}
+
+proof fn text_reads_back(text: [u8], rest: [u8]) {
+  require not text.has('\n')
+  decreases text.size
+  claim text_in(escaped(text) + rest) == text + text_in(rest)
+  claim after_text(escaped(text) + rest) == after_text(rest)
+
+  if text.last() is some(last) {
+    byte_reads_back(last, rest)
+    text_reads_back(text[..text.size - 1], escaped_byte(last) + rest)
+  }
+}
+
+proof fn plain_bytes_are_kept(text: [u8]) {
+  require every byte in text { not special.has(byte) }
+  claim escaped(text) == text
+}
+
+proof fn run_reads_back(run: Run) {
+  claim every byte in run_text(run) { '0' <= byte <= '9' or byte == '-' }
+
+  number_reads_back(run.first, run.width)
+  number_reads_back(run.last, run.width)
+}
+
+proof fn list_reads_back(frames: [Run]) {
+  require frames.size > 0
+  decreases frames.size
+  claim list_text(frames).parts(',') == frames.map(run_text)
+  claim not list_text(frames).has(']') and not list_text(frames).has('\n')
+
+  last = frames[frames.size - 1]
+  run_reads_back(last)
+  parts_one(run_text(last), ',')
+  if frames.size > 1 {
+    list_reads_back(frames[..frames.size - 1])
+    parts_join(list_text(frames[..frames.size - 1]), ',', run_text(last))
+  }
+}
+
+proof fn has_no_line_break(text: [u8]) { claim not escaped(text).has('\n') }
+
+proof fn same_lines(found: Sequence, sequence: Sequence, run: Run, end: Int) {
+  require found.before == sequence.before, found.after == sequence.after
+  decreases end - run.first
+  claim found.lines(run.first, end, padded_size(run.first, run.width))
+    == sequence.lines(run.first, end, run.width)
+
+  if end > run.first {
+    runs.digits_grow(run.first, end - 1)
+    same_lines(found, sequence, run, end - 1)
+  }
+}
+
+proof fn same_listing(found: Sequence, sequence: Sequence) {
+  require found.before == sequence.before, found.after == sequence.after
+  require are_read_back(found.runs, sequence.runs)
+  claim found.listing() == sequence.listing()
+
+  prove every count in 0..=found.runs.size {
+    found.lines_of(found.runs[..count]) == sequence.lines_of(sequence.runs[..count])
+  } by {
+    if count > 0 {
+      same_lines(found, sequence, sequence.runs[count - 1], sequence.runs[count - 1].last + 1)
+    }
+  }
+}

@@ -281,21 +281,51 @@ pub proof fn name_reads_back(name: List<u8>, line: [u8]) {
 
 // Prints each name that a line stands for, with a line break after it. `form` is scratch space.
 pub fn Line.print<E>(self, edit printer: Printer, edit form: Form, add: fn([u8]) fails E) {
+  claim if succeeds { printer.output() == (old printer).output() + @listing() }
+
   match self {
     :name(name) => {
       printer.print(name, add)
       printer.print("\n", add)
     }
-    :sequence(sequence) => for run in sequence.runs {
-      var frame: Int = run.first
-      while frame <= run.last {
-        form.reset(run.last - frame + 1, :up)
-        form.text.extend(sequence.before)
-        form.add_frame(frame, run.width)
-        form.text.extend(sequence.after)
-        form.text.push('\n')
-        frame += printer.print_copies(edit form, add)
-      }
+    :sequence(sequence) => for at, run in sequence.runs {
+      invariant printer.output() == (old printer).output() + sequence.lines_of(sequence.runs[..at])
+
+      sequence.print_run(run, edit printer, edit form, add)
     }
+  }
+}
+
+fn Sequence.print_run<E>(
+  self,
+  run: Run,
+  edit printer: Printer,
+  edit form: Form,
+  add: fn([u8]) fails E,
+) {
+  claim if succeeds {
+    printer.output() == (old printer).output() + @lines(run.first, run.last + 1, run.width)
+  }
+
+  var frame: Int = run.first
+  while frame <= run.last {
+    invariant run.first <= frame <= run.last + 1
+    invariant printer.output() == (old printer).output() + @lines(run.first, frame, run.width)
+
+    form.reset(run.last - frame + 1, :up)
+    form.add_text(@before)
+    form.add_frame(frame, run.width)
+    form.add_text(@after)
+    form.add_text("\n")
+    prove every index in 0..form.count {
+      form.copy_at(index) == @name(frame + index, run.width) + ['\n']
+    }
+
+    prove every count in 0..=form.count {
+      @lines(run.first, frame + count, run.width)
+        == @lines(run.first, frame, run.width) + form.copies(count)
+    }
+
+    frame += printer.print_copies(edit form, add)
   }
 }

@@ -19,7 +19,7 @@ test "the copies of a form are what spelling each would give" (
   while done < count {
     form.reset(count - done, direction)
     for (gap, near, width) in numbers {
-      form.text.extend("_".repeat(gap))
+      form.add_text("_".repeat(gap))
       form.add_frame(near.frame() + done * direction.step, width)
     }
 
@@ -42,7 +42,7 @@ test "texts of any size come out whole and in order" {
   var printer = Printer.new(), form = Form.new(), out = List<u8>(), expected = "start"
   printer.print("start", piece => out.extend(piece))
   form.reset(count, :up)
-  form.text.extend("a".repeat(size))
+  form.add_text("a".repeat(size))
   form.add_frame(0, 4)
   for frame in 0..printer.print_copies(edit form, piece => out.extend(piece)) {
     expected.add("a".repeat(size) + frame.zero_pad(4))

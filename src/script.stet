@@ -69,25 +69,25 @@ fn add_pose(
   count = files.count(file => gets_new_name(file, from, to, width))
   if count == 0 { return 0 }
 
-  form.text.extend("move_pose")
+  form.add_text("move_pose")
   for file in files {
     if not gets_new_name(file, from, to, width) { continue }
     sequence = one.sequences[file.sequence]
-    form.text.extend(if count == 1 { " '" } else { " \\\n  '" })
-    write_in_quotes(edit form.text, sequence.before)
+    form.add_text(if count == 1 { " '" } else { " \\\n  '" })
+    add_in_quotes(edit form, sequence.before)
     form.add_frame(from, file.width)
-    write_in_quotes(edit form.text, sequence.after)
-    form.text.extend("' '")
-    write_in_quotes(edit form.text, sequence.before)
+    add_in_quotes(edit form, sequence.after)
+    form.add_text("' '")
+    add_in_quotes(edit form, sequence.before)
     form.add_frame(to, width)
-    write_in_quotes(edit form.text, sequence.after)
-    form.text.push('\'')
+    add_in_quotes(edit form, sequence.after)
+    form.add_text("'")
   }
 
-  form.text.push('\n')
+  form.add_text("\n")
   count
 }
 
-fn write_in_quotes(edit out: List<u8>, text: [u8]) {
-  if text.has('\'') { out.extend(text.replace("'", `'\''`)) } else { out.extend(text) }
+fn add_in_quotes(edit form: Form, text: [u8]) {
+  if text.has('\'') { form.add_text(text.replace("'", `'\''`)) } else { form.add_text(text) }
 }

@@ -1,6 +1,9 @@
 // Plans a take's new names. Only the frame's digits change, so a file can only ever land on a name
 // of its own sequence, and the order from `shifts` keeps those apart.
-import ./runs { Frame, Width }
+
+part proofs/renumbering
+
+import ./runs { Frame, Run, Width, has_frame }
 import ./shifts { Shift, Stretch }
 import ./takes { Take }
 
@@ -26,14 +29,65 @@ pub type Plan {
 }
 
 pub fn Plan.files_of(self, shift: Shift) -> [Files] {
+  claim result == @files_at(shift.index)
+
   @files[@starts[shift.index]..@starts[shift.index + 1]]
+}
+
+pub spec fn Plan.files_at(self, index: Size) -> [Files] {
+  is_there = index + 1 < @starts.size and @starts[index] <= @starts[index + 1] <= @files.size
+  if is_there { @files[@starts[index]..@starts[index + 1]] } else { [] }
+}
+
+// Whether one of the take's sequences has a file at this frame, in a run with this padding.
+spec fn has_file(one: Take, sequence: Size, frame: Int, width: Width) -> Bool {
+  sequence < one.sequences.size and any run in one.sequences[sequence].runs {
+    run.first <= frame <= run.last and run.width == width
+  }
+}
+
+spec fn is_pose(one: Take, frame: Int) -> Bool {
+  any sequence in one.sequences { has_frame(sequence.runs, frame) }
+}
+
+// These are all the files of the pose and no others, with at most one from each sequence.
+spec fn are_files_of(one: Take, pose: Int, files: [Files]) -> Bool {
+  files.size > 0
+    and (every file in files { has_file(one, file.sequence, pose, file.width) })
+    and (every i in 1..files.size { files[i - 1].sequence < files[i].sequence })
+    and every index, sequence in one.sequences {
+      every run in sequence.runs {
+        not run.first <= pose <= run.last
+          or any file in files { file.sequence == index and file.width == run.width }
+      }
+    }
+}
+
+// No sequence has a frame twice.
+spec fn has_no_clash(one: Take) -> Bool {
+  every sequence in one.sequences { have_own_frames(sequence.runs) }
+}
+
+spec fn have_own_frames(frames: [Run]) -> Bool {
+  every later, run in frames {
+    every earlier in 0..later {
+      frames[earlier].last < run.first or run.last < frames[earlier].first
+    }
+  }
 }
 
 // Returns the frames at which any run begins, or has just ended, in order.
 fn cuts_in(one: Take) -> List<Int> {
+  claim are_cuts(one, result)
+
   var cuts = List<Int>()
-  for sequence in one.sequences {
-    for run in sequence.runs {
+  for index, sequence in one.sequences {
+    invariant every done in one.sequences[..index] { have_cuts(done.runs, cuts) }
+
+    for at, run in sequence.runs {
+      invariant every done in one.sequences[..index] { have_cuts(done.runs, cuts) }
+      invariant have_cuts(sequence.runs[..at], cuts)
+
       cuts.push(run.first)
       cuts.push(run.last + 1)
     }
@@ -46,23 +100,68 @@ fn cuts_in(one: Take) -> List<Int> {
 
 // Returns the files from each cut to the next, in order.
 fn files_between(one: Take, cuts: [Int]) -> List<Files> {
+  proved require are_cuts(one, cuts)
+  claim are_files(one, cuts, result, one.sequences.size)
+  claim every later, file in result {
+    every earlier in 0..later {
+      result[earlier].cut < file.cut
+        or (result[earlier].cut == file.cut and result[earlier].sequence <= file.sequence)
+    }
+  }
+
+  claim if has_no_clash(one) { are_distinct(result) }
+
   var files = List<Files>()
   for index, sequence in one.sequences {
-    var cut = 0
-    for run in sequence.runs {
-      // A run usually begins at the cut after the one that ended the run before it.
-      is_next = cuts.get(cut + 1) == run.first
-      cut = if is_next { cut + 1 } else { cuts.partition_point(frame => frame < run.first) }
-      while cuts[cut] <= run.last {
-        files.push(Files { cut, sequence: index, width: run.width })
-        cut += 1
-      }
-    }
+    invariant are_files(one, cuts, files, index)
+    invariant every file in files { file.sequence < index }
+    invariant files.sorted((a, b) => a.sequence < b.sequence)
+    invariant if has_no_clash(one) { are_distinct(files) }
+
+    add_files(edit files, index, sequence.runs, cuts)
   }
 
   // The sort is stable, so files that clash end up side by side.
   if not files.is_sorted_by(next => next.cut) { files.sort_by_int(next => next.cut) }
   files
+}
+
+fn add_files(edit files: List<Files>, sequence: Size, frames: [Run], cuts: [Int]) {
+  proved require are_rising(cuts), have_cuts(frames, cuts)
+  claim (old files).is_prefix_of(files)
+  claim are_files_in(frames, sequence, cuts, files[(old files).size..])
+
+  var cut = 0
+  for at, run in frames {
+    invariant (old files).is_prefix_of(files)
+    invariant are_files_in(frames[..at], sequence, cuts, files[(old files).size..])
+
+    // A run usually begins at the cut after the one that ended the run before it.
+    is_next = cuts.get(cut + 1) == run.first
+    cut = if is_next { cut + 1 } else { cuts.partition_point(frame => frame < run.first) }
+    prove cut < cuts.size and cuts[cut] == run.first
+    spec earlier = files
+    spec first = cut
+    while cuts[cut] <= run.last {
+      invariant first <= cut < cuts.size
+        and earlier.is_prefix_of(files)
+        and files.size == earlier.size + cut - first
+      invariant every i in earlier.size..files.size {
+        files[i].cut == first + i - earlier.size
+          and files[i].sequence == sequence
+          and files[i].width == run.width
+      }
+
+      invariant every i in first..cut { cuts[i] <= run.last }
+
+      files.push(Files { cut, sequence, width: run.width })
+      cut += 1
+    }
+
+    prove every i in first..cut {
+      files[(old files).size..][earlier.size - (old files).size + i - first].cut == i
+    }
+  }
 }
 
 fn name_of(one: Take, files: Files, frame: Frame) -> List<u8> {
@@ -71,27 +170,84 @@ fn name_of(one: Take, files: Files, frame: Frame) -> List<u8> {
   name + one.sequences[files.sequence].after
 }
 
-pub fn plan(one: Take, style: Style) -> Plan {
-  cuts = cuts_in(one)
-  files = files_between(one, cuts)
-  var stretches = List<Stretch>(), starts = List<Size>(), widest: Width = 1
+// Returns where each cut's files begin, and then where they all end.
+fn starts_in(one: Take, cuts: [Int], files: [Files]) -> List<Size> {
+  claim if succeeds { are_starts(files, result) }
+  claim fails == any at in 1..files.size { is_same_place(files[at - 1], files[at]) }
+
+  var starts = List<Size>()
   for at, next in files {
-    first = cuts[next.cut]
-    widest = max(widest, next.width)
+    invariant are_starts(files[..at], starts + [at])
+    invariant every i in 1..at { not is_same_place(files[i - 1], files[i]) }
+
     if at == 0 or files[at - 1].cut != next.cut {
-      stretches.push(Stretch { first, size: cuts[next.cut + 1] - first })
       starts.push(at)
     } else if files[at - 1].sequence == next.sequence {
-      fail Clash { first: name_of(one, files[at - 1], first), second: name_of(one, next, first) }
+      frame = cuts[next.cut]
+      fail Clash { first: name_of(one, files[at - 1], frame), second: name_of(one, next, frame) }
     }
   }
 
   starts.push(files.size)
+  starts
+}
+
+pub fn plan(one: Take, style: Style) -> Plan {
+  // Only a take with a clash is refused, and only one with a single pose is left as it is.
+  claim if has_no_clash(one) { succeeds }
+  claim if succeeds {
+    every pose: Frame {
+      not is_pose(one, pose)
+        or (any shift in result.shifts { shift.from <= pose < shift.from + shift.size })
+        or result.shifts.size == 0
+          and every other: Frame { other == pose or not is_pose(one, other) }
+    }
+  }
+
+  // Each pose moves with all of its files.
+  claim if succeeds {
+    every shift in result.shifts {
+      every pose in shift.from..shift.from + shift.size {
+        are_files_of(one, pose, result.files_at(shift.index))
+      }
+    }
+  }
+
+  claim if succeeds {
+    shifts.are_in_safe_order(result.shifts) and shifts.are_numbered_from(result.shifts, style.start)
+  }
+
+  cuts = cuts_in(one)
+  files = files_between(one, cuts)
+  starts = starts_in(one, cuts, files)
+  stretches = List.filled_by(starts.size - 1, index => {
+    cut = files[starts[index]].cut
+    Stretch { first: cuts[cut], size: cuts[cut + 1] - cuts[cut] }
+  })
+
+  prove is_cut_up(one, cuts, files, starts)
+  prove every index, stretch in stretches {
+    every pose in stretch.first..stretch.first + stretch.size {
+      are_files_of(one, pose, files[starts[index]..starts[index + 1]])
+    }
+  } by {
+    stretch_has_its_files(one, cuts, files, starts, index)
+  }
+
+  prove every pose: Frame {
+    not is_pose(one, pose)
+      or any stretch in stretches { stretch.first <= pose < stretch.first + stretch.size }
+  } by {
+    if is_pose(one, pose) { pose_is_in_a_stretch(one, cuts, files, starts, pose) }
+  }
 
   // One pose isn't a sequence. Its number may well be a year, or a size.
   pose_count = stretches.sum(stretch => stretch.size)
+  prove pose_count >= stretches.size
   if pose_count < 2 { return Plan {} }
 
+  var widest: Width = 1
+  for next in files { widest = max(widest, next.width) }
   width = style.width else max(widest, runs.digit_count(style.start + pose_count - 1))
   Plan { shifts: shifts.in_safe_order(stretches, style.start), width, files, starts }
 }

@@ -11,17 +11,44 @@ spec fn are_apart(first: Int, size: Int, other_first: Int, other_size: Int) -> B
   first + size <= other_first or other_first + other_size <= first
 }
 
+// A stretch never lands on one that has yet to move, or on one that has moved.
+pub spec fn are_in_safe_order(shifts: [Shift]) -> Bool {
+  every i in 0..shifts.size {
+    every later in i + 1..shifts.size {
+      are_apart(shifts[i].from, shifts[i].size, shifts[later].from, shifts[later].size)
+        and are_apart(shifts[i].to, shifts[i].size, shifts[later].from, shifts[later].size)
+        and are_apart(shifts[i].to, shifts[i].size, shifts[later].to, shifts[later].size)
+    }
+  }
+}
+
+// The stretches keep their order, and their new numbers run from `start` with no gap.
+pub spec fn are_numbered_from(shifts: [Shift], start: Int) -> Bool {
+  every shift in shifts {
+    shift.size > 0
+      and shift.to >= start
+      and (shift.to == start or any other in shifts { other.to + other.size == shift.to })
+      and every other in shifts {
+        other.from >= shift.from or other.to + other.size <= shift.to
+      }
+  }
+}
+
 // Numbers the poses from `start`, and returns the stretches' moves in the order to make them.
 //
 // Closing a gap only lowers the numbers after it, so the poses that move up all come first. They
 // move from the top down, and then the rest move from the bottom up.
 pub fn in_safe_order(stretches: [Stretch], start: Int) -> List<Shift> {
-  require every i in 1..stretches.size {
+  proved require every i in 1..stretches.size {
     stretches[i - 1].first + stretches[i - 1].size <= stretches[i].first
   }
 
-  // Each stretch moves once, and the poses keep their order, with no gaps.
+  // Each stretch moves once, to just after the poses that are before it.
   claim result.size == stretches.size
+  claim every index in 0..stretches.size {
+    any shift in result { shift.index == index }
+  }
+
   claim every shift in result {
     shift.index < stretches.size
       and shift.from == stretches[shift.index].first
@@ -29,14 +56,8 @@ pub fn in_safe_order(stretches: [Stretch], start: Int) -> List<Shift> {
       and shift.to == start + stretches[..shift.index].sum(stretch => stretch.size)
   }
 
-  // A stretch never lands on one that has yet to move, or on one that has moved.
-  claim every i in 0..result.size {
-    every later in i + 1..result.size {
-      result[i].index != result[later].index
-        and are_apart(result[i].to, result[i].size, result[later].from, result[later].size)
-        and are_apart(result[i].to, result[i].size, result[later].to, result[later].size)
-    }
-  }
+  claim are_in_safe_order(result)
+  claim are_numbered_from(result, start)
 
   var targets = List<Int>(), next = start
   for at, stretch in stretches {
@@ -58,10 +79,26 @@ pub fn in_safe_order(stretches: [Stretch], start: Int) -> List<Shift> {
     }
   }
 
-  List.filled_by(stretches.size, step => {
+  shifts = List.filled_by(stretches.size, step => {
     index = if step < rising { rising - 1 - step } else { step }
     Shift { index, from: stretches[index].first, to: targets[index], size: stretches[index].size }
   })
+
+  prove every index in 0..stretches.size {
+    shifts[if index < rising { rising - 1 - index } else { index }].index == index
+  }
+
+  prove every shift in shifts {
+    shift.index == 0 or any other in shifts { other.to + other.size == shift.to }
+  } by {
+    if shift.index > 0 {
+      below = shift.index - 1
+      prove targets[shift.index] == targets[below] + stretches[below].size
+      prove shifts[if below < rising { rising - 1 - below } else { below }].index == below
+    }
+  }
+
+  shifts
 }
 
 // A stretch's poses also move from the top down if they move up.

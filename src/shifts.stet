@@ -106,23 +106,48 @@ pub fn Shift.direction(self) -> Direction {
   if @to > @from { :down } else { :up }
 }
 
-// Returns which of the stretch's poses moves after `moved` others have.
+// Which of the stretch's poses moves after `moved` others have.
+pub spec fn Shift.pose_after(self, moved: Int) -> Int {
+  if @to > @from { @size - 1 - moved } else { moved }
+}
+
 pub fn Shift.next_pose(self, moved: Int) -> Int {
   require 0 <= moved < @size
 
-  claim 0 <= result < @size
+  claim 0 <= result < @size and result == @pose_after(moved)
 
   if @direction() is :down { @size - 1 - moved } else { moved }
 }
 
-// Within a stretch too, each pose moves once, and never lands on one that has yet to move.
-claim every shift: Shift {
-  every moved in 0..shift.size {
-    every later in moved + 1..shift.size {
-      shift.next_pose(moved) != shift.next_pose(later)
-        and shift.to + shift.next_pose(moved) != shift.from + shift.next_pose(later)
-    }
-  }
+// Each of a stretch's poses has its turn.
+pub proof fn each_pose_moves(shift: Shift, pose: Int) {
+  require 0 <= pose < shift.size
+  claim any moved in 0..shift.size { shift.pose_after(moved) == pose }
+
+  prove shift.pose_after(shift.pose_after(pose)) == pose
+}
+
+// Compares any pose's move with any later one, in the same stretch or another. They move different
+// poses to different numbers, in the same order as before, and the first doesn't land on the
+// second.
+pub proof fn no_pose_is_overwritten(
+  shifts: [Shift],
+  start: Int,
+  first: (Size, Size),
+  second: (Size, Size),
+) {
+  require are_in_safe_order(shifts), are_numbered_from(shifts, start)
+  require first.0 < second.0 or (first.0 == second.0 and first.1 < second.1)
+  require second.0 < shifts.size, first.1 < shifts[first.0].size, second.1 < shifts[second.0].size
+
+  spec a = shifts[first.0]
+  spec b = shifts[second.0]
+  spec from = a.from + a.pose_after(first.1)
+  spec to = a.to + a.pose_after(first.1)
+  spec later_from = b.from + b.pose_after(second.1)
+  spec later_to = b.to + b.pose_after(second.1)
+  claim from != later_from and to != later_to and to != later_from
+  claim (from < later_from) == (to < later_to)
 }
 
 expect in_safe_order(

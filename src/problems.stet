@@ -1,7 +1,7 @@
 // Finds a take's missing frames, incomplete exposure sets and mixed padding.
 import ./names
 import ./notation { Sequence }
-import ./runs { Frame, Run, Width, has_frame }
+import ./runs { Frame, Run, Width, are_spaced, has_frame }
 import ./takes { Take }
 
 pub table Kind | label: Str {
@@ -15,13 +15,6 @@ type Sequences = [read Sequence]
 
 spec fn is_present(sequences: Sequences, frame: Int) -> Bool {
   any sequence in sequences { has_frame(sequence.runs, frame) }
-}
-
-// The runs are in order, with a gap between any two.
-spec fn are_spaced(runs: [Run]) -> Bool {
-  every later in 0..runs.size {
-    every earlier in 0..later { runs[earlier].last + 1 < runs[later].first }
-  }
 }
 
 // Returns the frames that are in any of the sequences.

@@ -19,6 +19,13 @@ pub spec fn has_frame(runs: [Run], frame: Int) -> Bool {
   any run in runs { run.first <= frame <= run.last }
 }
 
+// The runs are in order, with a gap between any two.
+pub spec fn are_spaced(runs: [Run]) -> Bool {
+  every later in 0..runs.size {
+    every earlier in 0..later { runs[earlier].last + 1 < runs[later].first }
+  }
+}
+
 const powers_of_ten: List<Int> = List.filled_by(max_digits + 1, n => 10.pow(n))
 
 pub fn digit_count(frame: Frame) -> Width {

@@ -3,9 +3,13 @@
 // Up to three digits of each name are its *counter*. The names that differ only there are a
 // *series*, which takes one key and a bit for each value. Any digits will do for the counter, but
 // the set is smallest if they are the last of the frame's.
+
+part proofs/tally
+
 import masks
 import ./notation { Sequence }
-import ./runs { Collector, Numeral, Run, max_digits }
+import ./printer
+import ./runs { Collector, Frame, Run, Width, has_frame, max_digits }
 
 pub const key_size = 64
 
@@ -31,6 +35,10 @@ pub inline fn Counter.bytes(self) -> u32 { u32.wrap(0x0f0f_0f0f_0000_0000 >> (8 
 // Returns the number that such masked bytes spell. One product joins the digits in pairs, and the
 // next joins the pairs. What they carry out of the top isn't needed.
 pub inline fn counter_value(bytes: u32) -> u32 {
+  claim if byte_of(bytes, 0) == 0 and every k in 1..4 { byte_of(bytes, k) < 10 } {
+    result == 100 * byte_of(bytes, 1) + 10 * byte_of(bytes, 2) + byte_of(bytes, 3)
+  }
+
   pairs = ((bytes *% (10 * 0x100 + 1)) >> 8) & 0x00ff_00ff
   (pairs *% (100 * 0x1_0000 + 1)) >> 16
 }
@@ -40,7 +48,51 @@ fn counter_in(key: Key) -> Counter { Counter { end: key[tail_end] / 4, size: key
 // Bit n says whether a series has the name whose counter is n. Only the first 1,000 are used.
 pub type Values = [u64; 16]
 
+pub spec fn has_value(values: Values, value: Int) -> Bool {
+  0 <= value < 1024 and has_bit(values[value / 64], value % 64)
+}
+
 data Series { key: Key, values: Values }
+
+// A name, however the tally stores it. If its counter ends a number, that's all zeros in `key`.
+pub spec data Entry { key: Key, number: Int, digits: Int }
+
+pub spec fn entry_of(key: Key, value: Int) -> Entry {
+  opaque
+
+  end = key[tail_end] / 4
+  start = plain_number_start(key) else return Entry { key, number: value, digits: 0 }
+  Entry {
+    key: with_zeros(key, start, end),
+    number: value_of_digits(key[start..end], 10) + value,
+    digits: end - start,
+  }
+}
+
+spec fn plain_number_start(key: Key) -> Int? {
+  claim if result is some(start) { tail_start < start <= key[tail_end] / 4 }
+
+  (end, size) = (key[tail_end] / 4, key[tail_end] % 4)
+  if size == 0 or (end < tail_end and key[end].is_digit()) { return none }
+  last_text = key[..end].find_last_where(byte => not byte.is_digit()) else return none
+  start = last_text + 1
+  if start <= tail_start or end - start > max_digits { none } else { start }
+}
+
+spec fn Series.has(self, entry: Entry) -> Bool {
+  any value in 0..1024 { has_value(@values, value) and entry == entry_of(@key, value) }
+}
+
+spec fn is_in_series(all: [Series], entry: Entry) -> Bool {
+  any series in all { series.has(entry) }
+}
+
+spec fn is_scattered(scattered: Map<Key, Collector>, entry: Entry) -> Bool {
+  scattered.get(entry.key) is some(collector)
+    and Frame.of(entry.number) is some(frame)
+    and Width.of(entry.digits) is some(digits)
+    and collector.spells(frame, digits)
+}
 
 // Where to find up to 8 series, in one cache line. They fill it in order, and no hash is 0.
 data Bucket { hashes: [u32; 8] = [0; 8], indexes: [u32; 8] = [0; 8] }
@@ -58,7 +110,15 @@ pub type Tally {
   scattered: Map<Key, Collector> = Map(),
 }
 
-pub fn Tally.new() -> Tally { Tally {} }
+pub spec fn Tally.has(self, entry: Entry) -> Bool {
+  is_in_series(@series, entry) or is_scattered(@scattered, entry)
+}
+
+pub fn Tally.new() -> Tally {
+  claim every entry: Entry { not result.has(entry) }
+
+  Tally {}
+}
 
 // How many series there are.
 pub fn Tally.size(self) -> Size { @series.size }
@@ -86,7 +146,14 @@ inline fn hash_of(key: Key) -> u32 {
   u32((sum *% 0x9e37_79b9_7f4a_7c15) >> 32) | 0x8000_0000
 }
 
-inline fn is_same(a: Key, b: Key) -> Bool { masks.bitmask_x64(k => a[k] != b[k]) == 0 }
+inline fn is_same(a: Key, b: Key) -> Bool {
+  claim result == (a == b)
+
+  differences = masks.bitmask_x64(k => a[k] != b[k])
+  prove every k in 0..key_size { has_bit(differences, k) == (a[k] != b[k]) }
+  prove differences == 0 or has_bit(differences, masks.first_set_bit(differences))
+  differences == 0
+}
 
 // The number of buckets is a power of two.
 inline fn Tally.home(self, hash: u32) -> Int { Int(hash) & (@buckets.size - 1) }
@@ -101,6 +168,8 @@ inline fn Bucket.slots_with(self, hash: u32) -> u32 {
 }
 
 simd fn Tally.find(self, key: Key, hash: u32) -> Size? {
+  claim if result is some(index) { index < @series.size and @series[index].key == key }
+
   var at = @home(hash)
   loop {
     bucket = @buckets[at]
@@ -126,6 +195,9 @@ simd fn Tally.link(edit self, hash: u32, index: u32) {
 }
 
 fn Tally.open_series(edit self, key: Key, hash: u32) -> Size {
+  claim result < @series.size and @series[result].key == key
+  claim every entry: Entry { @has(entry) == (old self).has(entry) }
+
   if @series.size == @buckets.size * series_per_bucket {
     for bucket in replace(edit @buckets, List.filled(@buckets.size * 2, Bucket {})) {
       for slot, known in bucket.hashes {
@@ -143,6 +215,12 @@ fn Tally.open_series(edit self, key: Key, hash: u32) -> Size {
 // Returns where the span of digits that the counter ends begins. It's none unless the tail shows
 // that the span is a whole number.
 fn number_start(key: Key) -> Size? {
+  claim result == plain_number_start(key)
+  claim if result is some(start) {
+    start <= counter_in(key).end <= start + max_digits
+      and runs.are_digits(key[start..counter_in(key).end])
+  }
+
   counter = counter_in(key)
   if counter.size == 0 or key[counter.end].is_digit() and counter.end < tail_end { return none }
   var start: Size = counter.end
@@ -150,31 +228,92 @@ fn number_start(key: Key) -> Size? {
   if start == tail_start or counter.end - start > max_digits { none } else { start }
 }
 
-inline fn Series.add(edit self, value: u32) { @values[value / 64] |= u64(1) << Int(value % 64) }
+fn with_zeros(key: Key, start: Size, end: Size) -> Key {
+  require start <= end <= key_size
+  claim every k in 0..key_size {
+    result[k] == if start <= k < end { '0' } else { key[k] }
+  }
+
+  var blank = key
+  blank[start..end].fill('0')
+  blank
+}
+
+inline fn Series.add(edit self, value: u32) {
+  require value < 1024
+  claim @key == old @key
+  claim every other in 0..1024 {
+    has_value(@values, other) == (has_value(old @values, other) or other == value)
+  }
+
+  proof set_bit_if(@values[value / 64], value % 64, true)
+  @values[value / 64] |= u64(1) << Int(value % 64)
+}
+
+inline fn add_to_series(edit all: [Series], index: Size, value: u32) {
+  claim index < all.size
+  claim every entry: Entry {
+    is_in_series(all, entry)
+      == (is_in_series(old all, entry) or entry == entry_of((old all)[index].key, value))
+  }
+
+  all[index].add(value)
+  prove has_value(all[index].values, value)
+  prove every entry: Entry {
+    all[index].has(entry)
+      == ((old all)[index].has(entry) or entry == entry_of(all[index].key, value))
+  }
+}
 
 // Adds a name that wasn't in the first place that a batch looked.
 fn Tally.add_missed(edit self, key: Key, hash: u32, value: u32) {
-  if @find(key, hash) is some(index) { return @series[index].add(value) }
+  claim every entry: Entry {
+    @has(entry) == ((old self).has(entry) or entry == entry_of(key, value))
+  }
+
+  if @find(key, hash) is some(index) { return add_to_series(edit @series, index, value) }
 
   end = counter_in(key).end
   if number_start(key) is some(start) {
     number = runs.value_of(key[start..end]) + value
     if number > max_dense_number {
-      var blank = key
-      blank[start..end].fill('0')
+      blank = with_zeros(key, start, end)
+      proof unfold entry_of(key, value)
       return @scattered.get_or_insert(blank, Collector.new()).add(number, number, end - start)
     }
   }
 
   index = @open_series(key, hash)
-  @series[index].add(value)
+  add_to_series(edit @series, index, value)
+}
+
+inline fn add_all(edit values: Values, more: Values) {
+  claim every value in 0..1024 {
+    has_value(values, value) == (has_value(old values, value) or has_value(more, value))
+  }
+
+  for word, bits in more {
+    invariant every at in 0..16 {
+      values[at] == if at < word { (old values)[at] | more[at] } else { (old values)[at] }
+    }
+
+    values[word] |= bits
+  }
 }
 
 // Adds many names of one series.
 pub simd fn Tally.add_values(edit self, key: Key, values: Values) {
+  claim every entry: Entry {
+    @has(entry) == ((old self).has(entry) or Series { key, values }.has(entry))
+  }
+
   hash = hash_of(key)
   index = @find(key, hash) else @open_series(key, hash)
-  for word, bits in values { @series[index].values[word] |= bits }
+  spec earlier = @series
+  add_all(edit @series[index].values, values)
+  prove every entry: Entry {
+    @series[index].has(entry) == (earlier[index].has(entry) or Series { key, values }.has(entry))
+  }
 }
 
 // A lookup misses the cache twice, so names are looked up a batch at a time, and each step fetches
@@ -191,9 +330,26 @@ pub data Batch {
   padding: [u64; 7] = [0; 7],  // This keeps the keys of a list of batches within cache lines.
 }
 
+// Whether the entry is one of the batch's first `count` names, other than those in the mask.
+spec fn Batch.has_except(self, entry: Entry, mask: u64, count: Int) -> Bool {
+  any at in 0..min(count, @size) {
+    not has_bit(mask, at) and entry == entry_of(@keys[at], @values[at])
+  }
+}
+
 // Begins to add `next`, and adds and empties the batch that was begun before it. So one batch's
 // memory arrives while the other is worked on. To finish, pass an empty `next`.
 pub simd fn Tally.add_batch(edit self, edit begun: Batch, edit next: Batch) {
+  claim every entry: Entry {
+    @has(entry)
+      == ((old self).has(entry) or any at in 0..(old begun).size {
+        entry == entry_of((old begun).keys[at], (old begun).values[at])
+      })
+  }
+
+  claim begun.size == 0
+  claim next.size == old next.size and next.keys == old next.keys and next.values == old next.values
+
   for at in 0..next.size {
     hash = hash_of(next.keys[at])
     next.hashes[at] = hash
@@ -202,11 +358,17 @@ pub simd fn Tally.add_batch(edit self, edit begun: Batch, edit next: Batch) {
 
   var missed = add_guessed(edit @series, begun)
   while missed != 0 {
+    invariant every at in begun.size..64 { not has_bit(missed, at) }
+    invariant every entry: Entry {
+      @has(entry) == ((old self).has(entry) or begun.has_except(entry, missed, begun.size))
+    }
+
     at = masks.first_set_bit(missed)
     @add_missed(begun.keys[at], begun.hashes[at], begun.values[at])
     missed = masks.clear_first_set_bit(missed)
   }
 
+  proof zero_has_no_bits()
   begun.size = 0
   @guess(edit next)
 }
@@ -229,12 +391,26 @@ inline fn Tally.guess(self, edit batch: Batch) {
 
 // Adds the names whose guess was right, and returns a mask of the others.
 inline fn add_guessed(edit series: [Series], batch: Batch) -> u64 {
+  claim every at in batch.size..64 { not has_bit(result, at) }
+  claim every entry: Entry {
+    is_in_series(series, entry)
+      == (is_in_series(old series, entry) or batch.has_except(entry, result, batch.size))
+  }
+
   var missed: u64 = 0
+  proof zero_has_no_bits()
   for at in 0..batch.size {
+    invariant every later in at..64 { not has_bit(missed, later) }
+    invariant every entry: Entry {
+      is_in_series(series, entry)
+        == (is_in_series(old series, entry) or batch.has_except(entry, missed, at))
+    }
+
     index = batch.guesses[at]
     if index < series.size and is_same(series[index].key, batch.keys[at]) {
-      series[index].add(batch.values[at])
+      add_to_series(edit series, index, batch.values[at])
     } else {
+      proof set_bit_if(missed, at, true)
       missed |= u64(1) << at
     }
   }
@@ -263,42 +439,80 @@ inline fn run_count(values: Values) -> Int {
   count
 }
 
-// Calls `found` with the first and the last value of each run, in order.
-inline fn each_run(values: Values, found: fn(Int, Int)) {
-  var first = 0, carry: u64 = 0
+// Returns the frames that are `base` plus one of the values.
+inline fn runs_in(values: Values, base: Frame, width: Width) -> List<Run> {
+  claim every frame: Int { has_frame(result, frame) == has_value(values, frame - base) }
+  claim every run in result { run.width == width }
+  claim runs.are_spaced(result)
+
+  var found = List<Run>(), first = 0, carry: u64 = 0
+  found.reserve_exact(run_count(values))
   for index, word in values {
+    invariant carry == if has_value(values, index * 64 - 1) { 1 } else { 0 }
+    invariant is_found_up_to(values, base, width, found, first, index * 64)
+
     var edges = word ^ ((word <<% 1) | carry)
+    proof edges_of(word, carry)
+    prove every k in 0..64 { has_value(values, index * 64 + k) == has_bit(word, k) }
     carry = word >> 63
+    spec var from = index * 64
     while edges != 0 {
+      invariant index * 64 <= from <= index * 64 + 64
+      invariant every k in 0..64 {
+        has_bit(edges, k) == (index * 64 + k >= from and is_edge(values, index * 64 + k))
+      }
+
+      invariant is_found_up_to(values, base, width, found, first, from)
+
       bit = masks.first_set_bit(edges)
-      edges = masks.clear_first_set_bit(edges)
       value = index * 64 + bit
-      if ((word >> bit) & 1) == 1 { first = value } else { found(first, value - 1) }
+      prove every other in from..value { not is_edge(values, other) } by {
+        prove not has_bit(edges, other - index * 64)
+      }
+
+      proof skip_to_edge(values, base, width, found, first, from, value)
+      prove is_edge(values, value)
+      edges = masks.clear_first_set_bit(edges)
+      if ((word >> bit) & 1) == 1 {
+        first = value
+      } else {
+        found.push(Run { first: base + first, last: base + value - 1, width })
+      }
+
+      spec from = value + 1
     }
+
+    prove every other in from..index * 64 + 64 { not is_edge(values, other) } by {
+      prove not has_bit(edges, other - index * 64)
+    }
+
+    proof skip_to_edge(values, base, width, found, first, from, index * 64 + 64)
   }
+
+  if carry == 1 {
+    found.push(Run { first: base + first, last: base + 1023, width })
+  }
+
+  found
 }
 
 // Passes on a series as one sequence. If its counter isn't known to be part of a number, it passes
 // on each name by itself, with no runs.
 simd fn Tally.spell(self, key: Key, values: Values, add: fn(take Sequence)) {
   (end, size) = (counter_in(key).end, counter_in(key).size)
-  start = number_start(key) else return each_run(values, (first, last) => {
-    for value in first..=last {
+  if number_start(key) is some(start) {
+    found = runs_in(values, runs.value_of(key[start..end]), end - start)
+    return add(@sequence_of(key, start, found))
+  }
+
+  for run in runs_in(values, 0, 1) {
+    for value in run.first..=run.last {
       var name = @sequence_of(key, end - size, [])
       if size > 0 { runs.write_frame(edit name.before, value, size) }
       name.before.append(name.after.take())
       add(name)
     }
-  })
-
-  base = runs.value_of(key[start..end])
-  var found = List<Run>()
-  found.reserve_exact(run_count(values))
-  each_run(values, (first, last) => {
-    found.push(Run { first: base + first, last: base + last, width: end - start })
-  })
-
-  add(@sequence_of(key, start, found))
+  }
 }
 
 // Whether a series has so many runs that it pays to look for the rest of it in other tallies.
@@ -330,7 +544,7 @@ fn whole_values(tallies: [Tally], own: Size, series: Series) -> Values? {
   var values = series.values
   for other in tallies[own + 1..] {
     same = other.ragged_match(one, series.key) else continue
-    for word, bits in same.values { values[word] |= bits }
+    add_all(edit values, same.values)
   }
 
   values

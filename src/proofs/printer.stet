@@ -71,7 +71,7 @@ proof fn more_copies(padded: Form, form: Form, done: Int, count: Int) {
   if count > 0 { more_copies(padded, form, done, count - 1) }
 }
 
-proof fn word_bytes(bytes: [u8], at: Int) {
+pub proof fn word_bytes(bytes: [u8], at: Int) {
   require 0 <= at, at + 4 <= bytes.size
   claim every k in 0..4 { byte_of(bytes.load_le32(at), k) == bytes[at + k] }
 }

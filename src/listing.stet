@@ -16,7 +16,12 @@ pub const margin = key_size
 
 // The counter for names whose key has this mask of `digits`. `bytes` picks the counter's values out
 // of the four bytes that end with it.
-data Layout { digits: u64 = 0, bytes: u32 = 0, counter: Counter = no_counter }
+type Layout { digits: u64 = 0, bytes: u32 = 0, counter: Counter = no_counter }
+  claim @bytes == @counter.bytes() and is_on_digits(@counter, @digits)
+
+spec fn is_on_digits(counter: Counter, digits: u64) -> Bool {
+  every k in counter.end - counter.size..counter.end { has_bit(digits, k) }
+}
 
 const layout_bits = 11
 
@@ -47,6 +52,7 @@ pub type Scanner {
   // A margin, and then the input that hasn't been scanned, because its line hasn't ended.
   pending: List<u8> = List.filled(margin, 0),
 }
+  claim every digits, counter in @counters { is_on_digits(counter, digits) }
 
 // `frame` is the user's choice. It only makes the tally smaller.
 pub fn Scanner.new(frame: Position? = none) -> Scanner { Scanner { frame } }
@@ -117,12 +123,14 @@ fn Scanner.add_streak(edit self, text: [u8], at: Size) -> Size? {
   if counter.size == 0 { return none }
 
   var streak = Streak { models: [at, at], size, counter }
+  prove '0' <= key_byte(text, at, at + size, counter.end - counter.size)
   var end = streak.follow(text, at, limit, edit @marks)
   if end < limit
       and line_end(text, end) == end + size
       and @counter_of(text, end, end + size) == counter
       and streaks.share_prefix(text, at, end, size - key_size) {
     streak.models[1] = end
+    prove text[at..at + max(size - key_size, 0)] == text[end..end + max(size - key_size, 0)]
     end = streak.follow(text, end, limit, edit @marks)
   }
 
@@ -212,19 +220,38 @@ const blank_key: Key = {
   key
 }
 
+spec fn key_byte(text: [u8], start: Int, end: Int, k: Int) -> u8 {
+  at = end - key_size + k
+  if k < tail_start { 0 } else if start <= at < text.size and at >= 0 { text[at] } else { '\n' }
+}
+
+// Whether the counter's bytes are digits of the line.
+spec fn is_counter_in(text: [u8], start: Int, end: Int, counter: Counter) -> Bool {
+  every k in counter.end - counter.size..counter.end { '0' <= key_byte(text, start, end, k) <= '9' }
+}
+
 // Returns the key of a line as far as it goes without a counter or a head.
 inline fn plain_key(text: [u8], start: Size, end: Size) -> Key {
+  claim key_size <= end <= text.size
+  claim every k in 0..key_size { result[k] == key_byte(text, start, end, k) }
+
   block = text[end - key_size..end]
   first = u8(max(key_size - (end - start), tail_start))
   var key: Key = [0; key_size]
   for k in 0..key_size {
+    invariant every i in 0..k { key[i] == key_byte(text, start, end, i) }
+
     key[k] = if u8(k) < first { blank_key[k] } else { block[k] }
   }
 
   key
 }
 
-inline fn digit_mask(key: Key) -> u64 { masks.bitmask_x64(k => key[k] -% '0' < 10) }
+inline fn digit_mask(key: Key) -> u64 {
+  claim every k in 0..key_size { has_bit(result, k) == ('0' <= key[k] <= '9') }
+
+  masks.bitmask_x64(k => key[k] -% '0' < 10)
+}
 
 inline fn layout_slot(digits: u64) -> Int {
   Int((digits *% 0x9e37_79b9_7f4a_7c15) >> (64 - layout_bits))
@@ -264,6 +291,8 @@ simd fn make_keys(
 
 // Returns a line's counter, and puts its layout in the cache.
 simd fn Scanner.counter_of(edit self, text: [u8], start: Size, end: Size) -> ignorable Counter {
+  claim end <= text.size and is_counter_in(text, start, end, result)
+
   digits = digit_mask(plain_key(text, start, end))
   slot = layout_slot(digits)
   if @layouts[slot].digits != digits {
@@ -280,6 +309,8 @@ fn tail_of(name: [u8]) -> [u8] { name.last_items(tail_end - tail_start) }
 // Infers a line's frame from the lines near it that have their digits in the same places. If it has
 // none, the counter goes in a folder's number.
 simd fn Scanner.guess_counter(edit self, text: [u8], start: Size, end: Size) -> Counter {
+  claim is_counter_in(text, start, end, result)
+
   tail = tail_of(text[start..end - 1])
   var census = Census.new(names.cut_extension(tail).0, @frame)
   if not census.is_settled() and @samples_left > 0 {
@@ -298,5 +329,10 @@ simd fn Scanner.guess_counter(edit self, text: [u8], start: Size, end: Size) -> 
 
   if census.number_count == 0 { return no_counter }
   (from, to) = names.number_at(tail, census.frame() else census.number_count - 1)
-  Counter { end: u8(tail_end - tail.size + to), size: u8(min(to - from, 3)) }
+  counter = Counter { end: u8(tail_end - tail.size + to), size: u8(min(to - from, 3)) }
+  prove every k in counter.end - counter.size..counter.end {
+    key_byte(text, start, end, k) == tail[from..to][k - tail_end + tail.size - from]
+  }
+
+  counter
 }

@@ -104,8 +104,13 @@ pub fn parts_of(name: [u8]) -> Parts {
 
 // Returns the start and the end of one of a name's numbers.
 pub fn number_at(name: [u8], number: Size) -> (Size, Size) {
+  claim result.0 < result.1 <= name.size and runs.are_digits(name[result.0..result.1])
+
   var span: (Size, Size)? = none
   each_number(name, (index, start, end) => {
+    invariant span is not some((from, to))
+      or (from < to <= name.size and runs.are_digits(name[from..to]))
+
     if index == number { span = (start, end) }
   })
 

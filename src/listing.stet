@@ -3,9 +3,13 @@
 // Each name's last 64 bytes are loaded at once. The mask of its digits says where its counter is,
 // going by a guess at the frame that's made once for all the names with that mask. Lines that are
 // like their neighbors are added as a streak, and the others in batches.
+
+part proofs/listing
+
 import masks
 import ./inference { Census, Position }
 import ./names
+import ./printer
 import ./streaks { Marks, Streak }
 import ./tally {
   Batch, Counter, Key, Tally, batch_size, counter_value, key_size, no_counter, tail_end, tail_start,
@@ -161,19 +165,23 @@ fn head_of(text: [u8], start: Size, end: Size) -> [u8] {
 // Where some lines begin. The one after the last line is where that ends. The rest is spare room.
 type Starts = [Size; batch_size + key_size + 1]
 
+spec fn has_no_break(text: [u8], from: Int, to: Int) -> Bool {
+  0 <= from and to <= text.size and every at in from..to { text[at] != '\n' }
+}
+
+spec fn is_line(text: [u8], start: Int, end: Int) -> Bool {
+  start < end <= text.size and has_no_break(text, start, end - 1) and text[end - 1] == '\n'
+}
+
+spec fn are_lines(text: [u8], starts: Starts, count: Int) -> Bool {
+  count < starts.size and every line in 0..count { is_line(text, starts[line], starts[line + 1]) }
+}
+
 // Adds a batch of the lines from `at`, and returns where the next line begins.
 simd fn Scanner.add_batch(edit self, text: [u8], at: Size) -> Size {
   var starts: Starts = [0; batch_size + key_size + 1]
   count = find_lines(text, at, edit starts)
-  @batches[@turn].size = count
-
-  var done: Size = 0, long: u64 = 0
-  loop {
-    done = make_keys(text, starts, done, @layouts, edit @batches[@turn], edit long)
-    if done == count { break }
-    @counter_of(text, starts[done], starts[done + 1])
-  }
-
+  var long = @fill_batch(text, starts, count)
   while long != 0 {
     line = masks.first_set_bit(long)
     long = masks.clear_first_set_bit(long)
@@ -185,32 +193,102 @@ simd fn Scanner.add_batch(edit self, text: [u8], at: Size) -> Size {
   starts[count]
 }
 
+// Puts the lines in the next batch, and returns a mask of those that have a head.
+inline fn Scanner.fill_batch(edit self, text: [u8], starts: Starts, count: Size) -> u64 {
+  claim @turn < @batches.size and @batches[@turn].size == count
+  claim has_heads(starts, count, result)
+  claim every line in 0..count {
+    (start, end) = (starts[line], starts[line + 1])
+    stands_for(text, start, end, @batches[@turn].keys[line], @batches[@turn].values[line])
+  }
+
+  @batches[@turn].size = count
+  var done: Size = 0, long: u64 = 0
+  proof zero_has_no_bits()
+  loop {
+    invariant @turn < @batches.size and done <= count == @batches[@turn].size
+    invariant are_keys_made(text, starts, done, @batches[@turn]) and has_heads(starts, done, long)
+
+    done = make_keys(text, starts, done, @layouts, edit @batches[@turn], edit long)
+    if done == count { break }
+    @counter_of(text, starts[done], starts[done + 1])
+  }
+
+  read_counters(edit @batches[@turn].values)
+  long
+}
+
+inline fn read_counters(edit values: [u32; batch_size]) {
+  claim every line in 0..batch_size { values[line] == counter_value((old values)[line]) }
+
+  for edit value in values { value = counter_value(value) }
+}
+
 // Finds up to a batch of lines, and returns how many.
 simd fn find_lines(text: [u8], from: Size, edit starts: Starts) -> Size {
+  require from <= text.size - margin
+  claim starts[0] == from and result <= batch_size and are_lines(text, starts, result)
+  claim starts[result] <= text.size - margin
+  claim result == batch_size or has_no_break(text, starts[result], text.size - margin)
+
   var count: Size = 0, at = from
   starts[0] = from
   while count < batch_size and at + key_size < text.size {
-    block = text[at..at + key_size]
-    var breaks = masks.bitmask_x64(k => block[k] == '\n')
-    found = breaks.count_ones()
+    invariant starts[0] == from and are_lines(text, starts, count)
+    invariant starts[count] <= at and has_no_break(text, starts[count], at)
 
-    // Few blocks have more than two. Storing two regardless saves a branch that's hard to predict.
-    starts[count + 1] = at + 1 + masks.first_set_bit(breaks)
-    breaks = masks.clear_first_set_bit(breaks)
-    starts[count + 2] = at + 1 + masks.first_set_bit(breaks)
-    if found > 2 {
-      for line in 3..=found {
-        breaks = masks.clear_first_set_bit(breaks)
-        starts[count + line] = at + 1 + masks.first_set_bit(breaks)
-      }
+    block = text[at..at + key_size]
+    breaks = masks.bitmask_x64(k => block[k] == '\n')
+    prove are_breaks(text, at, breaks)
+    store_starts(breaks, at, edit starts, count)
+    prove every line in count..count + breaks.count_ones() {
+      is_line(text, starts[line], starts[line + 1])
+    } by {
+      next_break(text, at, breaks, line - count)
     }
 
-    count += found
+    proof next_break(text, at, breaks, breaks.count_ones())
+    count += breaks.count_ones()
     at += key_size
   }
 
-  while starts[count] > text.size - margin { count -= 1 }
+  while starts[count] > text.size - margin {
+    invariant are_lines(text, starts, count)
+    invariant count >= batch_size or has_no_break(text, starts[count], text.size - margin)
+
+    count -= 1
+  }
+
   min(count, batch_size)
+}
+
+// Stores where the lines begin that follow a block's line breaks, after the `count` earlier ones.
+inline fn store_starts(block_breaks: u64, at: Size, edit starts: Starts, count: Size) {
+  require count < batch_size
+  claim every line in 0..=count { starts[line] == (old starts)[line] }
+  claim every line in count + 1..=count + block_breaks.count_ones() {
+    starts[line] == at + position_after(block_breaks, line - count)
+  }
+
+  var breaks = block_breaks
+  found = breaks.count_ones()
+
+  // Few blocks have more than two. Storing two regardless saves a branch that's hard to predict.
+  starts[count + 1] = at + 1 + masks.first_set_bit(breaks)
+  breaks = masks.clear_first_set_bit(breaks)
+  starts[count + 2] = at + 1 + masks.first_set_bit(breaks)
+  if found > 2 {
+    for line in 3..found + 1 {
+      invariant breaks == without_first(block_breaks, line - 2)
+      invariant every i in 0..=count { starts[i] == (old starts)[i] }
+      invariant every i in count + 1..count + line {
+        starts[i] == at + position_after(block_breaks, i - count)
+      }
+
+      breaks = masks.clear_first_set_bit(breaks)
+      starts[count + line] = at + 1 + masks.first_set_bit(breaks)
+    }
+  }
 }
 
 // What a key has in front of a name with no head.
@@ -257,6 +335,40 @@ inline fn layout_slot(digits: u64) -> Int {
   Int((digits *% 0x9e37_79b9_7f4a_7c15) >> (64 - layout_bits))
 }
 
+// The key has the line's bytes with zeros for a counter, whose digits spell `value`.
+spec fn stands_for(text: [u8], start: Int, end: Int, key: Key, value: Int) -> Bool {
+  to = key[tail_end] / 4
+  from = to - key[tail_end] % 4
+  key_size <= end <= text.size
+    and from >= tail_start
+    and (every k in 0..tail_end {
+      key[k] == if from <= k < to { '0' } else { key_byte(text, start, end, k) }
+    })
+    and (every k in from..to { '0' <= key_byte(text, start, end, k) <= '9' })
+    and value == value_of_digits(text[end - key_size..end][from..to], 10)
+}
+
+// The batch has its first `count` lines, but their counters have yet to be read.
+spec fn are_keys_made(text: [u8], starts: Starts, count: Int, batch: Batch) -> Bool {
+  count <= batch_size and every line in 0..count {
+    stands_for(
+      text,
+      starts[line],
+      starts[line + 1],
+      batch.keys[line],
+      counter_value(batch.values[line]),
+    )
+  }
+}
+
+// The mask has a bit for each of the first `count` lines that doesn't fit in a key.
+spec fn has_heads(starts: Starts, count: Int, long: u64) -> Bool {
+  every line in 0..batch_size {
+    has_bit(long, line)
+      == (line < count and starts[line + 1] - starts[line] > key_size - tail_start)
+  }
+}
+
 // Fills the batch from line `from`, and sets the bits in `long` of the names that have a head.
 // Returns the first line whose layout isn't in the cache, or else the batch's size.
 simd fn make_keys(
@@ -268,25 +380,76 @@ simd fn make_keys(
   edit long: u64,
 ) -> Size {
   require layouts.size == 1 << layout_bits
+  proved require from <= batch.size,
+    are_keys_made(text, starts, from, batch),
+    has_heads(starts, from, long)
+  claim result <= batch.size and batch.size == old batch.size
+  claim are_keys_made(text, starts, result, batch) and has_heads(starts, result, long)
 
   for line in from..batch.size {
+    invariant batch.size == old batch.size
+    invariant are_keys_made(text, starts, line, batch) and has_heads(starts, line, long)
+
     (start, end) = (starts[line], starts[line + 1])
     key = plain_key(text, start, end)
     digits = digit_mask(key)
     layout = layouts[layout_slot(digits)]
     if layout.digits != digits { return line }
 
-    at = layout.counter.end - 4
-    word = text[end - key_size..end].load_le32(at)
-    batch.keys[line] = key
-    batch.keys[line].store_le32(at, batch.keys[line].load_le32(at) & ~layout.bytes)
-    batch.keys[line][tail_end] = layout.counter.code()
-    batch.values[line] = word & layout.bytes
-    long |= u64(end - start > key_size - tail_start) << line
+    batch.values[line] = store_key(text, start, end, key, layout, edit batch.keys[line])
+    is_long = end - start > key_size - tail_start
+    proof set_bit_if(long, line, is_long)
+    prove u64(is_long) << line == if is_long { u64(1) <<% line } else { 0 }
+    long |= u64(is_long) << line
   }
 
-  for edit value in batch.values { value = counter_value(value) }
   batch.size
+}
+
+// Stores a line's key without its counter, and returns the counter's bytes.
+inline fn store_key(
+  text: [u8],
+  start: Size,
+  end: Size,
+  plain: Key,
+  layout: Layout,
+  edit key: Key,
+) -> u32 {
+  proved require every k in 0..key_size { plain[k] == key_byte(text, start, end, k) }
+  proved require is_counter_in(text, start, end, layout.counter)
+  claim stands_for(text, start, end, key, counter_value(result))
+
+  at = layout.counter.end - 4
+  block = text[end - key_size..end]
+  word = block.load_le32(at)
+  key = plain
+  key.store_le32(at, key.load_le32(at) & ~layout.bytes)
+  proof {
+    printer.word_bytes(plain, at)
+    printer.word_bytes(key, at)
+    tally.masked_counter(plain.load_le32(at), layout.counter)
+    prove every k in layout.counter.end - layout.counter.size..layout.counter.end {
+      block[k] == plain[k]
+    }
+
+    tally.counter_reads_back(block, layout.counter)
+  }
+
+  prove every k in 0..key_size {
+    key[k]
+      == if layout.counter.end - layout.counter.size <= k < layout.counter.end {
+        '0'
+      } else {
+        plain[k]
+      }
+  } by {
+    if at <= k < at + 4 {
+      prove key[k] == byte_of(plain.load_le32(at) & ~layout.bytes, k - at)
+    }
+  }
+
+  key[tail_end] = layout.counter.code()
+  word & layout.bytes
 }
 
 // Returns a line's counter, and puts its layout in the cache.

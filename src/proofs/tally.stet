@@ -1,10 +1,18 @@
 // Lemmas about a counter's bytes, and a series' bits.
 part of tally
 
-proof fn masked_counter(word: u32, counter: Counter) {
+// A counter's mask picks out its digits' values, and leaves zeros in their place.
+pub proof fn masked_counter(word: u32, counter: Counter) {
   claim every k in 0..4 {
     byte_of(word & counter.bytes(), k)
       == if k < 4 - counter.size { 0 } else { byte_of(word, k) % 16 }
+  } by {
+    cases counter.size, k
+  }
+
+  claim every k in 0..4 {
+    byte_of(word & ~counter.bytes(), k)
+      == if k < 4 - counter.size { byte_of(word, k) } else { byte_of(word, k) / 16 * 16 }
   } by {
     cases counter.size, k
   }

@@ -396,7 +396,16 @@ simd fn make_keys(
     layout = layouts[layout_slot(digits)]
     if layout.digits != digits { return line }
 
-    batch.values[line] = store_key(text, start, end, key, layout, edit batch.keys[line])
+    // In a helper, these edits were made to a copy of the key, and a shuffled listing took 15%
+    // longer.
+    at = layout.counter.end - 4
+    word = text[end - key_size..end].load_le32(at)
+    batch.keys[line] = key
+    batch.keys[line].store_le32(at, batch.keys[line].load_le32(at) & ~layout.bytes)
+    proof counter_is_cleared(key, batch.keys[line], layout.counter)
+    batch.keys[line][tail_end] = layout.counter.code()
+    batch.values[line] = word & layout.bytes
+    proof key_stands_for_line(text, start, end, layout.counter, batch.keys[line])
     is_long = end - start > key_size - tail_start
     proof set_bit_if(long, line, is_long)
     prove u64(is_long) << line == if is_long { u64(1) <<% line } else { 0 }
@@ -404,52 +413,6 @@ simd fn make_keys(
   }
 
   batch.size
-}
-
-// Stores a line's key without its counter, and returns the counter's bytes.
-inline fn store_key(
-  text: [u8],
-  start: Size,
-  end: Size,
-  plain: Key,
-  layout: Layout,
-  edit key: Key,
-) -> u32 {
-  proved require every k in 0..key_size { plain[k] == key_byte(text, start, end, k) }
-  proved require is_counter_in(text, start, end, layout.counter)
-  claim stands_for(text, start, end, key, counter_value(result))
-
-  at = layout.counter.end - 4
-  block = text[end - key_size..end]
-  word = block.load_le32(at)
-  key = plain
-  key.store_le32(at, key.load_le32(at) & ~layout.bytes)
-  proof {
-    printer.word_bytes(plain, at)
-    printer.word_bytes(key, at)
-    tally.masked_counter(plain.load_le32(at), layout.counter)
-    prove every k in layout.counter.end - layout.counter.size..layout.counter.end {
-      block[k] == plain[k]
-    }
-
-    tally.counter_reads_back(block, layout.counter)
-  }
-
-  prove every k in 0..key_size {
-    key[k]
-      == if layout.counter.end - layout.counter.size <= k < layout.counter.end {
-        '0'
-      } else {
-        plain[k]
-      }
-  } by {
-    if at <= k < at + 4 {
-      prove key[k] == byte_of(plain.load_le32(at) & ~layout.bytes, k - at)
-    }
-  }
-
-  key[tail_end] = layout.counter.code()
-  word & layout.bytes
 }
 
 // Returns a line's counter, and puts its layout in the cache.

@@ -57,3 +57,50 @@ proof fn next_break(text: [u8], at: Int, mask: u64, count: Int) {
     prove not has_bit(left, k - at)
   }
 }
+
+// Clearing the low bits of the counter's digits leaves zeros.
+proof fn counter_is_cleared(plain: Key, key: Key, counter: Counter) {
+  spec at = counter.end - 4
+
+  require every k in counter.end - counter.size..counter.end { '0' <= plain[k] <= '9' }
+  require key.load_le32(at) == plain.load_le32(at) & ~counter.bytes()
+
+  claim every k in at..counter.end {
+    key[k] == if k >= counter.end - counter.size { '0' } else { plain[k] }
+  } by {
+    prove key[k] == byte_of(plain.load_le32(at) & ~counter.bytes(), k - at)
+  }
+
+  printer.word_bytes(plain, at)
+  printer.word_bytes(key, at)
+  tally.masked_counter(plain.load_le32(at), counter)
+}
+
+proof fn key_stands_for_line(text: [u8], start: Size, end: Size, counter: Counter, key: Key) {
+  require key_size <= end <= text.size,
+    is_counter_in(text, start, end, counter),
+    key[tail_end] == counter.code()
+  require every k in 0..tail_end {
+    key[k]
+      == if counter.end - counter.size <= k < counter.end {
+        '0'
+      } else {
+        key_byte(text, start, end, k)
+      }
+  }
+
+  spec block = text[end - key_size..end]
+  claim stands_for(
+    text,
+    start,
+    end,
+    key,
+    counter_value(block.load_le32(counter.end - 4) & counter.bytes()),
+  )
+
+  prove every k in counter.end - counter.size..counter.end {
+    block[k] == key_byte(text, start, end, k)
+  }
+
+  tally.counter_reads_back(block, counter)
+}

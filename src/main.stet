@@ -13,7 +13,7 @@ import ./renumbering { Clash, Plan, Style }
 import ./runs
 import ./script
 import ./spread
-import ./takes { ExposurePosition, Takes }
+import ./takes { ExposurePosition, Take, Takes }
 
 // Folds a listing of picture files, with one name on each line, into numbered sequences.
 data Options {
@@ -99,16 +99,23 @@ fn check(found: Takes) -> u8 {
 
 type Outcome = planned(Plan) | refused(Clash)
 
+fn outcomes_of(batch: [Take], style: Style) -> List<Outcome> {
+  claim result.size == batch.size
+  claim every index, outcome in result {
+    outcome is not :planned(plan) or plan.is_safe_for(batch[index])
+  }
+
+  parallel.map(batch, one => {
+    Outcome.planned(renumbering.plan(one, style)) catch clash { :refused(clash) }
+  })
+}
+
 fn renumber(found: Takes, style: Style) -> u8 {
   var count = 0, has_clash = false, out = Printer.new(), form = Form.new()
   io.with_stdout(add => {
     out.print(script.preamble, add)
     for batch in found.takes.chunks(takes_per_batch) {
-      outcomes = parallel.map(batch, one => {
-        Outcome.planned(renumbering.plan(one, style)) catch clash { :refused(clash) }
-      })
-
-      for index, outcome in outcomes {
+      for index, outcome in outcomes_of(batch, style) {
         match outcome {
           :planned(plan) => count += script.print_take(batch[index], plan, edit out, edit form, add)
           :refused(clash) => {

@@ -192,30 +192,32 @@ fn starts_in(one: Take, cuts: [Int], files: [Files]) -> List<Size> {
   starts
 }
 
+// Each pose that the plan moves goes with all of its files.
+pub spec fn Plan.keeps_poses_whole(self, one: Take) -> Bool {
+  every shift in @shifts {
+    every pose in shift.from..shift.from + shift.size {
+      are_files_of(one, pose, @files_at(shift.index))
+    }
+  }
+}
+
+// The plan has every pose, unless the take has just one.
+pub spec fn Plan.has_every_pose(self, one: Take) -> Bool {
+  every pose: Frame {
+    not is_pose(one, pose)
+      or (any shift in @shifts { shift.from <= pose < shift.from + shift.size })
+      or @shifts.size == 0 and every other: Frame { other == pose or not is_pose(one, other) }
+  }
+}
+
+pub spec fn Plan.is_safe_for(self, one: Take) -> Bool {
+  @keeps_poses_whole(one) and @has_every_pose(one) and shifts.are_in_safe_order(@shifts)
+}
+
 pub fn plan(one: Take, style: Style) -> Plan {
-  // Only a take with a clash is refused, and only one with a single pose is left as it is.
   claim if has_no_clash(one) { succeeds }
-  claim if succeeds {
-    every pose: Frame {
-      not is_pose(one, pose)
-        or (any shift in result.shifts { shift.from <= pose < shift.from + shift.size })
-        or result.shifts.size == 0
-          and every other: Frame { other == pose or not is_pose(one, other) }
-    }
-  }
-
-  // Each pose moves with all of its files.
-  claim if succeeds {
-    every shift in result.shifts {
-      every pose in shift.from..shift.from + shift.size {
-        are_files_of(one, pose, result.files_at(shift.index))
-      }
-    }
-  }
-
-  claim if succeeds {
-    shifts.are_in_safe_order(result.shifts) and shifts.are_numbered_from(result.shifts, style.start)
-  }
+  claim if succeeds { result.is_safe_for(one) }
+  claim if succeeds { shifts.are_numbered_from(result.shifts, style.start) }
 
   cuts = cuts_in(one)
   files = files_between(one, cuts)

@@ -58,6 +58,7 @@ fn planned(listed: Str, style: Style = Style {}) -> Text {
 expect planned("a01.jpg a02.jpg poster_2026.jpg b1.txt b3.txt") == ""
 expect planned("1.jpg 03.jpg") == "1.jpg>01.jpg; 03.jpg>02.jpg"
 expect planned("1.jpg 2.jpg", Style { start: 9 }) == "2.jpg>10.jpg; 1.jpg>09.jpg"
+expect planned("1.jpg 2.jpg", Style { start: 8 }) == "2.jpg>9.jpg; 1.jpg>8.jpg"
 expect planned("01.jpg 02.jpg", Style { start: 9, width: 1 }) == "02.jpg>10.jpg; 01.jpg>9.jpg"
 
 expect planned("X1_1.jpg X1_3.jpg X1_5.jpg X2_1.jpg X2_5.jpg X2_5.xmp")

@@ -80,6 +80,7 @@ pub fn print_take<E>(
   edit form: Form,
   add: fn([u8]) fails E,
 ) -> Int {
+  proved require plan.is_safe_for(one)
   claim if succeeds {
     printer.output() == (old printer).output() + with_heading(one, commands(one, plan, plan.shifts))
   }

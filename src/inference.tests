@@ -43,3 +43,19 @@ test "the user can choose" {
   expect frame_in("1/2_3.cr2 1/2_4.cr2", 2) == 1
   expect frame_in("1/2_3.cr2", 3) is none
 }
+
+test "a number that's ruled out doesn't settle the others" {
+  expect frame_in(grid(2, 10, (frame, shot) => "{frame}_1_sh{shot}.jpg")) == 0
+}
+
+test "a sequence has as many values as frames, whether or not it has gaps" {
+  (count, step) = (each(9, 10), each(1, 2))
+  var collector = runs.Collector.new(), census = Census.new("0_0", none)
+  for at in 0..count { collector.add(at * step, at * step, 2) }
+  frames = collector.finish()
+  for shot in 0..10 {
+    census.add_sequence(Sequence { before: "{shot}_".into_bytes(), after: [], runs: frames })
+  }
+
+  expect census.frame() == if count == 10 { 1 } else { 0 }
+}

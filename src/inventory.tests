@@ -1,5 +1,6 @@
 import random
-import ./samples { Burst, expansion_of, inventory_of, names_in, names_of }
+import ./listing { Scanner }
+import ./samples { Burst, expansion_of, inventory_of, listing_of, names_in, names_of }
 
 fn printed(listed: [List<u8>]) -> List<u8> {
   var out = List<u8>()
@@ -41,6 +42,17 @@ test "the order of the listing doesn't matter" (bursts: List<Burst>, seed: u32) 
   expected = printed(listed)
   rng.shuffle(edit listed)
   expect printed(listed) == expected
+}
+
+test "the grouping doesn't depend on which number the scanner counts by" (
+  bursts: List<Burst>,
+  position: samples.Padding,
+) {
+  ragged = List.filled_by(90, at => "sh{at / 3 * 2}_{at % 3}.jpg".into_bytes())
+  listed = names_of(bursts) + ragged
+  var scanner = Scanner.new(position)
+  scanner.add(listing_of(listed))
+  expect of([scanner.finish()], none) == inventory_of(listed)
 }
 
 // The plain version follows README.md a name at a time, and calls nothing of the program's.
@@ -139,6 +151,14 @@ fn expect_plain_grouping(listed: [List<u8>]) {
 
 test "the grouping matches a plain version's" (bursts: List<Burst>) {
   expect_plain_grouping(names_of(bursts))
+}
+
+test "no name is lost when the families are shared between the cores" {
+  letters = "abcdefghijklmnopqrst".char_list()
+  words = letters.flat_map(first => letters.map(second => "{first}{second}"))
+  listed = words.flat_map(word => names_in("{word}/notes {word}_1.jpg {word}_3.jpg {word}_01.cr2"))
+  expect_plain_grouping(listed)
+  expect_round_trip(listed)
 }
 
 type Piece = Int where 0 <= it < 12

@@ -36,6 +36,16 @@ test "ranges infers the frame, unless it's told" with scenarios {
   })
 }
 
+test "empty lines are skipped, and any other byte is part of a name" with scenarios {
+  input = "\n\na1.jpg\n\n \na2.jpg\r\n\r\nb"
+  with_tool(() => {
+    expect run_command("ranges", input)
+      == CommandResult { stdout: "a[1].jpg\na[2].jpg\\x0d\n\\x0d\n \nb\n" }
+    expect run_command("check", "\n".repeat(100))
+      == CommandResult { stderr: "0 problems in 0 takes\n" }
+  })
+}
+
 test "check ends with 1 if it finds a problem" with scenarios {
   input = "key_1.jpg\nkey_2.jpg\nfill_1.jpg\nnotes\n"
   left_out = "leaving out 1 name that isn't in a sequence of pictures"

@@ -102,6 +102,39 @@ test "the ragged parts of a series are joined, whichever tallies have them" {
   expect found.map(sequence => sequence.runs) == [[Run { first: 0, last: 199, width: 5 }]]
 }
 
+// How much of one series a core has seen.
+type Share = nothing | one_run | ragged
+
+test "no name is lost, whichever of eight tallies have a ragged part" (shares: [Share; 8]) {
+  samples = List.filled_by(8, core => {
+    List.filled_by(160, at => frame(at)).filter(one => match shares[core] {
+      :nothing => false
+      :one_run => one.number / 20 == core
+      :ragged => one.number % 8 == core
+    })
+  })
+
+  expect names_in(samples.map(share => tally_of(share, batch_size)))
+    == Set.of(samples.flatten().map(sample => sample.name()))
+}
+
+test "series that have the same hash are told apart" {
+  var tally = Tally.new(), batch = Batch {}
+  samples = List.filled_by(20, lead => Sample { ..frame(7), lead })
+  for sample in samples {
+    batch.push(edit tally, sample.name(), Counter { end: 59, size: 3 })
+  }
+
+  for _ in 0..2 {
+    for at in 0..batch.size {
+      tally.add_missed(batch.keys[at], 0x8000_0000, batch.values[at])
+    }
+  }
+
+  expect tally.size() == samples.size
+  expect names_in([tally]) == Set.of(samples.map(sample => sample.name()))
+}
+
 test "many series outgrow their buckets" {
   samples = List.filled_by(3000, at => Sample { ..frame(at / 2), lead: 4 })
   tally = tally_of(samples, batch_size)

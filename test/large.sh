@@ -18,6 +18,15 @@ awk 'BEGIN {
 # Ordered by frame, no name counts on from its neighbor.
 sort -s -t _ -k 4 names | "$PROGRAM" ranges | cmp - ranges
 
+# Standard input is read from where it stands, even if it's a file that the cores could share.
+{ echo heading; cat names; } > with_heading
+{ read -r _; "$PROGRAM" ranges; } < with_heading | cmp - ranges
+
+# 30,000 names that are all unlike, half of them with no frame, and with empty lines between.
+awk 'BEGIN { for (n = 0; n < 15000; n++) print n }' | tr 0-9 a-j > words
+{ sed 's/$/_1.jpg/' words; cat words; } | sort > unlike
+sed G unlike | "$PROGRAM" ranges | "$PROGRAM" expand | sort | cmp - unlike
+
 code=0
 "$PROGRAM" check names > problems || code=$?
 [ $code -eq 1 ]

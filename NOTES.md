@@ -5,6 +5,9 @@
   sh010_matte_0001? We take "match one for one" to mean that both have as many numbers, so it doesn't.
 - **Does text after the last number name a pass,** as in sh010_0001_matte.jpg? It isn't strictly
   "between numbers", but we count it, since leaving it out would split a pose.
+- **May a missing line's `*` fit a file that exists?** With a1.jpg, a3.jpg and a2.xmp, check prints
+  `missing: a[2].*`, and a plate such as sh010_plate_2.jpg fits `missing: sh010_*_[2].jpg`. We read
+  the line as being about the take's pictures alone, so it doesn't break rule 3.
 
 ## Rules that must always hold
 1. Expanding the printed ranges gives back exactly my names, leading zeros included.

@@ -1,4 +1,6 @@
-import ./samples { Burst, NamedPass, PassNaming, inventory_of, names_in, names_of, photos_of }
+import ./samples {
+  Burst, NamedPass, OddPictures, PassNaming, inventory_of, names_in, names_of, odd_names, photos_of,
+}
 
 data Problem { kind: Kind, files: Sequence }
 
@@ -93,6 +95,31 @@ test "a named pass is incomplete just where it lacks a pose of its take" (
   }
 
   expect incomplete == wanted.difference(Set.of(listed))
+}
+
+// Whether the sequence's ranges take in the name. They may be too long to expand.
+fn takes_in(files: Sequence, name: [u8]) -> Bool {
+  digits = name.strip_prefix(files.before)?.strip_suffix(files.after) else return false
+  frame = digits.parse_digits(10) else return false
+  files.runs.any(
+    run => run.first <= frame <= run.last and frame.zero_pad(run.width).bytes == digits
+  )
+}
+
+test "no listed file is called absent, however odd the names" (drawn: List<OddPictures>) {
+  listed = odd_names(drawn)
+  for problem in problems_in(listed) {
+    // A * in a missing line stands for the take's passes, so that line doesn't spell a name.
+    is_outline = concat([problem.files.before, problem.files.after]).has('*')
+    if problem.kind is :missing and is_outline { continue }
+    expect listed.any(name => takes_in(problem.files, name)) == (problem.kind == :padding)
+  }
+}
+
+test "a missing line is about the take's pictures, though its * may fit another file" {
+  expect checked("a1.jpg a3.jpg a2.xmp") == "missing: a[2].*\n"
+  expect checked("sh_0.0.jpg sh_0.1.jpg sh_0*2*.jpg sh_0_0_.jpg sh_0_3_.jpg")
+    .starts_with("missing: sh_0*[2]*.jpg\n")
 }
 
 // The plain version takes a frame at a time.

@@ -1,6 +1,8 @@
 import ./printer { Form, Printer }
 import ./script
-import ./samples { Burst, NamedPass, PassNaming, inventory_of, names_in, names_of, photos_of }
+import ./samples {
+  Burst, NamedPass, OddPictures, PassNaming, inventory_of, names_in, names_of, odd_names, photos_of,
+}
 import ./notation
 
 fn takes_in(listed: [List<u8>]) -> List<Take> {
@@ -90,6 +92,15 @@ test "no file is overwritten, whatever else is listed" (
   width: Width?,
 ) {
   listed = names_of(bursts)
+  expect Set.of(renumbered(listed, Style { start, width }).values()) == Set.of(listed)
+}
+
+test "no file is overwritten, however odd the names" (
+  drawn: List<OddPictures>,
+  start: Low,
+  width: Width?,
+) {
+  listed = odd_names(drawn)
   expect Set.of(renumbered(listed, Style { start, width }).values()) == Set.of(listed)
 }
 

@@ -52,6 +52,22 @@ pub fn Burst.names(self) -> List<List<u8>> {
 
 pub fn names_of(bursts: [Burst]) -> List<List<u8>> { bursts.flat_map(burst => burst.names()) }
 
+pub type Piece = Int where 0 <= it < 14
+
+// Pictures whose names are a few of the pieces that the rules for names look at, around a number.
+pub data OddPictures { before: List<Piece>, after: List<Piece>, frames: List<(Small, Padding)> }
+
+pub fn odd_names(drawn: [OddPictures]) -> List<List<u8>> {
+  pieces = [
+    "0", "1", "_", ".", "/", "X", "sh", "key", "*", "'", ".cr2", ".xmp", "123456789", "12345678",
+  ]
+  drawn.flat_map(one => {
+    before = one.before.first_items(4).map(piece => pieces[piece]).join("")
+    after = one.after.first_items(2).map(piece => pieces[piece]).join("")
+    one.frames.map(((frame, padding)) => concat([before, frame.zero_pad(padding), after, ".jpg"]))
+  })
+}
+
 pub fn listing_of(names: [List<u8>]) -> List<u8> { names.flat_map(name => concat([name, "\n"])) }
 
 pub fn inventory_of(names: [List<u8>]) -> Inventory {

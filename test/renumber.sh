@@ -32,6 +32,31 @@ if sh ../stale.sh 2> ../error; then exit 1; fi
 grep -q 'X2_2.jpg is in use' ../error
 for name in X1_3.jpg X2_3.jpg X2_2.jpg; do holds $name $name; done
 
+# Nor is a link that leads nowhere, and a file that has gone doesn't split its pose either.
+rm X2_2.jpg
+ln -s nowhere X2_2.jpg
+if sh ../stale.sh 2> ../error; then exit 1; fi
+grep -q 'X2_2.jpg is in use' ../error
+[ -L X2_2.jpg ]
+holds X1_3.jpg X1_3.jpg
+
+rm X2_2.jpg X2_3.jpg
+if sh ../stale.sh 2> ../error; then exit 1; fi
+grep -q "X2_3.jpg isn't a file" ../error
+holds X1_3.jpg X1_3.jpg
+
+# Another program takes a name just after the script has looked. This mv plays that program, and
+# says nothing of a move that it skips, as some versions do.
+mkdir ../race ../bin && cd ../race
+make_files a1.jpg a3.jpg a5.jpg
+ls | "$PROGRAM" renumber > ../race.sh
+printf '#!/bin/sh\nprintf rival > a2.jpg\n"%s" "$@" || true\n' "$(command -v mv)" > ../bin/mv
+chmod +x ../bin/mv
+if PATH="$PWD/../bin:$PATH" sh ../race.sh 2> ../error; then exit 1; fi
+grep -q 'a2.jpg is in use' ../error
+holds a2.jpg rival
+for name in a1.jpg a3.jpg a5.jpg; do holds $name $name; done
+
 # Passes in folders of their own move together, though one of them has lost a frame.
 mkdir ../named && cd ../named
 mkdir -p sh1/beauty 'sh1/green screen'

@@ -245,6 +245,9 @@ fn write_pass(edit out: List<u8>, spellings: Sequences, poses: [Run], width: Wid
 }
 
 fn report(edit out: List<u8>, kind: Kind, before: [u8], frames: [Run], after: [u8]) {
+  spec line = kind.label + ": " + notation.ranges_text(before, frames, after) + "\n"
+  claim out == old out + if frames.is_empty() { [] } else { line }
+
   if frames.is_empty() { return }
   out.extend(kind.label)
   out.extend(": ")

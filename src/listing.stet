@@ -204,11 +204,7 @@ inline fn Scanner.fill_batch(edit self, text: [u8], starts: Starts, count: Size)
 
   @batches[@turn].size = count
   var done: Size = 0, long: u64 = 0
-  proof zero_has_no_bits()
   loop {
-    invariant @turn < @batches.size and done <= count == @batches[@turn].size
-    invariant are_keys_made(text, starts, done, @batches[@turn]) and has_heads(starts, done, long)
-
     done = make_keys(text, starts, done, @layouts, edit @batches[@turn], edit long)
     if done == count { break }
     @counter_of(text, starts[done], starts[done + 1])
@@ -239,7 +235,6 @@ simd fn find_lines(text: [u8], from: Size, edit starts: Starts) -> Size {
 
     block = text[at..at + key_size]
     breaks = masks.bitmask_x64(k => block[k] == '\n')
-    prove are_breaks(text, at, breaks)
     store_starts(breaks, at, edit starts, count)
     prove every line in count..count + breaks.count_ones() {
       is_line(text, starts[line], starts[line + 1])
@@ -252,12 +247,7 @@ simd fn find_lines(text: [u8], from: Size, edit starts: Starts) -> Size {
     at += key_size
   }
 
-  while starts[count] > text.size - margin {
-    invariant are_lines(text, starts, count)
-    invariant count >= batch_size or has_no_break(text, starts[count], text.size - margin)
-
-    count -= 1
-  }
+  while starts[count] > text.size - margin { count -= 1 }
 
   min(count, batch_size)
 }
@@ -280,7 +270,6 @@ inline fn store_starts(block_breaks: u64, at: Size, edit starts: Starts, count: 
   if found > 2 {
     for line in 3..found + 1 {
       invariant breaks == without_first(block_breaks, line - 2)
-      invariant every i in 0..=count { starts[i] == (old starts)[i] }
       invariant every i in count + 1..count + line {
         starts[i] == at + position_after(block_breaks, i - count)
       }
@@ -317,8 +306,6 @@ inline fn plain_key(text: [u8], start: Size, end: Size) -> Key {
   first = u8(max(key_size - (end - start), tail_start))
   var key: Key = [0; key_size]
   for k in 0..key_size {
-    invariant every i in 0..k { key[i] == key_byte(text, start, end, i) }
-
     key[k] = if u8(k) < first { blank_key[k] } else { block[k] }
   }
 
@@ -387,9 +374,6 @@ simd fn make_keys(
   claim are_keys_made(text, starts, result, batch) and has_heads(starts, result, long)
 
   for line in from..batch.size {
-    invariant batch.size == old batch.size
-    invariant are_keys_made(text, starts, line, batch) and has_heads(starts, line, long)
-
     (start, end) = (starts[line], starts[line + 1])
     key = plain_key(text, start, end)
     digits = digit_mask(key)
@@ -406,10 +390,7 @@ simd fn make_keys(
     batch.keys[line][tail_end] = layout.counter.code()
     batch.values[line] = word & layout.bytes
     proof key_stands_for_line(text, start, end, layout.counter, batch.keys[line])
-    is_long = end - start > key_size - tail_start
-    proof set_bit_if(long, line, is_long)
-    prove u64(is_long) << line == if is_long { u64(1) <<% line } else { 0 }
-    long |= u64(is_long) << line
+    long |= u64(end - start > key_size - tail_start) << line
   }
 
   batch.size
@@ -456,9 +437,6 @@ simd fn Scanner.guess_counter(edit self, text: [u8], start: Size, end: Size) -> 
   if census.number_count == 0 { return no_counter }
   (from, to) = names.number_at(tail, census.frame() else census.number_count - 1)
   counter = Counter { end: u8(tail_end - tail.size + to), size: u8(min(to - from, 3)) }
-  prove every k in counter.end - counter.size..counter.end {
-    key_byte(text, start, end, k) == tail[from..to][k - tail_end + tail.size - from]
-  }
 
   counter
 }

@@ -108,9 +108,6 @@ pub fn number_at(name: [u8], number: Size) -> (Size, Size) {
 
   var span: (Size, Size)? = none
   each_number(name, (index, start, end) => {
-    invariant span is not some((from, to))
-      or (from < to <= name.size and runs.are_digits(name[from..to]))
-
     if index == number { span = (start, end) }
   })
 

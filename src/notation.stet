@@ -108,9 +108,6 @@ pub fn write_text(edit out: List<u8>, text: [u8]) {
 
     byte = rest[at]
     proof plain_bytes_are_kept(rest[..at])
-    prove escaped(rest) == escaped(rest[..at]) + escaped_byte(byte) + escaped(rest[at + 1..]) by {
-      flat_map_join(rest[..at + 1], rest[at + 1..], escaped_byte)
-    }
 
     out.extend(rest[..at])
     if syntax.has(byte) {
@@ -122,7 +119,6 @@ pub fn write_text(edit out: List<u8>, text: [u8]) {
     rest = rest[at + 1..]
   }
 
-  proof plain_bytes_are_kept(rest)
   out.extend(rest)
 }
 
@@ -264,8 +260,6 @@ pub proof fn ranges_read_back(sequence: Sequence, line: [u8]) {
   claim not line.has('\n')
   claim parse(line).listing() == sequence.listing()
 
-  has_no_line_break(sequence.before)
-  has_no_line_break(sequence.after)
   list_reads_back(sequence.runs)
   if parse(line) returns :sequence(found) { same_listing(found, sequence) }
 }
@@ -275,8 +269,6 @@ pub proof fn name_reads_back(name: List<u8>, line: [u8]) {
   require not name.has('\n'), line == escaped(name)
   claim not line.has('\n')
   claim parse(line).listing() == name + ['\n']
-
-  has_no_line_break(name)
 }
 
 // Prints each name that a line stands for, with a line break after it. `form` is scratch space.

@@ -65,6 +65,7 @@ pub type Form {
 }
   claim has_blanks(@text, @blanks)
 
+// The text of one copy, with its numbers counted on from the first copy's.
 pub spec fn Form.copy_at(self, index: Int) -> [u8] {
   filled(@text, @blanks, index * @direction.step)
 }
@@ -90,9 +91,7 @@ pub fn Form.reset(edit self, count: Int, direction: Direction) {
 // Adds text that's the same in each copy.
 pub inline fn Form.add_text(edit self, text: [u8]) {
   claim @count == old @count and @direction == old @direction
-  claim every index in 0..@count { @copy_at(index) == (old self).copy_at(index) + text } by {
-    filled_with_more(old @text, text, @blanks, index * @direction.step)
-  }
+  claim every index in 0..@count { @copy_at(index) == (old self).copy_at(index) + text }
 
   @text.extend(text)
 }
@@ -125,7 +124,6 @@ pub fn Form.add_frame(edit self, frame: Frame, width: Width) {
   highest = 10.pow(size) - 1
   proof runs.digit_bounds(frame)
   proof runs.digits_and_powers(frame, digits)
-  prove lowest <= first <= highest <= 999
   @count = min(@count, 1 + if @direction is :up { highest - first } else { first - lowest })
 
   prove every index in 0..@count {
@@ -135,14 +133,9 @@ pub fn Form.add_frame(edit self, frame: Frame, width: Width) {
       and @copy_at(index) == (old self).copy_at(index) + zero_padded(number, width)
   } by {
     offset = index * @direction.step
-    prove lowest <= first + offset <= highest
-    prove (frame + offset) / 1000 == frame / 1000 and (frame + offset) % 1000 == first + offset
     same_size(frame, frame + offset, width, digits)
     last_digits(frame + offset, width, digits)
     filled_with_more(old @text, thousands, old @blanks, offset)
-    prove @text[..lead.size] == old @text + thousands
-    prove @copy_at(index)
-      == filled(lead, old @blanks, offset) + three_digits(first + offset)[3 - size..]
   }
 }
 
@@ -213,17 +206,12 @@ pub fn Printer.print_copies<E>(edit self, edit form: Form, add: fn([u8]) fails E
   form.pad()
   var done = 0
   while done < form.count {
-    invariant 0 <= done <= form.count
+    // What a stamp spills is past `used`, so it's no part of the output.
     invariant @output() == (old self).output() + (old form).copies(done)
 
     count = @make_room(size, form.count - done, add)
-    spec earlier = @output()
     form.stamp(done, count, edit @buffer[@used..])
-    prove @output() == earlier
-    prove form.stamped(done, count).size == count * size
-    prove @buffer[@used..@used + count * size] == form.stamped(done, count)
     @used += count * size
-    prove @output() == earlier + form.stamped(done, count)
     proof more_copies(form, old form, done, count)
     done += count
   }
@@ -328,7 +316,6 @@ simd fn Form.stamp(self, skipped: Size, count: Size, edit out: [u8]) {
       edit line = out[at..at + block_size]
       copy_block(edit line, text)
       blank.fill(edit line, value, proof_only(@text))
-      prove line[..size] == @unpadded(skipped + index)
       value += step
       at += size
     }
@@ -337,8 +324,6 @@ simd fn Form.stamp(self, skipped: Size, count: Size, edit out: [u8]) {
   }
 
   for index in 0..count {
-    invariant index * size <= out.size and out[..index * size] == @stamped(skipped, index)
-
     @stamp_one(skipped + index, edit out[index * size..][..@text.size])
   }
 }
@@ -351,8 +336,6 @@ inline fn Form.stamp_one(self, index: Int, edit one: [u8]) {
   size = @text.size - block_size
   var at: Size = 0
   while at < size {
-    invariant at <= one.size and one[..at] == @text[..at]
-
     copy_block(edit one[at..at + block_size], @text[at..at + block_size])
     at += block_size
   }
@@ -361,12 +344,6 @@ inline fn Form.stamp_one(self, index: Int, edit one: [u8]) {
   for done, blank in @blanks {
     invariant one[..size] == filled(@text[..size], @blanks[..done], offset)
 
-    proof filled_with_more(@text[..blank.at], @text[blank.at..size], @blanks[..done], offset)
-    prove @text[..blank.at] + @text[blank.at..size] == @text[..size]
-    spec start = filled(@text[..blank.at], @blanks[..done], offset)
-    prove one[..size] == start + @text[blank.at..size]
     blank.fill(edit one, blank.first + offset, proof_only(@text))
-    prove one[..size]
-      == start + three_digits(blank.first + offset)[blank.shift / 8..] + @text[blank.end()..size]
   }
 }

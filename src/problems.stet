@@ -43,13 +43,13 @@ fn join_runs(edit all: List<Run>, width: Width) {
 
   var kept = 0
   for at in 0..all.size {
-    invariant 0 <= kept <= at and all.size == (old all).size
-    invariant every i in at..all.size { all[i] == (old all)[i] }
-    invariant are_spaced(all[..kept])
-    invariant every i in at..all.size { kept == 0 or all[kept - 1].first <= all[i].first }
+    // The runs that are kept have just the frames of those that have been read.
     invariant every frame: Int {
       has_frame(all[..kept], frame) == has_frame((old all)[..at], frame)
     }
+
+    invariant every i in at..all.size { all[i] == (old all)[i] }
+    invariant every i in at..all.size { kept == 0 or all[kept - 1].first <= all[i].first }
 
     run = all[at]
     if kept > 0 and run.first <= all[kept - 1].last + 1 {
@@ -76,12 +76,7 @@ fn lacking(whole: [Run], part: [Run]) -> List<Run> {
 
   var gaps = List<Run>(), next = 0
   for at, run in whole {
-    invariant 0 <= next <= part.size
-    invariant every i in 0..next { at > 0 and part[i].last <= whole[at - 1].last }
     invariant every i in next..part.size { at == 0 or part[i].first > whole[at - 1].last }
-    invariant every frame: Int {
-      has_frame(gaps, frame) == (has_frame(whole[..at], frame) and not has_frame(part, frame))
-    }
 
     var first: Int = run.first
     prove every i in next..part.size { part[i].first >= first } by {
@@ -98,7 +93,6 @@ fn lacking(whole: [Run], part: [Run]) -> List<Run> {
       }
 
       prove not has_frame(whole, run.last + 1)
-      prove not has_frame(part, run.last + 1)
       if present.first > first { gaps.push(Run { ..run, first, last: present.first - 1 }) }
       first = present.last + 1
       next += 1
@@ -118,7 +112,6 @@ fn misfit(run: Run, width: Width) -> Run? {
       == (run.first <= frame <= run.last
         and zero_padded(frame, run.width) != zero_padded(frame, width))
   } by {
-    runs.same_spelling(frame, run.width, frame, width)
     if max(run.width, width) > 1 { runs.digits_and_powers(frame, max(run.width, width) - 1) }
   }
 

@@ -85,7 +85,6 @@ fn cuts_in(one: Take) -> List<Int> {
     invariant every done in one.sequences[..index] { have_cuts(done.runs, cuts) }
 
     for at, run in sequence.runs {
-      invariant every done in one.sequences[..index] { have_cuts(done.runs, cuts) }
       invariant have_cuts(sequence.runs[..at], cuts)
 
       cuts.push(run.first)
@@ -133,13 +132,11 @@ fn add_files(edit files: List<Files>, sequence: Size, frames: [Run], cuts: [Int]
 
   var cut = 0
   for at, run in frames {
-    invariant (old files).is_prefix_of(files)
     invariant are_files_in(frames[..at], sequence, cuts, files[(old files).size..])
 
     // A run usually begins at the cut after the one that ended the run before it.
     is_next = cuts.get(cut + 1) == run.first
     cut = if is_next { cut + 1 } else { cuts.partition_point(frame => frame < run.first) }
-    prove cut < cuts.size and cuts[cut] == run.first
     spec earlier = files
     spec first = cut
     while cuts[cut] <= run.last {
@@ -151,8 +148,6 @@ fn add_files(edit files: List<Files>, sequence: Size, frames: [Run], cuts: [Int]
           and files[i].sequence == sequence
           and files[i].width == run.width
       }
-
-      invariant every i in first..cut { cuts[i] <= run.last }
 
       files.push(Files { cut, sequence, width: run.width })
       cut += 1
@@ -177,9 +172,6 @@ fn starts_in(one: Take, cuts: [Int], files: [Files]) -> List<Size> {
 
   var starts = List<Size>()
   for at, next in files {
-    invariant are_starts(files[..at], starts + [at])
-    invariant every i in 1..at { not is_same_place(files[i - 1], files[i]) }
-
     if at == 0 or files[at - 1].cut != next.cut {
       starts.push(at)
     } else if files[at - 1].sequence == next.sequence {

@@ -54,11 +54,7 @@ pub fn value_of(number: [u8]) -> Frame {
   claim if are_digits(number) { result == value_of_digits(number, 10) }
 
   var value = 0
-  for at, digit in number {
-    invariant if are_digits(number) { value == value_of_digits(number[..at], 10) }
-
-    value = value * 10 + (digit - '0')
-  }
+  for digit in number { value = value * 10 + (digit - '0') }
 
   value
 }
@@ -168,16 +164,7 @@ pub fn Collector.add_runs(edit self, runs: [Run]) {
     }
   }
 
-  for at, run in runs {
-    invariant every frame: Frame {
-      every digits: Width {
-        @spells(frame, digits)
-          == ((old self).spells(frame, digits) or spells(runs[..at], frame, digits))
-      }
-    }
-
-    @add_run(run)
-  }
+  for run in runs { @add_run(run) }
 }
 
 fn Collector.add_run(edit self, run: Run) {
@@ -189,7 +176,6 @@ fn Collector.add_run(edit self, run: Run) {
 
   var first: Int = run.first
   while first <= run.last {
-    invariant first >= run.first
     invariant every frame: Frame {
       every digits: Width {
         @spells(frame, digits)
@@ -237,12 +223,6 @@ fn runs_of(spans: [Span]) -> List<Run> {
   for at, (from, to) in spans {
     invariant every span in spans[..at] { span.1 < unseen }
     invariant unseen == 0 or any span in spans[..at] { span.1 + 1 == unseen }
-    invariant have_no_repeats(found)
-    invariant every frame: Frame {
-      every digits: Width {
-        spells(found, frame, digits) == has_numeral(spans[..at], frame, digits)
-      }
-    }
 
     if to < unseen { continue }
     width = width_of(from)
@@ -253,15 +233,6 @@ fn runs_of(spans: [Span]) -> List<Run> {
       every digits: Width {
         (first <= frame <= last and digits == width)
           == (frame < 10.power(digits) and max(from, unseen) <= numeral(frame, digits) <= to)
-      }
-    }
-
-    prove every frame in first..=last { not has_numeral(spans[..at], frame, width) }
-    prove every frame: Frame {
-      every digits: Width {
-        has_numeral(spans[..at + 1], frame, digits)
-          == (has_numeral(spans[..at], frame, digits)
-            or (first <= frame <= last and digits == width))
       }
     }
 

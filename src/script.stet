@@ -89,14 +89,12 @@ pub fn print_take<E>(
   for at, shift in plan.shifts {
     spec earlier = commands(one, plan, plan.shifts[..at])
 
-    invariant total >= 0 and (total == 0) == (earlier.size == 0)
     invariant printer.output() == (old printer).output() + with_heading(one, earlier)
 
     var moved = 0
     while moved < shift.size {
       spec lines = earlier + stretch_commands(one, plan, shift, moved)
 
-      invariant 0 <= moved <= max(shift.size, 0)
       invariant total >= 0 and (total == 0) == (lines.size == 0)
       invariant printer.output() == (old printer).output() + with_heading(one, lines)
 
@@ -168,9 +166,7 @@ fn set_form(edit form: Form, one: Take, plan: Plan, shift: Shift, moved: Int) ->
 }
 
 fn gets_new_name(file: Files, from: Frame, to: Frame, width: Width) -> Bool {
-  claim result == is_renamed(file, from, to, width) by {
-    runs.same_spelling(from, file.width, to, width)
-  }
+  claim result == is_renamed(file, from, to, width)
 
   from != to or (file.width != width and digit_count(from) < max(file.width, width))
 }

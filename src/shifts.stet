@@ -93,7 +93,6 @@ pub fn in_safe_order(stretches: [Stretch], start: Int) -> List<Shift> {
   } by {
     if shift.index > 0 {
       below = shift.index - 1
-      prove targets[shift.index] == targets[below] + stretches[below].size
       prove shifts[if below < rising { rising - 1 - below } else { below }].index == below
     }
   }

@@ -114,10 +114,7 @@ inline fn Pattern.misfits(self, block: [u8]) -> u64 {
   require block.size == key_size
   claim (result == 0) == every k in 0..key_size { @fits(k, block[k]) }
 
-  misfits = masks.bitmask_x64(k => block[k] -% @lowest[k] > @slack[k])
-  prove every k in 0..key_size { has_bit(misfits, k) == not @fits(k, block[k]) }
-  prove misfits == 0 or has_bit(misfits, masks.first_set_bit(misfits))
-  misfits
+  masks.bitmask_x64(k => block[k] -% @lowest[k] > @slack[k])
 }
 
 // Whether the `size` bytes at two places are the same. Both have a block's worth after them.
@@ -127,23 +124,10 @@ pub inline fn share_prefix(text: [u8], first: Size, second: Size, size: Int) -> 
 
   var offset = 0
   while offset < size {
-    invariant offset >= 0
-      and every k in 0..min(offset, size) { text[first + k] == text[second + k] }
-
     a = text[first + offset..][..key_size]
     b = text[second + offset..][..key_size]
-    differences = masks.bitmask_x64(k => a[k] != b[k])
-    prove every k in 0..key_size { has_bit(differences, k) == (a[k] != b[k]) }
-    shared = masks.first_set_bit(differences)
-    if shared < min(size - offset, key_size) {
-      prove text[first + (offset + shared)] != text[second + (offset + shared)]
-      return false
-    }
-
-    prove every k in offset..offset + shared { text[first + k] == text[second + k] } by {
-      prove not has_bit(differences, k - offset)
-    }
-
+    shared = masks.first_set_bit(masks.bitmask_x64(k => a[k] != b[k]))
+    if shared < min(size - offset, key_size) { return false }
     offset += key_size
   }
 
@@ -173,7 +157,6 @@ pub simd fn Streak.follow(self, text: [u8], from: Size, limit: Size, edit marks:
   spec var lines = 0
   while end <= limit {
     invariant lines >= 0 and end == from + lines * @size + @size and end - @size <= max(from, limit)
-    invariant every line in 0..lines { @series_at(text, from + line * @size) is not none }
     invariant every series in 0..2 {
       every value in 0..1024 {
         (marks[series][value] != 0)
@@ -190,16 +173,13 @@ pub simd fn Streak.follow(self, text: [u8], from: Size, limit: Size, edit marks:
       break
     }
 
-    prove @series_at(text, end - @size) == some(Int(is_second))
     value = counter_value(block.load_le32(@counter.end - 4) & bytes)
     proof value_in_block(self, text, @models[Int(is_second)], end)
-    prove value == @value_at(text, end - @size)
     marks[Int(is_second)][value] = 1
     end += @size
     spec lines += 1
   }
 
-  prove (end - @size - from) / @size == lines
   end - @size
 }
 
@@ -211,12 +191,8 @@ pub simd fn take_values(edit marks: [u8; 1024]) -> Values {
 
   var values: Values = [0; 16], word = 0
   while word < values.size {
-    invariant 0 <= word <= 16
-      and every value in 0..word * 64 { has_value(values, value) == (marks[value] != 0) }
-
     block = marks[word * 64..][..64]
     values[word] = masks.bitmask_x64(k => block[k] != 0)
-    prove every k in 0..64 { has_bit(values[word], k) == (marks[word * 64 + k] != 0) }
     word += 1
   }
 

@@ -149,10 +149,7 @@ inline fn hash_of(key: Key) -> u32 {
 inline fn is_same(a: Key, b: Key) -> Bool {
   claim result == (a == b)
 
-  differences = masks.bitmask_x64(k => a[k] != b[k])
-  prove every k in 0..key_size { has_bit(differences, k) == (a[k] != b[k]) }
-  prove differences == 0 or has_bit(differences, masks.first_set_bit(differences))
-  differences == 0
+  masks.bitmask_x64(k => a[k] != b[k]) == 0
 }
 
 // The number of buckets is a power of two.
@@ -246,7 +243,6 @@ inline fn Series.add(edit self, value: u32) {
     has_value(@values, other) == (has_value(old @values, other) or other == value)
   }
 
-  proof set_bit_if(@values[value / 64], value % 64, true)
   @values[value / 64] |= u64(1) << Int(value % 64)
 }
 
@@ -258,11 +254,6 @@ inline fn add_to_series(edit all: [Series], index: Size, value: u32) {
   }
 
   all[index].add(value)
-  prove has_value(all[index].values, value)
-  prove every entry: Entry {
-    all[index].has(entry)
-      == ((old all)[index].has(entry) or entry == entry_of(all[index].key, value))
-  }
 }
 
 // Adds a name that wasn't in the first place that a batch looked.
@@ -278,7 +269,6 @@ fn Tally.add_missed(edit self, key: Key, hash: u32, value: u32) {
     number = runs.value_of(key[start..end]) + value
     if number > max_dense_number {
       blank = with_zeros(key, start, end)
-      proof unfold entry_of(key, value)
       return @scattered.get_or_insert(blank, Collector.new()).add(number, number, end - start)
     }
   }
@@ -292,13 +282,7 @@ inline fn add_all(edit values: Values, more: Values) {
     has_value(values, value) == (has_value(old values, value) or has_value(more, value))
   }
 
-  for word, bits in more {
-    invariant every at in 0..16 {
-      values[at] == if at < word { (old values)[at] | more[at] } else { (old values)[at] }
-    }
-
-    values[word] |= bits
-  }
+  for word, bits in more { values[word] |= bits }
 }
 
 // Adds many names of one series.
@@ -309,11 +293,7 @@ pub simd fn Tally.add_values(edit self, key: Key, values: Values) {
 
   hash = hash_of(key)
   index = @find(key, hash) else @open_series(key, hash)
-  spec earlier = @series
   add_all(edit @series[index].values, values)
-  prove every entry: Entry {
-    @series[index].has(entry) == (earlier[index].has(entry) or Series { key, values }.has(entry))
-  }
 }
 
 // A lookup misses the cache twice, so names are looked up a batch at a time, and each step fetches
@@ -368,7 +348,6 @@ pub simd fn Tally.add_batch(edit self, edit begun: Batch, edit next: Batch) {
     missed = masks.clear_first_set_bit(missed)
   }
 
-  proof zero_has_no_bits()
   begun.size = 0
   @guess(edit next)
 }
@@ -398,19 +377,13 @@ inline fn add_guessed(edit series: [Series], batch: Batch) -> u64 {
   }
 
   var missed: u64 = 0
-  proof zero_has_no_bits()
   for at in 0..batch.size {
     invariant every later in at..64 { not has_bit(missed, later) }
-    invariant every entry: Entry {
-      is_in_series(series, entry)
-        == (is_in_series(old series, entry) or batch.has_except(entry, missed, at))
-    }
 
     index = batch.guesses[at]
     if index < series.size and is_same(series[index].key, batch.keys[at]) {
       add_to_series(edit series, index, batch.values[at])
     } else {
-      proof set_bit_if(missed, at, true)
       missed |= u64(1) << at
     }
   }
@@ -448,12 +421,11 @@ inline fn runs_in(values: Values, base: Frame, width: Width) -> List<Run> {
   var found = List<Run>(), first = 0, carry: u64 = 0
   found.reserve_exact(run_count(values))
   for index, word in values {
-    invariant carry == if has_value(values, index * 64 - 1) { 1 } else { 0 }
+    // The runs have all the values before this word, apart from one that may not have ended.
     invariant is_found_up_to(values, base, width, found, first, index * 64)
+    invariant carry == if has_value(values, index * 64 - 1) { 1 } else { 0 }
 
     var edges = word ^ ((word <<% 1) | carry)
-    proof edges_of(word, carry)
-    prove every k in 0..64 { has_value(values, index * 64 + k) == has_bit(word, k) }
     carry = word >> 63
     spec var from = index * 64
     while edges != 0 {
@@ -466,12 +438,8 @@ inline fn runs_in(values: Values, base: Frame, width: Width) -> List<Run> {
 
       bit = masks.first_set_bit(edges)
       value = index * 64 + bit
-      prove every other in from..value { not is_edge(values, other) } by {
-        prove not has_bit(edges, other - index * 64)
-      }
 
       proof skip_to_edge(values, base, width, found, first, from, value)
-      prove is_edge(values, value)
       edges = masks.clear_first_set_bit(edges)
       if ((word >> bit) & 1) == 1 {
         first = value
@@ -480,10 +448,6 @@ inline fn runs_in(values: Values, base: Frame, width: Width) -> List<Run> {
       }
 
       spec from = value + 1
-    }
-
-    prove every other in from..index * 64 + 64 { not is_edge(values, other) } by {
-      prove not has_bit(edges, other - index * 64)
     }
 
     proof skip_to_edge(values, base, width, found, first, from, index * 64 + 64)

@@ -53,9 +53,7 @@ proof fn next_break(text: [u8], at: Int, mask: u64, count: Int) {
   left = without_first(mask, count)
   bits_left(mask, count)
   one_bit_fewer(left)
-  prove every k in from..at + masks.first_set_bit(left) { text[k] != '\n' } by {
-    prove not has_bit(left, k - at)
-  }
+  prove every k in from..at + masks.first_set_bit(left) { text[k] != '\n' }
 }
 
 // Clearing the low bits of the counter's digits leaves zeros.
@@ -67,12 +65,8 @@ proof fn counter_is_cleared(plain: Key, key: Key, counter: Counter) {
 
   claim every k in at..counter.end {
     key[k] == if k >= counter.end - counter.size { '0' } else { plain[k] }
-  } by {
-    prove key[k] == byte_of(plain.load_le32(at) & ~counter.bytes(), k - at)
   }
 
-  printer.word_bytes(plain, at)
-  printer.word_bytes(key, at)
   tally.masked_counter(plain.load_le32(at), counter)
 }
 
@@ -97,10 +91,6 @@ proof fn key_stands_for_line(text: [u8], start: Size, end: Size, counter: Counte
     key,
     counter_value(block.load_le32(counter.end - 4) & counter.bytes()),
   )
-
-  prove every k in counter.end - counter.size..counter.end {
-    block[k] == key_byte(text, start, end, k)
-  }
 
   tally.counter_reads_back(block, counter)
 }

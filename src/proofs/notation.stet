@@ -63,29 +63,14 @@ proof fn plain_bytes_are_kept(text: [u8]) {
   claim escaped(text) == text
 }
 
-proof fn run_reads_back(run: Run) {
-  claim every byte in run_text(run) { '0' <= byte <= '9' or byte == '-' }
-
-  number_reads_back(run.first, run.width)
-  number_reads_back(run.last, run.width)
-}
-
 proof fn list_reads_back(frames: [Run]) {
   require frames.size > 0
   decreases frames.size
   claim list_text(frames).parts(',') == frames.map(run_text)
   claim not list_text(frames).has(']') and not list_text(frames).has('\n')
 
-  last = frames[frames.size - 1]
-  run_reads_back(last)
-  parts_one(run_text(last), ',')
-  if frames.size > 1 {
-    list_reads_back(frames[..frames.size - 1])
-    parts_join(list_text(frames[..frames.size - 1]), ',', run_text(last))
-  }
+  if frames.size > 1 { list_reads_back(frames[..frames.size - 1]) }
 }
-
-proof fn has_no_line_break(text: [u8]) { claim not escaped(text).has('\n') }
 
 proof fn same_lines(found: Sequence, sequence: Sequence, run: Run, end: Int) {
   require found.before == sequence.before, found.after == sequence.after

@@ -20,7 +20,6 @@ proof fn last_digits(number: Int, width: Int, digits: Int) {
 
   runs.digits_and_powers(number, digits)
   if digits > 1 { last_digit(number, digits) }
-  if digits > 2 { last_digit(number / 10, digits - 1) }
   if digits > 3 { last_digit(number / 100, digits - 2) }
 }
 
@@ -31,18 +30,6 @@ proof fn same_size(frame: Int, other: Int, width: Int, digits: Int) {
   require digits > 3 or other < 10.power(digits)
   require digits > 3 or digits == width or other >= 10.power(digits - 1)
   claim padded_size(other, width) == digits
-
-  runs.digits_and_powers(frame, digits)
-  runs.digits_and_powers(other, digits)
-  if digits > 1 {
-    runs.digits_and_powers(frame, digits - 1)
-    runs.digits_and_powers(other, digits - 1)
-  }
-
-  if digits > 3 {
-    power_of_sum(10, 3, digits - 3)
-    power_of_sum(10, 3, digits - 4)
-  }
 }
 
 proof fn filled_with_more(text: [u8], more: [u8], blanks: [Blank], offset: Int) {
@@ -84,11 +71,6 @@ proof fn digits_in_word(zeros: u32, digits: u32, value: Int, shift: u8) {
       == if k < 3 - shift / 8 { three_digits(value)[shift / 8 + k] } else { byte_of(zeros, k) }
   }
 
-  prove byte_of(digits, 0) == value / 100
-    and byte_of(digits, 1) == value / 10 % 10
-    and byte_of(digits, 2) == value % 10
-    and byte_of(digits, 3) == 0
-
   or_digits(zeros, digits, shift)
 }
 
@@ -101,7 +83,5 @@ proof fn or_digits(zeros: u32, digits: u32, shift: u8) {
   claim every k in 0..4 {
     byte_of(zeros | (digits >> Int(shift)), k)
       == if k < 3 - shift / 8 { '0' + byte_of(digits, shift / 8 + k) } else { byte_of(zeros, k) }
-  } by {
-    cases shift, k
   }
 }

@@ -78,28 +78,12 @@ spec fn is_cut_up(one: Take, cuts: [Int], files: [Files], starts: [Int]) -> Bool
     }
 }
 
-// No run begins or ends between two cuts.
-proof fn same_until_next_cut(one: Take, cuts: [Int], cut: Int, pose: Int) {
-  require are_cuts(one, cuts), 0 <= cut < cuts.size - 1, cuts[cut] <= pose < cuts[cut + 1]
-  claim every sequence in one.sequences {
-    every run in sequence.runs {
-      (run.first <= pose <= run.last) == (run.first <= cuts[cut] <= run.last)
-    }
-  }
-}
-
 proof fn stretch_has_its_files(one: Take, cuts: [Int], files: [Files], starts: [Int], index: Int) {
   require is_cut_up(one, cuts, files, starts), 0 <= index < starts.size - 1
 
   spec cut = files[starts[index]].cut
   claim every pose in cuts[cut]..cuts[cut + 1] {
     are_files_of(one, pose, files[starts[index]..starts[index + 1]])
-  } by {
-    same_until_next_cut(one, cuts, cut, pose)
-  }
-
-  prove every at, file in files {
-    (file.cut == cut) == (starts[index] <= at < starts[index + 1])
   }
 
   prove are_files_of(one, cuts[cut], files[starts[index]..starts[index + 1]])
@@ -126,8 +110,6 @@ proof fn pose_is_in_a_stretch(one: Take, cuts: [Int], files: [Files], starts: [I
   }
 
   cut = place_of(cuts, pose)
-  same_until_next_cut(one, cuts, cut, pose)
-  prove any file in files { file.cut == cut }
   if files.find_where(file => file.cut == cut) is some(at) {
     prove files[starts[place_of(starts, at)]].cut == cut
   }

@@ -17,8 +17,6 @@ pub proof fn digit_bounds(frame: Int) {
   claim decimal(frame).size == 1 or frame >= 10.power(decimal(frame).size - 1)
 
   digits_and_powers(frame, max_digits)
-  digits_and_powers(frame, decimal(frame).size)
-  if decimal(frame).size > 1 { digits_and_powers(frame, decimal(frame).size - 1) }
 }
 
 pub proof fn digits_grow(low: Int, high: Int) {
@@ -33,9 +31,6 @@ pub proof fn digits_grow(low: Int, high: Int) {
 pub proof fn same_spelling(frame: Frame, width: Width, other: Frame, other_width: Width) {
   claim (zero_padded(frame, width) == zero_padded(other, other_width))
     == (frame == other and padded_size(frame, width) == padded_size(other, other_width))
-
-  number_reads_back(frame, width)
-  number_reads_back(other, other_width)
 }
 
 // Frames have as many digits as `first`, until those run out.

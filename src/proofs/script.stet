@@ -5,7 +5,6 @@ proof fn keeps_its_name(file: Files, from: Frame, to: Frame, offset: Int, width:
   require not is_renamed(file, from, to, width), offset >= 0
   claim from == to and not is_renamed(file, from + offset, to + offset, width)
 
-  runs.same_spelling(from, file.width, to, width)
   runs.digits_grow(from, from + offset)
 }
 
@@ -23,6 +22,4 @@ proof fn all_keep_their_names(
   prove every file in files { not is_renamed(file, from + offset, to + offset, width) } by {
     keeps_its_name(file, from, to, offset, width)
   }
-
-  unfold command(one, files, from + offset, to + offset, width)
 }

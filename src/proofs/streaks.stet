@@ -14,31 +14,6 @@ proof fn fits_if_alike(streak: Streak, text: [u8], model: Size, pattern: Pattern
   }
 
   claim streak.is_like(text, model, start) == (fits and has_prefix)
-
-  prove every k in 0..streak.size - key_size { text[streak.models[0] + k] == text[model + k] } by {
-    prove text[streak.models[0]..streak.models[0] + streak.size - key_size][k]
-      == text[model..model + streak.size - key_size][k]
-  }
-
-  if fits and has_prefix {
-    prove every k in 0..streak.size {
-      if streak.is_counter(k) {
-        '0' <= text[start + k] <= '9'
-      } else {
-        text[start + k] == text[model + k]
-      }
-    } by {
-      lane = k + key_size - streak.size
-      if lane >= 0 { prove pattern.fits(lane, block[lane]) }
-    }
-  }
-
-  if streak.is_like(text, model, start) {
-    prove every k in 0..key_size { pattern.fits(k, block[k]) } by {
-      offset = streak.size - key_size + k
-      if offset >= 0 { prove block[k] == text[start + offset] }
-    }
-  }
 }
 
 proof fn value_in_block(streak: Streak, text: [u8], model: Size, end: Int) {
@@ -48,12 +23,5 @@ proof fn value_in_block(streak: Streak, text: [u8], model: Size, end: Int) {
   claim counter_value(block.load_le32(streak.counter.end - 4) & streak.counter.bytes())
     == streak.value_at(text, end - streak.size)
 
-  (from, to) = (streak.counter.end - streak.counter.size, streak.counter.end)
-  prove every k in from..to { '0' <= block[k] <= '9' } by {
-    prove streak.is_counter(streak.size - key_size + k)
-    prove block[k] == text[end - streak.size + (streak.size - key_size + k)]
-  }
-
-  prove block[from..to] == text[end - key_size + from..end - key_size + to]
   tally.counter_reads_back(block, streak.counter)
 }

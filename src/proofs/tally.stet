@@ -6,15 +6,11 @@ pub proof fn masked_counter(word: u32, counter: Counter) {
   claim every k in 0..4 {
     byte_of(word & counter.bytes(), k)
       == if k < 4 - counter.size { 0 } else { byte_of(word, k) % 16 }
-  } by {
-    cases counter.size, k
   }
 
   claim every k in 0..4 {
     byte_of(word & ~counter.bytes(), k)
       == if k < 4 - counter.size { byte_of(word, k) } else { byte_of(word, k) / 16 * 16 }
-  } by {
-    cases counter.size, k
   }
 }
 
@@ -33,16 +29,6 @@ pub proof fn counter_reads_back(block: [u8], counter: Counter) {
 // Whether the value differs from the one before it.
 spec fn is_edge(values: Values, value: Int) -> Bool {
   has_value(values, value) != has_value(values, value - 1)
-}
-
-proof fn edges_of(word: u64, carry: u64) {
-  require carry <= 1
-  claim every k in 0..64 {
-    has_bit(word ^ ((word <<% 1) | carry), k)
-      == (has_bit(word, k) != if k == 0 { carry == 1 } else { has_bit(word, k - 1) })
-  }
-
-  claim (word >> 63 == 1) == has_bit(word, 63)
 }
 
 proof fn same_until_edge(values: Values, from: Int, to: Int) {

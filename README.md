@@ -101,24 +101,68 @@ gaps that they share. Name the real passes with `--pass`, or give `--exposure 0`
   which different numbers were taken for the frame, until you give `--frame`.
 
 ## What's proved and what's tested
-**Proved:** renumber moves a take in stretches, which are consecutive poses with the same files.
-Given those in rising order, the new numbers keep that order with no gaps, each stretch moves once,
-and none lands on one that has moved or has yet to. Within a stretch too, the order that's chosen
-moves each pose once, and never onto one that has yet to move. Cutting a take into stretches, and
-printing their poses in that order, are only tested.
+The proofs are of single stages, for every input on which they return. No proof follows a name all
+the way from the listing to the output, so each one below says where it stops.
 
+### Renumbering
+**Proved,** for any take:
+- Every pose is in the plan, with all of its files and no others, unless the take has just one pose.
+  A take is only refused if one of its sequences has a frame twice.
+- The new numbers run from the start with no gaps, and keep the poses in their order.
+- Each pose moves once, and never onto a pose that has moved or has yet to.
+- What's printed is the take's own plan, byte for byte: in that order, one command for each pose
+  that has names to change, with just those names, and with only the frame's digits changed.
+
+**Only tested:** which files make up a take, that two sequences never share a name, the choice of
+padding, that the shell reads the quoted names back, and the script's checks as it runs.
+
+### The round trip
+**Proved:**
+- A sequence's ranges, or a name with no frame, take one line, which reads back as the same names,
+  leading zeros included. expand prints just those names for it, in order.
+- Joining runs keeps each frame as it's spelled, adds none, and gives each once.
+- Adding names to a tally adds just those, whatever their hashes, and loses none that it had. The
+  runs that are read from a series have just the frames whose bits are set.
+
+**Only tested:** the number that stands for the start of a name of 60 bytes or more, turning a key
+back into text, merging the cores' tallies, and gathering and sorting the sequences.
+
+### check
+**Proved,** for any take:
+- The missing frames are just those that no picture has, between two that some picture has.
+- Given a pass's files, it's incomplete at just the poses that it lacks.
+- The frames of a run that misfit a padding are just those that it would spell differently.
+
+**Only tested:** which files are pictures, which make up a pass, that every pass is checked, the
+name that a line goes under, and which files are reported for their padding.
+
+### The vector masks
+**Proved:**
+- The lines of a batch are just those that a plain scan for line feeds finds. Each key has its
+  line's last 59 bytes, apart from a counter, whose digits spell the value that's kept with it.
+- A streak marks just the lines that a comparison of each byte would, with their counters' values,
+  and ends at the first line that differs.
+
+**Only tested:** cutting the input into pieces, taking batches and streaks in turn and handing them
+to the tally, and the key of a streak.
+
+### The whole program
 **Only tested,** mostly on generated listings:
 - Expanding the ranges gives back the names.
-- The SIMD scanner, the grouping, the takes, the problems and the script match plain versions.
+- The scanner, the choice of frame, the grouping, the takes, the problems and the script match plain
+  versions.
 - The listing's order doesn't matter, and nor does how it's cut up or shared between cores.
-- check reports just the files that are absent, and mixed padding just when no one width fits.
-- Finding a pose's files and spelling their new names: on a model disk, the exposures of a pose stay
-  together, whether numbers or names tell its passes apart, and no file is overwritten. The script
-  is also run on real files.
+- check names no listed file as absent, and reports mixed padding just when no one width fits.
+- On a model disk, the exposures of a pose stay together, whether numbers or names tell its passes
+  apart, and no file is overwritten. The script is also run on real files, with some gone, and with
+  names taken before and while it runs.
 - The rule for passes with names only joins whole takes, and brings in no name that was left out.
   What it keeps apart, and where `*` goes, are tested on examples.
+- What's printed reaches standard output, and the summaries and exit codes are right.
 
-**Checked at run time:** indexes, arithmetic, and that the stretches are in rising order.
+**Checked at run time:** indexes, arithmetic, and that a collected frame fits its width.
+
+Claims are at the top of their functions, and the lemmas behind them are in src/proofs.
 
 ## Speed
 These are for a studio's archive, in which each of some 500 frames of a pass is a .cr2 and a .jpg.

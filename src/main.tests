@@ -214,3 +214,38 @@ test "check keeps other takes apart, and goes by --pass alone if it's given" wit
     }
   })
 }
+
+test "a pass named light moves with the others, though its frames are short" with scenarios {
+  frames = [1, 3, 4, 5, 6, 7, 8, 9, 10, 11].map(frame => frame.zero_pad(2))
+  input = frames.map(frame => "sh010_key_{frame}.jpg\nsh010_light_{frame}.jpg\n").join("")
+  with_tool(() => {
+    expect run_command("renumber --start 2", input) == CommandResult {
+      stdout: script.preamble.utf8_lossy()
+        + "\n# sh010_*_#.jpg\nmove_pose \\\n"
+        + "  'sh010_key_01.jpg' 'sh010_key_02.jpg' \\\n"
+        + "  'sh010_light_01.jpg' 'sh010_light_02.jpg'\n",
+      stderr: "2 files to rename in 1 take\n",
+    }
+  })
+}
+
+test "an option can say that a small number after light is a frame" with scenarios {
+  input = "light_1.jpg\nlight_3.jpg\n"
+  with_tool(() => {
+    expect run_command("check", input) == CommandResult {
+      stderr: "0 problems in 0 takes, leaving out 2 names that aren't in a sequence of pictures\n",
+    }
+
+    for (option, name) in [
+      ("--frame 1", "light"),
+      ("--exposure 0", "light"),
+      ("--pass Light", "*"),
+    ] {
+      expect run_command("check {option}", input) == CommandResult {
+        exit_code: 1,
+        stdout: "missing: {name}_[2].jpg\n",
+        stderr: "1 problem in 1 take\n",
+      }
+    }
+  })
+}

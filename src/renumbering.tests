@@ -4,9 +4,10 @@ import ./samples {
   Burst, NamedPass, OddPictures, PassNaming, inventory_of, names_in, names_of, odd_names, photos_of,
 }
 import ./notation
+import ./takes { Hints }
 
-fn takes_in(listed: [List<u8>]) -> List<Take> {
-  takes.of(inventory_of(listed), takes.Hints {}).takes
+fn takes_in(listed: [List<u8>], hints: Hints = Hints {}) -> List<Take> {
+  takes.of(inventory_of(listed), hints).takes
 }
 
 fn script_for(one: Take, style: Style) -> (List<u8>, Int) {
@@ -70,9 +71,13 @@ expect planned("1.cr2 5.cr2 5.cr2.xmp") == "5.cr2>2.cr2 5.cr2.xmp>2.cr2.xmp"
 expect planned("7.jpg 07.jpg") fails Clash { .. }
 
 // Makes the moves on a model of a disk, and returns the first name of what each name now holds.
-fn renumbered(listed: [List<u8>], style: Style) -> Map<List<u8>, List<u8>> {
+fn renumbered(
+  listed: [List<u8>],
+  style: Style,
+  hints: Hints = Hints {},
+) -> Map<List<u8>, List<u8>> {
   var disk = Map.of(listed, name => (name, name))
-  for one in takes_in(listed) {
+  for one in takes_in(listed, hints) {
     each_pose(one, style, moves => {
       for move in moves {
         contents = disk.swap_remove(move.from) else panic("moved a file that isn't there")
@@ -151,6 +156,60 @@ test "the exposures of a pose stay together, however its passes are named" (
     same_take = photos.filter(other => other.take_number == photo.take_number)
     earlier = Set.of(same_take.map(other => other.frame)).count(frame => frame < photo.frame)
     expect disk.get(photo.name_at(start + earlier)) == photo.name_at(photo.frame)
+  }
+}
+
+// One pass of a take. A # in its pattern stands for the frame.
+data Pass { pattern: Text, frames: List<Low> }
+
+fn Pass.name_at(self, frame: Int, width: Width) -> List<u8> {
+  @pattern.replace("#", frame.zero_pad(width)).into_bytes()
+}
+
+// Renumbers a take from 20, and expects each file to end up with its pose.
+fn expect_whole_poses(passes: [Pass], width: Width, hints: Hints = Hints {}) {
+  poses = Set.of(passes.flat_map(pass => pass.frames))
+  listed = passes.flat_map(pass => pass.frames.map(frame => pass.name_at(frame, width)))
+  disk = renumbered(listed, Style { start: 20, width }, hints)
+  for pass in passes {
+    for frame in pass.frames {
+      moved = 20 + poses.count(other => other < frame)
+      expect disk.get(pass.name_at(moved, width)) == pass.name_at(frame, width)
+    }
+  }
+}
+
+fn all_frames_but(lost: [Low]) -> List<Low> {
+  List.filled_by(15, frame => Low(frame)).filter(frame => not lost.has(frame))
+}
+
+const exposure_words = "x e ex exp exposure l light pass"
+
+test "a pass of ten poses moves with its take, whatever its name and padding" (
+  lost: List<Low>,
+  key_frames: List<Low>,
+  width: samples.Padding,
+) {
+  frames = all_frames_but(lost.first_items(5))
+  key = Pass { pattern: "sh010_key_#.jpg", frames: key_frames + [3, 5] }
+  for word in "fill {exposure_words}".words() {
+    expect_whole_poses([key, Pass { pattern: "sh010_{word}_#.jpg", frames }], width)
+  }
+}
+
+test "a pass that --pass names moves with its take, however few its poses" (
+  frames: List<Low>,
+  key_frames: List<Low>,
+  width: samples.Padding,
+) {
+  for word in "fill cam take {exposure_words}".words() {
+    for gap in ["", "_"] {
+      passes = [
+        Pass { pattern: "sh010_key{gap}#.jpg", frames: key_frames + [3, 5] },
+        Pass { pattern: "sh010_{word}{gap}#.jpg", frames },
+      ]
+      expect_whole_poses(passes, width, Hints { pass_words: ["key", word] })
+    }
   }
 }
 

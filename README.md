@@ -87,6 +87,7 @@ as in `--pass key --pass fill`. Each is one word, which counts wherever it is in
 | `key/sh010_0001`, `fill/sh010_0001` | The name comes before the marked number. |
 | `sh010key_0001`, `sh010fill_0001` | The name touches the shot's number. |
 | `sh010_cam_0001`, `sh010_key_0001` | A shot or take word marks the frame. |
+| `sh010_light_01`, `sh010_key_01` | A short number after an exposure word is taken for an exposure, and left out, unless it's set apart and has ten values. |
 | A pass with one pose left | It looks like a plate, so it stays where it is while the others move. |
 
 The rule can also join too much. It takes `sh010_fox_0001` and `sh010_owl_0001`, or a test beside

@@ -8,7 +8,7 @@ import ./runs { Numeral, numeral_of }
 
 // A studio has fewer lighting passes than this, so a number with this many values could well be
 // the frame. Counting no higher keeps 500 shots from outweighing the 100 frames that each has.
-const many = 10
+pub const many = 10
 
 // Which number of a name the user means, counting back from the extension.
 pub type Position = Int where it >= 1

@@ -47,7 +47,7 @@ fn read_inventory(file: cli.FileOrDash?, frame: Position?) -> Inventory {
 }
 
 fn read_takes(file: cli.FileOrDash?, options: Options) -> Takes {
-  hints = takes.Hints { exposure: options.exposure, pass_words: options.pass }
+  hints = takes.Hints { frame: options.frame, exposure: options.exposure, pass_words: options.pass }
   takes.of(read_inventory(file, options.frame), hints)
 }
 

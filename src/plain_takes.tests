@@ -84,9 +84,20 @@ fn outline(parts: Parts, roles: [Role], pass_words: [Text]) -> (List<u8>, List<u
 }
 
 // In `pose7/light1.jpg` the only number that could be a frame is a pass.
-fn counts_passes(sequence: Sequence) -> Bool {
-  names.mark_after(sequence.before) is :exposure
-    and sequence.runs.all(run => run.width <= 2 and run.last < 100 and run.first < first_pass_limit)
+fn counts_passes(family: [Sequence], hints: Hints) -> Bool {
+  before = family[0].before
+  word = names.cut_last_word(before).1
+  all = family.flat_map(sequence => sequence.runs)
+  variety = List
+    .filled_by(100, value => value)
+    .count(value => all.any(run => run.first <= value <= run.last))
+  is_frame = hints.frame is not none
+    or hints.exposure == 0
+    or hints.pass_words.any(known => word.equals_no_case_ascii(known))
+    or (variety >= 10 and names.ends_with_separator(before))
+  names.mark_after(before) is :exposure
+    and all.all(run => run.width <= 2 and run.last < 100 and run.first < first_pass_limit)
+    and not is_frame
 }
 
 fn stem_of(sequence: Sequence) -> List<u8> {
@@ -103,7 +114,7 @@ fn outlines(sequences: [Sequence], hints: Hints) -> List<(List<u8>, List<u8>, Ro
 
   var found = List<(List<u8>, List<u8>, Roles)?>.filled(sequences.size, none)
   for _, members in families {
-    if members.all(member => counts_passes(sequences[member])) { continue }
+    if counts_passes(members.map(member => sequences[member]), hints) { continue }
     family = members.map(member => names.parts_of(stems[member]))
     frame = names.parts_of(sequences[members[0]].before).numbers.size
     roles = roles_of(family, frame, hints.exposure)

@@ -1,5 +1,6 @@
 // Gathers the sequences that show the same poses under different lighting.
 import graph { UnionFind }
+import ./inference { Position }
 import ./inventory { Inventory }
 import ./names { Mark, Parts }
 import ./notation { Sequence }
@@ -11,7 +12,11 @@ import ./spread
 pub type ExposurePosition = Int where it >= 0
 
 // What the user has said about the names.
-pub data Hints { exposure: ExposurePosition? = none, pass_words: List<Text> = [] }
+pub data Hints {
+  frame: Position? = none,
+  exposure: ExposurePosition? = none,
+  pass_words: List<Text> = [],
+}
 
 // Sequences whose names differ only in pass, extension and padding. At least one of them holds
 // pictures. `before` and `after` are the text around the frame, with * for what differs.
@@ -81,11 +86,14 @@ fn roles_of(family: Family, marks: [Mark], frame: Size, chosen: ExposurePosition
   })
 }
 
+fn is_pass_word(word: [u8], pass_words: [Text]) -> Bool {
+  pass_words.any(known => word.equals_no_case_ascii(known))
+}
+
 fn write_without_passes(edit out: List<u8>, text: [u8], pass_words: [Text]) {
   if pass_words.is_empty() { return out.extend(text) }
   for word in text.chunks_by(names.is_word_byte) {
-    is_pass = pass_words.any(known => word.equals_no_case_ascii(known))
-    if is_pass { out.push('*') } else { out.extend(word) }
+    if is_pass_word(word, pass_words) { out.push('*') } else { out.extend(word) }
   }
 }
 
@@ -105,10 +113,25 @@ fn outline(parts: Parts, roles: [Role], pass_words: [Text]) -> (List<u8>, List<u
   (before, text)
 }
 
-// In `pose7/light1.jpg` the only number that could be a frame is a pass.
-fn counts_passes(sequence: Sequence) -> Bool {
-  names.mark_after(sequence.before) is :exposure
-    and sequence.runs.all(run => run.width <= 2 and run.last < 100 and run.first < first_pass_limit)
+// In `pose7/light1.jpg` the only number that could be a frame is a pass. But light may also be the
+// name of a pass, so it's a frame after all if the user says so, or if it varies as one does.
+fn counts_passes(sequences: [Sequence], stems: [Stem], members: [Size], hints: Hints) -> Bool {
+  before = sequences[stems[members[0]].first].before
+  if names.mark_after(before) is not :exposure { return false }
+  if hints.frame is not none or hints.exposure == 0 { return false }
+  if is_pass_word(names.cut_last_word(before).1, hints.pass_words) { return false }
+
+  var values = Set<Int>()
+  for member in members {
+    for sequence in sequences[stems[member].first..stems[member].end] {
+      for run in sequence.runs {
+        if run.width > 2 or run.last >= 100 or run.first >= first_pass_limit { return false }
+        for value in run.first..=run.last { values.add(value) }
+      }
+    }
+  }
+
+  values.size < inference.many or not names.ends_with_separator(before)
 }
 
 fn stems_of(sequences: [Sequence]) -> List<Stem> {
@@ -138,9 +161,7 @@ fn family_roles(
   members: [Size],
   hints: Hints,
 ) -> List<Role>? {
-  if members.all(member => sequences[stems[member].first..stems[member].end].all(counts_passes)) {
-    return none
-  }
+  if counts_passes(sequences, stems, members, hints) { return none }
 
   first = stems[members[0]]
   var marks = List<Mark>(), frame = 0, text_start = 0

@@ -113,6 +113,12 @@ test "folders, documents and lone passes are in no take" {
   expect outlined("light_#.jpg") == "light_#.jpg=1"
 }
 
+test "a short number after an exposure word is a frame if it's set apart and has ten values" {
+  (count, gap) = (each(9, 10), each("", "_"))
+  listed = List.filled_by(count, index => "7/light{gap}{index + 1}.jpg").join(" ")
+  expect outlined(listed) == if count == 10 and gap == "_" { "7/light_#.jpg=1" } else { "" }
+}
+
 test "every file is counted once" (bursts: List<Burst>) {
   listed = names_of(bursts)
   found = of(inventory_of(listed), Hints {})

@@ -34,6 +34,9 @@ expect checked("a01.jpg a02.jpg a3.jpg a03.jpg a04.jpg") == "mixed padding: a[3]
 expect checked("X1_09.jpg X1_10.jpg X2_9.jpg X2_10.jpg") == "mixed padding: X2_[9].jpg\n"
 expect checked("sh01_1.jpg sh01_2.jpg sh1_3.jpg") == "mixed padding: sh1_[3].jpg\n"
 
+expect checked("Noël_01.jpg Noël_03.jpg") == "missing: Noël_[02].jpg\n"
+expect checked("fée_010_1.jpg fée_010_2.jpg fée_010_3.jpg fée_020_1.jpg fée_020_2.jpg") == ""
+
 type Pass = Int where 1 <= it <= 3
 type Number = Int where 0 <= it <= 14
 type Padding = Int where 1 <= it <= 3

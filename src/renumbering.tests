@@ -68,6 +68,8 @@ expect planned("X1_1.jpg X1_3.jpg X1_5.jpg X2_1.jpg X2_5.jpg X2_5.xmp")
   == "X1_3.jpg>X1_2.jpg; X1_5.jpg>X1_3.jpg X2_5.jpg>X2_3.jpg X2_5.xmp>X2_3.xmp"
 
 expect planned("1.cr2 5.cr2 5.cr2.xmp") == "5.cr2>2.cr2 5.cr2.xmp>2.cr2.xmp"
+expect planned("musée_1_1.jpg musée_1_3.jpg musée_2_1.jpg musée_3_1.jpg") == ""
+expect planned("forêt_1_1.jpg forêt_1_2.jpg forêt_1_3.jpg forêt_2_1.jpg forêt_2_3.jpg") == ""
 expect planned("7.jpg 07.jpg") fails Clash { .. }
 
 // Makes the moves on a model of a disk, and returns the first name of what each name now holds.

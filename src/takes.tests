@@ -152,6 +152,37 @@ test "the names of passes only ever join whole takes" (
   }
 }
 
+// Returns each take as its set of files, with a # for the frame.
+fn files_by_take(listed: [List<u8>]) -> List<Set<List<u8>>> {
+  of(inventory_of(listed), Hints {}).takes.map(one => {
+    Set.of(one.sequences.map(sequence => concat([sequence.before, "#", sequence.after])))
+  })
+}
+
+test "a letter with an accent is read like one without" (
+  drawn: List<(Piece, Piece, List<(samples.Small, samples.Small)>)>,
+) {
+  // Each q is to get an accent, and most come just before a word that would mark a number.
+  words = "qe_ ql ql_ qx qt_ qs_ qv qsh qpass_ qlight_ q_ q_X q_t _ _X _sh".words().list()
+  listed = drawn.flat_map(((first, second, numbers)) => {
+    numbers.map(((a, b)) => "{words[first]}{a}_{words[second]}{b}.jpg".into_bytes())
+  })
+
+  expected = files_by_take(listed)
+  spellings: List<List<u8>> = ["é", "ß", "ệ", "e\u{301}"].map(letter => copy letter.bytes)
+  latin_1: List<u8> = [0xe9]
+  for letter in spellings + [latin_1] {
+    found = files_by_take(listed.map(name => name.replace("q", letter)))
+    expect found.size == expected.size
+    expect expected.all(files => found.has(Set.of(files.map(name => name.replace("q", letter)))))
+  }
+}
+
+test "a word still marks a number straight after another script, or a dash" {
+  lead = each("狐", "fox–", "fox×")
+  expect outlined("{lead}sh1_key_#.jpg {lead}sh1_fill_#.jpg") == "{lead}sh1_*_#.jpg=2"
+}
+
 test "the takes match a plain version's" (
   bursts: List<Burst>,
   drawn: List<(List<Piece>, List<Piece>)>,

@@ -40,5 +40,7 @@
 - A take with one pose isn't renumbered, since its number may be a year or a size.
 - A take is refused, and left as it is, if two of its names differ only in the frame's padding.
 - A take's poses include those that only a sidecar has, also when asking whether it has just one.
-- In the rule for named passes, any byte outside ASCII is a letter. The words that tell takes apart
-  are compared in their exact case, so T01 isn't t01.
+- Only a whole word marks a number. Accented Latin letters, and bytes that aren't UTF-8, are part of
+  a word, so Noël_01 has no exposure. Other scripts aren't, so 狐sh010 has a shot.
+- In the name of a pass, any byte outside ASCII is a letter. The words that tell takes apart are
+  compared in their exact case, so T01 isn't t01.

@@ -23,12 +23,33 @@ pub fn code_of(word: [u8]) -> u64 {
 const scene_codes: List<u64> = scene_words.map(word => code_of(word))
 const exposure_codes: List<u64> = exposure_words.map(word => code_of(word))
 
+// Whether a character outside ASCII is a Latin letter, or an accent for the letter before it.
+fn is_latin(char: Char) -> Bool {
+  Int(char) is 0xc0..=0x36f | 0x1e00..=0x1eff and char is not '×' | '÷'
+}
+
+// Returns the size of the Latin letter that `text` ends with, or else 0.
+fn last_letter_size(text: [u8]) -> Size {
+  last = text.last() else return 0
+  if last < 0x80 { return Int(last.is_letter()) }
+  for size in 2..=4 {
+    if text.decode_char(text.size - size) is some((char, found)) and found == size {
+      return if is_latin(char) { size } else { 0 }
+    }
+  }
+
+  1  // It isn't UTF-8, so it's most likely a letter of Latin-1.
+}
+
 // Splits off the word that `text` ends with, and drops the one separator that may follow it.
 pub fn cut_last_word(text: [u8]) -> ([u8], [u8]) {
   end = if ends_with_separator(text) { text.size - 1 } else { text.size }
   var start = end
-  while start > 0 and text[start - 1].is_letter() { start -= 1 }
-  (text[..start], text[start..end])
+  loop {
+    size = last_letter_size(text[..start])
+    if size == 0 { return (text[..start], text[start..end]) }
+    start -= size
+  }
 }
 
 // Returns the mark of the word that `text` ends with.
@@ -136,7 +157,7 @@ pub fn template_of(name: [u8]) -> List<u8> {
 
 expect mark_after("a_X") == :exposure and mark_after("a/Light_") == :exposure
 expect mark_after("_take-") == :scene and mark_after("sh") == :scene
-expect mark_after(each("", "_", "box", "x__", "fish")) == :unmarked
+expect mark_after(each("", "_", "box", "x__", "fish", "Noël", "forêt_")) == :unmarked
 expect cut_extension(each("a.0001", "a.b/c", "a.v2_1", "a.", "a")).1.is_empty()
 expect cut_extension("a.1.cr2").1 == ".cr2".bytes and cut_extension("a.3fr").1 == ".3fr".bytes
 expect parts_of("1/a2/3_1234567890123456789").numbers.size == 3

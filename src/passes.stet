@@ -40,7 +40,7 @@ fn Reading.kept_end(self, index: Size) -> [u8] {
   touching = text[text.find_last_where(byte => not is_word_byte(byte)).map(at => at + 1) else 0..]
   if role is :other and not touching.is_empty() { return touching }
 
-  // The s of clés isn't a word.
+  // In the name of a pass, the letters of any alphabet make one word, as in 影s.
   (rest, word) = names.cut_last_word(text)
   is_whole = not (rest.last() is some(byte) and is_word_byte(byte))
   if is_whole and names.mark_after(text) is :scene { word } else { [] }

@@ -30,6 +30,9 @@ test "a folder may repeat the exposure" {
   expect outlined("t1/X1_#.jpg t2/X2_#.jpg") == "t1/X*_#.jpg=1 t2/X*_#.jpg=1"
 }
 
+expect outlined("125/a_exp125_#.jpg 250/a_exp250_#.jpg") == "*/a_exp*_#.jpg=2"
+expect outlined("1/L1_X1_#.jpg 1/L1_X2_#.jpg 2/L2_X1_#.jpg") == "*/L*_X*_#.jpg=3"
+
 test "extensions and padding don't split a take" {
   expect outlined("sh01_#.jpg sh01_#.cr2 sh1_#.xmp") == "sh01_#.*=3"
   expect outlined("X1_#.cr2 X1_#.cr2.xmp X2_#.jpg.xmp") == "X*_#.*=3"

@@ -215,6 +215,24 @@ test "a pass that --pass names moves with its take, however few its poses" (
   }
 }
 
+type Setting = Int where 0 <= it <= 500
+
+test "passes move together when their folders repeat any of their exposure numbers" (
+  first: (Setting, Setting),
+  others: List<(Setting, Setting, List<Low>)>,
+) {
+  drawn = [(first.0, first.1, all_frames_but([4, 9]))] + others
+  for folder in ["A", "B", "A/B", "B_A"] {
+    for name in ["a_LA_expB_#", "a_#_LA_expB"] {
+      passes = drawn.map(((a, b, frames)) => {
+        Pass { pattern: "{folder}/{name}.jpg".replace("A", "{a}").replace("B", "{b}"), frames }
+      })
+
+      expect_whole_poses(passes, 4)
+    }
+  }
+}
+
 // The plain version takes a file at a time, and spells each name in full.
 
 data PlainFile { frame: Frame, width: Width, sequence: Size }

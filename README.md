@@ -50,8 +50,8 @@ values.
 - Exposures: x, e, ex, exp, exposure, l, light, pass
 
 **The exposure** is each number that follows an exposure word. If none of those goes below 10, it's
-also the last number with none of these words that varies and does go below 10. A number that always
-repeats the exposure, as a folder's may, counts too.
+also the last number with none of these words that varies and does go below 10. A number that varies
+and always repeats an exposure, as a folder's may, counts too, unless a shot or take word marks it.
 
 **A take** is the files that differ only in frame, exposure, padding and extension, and in the name
 of their pass, as below.

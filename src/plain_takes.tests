@@ -46,16 +46,22 @@ fn roles_of(family: [Parts], frame: Size, chosen: ExposurePosition?) -> List<Rol
     none => pass_counter(family, frame)
   }
 
-  List.filled_by(count, number => {
-    mark = names.mark_after(family[0].texts[number])
-    if number == frame { return Role.frame }
-    if number == counter or (mark is :exposure and chosen is none) { return Role.exposure }
+  exposures = List.filled_by(count, number => number).filter(number => {
+    is_marked = names.mark_after(family[0].texts[number]) is :exposure
+    number != frame and (number == counter or (is_marked and chosen is none))
+  })
 
-    // A pass's folder often repeats its number.
-    is_repeat = mark is not :scene
-      and counter is some(known)
+  List.filled_by(count, number => {
+    if number == frame { return Role.frame }
+    if exposures.has(number) { return Role.exposure }
+
+    // A pass's folder often repeats one of its numbers.
+    is_repeat = names.mark_after(family[0].texts[number]) is not :scene
       and varies(family, number)
-      and family.all(parts => value_of(parts.numbers[number]) == value_of(parts.numbers[known]))
+      and exposures.any(known => {
+        family.all(parts => value_of(parts.numbers[number]) == value_of(parts.numbers[known]))
+      })
+
     if is_repeat { Role.exposure } else { Role.other }
   })
 }

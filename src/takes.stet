@@ -65,6 +65,15 @@ fn varies(family: Family, number: Size) -> Bool {
   family.any(values => values[number] != family[0][number])
 }
 
+// Whether the number always has the same value as one of the exposures.
+fn repeats_exposure(family: Family, number: Size, is_exposure: [Bool]) -> Bool {
+  for other in 0..is_exposure.size {
+    if is_exposure[other] and family.all(values => values[number] == values[other]) { return true }
+  }
+
+  false
+}
+
 // Returns what each number of a family counts.
 fn roles_of(family: Family, marks: [Mark], frame: Size, chosen: ExposurePosition?) -> List<Role> {
   counter = match chosen {
@@ -72,16 +81,18 @@ fn roles_of(family: Family, marks: [Mark], frame: Size, chosen: ExposurePosition
     none => pass_counter(family, marks, frame)
   }
 
-  List.filled_by(marks.size, number => {
-    mark = marks[number]
-    if number == frame { return Role.frame }
-    if number == counter or (mark is :exposure and chosen is none) { return Role.exposure }
+  is_exposure = List.filled_by(marks.size, number => {
+    number == counter or (marks[number] is :exposure and chosen is none)
+  })
 
-    // A pass's folder often repeats its number.
-    is_repeat = mark is not :scene
-      and counter is some(known)
+  List.filled_by(marks.size, number => {
+    if number == frame { return Role.frame }
+    if is_exposure[number] { return Role.exposure }
+
+    // A pass's folder often repeats one of its numbers.
+    is_repeat = marks[number] is not :scene
       and varies(family, number)
-      and family.all(values => values[number] == values[known])
+      and repeats_exposure(family, number, is_exposure)
     if is_repeat { Role.exposure } else { Role.other }
   })
 }

@@ -249,3 +249,16 @@ test "an option can say that a small number after light is a frame" with scenari
     }
   })
 }
+
+test "a --pass that could never match a word is refused" with scenarios {
+  input =
+    "sh1_key_1.jpg\nsh1_key_2.jpg\nsh1_key_3.jpg\nsh1_green_screen_1.jpg\nsh1_green_screen_3.jpg"
+  with_tool(() => {
+    for word in ["green_screen", "key,fill", "key2", ""] {
+      found = run_command("renumber --pass key --pass={word}", input)
+      expect (found.exit_code, found.stdout) == (2, "")
+    }
+
+    expect run_command("renumber --pass clés --pass 影").exit_code == 0
+  })
+}

@@ -11,11 +11,15 @@ import ./spread
 // Which number is the exposure, counting back from the extension. With 0, none is.
 pub type ExposurePosition = Int where it >= 0
 
+// Names are compared with it a word at a time, so any other text would match nothing.
+pub type Word = Text
+  where not it.is_empty() and it.bytes.all(names.is_word_byte), "has to be one word of letters"
+
 // What the user has said about the names.
 pub data Hints {
   frame: Position? = none,
   exposure: ExposurePosition? = none,
-  pass_words: List<Text> = [],
+  pass_words: List<Word> = [],
 }
 
 // Sequences whose names differ only in pass, extension and padding. At least one of them holds

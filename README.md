@@ -79,7 +79,8 @@ In a heading or a missing line, `*` stands for the words that differ. Any `--pas
 
 ### When `--pass` is still needed
 Names can't always settle this, so read the script's headings. If you use `--pass`, give every pass,
-as in `--pass key --pass fill`. Each is one word, which counts wherever it is in a name.
+as in `--pass key --pass fill`. Each has to be one word of letters, which counts wherever it is in a
+name.
 
 | These passes are renumbered separately | Because |
 |-|-|

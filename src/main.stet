@@ -19,7 +19,7 @@ import ./takes { ExposurePosition, Take, Takes }
 data Options {
   frame: Position?,             // take the Nth number from the end of each name as the frame
   exposure: ExposurePosition?,  // take the Nth number from the end as the exposure, or none for 0
-  pass: List<Text>,             // a word that names a lighting pass, such as key or fill
+  pass: List<takes.Word>,       // a word that names a lighting pass, such as key or fill
   command: Command,
 }
 

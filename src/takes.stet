@@ -1,5 +1,6 @@
 // Gathers the sequences that show the same poses under different lighting.
 import graph { UnionFind }
+import system
 import ./inference { Position }
 import ./inventory { Inventory }
 import ./names { Mark, Parts }
@@ -101,8 +102,12 @@ fn roles_of(family: Family, marks: [Mark], frame: Size, chosen: ExposurePosition
   })
 }
 
+// An argument's bytes come escaped if they aren't UTF-8, and a listing's don't.
 fn is_pass_word(word: [u8], pass_words: [Text]) -> Bool {
-  pass_words.any(known => word.equals_no_case_ascii(known))
+  pass_words.any(known => {
+    word.equals_no_case_ascii(known)
+      or (not known.is_ascii() and word.equals_no_case_ascii(system.raw_name_bytes(known)))
+  })
 }
 
 fn write_without_passes(edit out: List<u8>, text: [u8], pass_words: [Text]) {

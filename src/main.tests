@@ -262,3 +262,18 @@ test "a --pass that could never match a word is refused" with scenarios {
     expect run_command("renumber --pass clés --pass 影").exit_code == 0
   })
 }
+
+test "the number that --exposure picks isn't taken for the frame" with scenarios {
+  input = "a_1_1.jpg\na_1_2.jpg\na_1_3.jpg\na_2_1.jpg\na_2_3.jpg"
+  with_tool(() => {
+    expect run_command("renumber --exposure 1", input) == CommandResult {
+      stdout: script.preamble.utf8_lossy(),
+      stderr: "0 files to rename in 1 take\n",
+    }
+
+    expect run_command("check --exposure 1", input).stdout == "incomplete: a_[2]_2.jpg\n"
+    expect run_command("ranges --exposure 1", input).stdout
+      == "a_[1-2]_1.jpg\na_[1]_2.jpg\na_[1-2]_3.jpg\n"
+    expect run_command("renumber --frame 1 --exposure 1", input).exit_code == 2
+  })
+}

@@ -1,5 +1,6 @@
 // These tests run the real main on a simulated machine.
 import server/scenarios { CommandResult, run_command }
+import ./names
 
 fn with_tool(scene: fn()) {
   scenarios.run(main, autostart: false, files: [("folded", "a[09-10].png\n\nnotes")], scene)
@@ -275,5 +276,43 @@ test "the number that --exposure picks isn't taken for the frame" with scenarios
     expect run_command("ranges --exposure 1", input).stdout
       == "a_[1-2]_1.jpg\na_[1]_2.jpg\na_[1-2]_3.jpg\n"
     expect run_command("renumber --frame 1 --exposure 1", input).exit_code == 2
+  })
+}
+
+type Place = Int where 1 <= it <= 2
+type Number = Int where 0 <= it <= 12
+
+// Returns the numbers of a name, from the end.
+fn numbers_in(name: Str) -> List<List<u8>> {
+  names.parts_of(name).numbers.reversed().map(number => copy number)
+}
+
+test "whatever the numbers, --exposure keeps its own and leaves the other for the frame" (
+  drawn: List<(Number, Number)>,
+  place: Place,
+) with scenarios {
+  with_tool(() => {
+    for pattern in ["a_A_B.jpg", "A_XB.jpg", "7/light_A_B.jpg"] {
+      input = drawn.map(((a, b)) => pattern.replace("A", "{a}").replace("B", "{b}")).join("\n")
+      found = run_command("renumber --start 20 --exposure {place}", input)
+      moves =
+        found.stdout[script.preamble.size..].split('\'').filter(word => word.ends_with(".jpg"))
+      for move in moves.chunks(2) {
+        expect numbers_in(move[0])[place - 1] == numbers_in(move[1])[place - 1]
+      }
+
+      expect found
+        == run_command("renumber --start 20 --exposure {place} --frame {3 - place}", input)
+    }
+  })
+}
+
+test "--exposure doesn't turn a shot's number into the frame" with scenarios {
+  with_tool(() => {
+    expect run_command("renumber --exposure 1", "sh010_0001.jpg\nsh020_0001.jpg") == CommandResult {
+      stdout: script.preamble.utf8_lossy(),
+      stderr: "0 files to rename in 0 takes, "
+        + "leaving out 2 names that aren't in a sequence of pictures\n",
+    }
   })
 }

@@ -29,7 +29,9 @@
   src/names.stet, so that folders and documents aren't renamed. They also leave out names such as
   light1.jpg, whose frame would be a small exposure number. The summary counts both.
 - Such a number is a frame after all if it's set apart and has ten values, as in light_01 to
-  light_10, or with `--frame`, `--exposure 0`, or a `--pass` for its word.
+  light_10, or with `--frame`, `--exposure`, or a `--pass` for its word.
+- If `--exposure` picks the number that looked like the frame, the next best is the frame, but never
+  a shot's or a take's. Names with no other number are left out.
 - Each kind of picture in a take, such as .cr2 and .jpg, is checked as a pass. Other files in the
   take aren't checked, but they move with their pose, and one with no picture keeps a pose of its own.
 - Frames before a take's first or after its last aren't missing, and nor is a pass with no files.

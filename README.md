@@ -57,7 +57,7 @@ and always repeats an exposure, as a folder's may, counts too, unless a shot or 
 of their pass, as below.
 
 Where that's wrong, `--frame N` and `--exposure N` pick the Nth number from the end, and
-`--exposure 0` says that there's none.
+`--exposure 0` says that there's none. The number that `--exposure` picks is never the frame.
 
 ## Passes with names
 check and renumber see that `sh010_t01_beauty_0001.jpg` and `sh010_t01_matte_0001.jpg` are one pose,

@@ -2,7 +2,7 @@
 //
 // A *family* is the names that differ only in their numbers and their extension. It gets one
 // answer, so that a raw file and its preview can't disagree.
-import ./names
+import ./names { Mark }
 import ./notation { Sequence }
 import ./runs { Numeral, numeral_of }
 
@@ -13,10 +13,14 @@ pub const many = 10
 // Which number of a name the user means, counting back from the extension.
 pub type Position = Int where it >= 1
 
+// Which number is the exposure, counted in the same way. With 0, none is.
+pub type ExposurePosition = Int where it >= 0
+
 // A number that could be the frame, and the first few values that it takes.
 type Candidate {
-  is_marked: Bool,
-  is_apart: Bool,  // A separator comes before it.
+  mark: Mark,
+  is_apart: Bool,             // A separator comes before it.
+  is_exposure: Bool = false,  // The user has said so.
   seen: [Numeral; many] = [0; many],
   variety: Size = 0,
 }
@@ -28,25 +32,31 @@ fn Candidate.add(edit self, numeral: Numeral) {
 }
 
 // `sh010` isn't a frame, and nor is `light_2`. But in `light_0001`, the word may just be a name.
-fn Candidate.is_spoken_for(self) -> Bool { @is_marked and (@variety < many or not @is_apart) }
+fn Candidate.is_spoken_for(self) -> Bool {
+  @mark is not :unmarked and (@variety < many or not @is_apart)
+}
 
 // What has been seen of one family's names. The candidates are its numbers from `first` on.
 pub type Census { pub readonly number_count: Size, first: Size, candidates: List<Candidate> }
 
 // `stem` is any of the family's names, or their template, without the extension.
-pub fn Census.new(stem: [u8], chosen: Position?) -> Census {
+pub fn Census.new(stem: [u8], chosen: Position?, exposure: ExposurePosition? = none) -> Census {
   own_name_start = stem.find_last('/') else 0
   var number_count = 0, text_start = 0, candidates = List<Candidate>()
   names.each_number(stem, (_, start, end) => {
     text = stem[text_start..start]
     if start >= own_name_start {
-      is_marked = names.mark_after(text) != :unmarked
-      candidates.push(Candidate { is_marked, is_apart: names.ends_with_separator(text) })
+      mark = names.mark_after(text)
+      candidates.push(Candidate { mark, is_apart: names.ends_with_separator(text) })
     }
 
     number_count += 1
     text_start = end
   })
+
+  if exposure is some(from_end) and edit candidates.get(candidates.size - from_end) is some(one) {
+    one.is_exposure = true
+  }
 
   position = chosen
     else return Census { number_count, first: number_count - candidates.size, candidates }
@@ -59,7 +69,8 @@ pub fn Census.new(stem: [u8], chosen: Position?) -> Census {
 // Whether more names couldn't change the answer.
 pub fn Census.is_settled(self) -> Bool {
   last = @candidates.last() else return true
-  @candidates.size == 1 or (last.variety == many and not last.is_spoken_for())
+  @candidates.size == 1
+    or (last.variety == many and not last.is_spoken_for() and not last.is_exposure)
 }
 
 // Notes the numbers in part of a name, which has `skipped` numbers before it. Returns how many it
@@ -91,14 +102,24 @@ pub fn Census.add_sequence(edit self, sequence: Sequence) {
   }
 }
 
-// Returns which of the family's numbers is the frame. It's none if the file's own name has no
-// number, or not the chosen one.
-pub fn Census.frame(self) -> Size? {
+// Returns which of the candidates that `is_allowed` is the likeliest frame.
+fn Census.likeliest(self, is_allowed: fn(Candidate) -> Bool) -> Size? {
   var best: (Bool, Size, Size)? = none
   for index, candidate in @candidates {
     rank = (not candidate.is_spoken_for(), candidate.variety, index)
-    if rank >= (best else rank) { best = rank }
+    if is_allowed(candidate) and rank >= (best else rank) { best = rank }
   }
 
-  best.map(rank => @first + rank.2)
+  best.map(rank => rank.2)
+}
+
+// Returns which of the family's numbers is the frame. It's none if the file's own name has no
+// number, or not the chosen one.
+pub fn Census.frame(self) -> Size? {
+  best = try @likeliest(_ => true)
+  if not @candidates[best].is_exposure { return @first + best }
+
+  // The user may have meant other names, so a shot or a take doesn't step in.
+  next = try @likeliest(one => not one.is_exposure and one.mark is not :scene)
+  @first + next
 }

@@ -1,6 +1,6 @@
 // Groups the scanned names into sequences.
 import parallel
-import ./inference { Census, Position }
+import ./inference { Census, ExposurePosition, Position }
 import ./names
 import ./notation { Sequence }
 import ./runs { Collector, Run }
@@ -18,7 +18,11 @@ data Fragment { sequence: Sequence, counter: Size? }
 // The key is the family's template, without an extension.
 type Families = Map<List<u8>, List<Fragment>>
 
-pub fn of(take tallies: List<Tally>, frame_position: Position?) -> Inventory {
+pub fn of(
+  take tallies: List<Tally>,
+  frame: Position?,
+  exposure: ExposurePosition? = none,
+) -> Inventory {
   var families = spread.merged(families_in(tallies)).into_list()
   bounds = List.filled_by(spread.part_count(families.size) + 1, part => {
     Int(spread.part_start(families.size, part))
@@ -26,7 +30,10 @@ pub fn of(take tallies: List<Tally>, frame_position: Position?) -> Inventory {
 
   shares = parallel.map_parts(edit families, bounds, (_, edit share) => {
     var found = Inventory { sequences: [], loose: [] }
-    for edit family in share { found.add_family(family.0, family.1.take(), frame_position) }
+    for edit family in share {
+      found.add_family(Census.new(family.0, frame, exposure), family.1.take())
+    }
+
     found
   })
 
@@ -69,8 +76,7 @@ fn families_in_part(tallies: [Tally], part: Size, parts: Size) -> Families {
   families
 }
 
-fn Inventory.add_family(edit self, stem: [u8], take fragments: List<Fragment>, chosen: Position?) {
-  var census = Census.new(stem, chosen)
+fn Inventory.add_family(edit self, take census: Census, take fragments: List<Fragment>) {
   for fragment in fragments {
     if census.is_settled() { break }
     census.add_sequence(fragment.sequence)

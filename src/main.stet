@@ -3,7 +3,7 @@ import cli
 import io
 import parallel
 import tasks
-import ./inference { Position }
+import ./inference { ExposurePosition, Position }
 import ./inventory { Inventory }
 import ./notation
 import ./printer { Form, Printer }
@@ -13,7 +13,7 @@ import ./renumbering { Clash, Plan, Style }
 import ./runs
 import ./script
 import ./spread
-import ./takes { ExposurePosition, Take, Takes }
+import ./takes { Take, Takes }
 
 // Folds a listing of picture files, with one name on each line, into numbered sequences.
 data Options {
@@ -21,7 +21,7 @@ data Options {
   exposure: ExposurePosition?,  // take the Nth number from the end as the exposure, or none for 0
   pass: List<takes.Word>,       // a word that names a lighting pass, such as key or fill
   command: Command,
-}
+} where frame is none or frame != exposure, "--frame and --exposure pick the same number"
 
 type Command =
   | ranges(file: cli.FileOrDash?)  // print the names as compact ranges
@@ -42,13 +42,13 @@ const takes_per_batch = 256
 
 type BadLine { number: Int, error: notation.SyntaxError }
 
-fn read_inventory(file: cli.FileOrDash?, frame: Position?) -> Inventory {
-  inventory.of(reading.tallies_of(file?.path(), frame), frame)
+fn read_inventory(file: cli.FileOrDash?, options: Options) -> Inventory {
+  inventory.of(reading.tallies_of(file?.path(), options.frame), options.frame, options.exposure)
 }
 
 fn read_takes(file: cli.FileOrDash?, options: Options) -> Takes {
   hints = takes.Hints { frame: options.frame, exposure: options.exposure, pass_words: options.pass }
-  takes.of(read_inventory(file, options.frame), hints)
+  takes.of(read_inventory(file, options), hints)
 }
 
 // Ends the program without freeing the sequences one by one, which would take up to a tenth of the
@@ -147,7 +147,7 @@ fn summarize(outcome: Str, found: Takes) {
 
 fn run(options: Options) -> u8 {
   match options.command {
-    :ranges(file) => print_ranges(read_inventory(file, options.frame))
+    :ranges(file) => print_ranges(read_inventory(file, options))
     :expand(file) => expand(file)
     :check(file) => check(read_takes(file, options))
     :renumber(file, how) => {

@@ -1,11 +1,12 @@
 // The plain version of takes.of, which works everything out again for each sequence, on one core.
 import graph { UnionFind }
+import ./inference { ExposurePosition }
 import ./inventory { Inventory }
 import ./names { Parts, without_padding }
 import ./notation { Sequence }
 import ./passes { Reading, Role }
 import ./runs { value_of }
-import ./takes { ExposurePosition, Hints, Take, Takes }
+import ./takes { Hints, Take, Takes }
 
 type Roles = List<Role>
 
@@ -98,7 +99,7 @@ fn counts_passes(family: [Sequence], hints: Hints) -> Bool {
     .filled_by(100, value => value)
     .count(value => all.any(run => run.first <= value <= run.last))
   is_frame = hints.frame is not none
-    or hints.exposure == 0
+    or hints.exposure is not none
     or hints.pass_words.any(known => word.equals_no_case_ascii(known))
     or (variety >= 10 and names.ends_with_separator(before))
   names.mark_after(before) is :exposure

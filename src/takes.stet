@@ -1,16 +1,13 @@
 // Gathers the sequences that show the same poses under different lighting.
 import graph { UnionFind }
 import system
-import ./inference { Position }
+import ./inference { ExposurePosition, Position }
 import ./inventory { Inventory }
 import ./names { Mark, Parts }
 import ./notation { Sequence }
 import ./passes { Reading, Role }
 import ./runs { Frame, value_of }
 import ./spread
-
-// Which number is the exposure, counting back from the extension. With 0, none is.
-pub type ExposurePosition = Int where it >= 0
 
 // Names are compared with it a word at a time, so any other text would match nothing.
 pub type Word = Text
@@ -138,7 +135,7 @@ fn outline(parts: Parts, roles: [Role], pass_words: [Text]) -> (List<u8>, List<u
 fn counts_passes(sequences: [Sequence], stems: [Stem], members: [Size], hints: Hints) -> Bool {
   before = sequences[stems[members[0]].first].before
   if names.mark_after(before) is not :exposure { return false }
-  if hints.frame is not none or hints.exposure == 0 { return false }
+  if hints.frame is not none or hints.exposure is not none { return false }
   if is_pass_word(names.cut_last_word(before).1, hints.pass_words) { return false }
 
   var values = Set<Int>()

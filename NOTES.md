@@ -1,6 +1,26 @@
 # Notes
 
 ## Open questions
+- **Should the script undo half a pose?** If `mv` fails or the script is killed between a pose's
+  files, it stops with that pose split, and a fresh listing can't tell. Undoing it would change the
+  script's opening lines, which the owner's cases fix byte for byte.
+- **Should renumber refuse a take that looks like a pass of another?** Each case in README.md's
+  "When `--pass` is still needed" splits poses with exit code 0, and only the headings show it. So
+  does a misspelled `--pass`, and sh010_0001_ev0 beside sh010_0001_ev-2. Refusing would also stop
+  takes that only look alike.
+- **Should a link count as a picture?** A held frame that's a link is renamed like a file, and its
+  target isn't updated, so it can end up showing another pose. `find . -type f` leaves links out,
+  but their targets still move.
+- **Should sidecars in a folder of their own follow their pose?** sh010/xmp/0003.xmp stays when
+  sh010/raw/0003.cr2 moves, as notes do. So does a kind of picture that we don't list, such as .sr2.
+- **May a folder repeat the frame?** We assume not. 0001/a_X1_0001.jpg and its like are takes of one
+  pose, so no gap is found. Without the X1, each folder is a pass, and all are called incomplete.
+- **Should numbers that aren't frames be renumbered?** With nothing better in the name, sh010.jpg
+  and sh020.jpg become sh001.jpg and sh002.jpg. Years and times of day go the same way.
+- **Should `--pass` take several words,** as in green_screen? It's refused, so such a pass only
+  joins by the rule for named passes.
+- **Should a listing's lines be allowed to end in CR LF?** The CR is part of the name, so check
+  finds no pictures and exits with 0. Only its summary says that the names were left out.
 - **Does a pass with an exposure number join one with none,** as in sh010_X1_0001 and
   sh010_matte_0001? We take "match one for one" to mean that both have as many numbers, so it doesn't.
 - **Does text after the last number name a pass,** as in sh010_0001_matte.jpg? It isn't strictly
@@ -33,12 +53,14 @@
 - If `--exposure` picks the number that looked like the frame, the next best is the frame, but never
   a shot's or a take's. Names with no other number are left out.
 - Each kind of picture in a take, such as .cr2 and .jpg, is checked as a pass. Other files in the
-  take aren't checked, but they move with their pose, and one with no picture keeps a pose of its own.
+  take aren't checked, but they move with their pose, and one with no picture keeps a pose of its
+  own.
 - Frames before a take's first or after its last aren't missing, and nor is a pass with no files.
 - A take's usual padding is the one that fits the most files, and the widest on a tie. If one pass
   pads its other numbers in two ways, as in sh10 and sh010, the rarer is mixed padding too.
 - Renumbering changes only the frame's digits. Without `--width`, a take keeps its widest padding,
-  or grows to fit its last frame.
+  or grows to fit its last frame. A number that begins a range counts as padded to its own length,
+  so a8, a9 and a11 become a01 to a03.
 - A take with one pose isn't renumbered, since its number may be a year or a size.
 - A take is refused, and left as it is, if two of its names differ only in the frame's padding.
 - A take's poses include those that only a sidecar has, also when asking whether it has just one.

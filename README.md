@@ -33,7 +33,8 @@ For real files, pipe in `find . -type f`.
 - **renumber** prints a script that numbers each take's poses from 1 (`--start N`), with no gaps and
   one padding (`--width N`). Read it first: in each heading, `#` is what was taken for the frame and
   `*` for the exposure, or the words that differ between passes. Then run it with `sh`, where the
-  listing was made. It stops if a file has gone, or a name has come into use.
+  listing was made. It stops if a file has gone, or a name has come into use. If a move fails or
+  it's interrupted, one pose may be half moved, so finish that by hand before you list them again.
 
 The exit code is 1 if check finds a problem or renumber has to refuse a take, and 2 for a wrong
 option or input that can't be read.
@@ -115,8 +116,10 @@ the way from the listing to the output, so each one below says where it stops.
 - What's printed is the take's own plan, byte for byte: in that order, one command for each pose
   that has names to change, with just those names, and with only the frame's digits changed.
 
-**Only tested:** which files make up a take, that two sequences never share a name, the choice of
-padding, that the shell reads the quoted names back, and the script's checks as it runs.
+**Only tested:** which files make up a take, that every take is planned with the options that you
+gave, that two sequences never share a name, the choice of padding, that the shell reads the quoted
+names back, and the script's checks as it runs. So it's only tested that a pose's passes stay
+together, since that depends on their being in one take.
 
 ### The round trip
 **Proved:**
@@ -135,8 +138,8 @@ back into text, merging the cores' tallies, and gathering and sorting the sequen
 - Given a pass's files, it's incomplete at just the poses that it lacks.
 - The frames of a run that misfit a padding are just those that it would spell differently.
 
-**Only tested:** which files are pictures, which make up a pass, that every pass is checked, the
-name that a line goes under, and which files are reported for their padding.
+**Only tested:** which files are pictures, which make up a pass, that every take and pass is
+checked, the name that a line goes under, and which files are reported for their padding.
 
 ### The vector masks
 **Proved:**

@@ -68,3 +68,23 @@ holds sh1/beauty/2.jpg sh1/beauty/3.jpg
 holds sh1/beauty/3.jpg sh1/beauty/4.jpg
 holds 'sh1/green screen/3.jpg' 'sh1/green screen/4.jpg'
 [ ! -e 'sh1/green screen/2.jpg' ]
+
+# A pose's second file can't be moved, so its first goes back.
+mkdir ../failed && cd ../failed
+make_files X1_1.jpg X2_1.jpg X1_3.jpg X2_3.jpg
+ls | "$PROGRAM" renumber > ../failed.sh
+printf '#!/bin/sh\n[ "$3" != X2_3.jpg ] && "%s" "$@"\n' "$(command -v mv)" > ../bin/mv
+if PATH="$PWD/../bin:$PATH" sh ../failed.sh 2> ../error; then exit 1; fi
+for name in X1_3.jpg X2_3.jpg; do holds $name $name; done
+grep -qx "stopped: X2_3.jpg couldn't be moved" ../error
+
+# The script is told to stop as a pose's first file moves, so its second follows, and no other.
+make_files X1_5.jpg X2_5.jpg
+ls | "$PROGRAM" renumber > ../failed.sh
+printf '#!/bin/sh\nkill $PPID\n"%s" "$@"\n' "$(command -v mv)" > ../bin/mv
+if PATH="$PWD/../bin:$PATH" sh ../failed.sh 2> ../error; then exit 1; fi
+for pass in X1 X2; do
+  holds ${pass}_2.jpg ${pass}_3.jpg
+  holds ${pass}_5.jpg ${pass}_5.jpg
+done
+grep -qx 'stopped: interrupted' ../error

@@ -1,9 +1,11 @@
 # Notes
 
 ## Open questions
-- **Should the script undo half a pose?** If `mv` fails or the script is killed between a pose's
-  files, it stops with that pose split, and a fresh listing can't tell. Undoing it would change the
-  script's opening lines, which the owner's cases fix byte for byte.
+- **Should the script name a file whose old name another program has taken?** If that happens in
+  the middle of a pose, and a move then fails, `put_back` takes the newcomer for the file. It
+  overwrites nothing and stops, but the file keeps its new name and isn't named, which falls short
+  of rule 6. A cure would change the script's opening lines, which the owner's cases fix byte for
+  byte.
 - **Should renumber refuse a take that looks like a pass of another?** Each case in README.md's
   "When `--pass` is still needed" splits poses with exit code 0, and only the headings show it. So
   does a misspelled `--pass`, and sh010_0001_ev0 beside sh010_0001_ev-2. Refusing would also stop
@@ -37,6 +39,9 @@
 4. Renumbering keeps all exposures of one pose together, whether a number or README.md's rule for
    named passes tells them apart, and keeps the poses in their order.
 5. Renumbering never overwrites a name that's still in use.
+6. A script that's interrupted, or whose move fails, leaves every pose whole, unless it names a file
+   that it couldn't put back.
+7. The script overwrites nothing, even while it puts files back.
 
 ## Other rules
 - A listing is a set of files, so expand restores neither its order nor its repeats.

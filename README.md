@@ -33,11 +33,19 @@ For real files, pipe in `find . -type f`.
 - **renumber** prints a script that numbers each take's poses from 1 (`--start N`), with no gaps and
   one padding (`--width N`). Read it first: in each heading, `#` is what was taken for the frame and
   `*` for the exposure, or the words that differ between passes. Then run it with `sh`, where the
-  listing was made. It stops if a file has gone, or a name has come into use. If a move fails or
-  it's interrupted, one pose may be half moved, so finish that by hand before you list them again.
+  listing was made.
 
 The exit code is 1 if check finds a problem or renumber has to refuse a take, and 2 for a wrong
 option or input that can't be read.
+
+### If the script stops
+It stops if a file has gone, a name has come into use, a move fails, or it gets HUP, INT or TERM.
+The pose in hand is then wholly moved or wholly put back, and no later pose moves. If work is left,
+it prints `stopped: ` and the reason, and exits with 1. Move back by hand any file that it says it
+couldn't put back. Then list the files and renumber again, with the same options, to finish the job.
+
+KILL or a power cut can still leave one pose half moved, with no message. So can another program
+that takes one of the pose's old names just before a move fails.
 
 ## How names are read
 Names that differ only in their numbers and extension are judged together.
@@ -161,6 +169,8 @@ to the tally, and the key of a streak.
 - On a model disk, the exposures of a pose stay together, whether numbers or names tell its passes
   apart, and no file is overwritten. The script is also run on real files, with some gone, and with
   names taken before and while it runs.
+- A script that's stopped at any move of a small take, by a failure or a signal, leaves whole poses
+  or names the files that it couldn't put back, and a second run finishes the job.
 - The rule for passes with names only joins whole takes, and brings in no name that was left out.
   What it keeps apart, and where `*` goes, are tested on examples.
 - What's printed reaches standard output, and the summaries and exit codes are right.

@@ -11,11 +11,29 @@ look() {
   done
 }
 
-move_pose() {
-  look "$@"
+move_each() {
   while [ $# -gt 0 ]; do
-    mv -n -- "$1" "$2"
-    [ ! -e "$1" ] || stop "$2 is in use"
+    why="$1 couldn't be moved"
+    mv -n -- "$1" "$2" || return 1
+    why="$2 is in use"
+    [ ! -e "$1" ] || return 1
     shift 2
   done
+}
+
+put_back() {
+  trap '' HUP INT TERM
+  while [ $# -gt 0 ]; do
+    [ -e "$1" ] || mv -n -- "$2" "$1" || why="$why, and $2 couldn't be put back"
+    shift 2
+  done
+}
+
+interrupted=
+trap 'interrupted=yes' HUP INT TERM
+
+move_pose() {
+  [ -z "$interrupted" ] || stop "interrupted"
+  look "$@"
+  move_each "$@" || { put_back "$@"; stop "$why"; }
 }

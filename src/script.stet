@@ -10,7 +10,8 @@ import ./shifts { Shift }
 import ./takes { Take }
 
 // The listing may be stale, and a disk may ignore case, so the script looks before it moves. It
-// looks at all of a pose's files first, so that a refusal doesn't split one.
+// looks at all of a pose's files first, so that a refusal doesn't split one. It only acts on a
+// signal between poses, and if a move fails, it puts the pose's other files back.
 pub const preamble: [u8] = embed "preamble.sh"
 
 // The script as it would be spelled a pose at a time, and with each name in full.

@@ -316,3 +316,59 @@ test "--exposure doesn't turn a shot's number into the frame" with scenarios {
     }
   })
 }
+
+test "shot, take and version numbers aren't renumbered" with scenarios {
+  input = """
+    boards/sh010.jpg
+    boards/sh020.jpg
+    boards/sh030.jpg
+    paint/sh010_v002.psd
+    paint/sh010_v005.psd
+    thumbs/sh010_t01.jpg
+    thumbs/sh010_t03.jpg
+    vfx/sh0010.png
+    vfx/sh0020.png
+    sh010_t01_X1_0001.jpg
+    sh010_t01_X1_0003.jpg
+    """
+  with_tool(() => {
+    expect run_command("renumber", input) == CommandResult {
+      stdout: script.preamble.utf8_lossy()
+        + "\n# sh010_t01_X*_#.jpg\nmove_pose 'sh010_t01_X1_0003.jpg' 'sh010_t01_X1_0002.jpg'\n",
+      stderr: "1 file to rename in 1 take, "
+        + "leaving out 9 names that aren't in a sequence of pictures\n",
+    }
+  })
+}
+
+test "check calls no shot missing, though a frame may follow a shot or take word" with scenarios {
+  boards = "boards/sh010.jpg\nboards/sh020.jpg\n"
+  input = "Icon\r\n{boards}shot0001.jpg\nshot0003.jpg\n"
+    + [1, 2, 3, 4, 6, 7, 8, 9, 10, 11].map(frame => "take_{frame.zero_pad(2)}.jpg\n").join("")
+  with_tool(() => {
+    expect run_command("check", input) == CommandResult {
+      exit_code: 1,
+      stdout: "missing: shot[0002].jpg\nmissing: take_[05].jpg\n",
+      stderr: "2 problems in 2 takes, leaving out 3 names that aren't in a sequence of pictures\n",
+    }
+
+    expect run_command("check --frame 1", "sh010_t01.jpg\nsh010_t03.jpg\n") == CommandResult {
+      exit_code: 1,
+      stdout: "missing: sh010_t[02].jpg\n",
+      stderr: "1 problem in 1 take\n",
+    }
+
+    expect run_command("ranges", boards) == CommandResult { stdout: "boards/sh[010,020].jpg\n" }
+  })
+}
+
+test "--pass can say that the number after a shot or take word is a frame" with scenarios {
+  input = ["cam_01", "cam_02", "cam_03", "key_01", "key_03"].map(end => "sh010_{end}.jpg\n")
+  with_tool(() => {
+    expect run_command("check --pass CAM --pass key", input.join("")) == CommandResult {
+      exit_code: 1,
+      stdout: "incomplete: sh010_key_[02].jpg\n",
+      stderr: "1 problem in 1 take\n",
+    }
+  })
+}

@@ -215,6 +215,32 @@ test "a pass that --pass names moves with its take, however few its poses" (
   }
 }
 
+type Digits = Int where 1 <= it <= 4
+
+test "passes whose frames follow a shot or take word all move, or all stay" (
+  lost: List<Low>,
+  fill_frames: List<Low>,
+  widths: (Digits, Digits),
+) {
+  for word in ["take_", "shot", "sh_", "v"] {
+    key = Pass { pattern: "t1_key_{word}#.jpg", frames: all_frames_but(lost.first_items(8)) }
+    fill = Pass { pattern: "t1_fill_{word}#.jpg", frames: fill_frames + [3, 5] }
+    listed = key.frames.map(frame => key.name_at(frame, widths.0))
+      + fill.frames.map(frame => fill.name_at(frame, widths.1))
+    for hints in [Hints {}, Hints { pass_words: ["key", "fill"] }] {
+      disk = renumbered(listed, Style { start: 20, width: 4 }, hints)
+      if disk.all((name, first_name) => name == first_name) { continue }
+      poses = Set.of(key.frames + fill.frames)
+      for (pass, width) in [(key, widths.0), (fill, widths.1)] {
+        for frame in pass.frames {
+          moved = 20 + poses.count(other => other < frame)
+          expect disk.get(pass.name_at(moved, 4)) == pass.name_at(frame, width)
+        }
+      }
+    }
+  }
+}
+
 type Setting = Int where 0 <= it <= 500
 
 test "passes move together when their folders repeat any of their exposure numbers" (

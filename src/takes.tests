@@ -122,6 +122,42 @@ test "a short number after an exposure word is a frame if it's set apart and has
   expect outlined(listed) == if count == 10 and gap == "_" { "7/light_#.jpg=1" } else { "" }
 }
 
+const shot_words = "s sc scene seq sq sh SH shot t tk Take v ver version ep cam"
+
+type Digits = Int where 1 <= it <= 4
+type Step = Int where 1 <= it <= 150
+
+test "a number after a shot or take word is only a frame if something shows that it's one" (
+  drawn: List<(samples.Small, Bool)>,
+  step: Step,
+  widths: (Digits, Digits),
+) {
+  // The two folders' names are judged together.
+  numbers = (drawn + List.filled_by(8, at => (samples.Small(at), at < 4))).map(((at, is_first)) => {
+    (
+      if is_first { 10 } else { 20 },
+      (at * step).zero_pad(if is_first { widths.0 } else { widths.1 }),
+    )
+  })
+
+  has_ten_values = Set.of(numbers.map(one => one.1.to_int())).size >= 10
+  is_long = numbers.any(one => one.1.size > 3)
+  for word in shot_words.words() {
+    for gap in ["", "_"] {
+      listed = numbers.map(((folder, number)) => "{folder}/{word}{gap}{number}.psd".into_bytes())
+      found = inventory_of(listed)
+      is_frame = (gap == "_" and has_ten_values) or (is_long and word.lower_ascii() != "sh")
+      for hints in [Hints {}, Hints { exposure: 0 }, Hints { pass_words: ["psd"] }] {
+        expect of(found, hints).other_file_count == if is_frame { 0 } else { Set.of(listed).size }
+      }
+
+      for hints in [Hints { frame: 1 }, Hints { pass_words: [word.upper_ascii()] }] {
+        expect of(found, hints).other_file_count == 0
+      }
+    }
+  }
+}
+
 test "every file is counted once" (bursts: List<Burst>) {
   listed = names_of(bursts)
   found = of(inventory_of(listed), Hints {})

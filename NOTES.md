@@ -17,8 +17,9 @@
   sh010/raw/0003.cr2 moves, as notes do. So does a kind of picture that we don't list, such as .sr2.
 - **May a folder repeat the frame?** We assume not. 0001/a_X1_0001.jpg and its like are takes of one
   pose, so no gap is found. Without the X1, each folder is a pass, and all are called incomplete.
-- **Should numbers that aren't frames be renumbered?** With nothing better in the name, sh010.jpg
-  and sh020.jpg become sh001.jpg and sh002.jpg. Years and times of day go the same way.
+- **Should a pass be left out for its shot or take word, if the rest of its take has frames?** Beside
+  t1_key_take_0001, t1_fill_take_01 would stay while its poses moved. Rule 4 forbids that, so it
+  stays in the take. The cost is that sh010_comp_v001 is still renumbered beside sh010_paint_v0001.
 - **Should `--pass` take several words,** as in green_screen? It's refused, so such a pass only
   joins by the rule for named passes.
 - **Should a listing's lines be allowed to end in CR LF?** The CR is part of the name, so check
@@ -55,6 +56,7 @@
   light1.jpg, whose frame would be a small exposure number. The summary counts both.
 - Such a number is a frame after all if it's set apart and has ten values, as in light_01 to
   light_10, or with `--frame`, `--exposure`, or a `--pass` for its word.
+- `--exposure` doesn't turn a shot's, a take's or a version's number into a frame.
 - If `--exposure` picks the number that looked like the frame, the next best is the frame, but never
   a shot's or a take's. Names with no other number are left out.
 - Each kind of picture in a take, such as .cr2 and .jpg, is checked as a pass. Other files in the

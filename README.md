@@ -58,6 +58,12 @@ values.
 - Shots and takes: s, sc, scene, seq, sq, sh, shot, t, tk, take, v, ver, version, ep, cam
 - Exposures: x, e, ex, exp, exposure, l, light, pass
 
+**Shot, take and version numbers** aren't frames, even with no other number in the name. check and
+renumber leave out sh010.jpg and sh010_v005.psd, and count them in the summary. That's when the
+number follows sh, or follows another shot or take word and has at most three digits in all of the
+names judged together, so shot0001.jpg is a frame. It's a frame after all if it's set apart and has
+ten values, or with `--frame` or a `--pass` for its word, or if another pass of its take has frames.
+
 **The exposure** is each number that follows an exposure word. If none of those goes below 10, it's
 also the last number with none of these words that varies and does go below 10. A number that varies
 and always repeats an exposure, as a folder's may, counts too, unless a shot or take word marks it.
@@ -96,7 +102,7 @@ name.
 | `fox_key_0001`, `fox_fill_0001` | No number is marked as the rule asks. |
 | `key/sh010_0001`, `fill/sh010_0001` | The name comes before the marked number. |
 | `sh010key_0001`, `sh010fill_0001` | The name touches the shot's number. |
-| `sh010_cam_0001`, `sh010_key_0001` | A shot or take word marks the frame. |
+| `sh010_cam_0001`, `sh010_key_0001` | A shot or take word marks the frame. If it's short, that pass may be left out, as above. |
 | `sh010_light_01`, `sh010_key_01` | A short number after an exposure word is taken for an exposure, and left out, unless it's set apart and has ten values. |
 | A pass with one pose left | It looks like a plate, so it stays where it is while the others move. |
 
@@ -171,8 +177,10 @@ to the tally, and the key of a streak.
   names taken before and while it runs.
 - A script that's stopped at any move of a small take, by a failure or a signal, leaves whole poses
   or names the files that it couldn't put back, and a second run finishes the job.
-- The rule for passes with names only joins whole takes, and brings in no name that was left out.
-  What it keeps apart, and where `*` goes, are tested on examples.
+- The rule for passes with names only joins whole takes. It brings in no name that was left out,
+  but for a pass whose frames look like a shot's number. What it keeps apart, and where `*` goes,
+  are tested on examples.
+- Shot, take and version numbers are left out, and no pass is left behind because of that.
 - What's printed reaches standard output, and the summaries and exit codes are right.
 
 **Checked at run time:** indexes, arithmetic, and that a collected frame fits its width.

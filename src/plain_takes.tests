@@ -10,7 +10,7 @@ import ./takes { Hints, Take, Takes }
 
 type Roles = List<Role>
 
-data Member { sequence: Sequence, roles: Roles }
+data Member { sequence: Sequence, roles: Roles, is_shot: Bool }
 
 // A take that's being gathered. Its `after` has no extension yet.
 data Group { before: List<u8>, after: List<u8>, members: List<Member> }
@@ -107,27 +107,48 @@ fn counts_passes(family: [Sequence], hints: Hints) -> Bool {
     and not is_frame
 }
 
+// In `boards/sh010.jpg` the only number that could be a frame is a shot.
+fn counts_shots(family: [Sequence], hints: Hints) -> Bool {
+  before = family[0].before
+  word = names.cut_last_word(before).1
+  if names.mark_after(before) is not :scene { return false }
+
+  var numbers = List<Text>()
+  for run in family.flat_map(sequence => sequence.runs) {
+    for value in run.first..=run.last { numbers.push(value.zero_pad(run.width)) }
+  }
+
+  variety = Set.of(numbers.map(number => value_of(number))).size
+  is_frame = hints.frame is not none
+    or hints.pass_words.any(known => word.equals_no_case_ascii(known))
+    or (variety >= 10 and names.ends_with_separator(before))
+  (word.lower_ascii() == "sh".bytes or numbers.all(number => number.size <= 3)) and not is_frame
+}
+
 fn stem_of(sequence: Sequence) -> List<u8> {
   concat([sequence.before, "0", names.cut_extension(sequence.after).0])
 }
 
-// Returns each sequence's outline and roles, or none if its family's numbers aren't frames.
-fn outlines(sequences: [Sequence], hints: Hints) -> List<(List<u8>, List<u8>, Roles)?> {
+data Outline { before: List<u8>, after: List<u8>, roles: Roles, is_shot: Bool }
+
+// Returns each sequence's outline, or none if its family's numbers are passes.
+fn outlines(sequences: [Sequence], hints: Hints) -> List<Outline?> {
   stems = sequences.map(stem_of)
   var families = Map<List<u8>, List<Size>>()
   for index, stem in stems {
     families.get_or_insert(names.template_of(stem), []).push(index)
   }
 
-  var found = List<(List<u8>, List<u8>, Roles)?>.filled(sequences.size, none)
+  var found = List<Outline?>.filled(sequences.size, none)
   for _, members in families {
     if counts_passes(members.map(member => sequences[member]), hints) { continue }
     family = members.map(member => names.parts_of(stems[member]))
     frame = names.parts_of(sequences[members[0]].before).numbers.size
     roles = roles_of(family, frame, hints.exposure)
+    is_shot = counts_shots(members.map(member => sequences[member]), hints)
     for index, member in members {
       (before, after) = outline(family[index], roles, hints.pass_words)
-      found[member] = (before, after, roles)
+      found[member] = Outline { before, after, roles, is_shot }
     }
   }
 
@@ -138,14 +159,14 @@ pub fn takes_of(take found: Inventory, hints: Hints) -> Takes {
   var by_outline = Map<(List<u8>, List<u8>), Group>(), other_file_count = found.loose.size
   outlined = outlines(found.sequences, hints)
   for index, sequence in take found.sequences {
-    (before, after, roles) = outlined[index] else {
+    Outline { before, after, roles, is_shot } = outlined[index] else {
       other_file_count += sequence.file_count()
       continue
     }
 
     key = (without_padding(before), without_padding(after))
     edit group = by_outline.get_or_insert_by(key, () => Group { before, after, members: [] })
-    group.members.push(Member { sequence, roles })
+    group.members.push(Member { sequence, roles, is_shot })
   }
 
   var groups = List<Group>()
@@ -161,7 +182,14 @@ pub fn takes_of(take found: Inventory, hints: Hints) -> Takes {
   if hints.pass_words.is_empty() and hints.exposure != 0 { groups = join_named_passes(groups) }
 
   var takes = List<Take>()
-  for group in take groups { takes.push(group.into_take()) }
+  for group in take groups {
+    if group.members.any(member => not member.is_shot and names.is_picture(member.sequence.after)) {
+      takes.push(group.into_take())
+    } else {
+      other_file_count += group.members.sum(member => member.sequence.file_count())
+    }
+  }
+
   Takes { takes, other_file_count }
 }
 

@@ -6,7 +6,7 @@ import ./inventory { Inventory }
 import ./names { Mark, Parts }
 import ./notation { Sequence }
 import ./passes { Reading, Role }
-import ./runs { Frame, value_of }
+import ./runs { Frame, Run, value_of }
 import ./spread
 
 // Names are compared with it a word at a time, so any other text would match nothing.
@@ -32,12 +32,13 @@ pub data Takes { takes: List<Take>, other_file_count: Size }
 data Stem { first: Size, end: Size, text: List<u8> }
 
 // The inventory's sequences, and what's known of them. Each stem has one of the families, and each
-// family has its numbers' roles, unless they aren't frames.
+// family has its numbers' roles, unless they aren't frames, and whether it `counts_shots`.
 data Archive {
   sequences: [Sequence],
   stems: List<Stem>,
   families: List<Size>,
   roles: List<List<Role>?>,
+  counts_shots: List<Bool>,
 }
 
 // The stems of a take that's being gathered, in order. It `is_joined` if their passes have names.
@@ -138,17 +139,45 @@ fn counts_passes(sequences: [Sequence], stems: [Stem], members: [Size], hints: H
   if hints.frame is not none or hints.exposure is not none { return false }
   if is_pass_word(names.cut_last_word(before).1, hints.pass_words) { return false }
 
-  var values = Set<Int>()
+  all = runs_of(sequences, stems, members)
+  all.all(run => run.width <= 2 and run.last < 100 and run.first < first_pass_limit)
+    and not varies_as_a_frame(before, all)
+}
+
+// In `boards/sh010.jpg` the only number that could be a frame is a shot, and in `sh010_v005.psd`
+// it's a version. But after any word except sh, a long number is a frame, as in `shot0001.jpg`.
+fn counts_shots(sequences: [Sequence], stems: [Stem], members: [Size], hints: Hints) -> Bool {
+  before = sequences[stems[members[0]].first].before
+  if names.mark_after(before) is not :scene or hints.frame is not none { return false }
+  word = names.cut_last_word(before).1
+  if is_pass_word(word, hints.pass_words) { return false }
+
+  all = runs_of(sequences, stems, members)
+  (word.equals_no_case_ascii("sh") or all.all(run => run.width <= 3 and run.last < 1000))
+    and not varies_as_a_frame(before, all)
+}
+
+fn runs_of(sequences: [Sequence], stems: [Stem], members: [Size]) -> List<Run> {
+  var all = List<Run>()
   for member in members {
-    for sequence in sequences[stems[member].first..stems[member].end] {
-      for run in sequence.runs {
-        if run.width > 2 or run.last >= 100 or run.first >= first_pass_limit { return false }
-        for value in run.first..=run.last { values.add(value) }
-      }
+    for sequence in sequences[stems[member].first..stems[member].end] { all.extend(sequence.runs) }
+  }
+
+  all
+}
+
+// Whether the number that follows `before` is set apart, and has many values.
+fn varies_as_a_frame(before: [u8], all: [Run]) -> Bool {
+  if not names.ends_with_separator(before) { return false }
+  var values = Set<Int>()
+  for run in all {
+    for value in run.first..=run.last {
+      values.add(value)
+      if values.size == inference.many { return true }
     }
   }
 
-  values.size < inference.many or not names.ends_with_separator(before)
+  false
 }
 
 fn stems_of(sequences: [Sequence]) -> List<Stem> {
@@ -210,11 +239,20 @@ fn Archive.new(sequences: [Sequence], hints: Hints) -> Archive {
   }
 
   roles = spread.map(members, indexes => family_roles(sequences, stems, indexes, hints))
-  Archive { sequences, stems, families, roles }
+  shots = spread.map(members, indexes => counts_shots(sequences, stems, indexes, hints))
+  Archive { sequences, stems, families, roles, counts_shots: shots }
 }
 
 fn Archive.sequences_of(self, stem: Size) -> [Sequence] {
   @sequences[@stems[stem].first..@stems[stem].end]
+}
+
+fn Archive.has_picture(self, stem: Size) -> Bool {
+  @sequences_of(stem).any(one => names.is_picture(one.after))
+}
+
+fn Archive.has_frames(self, stem: Size) -> Bool {
+  not @counts_shots[@families[stem]] and @has_picture(stem)
 }
 
 fn Archive.reading(self, stem: Size) -> Reading {
@@ -250,15 +288,16 @@ pub fn of(take found: Inventory, hints: Hints) -> Takes {
 
   var groups = List<Group>()
   for stems in take by_outline {
-    if stems.any(stem => archive.sequences_of(stem).any(one => names.is_picture(one.after))) {
-      groups.push(Group { stems })
-    }
+    if stems.any(stem => archive.has_picture(stem)) { groups.push(Group { stems }) }
   }
 
   // Whole groups are joined, and only now, so that names can't split what numbers put together.
   if hints.pass_words.is_empty() and hints.exposure != 0 {
     groups = archive.join_named_passes(groups)
   }
+
+  // Shots are left out last, and by whole takes, so that no pass stays while the others move.
+  groups.retain(group => group.stems.any(stem => archive.has_frames(stem)))
 
   var takes = spread.map(groups, group => archive.empty_take(group, hints.pass_words))
   all_stems = take archive.stems

@@ -158,6 +158,13 @@ test "a number after a shot or take word is only a frame if something shows that
   }
 }
 
+test "a pass whose frames look like a take's number stays with the passes that have frames" {
+  fill = "t1_fill_take_01.jpg t1_fill_take_03.jpg t2_fill_take_01.jpg t2_fill_take_03.jpg"
+  expect outlined("t1_key_take_#.jpg {fill}") == "t1_*_take_#.jpg=2"
+  expect outlined("t1_key_take_#.txt {fill}", Hints { pass_words: ["key", "fill"] }) == ""
+  expect outlined("sh1_t_10.jpg sh1_t_30.jpg sh1__t_1001.jpg sh1__t_3001.jpg") == "sh1*t_#.jpg=2"
+}
+
 test "every file is counted once" (bursts: List<Burst>) {
   listed = names_of(bursts)
   found = of(inventory_of(listed), Hints {})
@@ -183,7 +190,17 @@ test "the names of passes only ever join whole takes" (
   found = inventory_of(names_of(bursts) + odd_names(drawn))
   by_number = of(found, Hints { pass_words: ["unused"] })
   by_name = of(found, Hints {})
-  expect by_name.other_file_count == by_number.other_file_count
+
+  // The only names that it brings in are passes of a take, whose frames look like a shot's number.
+  var brought_in = 0
+  for one in by_name.takes {
+    added = one.sequences.filter(new => not by_number.takes.any(part => part.sequences.has(new)))
+    expect added.size < one.sequences.size
+    expect added.all(sequence => names.mark_after(sequence.before) is :scene)
+    brought_in += added.sum(sequence => sequence.file_count())
+  }
+
+  expect by_name.other_file_count + brought_in == by_number.other_file_count
   for part in by_number.takes {
     [whole] = by_name.takes.filter(one => one.sequences.has(part.sequences[0]))
       else panic("a sequence should be in just one take")

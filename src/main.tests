@@ -264,6 +264,22 @@ test "a --pass that could never match a word is refused" with scenarios {
   })
 }
 
+test "a misspelled --pass is refused" with scenarios {
+  input = frames_of([("sh010_key_#.jpg", [1, 2, 3]), ("sh010_fill_#.jpg", [1, 3])])
+  with_tool(() => {
+    for command in ["renumber", "check"] {
+      expect run_command("{command} --pass key --pass flil", input) == CommandResult {
+        exit_code: 2,
+        stderr: "frameseq: --pass flil isn't a whole word of any listed name\n",
+      }
+    }
+
+    for command in ["ranges", "expand"] {
+      expect run_command("{command} --pass flil", input) == run_command(command, input)
+    }
+  })
+}
+
 test "the number that --exposure picks isn't taken for the frame" with scenarios {
   input = "a_1_1.jpg\na_1_2.jpg\na_1_3.jpg\na_2_1.jpg\na_2_3.jpg"
   with_tool(() => {

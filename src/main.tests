@@ -280,6 +280,33 @@ test "a misspelled --pass is refused" with scenarios {
   })
 }
 
+type Piece = Int where 0 <= it < 12
+
+// Returns names that are each a few of the pieces.
+fn names_from(pieces: [Str], drawn: [List<Piece>]) -> List<Text> {
+  drawn.map(name => name.first_items(6).map(piece => pieces[piece]).join(""))
+}
+
+test "check and renumber go on just when each --pass is a word of some name" (
+  drawn: List<List<Piece>>,
+) with scenarios {
+  pieces = ["key", "KEY", "fill", "é", "s", "_", "/", "1", "20", ".jpg", ".txt", " "]
+  input = names_from(pieces, drawn).join("\n")
+  listed_words = input.lower_ascii().split_in(ascii_set("_/012. \n")).list()
+  with_tool(() => {
+    for words in [["Key", "fill"], ["keys", "jpg"], ["fillé", "s"], ["key", "key"]] {
+      for command in ["check", "renumber"] {
+        found = run_command("{command} --pass {words[0]} --pass {words[1]}", input)
+        is_known = words.all(word => listed_words.has(word.lower_ascii()))
+        expect ((found.exit_code, found.stdout) == (2, "")) == not is_known
+        for word in words {
+          expect found.stderr.contains("--pass {word} ") == not listed_words.has(word.lower_ascii())
+        }
+      }
+    }
+  })
+}
+
 test "the number that --exposure picks isn't taken for the frame" with scenarios {
   input = "a_1_1.jpg\na_1_2.jpg\na_1_3.jpg\na_2_1.jpg\na_2_3.jpg"
   with_tool(() => {

@@ -8,7 +8,7 @@
   byte.
 - **Should renumber refuse a take that looks like a pass of another?** Each case in README.md's
   "When `--pass` is still needed" splits poses with exit code 0, and only the headings show it. So
-  does a misspelled `--pass`, and sh010_0001_ev0 beside sh010_0001_ev-2. Refusing would also stop
+  does sh010_0001_ev0 beside sh010_0001_ev-2. Refusing would also stop
   takes that only look alike.
 - **Should a link count as a picture?** A held frame that's a link is renamed like a file, and its
   target isn't updated, so it can end up showing another pose. `find . -type f` leaves links out,
@@ -75,3 +75,5 @@
   a word, so Noël_01 has no exposure. Other scripts aren't, so 狐sh010 has a shot.
 - In the name of a pass, any byte outside ASCII is a letter. The words that tell takes apart are
   compared in their exact case, so T01 isn't t01.
+- A `--pass` counts as listed if it's a word of any name, even of a folder, an extension or a file
+  that's left out. With an empty listing, every `--pass` is refused.

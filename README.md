@@ -95,7 +95,8 @@ In a heading or a missing line, `*` stands for the words that differ. Any `--pas
 ### When `--pass` is still needed
 Names can't always settle this, so read the script's headings. If you use `--pass`, give every pass,
 as in `--pass key --pass fill`. Each has to be one word of letters, which counts wherever it is in a
-name.
+name, in capitals or not. If one isn't a whole word of any listed name, check and renumber name it,
+print nothing else, and exit with 2.
 
 | These passes are renumbered separately | Because |
 |-|-|
@@ -181,6 +182,7 @@ to the tally, and the key of a streak.
   but for a pass whose frames look like a shot's number. What it keeps apart, and where `*` goes,
   are tested on examples.
 - Shot, take and version numbers are left out, and no pass is left behind because of that.
+- A `--pass` is refused just when no name has its word.
 - What's printed reaches standard output, and the summaries and exit codes are right.
 
 **Checked at run time:** indexes, arithmetic, and that a collected frame fits its width.

@@ -9,6 +9,7 @@ import ./notation
 import ./printer { Form, Printer }
 import ./problems
 import ./reading
+import ./refusals
 import ./renumbering { Clash, Plan, Style }
 import ./runs
 import ./script
@@ -41,14 +42,19 @@ Options is cli.Cli { pass as "--pass WORD", command as "COMMAND" }
 const takes_per_batch = 256
 
 type BadLine { number: Int, error: notation.SyntaxError }
+type BadListing { reasons: List<Text> }
 
 fn read_inventory(file: cli.FileOrDash?, options: Options) -> Inventory {
   inventory.of(reading.tallies_of(file?.path(), options.frame), options.frame, options.exposure)
 }
 
 fn read_takes(file: cli.FileOrDash?, options: Options) -> Takes {
+  found = read_inventory(file, options)
+  reasons = refusals.of(found, options.pass)
+  if not reasons.is_empty() { fail BadListing { reasons } }
+
   hints = takes.Hints { frame: options.frame, exposure: options.exposure, pass_words: options.pass }
-  takes.of(read_inventory(file, options), hints)
+  takes.of(found, hints)
 }
 
 // Ends the program without freeing the sequences one by one, which would take up to a tenth of the
@@ -161,6 +167,10 @@ fn main() -> u8 {
   run(options) catch e {
     match e {
       BadLine(line) => io.report(2, "frameseq: line {line.number}: {line.error.message}")
+      BadListing(listing) => {
+        for reason in listing.reasons { io.print_error("frameseq: {reason}") }
+        2
+      }
       io.Error(error) => io.report(2, "frameseq: {error}")
     }
   }

@@ -260,7 +260,7 @@ test "a --pass that could never match a word is refused" with scenarios {
       expect (found.exit_code, found.stdout) == (2, "")
     }
 
-    expect run_command("renumber --pass clés --pass 影").exit_code == 0
+    expect run_command("renumber --pass clés --pass 影", "clés_1.jpg\n影_1.jpg").exit_code == 0
   })
 }
 

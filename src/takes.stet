@@ -101,7 +101,7 @@ fn roles_of(family: Family, marks: [Mark], frame: Size, chosen: ExposurePosition
 }
 
 // An argument's bytes come escaped if they aren't UTF-8, and a listing's don't.
-fn is_pass_word(word: [u8], pass_words: [Text]) -> Bool {
+pub fn is_pass_word(word: [u8], pass_words: [Text]) -> Bool {
   pass_words.any(known => {
     word.equals_no_case_ascii(known)
       or (not known.is_ascii() and word.equals_no_case_ascii(system.raw_name_bytes(known)))

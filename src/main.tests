@@ -415,3 +415,18 @@ test "--pass can say that the number after a shot or take word is a frame" with 
     }
   })
 }
+
+const cr_lf_message =
+  "frameseq: the listing has CR LF line ends, so take out its carriage returns\n"
+
+test "check and renumber refuse a listing with CR LF line ends" with scenarios {
+  input = "sh010_0001.JPG\r\nsh010_0003.JPG\r\n"
+  with_tool(() => {
+    for command in ["check", "renumber"] {
+      expect run_command(command, input) == CommandResult { exit_code: 2, stderr: cr_lf_message }
+    }
+
+    expect run_command("expand", run_command("ranges", input).stdout)
+      == CommandResult { stdout: input }
+  })
+}

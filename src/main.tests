@@ -430,3 +430,35 @@ test "check and renumber refuse a listing with CR LF line ends" with scenarios {
       == CommandResult { stdout: input }
   })
 }
+
+// After a carriage return, the digit of .cr2 or .3fr can be taken for the frame.
+table Ending | text: Str    | is_refused: Bool {
+  jpg        | ".jpg"       | false
+  jpg_cr     | ".JPG\r"     | true
+  cr2_cr     | ".cr2\r"     | true
+  cr4_cr     | ".cr4\r"     | false
+  cr1_cr     | ".cr1\r"     | false
+  fr_cr      | ".3fr\r"     | true
+  sidecar_cr | ".jpg.xmp\r" | false
+  icon       | "Icon\r"     | false
+  no_dot     | "jpg\r"      | false
+  inner_cr   | ".jpg\r.jpg" | false
+}
+
+test "a listing is refused just when a name ends in a picture's extension and a carriage return" (
+  drawn: List<(List<Piece>, Ending)>,
+) with scenarios {
+  pieces = ["sh", "key", "é", "a", "_", "/", "1", "2", "20", ".", "\r", " "]
+  stems = names_from(pieces, drawn.map(one => one.0))
+  listed = List.filled_by(drawn.size, at => (stems[at] + "_" + drawn[at].1.text, drawn[at].1))
+  harmless = listed.filter(one => not one.1.is_refused).map(one => "{one.0}\n").join("")
+  with_tool(() => {
+    for command in ["check", "renumber", "check --frame 2"] {
+      expect run_command(command, harmless).exit_code != 2
+      for (name, _) in listed.filter(one => one.1.is_refused).first_items(3) {
+        expect run_command(command, harmless + name)
+          == CommandResult { exit_code: 2, stderr: cr_lf_message }
+      }
+    }
+  })
+}

@@ -22,8 +22,6 @@
   stays in the take. The cost is that sh010_comp_v001 is still renumbered beside sh010_paint_v0001.
 - **Should `--pass` take several words,** as in green_screen? It's refused, so such a pass only
   joins by the rule for named passes.
-- **Should a listing's lines be allowed to end in CR LF?** The CR is part of the name, so check
-  finds no pictures and exits with 0. Only its summary says that the names were left out.
 - **Does a pass with an exposure number join one with none,** as in sh010_X1_0001 and
   sh010_matte_0001? We take "match one for one" to mean that both have as many numbers, so it doesn't.
 - **Does text after the last number name a pass,** as in sh010_0001_matte.jpg? It isn't strictly
@@ -47,7 +45,7 @@
 ## Other rules
 - A listing is a set of files, so expand restores neither its order nor its repeats.
 - Only a line feed ends a name, and empty lines are skipped. Any other byte, even a carriage return,
-  is part of the name.
+  is part of the name. A sidecar's carriage return, as after a.cr2.xmp, causes no refusal.
 - A span of more than 18 digits is text. A minus sign is text too, so there are no negative frames.
 - An extension is a last part of letters and digits with at least one letter. In a sidecar such as
   a.cr2.xmp, both parts are the extension.

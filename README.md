@@ -36,7 +36,9 @@ For real files, pipe in `find . -type f`.
   listing was made.
 
 The exit code is 1 if check finds a problem or renumber has to refuse a take, and 2 for a wrong
-option or input that can't be read.
+option or input that can't be read. check and renumber also print nothing and exit with 2 if the
+listing has CR LF line ends, which is when any name ends in a picture's extension and then a
+carriage return. `tr -d '\r'` mends that. ranges and expand keep every byte.
 
 ### If the script stops
 It stops if a file has gone, a name has come into use, a move fails, or it gets HUP, INT or TERM.
@@ -182,7 +184,7 @@ to the tally, and the key of a streak.
   but for a pass whose frames look like a shot's number. What it keeps apart, and where `*` goes,
   are tested on examples.
 - Shot, take and version numbers are left out, and no pass is left behind because of that.
-- A `--pass` is refused just when no name has its word.
+- A `--pass` is refused just when no name has its word, and a listing just when it has CR LF.
 - What's printed reaches standard output, and the summaries and exit codes are right.
 
 **Checked at run time:** indexes, arithmetic, and that a collected frame fits its width.

@@ -462,3 +462,18 @@ test "a listing is refused just when a name ends in a picture's extension and a 
     }
   })
 }
+
+test "a .sr2 and a .hif are pictures" with scenarios {
+  input = frames_of([
+    ("sh010/hif/#.HIF", [1, 2]),
+    ("sh010/jpg/#.jpg", [1, 2, 3]),
+    ("sh010/raw/#.sr2", [1, 3]),
+  ])
+  with_tool(() => {
+    expect run_command("check", input) == CommandResult {
+      exit_code: 1,
+      stdout: "incomplete: sh010/hif/[0003].HIF\nincomplete: sh010/raw/[0002].sr2\n",
+      stderr: "2 problems in 1 take\n",
+    }
+  })
+}

@@ -68,6 +68,10 @@ expect planned("X1_1.jpg X1_3.jpg X1_5.jpg X2_1.jpg X2_5.jpg X2_5.xmp")
   == "X1_3.jpg>X1_2.jpg; X1_5.jpg>X1_3.jpg X2_5.jpg>X2_3.jpg X2_5.xmp>X2_3.xmp"
 
 expect planned("1.cr2 5.cr2 5.cr2.xmp") == "5.cr2>2.cr2 5.cr2.xmp>2.cr2.xmp"
+
+expect planned("sh010/jpg/1.jpg sh010/jpg/3.jpg sh010/raw/1.sr2 sh010/raw/3.sr2")
+  == "sh010/jpg/3.jpg>sh010/jpg/2.jpg sh010/raw/3.sr2>sh010/raw/2.sr2"
+
 expect planned("musée_1_1.jpg musée_1_3.jpg musée_2_1.jpg musée_3_1.jpg") == ""
 expect planned("forêt_1_1.jpg forêt_1_2.jpg forêt_1_3.jpg forêt_2_1.jpg forêt_2_3.jpg") == ""
 expect planned("7.jpg 07.jpg") fails Clash { .. }

@@ -76,6 +76,14 @@ of their pass, as below.
 Where that's wrong, `--frame N` and `--exposure N` pick the Nth number from the end, and
 `--exposure 0` says that there's none. The number that `--exposure` picks is never the frame.
 
+### Kinds of picture
+check and renumber leave out a take that has none of these extensions, in capitals or not:
+
+    .3fr .ari .arw .avif .bmp .cin .cr2 .cr3 .crw .dcr .dng .dpx .erf .exr .fff .gif .hdr .heic
+    .heif .hif .iff .iiq .j2c .j2k .jp2 .jpe .jpeg .jpg .jxl .kdc .mef .mos .mrw .nef .nrw .orf .pbm
+    .pef .pgm .pic .png .pnm .ppm .psb .psd .raf .raw .rw2 .rwl .sgi .sr2 .srf .srw .svg .tga .tif
+    .tiff .webp .x3f
+
 ## Passes with names
 check and renumber see that `sh010_t01_beauty_0001.jpg` and `sh010_t01_matte_0001.jpg` are one pose,
 and so are `sh010/raw/0001.cr2` and `sh010/jpg/0001.jpg`. The rule is:
@@ -185,6 +193,7 @@ to the tally, and the key of a streak.
   are tested on examples.
 - Shot, take and version numbers are left out, and no pass is left behind because of that.
 - A `--pass` is refused just when no name has its word, and a listing just when it has CR LF.
+- The kinds of picture are just those above, and each moves with its pose.
 - What's printed reaches standard output, and the summaries and exit codes are right.
 
 **Checked at run time:** indexes, arithmetic, and that a collected frame fits its width.

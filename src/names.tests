@@ -1,3 +1,9 @@
+import ./samples
+
+test "the kinds of picture are just those that README.md lists" {
+  expect picture_extensions == Set.of(samples.promised_kinds().map(kind => copy kind.bytes))
+}
+
 // The plain versions, which compare words as text.
 
 fn plain_mark_after(text: [u8]) -> Mark {

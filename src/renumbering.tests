@@ -219,6 +219,19 @@ test "a pass that --pass names moves with its take, however few its poses" (
   }
 }
 
+test "each kind of picture moves with its pose from a folder of its own, and so does its sidecar" {
+  for kind in samples.promised_kinds() {
+    for extension in [kind, kind.upper_ascii()] {
+      passes = [
+        Pass { pattern: "sh010/previews/#.jpg", frames: [1, 2, 5] },
+        Pass { pattern: "sh010/raw/#{extension}", frames: [1, 5] },
+        Pass { pattern: "sh010/raw/#{extension}.xmp", frames: [5] },
+      ]
+      expect_whole_poses(passes, 4)
+    }
+  }
+}
+
 type Digits = Int where 1 <= it <= 4
 
 test "passes whose frames follow a shot or take word all move, or all stay" (

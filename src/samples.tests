@@ -144,3 +144,11 @@ pub fn photos_of(passes: [NamedPass], naming: PassNaming) -> List<NamedPhoto> {
 
   photos
 }
+
+const readme: [u8] = embed "../README.md"
+
+// The extensions that README.md lists, which are its only indented lines that begin with a dot.
+pub fn promised_kinds() -> List<Text> {
+  lines = readme.utf8_lossy().lines().filter(line => line.starts_with("    ."))
+  lines.flat_map(line => line.words().map(word => copy word))
+}

@@ -14,7 +14,7 @@
   target isn't updated, so it can end up showing another pose. `find . -type f` leaves links out,
   but their targets still move.
 - **Should sidecars in a folder of their own follow their pose?** sh010/xmp/0003.xmp stays when
-  sh010/raw/0003.cr2 moves, as notes do. So does a kind of picture that we don't list, such as .sr2.
+  sh010/raw/0003.cr2 moves, as notes do.
 - **May a folder repeat the frame?** We assume not. 0001/a_X1_0001.jpg and its like are takes of one
   pose, so no gap is found. Without the X1, each folder is a pass, and all are called incomplete.
 - **Should a pass be left out for its shot or take word, if the rest of its take has frames?** Beside
@@ -49,9 +49,9 @@
 - A span of more than 18 digits is text. A minus sign is text too, so there are no negative frames.
 - An extension is a last part of letters and digits with at least one letter. In a sidecar such as
   a.cr2.xmp, both parts are the extension.
-- check and renumber leave out a take with no picture in it, going by a list of extensions in
-  src/names.stet, so that folders and documents aren't renamed. They also leave out names such as
-  light1.jpg, whose frame would be a small exposure number. The summary counts both.
+- check and renumber leave out a take with no picture in it, so that folders and documents aren't
+  renamed. They also leave out names such as light1.jpg, whose frame would be a small exposure
+  number. The summary counts both.
 - Such a number is a frame after all if it's set apart and has ten values, as in light_01 to
   light_10, or with `--frame`, `--exposure`, or a `--pass` for its word.
 - `--exposure` doesn't turn a shot's, a take's or a version's number into a frame.

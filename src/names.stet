@@ -181,9 +181,10 @@ pub fn without_padding(name: [u8]) -> List<u8> {
 
 const picture_extensions: Set<List<u8>> = Set.of(
   """
-    .3fr .ari .arw .avif .bmp .cin .cr2 .cr3 .crw .dng .dpx .exr .fff .gif .hdr .heic .heif .iff .iiq
-    .j2c .j2k .jp2 .jpe .jpeg .jpg .jxl .nef .nrw .orf .pbm .pef .pgm .pic .png .pnm .ppm .psd .raf
-    .raw .rw2 .sgi .srw .svg .tga .tif .tiff .webp .x3f
+    .3fr .ari .arw .avif .bmp .cin .cr2 .cr3 .crw .dcr .dng .dpx .erf .exr .fff .gif .hdr .heic
+    .heif .hif .iff .iiq .j2c .j2k .jp2 .jpe .jpeg .jpg .jxl .kdc .mef .mos .mrw .nef .nrw .orf .pbm
+    .pef .pgm .pic .png .pnm .ppm .psb .psd .raf .raw .rw2 .rwl .sgi .sr2 .srf .srw .svg .tga .tif
+    .tiff .webp .x3f
     """.words()
     .map(word => copy word.bytes)
 )

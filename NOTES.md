@@ -6,29 +6,12 @@
   overwrites nothing and stops, but the file keeps its new name and isn't named, which falls short
   of rule 6. A cure would change the script's opening lines, which the owner's cases fix byte for
   byte.
-- **Should renumber refuse a take that looks like a pass of another?** Each case in README.md's
-  "When `--pass` is still needed" splits poses with exit code 0, and only the headings show it. So
-  does sh010_0001_ev0 beside sh010_0001_ev-2. Refusing would also stop
-  takes that only look alike.
-- **Should a link count as a picture?** A held frame that's a link is renamed like a file, and its
-  target isn't updated, so it can end up showing another pose. `find . -type f` leaves links out,
-  but their targets still move.
-- **Should sidecars in a folder of their own follow their pose?** sh010/xmp/0003.xmp stays when
-  sh010/raw/0003.cr2 moves, as notes do.
-- **May a folder repeat the frame?** We assume not. 0001/a_X1_0001.jpg and its like are takes of one
-  pose, so no gap is found. Without the X1, each folder is a pass, and all are called incomplete.
 - **Should a pass be left out for its shot or take word, if the rest of its take has frames?** Beside
   t1_key_take_0001, t1_fill_take_01 would stay while its poses moved. Rule 4 forbids that, so it
   stays in the take. The cost is that sh010_comp_v001 is still renumbered beside sh010_paint_v0001.
-- **Should `--pass` take several words,** as in green_screen? It's refused, so such a pass only
-  joins by the rule for named passes.
-- **Does a pass with an exposure number join one with none,** as in sh010_X1_0001 and
-  sh010_matte_0001? We take "match one for one" to mean that both have as many numbers, so it doesn't.
-- **Does text after the last number name a pass,** as in sh010_0001_matte.jpg? It isn't strictly
-  "between numbers", but we count it, since leaving it out would split a pose.
-- **May a missing line's `*` fit a file that exists?** With a1.jpg, a3.jpg and a2.xmp, check prints
-  `missing: a[2].*`, and a plate such as sh010_plate_2.jpg fits `missing: sh010_*_[2].jpg`. We read
-  the line as being about the take's pictures alone, so it doesn't break rule 3.
+- **Should a half-done job always be read as the first listing was?** The frame is judged afresh.
+  With sh010_take_01 to 05 and sh020_take_06 to 10, the first move leaves nine values, so a second
+  run leaves them all out. Poses stay whole, and `--frame 1` finishes the job.
 
 ## Rules that must always hold
 1. Expanding the printed ranges gives back exactly my names, leading zeros included.

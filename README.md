@@ -45,6 +45,8 @@ It stops if a file has gone, a name has come into use, a move fails, or it gets 
 The pose in hand is then wholly moved or wholly put back, and no later pose moves. If work is left,
 it prints `stopped: ` and the reason, and exits with 1. Move back by hand any file that it says it
 couldn't put back. Then list the files and renumber again, with the same options, to finish the job.
+A take with few poses may be read differently by then, so if its heading has changed or gone, give
+`--frame`.
 
 KILL or a power cut can still leave one pose half moved, with no message. So can another program
 that takes one of the pose's old names just before a move fails.
@@ -127,6 +129,17 @@ gaps that they share. Name the real passes with `--pass`, or give `--exposure 0`
   two takes, they join only if it has a value that both have.
 - `sh010_X1_0001` and `sh010_matte_0001` never join, since one has a number more. Nor do passes in
   which different numbers were taken for the frame, until you give `--frame`.
+
+## Limits
+- Takes that only look like passes of each other aren't refused, but renumbered separately. X1
+  doesn't join matte, nor does ev0 join ev-2.
+- A `--pass` is one word, so green_screen only joins by the rule for passes with names.
+- Text after the last number names a pass, as in sh010_0001_matte.jpg.
+- A missing line is about the take's pictures alone, so its `*` may fit a sidecar or a plate.
+- Links aren't updated, so a held frame should be a copy or a hard link.
+- Sidecars in a folder of their own stay where they are.
+- A folder for each pose isn't supported.
+- Years and times of day can be taken for frames, so keep such names out of the listing.
 
 ## What's proved and what's tested
 The proofs are of single stages, for every input on which they return. No proof follows a name all

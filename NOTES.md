@@ -6,9 +6,9 @@
   overwrites nothing and stops, but the file keeps its new name and isn't named, which falls short
   of rule 6. A cure would change the script's opening lines, which the owner's cases fix byte for
   byte.
-- **Should a pass be left out for its shot or take word, if the rest of its take has frames?** Beside
-  t1_key_take_0001, t1_fill_take_01 would stay while its poses moved. Rule 4 forbids that, so it
-  stays in the take. The cost is that sh010_comp_v001 is still renumbered beside sh010_paint_v0001.
+- **Should a pass be left out for its shot or take word, if the rest of its take has frames?**
+  Beside t1_key_take_0001, t1_fill_take_01 would stay while its poses moved. Rule 4 forbids that, so
+  it stays in the take. The cost is that sh010_comp_v001 is renumbered beside sh010_paint_v0001.
 - **Should a half-done job always be read as the first listing was?** The frame is judged afresh.
   With sh010_take_01 to 05 and sh020_take_06 to 10, the first move leaves nine values, so a second
   run leaves them all out. Poses stay whole, and `--frame 1` finishes the job.

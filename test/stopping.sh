@@ -20,7 +20,7 @@ chmod +x bin/mv
 REAL_MV=$(command -v mv)
 export REAL_MV
 
-# These are in the order that they move. Numbered from 3, two poses move up, and the last moves down.
+# These are in the order that they move. Numbered from 3, two poses move up, and then one down.
 names='X1_02.jpg X2_02.jpg X2_02.xmp X1_01.jpg X2_01.jpg X1_09.jpg X2_09.jpg X2_09.xmp'
 move_count=8
 

@@ -31,14 +31,16 @@ pub data Takes { takes: List<Take>, other_file_count: Size }
 // is their name without it, and with 0 for the frame.
 data Stem { first: Size, end: Size, text: List<u8> }
 
+// What each of a family's numbers counts, and whether its frame looks like a shot's number.
+data Numbers { roles: List<Role>, counts_shots: Bool }
+
 // The inventory's sequences, and what's known of them. Each stem has one of the families, and each
-// family has its numbers' roles, unless they aren't frames, and whether it `counts_shots`.
+// family has its `numbers`, unless its frames are passes.
 data Archive {
   sequences: [Sequence],
   stems: List<Stem>,
   families: List<Size>,
-  roles: List<List<Role>?>,
-  counts_shots: List<Bool>,
+  numbers: List<Numbers?>,
 }
 
 // The stems of a take that's being gathered, in order. It `is_joined` if their passes have names.
@@ -144,13 +146,12 @@ fn counts_passes(sequences: [Sequence], stems: [Stem], members: [Size], hints: H
     and not varies_as_a_frame(before, all)
 }
 
-// In `boards/sh010.jpg` the only number that could be a frame is a shot, and in `sh010_v005.psd`
-// it's a version. But after any word except sh, a long number is a frame, as in `shot0001.jpg`.
+// Whether a frame that follows a shot or take word is really a shot, as in `boards/sh010.jpg`, or
+// the like, as in `sh010_v005.psd`. After any word but sh, a long one isn't, as in `shot0001.jpg`.
 fn counts_shots(sequences: [Sequence], stems: [Stem], members: [Size], hints: Hints) -> Bool {
   before = sequences[stems[members[0]].first].before
-  if names.mark_after(before) is not :scene or hints.frame is not none { return false }
   word = names.cut_last_word(before).1
-  if is_pass_word(word, hints.pass_words) { return false }
+  if hints.frame is not none or is_pass_word(word, hints.pass_words) { return false }
 
   all = runs_of(sequences, stems, members)
   (word.equals_no_case_ascii("sh") or all.all(run => run.width <= 3 and run.last < 1000))
@@ -200,13 +201,8 @@ fn have_one_stem(a: Sequence, b: Sequence) -> Bool {
   a.before == b.before and names.cut_extension(a.after).0 == names.cut_extension(b.after).0
 }
 
-// Returns none if the family's numbers aren't frames.
-fn family_roles(
-  sequences: [Sequence],
-  stems: [Stem],
-  members: [Size],
-  hints: Hints,
-) -> List<Role>? {
+// Returns none if the only number that could be a frame is a pass.
+fn family_numbers(sequences: [Sequence], stems: [Stem], members: [Size], hints: Hints) -> Numbers? {
   if counts_passes(sequences, stems, members, hints) { return none }
 
   first = stems[members[0]]
@@ -224,7 +220,10 @@ fn family_roles(
     values
   })
 
-  roles_of(family, marks, frame, hints.exposure)
+  Numbers {
+    roles: roles_of(family, marks, frame, hints.exposure),
+    counts_shots: marks[frame] is :scene and counts_shots(sequences, stems, members, hints),
+  }
 }
 
 fn Archive.new(sequences: [Sequence], hints: Hints) -> Archive {
@@ -238,9 +237,8 @@ fn Archive.new(sequences: [Sequence], hints: Hints) -> Archive {
     for stem in indexes { families[stem] = family }
   }
 
-  roles = spread.map(members, indexes => family_roles(sequences, stems, indexes, hints))
-  shots = spread.map(members, indexes => counts_shots(sequences, stems, indexes, hints))
-  Archive { sequences, stems, families, roles, counts_shots: shots }
+  numbers = spread.map(members, indexes => family_numbers(sequences, stems, indexes, hints))
+  Archive { sequences, stems, families, numbers }
 }
 
 fn Archive.sequences_of(self, stem: Size) -> [Sequence] {
@@ -251,19 +249,24 @@ fn Archive.has_picture(self, stem: Size) -> Bool {
   @sequences_of(stem).any(one => names.is_picture(one.after))
 }
 
-fn Archive.has_frames(self, stem: Size) -> Bool {
-  not @counts_shots[@families[stem]] and @has_picture(stem)
+fn Archive.numbers_of(self, stem: Size) -> read Numbers {
+  @numbers[@families[stem]] else panic("a stem in a group has numbers")
+}
+
+// Whether all of a group's pictures are shots or the like, and not frames.
+fn Archive.has_only_shots(self, group: Group) -> Bool {
+  group.stems.any(stem => @numbers_of(stem).counts_shots)
+    and group.stems.all(stem => @numbers_of(stem).counts_shots or not @has_picture(stem))
 }
 
 fn Archive.reading(self, stem: Size) -> Reading {
-  roles = @roles[@families[stem]] else panic("a stem in a group has roles")
-  Reading { parts: names.parts_of(@stems[stem].text), roles }
+  Reading { parts: names.parts_of(@stems[stem].text), roles: @numbers_of(stem).roles }
 }
 
 // Writes a stem's outline with no padding, and a line feed for the frame. It has none if it has no
 // frame.
 fn Archive.write_key(self, edit key: List<u8>, stem: Size, pass_words: [Text]) {
-  roles = @roles[@families[stem]] else return
+  Numbers { roles, .. } = @numbers[@families[stem]] else return
   text = @stems[stem].text
   var text_start = 0
   names.each_number(text, (index, start, end) => {
@@ -297,7 +300,7 @@ pub fn of(take found: Inventory, hints: Hints) -> Takes {
   }
 
   // Shots are left out last, and by whole takes, so that no pass stays while the others move.
-  groups.retain(group => group.stems.any(stem => archive.has_frames(stem)))
+  groups.retain(group => not archive.has_only_shots(group))
 
   var takes = spread.map(groups, group => archive.empty_take(group, hints.pass_words))
   all_stems = take archive.stems

@@ -1,29 +1,25 @@
 # Notes
 
 ## Open questions
-- **Should the script name a file whose old name another program has taken?** If that happens in
-  the middle of a pose, and a move then fails, `put_back` takes the newcomer for the file. It
-  overwrites nothing and stops, but the file keeps its new name and isn't named, which falls short
-  of rule 6. A cure would change the script's opening lines, which the owner's cases fix byte for
-  byte.
-- **Should a pass be left out for its shot or take word, if the rest of its take has frames?**
-  Beside t1_key_take_0001, t1_fill_take_01 would stay while its poses moved. Rule 4 forbids that, so
-  it stays in the take. The cost is that sh010_comp_v001 is renumbered beside sh010_paint_v0001.
-- **Should a half-done job always be read as the first listing was?** The frame is judged afresh.
-  With sh010_take_01 to 05 and sh020_take_06 to 10, the first move leaves nine values, so a second
-  run leaves them all out. Poses stay whole, and `--frame 1` finishes the job.
+- **Should a shot list join the passes that it names?** Takes are found as they are without one, and
+  a take with one pose joins nothing. So `sh010 1 key fill` finds sh010_key_0001 and sh010_fill_0001
+  in two takes, and says that each has no pass of the other's name, though both files are there.
+  That falls short of rule 9, unless `--pass key --pass fill` is given. It's the same for any passes
+  that README.md says are renumbered separately.
 
 ## Rules that must always hold
 1. Expanding the printed ranges gives back exactly my names, leading zeros included.
 2. The names are grouped just as a plain version would group them, in whatever order I list them.
 3. Every missing frame, incomplete pose and mixed padding is reported, and no file that I have is
-   called missing.
+   called missing. In a listed take, only a listed frame can be missing.
 4. Renumbering keeps all exposures of one pose together, whether a number or README.md's rule for
    named passes tells them apart, and keeps the poses in their order.
 5. Renumbering never overwrites a name that's still in use.
 6. A script that's interrupted, or whose move fails, leaves every pose whole, unless it names a file
-   that it couldn't put back.
+   that it couldn't put back, or another program has taken one of the pose's old names.
 7. The script overwrites nothing, even while it puts files back.
+8. With a shot list, a take ends up on exactly its listed frames, or isn't touched.
+9. check reports every listed frame, pass and take that I lack, and none that I have.
 
 ## Other rules
 - A listing is a set of files, so expand restores neither its order nor its repeats.
@@ -43,13 +39,15 @@
 - Each kind of picture in a take, such as .cr2 and .jpg, is checked as a pass. Other files in the
   take aren't checked, but they move with their pose, and one with no picture keeps a pose of its
   own.
-- Frames before a take's first or after its last aren't missing, and nor is a pass with no files.
+- Unless a take is listed, frames before its first or after its last aren't missing, and nor is a
+  pass with no files.
 - A take's usual padding is the one that fits the most files, and the widest on a tie. If one pass
   pads its other numbers in two ways, as in sh10 and sh010, the rarer is mixed padding too.
 - Renumbering changes only the frame's digits. Without `--width`, a take keeps its widest padding,
   or grows to fit its last frame. A number that begins a range counts as padded to its own length,
   so a8, a9 and a11 become a01 to a03.
-- A take with one pose isn't renumbered, since its number may be a year or a size.
+- A take with one pose isn't renumbered unless it's listed, since its number may be a year or a
+  size.
 - A take is refused, and left as it is, if two of its names differ only in the frame's padding.
 - A take's poses include those that only a sidecar has, also when asking whether it has just one.
 - Only a whole word marks a number. Accented Latin letters, and bytes that aren't UTF-8, are part of
@@ -58,3 +56,13 @@
   compared in their exact case, so T01 isn't t01.
 - A `--pass` counts as listed if it's a word of any name, even of a folder, an extension or a file
   that's left out. With an empty listing, every `--pass` is refused.
+- What can't touch a shot list's name or pass is a letter or a digit of any script, an accent, or a
+  byte that isn't UTF-8. So 狐sh010 hasn't `sh010`, and fox–sh010 has. That holds even if the name
+  begins or ends with a sign, so sh010/key hasn't `sh010/`.
+- A byte order mark at the start of a shot list is skipped. A `#` after the first field is a pass,
+  and not a comment.
+- A line that a later one overrides still fits its takes, so it isn't reported as `no take`.
+- A listed take's missing and extra frames have its usual padding.
+- With a shot list, the summary still counts every take, and only a listed take can be refused.
+- A script moves the poses that go up first, from the top down, and then the rest from the bottom
+  up.

@@ -140,6 +140,13 @@ gaps that they share. Name the real passes with `--pass`, or give `--exposure 0`
 - Sidecars in a folder of their own stay where they are.
 - A folder for each pose isn't supported.
 - Years and times of day can be taken for frames, so keep such names out of the listing.
+- If another program takes a file's old name in the middle of a pose, and a move then fails, the
+  script overwrites nothing and stops. But that file keeps its new name, and isn't named.
+- A pass isn't left out for its shot or take word if the rest of its take has frames. So
+  t1_fill_take_01 moves with t1_key_take_0001, but so does sh010_comp_v001 with sh010_paint_v0001.
+- A half-done job is judged afresh. With sh010_take_01 to 05 and sh020_take_06 to 10, the first move
+  leaves nine values, so a second run leaves them all out. Poses stay whole, and `--frame 1`
+  finishes the job.
 
 ## What's proved and what's tested
 The proofs are of single stages, for every input on which they return. No proof follows a name all

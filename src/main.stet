@@ -13,6 +13,7 @@ import ./refusals
 import ./renumbering { Clash, Plan, Style }
 import ./runs
 import ./script
+import ./shot_list
 import ./spread
 import ./takes { Take, Takes }
 
@@ -21,6 +22,7 @@ data Options {
   frame: Position?,             // take the Nth number from the end of each name as the frame
   exposure: ExposurePosition?,  // take the Nth number from the end as the exposure, or none for 0
   pass: List<takes.Word>,       // a word that names a lighting pass, such as key or fill
+  shots: cli.File?,             // a list of what was meant to be shot, for check and renumber
   command: Command,
 } where frame is none or frame != exposure, "--frame and --exposure pick the same number"
 
@@ -31,12 +33,15 @@ type Command =
   | renumber(file: cli.FileOrDash?, Renumber)  // print a shell script that tidies the numbers
 
 data Renumber {
-  start: renumbering.Start = 1,  // the first frame of each take
-  width: runs.Width?,            // pad each frame to N digits
+  start: renumbering.Start?,  // the first frame of each take, which is 1 by default
+  width: runs.Width?,         // pad each frame to N digits
 }
 
 Renumber is cli.Cli
-Options is cli.Cli { pass as "--pass WORD", command as "COMMAND" }
+
+Options is cli.Cli {
+  pass as "--pass WORD", shots as "--shots FILE", command as "COMMAND"
+}
 
 // The cores work on this many takes at once, and then those are printed.
 const takes_per_batch = 256
@@ -46,6 +51,11 @@ type BadListing { reasons: List<Text> }
 
 fn read_inventory(file: cli.FileOrDash?, options: Options) -> Inventory {
   inventory.of(reading.tallies_of(file?.path(), options.frame), options.frame, options.exposure)
+}
+
+fn read_shot_list(options: Options) -> List<shot_list.Line>? {
+  file = try options.shots
+  shot_list.parse(io.reader(file.path()).read_all())
 }
 
 fn read_takes(file: cli.FileOrDash?, options: Options) -> Takes {
@@ -155,9 +165,17 @@ fn run(options: Options) -> u8 {
   match options.command {
     :ranges(file) => print_ranges(read_inventory(file, options))
     :expand(file) => expand(file)
-    :check(file) => check(read_takes(file, options))
+    :check(file) => {
+      _ = read_shot_list(options)
+      check(read_takes(file, options))
+    }
     :renumber(file, how) => {
-      renumber(read_takes(file, options), Style { start: how.start, width: how.width })
+      if how.start is not none and options.shots is not none {
+        return cli.report(cli.invalid("frameseq", "--start can't be given with --shots"))
+      }
+
+      _ = read_shot_list(options)
+      renumber(read_takes(file, options), Style { start: how.start else 1, width: how.width })
     }
   }
 }
@@ -167,6 +185,9 @@ fn main() -> u8 {
   run(options) catch e {
     match e {
       BadLine(line) => io.report(2, "frameseq: line {line.number}: {line.error.message}")
+      shot_list.BadLine(line) => {
+        io.report(2, "frameseq: line {line.number} of the shot list: {line.mistake.message}")
+      }
       BadListing(listing) => {
         for reason in listing.reasons { io.print_error("frameseq: {reason}") }
         2

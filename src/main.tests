@@ -1,5 +1,5 @@
 // These tests run the real main on a simulated machine.
-import server/scenarios { CommandResult, run_command }
+import server/scenarios { CommandResult, run_command, write_file }
 import ./names
 
 fn with_tool(scene: fn()) {
@@ -474,6 +474,43 @@ test "a .sr2 and a .hif are pictures" with scenarios {
       exit_code: 1,
       stdout: "incomplete: sh010/hif/[0003].HIF\nincomplete: sh010/raw/[0002].sr2\n",
       stderr: "2 problems in 1 take\n",
+    }
+  })
+}
+
+// Runs a command with a shot list.
+fn run_with_shots(command: Str, shots: Str, input: Str) -> CommandResult {
+  write_file("shots", shots)
+  run_command("{command} --shots shots", input)
+}
+
+test "a bad or unreadable shot list ends with 2, and so does --start beside one" with scenarios {
+  input = "sh010_0001.jpg\nsh010_0003.jpg\n"
+  with_tool(() => {
+    for command in ["check", "renumber"] {
+      expect run_with_shots(command, "# reel one\nsh010 1-24x2,24-30\nsh020\n", input)
+        == CommandResult {
+          exit_code: 2,
+          stderr: "frameseq: line 2 of the shot list: "
+            + "each part has to begin above the one before it\n",
+        }
+
+      expect run_command("{command} --shots x", input)
+        == CommandResult { exit_code: 2, stderr: "frameseq: \"x\": no such file or folder\n" }
+    }
+
+    found = run_with_shots("renumber --start 1", "sh010 1-2\n", input)
+    expect (found.exit_code, found.stdout) == (2, "")
+    expect found.stderr.contains("--start can't be given with --shots")
+  })
+}
+
+test "ranges and expand ignore a shot list" with scenarios {
+  input = "sh010_0001.jpg\nsh010_0003.jpg\n"
+  with_tool(() => {
+    for command in ["ranges", "expand"] {
+      expect run_with_shots(command, "sh010", input) == run_command(command, input)
+      expect run_command("{command} --shots x", input) == run_command(command, input)
     }
   })
 }

@@ -1,0 +1,75 @@
+// Reads a shot list, which says what was meant to be shot, as in `sh020 1-24x2,25-30 X1 X2`.
+
+type Number = Int where 0 <= it <= 9_999_999
+
+// The frames `first`, `first + step` and so on, up to `limit` at most.
+data Part { first: Number, limit: Number, step: Number } where first <= limit and step >= 1
+
+spec fn are_in_order(parts: [Part]) -> Bool {
+  every later in 0..parts.size {
+    every earlier in 0..later { parts[earlier].limit < parts[later].first }
+  }
+}
+
+// A line's frames. They're kept as they're written, since one part can stand for millions of runs.
+pub type Frames { parts: List<Part> }
+  claim @parts.size > 0 and are_in_order(@parts)
+
+// `number` is the line's place in the file. A pass that it repeats is here once.
+pub data Line { number: Int, name: List<u8>, frames: Frames, passes: List<List<u8>> }
+
+pub table Mistake | message: LogLine {
+  no_frames       | "expected frames after the name"
+  bad_part        | "expected frames as N, A-B or A-BxS, with numbers up to 9999999"
+  backward        | "a range ends before it starts"
+  zero_step       | "a step has to be at least 1"
+  out_of_order    | "each part has to begin above the one before it"
+}
+
+pub data BadLine { number: Int, mistake: Mistake }
+
+const blanks = ascii_set(" \t")
+const byte_order_mark = "\u{feff}"
+
+fn parse_number(digits: [u8]) -> Number {
+  number = digits.parse_digits(10) else fail Mistake.bad_part
+  Number.of(number) else fail Mistake.bad_part
+}
+
+fn parse_part(text: [u8]) -> Part {
+  (from, rest) = text.cut('-')
+  first = parse_number(from)
+  (to, stride) = (rest else return Part { first, limit: first, step: 1 }).cut('x')
+  (limit, step) = (parse_number(to), parse_number(stride else "1"))
+  if limit < first { fail Mistake.backward }
+  if step == 0 { fail Mistake.zero_step }
+  Part { first, limit, step }
+}
+
+pub fn Frames.parse(text: [u8]) -> Frames {
+  var parts = List<Part>()
+  for piece in text.split(',') {
+    next = parse_part(piece)
+    if parts.last() is some(previous) and next.first <= previous.limit { fail Mistake.out_of_order }
+    parts.push(next)
+  }
+
+  Frames { parts }
+}
+
+// Fails at the first bad line.
+pub fn parse(text: [u8]) -> List<Line> {
+  var lines = List<Line>()
+  for index, line in (text.strip_prefix(byte_order_mark) else text).lines() {
+    number = index + 1
+    fields = line.split_in(blanks).filter(field => not field.is_empty())
+    name = fields.first() else continue
+    if name.starts_with("#") { continue }
+    written = fields.get(1) else fail BadLine { number, mistake: :no_frames }
+    frames = Frames.parse(written) catch mistake { fail BadLine { number, mistake } }
+    passes = Set.of(fields[2..].map(pass => copy pass)).keys()
+    lines.push(Line { number, name, frames, passes })
+  }
+
+  lines
+}

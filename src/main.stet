@@ -3,6 +3,7 @@ import cli
 import io
 import parallel
 import tasks
+import ./fitting
 import ./inference { ExposurePosition, Position }
 import ./inventory { Inventory }
 import ./notation
@@ -96,17 +97,20 @@ fn expand(file: cli.FileOrDash?) -> u8 {
   0
 }
 
-fn check(found: Takes) -> u8 {
-  var count = 0
+fn check(found: Takes, shots: [shot_list.Line]) -> u8 {
+  fitted = fitting.of(found.takes, shots)
+  var count = fitted.unfit.size
   io.with_stdout(add => {
     spread.write_each(
-      found.takes,
-      (one, edit out) => problems.write(edit out, one),
+      fitted.fits,
+      (fit, edit out) => problems.write(edit out, fit.one),
       lines => {
         add(lines)
         count += lines.count(byte => byte == '\n')
       },
     )
+
+    spread.write_each(fitted.unfit, (line, edit out) => problems.write_no_take(edit out, line), add)
   })
 
   summarize(count.with_noun("problem", "problems"), found)
@@ -166,8 +170,8 @@ fn run(options: Options) -> u8 {
     :ranges(file) => print_ranges(read_inventory(file, options))
     :expand(file) => expand(file)
     :check(file) => {
-      _ = read_shot_list(options)
-      check(read_takes(file, options))
+      shots = read_shot_list(options) else []
+      check(read_takes(file, options), shots)
     }
     :renumber(file, how) => {
       if how.start is not none and options.shots is not none {

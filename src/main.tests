@@ -514,3 +514,17 @@ test "ranges and expand ignore a shot list" with scenarios {
     }
   })
 }
+
+test "check ends with each line that fits no take, though not one that's overridden"
+    with scenarios {
+  shots = "sh030 1\nsh010 1-9\nsh010 1-3\n[a]\\\u{1} 1\nsh030 2\n"
+  with_tool(() => {
+    expect run_with_shots("check", shots, frames_of([("sh010_#.jpg", [1, 3])])) == CommandResult {
+      exit_code: 1,
+      stdout: "missing: sh010_[0002].jpg\nno take: sh030\n"
+        + `no take: \[a\]\\\x01`
+        + "\nno take: sh030\n",
+      stderr: "4 problems in 1 take\n",
+    }
+  })
+}

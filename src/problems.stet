@@ -2,6 +2,7 @@
 import ./names
 import ./notation { Sequence }
 import ./runs { Frame, Run, Width, are_spaced, has_frame }
+import ./shot_list { Line }
 import ./takes { Take }
 
 pub table Kind | label: Str {
@@ -235,6 +236,13 @@ fn write_pass(edit out: List<u8>, spellings: Sequences, poses: [Run], width: Wid
     odd = spelling.runs.filter_map(run => if index == usual { misfit(run, width) } else { run })
     report(edit out, :padding, spelling.before, odd, spelling.after)
   }
+}
+
+// Writes the problem of a line of the shot list that fits no take.
+pub fn write_no_take(edit out: List<u8>, line: Line) {
+  out.extend("no take: ")
+  notation.write_text(edit out, line.name)
+  out.push('\n')
 }
 
 fn report(edit out: List<u8>, kind: Kind, before: [u8], frames: [Run], after: [u8]) {

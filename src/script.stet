@@ -67,10 +67,7 @@ spec fn with_heading(one: Take, lines: [u8]) -> [u8] {
 fn heading(one: Take) -> List<u8> {
   claim result == "\n# " + notation.escaped(one.before + "#" + one.after) + "\n"
 
-  var line = copy "\n# ".bytes
-  notation.write_text(edit line, concat([one.before, "#", one.after]))
-  line.push('\n')
-  line
+  concat(["\n# ", one.heading(), "\n"])
 }
 
 // Prints a take's moves, and returns how many files they rename. `form` is scratch space.

@@ -24,6 +24,21 @@ pub data Hints {
 // pictures. `before` and `after` are the text around the frame, with * for what differs.
 pub data Take { before: List<u8>, after: List<u8>, sequences: List<Sequence> }
 
+// The take's name, as it's printed.
+pub fn Take.heading(self) -> List<u8> {
+  claim result == notation.escaped(@before + "#" + @after)
+
+  var text = List<u8>()
+  notation.write_text(edit text, concat([@before, "#", @after]))
+  text
+}
+
+pub fn Take.has_one_pose(self) -> Bool { are_all_at(@sequences, @sequences[0].runs[0].first) }
+
+fn are_all_at(sequences: [Sequence], pose: Frame) -> Bool {
+  sequences.all(one => one.runs.all(run => run.first == pose and run.last == pose))
+}
+
 // `other_file_count` is how many files are in no take.
 pub data Takes { takes: List<Take>, other_file_count: Size }
 
@@ -318,9 +333,7 @@ pub fn of(take found: Inventory, hints: Hints) -> Takes {
 
 fn Archive.has_one_pose(self, group: Group) -> Bool {
   pose = @sequences_of(group.stems[0])[0].runs[0].first
-  group.stems.all(stem => {
-    @sequences_of(stem).all(one => one.runs.all(run => run.first == pose and run.last == pose))
-  })
+  group.stems.all(stem => are_all_at(@sequences_of(stem), pose))
 }
 
 // Joins the groups that differ only in the names of their passes.

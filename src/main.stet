@@ -103,7 +103,7 @@ fn check(found: Takes, shots: [shot_list.Line]) -> u8 {
   io.with_stdout(add => {
     spread.write_each(
       fitted.fits,
-      (fit, edit out) => problems.write(edit out, fit.one),
+      (fit, edit out) => problems.write(edit out, fit.one, fit.wanted),
       lines => {
         add(lines)
         count += lines.count(byte => byte == '\n')

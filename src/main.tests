@@ -528,3 +528,62 @@ test "check ends with each line that fits no take, though not one that's overrid
     }
   })
 }
+
+test "check finds lost last frames, passes and shots" with scenarios {
+  shots = "sh010_t02 1001-1006 X1 X2 X3 cr2\nsh030 1-24\nsh040 1-3\n"
+  input = frames_of([
+    ("sh010_t01_X1_#.jpg", [1001, 1003]),
+    ("sh010_t02_X1_#.jpg", [1002, 1003, 1004]),
+    ("sh010_t02_X3_#.jpg", [1002, 1004]),
+    ("sh040_t01_X1_#.jpg", [1]),
+  ])
+  with_tool(() => {
+    expect run_with_shots("check", shots, "{input}\nboards/sh030.jpg\n") == CommandResult {
+      exit_code: 1,
+      stdout: """
+        missing: sh010_t01_X*_[1002].jpg
+        missing: sh010_t02_X*_[1001,1005-1006].jpg
+        no pass: X2 in sh010_t02_X*_#.jpg
+        no pass: cr2 in sh010_t02_X*_#.jpg
+        incomplete: sh010_t02_X3_[1003].jpg
+        missing: sh040_t01_X*_[0002-0003].jpg
+        no take: sh030
+
+        """,
+      stderr: "7 problems in 3 takes, leaving out 1 name that isn't in a sequence of pictures\n",
+    }
+  })
+}
+
+test "check compares a take on twos with its listed frames" with scenarios {
+  input = frames_of([
+    ("sh020_key_#.jpg", [1, 2, 3, 7, 8, 9, 10, 11, 12]),
+    ("sh020_fill_#.jpg", [1, 3, 7, 8, 9, 10, 11]),
+  ])
+  with_tool(() => {
+    expect run_with_shots("check", "sh020 1-6x2,7-9,12\n", "{input}\nsh020_fill_12.jpg\n")
+      == CommandResult {
+        exit_code: 1,
+        stdout: "missing: sh020_*_[0005].jpg\nextra: sh020_*_[0002,0010-0011].jpg\n"
+          + "incomplete: sh020_fill_[0002].jpg\nmixed padding: sh020_fill_[12].jpg\n",
+        stderr: "4 problems in 1 take\n",
+      }
+  })
+}
+
+test "check passes a delivery that has what's listed, beside a plate and other shots"
+    with scenarios {
+  shots =
+    "# name\tframes\tpasses\r\n\r\nsh010\t0001-0006x2\tkey\r\n  sh010_t02  1-2\r\n0003 7-8\r\n"
+  input = frames_of([
+    ("sh010_t01_key#.jpg", [1, 3, 5]),
+    ("sh010_t01_plate#.jpg", [1]),
+    ("sh010_t02_rim#.jpg", [1, 2]),
+    ("sh010a_t01_key#.jpg", [1, 2, 3, 4]),
+    ("0003/pose_#.jpg", [7, 8]),
+  ])
+  with_tool(() => {
+    expect run_with_shots("check", shots, input)
+      == CommandResult { stderr: "0 problems in 5 takes\n" }
+  })
+}

@@ -1,4 +1,6 @@
-// Finds a take's missing frames, incomplete exposure sets and mixed padding.
+// Finds a take's missing frames, incomplete exposure sets and mixed padding, and how it differs
+// from its line of a shot list.
+import ./fitting { Wanted }
 import ./names
 import ./notation { Sequence }
 import ./runs { Frame, Run, Width, are_spaced, has_frame }
@@ -7,6 +9,7 @@ import ./takes { Take }
 
 pub table Kind | label: Str {
   missing      | "missing"        // No pass has these frames.
+  extra        | "extra"          // The shot list doesn't have these frames.
   incomplete   | "incomplete"     // This pass lacks frames that another has.
   padding      | "mixed padding"  // These files are padded unlike the rest.
 }
@@ -64,38 +67,32 @@ fn join_runs(edit all: List<Run>, width: Width) {
   all.truncate(kept)
 }
 
-// Returns the frames of `whole` that `part` lacks.
+// Returns the frames of `whole` that `part` lacks. It may have others too.
 fn lacking(whole: [Run], part: [Run]) -> List<Run> {
   proved require are_spaced(whole), are_spaced(part)
-  proved require every frame: Int {
-    if has_frame(part, frame) { has_frame(whole, frame) }
-  }
-
   claim every frame: Int {
     has_frame(result, frame) == (has_frame(whole, frame) and not has_frame(part, frame))
   }
 
   var gaps = List<Run>(), next = 0
   for at, run in whole {
-    invariant every i in next..part.size { at == 0 or part[i].first > whole[at - 1].last }
+    invariant every i in 0..next { at > 0 and part[i].last <= whole[at - 1].last }
 
     var first: Int = run.first
-    prove every i in next..part.size { part[i].first >= first } by {
-      prove has_frame(part, part[i].first)
-    }
-
     while part.get(next) is some(present) and present.first <= run.last {
       invariant 0 <= next <= part.size and run.first <= first <= run.last + 1
       invariant every i in 0..next { part[i].last < first }
-      invariant every i in next..part.size { part[i].first >= first }
+      invariant first == run.first or every i in next..part.size { part[i].first >= first }
       invariant every frame: Int {
         has_frame(gaps, frame)
           == (frame < first and has_frame(whole, frame) and not has_frame(part, frame))
       }
 
-      prove not has_frame(whole, run.last + 1)
       if present.first > first { gaps.push(Run { ..run, first, last: present.first - 1 }) }
-      first = present.last + 1
+      first = max(first, present.last + 1)
+
+      // It may reach into the next run.
+      if present.last > run.last { break }
       next += 1
     }
 
@@ -171,17 +168,30 @@ spec fn is_pose(one: Take, frame: Int) -> Bool {
   }
 }
 
+// A listed take should have its line's frames, and any other take those between two that it has.
+spec fn is_due(one: Take, wanted: Wanted?, frame: Int) -> Bool {
+  if wanted is some(listed) { return listed.frames.has(frame) }
+  (any earlier: Int { earlier < frame and is_pose(one, earlier) })
+    and (any later: Int { later > frame and is_pose(one, later) })
+}
+
 // Writes a line for each of the take's problems.
-pub fn write(edit out: List<u8>, one: Take) {
-  // The missing frames are just those that no picture has, between two that some picture has.
+pub fn write(edit out: List<u8>, one: Take, wanted: Wanted? = none) {
+  // The missing frames are just those that are due, and that no picture has.
   claim report(kind: :missing) called
   claim before report(_, kind, _, frames, _) {
     kind is not :missing or every frame: Int {
-      has_frame(frames, frame)
-        == (not is_pose(one, frame)
-          and (any earlier: Int { earlier < frame and is_pose(one, earlier) })
-          and (any later: Int { later > frame and is_pose(one, later) }))
+      has_frame(frames, frame) == (is_due(one, wanted, frame) and not is_pose(one, frame))
     }
+  }
+
+  // The extra frames are just those that a picture has, and that the take's line doesn't list.
+  claim wanted is none or report(kind: :extra) called
+  claim before report(_, kind, _, frames, _) {
+    kind is not :extra
+      or wanted is some(listed) and every frame: Int {
+        has_frame(frames, frame) == (is_pose(one, frame) and not listed.frames.has(frame))
+      }
   }
 
   // Each pass is compared with all the poses.
@@ -202,9 +212,17 @@ pub fn write(edit out: List<u8>, one: Take) {
 
   width = usual_width(pictures)
   poses = frames_in(pictures, width)
-  span = Run { ..poses[0], last: poses[poses.size - 1].last }
-  prove has_frame(poses, span.first) and has_frame(poses, span.last)
-  report(edit out, :missing, one.before, lacking([span], poses), one.after)
+  if wanted is some(listed) {
+    due = listed.frames.as_runs(width)
+    report(edit out, :missing, one.before, lacking(due, poses), one.after)
+    report(edit out, :extra, one.before, lacking(poses, due), one.after)
+    for pass in listed.absent_passes { write_no_pass(edit out, pass, one) }
+  } else {
+    span = Run { ..poses[0], last: poses[poses.size - 1].last }
+    prove has_frame(poses, span.first) and has_frame(poses, span.last)
+    report(edit out, :missing, one.before, lacking([span], poses), one.after)
+  }
+
   each_pass(pictures, spellings => write_pass(edit out, spellings, poses, width))
 }
 
@@ -236,6 +254,12 @@ fn write_pass(edit out: List<u8>, spellings: Sequences, poses: [Run], width: Wid
     odd = spelling.runs.filter_map(run => if index == usual { misfit(run, width) } else { run })
     report(edit out, :padding, spelling.before, odd, spelling.after)
   }
+}
+
+fn write_no_pass(edit out: List<u8>, pass: [u8], one: Take) {
+  out.extend("no pass: ")
+  notation.write_text(edit out, pass)
+  out.extend(concat([" in ", one.heading(), "\n"]))
 }
 
 // Writes the problem of a line of the shot list that fits no take.

@@ -1,18 +1,22 @@
+import ./fitting
+import ./shot_list
 import ./samples {
-  Burst, NamedPass, OddPictures, PassNaming, inventory_of, names_in, names_of, odd_names, photos_of,
+  Burst, Listed, NamedPass, OddPictures, PassNaming, inventory_of, names_in, names_of, odd_names,
+  photos_of,
 }
 
 data Problem { kind: Kind, files: Sequence }
 
-fn printed(listed: [List<u8>]) -> List<u8> {
+fn printed(listed: [List<u8>], shots: Str = "") -> List<u8> {
+  (all, lines) = (takes.of(inventory_of(listed), takes.Hints {}).takes, shot_list.parse(shots))
   var out = List<u8>()
-  for one in takes.of(inventory_of(listed), takes.Hints {}).takes { write(edit out, one) }
+  for fit in fitting.of(all, lines).fits { write(edit out, fit.one, fit.wanted) }
   out
 }
 
 // Reads the problems back from what's printed.
-fn problems_in(listed: [List<u8>]) -> List<Problem> {
-  printed(listed).lines().map(line => {
+fn problems_in(listed: [List<u8>], shots: Str = "") -> List<Problem> {
+  printed(listed, shots).lines().map(line => {
     (label, some(ranges)) = line.cut_bytes(": ") else panic("a line has a label")
     kind = Kind.all.first_where(kind => kind.label.bytes == label) else panic("it's a known one")
     :sequence(files) = notation.parse(ranges) else panic("a problem has frames")
@@ -20,7 +24,9 @@ fn problems_in(listed: [List<u8>]) -> List<Problem> {
   })
 }
 
-fn checked(listed: Str) -> Text { printed(names_in(listed)).into_text_lossy() }
+fn checked(listed: Str, shots: Str = "") -> Text {
+  printed(names_in(listed), shots).into_text_lossy()
+}
 
 expect checked("a8.jpg a9.jpg a10.jpg b0999.png b1000.png c1001.exr") == ""
 expect checked("a01.jpg a04.jpg a06.jpg") == "missing: a[02-03,05].jpg\n"
@@ -36,6 +42,15 @@ expect checked("sh01_1.jpg sh01_2.jpg sh1_3.jpg") == "mixed padding: sh1_[3].jpg
 
 expect checked("Noël_01.jpg Noël_03.jpg") == "missing: Noël_[02].jpg\n"
 expect checked("fée_010_1.jpg fée_010_2.jpg fée_010_3.jpg fée_020_1.jpg fée_020_2.jpg") == ""
+
+expect checked("a1.jpg a3.jpg a5.jpg", "a 1-6x2") == ""
+expect checked("a1.jpg a2.xmp a3.xmp", "a 1-2") == "missing: a[2].*\n"
+
+expect checked("a10.jpg a999999999999999999.jpg", "a 0-9999999")
+  == "missing: a[00-09,11-9999999].jpg\nextra: a[999999999999999999].jpg\n"
+
+expect checked("[a]1.jpg", `a 1 \ a b \`)
+  == `no pass: \\ in \[a\]#.jpg` + "\n" + `no pass: b in \[a\]#.jpg` + "\n"
 
 type Pass = Int where 1 <= it <= 3
 type Number = Int where 0 <= it <= 14
@@ -78,6 +93,25 @@ test "just the absent files are reported, and padding if no one width fits" (pho
   expect reported(found, :missing) == missing
   expect reported(found, :incomplete) == incomplete
   expect reported(found, :padding).is_empty() == is_even
+}
+
+type Count = Int where 1 <= it <= 15
+
+test "a listed take lacks just the listed frames that no photo has, and its other problems stay" (
+  photos: List<Photo>,
+  listed: Listed,
+  count: Count,
+) {
+  (text, frames) = listed.cut_to(count)
+  files = (photos + [Photo { pass: 1, frame: 7, padding: 2 }]).map(photo => photo.name())
+  before: Text = "X*_"
+  due = Set.of(frames.map(frame => (before, frame)))
+  present = Set.of(photos.map(photo => (before, Int(photo.frame))) + [(before, 7)])
+  found = problems_in(files, "jpg {text}")
+  expect reported(found, :missing) == due.difference(present)
+  expect reported(found, :extra) == present.difference(due)
+  expect found.filter(problem => problem.kind is :incomplete | :padding)
+    == problems_in(files).filter(problem => problem.kind is not :missing)
 }
 
 test "a named pass is incomplete just where it lacks a pose of its take" (
@@ -155,7 +189,7 @@ fn plain_misfits(run: Run, width: Width) -> List<Int> {
     .filter(frame => frame.zero_pad(run.width) != frame.zero_pad(width))
 }
 
-fn plain_problems(one: Take) -> List<Problem> {
+fn plain_problems(one: Take, listed: List<Int>?) -> List<Problem> {
   pictures = one.sequences.filter(sequence => names.is_picture(sequence.after))
   all = pictures.flat_map(sequence => sequence.runs)
   width = all
@@ -163,11 +197,15 @@ fn plain_problems(one: Take) -> List<Problem> {
       .min_by(width => (all.sum(run => plain_misfits(run, width).size), -width))
     else 1
   poses = plain_frames(pictures)
-  gaps = List
-    .filled_by(poses[poses.size - 1] - poses[0], step => poses[0] + step)
-    .filter(frame => not poses.has(frame))
+  due = listed else List.filled_by(poses[poses.size - 1] - poses[0] + 1, step => poses[0] + step)
+  gaps = due.filter(frame => not poses.has(frame))
   missing = Sequence { before: one.before, after: one.after, runs: plain_runs(gaps, width) }
-  var found: List<Problem> = [Problem { kind: :missing, files: missing }]
+  extra = Sequence { ..missing, runs: plain_runs(poses.filter(frame => not due.has(frame)), width) }
+  var found: List<Problem> = [
+    Problem { kind: :missing, files: missing },
+    Problem { kind: :extra, files: extra },
+  ]
+
   passes = pictures.group_by(pass => {
     (names.without_padding(pass.before), names.without_padding(pass.after))
   })
@@ -187,11 +225,28 @@ fn plain_problems(one: Take) -> List<Problem> {
   found.filter(problem => not problem.files.runs.is_empty())
 }
 
-test "the problems match a plain version's" (bursts: List<Burst>, photos: List<(Photo, Padding)>) {
+test "the problems match a plain version's" (
+  bursts: List<Burst>,
+  photos: List<(Photo, Padding)>,
+  line: (Listed, Count),
+) {
   respelled = photos.map(((photo, padding)) => concat(["sh{0.zero_pad(padding)}_", photo.name()]))
   listed = names_of(bursts) + respelled
+  all = takes.of(inventory_of(listed), takes.Hints {}).takes
+  expect printed(listed) == plain_text(all.flat_map(one => plain_problems(one, none)))
+
+  (text, frames) = line.0.cut_to(line.1)
+  wanted = shot_list.Frames.parse(text)
+  for one in all {
+    var out = List<u8>()
+    write(edit out, one, Wanted { frames: wanted, absent_passes: [] })
+    expect out == plain_text(plain_problems(one, frames))
+  }
+}
+
+fn plain_text(found: [Problem]) -> List<u8> {
   var expected = List<u8>()
-  for problem in takes.of(inventory_of(listed), takes.Hints {}).takes.flat_map(plain_problems) {
+  for problem in found {
     expected.extend("{problem.kind.label}: ")
     notation.write_ranges(
       edit expected,
@@ -202,5 +257,5 @@ test "the problems match a plain version's" (bursts: List<Burst>, photos: List<(
     expected.push('\n')
   }
 
-  expect printed(listed) == expected
+  expected
 }

@@ -152,3 +152,30 @@ pub fn promised_kinds() -> List<Text> {
   lines = readme.utf8_lossy().lines().filter(line => line.starts_with("    ."))
   lines.flat_map(line => line.words().map(word => copy word))
 }
+
+pub type Gap = Int where 0 <= it <= 3
+pub type Step = Int where 1 <= it <= 3
+
+// One part of a line's frames, which begins `gap` after the earliest place that it could.
+pub data ListedPart { gap: Gap, length: Small, step: Step }
+
+// The frames of a line of a shot list.
+pub data Listed { first: ListedPart, others: List<ListedPart> }
+
+// Returns the first `count` frames of the parts as a list would spell them, and then one by one.
+// If there are too few, the last part goes on.
+pub fn Listed.cut_to(self, count: Size) -> (Text, List<Int>) {
+  parts = [@first] + @others.first_items(3).list()
+  var texts = List<Text>(), frames = List<Int>(), next = 0
+  for at, part in parts {
+    if frames.size == count { break }
+    first = next + part.gap
+    room = (count - frames.size) * part.step - 1
+    limit = first + if at == parts.size - 1 { room } else { min(part.length, room) }
+    texts.push("{first}-{limit}x{part.step}")
+    for frame in first..=limit by part.step { frames.push(frame) }
+    next = limit + 1
+  }
+
+  (texts.join(","), frames)
+}

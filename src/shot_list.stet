@@ -1,9 +1,18 @@
 // Reads a shot list, which says what was meant to be shot, as in `sh020 1-24x2,25-30 X1 X2`.
+import ./runs { Run, Width, are_spaced, has_frame }
 
 type Number = Int where 0 <= it <= 9_999_999
 
 // The frames `first`, `first + step` and so on, up to `limit` at most.
 data Part { first: Number, limit: Number, step: Number } where first <= limit and step >= 1
+
+spec fn Part.has(self, frame: Int) -> Bool {
+  @first <= frame <= @limit and (frame - @first) % @step == 0
+}
+
+spec fn is_in_any(parts: [Part], frame: Int) -> Bool {
+  any part in parts { part.has(frame) }
+}
 
 spec fn are_in_order(parts: [Part]) -> Bool {
   every later in 0..parts.size {
@@ -14,6 +23,35 @@ spec fn are_in_order(parts: [Part]) -> Bool {
 // A line's frames. They're kept as they're written, since one part can stand for millions of runs.
 pub type Frames { parts: List<Part> }
   claim @parts.size > 0 and are_in_order(@parts)
+
+pub spec fn Frames.has(self, frame: Int) -> Bool { is_in_any(@parts, frame) }
+
+pub fn Frames.as_runs(self, width: Width) -> List<Run> {
+  claim are_spaced(result)
+  claim every frame: Int { has_frame(result, frame) == @has(frame) }
+
+  var found = List<Run>()
+  for part in @parts {
+    if part.step == 1 {
+      append(edit found, Run { first: part.first, last: part.limit, width })
+    } else {
+      for frame in part.first..=part.limit by part.step {
+        append(edit found, Run { first: frame, last: frame, width })
+      }
+    }
+  }
+
+  found
+}
+
+// Adds a run that's above the others, and joins it to the last if they touch.
+fn append(edit found: List<Run>, next: Run) {
+  if edit found.last() is some(run) and run.last + 1 == next.first {
+    run.last = next.last
+  } else {
+    found.push(next)
+  }
+}
 
 // `number` is the line's place in the file. A pass that it repeats is here once.
 pub data Line { number: Int, name: List<u8>, frames: Frames, passes: List<List<u8>> }

@@ -52,3 +52,11 @@ test "parts are read just when each goes forward, and begins above the last" (
     expect parse("a {text}") fails BadLine { number: 1, .. }
   }
 }
+
+fn spans_of(text: Str) -> List<(Int, Int)> {
+  Frames.parse(text).as_runs(1).map(run => (Int(run.first), Int(run.last)))
+}
+
+expect spans_of("1-6x2,7-9,12") == [(1, 1), (3, 3), (5, 5), (7, 9), (12, 12)]
+expect spans_of("0,1-3x2,4-6x1,7-9x5") == [(0, 1), (3, 7)]
+expect spans_of("0-9999999x9999999") == [(0, 0), (9999999, 9999999)]

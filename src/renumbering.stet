@@ -203,7 +203,10 @@ pub spec fn Plan.has_every_pose(self, one: Take) -> Bool {
 }
 
 pub spec fn Plan.is_safe_for(self, one: Take) -> Bool {
-  @keeps_poses_whole(one) and @has_every_pose(one) and shifts.are_in_safe_order(@shifts)
+  @keeps_poses_whole(one)
+    and @has_every_pose(one)
+    and shifts.are_in_safe_order(@shifts)
+    and shifts.keep_their_order(@shifts)
 }
 
 pub fn plan(one: Take, style: Style) -> Plan {
@@ -243,5 +246,6 @@ pub fn plan(one: Take, style: Style) -> Plan {
   var widest: Width = 1
   for next in files { widest = max(widest, next.width) }
   width = style.width else max(widest, runs.digit_count(style.start + pose_count - 1))
-  Plan { shifts: shifts.in_safe_order(stretches, style.start), width, files, starts }
+  targets = [Stretch { first: style.start, size: pose_count }]
+  Plan { shifts: shifts.in_safe_order(stretches, targets), width, files, starts }
 }

@@ -4,14 +4,14 @@ import ./printer { Direction }
 // The poses numbered from `first` on, with no gap.
 pub data Stretch { first: Int, size: Int where it > 0 }
 
-// The stretch at `index`, which has `size` poses, moves so that it begins at `to`.
+// The `size` poses from `from` on, which are in the stretch at `index`, move to begin at `to`.
 pub data Shift { index: Size, from: Int, to: Int, size: Int }
 
 spec fn are_apart(first: Int, size: Int, other_first: Int, other_size: Int) -> Bool {
   first + size <= other_first or other_first + other_size <= first
 }
 
-// A stretch never lands on one that has yet to move, or on one that has moved.
+// A shift never lands on one that has yet to move, or on one that has moved.
 pub spec fn are_in_safe_order(shifts: [Shift]) -> Bool {
   every i in 0..shifts.size {
     every later in i + 1..shifts.size {
@@ -22,90 +22,105 @@ pub spec fn are_in_safe_order(shifts: [Shift]) -> Bool {
   }
 }
 
-// The stretches keep their order, and their new numbers run from `start` with no gap.
-pub spec fn are_numbered_from(shifts: [Shift], start: Int) -> Bool {
+pub spec fn keep_their_order(shifts: [Shift]) -> Bool {
   every shift in shifts {
-    shift.size > 0
-      and shift.to >= start
-      and (shift.to == start or any other in shifts { other.to + other.size == shift.to })
-      and every other in shifts {
-        other.from >= shift.from or other.to + other.size <= shift.to
-      }
+    shift.size > 0 and every other in shifts {
+      other.from >= shift.from or other.to + other.size <= shift.to
+    }
   }
 }
 
-// Numbers the poses from `start`, and returns the stretches' moves in the order to make them.
-//
-// Closing a gap only lowers the numbers after it, so the poses that move up all come first. They
-// move from the top down, and then the rest move from the bottom up.
-pub fn in_safe_order(stretches: [Stretch], start: Int) -> List<Shift> {
-  proved require every i in 1..stretches.size {
-    stretches[i - 1].first + stretches[i - 1].size <= stretches[i].first
+// The new numbers run from `start` with no gap.
+pub spec fn are_numbered_from(shifts: [Shift], start: Int) -> Bool {
+  every shift in shifts {
+    shift.to >= start
+      and (shift.to == start or any other in shifts { other.to + other.size == shift.to })
   }
+}
 
-  // Each stretch moves once, to just after the poses that are before it.
-  claim result.size == stretches.size
-  claim every index in 0..stretches.size {
-    any shift in result { shift.index == index }
-  }
+pub spec fn is_new_number(shifts: [Shift], frame: Int) -> Bool {
+  any shift in shifts { shift.to <= frame < shift.to + shift.size }
+}
 
-  claim every shift in result {
-    shift.index < stretches.size
-      and shift.from == stretches[shift.index].first
-      and shift.size == stretches[shift.index].size
-      and shift.to == start + stretches[..shift.index].sum(stretch => stretch.size)
-  }
+pub spec fn is_in_any(stretches: [Stretch], frame: Int) -> Bool {
+  any stretch in stretches { stretch.first <= frame < stretch.first + stretch.size }
+}
 
-  claim are_in_safe_order(result)
-  claim are_numbered_from(result, start)
-
-  var targets = List<Int>(), next = start
-  for at, stretch in stretches {
-    invariant targets.size == at
-    invariant next == start + stretches[..at].sum(one => one.size)
-    invariant every i in 0..at { targets[i] == start + stretches[..i].sum(one => one.size) }
-
-    targets.push(next)
-    next += stretch.size
-  }
-
-  var rising = 0
-  while rising < stretches.size and stretches[rising].first < targets[rising] { rising += 1 }
-
-  // Two stretches are at least as far apart as they will be, and that's far enough not to overlap.
-  prove every i in 0..stretches.size {
-    every j in i + 1..stretches.size {
-      stretches[j].first - stretches[i].first >= targets[j] - targets[i] >= stretches[i].size
+pub spec fn are_rising(stretches: [Stretch]) -> Bool {
+  every later, stretch in stretches {
+    every earlier in 0..later {
+      stretches[earlier].first + stretches[earlier].size <= stretch.first
     }
   }
+}
 
-  shifts = List.filled_by(stretches.size, step => {
-    index = if step < rising { rising - 1 - step } else { step }
-    Shift { index, from: stretches[index].first, to: targets[index], size: stretches[index].size }
-  })
+// The shifts move just the stretches' poses, onto just the targets' numbers.
+pub spec fn are_onto(shifts: [Shift], stretches: [Stretch], targets: [Stretch]) -> Bool {
+  (every shift in shifts { is_part_of(shift, stretches) })
+    and (every pose: Int { not is_in_any(stretches, pose) or is_moved(shifts, pose) })
+    and (every frame: Int { is_new_number(shifts, frame) == is_in_any(targets, frame) })
+}
 
-  prove every index in 0..stretches.size {
-    shifts[if index < rising { rising - 1 - index } else { index }].index == index
+pub spec fn is_moved(shifts: [Shift], pose: Int) -> Bool {
+  any shift in shifts { shift.from <= pose < shift.from + shift.size }
+}
+
+spec fn is_part_of(shift: Shift, stretches: [Stretch]) -> Bool {
+  shift.size > 0
+    and stretches.get(shift.index) is some(stretch)
+    and stretch.first <= shift.from
+    and shift.from + shift.size <= stretch.first + stretch.size
+}
+
+spec fn is_below(a: Shift, b: Shift) -> Bool { a.from + a.size <= b.from and a.to + a.size <= b.to }
+
+spec fn are_bottom_up(shifts: [Shift]) -> Bool {
+  every later, shift in shifts {
+    every earlier in 0..later { is_below(shifts[earlier], shift) }
   }
+}
 
-  prove every shift in shifts {
-    shift.index == 0 or any other in shifts { other.to + other.size == shift.to }
-  } by {
-    if shift.index > 0 {
-      below = shift.index - 1
-      prove shifts[if below < rising { rising - 1 - below } else { below }].index == below
-    }
+// Gives the poses the targets' numbers in turn. A stretch is split wherever a target ends.
+fn paired(stretches: [Stretch], targets: [Stretch]) -> List<Shift> {
+  proved require are_rising(stretches), are_rising(targets)
+  proved require stretches.sum(one => one.size) == targets.sum(one => one.size)
+  claim are_onto(result, stretches, targets) and are_bottom_up(result)
+
+  var shifts = List<Shift>(), index = 0, moved = 0, target = 0, used = 0
+  while index < stretches.size {
+    (from, to) = (stretches[index], targets[target])
+    size = min(from.size - moved, to.size - used)
+    shifts.push(Shift { index, from: from.first + moved, to: to.first + used, size })
+    moved += size
+    used += size
+    if moved == from.size { (index, moved) = (index + 1, 0) }
+    if used == to.size { (target, used) = (target + 1, 0) }
   }
 
   shifts
 }
 
-// A stretch's poses also move from the top down if they move up.
+// Gives the poses the targets' numbers, and returns the moves in the order to make them.
+//
+// Poses keep their order, so one can only land on another that moves the same way, and is ahead of
+// it. So those that move up go from the top down, and then the rest go from the bottom up.
+pub fn in_safe_order(stretches: [Stretch], targets: [Stretch]) -> List<Shift> {
+  proved require are_rising(stretches), are_rising(targets)
+  proved require stretches.sum(one => one.size) == targets.sum(one => one.size)
+  claim are_onto(result, stretches, targets)
+  claim are_in_safe_order(result) and keep_their_order(result)
+
+  all = paired(stretches, targets)
+  all.filter(shift => shift.to > shift.from).reversed()
+    + all.filter(shift => shift.to <= shift.from)
+}
+
+// A shift's poses also move from the top down if they move up.
 pub fn Shift.direction(self) -> Direction {
   if @to > @from { :down } else { :up }
 }
 
-// Which of the stretch's poses moves after `moved` others have.
+// Which of the shift's poses moves after `moved` others have.
 pub spec fn Shift.pose_after(self, moved: Int) -> Int {
   if @to > @from { @size - 1 - moved } else { moved }
 }
@@ -118,7 +133,7 @@ pub fn Shift.next_pose(self, moved: Int) -> Int {
   if @direction() is :down { @size - 1 - moved } else { moved }
 }
 
-// Each of a stretch's poses has its turn.
+// Each of a shift's poses has its turn.
 pub proof fn each_pose_moves(shift: Shift, pose: Int) {
   require 0 <= pose < shift.size
   claim any moved in 0..shift.size { shift.pose_after(moved) == pose }
@@ -126,16 +141,11 @@ pub proof fn each_pose_moves(shift: Shift, pose: Int) {
   prove shift.pose_after(shift.pose_after(pose)) == pose
 }
 
-// Compares any pose's move with any later one, in the same stretch or another. They move different
+// Compares any pose's move with any later one, in the same shift or another. They move different
 // poses to different numbers, in the same order as before, and the first doesn't land on the
 // second.
-pub proof fn no_pose_is_overwritten(
-  shifts: [Shift],
-  start: Int,
-  first: (Size, Size),
-  second: (Size, Size),
-) {
-  require are_in_safe_order(shifts), are_numbered_from(shifts, start)
+pub proof fn no_pose_is_overwritten(shifts: [Shift], first: (Size, Size), second: (Size, Size)) {
+  require are_in_safe_order(shifts), keep_their_order(shifts)
   require first.0 < second.0 or (first.0 == second.0 and first.1 < second.1)
   require second.0 < shifts.size, first.1 < shifts[first.0].size, second.1 < shifts[second.0].size
 
@@ -151,5 +161,11 @@ pub proof fn no_pose_is_overwritten(
 
 expect in_safe_order(
   [Stretch { first: 1, size: 1 }, Stretch { first: 2, size: 2 }, Stretch { first: 7, size: 2 }],
-  3,
+  [Stretch { first: 3, size: 5 }],
 ).map(shift => (shift.from, shift.to)) == [(2, 4), (1, 3), (7, 6)]
+
+// Poses that move up and down may take turns.
+expect in_safe_order(
+  [Stretch { first: 2, size: 3 }, Stretch { first: 9, size: 2 }],
+  [Stretch { first: 1, size: 1 }, Stretch { first: 4, size: 3 }, Stretch { first: 12, size: 1 }],
+).map(shift => (shift.from, shift.to, shift.size)) == [(10, 12, 1), (3, 4, 2), (2, 1, 1), (9, 6, 1)]

@@ -3,7 +3,7 @@ import cli
 import io
 import parallel
 import tasks
-import ./fitting
+import ./fitting { Fit }
 import ./inference { ExposurePosition, Position }
 import ./inventory { Inventory }
 import ./notation
@@ -11,7 +11,7 @@ import ./printer { Form, Printer }
 import ./problems
 import ./reading
 import ./refusals
-import ./renumbering { Clash, Plan, Style }
+import ./renumbering { Clash, Miscount, Plan, Style }
 import ./runs
 import ./script
 import ./shot_list
@@ -117,32 +117,77 @@ fn check(found: Takes, shots: [shot_list.Line]) -> u8 {
   finish(if count == 0 { 0 } else { 1 })
 }
 
-type Outcome = planned(Plan) | refused(Clash)
+type Outcome = planned(Plan) | refused(reasons: List<Text>)
 
-fn outcomes_of(batch: [Take], style: Style) -> List<Outcome> {
-  claim result.size == batch.size
-  claim every index, outcome in result {
-    outcome is not :planned(plan) or plan.is_safe_for(batch[index])
-  }
-
-  parallel.map(batch, one => {
-    Outcome.planned(renumbering.plan(one, style)) catch clash { :refused(clash) }
-  })
+fn escaped(text: [u8]) -> Text {
+  var out = List<u8>()
+  notation.write_text(edit out, text)
+  out.into_text_lossy()
 }
 
-fn renumber(found: Takes, style: Style) -> u8 {
-  var count = 0, has_clash = false, out = Printer.new(), form = Form.new()
+fn left_alone(one: Take, fault: Str) -> Text {
+  "{one.heading().utf8_lossy()} has {fault}, so it's left alone"
+}
+
+// A listed take is only planned if it has all of its passes, and ends up on just its frames.
+spec fn is_right_for(outcome: Outcome, fit: Fit) -> Bool {
+  :planned(plan) = outcome else return true
+  wanted = fit.wanted else return plan.is_safe_for(fit.one)
+  plan.is_safe_for(fit.one)
+    and plan.is_onto(fit.one, wanted.frames)
+    and wanted.absent_passes.size == 0
+}
+
+fn outcome_of(fit: Fit, style: Style) -> Outcome {
+  claim is_right_for(result, fit)
+
+  // A pass that turned up later would be out of step with the others.
+  var reasons = List<Text>()
+  if fit.wanted is some(wanted) {
+    reasons = wanted.absent_passes.map(pass => left_alone(fit.one, "no pass {escaped(pass)}"))
+  }
+
+  plan = renumbering.plan(fit.one, style, fit.wanted?.frames) catch e {
+    reasons.push(match e {
+      Clash(clash) => {
+        names = "{clash.first.utf8_lossy()} and {clash.second.utf8_lossy()}"
+        "{names} are the same frame, so their take is left alone"
+      }
+      Miscount(counts) => {
+        amount = if counts.poses < counts.frames { "few" } else { "many" }
+        left_alone(fit.one, "too {amount} poses, {counts.poses} where the list has {counts.frames}")
+      }
+    })
+
+    return :refused(reasons)
+  }
+
+  if reasons.is_empty() { :planned(plan) } else { :refused(reasons) }
+}
+
+fn outcomes_of(batch: [Fit], style: Style) -> List<Outcome> {
+  claim result.size == batch.size
+  claim every index, outcome in result { is_right_for(outcome, batch[index]) }
+
+  parallel.map(batch, fit => outcome_of(fit, style))
+}
+
+fn renumber(found: Takes, shots: [shot_list.Line]?, style: Style) -> u8 {
+  var fitted = fitting.of(found.takes, shots else [])
+  if shots is not none { fitted.fits.retain(fit => fit.wanted is not none) }
+
+  var count = 0, has_refusal = false, out = Printer.new(), form = Form.new()
   io.with_stdout(add => {
     out.print(script.preamble, add)
-    for batch in found.takes.chunks(takes_per_batch) {
+    for batch in fitted.fits.chunks(takes_per_batch) {
       for index, outcome in outcomes_of(batch, style) {
+        one = batch[index].one
         match outcome {
-          :planned(plan) => count += script.print_take(batch[index], plan, edit out, edit form, add)
-          :refused(clash) => {
-            has_clash = true
+          :planned(plan) => count += script.print_take(one, plan, edit out, edit form, add)
+          :refused(reasons) => {
+            has_refusal = true
             out.flush(add)
-            names = "{clash.first.utf8_lossy()} and {clash.second.utf8_lossy()}"
-            io.print_error("frameseq: {names} are the same frame, so their take is left alone")
+            for reason in reasons { io.print_error("frameseq: {reason}") }
           }
         }
       }
@@ -151,8 +196,12 @@ fn renumber(found: Takes, style: Style) -> u8 {
     out.flush(add)
   })
 
+  for line in fitted.unfit {
+    io.print_error("frameseq: no take: {escaped(line.name)}, on line {line.number} of the list")
+  }
+
   summarize("{count.with_noun("file", "files")} to rename", found)
-  finish(if has_clash { 1 } else { 0 })
+  finish(if has_refusal or not fitted.unfit.is_empty() { 1 } else { 0 })
 }
 
 fn summarize(outcome: Str, found: Takes) {
@@ -178,8 +227,11 @@ fn run(options: Options) -> u8 {
         return cli.report(cli.invalid("frameseq", "--start can't be given with --shots"))
       }
 
-      _ = read_shot_list(options)
-      renumber(read_takes(file, options), Style { start: how.start else 1, width: how.width })
+      shots = read_shot_list(options)
+      renumber(read_takes(file, options), shots, Style {
+        start: how.start else 1,
+        width: how.width,
+      })
     }
   }
 }

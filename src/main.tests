@@ -587,3 +587,83 @@ test "check passes a delivery that has what's listed, beside a plate and other s
       == CommandResult { stderr: "0 problems in 5 takes\n" }
   })
 }
+
+test "renumber moves only listed takes, onto their listed frames" with scenarios {
+  input = frames_of([
+    ("sh010_t01_X1_#.jpg", [1, 2, 3]),
+    ("sh010_t01_X2_#.jpg", [1, 2, 3]),
+    ("sh020_t01_X1_#.jpg", [1, 3, 5]),
+  ])
+  preamble = script.preamble.utf8_lossy()
+  with_tool(() => {
+    expect run_with_shots("renumber", "sh010_t01_X1 1-6x2 X2\n", input) == CommandResult {
+      stdout: preamble
+        + "\n# sh010_t01_X*_#.jpg\nmove_pose \\\n"
+        + "  'sh010_t01_X1_0003.jpg' 'sh010_t01_X1_0005.jpg' \\\n"
+        + "  'sh010_t01_X2_0003.jpg' 'sh010_t01_X2_0005.jpg'\n"
+        + "move_pose \\\n"
+        + "  'sh010_t01_X1_0002.jpg' 'sh010_t01_X1_0003.jpg' \\\n"
+        + "  'sh010_t01_X2_0002.jpg' 'sh010_t01_X2_0003.jpg'\n",
+      stderr: "4 files to rename in 2 takes\n",
+    }
+
+    // An empty list has no takes, and a clash doesn't matter in one that isn't listed.
+    expect run_with_shots("renumber", "", "{input}\na1.jpg\na01.jpg")
+      == CommandResult { stdout: preamble, stderr: "0 files to rename in 3 takes\n" }
+  })
+}
+
+test "renumber refuses a take with too few poses, and the others go ahead" with scenarios {
+  input = frames_of([("sh010_t01_#.jpg", [1, 2, 4])])
+    + "\nsh020_t01_01.jpg\nsh020_t01_02.jpg\nsh020_t01_04.jpg\n"
+  with_tool(() => {
+    expect run_with_shots("renumber", "sh010 1-4\nsh020 99-101\n", input) == CommandResult {
+      exit_code: 1,
+      stdout: script.preamble.utf8_lossy()
+        + "\n# sh020_t01_#.jpg\n"
+        + "move_pose 'sh020_t01_04.jpg' 'sh020_t01_101.jpg'\n"
+        + "move_pose 'sh020_t01_02.jpg' 'sh020_t01_100.jpg'\n"
+        + "move_pose 'sh020_t01_01.jpg' 'sh020_t01_099.jpg'\n",
+      stderr: "frameseq: sh010_t01_#.jpg has too few poses, 3 where the list has 4, "
+        + "so it's left alone\n3 files to rename in 2 takes\n",
+    }
+  })
+}
+
+test "renumber refuses a take that lacks a pass, and moves a listed plate" with scenarios {
+  input = frames_of([("sh010_t01_key_#.jpg", [2, 3]), ("sh010_t01_plate_#.jpg", [7])])
+  with_tool(() => {
+    expect run_with_shots("renumber", "sh010 1-2 key matte\nsh010_t01_plate 1\n", input)
+      == CommandResult {
+        exit_code: 1,
+        stdout: script.preamble.utf8_lossy()
+          + "\n# sh010_t01_plate_#.jpg\n"
+          + "move_pose 'sh010_t01_plate_0007.jpg' 'sh010_t01_plate_0001.jpg'\n",
+        stderr: "frameseq: sh010_t01_key_#.jpg has no pass matte, so it's left alone\n"
+          + "1 file to rename in 2 takes\n",
+      }
+  })
+}
+
+test "renumber gives each way that a take differs from its line, and each unfit line"
+    with scenarios {
+  input = "a1.jpg\na01.jpg\na5.jpg\n"
+  with_tool(() => {
+    for (shots, reasons) in [
+      ("a 1-2", "a1.jpg and a01.jpg are the same frame, so their take is left alone"),
+      ("\n[b] 1", `no take: \[b\], on line 2 of the list`),
+      (
+        "a 7 [x] y",
+        `a#.jpg has no pass \[x\], so it's left alone`
+          + "\nframeseq: a#.jpg has no pass y, so it's left alone"
+          + "\nframeseq: a#.jpg has too many poses, 2 where the list has 1, so it's left alone",
+      ),
+    ] {
+      expect run_with_shots("renumber", shots, input) == CommandResult {
+        exit_code: 1,
+        stdout: script.preamble.utf8_lossy(),
+        stderr: "frameseq: {reasons}\n0 files to rename in 1 take\n",
+      }
+    }
+  })
+}

@@ -5,6 +5,7 @@ part proofs/renumbering
 
 import ./runs { Frame, Run, Width, has_frame }
 import ./shifts { Shift, Stretch }
+import ./shot_list { Frames }
 import ./takes { Take }
 
 // With this limit, the last frame of any listing that fits in memory still has at most 18 digits.
@@ -15,6 +16,9 @@ pub data Style { start: Start = 1, width: Width? = none }
 
 // Two files have the same frame under different padding, so they would get the same name.
 pub data Clash { first: List<u8>, second: List<u8> }
+
+// A take has more or fewer poses than its line of the shot list has frames.
+pub data Miscount { poses: Int, frames: Int } where poses != frames
 
 // One of the take's sequences has a file for each pose from a cut to the next, padded to `width`.
 pub data Files { cut: Size, sequence: Size, width: Width }
@@ -166,22 +170,28 @@ fn name_of(one: Take, files: Files, frame: Frame) -> List<u8> {
 }
 
 // Returns where each cut's files begin, and then where they all end.
-fn starts_in(one: Take, cuts: [Int], files: [Files]) -> List<Size> {
-  claim if succeeds { are_starts(files, result) }
-  claim fails == any at in 1..files.size { is_same_place(files[at - 1], files[at]) }
+fn starts_in(files: [Files]) -> List<Size> {
+  claim are_starts(files, result)
 
   var starts = List<Size>()
   for at, next in files {
-    if at == 0 or files[at - 1].cut != next.cut {
-      starts.push(at)
-    } else if files[at - 1].sequence == next.sequence {
-      frame = cuts[next.cut]
-      fail Clash { first: name_of(one, files[at - 1], frame), second: name_of(one, next, frame) }
-    }
+    if at == 0 or files[at - 1].cut != next.cut { starts.push(at) }
   }
 
   starts.push(files.size)
   starts
+}
+
+fn refuse_clash(one: Take, cuts: [Int], files: [Files]) {
+  claim fails == any at in 1..files.size { is_same_place(files[at - 1], files[at]) }
+
+  for at in 1..files.size {
+    (first, second) = (files[at - 1], files[at])
+    if first.cut == second.cut and first.sequence == second.sequence {
+      frame = cuts[first.cut]
+      fail Clash { first: name_of(one, first, frame), second: name_of(one, second, frame) }
+    }
+  }
 }
 
 // Each pose that the plan moves goes with all of its files.
@@ -209,19 +219,40 @@ pub spec fn Plan.is_safe_for(self, one: Take) -> Bool {
     and shifts.keep_their_order(@shifts)
 }
 
-pub fn plan(one: Take, style: Style) -> Plan {
-  claim if has_no_clash(one) { succeeds }
+// Every pose moves, even a lone one, and the new numbers are just the listed frames.
+pub spec fn Plan.is_onto(self, one: Take, listed: Frames) -> Bool {
+  (every pose: Frame { not is_pose(one, pose) or shifts.is_moved(@shifts, pose) })
+    and every frame: Int { shifts.is_new_number(@shifts, frame) == listed.has(frame) }
+}
+
+fn stretches_of(listed: Frames) -> List<Stretch> {
+  claim shifts.are_rising(result) and result.sum(stretch => stretch.size) == listed.count()
+  claim every frame: Int { shifts.is_in_any(result, frame) == listed.has(frame) }
+
+  listed.as_runs(1).map(run => Stretch { first: run.first, size: run.size() })
+}
+
+// The poses go onto the `listed` frames if there are any, and otherwise from the style's start on.
+pub fn plan(one: Take, style: Style, listed: read Frames? = none) -> Plan {
+  claim if has_no_clash(one) { succeeds or (listed is not none and fails Miscount { .. }) }
   claim if succeeds { result.is_safe_for(one) }
-  claim if succeeds { shifts.are_numbered_from(result.shifts, style.start) }
+  claim if succeeds and listed is none { shifts.are_numbered_from(result.shifts, style.start) }
+  claim if succeeds and listed is some(frames) { result.is_onto(one, frames) }
 
   cuts = cuts_in(one)
   files = files_between(one, cuts)
-  starts = starts_in(one, cuts, files)
+  starts = starts_in(files)
   stretches = List.filled_by(starts.size - 1, index => {
     cut = files[starts[index]].cut
     Stretch { first: cuts[cut], size: cuts[cut + 1] - cuts[cut] }
   })
 
+  pose_count = stretches.sum(stretch => stretch.size)
+  if listed is some(frames) and frames.count() != pose_count {
+    fail Miscount { poses: pose_count, frames: frames.count() }
+  }
+
+  refuse_clash(one, cuts, files)
   prove is_cut_up(one, cuts, files, starts)
   prove every index, stretch in stretches {
     every pose in stretch.first..stretch.first + stretch.size {
@@ -239,13 +270,17 @@ pub fn plan(one: Take, style: Style) -> Plan {
   }
 
   // One pose isn't a sequence. Its number may well be a year, or a size.
-  pose_count = stretches.sum(stretch => stretch.size)
   prove pose_count >= stretches.size
-  if pose_count < 2 { return Plan {} }
+  if pose_count < 2 and listed is none { return Plan {} }
 
+  targets: List<Stretch> = match listed {
+    some(frames) => stretches_of(frames)
+    none => [Stretch { first: style.start, size: pose_count }]
+  }
+
+  top = targets[targets.size - 1]
   var widest: Width = 1
   for next in files { widest = max(widest, next.width) }
-  width = style.width else max(widest, runs.digit_count(style.start + pose_count - 1))
-  targets = [Stretch { first: style.start, size: pose_count }]
+  width = style.width else max(widest, runs.digit_count(top.first + top.size - 1))
   Plan { shifts: shifts.in_safe_order(stretches, targets), width, files, starts }
 }

@@ -351,7 +351,7 @@ fn plain_script(one: Take, style: Style) -> (List<u8>, Int) {
 fn expect_plain_script(listed: [List<u8>], style: Style) {
   for one in takes_in(listed) {
     expected = plain_script(one, style) catch clash {
-      _ = plan(one, style) catch found {
+      _ = plan(one, style) catch Clash(found) {
         expect found == clash
         continue
       }

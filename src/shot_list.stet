@@ -26,7 +26,12 @@ pub type Frames { parts: List<Part> }
 
 pub spec fn Frames.has(self, frame: Int) -> Bool { is_in_any(@parts, frame) }
 
+pub fn Frames.count(self) -> Int { @parts.sum(part => part.count()) }
+
+fn Part.count(self) -> Int { (@limit - @first) / @step + 1 }
+
 pub fn Frames.as_runs(self, width: Width) -> List<Run> {
+  claim result.sum(run => run.size()) == @count()
   claim are_spaced(result)
   claim every frame: Int { has_frame(result, frame) == @has(frame) }
 

@@ -1,3 +1,5 @@
+import ./samples
+
 // Spells each line that was read in one way, after its number.
 fn read_back(text: Str) -> Text {
   parse(text)
@@ -60,3 +62,14 @@ fn spans_of(text: Str) -> List<(Int, Int)> {
 expect spans_of("1-6x2,7-9,12") == [(1, 1), (3, 3), (5, 5), (7, 9), (12, 12)]
 expect spans_of("0,1-3x2,4-6x1,7-9x5") == [(0, 1), (3, 7)]
 expect spans_of("0-9999999x9999999") == [(0, 0), (9999999, 9999999)]
+
+test "a line has the frames that it spells, and counts them" (
+  listed: samples.Listed,
+  count: Small,
+) {
+  (text, frames) = listed.cut_to(count + 1)
+  found = Frames.parse(text)
+  expect found.count() == frames.size
+  expect found.as_runs(1).flat_map(run => List.filled_by(run.size(), at => run.first + at))
+    == frames
+}

@@ -1,7 +1,8 @@
 import ./printer { Form, Printer }
 import ./script
 import ./samples {
-  Burst, NamedPass, OddPictures, PassNaming, inventory_of, names_in, names_of, odd_names, photos_of,
+  Burst, Listed, NamedPass, OddPictures, PassNaming, inventory_of, names_in, names_of, odd_names,
+  photos_of,
 }
 import ./notation
 import ./takes { Hints }
@@ -10,10 +11,15 @@ fn takes_in(listed: [List<u8>], hints: Hints = Hints {}) -> List<Take> {
   takes.of(inventory_of(listed), hints).takes
 }
 
-fn script_for(one: Take, style: Style) -> (List<u8>, Int) {
+fn script_for(one: Take, style: Style, listed: read Frames? = none) -> (List<u8>, Int) {
   var printer = Printer.new(), form = Form.new(), out = List<u8>()
-  count =
-    script.print_take(one, plan(one, style), edit printer, edit form, text => out.extend(text))
+  count = script.print_take(
+    one,
+    plan(one, style, listed),
+    edit printer,
+    edit form,
+    text => out.extend(text),
+  )
   printer.flush(text => out.extend(text))
   (out, count)
 }
@@ -40,7 +46,11 @@ fn words_of(command: [u8]) -> List<List<u8>> {
 
 // Reads the moves of each pose back from the take's script.
 fn each_pose(one: Take, style: Style, move_pose: fn([Move])) {
-  text = script_for(one, style).0.replace(" \\\n  ", " ")
+  each_command(script_for(one, style).0, move_pose)
+}
+
+fn each_command(printed: [u8], move_pose: fn([Move])) {
+  text = printed.replace(" \\\n  ", " ")
   for line in text.split('\n') {
     command = line.strip_prefix("move_pose ") else continue
     move_pose(words_of(command).chunks(2).map(pair => Move { from: pair[0], to: pair[1] }))
@@ -84,15 +94,17 @@ fn renumbered(
 ) -> Map<List<u8>, List<u8>> {
   var disk = Map.of(listed, name => (name, name))
   for one in takes_in(listed, hints) {
-    each_pose(one, style, moves => {
-      for move in moves {
-        contents = disk.swap_remove(move.from) else panic("moved a file that isn't there")
-        expect disk.put(move.to, contents) is none
-      }
-    }) catch Clash { .. } {}
+    each_pose(one, style, moves => make_moves(edit disk, moves)) catch Clash { .. } {}
   }
 
   disk
+}
+
+fn make_moves(edit disk: Map<List<u8>, List<u8>>, moves: [Move]) {
+  for move in moves {
+    contents = disk.swap_remove(move.from) else panic("moved a file that isn't there")
+    expect disk.put(move.to, contents) is none
+  }
 }
 
 type Low = Int where 0 <= it <= 14
@@ -163,6 +175,74 @@ test "the exposures of a pose stay together, however its passes are named" (
     earlier = Set.of(same_take.map(other => other.frame)).count(frame => frame < photo.frame)
     expect disk.get(photo.name_at(start + earlier)) == photo.name_at(photo.frame)
   }
+}
+
+// Makes the first `count` of the commands that put the disk's one take on the listed frames.
+fn move_onto(edit disk: Map<List<u8>, List<u8>>, listed: Frames, count: Int) {
+  [one] = takes_in(disk.keys()) else panic("the files should be one take")
+  var done = 0
+  each_command(script_for(one, Style {}, listed).0, moves => {
+    if done < count { make_moves(edit disk, moves) }
+    done += 1
+  })
+}
+
+test "a take ends up on just its listed frames, even in two runs, or else is refused" (
+  passes: (Low, List<Low>, List<Low>),
+  listed: Listed,
+  stop_after: Low,
+) {
+  files = [
+    Pass { pattern: "sh010_X1_#.jpg", frames: [passes.0] + passes.1 },
+    Pass { pattern: "sh010_X2_#.jpg", frames: passes.2 },
+    Pass { pattern: "sh010_X2_#.jpg.xmp", frames: passes.2.first_items(2).map(at => Low(14 - at)) },
+  ]
+  poses = Set.of(files.flat_map(pass => pass.frames)).keys().sorted()
+  names = files.flat_map(pass => pass.frames.map(frame => pass.name_at(frame, 4)))
+  var disk = Map.of(names, name => (name, name))
+  for count in [poses.size - 1, poses.size + 1].filter(count => count > 0) {
+    expect move_onto(edit disk, Frames.parse(listed.cut_to(count).0), 0) fails Miscount {
+      poses: poses.size,
+      frames: count,
+    }
+  }
+
+  (text, frames) = listed.cut_to(poses.size)
+  move_onto(edit disk, Frames.parse(text), stop_after)
+  move_onto(edit disk, Frames.parse(text), poses.size)
+  for pass in files {
+    for frame in pass.frames {
+      moved = frames[poses.count(other => other < frame)]
+      expect disk.get(pass.name_at(moved, 4)) == pass.name_at(frame, 4)
+    }
+  }
+}
+
+test "no file is overwritten with a shot list, however odd the names" (
+  drawn: (List<Burst>, List<OddPictures>),
+  listed: Listed,
+  width: Width?,
+) {
+  names = names_of(drawn.0) + odd_names(drawn.1)
+  var disk = Map.of(names, name => (name, name))
+  for one in takes_in(names) {
+    printed = script_for(
+      one,
+      Style { width },
+      Frames.parse(listed.cut_to(pose_count(one)).0),
+    ).0 catch Clash { .. } {
+      continue
+    }
+
+    each_command(printed, moves => make_moves(edit disk, moves))
+  }
+
+  expect Set.of(disk.values()) == Set.of(names)
+}
+
+fn pose_count(one: Take) -> Size {
+  all = one.sequences.flat_map(sequence => sequence.runs)
+  Set.of(all.flat_map(run => List.filled_by(run.size(), step => run.first + step))).size
 }
 
 // One pass of a take. A # in its pattern stands for the frame.
@@ -311,21 +391,22 @@ fn plain_files(one: Take) -> List<PlainFile> {
 
 fn plain_quoted(name: [u8]) -> List<u8> { concat(["'", name.replace("'", `'\''`), "'"]) }
 
-fn plain_script(one: Take, style: Style) -> (List<u8>, Int) {
+fn plain_script(one: Take, style: Style, listed: List<Int>?) -> (List<u8>, Int) {
   files = plain_files(one)
   poses = files.chunks_by(file => file.frame)
-  if poses.size < 2 { return ([], 0) }
+  if poses.size < 2 and listed is none { return ([], 0) }
 
+  numbers = listed else List.filled_by(poses.size, pose => style.start + pose)
   widest = files.map(file => file.width).max() else 1
-  width = style.width else max(widest, "{style.start + poses.size - 1}".size)
+  width = style.width else max(widest, "{numbers[poses.size - 1]}".size)
   all = List.filled_by(poses.size, pose => pose)
-  rising = all.filter(pose => poses[pose][0].frame < style.start + pose)
+  rising = all.filter(pose => poses[pose][0].frame < numbers[pose])
   var out = List<u8>(), count = 0
-  for pose in rising.reversed() + all[rising.size..].list() {
+  for pose in rising.reversed() + all.filter(pose => not rising.has(pose)) {
     moves = poses[pose]
       .map(file => Move {
         from: plain_name(one, file, file.frame, file.width),
-        to: plain_name(one, file, style.start + pose, width),
+        to: plain_name(one, file, numbers[pose], width),
       })
       .filter(move => move.from != move.to)
     if moves.is_empty() { continue }
@@ -348,10 +429,12 @@ fn plain_script(one: Take, style: Style) -> (List<u8>, Int) {
   (out, count)
 }
 
-fn expect_plain_script(listed: [List<u8>], style: Style) {
+fn expect_plain_script(listed: [List<u8>], style: Style, line: Listed? = none) {
   for one in takes_in(listed) {
-    expected = plain_script(one, style) catch clash {
-      _ = plan(one, style) catch Clash(found) {
+    spelled = line.map(parts => parts.cut_to(pose_count(one)))
+    frames = if spelled is some((text, _)) { Frames.parse(text) } else { none }
+    expected = plain_script(one, style, spelled.map(both => both.1)) catch clash {
+      _ = plan(one, style, frames) catch Clash(found) {
         expect found == clash
         continue
       }
@@ -359,12 +442,20 @@ fn expect_plain_script(listed: [List<u8>], style: Style) {
       panic("the plan missed a clash")
     }
 
-    expect script_for(one, style) == expected
+    expect script_for(one, style, frames) == expected
   }
 }
 
 test "the script matches a plain version's" (bursts: List<Burst>, start: u8, width: Width?) {
   expect_plain_script(names_of(bursts), Style { start, width })
+}
+
+test "the script for a listed take matches a plain version's" (
+  bursts: List<Burst>,
+  line: Listed,
+  width: Width?,
+) {
+  expect_plain_script(names_of(bursts), Style { width }, line)
 }
 
 test "the script matches a plain version's where numbers gain digits" {

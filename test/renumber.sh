@@ -88,3 +88,18 @@ for pass in X1 X2; do
   holds ${pass}_5.jpg ${pass}_5.jpg
 done
 grep -qx 'stopped: interrupted' ../error
+
+# With a shot list, some poses move up and some down, and then check has nothing to say.
+mkdir ../listed && cd ../listed
+for frame in 02 03 04 09 10; do make_files sh1_key_$frame.jpg sh1_fill_$frame.jpg; done
+make_files sh1_plate_07.jpg sh2_05.jpg sh2_06.jpg
+printf 'sh1\t1,4-6,12 key fill\r\n' > ../shots
+ls | "$PROGRAM" renumber --shots ../shots > ../listed.sh
+sh ../listed.sh
+for pass in key fill; do
+  for move in 02:01 03:04 04:05 09:06 10:12; do
+    holds sh1_${pass}_${move#*:}.jpg sh1_${pass}_${move%:*}.jpg
+  done
+done
+for name in sh1_plate_07.jpg sh2_05.jpg sh2_06.jpg; do holds $name $name; done
+ls | "$PROGRAM" check --shots ../shots

@@ -282,5 +282,7 @@ pub fn plan(one: Take, style: Style, listed: read Frames? = none) -> Plan {
   var widest: Width = 1
   for next in files { widest = max(widest, next.width) }
   width = style.width else max(widest, runs.digit_count(top.first + top.size - 1))
-  Plan { shifts: shifts.in_safe_order(stretches, targets), width, files, starts }
+  moves = shifts.in_safe_order(stretches, targets)
+  proof if listed is none { shifts.one_target_has_no_gap(moves, style.start, pose_count) }
+  Plan { shifts: moves, width, files, starts }
 }

@@ -80,6 +80,19 @@ spec fn are_bottom_up(shifts: [Shift]) -> Bool {
   }
 }
 
+// A walk through the stretches is `done` numbers into the one at `index`, or else at their end.
+spec fn is_place(stretches: [Stretch], index: Int, done: Int) -> Bool {
+  if 0 <= index < stretches.size {
+    0 <= done < stretches[index].size
+  } else {
+    index == stretches.size and done == 0
+  }
+}
+
+spec fn is_passed(stretches: [Stretch], index: Int, done: Int, number: Int) -> Bool {
+  not 0 <= index < stretches.size or number < stretches[index].first + done
+}
+
 // Gives the poses the targets' numbers in turn. A stretch is split wherever a target ends.
 fn paired(stretches: [Stretch], targets: [Stretch]) -> List<Shift> {
   proved require are_rising(stretches), are_rising(targets)
@@ -88,6 +101,25 @@ fn paired(stretches: [Stretch], targets: [Stretch]) -> List<Shift> {
 
   var shifts = List<Shift>(), index = 0, moved = 0, target = 0, used = 0
   while index < stretches.size {
+    invariant is_place(stretches, index, moved) and is_place(targets, target, used)
+    invariant stretches[index..].sum(one => one.size) - moved
+      == targets[target..].sum(one => one.size) - used
+    invariant are_bottom_up(shifts) and every shift in shifts { is_part_of(shift, stretches) }
+    invariant every shift in shifts {
+      is_passed(stretches, index, moved, shift.from + shift.size - 1)
+        and is_passed(targets, target, used, shift.to + shift.size - 1)
+    }
+
+    invariant every pose: Int {
+      is_moved(shifts, pose)
+        == (is_in_any(stretches, pose) and is_passed(stretches, index, moved, pose))
+    }
+
+    invariant every frame: Int {
+      is_new_number(shifts, frame)
+        == (is_in_any(targets, frame) and is_passed(targets, target, used, frame))
+    }
+
     (from, to) = (stretches[index], targets[target])
     size = min(from.size - moved, to.size - used)
     shifts.push(Shift { index, from: from.first + moved, to: to.first + used, size })
@@ -131,6 +163,19 @@ pub fn Shift.next_pose(self, moved: Int) -> Int {
   claim 0 <= result < @size and result == @pose_after(moved)
 
   if @direction() is :down { @size - 1 - moved } else { moved }
+}
+
+// Shifts that are onto one stretch leave no gap in it.
+pub proof fn one_target_has_no_gap(shifts: [Shift], start: Int, count: Int) {
+  require are_in_safe_order(shifts), every shift in shifts { shift.size > 0 }
+  require every frame: Int {
+    is_new_number(shifts, frame) == (start <= frame < start + count)
+  }
+
+  claim are_numbered_from(shifts, start)
+
+  prove every shift in shifts { is_new_number(shifts, shift.to) }
+  prove every shift in shifts { shift.to == start or is_new_number(shifts, shift.to - 1) }
 }
 
 // Each of a shift's poses has its turn.

@@ -36,21 +36,57 @@ pub fn Frames.as_runs(self, width: Width) -> List<Run> {
   claim every frame: Int { has_frame(result, frame) == @has(frame) }
 
   var found = List<Run>()
-  for part in @parts {
-    if part.step == 1 {
-      append(edit found, Run { first: part.first, last: part.limit, width })
-    } else {
-      for frame in part.first..=part.limit by part.step {
-        append(edit found, Run { first: frame, last: frame, width })
-      }
-    }
+  for at, part in @parts {
+    invariant are_spaced(found)
+      and every run in found { at > 0 and run.last <= @parts[at - 1].limit }
+    invariant every frame: Int { has_frame(found, frame) == is_in_any(@parts[..at], frame) }
+    invariant found.sum(run => run.size()) == @parts[..at].sum(done => done.count())
+
+    part.add_runs(edit found, width)
   }
 
   found
 }
 
-// Adds a run that's above the others, and joins it to the last if they touch.
+fn Part.add_runs(self, edit found: List<Run>, width: Width) {
+  proved require are_spaced(found), every run in found { run.last < @first }
+  claim are_spaced(found) and every run in found { run.last <= @limit }
+  claim every frame: Int {
+    has_frame(found, frame) == (has_frame(old found, frame) or @has(frame))
+  }
+
+  claim found.sum(run => run.size()) == (old found).sum(run => run.size()) + @count()
+
+  if @step == 1 {
+    return append(edit found, Run { first: @first, last: @limit, width })
+  }
+
+  for index in 0..@count() {
+    spec next = @first + index * @step
+
+    invariant are_spaced(found) and every run in found { run.last < next and run.last <= @limit }
+    invariant every frame: Int {
+      has_frame(found, frame) == (has_frame(old found, frame) or (frame < next and @has(frame)))
+    }
+
+    invariant found.sum(run => run.size()) == (old found).sum(run => run.size()) + index
+
+    first = @first + index * @step
+    prove every frame in first..first + @step { @has(frame) == (frame == first) }
+    append(edit found, Run { first, last: first, width })
+  }
+}
+
+// Adds a run, and joins it to the last if they touch.
 fn append(edit found: List<Run>, next: Run) {
+  proved require are_spaced(found), every run in found { run.last < next.first }
+  claim are_spaced(found) and every run in found { run.last <= next.last }
+  claim every frame: Int {
+    has_frame(found, frame) == (has_frame(old found, frame) or next.first <= frame <= next.last)
+  }
+
+  claim found.sum(run => run.size()) == (old found).sum(run => run.size()) + next.size()
+
   if edit found.last() is some(run) and run.last + 1 == next.first {
     run.last = next.last
   } else {

@@ -18,7 +18,8 @@ type Texts = Set<List<u8>>
 
 // The names and passes to look for. A path is looked up in them, so the time that it takes doesn't
 // grow with the list.
-data Finder { texts: Texts, sizes: List<Size> }
+type Finder { texts: Texts, sizes: List<Size> }
+  claim @sizes.is_sorted() and every text in @texts { @sizes.has(text.size) }
 
 fn Finder.new(lines: [Line]) -> Finder {
   var texts: Texts = Set()
@@ -27,7 +28,9 @@ fn Finder.new(lines: [Line]) -> Finder {
     texts.extend(line.passes)
   }
 
-  Finder { sizes: Set.of(texts.map(text => Size(text.size))).keys().sorted(), texts }
+  var sizes = List<Size>()
+  for text in texts { sizes.push_unique(text.size) }
+  Finder { texts, sizes: sizes.sorted() }
 }
 
 // An accent counts as part of its letter.
@@ -50,11 +53,45 @@ fn word_bytes(path: [u8]) -> List<Bool> {
   marks
 }
 
-// Adds the texts that are in the path with no letter or digit touching them.
+// Whether the text is in the path at `start`, with no letter or digit touching it.
+spec fn stands_at(text: [u8], path: [u8], is_word: [Bool], start: Int) -> Bool {
+  end = start + text.size
+  0 <= start
+    and end <= path.size
+    and path[start..end] == text
+    and is_word.get(start - 1) != true
+    and is_word.get(end) != true
+}
+
+// Adds the texts that the path has.
 fn Finder.search(self, path: [u8], is_word: [Bool], edit found: Texts) {
+  require is_word.size == path.size
+  claim every text: List<u8> {
+    found.has(text)
+      == ((old found).has(text)
+        or (@texts.has(text)
+          and any start in 0..path.size { stands_at(text, path, is_word, start) }))
+  }
+
   for start in 0..path.size {
+    invariant every text: List<u8> {
+      found.has(text)
+        == ((old found).has(text)
+          or (@texts.has(text)
+            and any earlier in 0..start { stands_at(text, path, is_word, earlier) }))
+    }
+
     if start > 0 and is_word[start - 1] { continue }
-    for size in @sizes {
+    spec so_far = found
+    for at, size in @sizes {
+      invariant every text: List<u8> {
+        found.has(text)
+          == (so_far.has(text)
+            or (@texts.has(text)
+              and @sizes[..at].has(text.size)
+              and stands_at(text, path, is_word, start)))
+      }
+
       end = start + size
       if end > path.size { break }
       if end < path.size and is_word[end] { continue }

@@ -47,6 +47,9 @@ Options is cli.Cli {
 // The cores work on this many takes at once, and then those are printed.
 const takes_per_batch = 256
 
+// A batch's problems are held until they're printed, and every listed frame may be among them.
+const listed_frames_per_batch = 5_000_000
+
 type BadLine { number: Int, error: notation.SyntaxError }
 type BadListing { reasons: List<Text> }
 
@@ -99,16 +102,19 @@ fn expand(file: cli.FileOrDash?) -> u8 {
 
 fn check(found: Takes, shots: [shot_list.Line]) -> u8 {
   fitted = fitting.of(found.takes, shots)
+  most_frames = fitted.fits.filter_map(fit => fit.wanted?.frames.count()).max() else 1
   var count = fitted.unfit.size
   io.with_stdout(add => {
-    spread.write_each(
-      fitted.fits,
-      (fit, edit out) => problems.write(edit out, fit.one, fit.wanted),
-      lines => {
-        add(lines)
-        count += lines.count(byte => byte == '\n')
-      },
-    )
+    for batch in fitted.fits.chunks(listed_frames_per_batch.ceil_div(most_frames)) {
+      spread.write_each(
+        batch,
+        (fit, edit out) => problems.write(edit out, fit.one, fit.wanted),
+        lines => {
+          add(lines)
+          count += lines.count(byte => byte == '\n')
+        },
+      )
+    }
 
     spread.write_each(fitted.unfit, (line, edit out) => problems.write_no_take(edit out, line), add)
   })

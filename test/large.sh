@@ -54,3 +54,11 @@ awk 'BEGIN { for (n = 0; n < 500000; n++) printf "x%d", n % 7; print "_0001.jpg"
 # Two passes of one take, with enormous names.
 for end in key_0001 key_0003 fill_0001 fill_0003; do sed "s/0001.jpg/$end.jpg/" long; done > longer
 [ "$("$PROGRAM" renumber longer | grep -c '^# .*_\*_#.jpg$')" -eq 1 ]
+echo 'fill 1-5x2 key' > shots
+[ "$("$PROGRAM" check --shots shots longer | tail -c 12)" = '_[0005].jpg' ]
+
+# The longest list of frames that a line can give, for each of three takes.
+echo 'jpg 0-9999999x2' > shots
+printf 'sh%s_0000.jpg\n' 1 2 3 > short
+[ "$("$PROGRAM" check --shots shots short | tr , '\n' | wc -l)" -eq $((3 * 4999999)) ]
+[ "$("$PROGRAM" renumber --shots shots names 2>&1 | grep -c '999 where .* 5000000,')" -eq 500 ]

@@ -35,6 +35,8 @@ For real files, pipe in `find . -type f`.
   `*` for the exposure, or the words that differ between passes. Then run it with `sh`, where the
   listing was made.
 
+Both can also go by a shot list, as below.
+
 The exit code is 1 if check finds a problem or renumber has to refuse a take, and 2 for a wrong
 option or input that can't be read. check and renumber also print nothing and exit with 2 if the
 listing has CR LF line ends, which is when any name ends in a picture's extension and then a
@@ -50,6 +52,40 @@ A take with few poses may be read differently by then, so if its heading has cha
 
 KILL or a power cut can still leave one pose half moved, with no message. So can another program
 that takes one of the pose's old names just before a move fails.
+
+## Shot lists
+Names can't show that a take has lost its last frames, that a pass or a shot has gone, or that a
+take is on twos. `--shots FILE` tells check and renumber what was meant to be shot. ranges and
+expand ignore it.
+
+    # name      frames         passes
+    sh010_t02   1001-1048      X1 X2
+    sh020       1-24x2,25-30
+
+Spaces or tabs separate the fields, and lines end in LF or CR LF. Blank lines are skipped, and so
+are those whose first field begins with `#`. A line has a name, its frames and any number of passes.
+Frames are parts joined by commas: `N`, `A-B`, or `A-BxS` for A, A+S and so on, up to B at most.
+Numbers go up to 9999999, and leading zeros mean nothing. A is at most B, S is at least 1, and each
+part begins above the N or B before it. A bad line, a list that can't be read, or `--start` beside
+`--shots` prints nothing on standard output, and exits with 2.
+
+Takes are found as they are without a list. A take *has* a name or a pass if that text, in exact
+case, is in the path of one of its pictures, with no other letter or digit touching it. The frame's
+digits count as `#`. So `cr2` can be a pass, and sh010a hasn't `sh010`. A line fits every take that
+has its name, but it only fits a take with one pose, such as a plate, if no longer take has the
+name. If several lines fit a take, the last counts.
+
+**check** gives a listed take these lines, and then its incomplete and mixed padding lines. It
+checks other takes as usual, and ends with `no take: sh020` for each line that fits no take.
+
+    missing: sh010_t02_X*_[1047-1048].jpg    listed frames that no picture has
+    extra: sh010_t02_X*_[1000].jpg           frames that a picture has, and that aren't listed
+    no pass: X2 in sh010_t02_X*_#.jpg        each listed pass that the take hasn't
+
+**renumber** moves only listed takes. A take's poses go onto its listed frames in order, even if
+there's just one. It refuses a take with more or fewer poses than listed frames, and one that lacks
+a listed pass, which would be out of step once it's found. It names those on standard error, with
+each line that fits no take, and exits with 1. The other takes go ahead.
 
 ## How names are read
 Names that differ only in their numbers and extension are judged together.
@@ -140,6 +176,12 @@ gaps that they share. Name the real passes with `--pass`, or give `--exposure 0`
 - Sidecars in a folder of their own stay where they are.
 - A folder for each pose isn't supported.
 - Years and times of day can be taken for frames, so keep such names out of the listing.
+- A name or a pass in a shot list can't have a space in it.
+- renumber only counts a listed take's poses, so a spare pose can hide a lost one. That includes a
+  pose that only a sidecar has. Run check first.
+- A shot list doesn't join passes. Those that are renumbered separately, as in a shot with one pose,
+  each lack the others' names until you give `--pass`.
+- A script that stops can leave a listed take partly moved, until a second run finishes the job.
 - If another program takes a file's old name in the middle of a pose, and a move then fails, the
   script overwrites nothing and stops. But that file keeps its new name, and isn't named.
 - A pass isn't left out for its shot or take word if the rest of its take has frames. So
@@ -154,17 +196,21 @@ the way from the listing to the output, so each one below says where it stops.
 
 ### Renumbering
 **Proved,** for any take:
-- Every pose is in the plan, with all of its files and no others, unless the take has just one pose.
-  A take is only refused if one of its sequences has a frame twice.
-- The new numbers run from the start with no gaps, and keep the poses in their order.
+- Every pose is in the plan, with all of its files and no others, unless the take has just one pose
+  and isn't listed. With no shot list, planning only fails if a sequence has a frame twice.
+- The new numbers keep the poses in their order. With no shot list, they run from the start with no
+  gaps.
+- If a listed take gets a plan, its new numbers are exactly its line's frames, and no pass was found
+  to be absent.
 - Each pose moves once, and never onto a pose that has moved or has yet to.
 - What's printed is the take's own plan, byte for byte: in that order, one command for each pose
   that has names to change, with just those names, and with only the frame's digits changed.
 
 **Only tested:** which files make up a take, that every take is planned with the options that you
-gave, that two sequences never share a name, the choice of padding, that the shell reads the quoted
-names back, and the script's checks as it runs. So it's only tested that a pose's passes stay
-together, since that depends on their being in one take.
+gave, that a listed take isn't refused without cause, that two sequences never share a name, the
+choice of padding, that the shell reads the quoted names back, and the script's checks as it runs.
+So it's only tested that a pose's passes stay together, since that depends on their being in one
+take.
 
 ### The round trip
 **Proved:**
@@ -179,12 +225,21 @@ back into text, merging the cores' tallies, and gathering and sorting the sequen
 
 ### check
 **Proved,** for any take:
-- The missing frames are just those that no picture has, between two that some picture has.
+- The missing frames are just those that no picture has, between two that some picture has. For a
+  listed take, they're just its line's frames that no picture has.
+- A listed take's extra frames are just those that a picture has and its line doesn't.
 - Given a pass's files, it's incomplete at just the poses that it lacks.
 - The frames of a run that misfit a padding are just those that it would spell differently.
 
 **Only tested:** which files are pictures, which make up a pass, that every take and pass is
 checked, the name that a line goes under, and which files are reported for their padding.
+
+### Shot lists
+**Proved:** given which of a path's bytes are letters or digits, searching it finds just the names
+and passes that are there with none of those touching them.
+
+**Only tested:** reading the list, which bytes are letters or digits, which paths are searched,
+which line counts for a take, and the `no pass` and `no take` lines.
 
 ### The vector masks
 **Proved:**
@@ -208,6 +263,8 @@ to the tally, and the key of a streak.
   names taken before and while it runs.
 - A script that's stopped at any move of a small take, by a failure or a signal, leaves whole poses
   or names the files that it couldn't put back, and a second run finishes the job.
+- With a shot list, the fitting of lines, the problems and the script match plain versions. On a
+  model disk, a take ends up on just its listed frames, even if it takes two runs, or is refused.
 - The rule for passes with names only joins whole takes. It brings in no name that was left out,
   but for a pass whose frames look like a shot's number. What it keeps apart, and where `*` goes,
   are tested on examples.
@@ -233,12 +290,15 @@ the listing in the page cache and the output thrown away.
 | The same, shuffled | 0.3 s | 0.3 s | 0.4 s | 125 MB |
 | A million random names, none alike | 1 s | 2 s | 2 s | 550 MB |
 
+With a shot list of 2,200 lines that puts 6.4 million names on twos, check takes 25 ms and renumber
+0.3 s. Once the names are on twos, each frame is a run of its own, so both take 0.2 s and 300 MB.
+
 expand prints the 5.8 million names in 7 ms, with 2.4 MB. A pipe is slower than any of the commands:
 300 MB took 60 to 80 ms to come through one. Saving that much output in a file adds about 30 ms.
 
-Memory goes by the number of sequences, and not of names, except for frames above 9999 that come in
-no order. A file is shared between up to 8 cores, and if it's shuffled, each of them keeps all the
-sequences. `STET_CORES=1` halves the memory then.
+Memory goes by the number of sequences and gaps, and not of names, except for frames above 9999 that
+come in no order. A file is shared between up to 8 cores, and if it's shuffled, each of them keeps
+all the sequences. `STET_CORES=1` halves the memory then.
 
 - Vector masks find each name's digits, and compare it with its neighbors (src/listing.stet and
   src/streaks.stet). Its frame then becomes one bit in a table (src/tally.stet).

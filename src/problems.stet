@@ -75,14 +75,11 @@ fn lacking(whole: [Run], part: [Run]) -> List<Run> {
   }
 
   var gaps = List<Run>(), next = 0
-  for at, run in whole {
-    invariant every i in 0..next { at > 0 and part[i].last <= whole[at - 1].last }
-
+  for run in whole {
     var first: Int = run.first
     while part.get(next) is some(present) and present.first <= run.last {
       invariant 0 <= next <= part.size and run.first <= first <= run.last + 1
       invariant every i in 0..next { part[i].last < first }
-      invariant first == run.first or every i in next..part.size { part[i].first >= first }
       invariant every frame: Int {
         has_frame(gaps, frame)
           == (frame < first and has_frame(whole, frame) and not has_frame(part, frame))

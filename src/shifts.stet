@@ -101,6 +101,7 @@ fn paired(stretches: [Stretch], targets: [Stretch]) -> List<Shift> {
 
   var shifts = List<Shift>(), index = 0, moved = 0, target = 0, used = 0
   while index < stretches.size {
+    // The two walks have as far to go, and the shifts so far pair up all that they've passed.
     invariant is_place(stretches, index, moved) and is_place(targets, target, used)
     invariant stretches[index..].sum(one => one.size) - moved
       == targets[target..].sum(one => one.size) - used

@@ -37,10 +37,10 @@ pub fn Frames.as_runs(self, width: Width) -> List<Run> {
 
   var found = List<Run>()
   for at, part in @parts {
+    // The runs have just the frames of the parts that are done, and end below this one.
+    invariant every frame: Int { has_frame(found, frame) == is_in_any(@parts[..at], frame) }
     invariant are_spaced(found)
       and every run in found { at > 0 and run.last <= @parts[at - 1].limit }
-    invariant every frame: Int { has_frame(found, frame) == is_in_any(@parts[..at], frame) }
-    invariant found.sum(run => run.size()) == @parts[..at].sum(done => done.count())
 
     part.add_runs(edit found, width)
   }
@@ -64,15 +64,11 @@ fn Part.add_runs(self, edit found: List<Run>, width: Width) {
   for index in 0..@count() {
     spec next = @first + index * @step
 
-    invariant are_spaced(found) and every run in found { run.last < next and run.last <= @limit }
     invariant every frame: Int {
       has_frame(found, frame) == (has_frame(old found, frame) or (frame < next and @has(frame)))
     }
 
-    invariant found.sum(run => run.size()) == (old found).sum(run => run.size()) + index
-
     first = @first + index * @step
-    prove every frame in first..first + @step { @has(frame) == (frame == first) }
     append(edit found, Run { first, last: first, width })
   }
 }

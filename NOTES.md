@@ -1,11 +1,7 @@
 # Notes
 
 ## Open questions
-- **Should a shot list join the passes that it names?** Takes are found as they are without one, and
-  a take with one pose joins nothing. So `sh010 1 key fill` finds sh010_key_0001 and sh010_fill_0001
-  in two takes, and says that each has no pass of the other's name, though both files are there.
-  That falls short of rule 9, unless `--pass key --pass fill` is given. It's the same for any passes
-  that README.md says are renumbered separately.
+None.
 
 ## Rules that must always hold
 1. Expanding the printed ranges gives back exactly my names, leading zeros included.
@@ -19,12 +15,17 @@
    that it couldn't put back, or another program has taken one of the pose's old names.
 7. The script overwrites nothing, even while it puts files back.
 8. With a shot list, a take ends up on exactly its listed frames, or isn't touched.
-9. check reports every listed frame, pass and take that I lack, and none that I have.
+9. check reports every listed frame, pass and take that I lack, and none that I have. `no pass`
+   speaks of each take as it's found, so another take may have that pass.
 
 ## Other rules
 - A listing is a set of files, so expand restores neither its order nor its repeats.
 - Only a line feed ends a name, and empty lines are skipped. Any other byte, even a carriage return,
   is part of the name. A sidecar's carriage return, as after a.cr2.xmp, causes no refusal.
+- A range with a step is padded as its first number is, like any other. So it ends before a number
+  that's padded in another way, and `1,3,05,7` stays as it is.
+- expand refuses `A-BxS` if B isn't one of its frames, or if S is below 2 or has a leading zero,
+  though a shot list allows those. It reads one of fewer than four frames, such as `1-5x2`.
 - A span of more than 18 digits is text. A minus sign is text too, so there are no negative frames.
 - An extension is a last part of letters and digits with at least one letter. In a sidecar such as
   a.cr2.xmp, both parts are the extension.

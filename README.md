@@ -180,7 +180,8 @@ gaps that they share. Name the real passes with `--pass`, or give `--exposure 0`
 - renumber only counts a listed take's poses, so a spare pose can hide a lost one. That includes a
   pose that only a sidecar has. Run check first.
 - A shot list doesn't join passes. Those that are renumbered separately, as in a shot with one pose,
-  each lack the others' names until you give `--pass`.
+  each lack the others' names until you give `--pass`. Passes that `--pass` can't join, such as X1
+  and matte, need a line each, as in `sh010_X1 1-24` and `sh010_matte 1-24`.
 - A script that stops can leave a listed take partly moved, until a second run finishes the job.
 - If another program takes a file's old name in the middle of a pose, and a move then fails, the
   script overwrites nothing and stops. But that file keeps its new name, and isn't named.

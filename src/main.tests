@@ -555,6 +555,20 @@ test "check finds lost last frames, passes and shots" with scenarios {
   })
 }
 
+test "a shot list doesn't join passes, so X1 and matte need a line each" with scenarios {
+  input = frames_of([("sh010_X1_#.jpg", [1, 2]), ("sh010_matte_#.jpg", [1, 2])])
+  with_tool(() => {
+    expect run_with_shots("check", "sh010 1-2 X1 matte\n", input) == CommandResult {
+      exit_code: 1,
+      stdout: "no pass: matte in sh010_X*_#.jpg\nno pass: X1 in sh010_matte_#.jpg\n",
+      stderr: "2 problems in 2 takes\n",
+    }
+
+    expect run_with_shots("check", "sh010_X1 1-2\nsh010_matte 1-2\n", input)
+      == CommandResult { stderr: "0 problems in 2 takes\n" }
+  })
+}
+
 test "check compares a take on twos with its listed frames" with scenarios {
   input = frames_of([
     ("sh020_key_#.jpg", [1, 2, 3, 7, 8, 9, 10, 11, 12]),

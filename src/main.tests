@@ -14,6 +14,16 @@ test "expand reads a file or standard input" with scenarios {
   })
 }
 
+test "expand reads a range with a step, if it ends on one" with scenarios {
+  with_tool(() => {
+    expect run_command("expand", input: "a[06-12x2]\n[1-8x2]\n") == CommandResult {
+      exit_code: 2,
+      stdout: "a06\na08\na10\na12\n",
+      stderr: "frameseq: line 2: a range has to end on one of its steps\n",
+    }
+  })
+}
+
 test "input that can't be read ends with 2" with scenarios {
   with_tool(() => {
     expect run_command("expand x")

@@ -1,12 +1,13 @@
-// The range notation, as in `sh010_X1_[0001-0120,0122].jpg`.
+// The range notation, as in `sh010_X1_[0001-0120,0122,0125-0131x2].jpg`.
 //
-// A line has at most one list in brackets. A range is padded as its first number is. In the text
-// around the list, a bracket or a backslash follows a backslash, and a control byte is `\xNN`.
+// A line has at most one list in brackets. A range is padded as its first number is, and may have a
+// step after an `x`. In the text around the list, a bracket or a backslash follows a backslash, and
+// a control byte is `\xNN`.
 
 part proofs/notation
 
 import ./printer { Form, Printer }
-import ./runs { Run, max_digits, padded_size, write_frame }
+import ./runs { Frame, Run, Width, max_digits, padded_size, write_frame }
 
 // The names that have one of the frames in `runs` between `before` and `after`.
 pub data Sequence { before: List<u8>, after: List<u8>, runs: List<Run> }
@@ -53,11 +54,33 @@ pub fn Sequence.each_name(self, found: fn([u8])) {
   }
 }
 
-pub type Line = sequence(Sequence) | name(List<u8>)
+// One part of a list: the frames `first`, `first + step` and so on, of which `last` is the last.
+pub data Range { first: Frame, last: Frame, step: Frame, width: Width }
+  where first <= last and step >= 1 and (last - first) % step == 0
+
+fn Range.count(self) -> Int { (@last - @first) / @step + 1 }
+
+// A sequence as a line has it. It isn't turned into runs, since one range can stand for billions.
+pub data Folded { before: List<u8>, after: List<u8>, ranges: List<Range> }
+
+// The name of one of a range's frames, with a line break after it.
+spec fn Folded.line(self, range: Range, index: Int) -> [u8] {
+  @before + zero_padded(range.first + index * range.step, range.width) + @after + ['\n']
+}
+
+spec fn Folded.lines(self, range: Range, count: Int) -> [u8] {
+  range_list(0, count).flat_map(index => @line(range, index))
+}
+
+spec fn Folded.lines_of(self, ranges: [Range]) -> [u8] {
+  ranges.flat_map(range => @lines(range, range.count()))
+}
+
+pub type Line = sequence(Folded) | name(List<u8>)
 
 pub spec fn Line.listing(self) -> [u8] {
   match self {
-    :sequence(sequence) => sequence.listing()
+    :sequence(sequence) => sequence.lines_of(sequence.ranges)
     :name(name) => name + ['\n']
   }
 }
@@ -68,6 +91,8 @@ pub table SyntaxError | message: LogLine {
   bad_number          | "expected a number of 1 to 18 digits"
   backward            | "a range ends before it starts"
   uneven_padding      | "the two ends of a range are padded differently"
+  bad_step            | "a step has to be at least 2, with no leading zeros"
+  off_step            | "a range has to end on one of its steps"
   line_break          | "a name can't hold a line break"
 }
 
@@ -84,19 +109,25 @@ spec fn escaped_byte(byte: u8) -> [u8] {
 
 pub spec fn escaped(text: [u8]) -> [u8] { text.flat_map(escaped_byte) }
 
-spec fn run_text(run: Run) -> [u8] {
-  first = zero_padded(run.first, run.width)
-  if run.last == run.first { first } else { first + ['-'] + zero_padded(run.last, run.width) }
+spec fn range_text(range: Range) -> [u8] {
+  (first, last) = (zero_padded(range.first, range.width), zero_padded(range.last, range.width))
+  if range.step > 1 { return first + ['-'] + last + ['x'] + decimal(range.step) }
+  if range.last == range.first { first } else { first + ['-'] + last }
 }
 
-spec fn list_text(frames: [Run]) -> [u8] {
-  last = frames.last() else return []
-  if frames.size == 1 { return run_text(last) }
-  list_text(frames[..frames.size - 1]) + [','] + run_text(last)
+spec fn list_text(ranges: [Range]) -> [u8] {
+  last = ranges.last() else return []
+  if ranges.size == 1 { return range_text(last) }
+  list_text(ranges[..ranges.size - 1]) + [','] + range_text(last)
+}
+
+// The ranges that the runs are written as.
+spec fn folded(frames: [Run]) -> [Range] {
+  frames.map(run => Range { first: run.first, last: run.last, step: 1, width: run.width })
 }
 
 pub spec fn ranges_text(before: [u8], frames: [Run], after: [u8]) -> [u8] {
-  escaped(before) + ['['] + list_text(frames) + [']'] + escaped(after)
+  escaped(before) + ['['] + list_text(folded(frames)) + [']'] + escaped(after)
 }
 
 pub fn write_text(edit out: List<u8>, text: [u8]) {
@@ -128,7 +159,7 @@ pub fn write_ranges(edit out: List<u8>, before: [u8], frames: [Run], after: [u8]
   write_text(edit out, before)
   out.push('[')
   for index, run in frames {
-    invariant out == old out + escaped(before) + ['['] + list_text(frames[..index])
+    invariant out == old out + escaped(before) + ['['] + list_text(folded(frames[..index]))
 
     if index > 0 { out.push(',') }
     write_frame(edit out, run.first, run.width)
@@ -173,46 +204,57 @@ fn parse_text(line: [u8]) -> (List<u8>, [u8]) {
   }
 }
 
-fn parse_frame(digits: [u8]) -> runs.Frame {
+fn parse_frame(digits: [u8]) -> Frame {
   if digits.size > max_digits { fail SyntaxError.bad_number }
   digits.parse_digits(10) else fail SyntaxError.bad_number
 }
 
-// A run reads back with the width that its first frame is printed in, which spells the same names.
-spec fn is_read_back(found: Run, run: Run) -> Bool {
-  found.first == run.first
-    and found.last == run.last
-    and found.width == padded_size(run.first, run.width)
+fn parse_step(digits: [u8]) -> Frame {
+  step = parse_frame(digits)
+  if step < 2 or digits.starts_with("0") { fail SyntaxError.bad_step }
+  step
 }
 
-fn parse_run(range: [u8]) -> Run {
-  claim every run: Run {
-    if range == run_text(run) { succeeds and is_read_back(result, run) }
+// A range reads back with the width that its first frame is printed in, which spells the same
+// names.
+spec fn is_read_back(found: Range, range: Range) -> Bool {
+  found.first == range.first
+    and found.last == range.last
+    and found.step == range.step
+    and found.width == padded_size(range.first, range.width)
+}
+
+fn parse_range(text: [u8]) -> Range {
+  claim every range: Range {
+    if text == range_text(range) { succeeds and is_read_back(result, range) }
   } by {
-    number_reads_back(run.first, run.width)
-    number_reads_back(run.last, run.width)
-    runs.digits_grow(run.first, run.last)
-    runs.digit_bounds(run.last)
+    number_reads_back(range.first, range.width)
+    number_reads_back(range.last, range.width)
+    runs.digits_grow(range.first, range.last)
+    runs.digit_bounds(range.last)
   }
 
-  (from, rest) = range.cut('-')
-  to = rest else from
-  (first, last) = (parse_frame(from), parse_frame(to))
+  (from, rest) = text.cut('-')
+  first = parse_frame(from)
+  (to, stride) = (rest else return Range { first, last: first, step: 1, width: from.size }).cut('x')
+  last = parse_frame(to)
   if last < first { fail SyntaxError.backward }
   if to.size != max(from.size, runs.digit_count(last)) { fail SyntaxError.uneven_padding }
-  Run { first, last, width: from.size }
+  step = if stride is some(digits) { parse_step(digits) } else { 1 }
+  if (last - first) % step != 0 { fail SyntaxError.off_step }
+  Range { first, last, step, width: from.size }
 }
 
-spec fn are_read_back(found: [Run], frames: [Run]) -> Bool {
-  found.size == frames.size and every i in 0..found.size { is_read_back(found[i], frames[i]) }
+spec fn are_read_back(found: [Range], ranges: [Range]) -> Bool {
+  found.size == ranges.size and every i in 0..found.size { is_read_back(found[i], ranges[i]) }
 }
 
-fn parse_list(list: [u8]) -> List<Run> {
-  claim every frames: List<Run> {
-    if list.parts(',') == frames.map(run_text) { succeeds and are_read_back(result, frames) }
+fn parse_list(list: [u8]) -> List<Range> {
+  claim every ranges: List<Range> {
+    if list.parts(',') == ranges.map(range_text) { succeeds and are_read_back(result, ranges) }
   }
 
-  list.split(',').map(range => parse_run(range))
+  list.split(',').map(text => parse_range(text))
 }
 
 pub fn parse(line: [u8]) -> Line {
@@ -229,17 +271,17 @@ pub fn parse(line: [u8]) -> Line {
         and result is :sequence(found)
         and found.before == sequence.before
         and found.after == sequence.after
-        and are_read_back(found.runs, sequence.runs)
+        and are_read_back(found.ranges, folded(sequence.runs))
     }
   } by {
     if sequence.is_printable() {
       text_reads_back(
         sequence.before,
-        ['['] + list_text(sequence.runs) + [']'] + escaped(sequence.after),
+        ['['] + list_text(folded(sequence.runs)) + [']'] + escaped(sequence.after),
       )
       text_reads_back(sequence.after, [])
-      list_reads_back(sequence.runs)
-      cut_join(list_text(sequence.runs), ']', escaped(sequence.after))
+      list_reads_back(folded(sequence.runs))
+      cut_join(list_text(folded(sequence.runs)), ']', escaped(sequence.after))
     }
   }
 
@@ -250,7 +292,7 @@ pub fn parse(line: [u8]) -> Line {
   (list, some(tail)) = opened.cut(']') else fail SyntaxError.stray_bracket
   (after, extra) = parse_text(tail)
   if not extra.is_empty() { fail SyntaxError.stray_bracket }
-  :sequence(Sequence { before, after, runs: parse_list(list) })
+  :sequence(Folded { before, after, ranges: parse_list(list) })
 }
 
 // A sequence's ranges take one line, which reads back as the same names in the same order.
@@ -260,8 +302,10 @@ pub proof fn ranges_read_back(sequence: Sequence, line: [u8]) {
   claim not line.has('\n')
   claim parse(line).listing() == sequence.listing()
 
-  list_reads_back(sequence.runs)
-  if parse(line) returns :sequence(found) { same_listing(found, sequence) }
+  list_reads_back(folded(sequence.runs))
+  if parse(line) returns :sequence(found) {
+    same_listing(found, found.ranges, sequence, sequence.runs)
+  }
 }
 
 // So does a name with no frame.
@@ -280,44 +324,43 @@ pub fn Line.print<E>(self, edit printer: Printer, edit form: Form, add: fn([u8])
       printer.print(name, add)
       printer.print("\n", add)
     }
-    :sequence(sequence) => for at, run in sequence.runs {
-      invariant printer.output() == (old printer).output() + sequence.lines_of(sequence.runs[..at])
+    :sequence(sequence) => for at, range in sequence.ranges {
+      invariant printer.output()
+        == (old printer).output() + sequence.lines_of(sequence.ranges[..at])
 
-      sequence.print_run(run, edit printer, edit form, add)
+      sequence.print_range(range, edit printer, edit form, add)
     }
   }
 }
 
-fn Sequence.print_run<E>(
+fn Folded.print_range<E>(
   self,
-  run: Run,
+  range: Range,
   edit printer: Printer,
   edit form: Form,
   add: fn([u8]) fails E,
 ) {
   claim if succeeds {
-    printer.output() == (old printer).output() + @lines(run.first, run.last + 1, run.width)
+    printer.output() == (old printer).output() + @lines(range, range.count())
   }
 
-  var frame: Int = run.first
-  while frame <= run.last {
-    invariant run.first <= frame <= run.last + 1
-    invariant printer.output() == (old printer).output() + @lines(run.first, frame, run.width)
+  count = range.count()
+  var done = 0
+  while done < count {
+    invariant 0 <= done <= count
+    invariant printer.output() == (old printer).output() + @lines(range, done)
 
-    form.reset(run.last - frame + 1, :up)
+    // A form only counts in ones.
+    form.reset(if range.step == 1 { count - done } else { 1 }, :up)
     form.add_text(@before)
-    form.add_frame(frame, run.width)
+    form.add_frame(range.first + done * range.step, range.width)
     form.add_text(@after)
     form.add_text("\n")
-    prove every index in 0..form.count {
-      form.copy_at(index) == @name(frame + index, run.width) + ['\n']
+    prove every index in 0..form.count { form.copy_at(index) == @line(range, done + index) }
+    prove every copies in 0..=form.count {
+      @lines(range, done + copies) == @lines(range, done) + form.copies(copies)
     }
 
-    prove every count in 0..=form.count {
-      @lines(run.first, frame + count, run.width)
-        == @lines(run.first, frame, run.width) + form.copies(count)
-    }
-
-    frame += printer.print_copies(edit form, add)
+    done += printer.print_copies(edit form, add)
   }
 }

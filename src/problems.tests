@@ -2,7 +2,7 @@ import ./fitting
 import ./shot_list
 import ./samples {
   Burst, Listed, NamedPass, OddPictures, PassNaming, inventory_of, names_in, names_of, odd_names,
-  photos_of,
+  photos_of, sequence_on,
 }
 
 data Problem { kind: Kind, files: Sequence }
@@ -19,8 +19,7 @@ fn problems_in(listed: [List<u8>], shots: Str = "") -> List<Problem> {
   printed(listed, shots).lines().map(line => {
     (label, some(ranges)) = line.cut_bytes(": ") else panic("a line has a label")
     kind = Kind.all.first_where(kind => kind.label.bytes == label) else panic("it's a known one")
-    :sequence(files) = notation.parse(ranges) else panic("a problem has frames")
-    Problem { kind, files }
+    Problem { kind, files: sequence_on(ranges) }
   })
 }
 

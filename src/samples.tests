@@ -1,8 +1,9 @@
 // Generated listings. Random bytes seldom look alike, so these are made of a few kinds of part.
 import ./inventory { Inventory }
 import ./listing
-import ./notation { Line }
+import ./notation { Line, Sequence }
 import ./printer { Form, Printer }
+import ./runs { Run, digit_count }
 
 // Each # is a number. The long ones put numbers on both sides of a 64-byte block's edge.
 pub table Layout | text: Str {
@@ -82,6 +83,24 @@ pub fn expansion_of(line: Line) -> List<List<u8>> {
   line.print(edit printer, edit form, piece => out.extend(piece))
   printer.flush(piece => out.extend(piece))
   out.split_inclusive('\n').map(name => copy (name.strip_suffix("\n") else panic("a line ends")))
+}
+
+// Returns the sequence on a line, with a run for each frame of a range that has a step.
+pub fn sequence_on(line: [u8]) -> Sequence {
+  :sequence(folded) = notation.parse(line) else panic("the line has frames")
+  var found = List<Run>()
+  for range in folded.ranges {
+    if range.step == 1 {
+      found.push(Run { first: range.first, last: range.last, width: range.width })
+      continue
+    }
+
+    for frame in range.first..=range.last by range.step {
+      found.push(Run { first: frame, last: frame, width: max(range.width, digit_count(frame)) })
+    }
+  }
+
+  Sequence { before: folded.before, after: folded.after, runs: found }
 }
 
 // Splits a text into names at its spaces and line breaks.

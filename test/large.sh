@@ -22,6 +22,9 @@ sort -s -t _ -k 4 names | "$PROGRAM" ranges | cmp - ranges
 { echo heading; cat names; } > with_heading
 { read -r _; "$PROGRAM" ranges; } < with_heading | cmp - ranges
 
+# A range with a step is printed as it goes, however many frames it has.
+[ "$(echo '[0-999999999999999998x2]' | "$PROGRAM" expand | head -n 1000000 | tail -n 1)" = 1999998 ]
+
 # 30,000 names that are all unlike, half of them with no frame, and with empty lines between.
 awk 'BEGIN { for (n = 0; n < 15000; n++) print n }' | tr 0-9 a-j > words
 { sed 's/$/_1.jpg/' words; cat words; } | sort > unlike

@@ -63,37 +63,37 @@ proof fn plain_bytes_are_kept(text: [u8]) {
   claim escaped(text) == text
 }
 
-proof fn list_reads_back(frames: [Run]) {
-  require frames.size > 0
-  decreases frames.size
-  claim list_text(frames).parts(',') == frames.map(run_text)
-  claim not list_text(frames).has(']') and not list_text(frames).has('\n')
+proof fn list_reads_back(ranges: [Range]) {
+  require ranges.size > 0
+  decreases ranges.size
+  claim list_text(ranges).parts(',') == ranges.map(range_text)
+  claim not list_text(ranges).has(']') and not list_text(ranges).has('\n')
 
-  if frames.size > 1 { list_reads_back(frames[..frames.size - 1]) }
+  if ranges.size > 1 { list_reads_back(ranges[..ranges.size - 1]) }
 }
 
-proof fn same_lines(found: Sequence, sequence: Sequence, run: Run, end: Int) {
+// A range with no step has the names of its run.
+proof fn same_lines(found: Folded, range: Range, sequence: Sequence, run: Run, count: Int) {
   require found.before == sequence.before, found.after == sequence.after
-  decreases end - run.first
-  claim found.lines(run.first, end, padded_size(run.first, run.width))
-    == sequence.lines(run.first, end, run.width)
+  require range.first == run.first, range.step == 1
+  require range.width == padded_size(run.first, run.width)
+  decreases count
+  claim found.lines(range, count) == sequence.lines(run.first, run.first + count, run.width)
 
-  if end > run.first {
-    runs.digits_grow(run.first, end - 1)
-    same_lines(found, sequence, run, end - 1)
+  if count > 0 {
+    runs.digits_grow(run.first, run.first + count - 1)
+    same_lines(found, range, sequence, run, count - 1)
   }
 }
 
-proof fn same_listing(found: Sequence, sequence: Sequence) {
+proof fn same_listing(found: Folded, ranges: [Range], sequence: Sequence, frames: [Run]) {
   require found.before == sequence.before, found.after == sequence.after
-  require are_read_back(found.runs, sequence.runs)
-  claim found.listing() == sequence.listing()
+  require are_read_back(ranges, folded(frames))
+  decreases frames.size
+  claim found.lines_of(ranges) == sequence.lines_of(frames)
 
-  prove every count in 0..=found.runs.size {
-    found.lines_of(found.runs[..count]) == sequence.lines_of(sequence.runs[..count])
-  } by {
-    if count > 0 {
-      same_lines(found, sequence, sequence.runs[count - 1], sequence.runs[count - 1].last + 1)
-    }
+  if frames.size > 0 {
+    same_lines(found, ranges[0], sequence, frames[0], ranges[0].count())
+    same_listing(found, ranges[1..], sequence, frames[1..])
   }
 }

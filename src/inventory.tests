@@ -13,6 +13,7 @@ fn folded(listed: Str) -> Text { printed(names_in(listed)).into_text_lossy() }
 expect folded("a03.png a01.png notes a02.png a05.png a02.png notes") == "a[01-03,05].png\nnotes\n"
 expect folded("a8 a9 a10 b098 b099 b100 b999 b1000") == "a[8-10]\nb[098-100,999-1000]\n"
 expect folded("1 01 2 02 003 4 0 00") == "[0-2,00-02,003,4]\n"
+expect folded("a1 a3 a05 a7 a9 a11 a13") == "a[1,3,05,7-13x2]\n"
 expect folded("1_X1.jpg 1_X2.jpg 2_X1.jpg 2_X2.jpg") == "[1-2]_X1.jpg\n[1-2]_X2.jpg\n"
 expect folded("1/a 2/a 3/a [1]") == "\\[[1]\\]\n1/a\n2/a\n3/a\n"
 

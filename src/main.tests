@@ -145,10 +145,79 @@ test "a named pass that lost a frame stays with its poses" with scenarios {
 }
 
 // Returns a listing of each pattern at each of its frames. A # stands for the frame.
-fn frames_of(patterns: [(Str, List<Int>)]) -> Text {
+fn frames_of(patterns: [(Str, List<Int>)], width: Size = 4) -> Text {
   patterns
-    .flat_map(((pattern, frames)) => frames.map(frame => pattern.replace("#", frame.zero_pad(4))))
+    .flat_map(
+      ((pattern, frames)) => frames.map(frame => pattern.replace("#", frame.zero_pad(width)))
+    )
     .join("\n")
+}
+
+test "ranges writes frames on twos as one range" with scenarios {
+  on_twos = List.filled_by(12, index => 1001 + 2 * index)
+  input = frames_of([
+    ("sh020_t01_X1_#.cr2", on_twos.filter(frame => frame != 1013)),
+    ("sh020_t01_X2_#.cr2", on_twos),
+  ])
+  with_tool(() => {
+    expect run_command("ranges", input) == CommandResult {
+      stdout: "sh020_t01_X1_[1001-1011x2,1015-1023x2].cr2\nsh020_t01_X2_[1001-1023x2].cr2\n",
+    }
+  })
+}
+
+test "a range with no step gives up neither end" with scenarios {
+  input = frames_of([
+    ("a_#.jpg", [1, 3, 5, 7, 9, 11, 13, 15, 17, 19, 21, 23, 25, 26, 27, 28, 29, 30]),
+    ("b_#.jpg", [1, 2, 3, 4, 6, 8, 10]),
+    ("c_#.jpg", [1, 2, 3, 4, 6, 8, 10, 12]),
+    ("d_#.jpg", [1, 3, 5, 7, 8, 10, 12, 14]),
+  ])
+  with_tool(() => {
+    expect run_command("ranges", input) == CommandResult {
+      stdout: """
+        a_[0001-0023x2,0025-0030].jpg
+        b_[0001-0004,0006,0008,0010].jpg
+        c_[0001-0004,0006-0012x2].jpg
+        d_[0001,0003,0005,0007-0008,0010,0012,0014].jpg
+
+        """,
+    }
+  })
+}
+
+test "steps are taken from the left, and need four frames" with scenarios {
+  input = frames_of(
+    [
+      ("a_#.jpg", [1, 3, 5, 7, 10, 13, 16]),
+      ("b_#.jpg", [1, 3, 5, 8, 11, 14]),
+      ("c_#.jpg", [19, 16, 13, 10, 7, 5, 3, 1]),
+      ("d_#.jpg", [1, 3, 5]),
+    ],
+    width: 3,
+  )
+  with_tool(() => {
+    expect run_command("ranges", input) == CommandResult {
+      stdout: """
+        a_[001-007x2,010,013,016].jpg
+        b_[001,003,005-014x3].jpg
+        c_[001-007x2,010-019x3].jpg
+        d_[001,003,005].jpg
+
+        """,
+    }
+  })
+}
+
+test "a step isn't padded, and the frames of its range may gain a digit" with scenarios {
+  boards = frames_of([("boards/sh#.jpg", List.filled_by(12, index => 10 + 10 * index))], width: 3)
+  walk = frames_of([("walk_#.png", [2, 4, 6, 8, 10, 12])], width: 1)
+  input = "{boards}\n{walk}\n"
+  with_tool(() => {
+    found = run_command("ranges", input)
+    expect found == CommandResult { stdout: "boards/sh[010-120x10].jpg\nwalk_[2-12x2].png\n" }
+    expect run_command("expand", found.stdout) == CommandResult { stdout: input }
+  })
 }
 
 test "renumber moves named passes together, but not a plate or notes" with scenarios {
@@ -592,6 +661,37 @@ test "check compares a take on twos with its listed frames" with scenarios {
           + "incomplete: sh020_fill_[0002].jpg\nmixed padding: sh020_fill_[12].jpg\n",
         stderr: "4 problems in 1 take\n",
       }
+  })
+}
+
+test "each of check's lines of frames can have a step" with scenarios {
+  with_tool(() => {
+    on_fours = frames_of([
+      ("sh010_t01_X1_#.jpg", [1, 3, 5, 7, 9, 11, 13, 15, 17]),
+      ("sh010_t01_X2_#.jpg", [1, 5, 9, 13, 17]),
+    ])
+    expect run_command("check", on_fours) == CommandResult {
+      exit_code: 1,
+      stdout: "missing: sh010_t01_X*_[0002-0016x2].jpg\n"
+        + "incomplete: sh010_t01_X2_[0003-0015x4].jpg\n",
+      stderr: "2 problems in 1 take\n",
+    }
+
+    on_ones = frames_of([("sh020_t01_X1_#.jpg", List.filled_by(12, index => index + 1))])
+    expect run_with_shots("check", "sh020 1-24x2\n", on_ones) == CommandResult {
+      exit_code: 1,
+      stdout: "missing: sh020_t01_X*_[0013-0023x2].jpg\nextra: sh020_t01_X*_[0002-0012x2].jpg\n",
+      stderr: "2 problems in 1 take\n",
+    }
+
+    usual = frames_of([("sh030_t01_X1_#.jpg", [1, 3, 5, 7]), ("sh030_t01_X2_#.jpg", [1, 3, 5, 7])])
+    short = frames_of([("sh030_t01_X3_#.jpg", [1, 3, 5, 7])], width: 2)
+    expect run_command("check", "{usual}\n{short}") == CommandResult {
+      exit_code: 1,
+      stdout: "missing: sh030_t01_X*_[0002,0004,0006].jpg\n"
+        + "mixed padding: sh030_t01_X3_[01-07x2].jpg\n",
+      stderr: "2 problems in 1 take\n",
+    }
   })
 }
 

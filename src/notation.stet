@@ -7,7 +7,7 @@
 part proofs/notation
 
 import ./printer { Form, Printer }
-import ./runs { Frame, Run, Width, max_digits, padded_size, write_frame }
+import ./runs { Frame, Run, Width, digit_count, max_digits, padded_size, write_frame }
 
 // The names that have one of the frames in `runs` between `before` and `after`.
 pub data Sequence { before: List<u8>, after: List<u8>, runs: List<Run> }
@@ -101,6 +101,9 @@ const syntax = ascii_set("[]\\")
 
 const hex_digits = "0123456789abcdef"
 
+// Fewer frames than this often rise by the same step by chance.
+const min_stepped_frames = 4
+
 spec fn escaped_byte(byte: u8) -> [u8] {
   if byte is '[' | ']' | '\\' { return ['\\', byte] }
   if byte >= ' ' and byte != 0x7f { return [byte] }
@@ -121,9 +124,40 @@ spec fn list_text(ranges: [Range]) -> [u8] {
   list_text(ranges[..ranges.size - 1]) + [','] + range_text(last)
 }
 
-// The ranges that the runs are written as.
+// Whether the runs are single frames that rise by one step of at least 2, and are all padded as the
+// first is printed.
+spec fn rise_evenly(frames: [Run]) -> Bool {
+  frames.size >= 2 and frames[1].first - frames[0].first >= 2 and every i, run in frames {
+    run.last == run.first
+      and (i == 0 or run.first - frames[i - 1].first == frames[1].first - frames[0].first)
+      and padded_size(run.first, run.width)
+        == padded_size(run.first, padded_size(frames[0].first, frames[0].width))
+  }
+}
+
+// How many runs the first range takes the place of: the most that rise evenly, if that's four or
+// more, and otherwise one.
+spec fn first_size(frames: [Run]) -> Int {
+  decreases frames.size
+  claim result == 1 or (4 <= result <= frames.size and rise_evenly(frames[..result]))
+
+  if frames.size < 4 { return 1 }
+  if rise_evenly(frames) { frames.size } else { first_size(frames[..frames.size - 1]) }
+}
+
+spec fn first_range(frames: [Run]) -> Range {
+  require frames.size > 0
+
+  size = first_size(frames)
+  step = if size == 1 { 1 } else { frames[1].first - frames[0].first }
+  Range { first: frames[0].first, last: frames[size - 1].last, step, width: frames[0].width }
+}
+
+// The ranges that the runs are written as, from the left.
 spec fn folded(frames: [Run]) -> [Range] {
-  frames.map(run => Range { first: run.first, last: run.last, step: 1, width: run.width })
+  decreases frames.size
+
+  if frames.size == 0 { [] } else { [first_range(frames)] + folded(frames[first_size(frames)..]) }
 }
 
 pub spec fn ranges_text(before: [u8], frames: [Run], after: [u8]) -> [u8] {
@@ -153,20 +187,57 @@ pub fn write_text(edit out: List<u8>, text: [u8]) {
   out.extend(rest)
 }
 
+// Returns the longest range that begins with the first run, and how many runs it stands for.
+fn longest_range(frames: [Run]) -> (Range, Size) {
+  require frames.size > 0
+  claim result.0 == first_range(frames) and result.1 == first_size(frames)
+
+  start = frames[0]
+  alone = Range { first: start.first, last: start.last, step: 1, width: start.width }
+  if frames.size < min_stepped_frames or start.last > start.first { return (alone, 1) }
+  step = frames[1].first - start.first
+  if step < 2 { return (alone, 1) }
+
+  // A frame that's padded in another way would read back as another name.
+  width = max(start.width, digit_count(start.first))
+  var size = 1
+  while frames.get(size) is some(run)
+      and run.last == run.first
+      and run.first - frames[size - 1].first == step
+      and max(run.width, digit_count(run.first)) == max(width, digit_count(run.first)) {
+    size += 1
+  }
+
+  if size < min_stepped_frames { return (alone, 1) }
+  (Range { ..alone, last: frames[size - 1].last, step }, size)
+}
+
+fn write_range(edit out: List<u8>, range: Range) {
+  claim out == old out + range_text(range)
+
+  write_frame(edit out, range.first, range.width)
+  if range.last > range.first or range.step > 1 {
+    out.push('-')
+    write_frame(edit out, range.last, range.width)
+  }
+
+  if range.step > 1 {
+    out.push('x')
+    out.extend_number(range.step, 10)
+  }
+}
+
 pub fn write_ranges(edit out: List<u8>, before: [u8], frames: [Run], after: [u8]) {
   claim out == old out + ranges_text(before, frames, after)
 
   write_text(edit out, before)
   out.push('[')
-  for index, run in frames {
-    invariant out == old out + escaped(before) + ['['] + list_text(folded(frames[..index]))
-
-    if index > 0 { out.push(',') }
-    write_frame(edit out, run.first, run.width)
-    if run.last > run.first {
-      out.push('-')
-      write_frame(edit out, run.last, run.width)
-    }
+  var at = 0
+  while at < frames.size {
+    (range, size) = longest_range(frames[at..])
+    if at > 0 { out.push(',') }
+    write_range(edit out, range)
+    at += size
   }
 
   out.push(']')
@@ -239,7 +310,7 @@ fn parse_range(text: [u8]) -> Range {
   (to, stride) = (rest else return Range { first, last: first, step: 1, width: from.size }).cut('x')
   last = parse_frame(to)
   if last < first { fail SyntaxError.backward }
-  if to.size != max(from.size, runs.digit_count(last)) { fail SyntaxError.uneven_padding }
+  if to.size != max(from.size, digit_count(last)) { fail SyntaxError.uneven_padding }
   step = if stride is some(digits) { parse_step(digits) } else { 1 }
   if (last - first) % step != 0 { fail SyntaxError.off_step }
   Range { first, last, step, width: from.size }

@@ -1,4 +1,3 @@
-import ./runs { digit_count }
 import ./samples { expansion_of, listing_of, sequence_on }
 
 fn expanded(line: Str) -> Text { listing_of(expansion_of(parse(line))).into_text_lossy() }
@@ -62,6 +61,87 @@ test "a sequence reads back as it was written" (
   var line = List<u8>()
   write_ranges(edit line, before, frames, after)
   expect sequence_on(line) == Sequence { before, after, runs: frames }
+}
+
+// Returns what's written for the runs of a list that has no steps.
+fn refolded(list: Str) -> Text {
+  var line = List<u8>()
+  write_ranges(edit line, "", sequence_on("[{list}]").runs, "")
+  line[1..line.size - 1].utf8_lossy()
+}
+
+expect refolded("1,3,5") == "1,3,5"
+expect refolded("1,3,5,7") == "1-7x2"
+expect refolded("1-4,6,8,10") == "1-4,6,8,10"
+expect refolded("1,3,5,7-8") == "1,3,5,7-8"
+expect refolded("1,3,5,7,10,13,16") == "1-7x2,10,13,16"
+expect refolded("1,3,5,8,11,14") == "1,3,5-14x3"
+expect refolded("1,2,3,4") == "1,2,3,4"
+
+expect refolded("0,333333333333333333,666666666666666666,999999999999999999")
+  == "0-999999999999999999x333333333333333333"
+
+test "a range with a step only takes frames that are padded as its first is" {
+  expect refolded("96,98,100,102") == "96-102x2"
+  expect refolded("096,098,100,102") == "096-102x2"
+  expect refolded("96,098,100,102") == "96,098,100,102"
+  expect refolded("1,3,05,7") == "1,3,05,7"
+  expect refolded("1,3,5,7,09,11,13,15") == "1-7x2,09-15x2"
+  expect refolded("1,01,3,03,5,05,7,07") == "1,01,3,03,5,05,7,07"
+}
+
+// The plain version follows the ticket's words, on the parts as they're spelled with no steps.
+fn plain_list(parts: [Text]) -> Text {
+  var out = List<Text>(), at = 0
+  while at < parts.size {
+    var longest = copy parts[at], next = at + 1
+    for end in at + 4..=parts.size {
+      (some(first), some(second)) = (parts[at].to_int(), parts[at + 1].to_int()) else break
+      step = second - first
+      meant = List.filled_by(end - at, index => (first + index * step).zero_pad(parts[at].size))
+      if step >= 2 and parts[at..end] == meant {
+        longest = "{parts[at]}-{parts[end - 1]}x{step}"
+        next = end
+      }
+    }
+
+    out.push(longest)
+    at = next
+  }
+
+  out.join(",")
+}
+
+type Few = Int where 0 <= it <= 5
+
+// Some runs, each of which begins `step` after the one before it ends.
+data Stretch { count: Few, step: Few, ends_in_range: Bool, width: samples.Padding }
+
+test "steps are written as a plain version would, and stand for the same names" (
+  start: u8,
+  stretches: List<Stretch>,
+) {
+  var frames: List<Run> = [Run { first: start / 2, last: start / 2, width: 1 }]
+  for stretch in stretches.first_items(8) {
+    for index in 0..=stretch.count {
+      first = frames[frames.size - 1].last + stretch.step
+      last = first + Int(stretch.ends_in_range and index == stretch.count)
+      frames.push(Run { first, last, width: stretch.width })
+    }
+  }
+
+  parts = frames.map(run => {
+    first = run.first.zero_pad(run.width)
+    if run.last == run.first { first } else { "{first}-{run.last.zero_pad(run.width)}" }
+  })
+
+  var line = List<u8>(), names = List<List<u8>>()
+  write_ranges(edit line, "a", frames, "b")
+  Sequence { before: copy "a".bytes, after: copy "b".bytes, runs: frames }.each_name(
+    name => names.push(name)
+  )
+  expect line == "a[{plain_list(parts)}]b".bytes
+  expect expansion_of(parse(line)) == names
 }
 
 test "a damaged line is read or refused, without a panic" (position: u8, byte: u8) {

@@ -22,6 +22,13 @@ sort -s -t _ -k 4 names | "$PROGRAM" ranges | cmp - ranges
 { echo heading; cat names; } > with_heading
 { read -r _; "$PROGRAM" ranges; } < with_heading | cmp - ranges
 
+# Two million frames on twos, of which one is lost.
+seq -f 'a_%07.0f.jpg' 1 2 4000000 | grep -v 0001121 > on_twos
+[ "$("$PROGRAM" ranges on_twos)" = 'a_[0000001-0001119x2,0001123-3999999x2].jpg' ]
+"$PROGRAM" ranges on_twos | "$PROGRAM" expand | cmp - on_twos
+[ "$("$PROGRAM" check on_twos)" \
+  = 'missing: a_[0000002-0001118x2,0001120-0001122,0001124-3999998x2].jpg' ]
+
 # A range with a step is printed as it goes, however many frames it has.
 [ "$(echo '[0-999999999999999998x2]' | "$PROGRAM" expand | head -n 1000000 | tail -n 1)" = 1999998 ]
 
@@ -63,5 +70,6 @@ echo 'fill 1-5x2 key' > shots
 # The longest list of frames that a line can give, for each of three takes.
 echo 'jpg 0-9999999x2' > shots
 printf 'sh%s_0000.jpg\n' 1 2 3 > short
-[ "$("$PROGRAM" check --shots shots short | tr , '\n' | wc -l)" -eq $((3 * 4999999)) ]
+printf 'missing: sh%s_[0002-9999998x2].jpg\n' 1 2 3 > problems
+"$PROGRAM" check --shots shots short | cmp - problems
 [ "$("$PROGRAM" renumber --shots shots names 2>&1 | grep -c '999 where .* 5000000,')" -eq 500 ]

@@ -129,7 +129,7 @@ spec fn list_text(ranges: [Range]) -> [u8] {
 spec fn rise_evenly(frames: [Run]) -> Bool {
   frames.size >= 2 and frames[1].first - frames[0].first >= 2 and every i, run in frames {
     run.last == run.first
-      and (i == 0 or run.first - frames[i - 1].first == frames[1].first - frames[0].first)
+      and run.first == frames[0].first + i * (frames[1].first - frames[0].first)
       and padded_size(run.first, run.width)
         == padded_size(run.first, padded_size(frames[0].first, frames[0].width))
   }
@@ -205,9 +205,13 @@ fn longest_range(frames: [Run]) -> (Range, Size) {
       and run.last == run.first
       and run.first - frames[size - 1].first == step
       and max(run.width, digit_count(run.first)) == max(width, digit_count(run.first)) {
+    invariant 1 <= size <= frames.size and frames[size - 1].first == start.first + (size - 1) * step
+    invariant size == 1 or rise_evenly(frames[..size])
+
     size += 1
   }
 
+  proof longest_is_first(frames, size)
   if size < min_stepped_frames { return (alone, 1) }
   (Range { ..alone, last: frames[size - 1].last, step }, size)
 }
@@ -233,10 +237,16 @@ pub fn write_ranges(edit out: List<u8>, before: [u8], frames: [Run], after: [u8]
   write_text(edit out, before)
   out.push('[')
   var at = 0
+  spec var written: [Range] = []
   while at < frames.size {
+    invariant 0 <= at <= frames.size and (at == 0) == (written.size == 0)
+    invariant written + folded(frames[at..]) == folded(frames)
+    invariant out == old out + escaped(before) + ['['] + list_text(written)
+
     (range, size) = longest_range(frames[at..])
     if at > 0 { out.push(',') }
     write_range(edit out, range)
+    spec written = written + [range]
     at += size
   }
 
@@ -281,6 +291,13 @@ fn parse_frame(digits: [u8]) -> Frame {
 }
 
 fn parse_step(digits: [u8]) -> Frame {
+  claim every step: Frame {
+    if step >= 2 and digits == decimal(step) { succeeds and result == step }
+  } by {
+    number_reads_back(step, 1)
+    runs.digit_bounds(step)
+  }
+
   step = parse_frame(digits)
   if step < 2 or digits.starts_with("0") { fail SyntaxError.bad_step }
   step
@@ -303,6 +320,7 @@ fn parse_range(text: [u8]) -> Range {
     number_reads_back(range.last, range.width)
     runs.digits_grow(range.first, range.last)
     runs.digit_bounds(range.last)
+    cut_join(zero_padded(range.last, range.width), 'x', decimal(range.step))
   }
 
   (from, rest) = text.cut('-')

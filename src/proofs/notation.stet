@@ -72,6 +72,16 @@ proof fn list_reads_back(ranges: [Range]) {
   if ranges.size > 1 { list_reads_back(ranges[..ranges.size - 1]) }
 }
 
+// If the next run doesn't rise evenly with those before it, then no longer stretch does.
+proof fn longest_is_first(frames: [Run], size: Int) {
+  require 1 <= size <= frames.size, size == 1 or rise_evenly(frames[..size])
+  require size == frames.size or not rise_evenly(frames[..size + 1])
+  decreases frames.size
+  claim first_size(frames) == if size < 4 { 1 } else { size }
+
+  if frames.size > size { longest_is_first(frames[..frames.size - 1], size) }
+}
+
 // A range with no step has the names of its run.
 proof fn same_lines(found: Folded, range: Range, sequence: Sequence, run: Run, count: Int) {
   require found.before == sequence.before, found.after == sequence.after
@@ -86,6 +96,23 @@ proof fn same_lines(found: Folded, range: Range, sequence: Sequence, run: Run, c
   }
 }
 
+// A range with a step has the name of each run that it takes the place of.
+proof fn same_steps(found: Folded, range: Range, sequence: Sequence, frames: [Run], count: Int) {
+  require found.before == sequence.before, found.after == sequence.after
+  require rise_evenly(frames), 0 <= count <= frames.size
+  require range.first == frames[0].first, range.step == frames[1].first - frames[0].first
+  require range.width == padded_size(frames[0].first, frames[0].width)
+  decreases count
+  claim found.lines(range, count) == sequence.lines_of(frames[..count])
+
+  if count > 0 {
+    run = frames[count - 1]
+    same_steps(found, range, sequence, frames, count - 1)
+    runs.same_spelling(run.first, run.width, run.first, range.width)
+    prove found.line(range, count - 1) == sequence.lines(run.first, run.last + 1, run.width)
+  }
+}
+
 proof fn same_listing(found: Folded, ranges: [Range], sequence: Sequence, frames: [Run]) {
   require found.before == sequence.before, found.after == sequence.after
   require are_read_back(ranges, folded(frames))
@@ -93,7 +120,15 @@ proof fn same_listing(found: Folded, ranges: [Range], sequence: Sequence, frames
   claim found.lines_of(ranges) == sequence.lines_of(frames)
 
   if frames.size > 0 {
-    same_lines(found, ranges[0], sequence, frames[0], ranges[0].count())
-    same_listing(found, ranges[1..], sequence, frames[1..])
+    size = first_size(frames)
+    if size == 1 {
+      same_lines(found, ranges[0], sequence, frames[0], ranges[0].count())
+    } else {
+      prove ranges[0].count() == size
+      same_steps(found, ranges[0], sequence, frames[..size], size)
+    }
+
+    prove found.lines(ranges[0], ranges[0].count()) == sequence.lines_of(frames[..size])
+    same_listing(found, ranges[1..], sequence, frames[size..])
   }
 }

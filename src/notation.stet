@@ -205,8 +205,9 @@ fn longest_range(frames: [Run]) -> (Range, Size) {
       and run.last == run.first
       and run.first - frames[size - 1].first == step
       and max(run.width, digit_count(run.first)) == max(width, digit_count(run.first)) {
-    invariant 1 <= size <= frames.size and frames[size - 1].first == start.first + (size - 1) * step
+    // The runs so far could be one range, if there were enough of them.
     invariant size == 1 or rise_evenly(frames[..size])
+    invariant 1 <= size <= frames.size and frames[size - 1].first == start.first + (size - 1) * step
 
     size += 1
   }
@@ -294,7 +295,6 @@ fn parse_step(digits: [u8]) -> Frame {
   claim every step: Frame {
     if step >= 2 and digits == decimal(step) { succeeds and result == step }
   } by {
-    number_reads_back(step, 1)
     runs.digit_bounds(step)
   }
 
@@ -436,7 +436,6 @@ fn Folded.print_range<E>(
   count = range.count()
   var done = 0
   while done < count {
-    invariant 0 <= done <= count
     invariant printer.output() == (old printer).output() + @lines(range, done)
 
     // A form only counts in ones.

@@ -124,7 +124,6 @@ proof fn same_listing(found: Folded, ranges: [Range], sequence: Sequence, frames
     if size == 1 {
       same_lines(found, ranges[0], sequence, frames[0], ranges[0].count())
     } else {
-      prove ranges[0].count() == size
       same_steps(found, ranges[0], sequence, frames[..size], size)
     }
 

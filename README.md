@@ -42,6 +42,16 @@ option or input that can't be read. check and renumber also print nothing and ex
 listing has CR LF line ends, which is when any name ends in a picture's extension and then a
 carriage return. `tr -d '\r'` mends that. ranges and expand keep every byte.
 
+### Frames on twos
+ranges and check write four or more single frames that rise by the same step as one range, so a lost
+frame stands out:
+
+    sh020_t01_X1_[1001-1119x2,1123-1239x2].cr2
+
+`A-BxS` stands for A, A+S and so on, each padded as A is. S is at least 2, and B is the last frame.
+A range with no step gives up neither end, so `1-4,6,8,10` stays as it is. Working from the left,
+each range is as long as it can be, so `1,3,5,7,10,13,16` is written as `1-7x2,10,13,16`.
+
 ### If the script stops
 It stops if a file has gone, a name has come into use, a move fails, or it gets HUP, INT or TERM.
 The pose in hand is then wholly moved or wholly put back, and no later pose moves. If work is left,
@@ -217,12 +227,15 @@ take.
 **Proved:**
 - A sequence's ranges, or a name with no frame, take one line, which reads back as the same names,
   leading zeros included. expand prints just those names for it, in order.
+- Working from the left, each range with a step is the longest that begins there, and has four or
+  more single frames that are padded alike. Any other run is written whole, with no step.
 - Joining runs keeps each frame as it's spelled, adds none, and gives each once.
 - Adding names to a tally adds just those, whatever their hashes, and loses none that it had. The
   runs that are read from a series have just the frames whose bits are set.
 
 **Only tested:** the number that stands for the start of a name of 60 bytes or more, turning a key
-back into text, merging the cores' tallies, and gathering and sorting the sequences.
+back into text, merging the cores' tallies, gathering and sorting the sequences, and how expand
+reads or refuses a line that ranges wouldn't print.
 
 ### check
 **Proved,** for any take:
@@ -293,6 +306,7 @@ the listing in the page cache and the output thrown away.
 
 With a shot list of 2,200 lines that puts 6.4 million names on twos, check takes 25 ms and renumber
 0.3 s. Once the names are on twos, each frame is a run of its own, so both take 0.2 s and 300 MB.
+expand then takes 0.15 s.
 
 expand prints the 5.8 million names in 7 ms, with 2.4 MB. A pipe is slower than any of the commands:
 300 MB took 60 to 80 ms to come through one. Saving that much output in a file adds about 30 ms.

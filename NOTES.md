@@ -24,8 +24,8 @@ None.
   is part of the name. A sidecar's carriage return, as after a.cr2.xmp, causes no refusal.
 - A range with a step is padded as its first number is, like any other. So it ends before a number
   that's padded in another way, and `1,3,05,7` stays as it is.
-- expand refuses `A-BxS` if B isn't one of its frames, or if S is below 2 or has a leading zero,
-  though a shot list allows those. It reads one of fewer than four frames, such as `1-5x2`.
+- expand refuses `A-BxS` if B isn't one of its frames, or if S is below 2 or has a leading zero. So
+  it's stricter than a shot list. It reads a range of fewer than four frames, such as `1-5x2`.
 - A span of more than 18 digits is text. A minus sign is text too, so there are no negative frames.
 - An extension is a last part of letters and digits with at least one letter. In a sidecar such as
   a.cr2.xmp, both parts are the extension.

@@ -202,68 +202,80 @@ gaps that they share. Name the real passes with `--pass`, or give `--exposure 0`
   finishes the job.
 
 ## What's proved and what's tested
-The proofs are of single stages, for every input on which they return. No proof follows a name all
-the way from the listing to the output, so each one below says where it stops.
+Each proof is of one stage, for every input on which that stage finishes. No proof follows a name
+all the way from the listing to the output, so each part below says where its proofs stop.
+
+A *sequence* is the names that differ only in their frame, and a *run* is one or more consecutive
+frames of it. The proofs about renumbering and check begin with a take. **Which number is the frame,
+and which files make up a take, are only tested.** So a pass that's put in another take can still be
+split from its poses.
 
 ### Renumbering
-**Proved,** for any take:
-- Every pose is in the plan, with all of its files and no others, unless the take has just one pose
-  and isn't listed. With no shot list, planning only fails if a sequence has a frame twice.
-- The new numbers keep the poses in their order. With no shot list, they run from the start with no
-  gaps.
-- If a listed take gets a plan, its new numbers are exactly its line's frames, and no pass was found
-  to be absent.
-- Each pose moves once, and never onto a pose that has moved or has yet to.
-- What's printed is the take's own plan, byte for byte: in that order, one command for each pose
-  that has names to change, with just those names, and with only the frame's digits changed.
+**Proved,** of the moves that are planned for any one take:
+- They cover every pose, with all of its files in that take and no others. The exception is a take
+  that has just one pose and isn't listed.
+- The new numbers keep the poses in their order.
+- With no shot list, they run from the start with no gaps, and planning only fails if a sequence has
+  a frame twice, as in 7 and 007.
+- A listed take either goes onto exactly its line's frames, or is refused. It's always refused if a
+  listed pass was found to be absent.
+- Each pose moves once, and never onto a number that another pose still has.
+- A take's part of the script is just those moves, in that order. It has one command for each pose
+  with names to change, and changes only the frame's digits.
 
-**Only tested:** which files make up a take, that every take is planned with the options that you
-gave, that a listed take isn't refused without cause, that two sequences never share a name, the
-choice of padding, that the shell reads the quoted names back, and the script's checks as it runs.
-So it's only tested that a pose's passes stay together, since that depends on their being in one
-take.
+**Only tested:** that the right takes are planned and printed, with the options that you gave, that
+none is refused without cause, that two sequences never share a name, the choice of padding, that
+the shell reads the quoted names back, and the script's checks as it runs.
 
 ### The round trip
 **Proved:**
-- A sequence's ranges, or a name with no frame, take one line, which reads back as the same names,
-  leading zeros included. expand prints just those names for it, in order.
-- Working from the left, each range with a step is the longest that begins there, and has four or
-  more single frames that are padded alike. Any other run is written whole, with no step.
-- Joining runs keeps each frame as it's spelled, adds none, and gives each once.
-- Adding names to a tally adds just those, whatever their hashes, and loses none that it had. The
-  runs that are read from a series have just the frames whose bits are set.
+- A sequence, or a name with no frame, is written as one line. Expanding that line gives just the
+  same names, in order, leading zeros included.
+- Given a sequence's runs, and working from the left, four or more single frames that rise by one
+  step and are padded alike become one range, as long as it can be. Any other run is written whole,
+  with no step.
+- Joining runs keeps each frame with its padding, adds none, and gives each once.
+- Storing names in the program's table adds just those, and loses none that it had. The runs that
+  are read from an entry of the table have just the frames that were stored there.
 
-**Only tested:** the number that stands for the start of a name of 60 bytes or more, turning a key
-back into text, merging the cores' tallies, gathering and sorting the sequences, and how expand
-reads or refuses a line that ranges wouldn't print.
+**Only tested:** storing the start of a name of 60 bytes or more, turning the table's entries back
+into names, merging the cores' tables, and gathering and sorting the sequences. It's also only
+tested that runs are in rising order and join consecutive frames, that ranges prints every sequence
+and expand reads every line, and how expand reads or refuses a line that ranges wouldn't print.
 
 ### check
-**Proved,** for any take:
+**Proved,** for any one take:
 - The missing frames are just those that no picture has, between two that some picture has. For a
   listed take, they're just its line's frames that no picture has.
 - A listed take's extra frames are just those that a picture has and its line doesn't.
 - Given a pass's files, it's incomplete at just the poses that it lacks.
-- The frames of a run that misfit a padding are just those that it would spell differently.
+- Given a run and a padding, the frames that are found not to fit are just those that the padding
+  would spell differently.
 
 **Only tested:** which files are pictures, which make up a pass, that every take and pass is
-checked, the name that a line goes under, and which files are reported for their padding.
+checked, the name and padding that a line is printed with, and which files are reported as mixed
+padding.
 
 ### Shot lists
-**Proved:** given which of a path's bytes are letters or digits, searching it finds just the names
-and passes that are there with none of those touching them.
+**Proved:** a search of a path finds a name or a pass just when it's there with no letter or digit
+touching it.
 
-**Only tested:** reading the list, which bytes are letters or digits, which paths are searched,
-which line counts for a take, and the `no pass` and `no take` lines.
+**Only tested:** reading the list, what counts as a letter or a digit, that the right paths are
+searched for every name and pass, which line counts for a take, and the `no pass` and `no take`
+lines.
 
 ### The vector masks
-**Proved:**
-- The lines of a batch are just those that a plain scan for line feeds finds. Each key has its
-  line's last 59 bytes, apart from a counter, whose digits spell the value that's kept with it.
-- A streak marks just the lines that a comparison of each byte would, with their counters' values,
-  and ends at the first line that differs.
+Names are read in batches, or as a *streak* of neighbors that are alike but for a *counter* of up to
+three digits.
 
-**Only tested:** cutting the input into pieces, taking batches and streaks in turn and handing them
-to the tally, and the key of a streak.
+**Proved:**
+- A batch is cut into just the lines that a plain scan for line feeds finds. What's kept of each
+  line stands for exactly its last 59 bytes.
+- A streak takes in just the lines that a comparison of each byte would, reads their counters
+  rightly, and ends at the first line that differs.
+
+**Only tested:** cutting the input into pieces, that every batch and streak reaches the table, and
+the text that's stored for a streak.
 
 ### The whole program
 **Only tested,** mostly on generated listings:
@@ -287,7 +299,7 @@ to the tally, and the key of a streak.
 - The kinds of picture are just those above, and each moves with its pose.
 - What's printed reaches standard output, and the summaries and exit codes are right.
 
-**Checked at run time:** indexes, arithmetic, and that a collected frame fits its width.
+**Checked at run time:** indexes, arithmetic, and that a stored frame fits its number of digits.
 
 Claims are at the top of their functions, and the lemmas behind them are in src/proofs.
 

@@ -80,3 +80,112 @@ The owner has already settled these limits, and they still do what README.md say
 - A held frame that's a link ends up showing another pose.
 - Years and times are taken for frames. check's output and memory then grow as the square: 10,000
   names such as `cap_00001_1700000042.jpg` gave 1.1 GB of each.
+
+## 2027-01-08, a second look at the same code (2289ef1)
+I found four more bugs, and each splits a pose with no warning. The two above are still open.
+
+### What I tried
+- Real signals at random moments of a running script, under dash and bash, with its output going to
+  a file, a pipe or a terminal. With no pipe, HUP, INT and TERM split no pose. bash hung once under
+  a burst of INTs, which I couldn't repeat.
+- 3,000 random ways of naming two passes, alone and beside another shot, and some 30 by hand on real
+  files, with copies of one shot inside another, shell syntax in names, and options at their limits.
+- 2,000 random shot lists, with sidecars and `--width`. The missing and extra frames, the refusals
+  and the new numbers all matched a version of my own.
+- Six archives of 3 million names, with long paths, the frame first, time codes or unmarked numbers.
+  Each came back from its ranges, gave the same output sorted or shuffled, and took under a second
+  for ranges, check or renumber. A listing that's cut short while it's read is refused.
+
+### Bugs
+I saw each on real files. In 1 to 3, one pass has lost frame 2, so check should call that pass
+incomplete, and renumber should move nothing. Instead, check calls frame 2 missing, and renumber
+moves that pass's 3 to 12 onto 2 to 11, leaves the other pass alone, and exits with 0. SPEC.md and
+rule 4 of NOTES.md say that a pose's exposures stay together.
+
+**1. With no options, one file of another shot splits a take's named passes.**
+
+    sh010/day1/beauty_{0001..0012}.jpg  sh010/day1/matte_{0001,{0003..0012}}.jpg
+    sh020/day2/beauty_0001.jpg
+
+check prints `missing: sh010/day1/matte_[0002].jpg`, and ten mattes move. By README.md's rule these
+are one take, since they differ only in a word after sh010. Where an exposure is seen in just one of
+two takes, README.md asks for a value that both have, and both have 1.
+
+The poses stay whole without the sh020 file, or with day_1 and day_2. The same split happens with
+`sh010_{beauty,matte}_4k_0001.jpg` beside `sh020_beauty_2k_0001.jpg`, and with r1 beside r2. Even
+with no frame lost, the line `sh010 1-12 beauty matte` gets `no pass` for both passes.
+
+**2. Another shot also splits passes that need `--pass`, though every pass is given.**
+
+    day1/beauty/sh010_{0001..0012}.jpg  day1/matte/sh010_{0001,{0003..0012}}.jpg
+    day2/beauty/sh020_0001.jpg
+
+With `--pass beauty --pass matte`, check prints `missing: day1/*/sh010_[0002].jpg`, though beauty
+has that frame. Ten mattes move, below a heading that looks right: `day1/*/sh010_#.jpg`. README.md
+gives `--pass` as the cure for this layout, unless the numbers differ, and sh010's are all the same.
+
+The poses stay whole without the sh020 file, or with `--exposure 0` as well. Unlike the first
+review's bug 1 and gap 2, it takes no special word, and no difference in the take's own numbers.
+
+**3. `--pass` misses a word whose capital isn't in ASCII.**
+
+    owl_Éclairage_{0001..0012}.jpg  owl_Fond_{0001,{0003..0012}}.jpg
+    fox_éclairage_{0001..0012}.jpg
+
+With `--pass éclairage --pass fond`, check prints `missing: owl_*_[0002].jpg`, and ten of Fond's
+files move, below the heading `owl_*_#.jpg`. README.md says that a `--pass` counts "in capitals or
+not". The poses stay whole with eclairage and Eclairage, or with both spellings given.
+
+**4. HUP or TERM can leave a pose half moved if the script is logged through tee.**
+
+    sh010_X{1..3}_{0002..0061}.{cr2,jpg}
+
+Run their script as `sh tidy.sh 2>&1 | tee log`, and close the terminal while it works. In 11 of 50
+runs, a pose was left under two numbers, with no `stopped: ` in the log. Renumbering again then says
+`0 files to rename`, so the pose stays split. README.md and rule 6 say that HUP leaves the pose
+wholly moved or wholly put back, and that a second run finishes the job.
+
+TERM to the whole job did the same in 13 of 40 runs, under dash and bash alike. With `> log 2>&1`,
+none of 50 runs split a pose. The shell ends by SIGPIPE, but I count it, since the user only sent a
+signal that the script promises to handle.
+
+To see it every time, take `sh010_X{1,2}_000{2,3}.jpg`, and run the pipeline under `setsid` with
+this `mv` first on the PATH. It leaves X1's 0002 at 0001, and X2's at 0002.
+
+    #!/bin/sh
+    case $3 in sh010_X2_0002.jpg)
+      trap '' HUP; kill -HUP 0; sleep .1; trap - HUP; kill -HUP $$ ;;
+    esac
+    exec /bin/mv "$@"
+
+### More gaps for the owner to decide
+I saw each of these too, worst first.
+
+1. **A folder named cr2 can't be joined to its jpg folder.** `sh010/cr2/0001.cr2` has a number more
+   than `sh010/jpg/0001.jpg`, so they're renumbered separately, though raw and jpg join.
+   `--pass cr2` is refused, and `--pass cr --pass jpg` still splits them, below `sh010/*/#.jpg`.
+2. **`sq01sh010_{key,fill}_0001.jpg` are renumbered separately,** since sh follows a digit.
+3. **A wrong `--exposure` splits X1 from X2, and exits with 0.** `--exposure 9` does, though no name
+   has nine numbers. So does the `--exposure 2` that one shot needs, for `sh020_X{1,2}_v01_0001.jpg`
+   in the same listing. A misspelled `--pass` is refused for just this harm.
+4. **A tenth take turns takes into frames.** `sh010_{0001..0100}_take_{01..09}.jpg` is read rightly.
+   Add take_12, and renumber renames it to take_10, and check no longer sees a lost pose.
+5. **check can pass a take that has lost frames.** In `fox_4k_shot{0001,{0003..0100}}.jpg` the 4 is
+   taken for the frame, so it says `0 problems in 99 takes`. With the line `sh010 1-12`, it passes
+   t02 with one frame left, as long as t01 is longer.
+6. **QUIT, as from Ctrl-\\, leaves a pose half moved** under dash, in 35 of 40 runs. README.md warns
+   only of KILL and a power cut.
+7. **Sound and movies become poses.** Beside `sh010_{1001..1012}.jpg`, sh010_01.wav and
+   sh010_1080.mp4 are renamed too, and the pictures begin at 0002. check finds no problem.
+8. **Poses can lose their order.** An in-between such as sh010_1005a.jpg stays as its take moves to
+   0001. `sh010.{0005,0009}.5.jpg` become 0001.5 and 0002.5. Where a camera's counter wraps,
+   `IMG_{9997..9999}.jpg` go after `IMG_{0001..0003}.jpg`.
+9. **A line with one frame renames a size.** With `sh030 1001`, sh030_0001_4k.jpg becomes
+   sh030_0001_1001k.jpg, and sh030_plate_1920x1080.jpg gets 1001x1080.
+10. **A Mac's `._` files are a take of their own.** `._sh010_X1_{0004,0009}.jpg` get a missing line,
+    and move to 0001 and 0002 while their pictures stay.
+11. **A shot list whose lines end in CR alone is silently empty** if it begins with a comment, so
+    check passes a take that has 12 of its 24 frames.
+12. **Memory goes by the number of names if the frame begins 59 bytes or more from the end,** though
+    README.md says otherwise. 3,000 sequences of 1,000 frames with no gaps took 7 MB with 54 bytes
+    after the four digits, 620 MB with 55, and 1.4 GB with 64. The longest run took a second.

@@ -309,6 +309,48 @@ test "a pass named light moves with the others, though its frames are short" wit
   })
 }
 
+// Lists two passes of twelve frames beside `others`, and expects them to be one take, though the
+// second has lost frame 2.
+fn expect_one_take(options: Str, first: Str, second: Str, others: [Str] = []) {
+  frames = List.filled_by(12, index => index + 1)
+  passes = frames_of([(first, frames), (second, frames.filter(frame => frame != 2))])
+  input = "{passes}\n{others.join("\n")}"
+  takes_found = (1 + others.size).with_noun("take", "takes")
+  expect run_command("check {options}", input) == CommandResult {
+    exit_code: 1,
+    stdout: "incomplete: {second.replace("#", "[0002]")}\n",
+    stderr: "1 problem in {takes_found}\n",
+  }
+
+  expect run_command("renumber {options}", input) == CommandResult {
+    stdout: script.preamble.utf8_lossy(),
+    stderr: "0 files to rename in {takes_found}\n",
+  }
+}
+
+test "another shot doesn't split passes that have the same numbers" with scenarios {
+  with_tool(() => {
+    for (options, pattern, other) in [
+      ("", "sh010/day1/P_#.jpg", "sh020/day2/beauty_0001.jpg"),
+      ("", "sh010_P_4k_#.jpg", "sh020_beauty_2k_0001.jpg"),
+      ("--pass beauty --pass matte", "day1/P/sh010_#.jpg", "day2/beauty/sh020_0001.jpg"),
+    ] {
+      (beauty, matte) = (pattern.replace("P", "beauty"), pattern.replace("P", "matte"))
+      expect_one_take(options, beauty, matte, [other])
+    }
+  })
+}
+
+test "a pass named light or L stays in its take, though a number follows it" with scenarios {
+  with_tool(() => {
+    for (first, second, size) in [("light", "matte", "4k"), ("L", "R", "1920x1080")] {
+      for options in ["", "--pass {first} --pass {second}"] {
+        expect_one_take(options, "sh010_{first}_{size}_#.jpg", "sh010_{second}_{size}_#.jpg")
+      }
+    }
+  })
+}
+
 test "an option can say that a small number after light is a frame" with scenarios {
   input = "light_1.jpg\nlight_3.jpg\n"
   with_tool(() => {

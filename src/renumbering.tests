@@ -252,10 +252,11 @@ fn Pass.name_at(self, frame: Int, width: Width) -> List<u8> {
   @pattern.replace("#", frame.zero_pad(width)).into_bytes()
 }
 
-// Renumbers a take from 20, and expects each file to end up with its pose.
-fn expect_whole_poses(passes: [Pass], width: Width, hints: Hints = Hints {}) {
+// Renumbers a take from 20, and expects each file to end up with its pose. The `others` are listed
+// too, and belong to other takes.
+fn expect_whole_poses(passes: [Pass], width: Width, hints: Hints = Hints {}, others: [Pass] = []) {
   poses = Set.of(passes.flat_map(pass => pass.frames))
-  listed = passes.flat_map(pass => pass.frames.map(frame => pass.name_at(frame, width)))
+  listed = (passes + others).flat_map(pass => pass.frames.map(frame => pass.name_at(frame, width)))
   disk = renumbered(listed, Style { start: 20, width }, hints)
   for pass in passes {
     for frame in pass.frames {
@@ -295,6 +296,45 @@ test "a pass that --pass names moves with its take, however few its poses" (
         Pass { pattern: "sh010_{word}{gap}#.jpg", frames },
       ]
       expect_whole_poses(passes, width, Hints { pass_words: ["key", word] })
+    }
+  }
+}
+
+// S is the shot and N the pass's name. A and B are numbers that might be taken for exposures.
+const numbered_layouts: List<Text> = [
+  "shS/dayA/N_Bk_#", "shS_N_AxB_#", "shS_XAN_Bk_#", "dayA/shS_rB_N_#", "A/shS_N_B_#",
+  "shS_#_N_Ak_B",
+]
+
+table Lighting | word: Str {
+  beauty       | "beauty"
+  matte        | "matte"
+  light        | "light"
+  left         | "L"
+}
+
+data NumberedPass { lighting: Lighting, padding: samples.Padding, is_raw: Bool, lost: List<Low> }
+
+fn NumberedPass.in_shot(self, layout: Str, shot: Int, numbers: (Few, Few)) -> Pass {
+  stem = layout
+    .replace("S", "{shot}")
+    .replace("A", numbers.0.zero_pad(@padding))
+    .replace("B", numbers.1.zero_pad(@padding))
+    .replace("N", @lighting.word)
+  extension = if @is_raw { ".cr2" } else { ".jpg" }
+  Pass { pattern: stem + extension, frames: all_frames_but(@lost.first_items(5)) }
+}
+
+test "passes with the same numbers move together, whatever other shots are listed" (
+  own: (NumberedPass, NumberedPass),
+  numbers: (Few, Few),
+  drawn: List<(NumberedPass, (Few, Few))>,
+) {
+  for layout in numbered_layouts {
+    passes = [own.0, own.1].map(pass => pass.in_shot(layout, 10, numbers))
+    others = drawn.first_items(4).map(((pass, theirs)) => pass.in_shot(layout, 20, theirs))
+    for hints in [Hints {}, Hints { pass_words: ["beauty", "matte", "light", "l"] }] {
+      expect_whole_poses(passes, 4, hints, others)
     }
   }
 }

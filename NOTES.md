@@ -17,6 +17,8 @@ None.
 8. With a shot list, a take ends up on exactly its listed frames, or isn't touched.
 9. check reports every listed frame, pass and take that I lack, and none that I have. `no pass`
    speaks of each take as it's found, so another take may have that pass.
+10. Passes whose names differ only in the pass's name are never split over which number is the
+    exposure.
 
 ## Other rules
 - A listing is a set of files, so expand restores neither its order nor its repeats.
@@ -55,6 +57,7 @@ None.
   a word, so Noël_01 has no exposure. Other scripts aren't, so 狐sh010 has a shot.
 - In the name of a pass, any byte outside ASCII is a letter. The words that tell takes apart are
   compared in their exact case, so T01 isn't t01.
+- A heading or a missing line has `*` for a number that's the exposure in any pass of the take.
 - A `--pass` counts as listed if it's a word of any name, even of a folder, an extension or a file
   that's left out. With an empty listing, every `--pass` is refused.
 - What can't touch a shot list's name or pass is a letter or a digit of any script, an accent, or a

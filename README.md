@@ -150,6 +150,10 @@ and so are `sh010/raw/0001.cr2` and `sh010/jpg/0001.jpg`. The rule is:
 In a heading or a missing line, `*` stands for the words that differ. Any `--pass`, or
 `--exposure 0`, turns the rule off.
 
+By this rule or by `--pass`, two takes are one if a name in each differs only in its pass's name,
+its frame, padding and extension, whichever of its numbers are taken for exposures. So
+`sh010_light_4k_0001.jpg` joins `sh010_matte_4k_0001.jpg`.
+
 ### When `--pass` is still needed
 Names can't always settle this, so read the script's headings. If you use `--pass`, give every pass,
 as in `--pass key --pass fill`. Each has to be one word of letters, which counts wherever it is in a

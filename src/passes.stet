@@ -73,17 +73,37 @@ fn Reading.key(self, opening: Size, with_exposures: Bool) -> List<u8> {
   key
 }
 
+// Returns a key that's the same for names that have the same numbers, and would be passes of one
+// take if all of those were exposures.
+pub fn Reading.loosest_key(self) -> List<u8>? {
+  opening = try @opening_number()
+  roles = @roles.map(role => if role is :frame { role } else { Role.exposure })
+  Reading { ..self, roles }.key(opening, with_exposures: true)
+}
+
 // Two names that have a key in common are passes of one take.
 //
-// An unmarked number is only seen to be the exposure if it varies, so it may be one in beauty_1 and
-// beauty_2, and not in matte_1. The key that has the exposures in it joins those.
-pub fn Reading.add_keys(self, edit keys: List<List<u8>>) {
+// A number may be the exposure in one pass and not in another, as in light_4k and matte_4k. So if
+// the names with this one's loosest key aren't all read alike, `rivals` has each way that they are.
+pub fn Reading.add_keys(self, edit keys: List<List<u8>>, rivals: [Reading]) {
   opening = @opening_number() else return
   key = @key(opening, with_exposures: false)
 
   // The names of one take mostly have the same key without their exposures.
   if keys.first() != key { keys.push(key) }
-  if @roles.has(:exposure) { keys.push(@key(opening, with_exposures: true)) }
+  if rivals.is_empty() { return }
+  keys.push(@key(opening, with_exposures: true))
+  for rival in rivals { keys.push(@key_beside(rival, opening)) }
+}
+
+// Returns the key that a name has if only the exposures that it shares with `rival` count. It ends
+// with those roles, so that a third name can't decide whether two others match.
+fn Reading.key_beside(self, rival: Reading, opening: Size) -> List<u8> {
+  roles = List.filled_by(@roles.size, index => {
+    if @roles[index] == rival.roles[index] { @roles[index] } else { Role.other }
+  })
+
+  Reading { ..self, roles }.key(opening, with_exposures: true) + roles.map(role => u8(Int(role)))
 }
 
 // Returns the texts of a take's names, with * for the words that differ, and their numbers' roles.

@@ -169,8 +169,11 @@ pub fn takes_of(take found: Inventory, hints: Hints) -> Takes {
     group.members.push(Member { sequence, roles, is_shot })
   }
 
+  var all = by_outline.values()
+  if not hints.pass_words.is_empty() { all = join_passes(all, hints.pass_words) }
+
   var groups = List<Group>()
-  for (_, group) in take by_outline.into_list() {
+  for group in take all {
     if group.members.any(member => names.is_picture(member.sequence.after)) {
       groups.push(group)
     } else {
@@ -179,7 +182,7 @@ pub fn takes_of(take found: Inventory, hints: Hints) -> Takes {
   }
 
   // Whole groups are joined, and only now, so that names can't split what numbers put together.
-  if hints.pass_words.is_empty() and hints.exposure != 0 { groups = join_named_passes(groups) }
+  if hints.pass_words.is_empty() and hints.exposure != 0 { groups = join_passes(groups, []) }
 
   var takes = List<Take>()
   for group in take groups {
@@ -198,18 +201,95 @@ fn Group.has_one_pose(self) -> Bool {
   @members.all(member => member.sequence.runs.all(run => run.first == pose and run.last == pose))
 }
 
-// Joins the groups that differ only in the names of their passes.
-fn join_named_passes(take groups: List<Group>) -> List<Group> {
-  var sets = UnionFind.new(), first_with_key = Map<List<u8>, Size>()
+// Returns a name's numbers, with none for those that have one of the `skipped` roles.
+fn Member.values_without(self, skipped: [Role]) -> List<Int?> {
+  stem = stem_of(@sequence)
+  numbers = names.parts_of(stem).numbers
+  List.filled_by(numbers.size, at => {
+    if skipped.has(@roles[at]) { none } else { Int(value_of(numbers[at])) }
+  })
+}
+
+// Returns the texts between a name's numbers, with a * for each --pass.
+fn Member.texts_without(self, pass_words: [Text]) -> List<List<u8>> {
+  stem = stem_of(@sequence)
+  names.parts_of(stem).texts.map(text => {
+    var rest = List<u8>()
+    write_without_passes(edit rest, text, pass_words)
+    rest
+  })
+}
+
+// The same with a * for the pass's name, or none if the rule for such names doesn't apply.
+fn Member.texts_without_name(self) -> List<List<u8>>? {
+  stem = stem_of(@sequence)
+  var texts = List<List<u8>>(), is_open = false
+  for at, text in names.parts_of(stem).texts {
+    (rest, word) = names.cut_last_word(text)
+    if not is_open {
+      texts.push(text)
+      is_marked = names.mark_after(text) is :exposure
+        or "sh shot t tk take".words().any(known => word.equals_no_case_ascii(known))
+      follows_digit = rest.last().map(byte => byte.is_digit()) else (at > 0)
+      is_open = is_marked and not follows_digit and @roles.get(at) is some(:exposure | :other)
+      continue
+    }
+
+    words = text.split_where(byte => not names.is_word_byte(byte))
+    start = if @roles[at - 1] is :other { words.first() else [] } else { [] }
+    var end = if @roles.get(at) is some(:other) { words.last() else [] } else { [] }
+    is_whole = not rest.last_items(1).any(names.is_word_byte)
+    if at < @roles.size and names.mark_after(text) is :scene and is_whole { end = word }
+    texts.push(concat([start, "*", end]))
+  }
+
+  if is_open { texts } else { none }
+}
+
+// Returns a name as it's read if only the exposures that `other` has too count.
+fn Member.beside(self, other: Member) -> Member {
+  roles = List.filled_by(@roles.size, at => {
+    if other.roles[at] is :other { Role.other } else { @roles[at] }
+  })
+
+  Member { ..self, roles }
+}
+
+fn have_same_texts(a: Member, b: Member) -> Bool {
+  a.texts_without_name() is some(texts) and b.texts_without_name() == texts
+}
+
+// Whether two names that have the same numbers differ only in their pass.
+fn differ_in_pass(a: Member, b: Member, pass_words: [Text]) -> Bool {
+  if not pass_words.is_empty() {
+    return a.texts_without(pass_words) == b.texts_without(pass_words)
+  }
+
+  have_same_texts(a, b) or have_same_texts(a.beside(b), b.beside(a))
+}
+
+// Joins the groups that differ only in their passes, by the rule for names if there are no words.
+fn join_passes(take groups: List<Group>, pass_words: [Text]) -> List<Group> {
+  var sets = UnionFind.new(), members = List<(Size, Member)>()
   for index, group in groups {
-    if group.has_one_pose() { continue }
-    for member in group.members {
-      stem = stem_of(member.sequence)
-      var keys = List<List<u8>>()
-      Reading { parts: names.parts_of(stem), roles: member.roles }.add_keys(edit keys)
-      for key in take keys {
-        _ = sets.union(index, first_with_key.get_or_insert(key, index))
+    if pass_words.is_empty() and group.has_one_pose() { continue }
+    for member in group.members { members.push((index, member)) }
+  }
+
+  for _, same_numbers in members.group_by(one => one.1.values_without([:frame])) {
+    for at, (first, a) in same_numbers {
+      for (second, b) in same_numbers[..at] {
+        if differ_in_pass(a, b, pass_words) { _ = sets.union(first, second) }
       }
+    }
+  }
+
+  // Passes with names may also differ in their exposures.
+  var first_like = Map<(List<List<u8>>, List<Role>, List<Int?>), Size>()
+  for (index, member) in members {
+    if pass_words.is_empty() and member.texts_without_name() is some(texts) {
+      key = (texts, member.roles, member.values_without([:frame, :exposure]))
+      _ = sets.union(index, first_like.get_or_insert(key, index))
     }
   }
 
@@ -218,18 +298,18 @@ fn join_named_passes(take groups: List<Group>) -> List<Group> {
   var grown = Set<Size>()
   for index, root in roots {
     if root == index { continue }
-    members = groups[index].members.take()
-    groups[root].members.append(members)
+    moved = groups[index].members.take()
+    groups[root].members.append(moved)
     grown.add(root)
   }
 
-  for root in grown { groups[root].outline_again() }
+  for root in grown { groups[root].outline_again(pass_words) }
   groups.retain(group => not group.members.is_empty())
   groups
 }
 
 // Puts the members back in the inventory's order, and a * in place of the words that differ.
-fn Group.outline_again(edit self) {
+fn Group.outline_again(edit self, pass_words: [Text]) {
   @members.sort_by(member => (member.sequence.before[..], member.sequence.after[..]))
   stems = @members.map(member => stem_of(member.sequence))
   readings = List.filled_by(stems.size, index => {
@@ -238,7 +318,8 @@ fn Group.outline_again(edit self) {
 
   (texts, roles) = passes.in_common(readings)
   parts = Parts { texts: texts.map(text => text[..]), numbers: readings[0].parts.numbers }
-  (before, after) = outline(parts, roles, [])
+  (before, after) =
+    outline(if pass_words.is_empty() { parts } else { readings[0].parts }, roles, pass_words)
   @before = before
   @after = after
 }

@@ -58,8 +58,11 @@ data Archive {
   numbers: List<Numbers?>,
 }
 
-// The stems of a take that's being gathered, in order. It `is_joined` if their passes have names.
+// The stems of a take that's being gathered, in order. It `is_joined` if their outlines differ.
 data Group { stems: List<Size>, is_joined: Bool = false }
+
+// Two groups that have a key in common are one take.
+type Keys = List<List<u8>>
 
 // Passes are numbered from 0 or 1, so even if some are lost, the lowest number is below this.
 const first_pass_limit = 10
@@ -280,7 +283,13 @@ fn Archive.reading(self, stem: Size) -> Reading {
 
 // Writes a stem's outline with no padding, and a line feed for the frame. It has none if it has no
 // frame.
-fn Archive.write_key(self, edit key: List<u8>, stem: Size, pass_words: [Text]) {
+fn Archive.write_key(
+  self,
+  edit key: List<u8>,
+  stem: Size,
+  pass_words: [Text],
+  with_exposures: Bool,
+) {
   Numbers { roles, .. } = @numbers[@families[stem]] else return
   text = @stems[stem].text
   var text_start = 0
@@ -288,8 +297,8 @@ fn Archive.write_key(self, edit key: List<u8>, stem: Size, pass_words: [Text]) {
     write_without_passes(edit key, text[text_start..start], pass_words)
     match roles[index] {
       :frame => key.push('\n')
-      :exposure => key.push('*')
-      :other => key.extend(names.unpadded(text[start..end]))
+      :exposure if not with_exposures => key.push('*')
+      :exposure | :other => key.extend(names.unpadded(text[start..end]))
     }
 
     text_start = end
@@ -301,17 +310,22 @@ fn Archive.write_key(self, edit key: List<u8>, stem: Size, pass_words: [Text]) {
 pub fn of(take found: Inventory, hints: Hints) -> Takes {
   archive = Archive.new(found.sequences, hints)
   by_outline = spread.grouped(archive.stems.size, (stem, edit key) => {
-    archive.write_key(edit key, stem, hints.pass_words)
+    archive.write_key(edit key, stem, hints.pass_words, with_exposures: false)
   })
 
   var groups = List<Group>()
-  for stems in take by_outline {
-    if stems.any(stem => archive.has_picture(stem)) { groups.push(Group { stems }) }
-  }
+  for stems in take by_outline { groups.push(Group { stems }) }
 
   // Whole groups are joined, and only now, so that names can't split what numbers put together.
+  if not hints.pass_words.is_empty() {
+    keys = spread.map(groups, group => archive.keys_by_pass_words(group, hints.pass_words))
+    join(edit groups, keys)
+  }
+
+  groups.retain(group => group.stems.any(stem => archive.has_picture(stem)))
   if hints.pass_words.is_empty() and hints.exposure != 0 {
-    groups = archive.join_named_passes(groups)
+    keys = archive.keys_by_pass_names(groups)
+    join(edit groups, keys)
   }
 
   // Shots are left out last, and by whole takes, so that no pass stays while the others move.
@@ -336,17 +350,66 @@ fn Archive.has_one_pose(self, group: Group) -> Bool {
   group.stems.all(stem => are_all_at(@sequences_of(stem), pose))
 }
 
-// Joins the groups that differ only in the names of their passes.
-fn Archive.join_named_passes(self, take groups: List<Group>) -> List<Group> {
-  keys = spread.map(groups, group => {
-    var found = List<List<u8>>()
-    if not @has_one_pose(group) {
-      for stem in group.stems { @reading(stem).add_keys(edit found) }
-    }
+// These keys have all of a name's numbers, since one may be the exposure in only some passes.
+fn Archive.keys_by_pass_words(self, group: Group, pass_words: [Text]) -> Keys {
+  group.stems.map(stem => {
+    var key = List<u8>()
+    @write_key(edit key, stem, pass_words, with_exposures: true)
+    key
+  })
+}
 
-    found
+// Returns each group's keys by the rule for passes with names.
+fn Archive.keys_by_pass_names(self, groups: [Group]) -> List<Keys> {
+  joining = spread.map(groups, group => {
+    if @has_one_pose(group) { List<Size>() } else { group.stems }
   })
 
+  rivals = @rivals_among(@possible_rivals(joining.flatten()))
+  spread.map(joining, stems => {
+    var keys: Keys = []
+    for stem in stems {
+      @reading(stem).add_keys(edit keys, rivals[stem].map(rival => @reading(rival)))
+    }
+
+    keys
+  })
+}
+
+// To save time, this leaves out a stem if all those that have as many numbers are read alike.
+fn Archive.possible_rivals(self, stems: [Size]) -> List<Size> {
+  var first_with_count = Map<Size, Size>(), mixed_counts = Set<Size>()
+  for stem in stems {
+    count = @numbers_of(stem).roles.size
+    first = first_with_count.get_or_insert(count, stem)
+    if @numbers_of(first) != @numbers_of(stem) { mixed_counts.add(count) }
+  }
+
+  stems.filter(stem => mixed_counts.has(@numbers_of(stem).roles.size))
+}
+
+// Where stems may be passes with the same numbers, but aren't all read alike, each gets a list with
+// one of them for each way that they're read. Any other stem's list is empty.
+fn Archive.rivals_among(self, stems: [Size]) -> List<List<Size>> {
+  with_same_numbers = spread.grouped(stems.size, (at, edit key) => {
+    if @reading(stems[at]).loosest_key() is some(found) { key.extend(found) }
+  })
+
+  var rivals = List<List<Size>>.filled(@stems.size, [])
+  for places in with_same_numbers {
+    var ways = List<Size>()
+    for at in places {
+      if ways.all(way => @numbers_of(way) != @numbers_of(stems[at])) { ways.push(stems[at]) }
+    }
+
+    if ways.size == 1 { continue }
+    for at in places { rivals[stems[at]] = ways }
+  }
+
+  rivals
+}
+
+fn join(edit groups: List<Group>, keys: [Keys]) {
   var sets = UnionFind.new(), first_with_key = Map<[u8], Size>()
   first_with_key.reserve(keys.sum(found => found.size))
   for index, found in keys {
@@ -367,17 +430,16 @@ fn Archive.join_named_passes(self, take groups: List<Group>) -> List<Group> {
   for edit group in groups {
     if group.is_joined { group.stems.sort() }
   }
-
-  groups
 }
 
 // Returns a group's take, with room for its sequences.
 fn Archive.empty_take(self, group: Group, pass_words: [Text]) -> Take {
   first = @reading(group.stems[0])
   (before, after) = if group.is_joined {
-    // A * goes in place of the words that differ.
-    (texts, roles) = passes.in_common(group.stems.map(stem => @reading(stem)))
-    outline(Parts { texts: texts.map(text => text[..]), numbers: first.parts.numbers }, roles, [])
+    // A * goes in place of the words that differ, unless the user has said which those are.
+    (starred, roles) = passes.in_common(group.stems.map(stem => @reading(stem)))
+    texts = if pass_words.is_empty() { starred.map(text => text[..]) } else { first.parts.texts }
+    outline(Parts { texts, numbers: first.parts.numbers }, roles, pass_words)
   } else {
     outline(first.parts, first.roles, pass_words)
   }

@@ -87,6 +87,23 @@ test "an unmarked number may be the exposure in just one of the passes" {
   expect outlined("t1_1_key_#.jpg t1_2_fill_#.jpg", Hints { exposure: 2 }) == "t1_*_*_#.jpg=2"
 }
 
+test "a number that's the exposure in one pass has a star in the whole take" {
+  hints = each(Hints {}, Hints { pass_words: ["light", "key"] })
+  expect outlined("t1_key_4k_#.jpg t1_light_04k_#.cr2", hints) == "t1_*_*k_#.*=2"
+  expect is_apart("t1_light_4k_#", each("t1_key_2k_#", "t1_key_4m_#", "t2_key_4k_#"), hints)
+}
+
+test "with the same numbers, only --pass joins a take with one pose, or with no picture" {
+  listed = "t1_light_4k_#.jpg t1_key_4k_0002.jpg t1_rim_4k_#.xmp"
+  expect outlined(listed) == "t1_key_4k_#.jpg=1 t1_light_*k_#.jpg=1"
+  expect outlined(listed, Hints { pass_words: ["light", "key", "rim"] }) == "t1_*_*k_#.*=3"
+}
+
+test "letters that touch a number tell takes apart, unless it's the exposure in both" {
+  expect outlined("t1/day1/#.jpg t2/day2/#.jpg t1/night1/#.jpg")
+    == "t1/day*/#.jpg=1 t1/night1/#.jpg=1 t2/day*/#.jpg=1"
+}
+
 test "a take with one pose joins nothing, and nor does one with no picture" {
   expect outlined("t1_key_#.jpg t1_plate_2.jpg t1_plate_02.cr2") == "t1_key_#.jpg=1 t1_plate_#.*=2"
   expect outlined("t1_X1_2.jpg t1_X2_2.jpg t1_X3_key_#.jpg") == "t1_X*_#.jpg=2 t1_X*_key_#.jpg=1"
@@ -247,6 +264,25 @@ test "the takes match a plain version's" (
   photos = photos_of(named.0, named.1).map(photo => photo.name_at(photo.frame))
   found = inventory_of(names_of(bursts) + odd_names(drawn) + photos)
   for hints in [Hints {}, Hints { pass_words: ["key", "matte"] }, Hints { exposure: 2 }] {
+    expect of(found, hints) == plain_takes.takes_of(found, hints)
+  }
+}
+
+type Few = Int where 0 <= it < 4
+
+test "the takes match a plain version's where passes have different exposures" (
+  drawn: List<(Few, Few, Few, Few)>,
+) {
+  listed = drawn.flat_map(((shot, lead, word, end)) => {
+    stem = ["sh1_", "sh2_", "a1/sh1_", "a2/sh1_"][shot]
+      + ["X1", "X2_", "1_", "1"][lead]
+      + ["light_", "key_", "L", "key"][word]
+      + ["4k", "2k", "04", "4m"][end]
+    List.filled_by(3, frame => "{stem}_{frame}.jpg".into_bytes())
+  })
+
+  found = inventory_of(listed)
+  for hints in [Hints {}, Hints { pass_words: ["key", "light", "l"] }, Hints { exposure: 2 }] {
     expect of(found, hints) == plain_takes.takes_of(found, hints)
   }
 }

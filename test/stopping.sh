@@ -3,6 +3,7 @@
 # Each file holds its first name.
 set -eu
 export LC_ALL=C
+ulimit -c 0  # QUIT would leave a core file in the take.
 
 # This mv does $TROUBLE in place of move number $AT, and $THEN in place of each later one.
 mkdir bin
@@ -43,7 +44,14 @@ after_poses() {
 }
 
 # Runs the script on new files, and sets `pose` to the number of the pose in hand.
-run_script() {
+run_script() { run_with_messages "$@" 2> ../error; }
+
+# The same, with all of its output going to a pipe that nothing reads, as when tee has gone.
+run_unheard() { : > ../error; run_with_messages "$@" >&4 2>&4; }
+mkfifo pipe
+exec 3<> pipe 4> pipe 3<&-
+
+run_with_messages() {
   export AT="$1" TROUBLE="$2" THEN="$3"
   rm -f -- *
   for name in $names; do echo "$name" > "$name"; done
@@ -53,7 +61,7 @@ run_script() {
 
   # A shell can't trap a signal that was ignored when it started.
   code=0
-  PATH="$PWD/../bin:$PATH" env --default-signal $shell ../tidy.sh 2> ../error || code=$?
+  PATH="$PWD/../bin:$PATH" env --default-signal $shell ../tidy.sh || code=$?
 }
 
 expect_stopped() {
@@ -70,6 +78,14 @@ expect_second_run_finishes() {
 
 mkdir take && cd take
 for shell in sh $(command -v bash); do
+  # In the middle of the first pose, the terminal is closed on `sh tidy.sh 2>&1 | tee log`.
+  run_unheard 2 'kill -HUP $PPID $$' move
+  expect_moved 0
+
+  # Or someone presses Ctrl-\ there.
+  run_script 2 'kill -QUIT $PPID $$' move
+  expect_moved 0
+
   at=0
   for moving in $names; do
     at=$((at + 1))

@@ -71,6 +71,13 @@ expect_stopped() {
 
 expect_moved() { [ "$(contents)" = "$(after_poses "$1")" ] || fail "$1 poses should have moved"; }
 
+# Runs the last case again with nothing to read its messages, which should make no difference.
+expect_same_unheard() {
+  heard="$code $(after_poses "$1")"
+  run_unheard "$AT" "$TROUBLE" "$THEN"
+  [ "$code $(contents)" = "$heard" ] || fail "with no reader, it exited with $code and left these"
+}
+
 expect_second_run_finishes() {
   ls | "$PROGRAM" renumber --start 3 2> /dev/null | $shell
   expect_moved 3
@@ -78,32 +85,26 @@ expect_second_run_finishes() {
 
 mkdir take && cd take
 for shell in sh $(command -v bash); do
-  # In the middle of the first pose, the terminal is closed on `sh tidy.sh 2>&1 | tee log`.
-  run_unheard 2 'kill -HUP $PPID $$' move
-  expect_moved 0
-
-  # Or someone presses Ctrl-\ there.
-  run_script 2 'kill -QUIT $PPID $$' move
-  expect_moved 0
-
   at=0
   for moving in $names; do
     at=$((at + 1))
 
     # The move fails, before or after the file has its new name.
-    for trouble in false 'move; false'; do
+    for trouble in false 'move; false' 'echo no room >&2; false'; do
       run_script $at "$trouble" move
       expect_stopped "$moving couldn't be moved\$"
       expect_moved $((pose - 1))
       expect_second_run_finishes
+      expect_same_unheard $((pose - 1))
     done
 
-    for signal in HUP INT TERM; do
+    for signal in HUP INT QUIT PIPE TERM; do
       # The signal reaches only the script, again and again. After the last pose, no work is left.
       run_script $at "kill -$signal \$PPID; move" "kill -$signal \$PPID; move"
       if [ $pose -lt 3 ]; then expect_stopped interrupted; else [ $code -eq 0 ] || fail "$code"; fi
       expect_moved $pose
       expect_second_run_finishes
+      expect_same_unheard $pose
 
       # It reaches mv too, as Ctrl-C does, and comes again as each file is put back.
       for first in : move; do
@@ -111,6 +112,7 @@ for shell in sh $(command -v bash); do
         expect_stopped "$moving couldn't be moved\$"
         expect_moved $((pose - 1))
         expect_second_run_finishes
+        expect_same_unheard $((pose - 1))
       done
     done
 
@@ -119,6 +121,7 @@ for shell in sh $(command -v bash); do
     expect_stopped '.* is in use$'
     expect_moved $((pose - 1))
     grep -q rival -- * || fail "the other program's file was overwritten"
+    expect_same_unheard $((pose - 1))
 
     # No move works any more, so each file that's out of place has to be named.
     run_script $at 'move; false' false

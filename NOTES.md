@@ -11,8 +11,9 @@ None.
 4. Renumbering keeps all exposures of one pose together, whether a number or README.md's rule for
    named passes tells them apart, and keeps the poses in their order.
 5. Renumbering never overwrites a name that's still in use.
-6. A script that's interrupted, or whose move fails, leaves every pose whole, unless it names a file
-   that it couldn't put back, or another program has taken one of the pose's old names.
+6. A script that's interrupted, or whose move fails, leaves every pose whole, wherever its messages
+   go, unless it names a file that it couldn't put back, or another program has taken one of the
+   pose's old names.
 7. The script overwrites nothing, even while it puts files back.
 8. With a shot list, a take ends up on exactly its listed frames, or isn't touched.
 9. check reports every listed frame, pass and take that I lack, and none that I have. `no pass`

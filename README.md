@@ -53,12 +53,12 @@ A range with no step gives up neither end, so `1-4,6,8,10` stays as it is. Worki
 each range is as long as it can be, so `1,3,5,7,10,13,16` is written as `1-7x2,10,13,16`.
 
 ### If the script stops
-It stops if a file has gone, a name has come into use, a move fails, or it gets HUP, INT or TERM.
-The pose in hand is then wholly moved or wholly put back, and no later pose moves. If work is left,
-it prints `stopped: ` and the reason, and exits with 1. Move back by hand any file that it says it
-couldn't put back. Then list the files and renumber again, with the same options, to finish the job.
-A take with few poses may be read differently by then, so if its heading has changed or gone, give
-`--frame`.
+It stops if a file has gone, a name has come into use, a move fails, or it gets HUP, INT, QUIT, PIPE
+or TERM. The pose in hand is then wholly moved or wholly put back, even if nothing reads the
+script's messages, and no later pose moves. If work is left, it prints `stopped: ` and the reason,
+and exits with 1. Move back by hand any file that it says it couldn't put back. Then list the files
+and renumber again, with the same options, to finish the job. A take with few poses may be read
+differently by then, so if its heading has changed or gone, give `--frame`.
 
 KILL or a power cut can still leave one pose half moved, with no message. So can another program
 that takes one of the pose's old names just before a move fails.

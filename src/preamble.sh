@@ -22,7 +22,7 @@ move_each() {
 }
 
 put_back() {
-  trap '' HUP INT TERM
+  trap '' HUP INT QUIT PIPE TERM
   while [ $# -gt 0 ]; do
     [ -e "$1" ] || mv -n -- "$2" "$1" || why="$why, and $2 couldn't be put back"
     shift 2
@@ -30,7 +30,7 @@ put_back() {
 }
 
 interrupted=
-trap 'interrupted=yes' HUP INT TERM
+trap 'interrupted=yes' HUP INT QUIT PIPE TERM
 
 move_pose() {
   [ -z "$interrupted" ] || stop "interrupted"

@@ -833,3 +833,43 @@ test "renumber gives each way that a take differs from its line, and each unfit 
     }
   })
 }
+
+test "each episode is a take of its own, but e may still mark an exposure" with scenarios {
+  input = frames_of([
+    ("E1/sh020_#.jpg", [1, 2, 3]),
+    ("E2/sh020_#.jpg", [1, 2]),
+    ("s01e01_sh010_t01_X1_#.jpg", [1, 2, 3, 4]),
+    ("s01e02_sh010_t01_X1_#.jpg", [1, 3]),
+    ("sh030/e01/sh030_#.jpg", [1, 2, 3]),
+    ("sh030/e02/sh030_#.jpg", [1, 2]),
+  ])
+  with_tool(() => {
+    expect run_command("check", input) == CommandResult {
+      exit_code: 1,
+      stdout: """
+        incomplete: E2/sh020_[0003].jpg
+        missing: s01e02_sh010_t01_X*_[0002].jpg
+        incomplete: sh030/e02/sh030_[0003].jpg
+
+        """,
+      stderr: "3 problems in 4 takes\n",
+    }
+  })
+}
+
+test "a shot list puts one episode on twos, and leaves the other" with scenarios {
+  input = frames_of([("E01_sh010_X1_#.jpg", [1, 2, 3]), ("E02_sh010_X1_#.jpg", [1, 2, 3])])
+  with_tool(() => {
+    expect run_with_shots("renumber", "E01_sh010 1-3\nE02_sh010 1-6x2\n", input) == CommandResult {
+      stdout: script.preamble.utf8_lossy()
+        + "\n# E02_sh010_X*_#.jpg\n"
+        + "move_pose 'E02_sh010_X1_0003.jpg' 'E02_sh010_X1_0005.jpg'\n"
+        + "move_pose 'E02_sh010_X1_0002.jpg' 'E02_sh010_X1_0003.jpg'\n",
+      stderr: "2 files to rename in 2 takes\n",
+    }
+  })
+}
+
+test "--exposure can say that what looks like an episode is an exposure" with scenarios {
+  with_tool(() => expect_one_take("--exposure 3", "E01/sh010_#.jpg", "E02/sh010_#.jpg"))
+}

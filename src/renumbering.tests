@@ -303,7 +303,7 @@ test "a pass that --pass names moves with its take, however few its poses" (
 // S is the shot and N the pass's name. A and B are numbers that might be taken for exposures.
 const numbered_layouts: List<Text> = [
   "shS/dayA/N_Bk_#", "shS_N_AxB_#", "shS_XAN_Bk_#", "dayA/shS_rB_N_#", "A/shS_N_B_#",
-  "shS_#_N_Ak_B",
+  "shS_#_N_Ak_B", "EA_shS_N_Bk_#", "t1_e_A_shS_N_B_#",
 ]
 
 table Lighting | word: Str {

@@ -37,9 +37,10 @@ None.
   number. The summary counts both.
 - Such a number is a frame after all if it's set apart and has ten values, as in light_01 to
   light_10, or with `--frame`, `--exposure`, or a `--pass` for its word.
-- `--exposure` doesn't turn a shot's, a take's or a version's number into a frame.
+- `--exposure` doesn't turn a shot's, a take's, a version's or an episode's number into a frame.
 - If `--exposure` picks the number that looked like the frame, the next best is the frame, but never
   a shot's or a take's. Names with no other number are left out.
+- For an episode, sh marks a shot even straight after a digit, so e01sh010 has one.
 - Each kind of picture in a take, such as .cr2 and .jpg, is checked as a pass. Other files in the
   take aren't checked, but they move with their pose, and one with no picture keeps a pose of its
   own.

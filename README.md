@@ -118,6 +118,13 @@ ten values, or with `--frame` or a `--pass` for its word, or if another pass of 
 also the last number with none of these words that varies and does go below 10. A number that varies
 and always repeats an exposure, as a folder's may, counts too, unless a shot or take word marks it.
 
+**Episodes.** The word e counts just as ep does if its number has at least two digits in all of the
+names judged together, and comes before the path's first number, other than the frame, that sh or
+shot marks. So s01e01_sh010 and s01e02_sh010 are two takes, but e is an exposure in E1/sh010 and in
+sh010/e01/sh010. That's a guess. If E01/sh010_0001.jpg and E02/sh010_0001.jpg are exposures, they're
+renumbered separately until you give `--exposure 3`. Episodes with one digit, or with no such shot,
+are one take until `--exposure` picks the real exposure, or is 0.
+
 **A take** is the files that differ only in frame, exposure, padding and extension, and in the name
 of their pass, as below.
 

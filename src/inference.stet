@@ -4,7 +4,7 @@
 // answer, so that a raw file and its preview can't disagree.
 import ./names { Mark }
 import ./notation { Sequence }
-import ./runs { Numeral, numeral_of }
+import ./runs { Frame, Numeral, Width, numeral_of }
 
 // A studio has fewer lighting passes than this, so a number with this many values could well be
 // the frame. Counting no higher keeps 500 shots from outweighing the 100 frames that each has.
@@ -21,11 +21,15 @@ type Candidate {
   mark: Mark,
   is_apart: Bool,             // A separator comes before it.
   is_exposure: Bool = false,  // The user has said so.
+  may_be_episode: Bool = false,
+  fewest_digits: Width = runs.max_digits,
   seen: [Numeral; many] = [0; many],
   variety: Size = 0,
 }
 
-fn Candidate.add(edit self, numeral: Numeral) {
+fn Candidate.add(edit self, value: Frame, digits: Width) {
+  @fewest_digits = min(@fewest_digits, digits)
+  numeral = numeral_of(value, digits)
   if @variety == many or @seen[..@variety].has(numeral) { return }
   @seen[@variety] = numeral
   @variety += 1
@@ -35,6 +39,8 @@ fn Candidate.add(edit self, numeral: Numeral) {
 fn Candidate.is_spoken_for(self) -> Bool {
   @mark is not :unmarked and (@variety < many or not @is_apart)
 }
+
+fn Candidate.is_scene(self) -> Bool { @mark is :scene or (@may_be_episode and @fewest_digits >= 2) }
 
 // What has been seen of one family's names. The candidates are its numbers from `first` on.
 pub type Census { pub readonly number_count: Size, first: Size, candidates: List<Candidate> }
@@ -56,6 +62,11 @@ pub fn Census.new(stem: [u8], chosen: Position?, exposure: ExposurePosition? = n
 
   if exposure is some(from_end) and edit candidates.get(candidates.size - from_end) is some(one) {
     one.is_exposure = true
+
+    // An episode only differs from an exposure when the next best has to be the frame.
+    episodes = names.possible_episodes(stem, frame: none)
+    first = number_count - candidates.size
+    for index, edit other in candidates { other.may_be_episode = episodes.has(first + index) }
   }
 
   position = chosen
@@ -79,7 +90,7 @@ fn Census.add_text(edit self, text: [u8], skipped: Size) -> ignorable Size {
   var count = skipped
   names.each_number(text, (_, start, end) => {
     if edit @candidates.get(count - @first) is some(candidate) {
-      candidate.add(numeral_of(runs.value_of(text[start..end]), end - start))
+      candidate.add(runs.value_of(text[start..end]), end - start)
     }
 
     count += 1
@@ -90,14 +101,15 @@ fn Census.add_text(edit self, text: [u8], skipped: Size) -> ignorable Size {
 
 pub fn Census.add_name(edit self, name: [u8]) { @add_text(name, 0) }
 
-// A sequence with no runs stands for the name in its `before`.
+// A sequence with no runs stands for the name in its `before`. Only the first few frames are read,
+// so they should all have the same number of digits, as a tally's do.
 pub fn Census.add_sequence(edit self, sequence: Sequence) {
   number = @add_text(sequence.before, 0)
   @add_text(sequence.after, number + 1)
   edit candidate = @candidates.get(number - @first) else return
   for run in sequence.runs.first_items(many) {
     for frame in run.first..=min(run.last, run.first + many) {
-      candidate.add(numeral_of(frame, max(run.width, runs.digit_count(frame))))
+      candidate.add(frame, max(run.width, runs.digit_count(frame)))
     }
   }
 }
@@ -120,6 +132,6 @@ pub fn Census.frame(self) -> Size? {
   if not @candidates[best].is_exposure { return @first + best }
 
   // The user may have meant other names, so a shot or a take doesn't step in.
-  next = try @likeliest(one => not one.is_exposure and one.mark is not :scene)
+  next = try @likeliest(one => not one.is_exposure and not one.is_scene())
   @first + next
 }

@@ -874,18 +874,19 @@ test "--exposure can say that what looks like an episode is an exposure" with sc
   with_tool(() => expect_one_take("--exposure 3", "E01/sh010_#.jpg", "E02/sh010_#.jpg"))
 }
 
-// W is a word, and E its number. N is the pass's name.
-table EpisodeLayout | text: Str            | is_before_shot: Bool {
-  season            | "s01WE_sh010_N_#"    | true
-  folders           | "W_E/N/Shot-7/#"     | true
-  touching          | "WEsh010_N_#"        | true
-  after_take        | "t1_N_W_E_SH010_#"   | true
-  repeated          | "E/WE_sh010_N_#"     | true
-  after_frame       | "shot_#_WE_sh010_N"  | true
-  no_frame          | "N/WE_sh010"         | true
-  after_shot        | "sh010/WE/sh010_N_#" | false
-  shot_is_frame     | "WE_N_shot_#"        | false
-  no_shot           | "WE_sc010_fish7_N_#" | false
+// W is a word, and E its number. N is the pass's name. A frame doesn't count as the shot, so the
+// options under `unless`, which change the frame, give the opposite of `is_before_shot`.
+table EpisodeLayout | text: Str            | is_before_shot: Bool | unless: Str {
+  season            | "s01WE_sh010_N_#"    | true                 | "--frame 2"
+  folders           | "W_E/N/Shot-7/#"     | true                 | ""
+  touching          | "WEsh010_N_#"        | true                 | "--frame 2"
+  after_take        | "t1_N_W_E_SH010_#"   | true                 | "--frame 2"
+  repeated          | "E/WE_sh010_N_#"     | true                 | "--frame 2"
+  after_frame       | "shot_#_WE_sh010_N"  | true                 | "--frame 2"
+  no_frame          | "N/WE_sh010"         | true                 | ""
+  after_shot        | "sh010/WE/sh010_N_#" | false                | ""
+  shot_is_frame     | "WE_N_shot_#"        | false                | "--frame 2,--exposure 1"
+  no_shot           | "WE_sc010_fish7_N_#" | false                | ""
 }
 
 data Episode { number: Number, width: Place, lost_frame: Number }
@@ -906,9 +907,10 @@ test "e counts as ep does if it has two digits and comes before the shot, or els
   input = episodes.map(episode => episode.listing(layout)).join("\n")
   has_two_digits = episodes.all(episode => episode.width == 2 or episode.number >= 10)
   word = if is_capital { "E" } else { "e" }
-  twin = if layout.is_before_shot and has_two_digits { "EP" } else { "EX" }
   with_tool(() => {
     for options in ["", "--exposure 0", "--exposure 1", "--exposure 3", "--frame 2", "--pass fox"] {
+      is_opposite = options != "" and layout.unless.contains(options)
+      twin = if has_two_digits and layout.is_before_shot != is_opposite { "EP" } else { "EX" }
       expected = run_command("check {options}", input.replace("W", twin))
       expect run_command("check {options}", input.replace("W", word))
         == CommandResult { ..expected, stdout: expected.stdout.replace(twin, word) }

@@ -59,6 +59,22 @@ pub fn mark_after(text: [u8]) -> Mark {
   if scene_codes.has(code) { :scene } else { :unmarked }
 }
 
+// Returns the numbers that e marks before the first one, other than the frame, that sh or shot
+// does. If such a number never has just one digit, it's an episode, and so a scene and not an
+// exposure.
+pub fn possible_episodes(stem: [u8], frame: Size?) -> Set<Size> {
+  var found = Set<Size>(), has_shot = false, text_start = 0
+  each_number(stem, (index, start, end) => {
+    if has_shot { return }
+    word = cut_last_word(stem[text_start..start]).1
+    if word.equals_no_case_ascii("e") { found.add(index) }
+    has_shot = index != frame and ["sh", "shot"].any(known => word.equals_no_case_ascii(known))
+    text_start = end
+  })
+
+  if has_shot { found } else { Set() }
+}
+
 // The name of a pass may have letters of any alphabet.
 pub fn is_word_byte(byte: u8) -> Bool { byte.is_letter() or byte >= 0x80 }
 

@@ -1,11 +1,15 @@
 // The rule for lighting passes that have names, such as beauty and matte. README.md states it.
-import ./names { Parts, is_word_byte }
+import ./names { Mark, Parts, is_word_byte }
 
 // What one of a name's numbers counts.
 pub type Role = frame | exposure | other
 
-// A name without its extension, and the role of each of its numbers.
-pub data Reading { parts: Parts, roles: [Role] }
+// A name without its extension, the role of each of its numbers, and which of them are episodes.
+pub data Reading { parts: Parts, roles: [Role], episodes: read Set<Size> }
+
+fn Reading.mark(self, index: Size) -> Mark {
+  if @episodes.has(index) { :scene } else { names.mark_after(@parts.texts[index]) }
+}
 
 // A pass's name can follow a number that one of these marks, or that an exposure word does.
 const opening_words: List<Text> = ["sh", "shot", "t", "tk", "take"]
@@ -19,7 +23,7 @@ fn Reading.opening_number(self) -> Size? {
     follows_digit = if rest.last() is some(byte) { byte.is_digit() } else { index > 0 }
     if role is :frame or follows_digit { continue }
     if opening_codes.has(names.code_of(word)) { return index }
-    if names.mark_after(text) is :exposure { return index }
+    if @mark(index) is :exposure { return index }
   }
 
   none
@@ -43,11 +47,13 @@ fn Reading.kept_end(self, index: Size) -> [u8] {
   // In the name of a pass, the letters of any alphabet make one word, as in 影s.
   (rest, word) = names.cut_last_word(text)
   is_whole = not (rest.last() is some(byte) and is_word_byte(byte))
-  if is_whole and names.mark_after(text) is :scene { word } else { [] }
+  if is_whole and @mark(index) is :scene { word } else { [] }
 }
 
-// Returns all that tells this take from others. Line feeds divide it, since no name has one.
-fn Reading.key(self, opening: Size, with_exposures: Bool) -> List<u8> {
+// Returns all that tells this take from others. Line feeds divide it, since no name has one. It's
+// none if the rule doesn't apply.
+fn Reading.key(self, with_exposures: Bool) -> List<u8>? {
+  opening = try @opening_number()
   var key = List<u8>()
   key.reserve(@parts.texts.sum(text => text.size + 8))
   for index, text in @parts.texts {
@@ -76,9 +82,9 @@ fn Reading.key(self, opening: Size, with_exposures: Bool) -> List<u8> {
 // Returns a key that's the same for names that have the same numbers, and would be passes of one
 // take if all of those were exposures.
 pub fn Reading.loosest_key(self) -> List<u8>? {
-  opening = try @opening_number()
   roles = @roles.map(role => if role is :frame { role } else { Role.exposure })
-  Reading { ..self, roles }.key(opening, with_exposures: true)
+  episodes = Set<Size>()
+  Reading { parts: @parts, roles, episodes }.key(with_exposures: true)
 }
 
 // Two names that have a key in common are passes of one take.
@@ -86,24 +92,24 @@ pub fn Reading.loosest_key(self) -> List<u8>? {
 // A number may be the exposure in one pass and not in another, as in light_4k and matte_4k. So if
 // the names with this one's loosest key aren't all read alike, `rivals` has each way that they are.
 pub fn Reading.add_keys(self, edit keys: List<List<u8>>, rivals: [Reading]) {
-  opening = @opening_number() else return
-  key = @key(opening, with_exposures: false)
+  key = @key(with_exposures: false) else return
 
   // The names of one take mostly have the same key without their exposures.
   if keys.first() != key { keys.push(key) }
-  if rivals.is_empty() { return }
-  keys.push(@key(opening, with_exposures: true))
-  for rival in rivals { keys.push(@key_beside(rival, opening)) }
+  if not rivals.is_empty() and @key(with_exposures: true) is some(whole) { keys.push(whole) }
+  keys.append(rivals.filter_map(rival => @key_beside(rival)))
 }
 
 // Returns the key that a name has if only the exposures that it shares with `rival` count. It ends
 // with those roles, so that a third name can't decide whether two others match.
-fn Reading.key_beside(self, rival: Reading, opening: Size) -> List<u8> {
+fn Reading.key_beside(self, rival: Reading) -> List<u8>? {
   roles = List.filled_by(@roles.size, index => {
     if @roles[index] == rival.roles[index] { @roles[index] } else { Role.other }
   })
 
-  Reading { ..self, roles }.key(opening, with_exposures: true) + roles.map(role => u8(Int(role)))
+  episodes = @episodes.union(rival.episodes)
+  key = try Reading { parts: @parts, roles, episodes }.key(with_exposures: true)
+  key + roles.map(role => u8(Int(role)))
 }
 
 // Returns the texts of a take's names, with * for the words that differ, and their numbers' roles.

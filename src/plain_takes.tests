@@ -2,7 +2,7 @@
 import graph { UnionFind }
 import ./inference { ExposurePosition }
 import ./inventory { Inventory }
-import ./names { Parts, without_padding }
+import ./names { Mark, Parts, without_padding }
 import ./notation { Sequence }
 import ./passes { Reading, Role }
 import ./runs { value_of }
@@ -10,7 +10,7 @@ import ./takes { Hints, Take, Takes }
 
 type Roles = List<Role>
 
-data Member { sequence: Sequence, roles: Roles, is_shot: Bool }
+data Member { sequence: Sequence, roles: Roles, episodes: Set<Size>, is_shot: Bool }
 
 // A take that's being gathered. Its `after` has no extension yet.
 data Group { before: List<u8>, after: List<u8>, members: List<Member> }
@@ -20,12 +20,12 @@ const first_pass_limit = 10
 
 // Returns which number tells the passes of a family apart. Without a word to go by, it's better to
 // mistake a take for a pass than the other way around, since that can't split a pose.
-fn pass_counter(family: [Parts], frame: Size) -> Size? {
+fn pass_counter(family: [Parts], marks: [Mark], frame: Size) -> Size? {
   var guess: Size? = none
   for number in reverse 0..family[0].numbers.size {
     if number == frame { continue }
     if family.all(parts => value_of(parts.numbers[number]) >= first_pass_limit) { continue }
-    match names.mark_after(family[0].texts[number]) {
+    match marks[number] {
       :exposure => return number
       :unmarked => if guess is none and varies(family, number) { guess = number }
       :scene => {}
@@ -40,15 +40,15 @@ fn varies(family: [Parts], number: Size) -> Bool {
 }
 
 // Returns what each number of a family counts.
-fn roles_of(family: [Parts], frame: Size, chosen: ExposurePosition?) -> List<Role> {
+fn roles_of(family: [Parts], marks: [Mark], frame: Size, chosen: ExposurePosition?) -> List<Role> {
   count = family[0].numbers.size
   counter = match chosen {
     some(position) => if 1 <= position <= count { count - position } else { none }
-    none => pass_counter(family, frame)
+    none => pass_counter(family, marks, frame)
   }
 
   exposures = List.filled_by(count, number => number).filter(number => {
-    is_marked = names.mark_after(family[0].texts[number]) is :exposure
+    is_marked = marks[number] is :exposure
     number != frame and (number == counter or (is_marked and chosen is none))
   })
 
@@ -57,11 +57,9 @@ fn roles_of(family: [Parts], frame: Size, chosen: ExposurePosition?) -> List<Rol
     if exposures.has(number) { return Role.exposure }
 
     // A pass's folder often repeats one of its numbers.
-    is_repeat = names.mark_after(family[0].texts[number]) is not :scene
-      and varies(family, number)
-      and exposures.any(known => {
-        family.all(parts => value_of(parts.numbers[number]) == value_of(parts.numbers[known]))
-      })
+    is_repeat = marks[number] is not :scene and varies(family, number) and exposures.any(known => {
+      family.all(parts => value_of(parts.numbers[number]) == value_of(parts.numbers[known]))
+    })
 
     if is_repeat { Role.exposure } else { Role.other }
   })
@@ -102,8 +100,7 @@ fn counts_passes(family: [Sequence], hints: Hints) -> Bool {
     or hints.exposure is not none
     or hints.pass_words.any(known => word.equals_no_case_ascii(known))
     or (variety >= 10 and names.ends_with_separator(before))
-  names.mark_after(before) is :exposure
-    and all.all(run => run.width <= 2 and run.last < 100 and run.first < first_pass_limit)
+  all.all(run => run.width <= 2 and run.last < 100 and run.first < first_pass_limit)
     and not is_frame
 }
 
@@ -111,8 +108,6 @@ fn counts_passes(family: [Sequence], hints: Hints) -> Bool {
 fn counts_shots(family: [Sequence], hints: Hints) -> Bool {
   before = family[0].before
   word = names.cut_last_word(before).1
-  if names.mark_after(before) is not :scene { return false }
-
   var numbers = List<Text>()
   for run in family.flat_map(sequence => sequence.runs) {
     for value in run.first..=run.last { numbers.push(value.zero_pad(run.width)) }
@@ -129,7 +124,29 @@ fn stem_of(sequence: Sequence) -> List<u8> {
   concat([sequence.before, "0", names.cut_extension(sequence.after).0])
 }
 
-data Outline { before: List<u8>, after: List<u8>, roles: Roles, is_shot: Bool }
+// Whether e marks this number of a family, and counts as ep does.
+fn is_episode(family: [Sequence], number: Size, frame: Size) -> Bool {
+  stem = stem_of(family[0])
+  words =
+    names.parts_of(stem).texts.map(text => names.cut_last_word(text).1.utf8_lossy().lower_ascii())
+  shot = List.filled_by(words.size - 1, at => at != frame and words[at] is "sh" | "shot").find(true)
+  if words[number] != "e" or number >= (shot else 0) { return false }
+
+  var has_two_digits = true
+  for sequence in family {
+    sequence.each_name(name => {
+      if names.parts_of(name).numbers[number].size < 2 { has_two_digits = false }
+    })
+  }
+
+  has_two_digits
+}
+
+fn mark_of(text: [u8], marks_episode: Bool) -> Mark {
+  if marks_episode { names.mark_after("ep") } else { names.mark_after(text) }
+}
+
+data Outline { before: List<u8>, after: List<u8>, roles: Roles, episodes: Set<Size>, is_shot: Bool }
 
 // Returns each sequence's outline, or none if its family's numbers are passes.
 fn outlines(sequences: [Sequence], hints: Hints) -> List<Outline?> {
@@ -141,14 +158,18 @@ fn outlines(sequences: [Sequence], hints: Hints) -> List<Outline?> {
 
   var found = List<Outline?>.filled(sequences.size, none)
   for _, members in families {
-    if counts_passes(members.map(member => sequences[member]), hints) { continue }
+    related = members.map(member => sequences[member])
     family = members.map(member => names.parts_of(stems[member]))
-    frame = names.parts_of(sequences[members[0]].before).numbers.size
-    roles = roles_of(family, frame, hints.exposure)
-    is_shot = counts_shots(members.map(member => sequences[member]), hints)
+    frame = names.parts_of(related[0].before).numbers.size
+    numbers = List.filled_by(family[0].numbers.size, at => Size(at))
+    episodes = Set.of(numbers.filter(at => is_episode(related, at, frame)))
+    marks = numbers.map(at => mark_of(family[0].texts[at], episodes.has(at)))
+    if marks[frame] is :exposure and counts_passes(related, hints) { continue }
+    roles = roles_of(family, marks, frame, hints.exposure)
+    is_shot = marks[frame] is :scene and counts_shots(related, hints)
     for index, member in members {
       (before, after) = outline(family[index], roles, hints.pass_words)
-      found[member] = Outline { before, after, roles, is_shot }
+      found[member] = Outline { before, after, roles, episodes, is_shot }
     }
   }
 
@@ -159,14 +180,14 @@ pub fn takes_of(take found: Inventory, hints: Hints) -> Takes {
   var by_outline = Map<(List<u8>, List<u8>), Group>(), other_file_count = found.loose.size
   outlined = outlines(found.sequences, hints)
   for index, sequence in take found.sequences {
-    Outline { before, after, roles, is_shot } = outlined[index] else {
+    Outline { before, after, roles, episodes, is_shot } = outlined[index] else {
       other_file_count += sequence.file_count()
       continue
     }
 
     key = (without_padding(before), without_padding(after))
     edit group = by_outline.get_or_insert_by(key, () => Group { before, after, members: [] })
-    group.members.push(Member { sequence, roles, is_shot })
+    group.members.push(Member { sequence, roles, episodes, is_shot })
   }
 
   var all = by_outline.values()
@@ -226,9 +247,10 @@ fn Member.texts_without_name(self) -> List<List<u8>>? {
   var texts = List<List<u8>>(), is_open = false
   for at, text in names.parts_of(stem).texts {
     (rest, word) = names.cut_last_word(text)
+    mark = mark_of(text, @episodes.has(at))
     if not is_open {
       texts.push(text)
-      is_marked = names.mark_after(text) is :exposure
+      is_marked = mark is :exposure
         or "sh shot t tk take".words().any(known => word.equals_no_case_ascii(known))
       follows_digit = rest.last().map(byte => byte.is_digit()) else (at > 0)
       is_open = is_marked and not follows_digit and @roles.get(at) is some(:exposure | :other)
@@ -239,7 +261,7 @@ fn Member.texts_without_name(self) -> List<List<u8>>? {
     start = if @roles[at - 1] is :other { words.first() else [] } else { [] }
     var end = if @roles.get(at) is some(:other) { words.last() else [] } else { [] }
     is_whole = not rest.last_items(1).any(names.is_word_byte)
-    if at < @roles.size and names.mark_after(text) is :scene and is_whole { end = word }
+    if at < @roles.size and mark is :scene and is_whole { end = word }
     texts.push(concat([start, "*", end]))
   }
 
@@ -252,7 +274,7 @@ fn Member.beside(self, other: Member) -> Member {
     if other.roles[at] is :other { Role.other } else { @roles[at] }
   })
 
-  Member { ..self, roles }
+  Member { ..self, roles, episodes: @episodes.union(other.episodes) }
 }
 
 fn have_same_texts(a: Member, b: Member) -> Bool {
@@ -313,7 +335,8 @@ fn Group.outline_again(edit self, pass_words: [Text]) {
   @members.sort_by(member => (member.sequence.before[..], member.sequence.after[..]))
   stems = @members.map(member => stem_of(member.sequence))
   readings = List.filled_by(stems.size, index => {
-    Reading { parts: names.parts_of(stems[index]), roles: @members[index].roles }
+    member = @members[index]
+    Reading { parts: names.parts_of(stems[index]), roles: member.roles, episodes: member.episodes }
   })
 
   (texts, roles) = passes.in_common(readings)

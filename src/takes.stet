@@ -46,8 +46,9 @@ pub data Takes { takes: List<Take>, other_file_count: Size }
 // is their name without it, and with 0 for the frame.
 data Stem { first: Size, end: Size, text: List<u8> }
 
-// What each of a family's numbers counts, and whether its frame looks like a shot's number.
-data Numbers { roles: List<Role>, counts_shots: Bool }
+// What each of a family's numbers counts, which of them are episodes, and whether its frame looks
+// like a shot's number.
+data Numbers { roles: List<Role>, episodes: Set<Size>, counts_shots: Bool }
 
 // The inventory's sequences, and what's known of them. Each stem has one of the families, and each
 // family has its `numbers`, unless its frames are passes.
@@ -155,7 +156,6 @@ fn outline(parts: Parts, roles: [Role], pass_words: [Text]) -> (List<u8>, List<u
 // name of a pass, so it's a frame after all if the user says so, or if it varies as one does.
 fn counts_passes(sequences: [Sequence], stems: [Stem], members: [Size], hints: Hints) -> Bool {
   before = sequences[stems[members[0]].first].before
-  if names.mark_after(before) is not :exposure { return false }
   if hints.frame is not none or hints.exposure is not none { return false }
   if is_pass_word(names.cut_last_word(before).1, hints.pass_words) { return false }
 
@@ -219,10 +219,27 @@ fn have_one_stem(a: Sequence, b: Sequence) -> Bool {
   a.before == b.before and names.cut_extension(a.after).0 == names.cut_extension(b.after).0
 }
 
+// Returns the numbers of a family for which e counts as ep does.
+fn episodes_of(sequences: [Sequence], stems: [Stem], members: [Size], frame: Size) -> Set<Size> {
+  var episodes = names.possible_episodes(stems[members[0]].text, frame)
+  for member in members {
+    if episodes.is_empty() { break }
+    names.each_number(stems[member].text, (index, start, end) => {
+      if index != frame and end - start == 1 { _ = episodes.swap_remove(index) }
+    })
+  }
+
+  // A stem hasn't the frame's own digits.
+  if episodes.has(frame)
+      and runs_of(sequences, stems, members).any(run => run.width == 1 and run.first < 10) {
+    _ = episodes.swap_remove(frame)
+  }
+
+  episodes
+}
+
 // Returns none if the only number that could be a frame is a pass.
 fn family_numbers(sequences: [Sequence], stems: [Stem], members: [Size], hints: Hints) -> Numbers? {
-  if counts_passes(sequences, stems, members, hints) { return none }
-
   first = stems[members[0]]
   var marks = List<Mark>(), frame = 0, text_start = 0
   names.each_number(first.text, (index, start, end) => {
@@ -230,6 +247,10 @@ fn family_numbers(sequences: [Sequence], stems: [Stem], members: [Size], hints: 
     if start == sequences[first.first].before.size { frame = index }
     text_start = end
   })
+
+  episodes = episodes_of(sequences, stems, members, frame)
+  for number in episodes { marks[number] = :scene }
+  if marks[frame] is :exposure and counts_passes(sequences, stems, members, hints) { return none }
 
   family = spread.map(members, member => {
     text = stems[member].text
@@ -240,6 +261,7 @@ fn family_numbers(sequences: [Sequence], stems: [Stem], members: [Size], hints: 
 
   Numbers {
     roles: roles_of(family, marks, frame, hints.exposure),
+    episodes,
     counts_shots: marks[frame] is :scene and counts_shots(sequences, stems, members, hints),
   }
 }
@@ -278,7 +300,8 @@ fn Archive.has_only_shots(self, group: Group) -> Bool {
 }
 
 fn Archive.reading(self, stem: Size) -> Reading {
-  Reading { parts: names.parts_of(@stems[stem].text), roles: @numbers_of(stem).roles }
+  Numbers { roles, episodes, .. } = @numbers_of(stem)
+  Reading { parts: names.parts_of(@stems[stem].text), roles, episodes }
 }
 
 // Writes a stem's outline with no padding, and a line feed for the frame. It has none if it has no

@@ -272,9 +272,16 @@ type Few = Int where 0 <= it < 4
 
 test "the takes match a plain version's where passes have different exposures" (
   drawn: List<(Few, Few, Few, Few)>,
+  layout: Few,
 ) {
+  shots = [
+    ["sh1_", "sh2_", "a1/sh1_", "a2/sh1_"],
+    ["e01_sh1_", "e1_sh1_", "e02_sh1_", "e01_a_sh1_"],
+    ["t1_E_01_sh1_", "t1_E_1_sh1_", "t1_E_02_sh1_", "t1_a_01_sh1_"],
+    ["e01sh1_", "e1sh1_", "e01_", "e02_"],
+  ][layout]
   listed = drawn.flat_map(((shot, lead, word, end)) => {
-    stem = ["sh1_", "sh2_", "a1/sh1_", "a2/sh1_"][shot]
+    stem = shots[shot]
       + ["X1", "X2_", "1_", "1"][lead]
       + ["light_", "key_", "L", "key"][word]
       + ["4k", "2k", "04", "4m"][end]

@@ -917,3 +917,37 @@ test "e counts as ep does if it has two digits and comes before the shot, or els
     }
   })
 }
+
+// Lists each of the frames with each of the numbers, which goes in place of N with two digits.
+fn grid_of(pattern: Str, frames: List<Int>, numbers: [Int]) -> Text {
+  numbers.map(number => frames_of([(pattern.replace("N", number.zero_pad(2)), frames)])).join("\n")
+}
+
+fn one_to(last: Size) -> List<Int> { List.filled_by(last, index => index + 1) }
+
+test "a tenth light doesn't hide a lost pose, though lights alone are still frames" with scenarios {
+  lights = grid_of("sh010_#_light_N.jpg", one_to(11).filter(frame => frame != 5), one_to(10))
+  frames = grid_of("fox_#_light_N.jpg", [1080], one_to(11).filter(frame => frame != 4))
+  with_tool(() => {
+    expect run_command("check", "{frames}\n{lights}") == CommandResult {
+      exit_code: 1,
+      stdout: "missing: fox_1080_light_[04].jpg\nmissing: sh010_[0005]_light_*.jpg\n",
+      stderr: "2 problems in 2 takes\n",
+    }
+
+    expect run_command("ranges", lights).stdout.lines()[0]
+      == "sh010_[0001-0004,0006-0011]_light_01.jpg"
+    expect run_command("ranges --frame 1", lights).stdout.lines()[0]
+      == "sh010_0001_light_[01-10].jpg"
+  })
+}
+
+test "a tenth take isn't renumbered" with scenarios {
+  with_tool(() => {
+    expect run_command("renumber", grid_of("sh010_#_take_N.jpg", one_to(10), one_to(9) + [12]))
+      == CommandResult {
+        stdout: script.preamble.utf8_lossy(),
+        stderr: "0 files to rename in 10 takes\n",
+      }
+  })
+}

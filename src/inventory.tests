@@ -88,22 +88,35 @@ fn plain_tokens(text: [u8]) -> List<List<u8>> {
 
 fn is_number(token: [u8]) -> Bool { token[0].is_digit() and token.size <= 18 }
 
-fn plain_is_spoken_for(before: [u8], variety: Int) -> Bool {
+// Whether a word marks the number, unless that's set apart and `is_like_a_frame`.
+fn plain_is_spoken_for(before: [u8], is_like_a_frame: Bool) -> Bool {
   has_gap = before.size > 0 and "_-. ".bytes.has(before[before.size - 1])
   word = before[..before.size - Int(has_gap)].split_where(c => not c.is_letter()).last() else []
   known =
     "s sc scene seq sq sh shot t tk take v ver version ep cam x e ex exp exposure l light pass"
-  known.words().any(one => one.bytes == word.lower_ascii()) and not (has_gap and variety >= 10)
+  known.words().any(one => one.bytes == word.lower_ascii()) and not (has_gap and is_like_a_frame)
 }
 
 // Returns which token is the frame.
 fn plain_frame(family: [PlainName]) -> Int? {
   tokens = family[0].tokens
+
+  // Each number of the file's own name has its place, the text before it, and its values.
+  numbers = List
+    .filled_by(tokens.size, at => at)
+    .filter(at => is_number(tokens[at]) and not tokens[at..].any(later => later.has('/')))
+    .map(
+      at => (at, tokens[..at].last_items(1).flatten(), Set.of(family.map(name => name.tokens[at])))
+    )
+  has_long_number = numbers.any(((_, before, values)) => {
+    not plain_is_spoken_for(before, false) and values.count(value => value.size is 4 | 5) >= 10
+  })
+
   var best: (Bool, Int, Int)? = none
-  for at, token in tokens {
-    if not is_number(token) or tokens[at..].any(later => later.has('/')) { continue }
-    variety = min(Set.of(family.map(name => name.tokens[at])).size, 10)
-    rank = (at == 0 or not plain_is_spoken_for(tokens[at - 1], variety), variety, at)
+  for (at, before, values) in numbers {
+    variety = min(values.size, 10)
+    stays_last = has_long_number and values.all(value => value.size <= 2)
+    rank = (not plain_is_spoken_for(before, variety == 10 and not stays_last), variety, at)
     if rank >= (best else rank) { best = rank }
   }
 
@@ -152,6 +165,52 @@ fn expect_plain_grouping(listed: [List<u8>]) {
 
 test "the grouping matches a plain version's" (bursts: List<Burst>) {
   expect_plain_grouping(names_of(bursts))
+}
+
+// Nine to twelve values, which may begin just before they gain a digit.
+data Values {
+  count: Int where 9 <= it <= 12,
+  power: Int where 0 <= it <= 5,
+  width: Int where 1 <= it <= 6,
+}
+
+fn Values.spelled(self) -> List<Text> {
+  List.filled_by(@count, at => (max(10.pow(@power) - 2, 0) + at).zero_pad(@width))
+}
+
+// Returns a name for each pair of values, which go in place of A and B.
+fn grid(pattern: Str, first: [Text], second: [Text]) -> List<List<u8>> {
+  first.flat_map(a => second.map(b => pattern.replace("A", a).replace("B", b).into_bytes()))
+}
+
+type LightCount = Int where 1 <= it <= 99
+type LongWidth = Int where 4 <= it <= 5
+type ShortWidth = Int where 1 <= it <= 2
+
+test "ten frames of four or five digits stay frames, however many lights or takes they have" (
+  count: LightCount,
+  widths: (LongWidth, ShortWidth),
+  first: u8,
+) {
+  frames = List.filled_by(10, at => (first + 3 * at).zero_pad(widths.0))
+  others = List.filled_by(count, at => (at + 1).zero_pad(widths.1))
+  for after in ["_light_B.jpg", ".Take-B.cr2", "_XB.jpg", " shot B_4k.exr"] {
+    found = inventory_of(grid("sh010_A{after}", frames, others)).sequences
+    expect found.size == count and found.all(sequence => sequence.before == "sh010_".bytes)
+  }
+}
+
+test "the grouping matches a plain version's where two numbers have about ten values" (
+  first: Values,
+  second: Values,
+) {
+  // The last of these only gains its third digit after ten values.
+  rising = [1, 90].map(start => List.filled_by(second.count, at => "{start + at}"))
+  for pattern in ["A_light_B.jpg", "take_B_A.jpg", "v_A_take_B.jpg", "A/7_light_B.jpg", "A_B.jpg"] {
+    for values in [second.spelled()] + rising {
+      expect_plain_grouping(grid(pattern, first.spelled(), values))
+    }
+  }
 }
 
 test "no name is lost when the families are shared between the cores" {

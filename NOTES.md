@@ -37,6 +37,7 @@ None.
   number. The summary counts both.
 - Such a number is a frame after all if it's set apart and has ten values, as in light_01 to
   light_10, or with `--frame`, `--exposure`, or a `--pass` for its word.
+- In choosing the frame, each spelling counts as a value, so 0001 and 00001 are two.
 - `--exposure` doesn't turn a shot's, a take's, a version's or an episode's number into a frame.
 - If `--exposure` picks the number that looked like the frame, the next best is the frame, but never
   a shot's or a take's. Names with no other number are left out.

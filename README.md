@@ -108,6 +108,14 @@ values.
 - Shots and takes: s, sc, scene, seq, sq, sh, shot, t, tk, take, v, ver, version, ep, cam
 - Exposures: x, e, ex, exp, exposure, l, light, pass
 
+**A tenth light or take.** If a number after one of those words has at most two digits in all of the
+names judged together, it stays the last choice beside a number of the file's own name that follows
+no such word and has ten values of four or five digits. So sh010_0024_light_12 is frame 24, while
+light_01 to light_10 with no such number are frames. That's a guess. With fewer than ten poses, or
+frames of three or six digits, ten lights are still taken for frames until you give `--frame 2`. And
+if 0010_light_01 is the first frame of one of ten shots, the shots are taken for frames until you
+give `--frame 1`.
+
 **Shot, take and version numbers** aren't frames, even with no other number in the name. check and
 renumber leave out sh010.jpg and sh010_v005.psd, and count them in the summary. That's when the
 number follows sh, or follows another shot or take word and has at most three digits in all of the

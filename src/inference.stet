@@ -16,29 +16,44 @@ pub type Position = Int where it >= 1
 // Which number is the exposure, counted in the same way. With 0, none is.
 pub type ExposurePosition = Int where it >= 0
 
-// A number that could be the frame, and the first few values that it takes.
+// The first few values that a number takes.
+type Variety { seen: [Numeral; many] = [0; many], count: Size = 0 }
+
+fn Variety.is_many(self) -> Bool { @count == many }
+
+fn Variety.add(edit self, numeral: Numeral) {
+  if @is_many() or @seen[..@count].has(numeral) { return }
+  @seen[@count] = numeral
+  @count += 1
+}
+
+// A number that could be the frame.
 type Candidate {
   mark: Mark,
   is_apart: Bool,             // A separator comes before it.
   is_exposure: Bool = false,  // The user has said so.
   may_be_episode: Bool = false,
   fewest_digits: Width = runs.max_digits,
-  seen: [Numeral; many] = [0; many],
-  variety: Size = 0,
+  most_digits: Width = 1,
+  values: Variety = Variety {},
+  long_values: Variety = Variety {},  // These have four or five digits, as most frames do.
 }
 
 fn Candidate.add(edit self, value: Frame, digits: Width) {
   @fewest_digits = min(@fewest_digits, digits)
+  @most_digits = max(@most_digits, digits)
   numeral = numeral_of(value, digits)
-  if @variety == many or @seen[..@variety].has(numeral) { return }
-  @seen[@variety] = numeral
-  @variety += 1
+  @values.add(numeral)
+  if digits is 4 | 5 { @long_values.add(numeral) }
 }
 
 // `sh010` isn't a frame, and nor is `light_2`. But in `light_0001`, the word may just be a name.
 fn Candidate.is_spoken_for(self) -> Bool {
-  @mark is not :unmarked and (@variety < many or not @is_apart)
+  @mark is not :unmarked and (not @values.is_many() or not @is_apart)
 }
+
+// `light_12` gives way to a number that has no word and many long values, as in `0001_light_12`.
+fn Candidate.gives_way(self) -> Bool { @mark is not :unmarked and @most_digits <= 2 }
 
 fn Candidate.is_scene(self) -> Bool { @mark is :scene or (@may_be_episode and @fewest_digits >= 2) }
 
@@ -80,8 +95,11 @@ pub fn Census.new(stem: [u8], chosen: Position?, exposure: ExposurePosition? = n
 // Whether more names couldn't change the answer.
 pub fn Census.is_settled(self) -> Bool {
   last = @candidates.last() else return true
-  @candidates.size == 1
-    or (last.variety == many and not last.is_spoken_for() and not last.is_exposure)
+  if @candidates.size == 1 { return true }
+  last.values.is_many()
+    and not last.is_spoken_for()
+    and not last.is_exposure
+    and not (last.gives_way() and @candidates.any(one => one.mark is :unmarked))
 }
 
 // Notes the numbers in part of a name, which has `skipped` numbers before it. Returns how many it
@@ -116,9 +134,11 @@ pub fn Census.add_sequence(edit self, sequence: Sequence) {
 
 // Returns which of the candidates that `is_allowed` is the likeliest frame.
 fn Census.likeliest(self, is_allowed: fn(Candidate) -> Bool) -> Size? {
+  has_long_number = @candidates.any(one => one.mark is :unmarked and one.long_values.is_many())
   var best: (Bool, Size, Size)? = none
   for index, candidate in @candidates {
-    rank = (not candidate.is_spoken_for(), candidate.variety, index)
+    is_last_choice = candidate.is_spoken_for() or (has_long_number and candidate.gives_way())
+    rank = (not is_last_choice, candidate.values.count, index)
     if is_allowed(candidate) and rank >= (best else rank) { best = rank }
   }
 

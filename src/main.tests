@@ -951,3 +951,28 @@ test "a tenth take isn't renumbered" with scenarios {
       }
   })
 }
+
+test "--pass counts before the last extension, even if it's a kind of picture" with scenarios {
+  with_tool(() => {
+    expect_one_take("--pass raw --pass graded", "sh010.#.raw.exr", "sh010.#.graded.exr")
+    expect_one_take("--pass hdr --pass sdr", "fox.#.hdr.exr", "fox.#.sdr.exr")
+  })
+}
+
+test "a raw file's sidecar moves with it, though raw is also a --pass" with scenarios {
+  input = frames_of([
+    ("fox_#.raw", [1, 3]),
+    ("fox_#.raw.xmp", [3]),
+    ("sh010.#.raw.exr", [1, 2, 3]),
+    ("sh010.#.graded.exr", [1, 3]),
+  ])
+  with_tool(() => {
+    expect run_command("renumber --pass raw --pass graded", input) == CommandResult {
+      stdout: script.preamble.utf8_lossy()
+        + "\n# fox_#.*\nmove_pose \\\n"
+        + "  'fox_0003.raw' 'fox_0002.raw' \\\n"
+        + "  'fox_0003.raw.xmp' 'fox_0002.raw.xmp'\n",
+      stderr: "2 files to rename in 2 takes\n",
+    }
+  })
+}

@@ -352,6 +352,36 @@ test "each kind of picture moves with its pose from a folder of its own, and so 
   }
 }
 
+type Kind = Int where 0 <= it < 100
+
+test "any --pass before the extension moves with its take, and so does each file named after it" (
+  drawn: Kind,
+  frames: (List<Low>, List<Low>, List<Low>),
+) {
+  kinds = samples.promised_kinds().filter(kind => kind[1..].bytes.all(byte => byte.is_letter()))
+  kind = kinds[drawn % kinds.size]
+  hints = Hints { pass_words: [kind[1..], "graded"] }
+
+  // K is the kind of picture. Each of these is the three sequences of one take.
+  for (first, second, third) in [
+    ("X1.#K.exr", "X2.#.graded.exr", "X3.#K.tif"),
+    ("fox.#K.exr", "fox.#.graded.exr", "fox.#K.exr.xmp"),
+    ("fox.#K.exr", "fox.#.graded.exr", "fox.#K.xmp"),
+    ("X1.#K.exr", "X2.#.graded.exr", "X3.#K.xmp"),
+    ("fox.#K", "fox.#K.jpg", "fox.#K.xmp"),
+    ("X1.#K", "X2.#.jpg", "X2.#K.xmp"),
+  ] {
+    for spelling in [kind, kind.upper_ascii()] {
+      passes = [
+        Pass { pattern: first.replace("K", spelling), frames: frames.0 + [3, 5] },
+        Pass { pattern: second.replace("K", spelling), frames: frames.1 },
+        Pass { pattern: third.replace("K", spelling), frames: frames.2 },
+      ]
+      expect_whole_poses(passes, 4, hints)
+    }
+  }
+}
+
 type Digits = Int where 1 <= it <= 4
 
 test "passes whose frames follow a shot or take word all move, or all stay" (

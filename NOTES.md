@@ -31,7 +31,9 @@ None.
   it's stricter than a shot list. It reads a range of fewer than four frames, such as `1-5x2`.
 - A span of more than 18 digits is text. A minus sign is text too, so there are no negative frames.
 - An extension is a last part of letters and digits with at least one letter. In a sidecar such as
-  a.cr2.xmp, both parts are the extension.
+  a.cr2.xmp, both parts are the extension, unless the first is a `--pass` and the file is a picture.
+- With `--pass raw`, a.raw, a.raw.exr and a.raw.xmp are in one take. a.raw.xmp also goes with a.jpg,
+  or if there's no such picture, with the other passes, such as a.graded.exr.
 - check and renumber leave out a take with no picture in it, so that folders and documents aren't
   renamed. They also leave out names such as light1.jpg, whose frame would be a small exposure
   number. The summary counts both.

@@ -171,9 +171,10 @@ its frame, padding and extension, whichever of its numbers are taken for exposur
 
 ### When `--pass` is still needed
 Names can't always settle this, so read the script's headings. If you use `--pass`, give every pass,
-as in `--pass key --pass fill`. Each has to be one word of letters, which counts wherever it is in a
-name, in capitals or not. If one isn't a whole word of any listed name, check and renumber name it,
-print nothing else, and exit with 2.
+as in `--pass key --pass fill`. Each has to be one word of letters, which counts anywhere before a
+name's last extension, even if it's a kind of picture, as in sh010.0001.raw.exr. A to Z match in
+capitals or not, but other letters don't, so give both éclairage and Éclairage. If a `--pass` isn't
+a whole word of any listed name, check and renumber name it, print nothing else, and exit with 2.
 
 | These passes are renumbered separately | Because |
 |-|-|

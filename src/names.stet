@@ -94,7 +94,7 @@ pub fn cut_extension(name: [u8]) -> ([u8], [u8]) {
   (stem, name[stem.size..])
 }
 
-fn cut_last_extension(name: [u8]) -> ([u8], [u8]) {
+pub fn cut_last_extension(name: [u8]) -> ([u8], [u8]) {
   var has_letter = false
   for at, byte in reverse name {
     if byte == '.' and has_letter { return (name[..at], name[at..]) }

@@ -10,7 +10,7 @@ import ./takes { Hints, Take, Takes }
 
 type Roles = List<Role>
 
-data Member { sequence: Sequence, roles: Roles, episodes: Set<Size>, is_shot: Bool }
+data Member { sequence: Sequence, stem: List<u8>, roles: Roles, episodes: Set<Size>, is_shot: Bool }
 
 // A take that's being gathered. Its `after` has no extension yet.
 data Group { before: List<u8>, after: List<u8>, members: List<Member> }
@@ -120,8 +120,20 @@ fn counts_shots(family: [Sequence], hints: Hints) -> Bool {
   (word.lower_ascii() == "sh".bytes or numbers.all(number => number.size <= 3)) and not is_frame
 }
 
-fn stem_of(sequence: Sequence) -> List<u8> {
-  concat([sequence.before, "0", names.cut_extension(sequence.after).0])
+// In a picture such as a.raw.exr, a --pass comes before the extension.
+fn cut_extension(after: [u8], pass_words: [Text]) -> (List<u8>, List<u8>) {
+  if names.is_picture(after)
+      and after.split('.').list() is [_, .., word, last]
+      and pass_words.any(known => word.equals_no_case_ascii(known)) {
+    return (after.cut_last('.').0, concat([".", last]))
+  }
+
+  (stem, extension) = names.cut_extension(after)
+  (stem, extension)
+}
+
+fn stem_of(sequence: Sequence, pass_words: [Text] = []) -> List<u8> {
+  concat([sequence.before, "0", cut_extension(sequence.after, pass_words).0])
 }
 
 // Whether e marks this number of a family, and counts as ep does.
@@ -150,10 +162,11 @@ data Outline { before: List<u8>, after: List<u8>, roles: Roles, episodes: Set<Si
 
 // Returns each sequence's outline, or none if its family's numbers are passes.
 fn outlines(sequences: [Sequence], hints: Hints) -> List<Outline?> {
-  stems = sequences.map(stem_of)
-  var families = Map<List<u8>, List<Size>>()
+  stems = sequences.map(sequence => stem_of(sequence, hints.pass_words))
+  var families = Map<(List<u8>, List<u8>), List<Size>>()
   for index, stem in stems {
-    families.get_or_insert(names.template_of(stem), []).push(index)
+    key = (names.template_of(sequences[index].before), names.template_of(stem))
+    families.get_or_insert(key, []).push(index)
   }
 
   var found = List<Outline?>.filled(sequences.size, none)
@@ -187,7 +200,8 @@ pub fn takes_of(take found: Inventory, hints: Hints) -> Takes {
 
     key = (without_padding(before), without_padding(after))
     edit group = by_outline.get_or_insert_by(key, () => Group { before, after, members: [] })
-    group.members.push(Member { sequence, roles, episodes, is_shot })
+    stem = stem_of(sequence, hints.pass_words)
+    group.members.push(Member { sequence, stem, roles, episodes, is_shot })
   }
 
   var all = by_outline.values()
@@ -208,7 +222,7 @@ pub fn takes_of(take found: Inventory, hints: Hints) -> Takes {
   var takes = List<Take>()
   for group in take groups {
     if group.members.any(member => not member.is_shot and names.is_picture(member.sequence.after)) {
-      takes.push(group.into_take())
+      takes.push(group.into_take(hints.pass_words))
     } else {
       other_file_count += group.members.sum(member => member.sequence.file_count())
     }
@@ -224,8 +238,7 @@ fn Group.has_one_pose(self) -> Bool {
 
 // Returns a name's numbers, with none for those that have one of the `skipped` roles.
 fn Member.values_without(self, skipped: [Role]) -> List<Int?> {
-  stem = stem_of(@sequence)
-  numbers = names.parts_of(stem).numbers
+  numbers = names.parts_of(@stem).numbers
   List.filled_by(numbers.size, at => {
     if skipped.has(@roles[at]) { none } else { Int(value_of(numbers[at])) }
   })
@@ -233,8 +246,7 @@ fn Member.values_without(self, skipped: [Role]) -> List<Int?> {
 
 // Returns the texts between a name's numbers, with a * for each --pass.
 fn Member.texts_without(self, pass_words: [Text]) -> List<List<u8>> {
-  stem = stem_of(@sequence)
-  names.parts_of(stem).texts.map(text => {
+  names.parts_of(@stem).texts.map(text => {
     var rest = List<u8>()
     write_without_passes(edit rest, text, pass_words)
     rest
@@ -243,9 +255,8 @@ fn Member.texts_without(self, pass_words: [Text]) -> List<List<u8>> {
 
 // The same with a * for the pass's name, or none if the rule for such names doesn't apply.
 fn Member.texts_without_name(self) -> List<List<u8>>? {
-  stem = stem_of(@sequence)
   var texts = List<List<u8>>(), is_open = false
-  for at, text in names.parts_of(stem).texts {
+  for at, text in names.parts_of(@stem).texts {
     (rest, word) = names.cut_last_word(text)
     mark = mark_of(text, @episodes.has(at))
     if not is_open {
@@ -290,6 +301,33 @@ fn differ_in_pass(a: Member, b: Member, pass_words: [Text]) -> Bool {
   have_same_texts(a, b) or have_same_texts(a.beside(b), b.beside(a))
 }
 
+// Returns the a.raw that a name begins with, if raw is a --pass and could be its extension.
+fn Member.namesake(self, pass_words: [Text]) -> List<u8>? {
+  (stem, extension) = names.cut_extension(@sequence.after)
+  word = try extension.split('.').get(1)
+  if not pass_words.any(known => word.equals_no_case_ascii(known)) { return none }
+  concat([@sequence.before, "\n", stem, ".", word])
+}
+
+// Whether a file such as a.raw.xmp ties this group to the other.
+fn Group.follows(self, other: Group, pass_words: [Text]) -> Bool {
+  namesakes = @members.filter_map(member => member.namesake(pass_words))
+  if namesakes.is_empty() { return false }
+  if other.members
+      .filter_map(member => member.namesake(pass_words))
+      .any(one => namesakes.has(one)) {
+    return true
+  }
+
+  if @members.any(member => names.is_picture(member.sequence.after)) { return false }
+  without_padding(concat([@before, "\n", @after, ".*"]))
+      == without_padding(concat([other.before, "\n", other.after]))
+    or @members.any(a => other.members.any(b => {
+      a.values_without([:frame]) == b.values_without([:frame])
+        and differ_in_pass(Member { ..a, stem: a.stem + ".*" }, b, pass_words)
+    }))
+}
+
 // Joins the groups that differ only in their passes, by the rule for names if there are no words.
 fn join_passes(take groups: List<Group>, pass_words: [Text]) -> List<Group> {
   var sets = UnionFind.new(), members = List<(Size, Member)>()
@@ -303,6 +341,12 @@ fn join_passes(take groups: List<Group>, pass_words: [Text]) -> List<Group> {
       for (second, b) in same_numbers[..at] {
         if differ_in_pass(a, b, pass_words) { _ = sets.union(first, second) }
       }
+    }
+  }
+
+  for first, group in groups {
+    for second, other in groups {
+      if group.follows(other, pass_words) { _ = sets.union(first, second) }
     }
   }
 
@@ -333,10 +377,8 @@ fn join_passes(take groups: List<Group>, pass_words: [Text]) -> List<Group> {
 // Puts the members back in the inventory's order, and a * in place of the words that differ.
 fn Group.outline_again(edit self, pass_words: [Text]) {
   @members.sort_by(member => (member.sequence.before[..], member.sequence.after[..]))
-  stems = @members.map(member => stem_of(member.sequence))
-  readings = List.filled_by(stems.size, index => {
-    member = @members[index]
-    Reading { parts: names.parts_of(stems[index]), roles: member.roles, episodes: member.episodes }
+  readings = @members.map(member => {
+    Reading { parts: names.parts_of(member.stem), roles: member.roles, episodes: member.episodes }
   })
 
   (texts, roles) = passes.in_common(readings)
@@ -347,13 +389,13 @@ fn Group.outline_again(edit self, pass_words: [Text]) {
   @after = after
 }
 
-fn Group.into_take(take self) -> Take {
+fn Group.into_take(take self, pass_words: [Text]) -> Take {
   var sequences = List<Sequence>()
   for member in take @members { sequences.push(take member.sequence) }
-  Take { before: take @before, after: @after + shared_extension(sequences), sequences }
+  Take { before: take @before, after: @after + shared_extension(sequences, pass_words), sequences }
 }
 
-fn shared_extension(sequences: [Sequence]) -> [u8] {
-  first = names.cut_extension(sequences[0].after).1
-  if sequences.all(one => names.cut_extension(one.after).1 == first) { first } else { ".*" }
+fn shared_extension(sequences: [Sequence], pass_words: [Text]) -> List<u8> {
+  extensions = Set.of(sequences.map(one => cut_extension(one.after, pass_words).1))
+  if extensions.keys() is [only] { only } else { copy ".*".bytes }
 }

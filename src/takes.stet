@@ -62,8 +62,11 @@ data Archive {
 // The stems of a take that's being gathered, in order. It `is_joined` if their outlines differ.
 data Group { stems: List<Size>, is_joined: Bool = false }
 
-// Two groups that have a key in common are one take.
-type Keys = List<List<u8>>
+// With --pass, two groups are one take if they have one of these in common.
+type Link =
+  | outline(List<u8>)
+  | with_exposures(List<u8>)         // A number may be the exposure in only some passes.
+  | named_after(List<u8>, List<u8>)  // a.raw, a.raw.exr and a.raw.xmp stay together.
 
 // Passes are numbered from 0 or 1, so even if some are lost, the lowest number is below this.
 const first_pass_limit = 10
@@ -127,6 +130,25 @@ pub fn is_pass_word(word: [u8], pass_words: [Text]) -> Bool {
     word.equals_no_case_ascii(known)
       or (not known.is_ascii() and word.equals_no_case_ascii(system.raw_name_bytes(known)))
   })
+}
+
+// If a name's extension begins with a --pass, returns the name up to there. So with raw, that's
+// a.raw for each of a.raw, a.raw.exr and a.raw.xmp.
+fn through_pass(name: [u8], pass_words: [Text]) -> [u8]? {
+  from name
+
+  if pass_words.is_empty() { return none }
+  (stem, extension) = names.cut_extension(name)
+  word = (try extension.strip_prefix(".")).cut('.').0
+  if is_pass_word(word, pass_words) { name[..stem.size + 1 + word.size] } else { none }
+}
+
+// A --pass isn't part of the extension of a picture such as a.raw.exr.
+fn cut_extension(name: [u8], pass_words: [Text]) -> ([u8], [u8]) {
+  from name
+
+  has_pass = through_pass(name, pass_words) is not none and names.is_picture(name)
+  if has_pass { names.cut_last_extension(name) } else { names.cut_extension(name) }
 }
 
 fn write_without_passes(edit out: List<u8>, text: [u8], pass_words: [Text]) {
@@ -199,10 +221,10 @@ fn varies_as_a_frame(before: [u8], all: [Run]) -> Bool {
   false
 }
 
-fn stems_of(sequences: [Sequence]) -> List<Stem> {
+fn stems_of(sequences: [Sequence], pass_words: [Text]) -> List<Stem> {
   var spans = List<(Size, Size)>()
   for index, sequence in sequences {
-    if edit spans.last() is some(span) and have_one_stem(sequences[span.0], sequence) {
+    if edit spans.last() is some(span) and have_one_stem(sequences[span.0], sequence, pass_words) {
       span.1 = index + 1
     } else {
       spans.push((index, index + 1))
@@ -210,13 +232,15 @@ fn stems_of(sequences: [Sequence]) -> List<Stem> {
   }
 
   spread.map(spans, ((first, end)) => {
-    text = concat([sequences[first].before, "0", names.cut_extension(sequences[first].after).0])
+    text =
+      concat([sequences[first].before, "0", cut_extension(sequences[first].after, pass_words).0])
     Stem { first, end, text }
   })
 }
 
-fn have_one_stem(a: Sequence, b: Sequence) -> Bool {
-  a.before == b.before and names.cut_extension(a.after).0 == names.cut_extension(b.after).0
+fn have_one_stem(a: Sequence, b: Sequence, pass_words: [Text]) -> Bool {
+  a.before == b.before
+    and cut_extension(a.after, pass_words).0 == cut_extension(b.after, pass_words).0
 }
 
 // Returns the numbers of a family for which e counts as ep does.
@@ -267,9 +291,13 @@ fn family_numbers(sequences: [Sequence], stems: [Stem], members: [Size], hints: 
 }
 
 fn Archive.new(sequences: [Sequence], hints: Hints) -> Archive {
-  stems = stems_of(sequences)
+  stems = stems_of(sequences, hints.pass_words)
   members = spread.grouped(stems.size, (stem, edit key) => {
-    names.write_template(edit key, stems[stem].text)
+    // The inventory may have given a.raw.exr and a.raw.exr.xmp different frames.
+    frame_start = sequences[stems[stem].first].before.size
+    names.write_template(edit key, stems[stem].text[..frame_start])
+    key.push('\n')
+    names.write_template(edit key, stems[stem].text[frame_start..])
   })
 
   var families = List<Size>.filled(stems.size, 0)
@@ -341,8 +369,8 @@ pub fn of(take found: Inventory, hints: Hints) -> Takes {
 
   // Whole groups are joined, and only now, so that names can't split what numbers put together.
   if not hints.pass_words.is_empty() {
-    keys = spread.map(groups, group => archive.keys_by_pass_words(group, hints.pass_words))
-    join(edit groups, keys)
+    links = spread.map(groups, group => archive.links_of(group, hints.pass_words))
+    join(edit groups, links)
   }
 
   groups.retain(group => group.stems.any(stem => archive.has_picture(stem)))
@@ -373,24 +401,48 @@ fn Archive.has_one_pose(self, group: Group) -> Bool {
   group.stems.all(stem => are_all_at(@sequences_of(stem), pose))
 }
 
-// These keys have all of a name's numbers, since one may be the exposure in only some passes.
-fn Archive.keys_by_pass_words(self, group: Group, pass_words: [Text]) -> Keys {
-  group.stems.map(stem => {
-    var key = List<u8>()
-    @write_key(edit key, stem, pass_words, with_exposures: true)
-    key
-  })
+fn Archive.links_of(self, group: Group, pass_words: [Text]) -> List<Link> {
+  var links = List<Link>()
+  for stem in group.stems {
+    for sequence in @sequences_of(stem) {
+      after = through_pass(sequence.after, pass_words) else continue
+      links.push(:named_after(sequence.before, after))
+    }
+  }
+
+  // A sidecar such as a.raw.xmp goes with a.jpg. If there's no such picture, raw is its pass.
+  is_stray = not links.is_empty() and not group.stems.any(stem => @has_picture(stem))
+  links.reserve_exact(group.stems.size)
+  for stem in group.stems {
+    key = @key(stem, pass_words, with_exposures: true)
+    if is_stray { links.push(:with_exposures(key + ".*")) }
+    links.push(:with_exposures(key))
+  }
+
+  // No two groups have one outline, so only a stray's can match.
+  var shape = @key(group.stems[0], pass_words, with_exposures: false)
+  if is_stray { shape.extend(".*") }
+  if shape.ends_with(".*") { links.push(:outline(shape)) }
+
+  links
+}
+
+fn Archive.key(self, stem: Size, pass_words: [Text], with_exposures: Bool) -> List<u8> {
+  var key = List<u8>()
+  key.reserve(@stems[stem].text.size)
+  @write_key(edit key, stem, pass_words, with_exposures)
+  key
 }
 
 // Returns each group's keys by the rule for passes with names.
-fn Archive.keys_by_pass_names(self, groups: [Group]) -> List<Keys> {
+fn Archive.keys_by_pass_names(self, groups: [Group]) -> List<List<List<u8>>> {
   joining = spread.map(groups, group => {
     if @has_one_pose(group) { List<Size>() } else { group.stems }
   })
 
   rivals = @rivals_among(@possible_rivals(joining.flatten()))
   spread.map(joining, stems => {
-    var keys: Keys = []
+    var keys = List<List<u8>>()
     for stem in stems {
       @reading(stem).add_keys(edit keys, rivals[stem].map(rival => @reading(rival)))
     }
@@ -432,12 +484,13 @@ fn Archive.rivals_among(self, stems: [Size]) -> List<List<Size>> {
   rivals
 }
 
-fn join(edit groups: List<Group>, keys: [Keys]) {
-  var sets = UnionFind.new(), first_with_key = Map<[u8], Size>()
-  first_with_key.reserve(keys.sum(found => found.size))
-  for index, found in keys {
-    for key in found {
-      _ = sets.union(index, first_with_key.get_or_insert(key, index))
+// Joins the groups that have a key in common.
+fn join<K: Key + Copy>(edit groups: List<Group>, take keys: List<List<K>>) {
+  var sets = UnionFind.new(), last_with_key = Map<K, Size>()
+  last_with_key.reserve(keys.sum(found => found.size))
+  for index, found in take keys {
+    for key in take found {
+      if last_with_key.put(key, index) is some(other) { _ = sets.union(index, other) }
     }
   }
 
@@ -469,13 +522,13 @@ fn Archive.empty_take(self, group: Group, pass_words: [Text]) -> Take {
 
   var sequences = List<Sequence>()
   sequences.reserve_exact(group.stems.sum(stem => @sequences_of(stem).size))
-  Take { before, after: after + @shared_extension(group), sequences }
+  Take { before, after: after + @shared_extension(group, pass_words), sequences }
 }
 
-fn Archive.shared_extension(self, group: Group) -> [u8] {
-  first = names.cut_extension(@sequences_of(group.stems[0])[0].after).1
+fn Archive.shared_extension(self, group: Group, pass_words: [Text]) -> [u8] {
+  first = cut_extension(@sequences_of(group.stems[0])[0].after, pass_words).1
   is_shared = group.stems.all(stem => {
-    @sequences_of(stem).all(one => names.cut_extension(one.after).1 == first)
+    @sequences_of(stem).all(one => cut_extension(one.after, pass_words).1 == first)
   })
 
   if is_shared { first } else { ".*" }

@@ -99,6 +99,23 @@ test "with the same numbers, only --pass joins a take with one pose, or with no 
   expect outlined(listed, Hints { pass_words: ["light", "key", "rim"] }) == "t1_*_*k_#.*=3"
 }
 
+test "a --pass that's a kind of picture is read like any other" {
+  word = each("raw", "flat")
+  hints = Hints { pass_words: [word, "tint"] }
+  expect outlined("a.#.{word}.exr a.#.tint.exr a.#.exr", hints) == "a.#.exr=1 a.#.*.exr=2"
+  expect outlined("a.#.{word}.xmp a.#.tint.exr", hints).ends_with(".*=2")
+}
+
+test "a --pass doesn't count as the last extension, even beside its sidecar" {
+  expect outlined("a.#.raw a.#.raw.xmp a.#.tint.exr", Hints { pass_words: ["raw", "tint"] })
+    == "a.#.*=2 a.#.*.exr=1"
+}
+
+test "a sidecar with another frame doesn't change how its pictures are read" {
+  expect outlined("b2_#_4k.raw.exr b1_0001_4k.raw.exr.xmp", Hints { pass_words: ["raw"] })
+    == "b2_#_4k.*.exr=1"
+}
+
 test "letters that touch a number tell takes apart, unless it's the exposure in both" {
   expect outlined("t1/day1/#.jpg t2/day2/#.jpg t1/night1/#.jpg")
     == "t1/day*/#.jpg=1 t1/night1/#.jpg=1 t2/day*/#.jpg=1"
@@ -292,6 +309,19 @@ test "the takes match a plain version's where passes have different exposures" (
   for hints in [Hints {}, Hints { pass_words: ["key", "light", "l"] }, Hints { exposure: 2 }] {
     expect of(found, hints) == plain_takes.takes_of(found, hints)
   }
+}
+
+test "the takes match a plain version's where a --pass is a kind of picture" (
+  drawn: List<(Few, Few, Few)>,
+) {
+  listed = drawn.flat_map(((start, word, end)) => {
+    before = ["X1_", "raw_1_", "key_1_", "key_02_"][start]
+    after = ["", ".raw", ".RAW", ".key"][word] + ["", ".exr", ".xmp", ".exr.xmp"][end]
+    List.filled_by(3, frame => "{before}{frame}{after}".into_bytes())
+  })
+
+  (found, hints) = (inventory_of(listed), Hints { pass_words: ["raw", "key"] })
+  expect of(found, hints) == plain_takes.takes_of(found, hints)
 }
 
 test "the takes of an archive that's spread over the cores match a plain version's" {

@@ -56,6 +56,19 @@ code=0
 [ "$(wc -l < problems)" -eq 1000 ]
 [ "$("$PROGRAM" renumber named | grep -c "^  'sh")" -eq 1000000 ]
 
+# The same in an episode, where the 4 is the exposure in just one pass.
+sed 's/^/e01_/; s/key/light/g; s/_\(....\.jpg\)$/_4k_\1/' named > sized
+[ "$("$PROGRAM" renumber sized 2>&1 > /dev/null)" = '1,000,000 files to rename in 500 takes' ]
+
+# Two million names with 99 lights after the frame, and one pose lost from each shot.
+awk 'BEGIN {
+  for (shot = 1; shot <= 20; shot++) for (frame = 1; frame <= 1000; frame++)
+    for (light = 1; light <= 99 && frame != 500; light++)
+      printf "sh%03d_%04d_light_%02d.%s.exr\n", shot, frame, light, light % 2 ? "raw" : "graded"
+}' > lights
+printf 'missing: sh%03d_[0500]_light_*.*.exr\n' $(seq 20) > problems
+"$PROGRAM" check --pass raw --pass graded lights | cmp - problems
+
 awk 'BEGIN { for (n = 0; n < 500000; n++) printf "x%d", n % 7; print "_0001.jpg" }' > long
 "$PROGRAM" ranges long | "$PROGRAM" expand | cmp - long
 "$PROGRAM" check long

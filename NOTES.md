@@ -1,7 +1,13 @@
 # Notes
 
 ## Open questions
-None.
+1. Should a pass follow another's choice of frame? In `sh010_{0001..0024}_{light,matte}_{01..12}`,
+   light's frame is the long number, but matte's is the short one, since matte marks nothing. So
+   renumber closes a gap in light alone, unless it's given `--frame 2`.
+2. Should a pass's name be allowed to follow an episode? Since e counts just as ep does, it isn't.
+   So `e01sh010_{key,fill}_0001` and `E01/{key,fill}/sh010_0001` need `--pass`.
+3. Should `sh010_X1_light_4k_0001` join `sh010_X2_matte_4k_0001`? The 4 is only an exposure after
+   light, and no two of their names have all the same numbers, so they need `--exposure 3`.
 
 ## Rules that must always hold
 1. Expanding the printed ranges gives back exactly my names, leading zeros included.
@@ -40,7 +46,7 @@ None.
 - Such a number is a frame after all if it's set apart and has ten values, as in light_01 to
   light_10, or with `--frame`, `--exposure`, or a `--pass` for its word.
 - In choosing the frame, each spelling counts as a value, so 0001 and 00001 are two.
-- `--exposure` doesn't turn a shot's, a take's, a version's or an episode's number into a frame.
+- `--exposure` doesn't turn the number of a shot, a take, a version or an episode into a frame.
 - If `--exposure` picks the number that looked like the frame, the next best is the frame, but never
   a shot's or a take's. Names with no other number are left out.
 - For an episode, sh marks a shot even straight after a digit, so e01sh010 has one.

@@ -180,7 +180,9 @@ a whole word of any listed name, check and renumber name it, print nothing else,
 |-|-|
 | `fox_key_0001`, `fox_fill_0001` | No number is marked as the rule asks. |
 | `key/sh010_0001`, `fill/sh010_0001` | The name comes before the marked number. |
+| `e01sh010_key_0001`, `e01sh010_fill_0001` | sh follows a digit, and an episode isn't marked as the rule asks. Nor is sq01. |
 | `sh010key_0001`, `sh010fill_0001` | The name touches the shot's number. |
+| `sh010_key1_0001`, `sh010_fill1_0001` | The name touches a number, which isn't seen to be the exposure in both. |
 | `sh010_cam_0001`, `sh010_key_0001` | A shot or take word marks the frame. If it's short, that pass may be left out, as above. |
 | `sh010_light_01`, `sh010_key_01` | A short number after an exposure word is taken for an exposure, and left out, unless it's set apart and has ten values. |
 | A pass with one pose left | It looks like a plate, so it stays where it is while the others move. |
@@ -191,10 +193,12 @@ gaps that they share. Name the real passes with `--pass`, or give `--exposure 0`
 
 `--pass` doesn't help where the numbers differ:
 - `sh010_1_key_0001` and `sh010_2_fill_0001` need `--exposure 2`, since an unmarked number is only
-  seen to be the exposure if it varies among names with the same text. If it's seen in just one of
-  two takes, they join only if it has a value that both have.
+  seen to be the exposure if it varies among names with the same text.
+- If two takes have different numbers for their exposures, they only join if a name in each has all
+  the same numbers. So `sh010_X1_light_4k_0001` and `sh010_X2_matte_4k_0001` need `--exposure 3`.
 - `sh010_X1_0001` and `sh010_matte_0001` never join, since one has a number more. Nor do passes in
-  which different numbers were taken for the frame, until you give `--frame`.
+  which different numbers were taken for the frame, until you give `--frame`. That happens to
+  `sh010_0001_light_01` and `sh010_0001_matte_01` if both of their numbers have ten values.
 
 ## Limits
 - Takes that only look like passes of each other aren't refused, but renumbered separately. X1
@@ -220,6 +224,36 @@ gaps that they share. Name the real passes with `--pass`, or give `--exposure 0`
 - A half-done job is judged afresh. With sh010_take_01 to 05 and sh020_take_06 to 10, the first move
   leaves nine values, so a second run leaves them all out. Poses stay whole, and `--frame 1`
   finishes the job.
+
+These can split a pose, with no warning:
+- A pass with no word, such as sh010_0001 beside sh010_matte_0001, doesn't join under `--pass`.
+- `--pass éclairage` misses Éclairage, and isn't refused if another name has it in small letters.
+- A folder named cr2 has a number more than one named jpg, so even `--pass` can't join them.
+- Another number can be taken for an unmarked exposure. sh010_1_0001_4k and sh010_2_0001_4k need
+  `--exposure 3` once any shot has 2k.
+- If a pass named light has fewer than ten poses, and more takes than that, it's left out while the
+  others move, even with `--pass`. Give `--frame 1`.
+- A wrong `--exposure` isn't refused, even if no name has that many numbers.
+- A byte order mark in a listing is part of the first name, so that file stays behind.
+- So do sidecars such as 0003.jpg.out.pp3, 0003.cr2.xmp.bak, 0003.cr2_original and 0003_01.cr2.xmp.
+- A script that's cut short at the end of a line moves half a pose, and exits with 0.
+
+These can rename the wrong thing:
+- `--frame` and `--exposure` apply to the whole listing, so `--frame 1` renumbers boards/sh010.jpg
+  too. List just the takes that need them.
+- Sound and movies that are named like a take's pictures, such as sh010_01.wav, are poses of it.
+- Poses go by the frame's number alone. An in-between such as 1005a or 0005.5 loses its place, and
+  so do the frames after a camera's counter wraps.
+- A line of a shot list with one frame can rename a size, as the 4 of sh030_0001_4k.jpg.
+- A Mac's `._` files are a take of their own.
+
+These can get past check:
+- It exits with 0 if it can't make out any name, as with UTF-16 or `find -print0`. The summary then
+  says `in 0 takes`.
+- In fox_4k_shot0001.jpg the 4 is taken for the frame, until you give `--frame 1`.
+- A take with one pose left isn't checked against its shot's line, if another take is longer.
+- If two lines fit different files of one take, the first is dropped without a word.
+- A shot list whose lines end in CR alone is one line, so it's empty if it begins with a comment.
 
 ## What's proved and what's tested
 Each proof is of one stage, for every input on which that stage finishes. No proof follows a name
@@ -308,7 +342,11 @@ the text that's stored for a streak.
   apart, and no file is overwritten. The script is also run on real files, with some gone, and with
   names taken before and while it runs.
 - A script that's stopped at any move of a small take, by a failure or a signal, leaves whole poses
-  or names the files that it couldn't put back, and a second run finishes the job.
+  or names the files that it couldn't put back, and a second run finishes the job. It leaves the
+  same whole poses if nothing reads its messages.
+- Passes with the same numbers move together, whichever are taken for exposures, and so does a
+  `--pass` that's a kind of picture, with its sidecars.
+- An episode's e is read as ep is, and a tenth light or take doesn't displace ten long frames.
 - With a shot list, the fitting of lines, the problems and the script match plain versions. On a
   model disk, a take ends up on just its listed frames, even if it takes two runs, or is refused.
 - The rule for passes with names only joins whole takes. It brings in no name that was left out,
@@ -343,9 +381,14 @@ expand then takes 0.15 s.
 expand prints the 5.8 million names in 7 ms, with 2.4 MB. A pipe is slower than any of the commands:
 300 MB took 60 to 80 ms to come through one. Saving that much output in a file adds about 30 ms.
 
-Memory goes by the number of sequences and gaps, and not of names, except for frames above 9999 that
-come in no order. A file is shared between up to 8 cores, and if it's shuffled, each of them keeps
-all the sequences. `STET_CORES=1` halves the memory then.
+Memory goes by the number of sequences and gaps, and not of names, with three exceptions:
+- Frames above 9999 that come in no order.
+- Names whose frame begins 59 bytes or more from their end. Three million took 0.6 to 1.4 GB.
+- Listings that go pose by pose, with dozens of lights after the frame. Three million names, 48 to a
+  pose, took 0.25 s and 65 MB.
+
+A file is shared between up to 8 cores, and if it's shuffled, each of them keeps all the sequences.
+`STET_CORES=1` halves the memory then.
 
 - Vector masks find each name's digits, and compare it with its neighbors (src/listing.stet and
   src/streaks.stet). Its frame then becomes one bit in a table (src/tally.stet).

@@ -882,7 +882,7 @@ table EpisodeLayout | text: Str            | is_before_shot: Bool | unless: Str 
   touching          | "WEsh010_N_#"        | true                 | "--frame 2"
   after_take        | "t1_N_W_E_SH010_#"   | true                 | "--frame 2"
   repeated          | "E/WE_sh010_N_#"     | true                 | "--frame 2"
-  after_frame       | "shot_#_WE_sh010_N"  | true                 | "--frame 2"
+  after_frame       | "shot_#_WE_sh010_N"  | true                 | "--frame 2,--exposure 3"
   no_frame          | "N/WE_sh010"         | true                 | ""
   after_shot        | "sh010/WE/sh010_N_#" | false                | ""
   shot_is_frame     | "WE_N_shot_#"        | false                | "--frame 2,--exposure 1"
@@ -898,22 +898,32 @@ fn Episode.listing(self, layout: EpisodeLayout) -> Text {
   ["fox", "owl"].map(name => listed.replace("N", name)).join("\n")
 }
 
+fn expect_e_like_its_twin(episodes: [Episode], layout: EpisodeLayout, word: Str) {
+  input = episodes.map(episode => episode.listing(layout)).join("\n")
+  has_two_digits = episodes.all(episode => episode.width == 2 or episode.number >= 10)
+  for options in ["", "--exposure 0", "--exposure 1", "--exposure 3", "--frame 2", "--pass fox"] {
+    is_opposite = options != "" and layout.unless.contains(options)
+    twin = if has_two_digits and layout.is_before_shot != is_opposite { "EP" } else { "EX" }
+    expected = run_command("check {options}", input.replace("W", twin))
+    expect run_command("check {options}", input.replace("W", word))
+      == CommandResult { ..expected, stdout: expected.stdout.replace(twin, word) }
+  }
+}
+
 test "e counts as ep does if it has two digits and comes before the shot, or else as ex does" (
   drawn: List<Episode>,
   layout: EpisodeLayout,
   is_capital: Bool,
 ) with scenarios {
-  episodes = drawn.first_items(3)
-  input = episodes.map(episode => episode.listing(layout)).join("\n")
-  has_two_digits = episodes.all(episode => episode.width == 2 or episode.number >= 10)
   word = if is_capital { "E" } else { "e" }
+  with_tool(() => expect_e_like_its_twin(drawn.first_items(3), layout, word))
+}
+
+test "e is read rightly in every layout, with one to three episodes" with scenarios {
   with_tool(() => {
-    for options in ["", "--exposure 0", "--exposure 1", "--exposure 3", "--frame 2", "--pass fox"] {
-      is_opposite = options != "" and layout.unless.contains(options)
-      twin = if has_two_digits and layout.is_before_shot != is_opposite { "EP" } else { "EX" }
-      expected = run_command("check {options}", input.replace("W", twin))
-      expect run_command("check {options}", input.replace("W", word))
-        == CommandResult { ..expected, stdout: expected.stdout.replace(twin, word) }
+    for layout in EpisodeLayout.all {
+      episodes = [10, 12, 3].map(number => Episode { number, width: 1, lost_frame: 2 })
+      for count in 1..=3 { expect_e_like_its_twin(episodes[..count], layout, "e") }
     }
   })
 }

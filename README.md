@@ -181,6 +181,7 @@ a whole word of any listed name, check and renumber name it, print nothing else,
 | `fox_key_0001`, `fox_fill_0001` | No number is marked as the rule asks. |
 | `key/sh010_0001`, `fill/sh010_0001` | The name comes before the marked number. |
 | `e01sh010_key_0001`, `e01sh010_fill_0001` | sh follows a digit, and an episode isn't marked as the rule asks. Nor is sq01. |
+| `E01/key/sh010_0001`, `E01/fill/sh010_0001` | An episode isn't marked as the rule asks, so the name comes before the marked number. |
 | `sh010key_0001`, `sh010fill_0001` | The name touches the shot's number. |
 | `sh010_key1_0001`, `sh010_fill1_0001` | The name touches a number, which isn't seen to be the exposure in both. |
 | `sh010_cam_0001`, `sh010_key_0001` | A shot or take word marks the frame. If it's short, that pass may be left out, as above. |
@@ -197,8 +198,9 @@ gaps that they share. Name the real passes with `--pass`, or give `--exposure 0`
 - If two takes have different numbers for their exposures, they only join if a name in each has all
   the same numbers. So `sh010_X1_light_4k_0001` and `sh010_X2_matte_4k_0001` need `--exposure 3`.
 - `sh010_X1_0001` and `sh010_matte_0001` never join, since one has a number more. Nor do passes in
-  which different numbers were taken for the frame, until you give `--frame`. That happens to
-  `sh010_0001_light_01` and `sh010_0001_matte_01` if both of their numbers have ten values.
+  which different numbers were taken for the frame, until you give `--frame`. So
+  `sh010_0001_light_01` and `sh010_0001_matte_01` need `--frame 2` if both of their numbers have ten
+  values.
 
 ## Limits
 - Takes that only look like passes of each other aren't refused, but renumbered separately. X1
@@ -209,13 +211,15 @@ gaps that they share. Name the real passes with `--pass`, or give `--exposure 0`
 - Links aren't updated, so a held frame should be a copy or a hard link.
 - Sidecars in a folder of their own stay where they are.
 - A folder for each pose isn't supported.
-- Years and times of day can be taken for frames, so keep such names out of the listing.
+- Years and times of day can be taken for frames, so keep such names out of the listing. check's
+  output and memory then grow as the square of their count: 10,000 names took 1.1 GB of each.
 - A name or a pass in a shot list can't have a space in it.
 - renumber only counts a listed take's poses, so a spare pose can hide a lost one. That includes a
   pose that only a sidecar has. Run check first.
 - A shot list doesn't join passes. Those that are renumbered separately, as in a shot with one pose,
   each lack the others' names until you give `--pass`. Passes that `--pass` can't join, such as X1
-  and matte, need a line each, as in `sh010_X1 1-24` and `sh010_matte 1-24`.
+  and matte, need a line each, as in `sh010_X1 1-24` and `sh010_matte 1-24`. One of them then moves
+  even if the other is refused.
 - A script that stops can leave a listed take partly moved, until a second run finishes the job.
 - If another program takes a file's old name in the middle of a pose, and a move then fails, the
   script overwrites nothing and stops. But that file keeps its new name, and isn't named.

@@ -2,7 +2,8 @@
 //
 // A *family* is the names that differ only in their numbers and their extension. It gets one
 // answer, so that a raw file and its preview can't disagree.
-import ./names { Mark }
+import ./marking
+import ./names
 import ./notation { Sequence }
 import ./runs { Frame, Numeral, Width, numeral_of }
 
@@ -29,10 +30,9 @@ fn Variety.add(edit self, numeral: Numeral) {
 
 // A number that could be the frame.
 type Candidate {
-  mark: Mark,
+  is_marked: Bool,
   is_apart: Bool,             // A separator comes before it.
   is_exposure: Bool = false,  // The user has said so.
-  may_be_episode: Bool = false,
   fewest_digits: Width = runs.max_digits,
   most_digits: Width = 1,
   values: Variety = Variety {},
@@ -48,17 +48,18 @@ fn Candidate.add(edit self, value: Frame, digits: Width) {
 }
 
 // `sh010` isn't a frame, and nor is `light_2`. But in `light_0001`, the word may just be a name.
-fn Candidate.is_spoken_for(self) -> Bool {
-  @mark is not :unmarked and (not @values.is_many() or not @is_apart)
-}
+fn Candidate.is_spoken_for(self) -> Bool { @is_marked and (not @values.is_many() or not @is_apart) }
 
 // `light_12` gives way to a number that has no word and many long values, as in `0001_light_12`.
-fn Candidate.gives_way(self) -> Bool { @mark is not :unmarked and @most_digits <= 2 }
-
-fn Candidate.is_scene(self) -> Bool { @mark is :scene or (@may_be_episode and @fewest_digits >= 2) }
+fn Candidate.gives_way(self) -> Bool { @is_marked and @most_digits <= 2 }
 
 // What has been seen of one family's names. The candidates are its numbers from `first` on.
-pub type Census { pub readonly number_count: Size, first: Size, candidates: List<Candidate> }
+pub type Census {
+  stem: [u8],
+  pub readonly number_count: Size,
+  first: Size,
+  candidates: List<Candidate>,
+}
 
 // `stem` is any of the family's names, or their template, without the extension.
 pub fn Census.new(stem: [u8], chosen: Position?, exposure: ExposurePosition? = none) -> Census {
@@ -67,8 +68,8 @@ pub fn Census.new(stem: [u8], chosen: Position?, exposure: ExposurePosition? = n
   names.each_number(stem, (_, start, end) => {
     text = stem[text_start..start]
     if start >= own_name_start {
-      mark = names.mark_after(text)
-      candidates.push(Candidate { mark, is_apart: names.ends_with_separator(text) })
+      is_marked = marking.mark_after(text) is not :unmarked
+      candidates.push(Candidate { is_marked, is_apart: names.ends_with_separator(text) })
     }
 
     number_count += 1
@@ -77,19 +78,17 @@ pub fn Census.new(stem: [u8], chosen: Position?, exposure: ExposurePosition? = n
 
   if exposure is some(from_end) and edit candidates.get(candidates.size - from_end) is some(one) {
     one.is_exposure = true
-
-    // An episode only differs from an exposure when the next best has to be the frame.
-    episodes = names.possible_episodes(stem, frame: none)
-    first = number_count - candidates.size
-    for index, edit other in candidates { other.may_be_episode = episodes.has(first + index) }
   }
 
   position = chosen
-    else return Census { number_count, first: number_count - candidates.size, candidates }
+    else return Census { stem, number_count, first: number_count - candidates.size, candidates }
 
-  if position > candidates.size { return Census { number_count, first: 0, candidates: [] } }
+  if position > candidates.size {
+    return Census { stem, number_count, first: 0, candidates: [] }
+  }
+
   only = candidates[candidates.size - position]
-  Census { number_count, first: number_count - position, candidates: [only] }
+  Census { stem, number_count, first: number_count - position, candidates: [only] }
 }
 
 // Whether more names couldn't change the answer.
@@ -99,7 +98,7 @@ pub fn Census.is_settled(self) -> Bool {
   last.values.is_many()
     and not last.is_spoken_for()
     and not last.is_exposure
-    and not (last.gives_way() and @candidates.any(one => one.mark is :unmarked))
+    and not (last.gives_way() and @candidates.any(one => not one.is_marked))
 }
 
 // Notes the numbers in part of a name, which has `skipped` numbers before it. Returns how many it
@@ -132,14 +131,14 @@ pub fn Census.add_sequence(edit self, sequence: Sequence) {
   }
 }
 
-// Returns which of the candidates that `is_allowed` is the likeliest frame.
-fn Census.likeliest(self, is_allowed: fn(Candidate) -> Bool) -> Size? {
-  has_long_number = @candidates.any(one => one.mark is :unmarked and one.long_values.is_many())
+// Returns which candidate is the likeliest frame, among those whose index `is_allowed`.
+fn Census.likeliest(self, is_allowed: fn(Size) -> Bool) -> Size? {
+  has_long_number = @candidates.any(one => not one.is_marked and one.long_values.is_many())
   var best: (Bool, Size, Size)? = none
   for index, candidate in @candidates {
     is_last_choice = candidate.is_spoken_for() or (has_long_number and candidate.gives_way())
     rank = (not is_last_choice, candidate.values.count, index)
-    if is_allowed(candidate) and rank >= (best else rank) { best = rank }
+    if is_allowed(index) and rank >= (best else rank) { best = rank }
   }
 
   best.map(rank => rank.2)
@@ -152,6 +151,14 @@ pub fn Census.frame(self) -> Size? {
   if not @candidates[best].is_exposure { return @first + best }
 
   // The user may have meant other names, so a shot or a take doesn't step in.
-  next = try @likeliest(one => not one.is_exposure and not one.is_scene())
+  marks = marking.marks_of(@stem, frame: none, () => @fewest_digits())
+  next = try @likeliest(index => index != best and not marks[@first + index].is_shot_or_take)
   @first + next
+}
+
+// Only the candidates' digits are counted, so any other number may have just one.
+fn Census.fewest_digits(self) -> List<Width> {
+  var digits = List<Width>.filled(@number_count, 1)
+  for index, candidate in @candidates { digits[@first + index] = candidate.fewest_digits }
+  digits
 }

@@ -1,15 +1,6 @@
-// What the text of a name says about its numbers.
+// Takes a name apart into its words, its numbers and its extension.
 import ./runs { value_of }
 
-// What the word before a number says that it counts. A scene is a shot, a take or the like.
-pub type Mark = unmarked | scene | exposure
-
-const scene_words: List<Text> = [
-  "s", "sc", "scene", "seq", "sq", "sh", "shot", "t", "tk", "take", "v", "ver", "version", "ep",
-  "cam",
-]
-
-const exposure_words: List<Text> = ["x", "e", "ex", "exp", "exposure", "l", "light", "pass"]
 const separators = ascii_set("_-. ")
 
 // A word of up to 8 letters and digits as one number, whatever its case. A longer one is 0.
@@ -19,9 +10,6 @@ pub fn code_of(word: [u8]) -> u64 {
   for byte in word { code = code * 256 + (byte | 0x20) }
   code
 }
-
-const scene_codes: List<u64> = scene_words.map(word => code_of(word))
-const exposure_codes: List<u64> = exposure_words.map(word => code_of(word))
 
 // Whether a character outside ASCII is a Latin letter, or an accent for the letter before it.
 fn is_latin(char: Char) -> Bool {
@@ -50,29 +38,6 @@ pub fn cut_last_word(text: [u8]) -> ([u8], [u8]) {
     if size == 0 { return (text[..start], text[start..end]) }
     start -= size
   }
-}
-
-// Returns the mark of the word that `text` ends with.
-pub fn mark_after(text: [u8]) -> Mark {
-  code = code_of(cut_last_word(text).1)
-  if exposure_codes.has(code) { return :exposure }
-  if scene_codes.has(code) { :scene } else { :unmarked }
-}
-
-// Returns the numbers that e marks before the first one, other than the frame, that sh or shot
-// does. If such a number never has just one digit, it's an episode, and so a scene and not an
-// exposure.
-pub fn possible_episodes(stem: [u8], frame: Size?) -> Set<Size> {
-  var found = Set<Size>(), has_shot = false, text_start = 0
-  each_number(stem, (index, start, end) => {
-    if has_shot { return }
-    word = cut_last_word(stem[text_start..start]).1
-    if word.equals_no_case_ascii("e") { found.add(index) }
-    has_shot = index != frame and ["sh", "shot"].any(known => word.equals_no_case_ascii(known))
-    text_start = end
-  })
-
-  if has_shot { found } else { Set() }
 }
 
 // The name of a pass may have letters of any alphabet.
@@ -123,6 +88,12 @@ pub inline fn each_number(name: [u8], found: fn(Size, Size, Size)) {
   }
 }
 
+pub fn number_count(name: [u8]) -> Size {
+  var count: Size = 0
+  each_number(name, (_, _, _) => { count += 1 })
+  count
+}
+
 const usual_number_count = 7
 
 pub fn parts_of(name: [u8]) -> Parts {
@@ -171,9 +142,6 @@ pub fn template_of(name: [u8]) -> List<u8> {
   template
 }
 
-expect mark_after("a_X") == :exposure and mark_after("a/Light_") == :exposure
-expect mark_after("_take-") == :scene and mark_after("sh") == :scene
-expect mark_after(each("", "_", "box", "x__", "fish", "Noël", "forêt_")) == :unmarked
 expect cut_extension(each("a.0001", "a.b/c", "a.v2_1", "a.", "a")).1.is_empty()
 expect cut_extension("a.1.cr2").1 == ".cr2".bytes and cut_extension("a.3fr").1 == ".3fr".bytes
 expect parts_of("1/a2/3_1234567890123456789").numbers.size == 3

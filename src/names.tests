@@ -1,3 +1,4 @@
+import ./marking { Mark, exposure_words, mark_after, shot_or_take_words }
 import ./samples
 
 test "the kinds of picture are just those that README.md lists" {
@@ -9,7 +10,11 @@ test "the kinds of picture are just those that README.md lists" {
 fn plain_mark_after(text: [u8]) -> Mark {
   word = cut_last_word(text).1
   if exposure_words.any(known => word.equals_no_case_ascii(known)) { return :exposure }
-  if scene_words.any(known => word.equals_no_case_ascii(known)) { :scene } else { :unmarked }
+  if shot_or_take_words.any(known => word.equals_no_case_ascii(known)) {
+    :shot_or_take
+  } else {
+    :unmarked
+  }
 }
 
 fn plain_extension(name: [u8]) -> [u8] {
@@ -27,7 +32,7 @@ fn expect_plain_reading(text: [u8]) {
 
 test "words and extensions are read as plain versions read them" (before: List<u8>, byte: u8) {
   expect_plain_reading(before)
-  for word in (scene_words + exposure_words).map(one => copy one.bytes)
+  for word in (shot_or_take_words + exposure_words).map(one => copy one.bytes)
       + picture_extensions.keys() {
     expect_plain_reading(concat([before.first_items(2), word.upper_ascii()]))
     expect_plain_reading(concat([[byte], word]))

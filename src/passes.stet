@@ -1,15 +1,12 @@
 // The rule for lighting passes that have names, such as beauty and matte. README.md states it.
-import ./names { Mark, Parts, is_word_byte }
+import ./marking { Mark }
+import ./names { Parts, is_word_byte }
 
 // What one of a name's numbers counts.
 pub type Role = frame | exposure | other
 
-// A name without its extension, the role of each of its numbers, and which of them are episodes.
-pub data Reading { parts: Parts, roles: [Role], episodes: read Set<Size> }
-
-fn Reading.mark(self, index: Size) -> Mark {
-  if @episodes.has(index) { :scene } else { names.mark_after(@parts.texts[index]) }
-}
+// A name without its extension, and the mark and the role of each of its numbers.
+pub data Reading { parts: Parts, marks: [Mark], roles: [Role] }
 
 // A pass's name can follow a number that one of these marks, or that an exposure word does.
 const opening_words: List<Text> = ["sh", "shot", "t", "tk", "take"]
@@ -23,7 +20,7 @@ fn Reading.opening_number(self) -> Size? {
     follows_digit = if rest.last() is some(byte) { byte.is_digit() } else { index > 0 }
     if role is :frame or follows_digit { continue }
     if opening_codes.has(names.code_of(word)) { return index }
-    if @mark(index) is :exposure { return index }
+    if @marks[index] is :exposure { return index }
   }
 
   none
@@ -47,7 +44,7 @@ fn Reading.kept_end(self, index: Size) -> [u8] {
   // In the name of a pass, the letters of any alphabet make one word, as in 影s.
   (rest, word) = names.cut_last_word(text)
   is_whole = not (rest.last() is some(byte) and is_word_byte(byte))
-  if is_whole and @mark(index) is :scene { word } else { [] }
+  if is_whole and @marks[index].is_shot_or_take { word } else { [] }
 }
 
 // Returns all that tells this take from others. Line feeds divide it, since no name has one. It's
@@ -83,8 +80,8 @@ fn Reading.key(self, with_exposures: Bool) -> List<u8>? {
 // take if all of those were exposures.
 pub fn Reading.loosest_key(self) -> List<u8>? {
   roles = @roles.map(role => if role is :frame { role } else { Role.exposure })
-  episodes = Set<Size>()
-  Reading { parts: @parts, roles, episodes }.key(with_exposures: true)
+  marks = @marks.map(mark => mark.by_word())
+  Reading { parts: @parts, marks, roles }.key(with_exposures: true)
 }
 
 // Two names that have a key in common are passes of one take.
@@ -107,8 +104,8 @@ fn Reading.key_beside(self, rival: Reading) -> List<u8>? {
     if @roles[index] == rival.roles[index] { @roles[index] } else { Role.other }
   })
 
-  episodes = @episodes.union(rival.episodes)
-  key = try Reading { parts: @parts, roles, episodes }.key(with_exposures: true)
+  marks = List.filled_by(@marks.size, index => @marks[index].beside(rival.marks[index]))
+  key = try Reading { parts: @parts, marks, roles }.key(with_exposures: true)
   key + roles.map(role => u8(Int(role)))
 }
 

@@ -2,7 +2,8 @@
 import graph { UnionFind }
 import ./inference { ExposurePosition }
 import ./inventory { Inventory }
-import ./names { Mark, Parts, without_padding }
+import ./marking { Mark }
+import ./names { Parts, without_padding }
 import ./notation { Sequence }
 import ./passes { Reading, Role }
 import ./runs { value_of }
@@ -28,7 +29,7 @@ fn pass_counter(family: [Parts], marks: [Mark], frame: Size) -> Size? {
     match marks[number] {
       :exposure => return number
       :unmarked => if guess is none and varies(family, number) { guess = number }
-      :scene => {}
+      :shot_or_take | :episode => {}
     }
   }
 
@@ -57,9 +58,11 @@ fn roles_of(family: [Parts], marks: [Mark], frame: Size, chosen: ExposurePositio
     if exposures.has(number) { return Role.exposure }
 
     // A pass's folder often repeats one of its numbers.
-    is_repeat = marks[number] is not :scene and varies(family, number) and exposures.any(known => {
-      family.all(parts => value_of(parts.numbers[number]) == value_of(parts.numbers[known]))
-    })
+    is_repeat = marks[number] is not :shot_or_take
+      and varies(family, number)
+      and exposures.any(known => {
+        family.all(parts => value_of(parts.numbers[number]) == value_of(parts.numbers[known]))
+      })
 
     if is_repeat { Role.exposure } else { Role.other }
   })
@@ -155,7 +158,7 @@ fn is_episode(family: [Sequence], number: Size, frame: Size) -> Bool {
 }
 
 fn mark_of(text: [u8], marks_episode: Bool) -> Mark {
-  if marks_episode { names.mark_after("ep") } else { names.mark_after(text) }
+  if marks_episode { marking.mark_after("ep") } else { marking.mark_after(text) }
 }
 
 data Outline { before: List<u8>, after: List<u8>, roles: Roles, episodes: Set<Size>, is_shot: Bool }
@@ -179,7 +182,7 @@ fn outlines(sequences: [Sequence], hints: Hints) -> List<Outline?> {
     marks = numbers.map(at => mark_of(family[0].texts[at], episodes.has(at)))
     if marks[frame] is :exposure and counts_passes(related, hints) { continue }
     roles = roles_of(family, marks, frame, hints.exposure)
-    is_shot = marks[frame] is :scene and counts_shots(related, hints)
+    is_shot = marks[frame] is :shot_or_take and counts_shots(related, hints)
     for index, member in members {
       (before, after) = outline(family[index], roles, hints.pass_words)
       found[member] = Outline { before, after, roles, episodes, is_shot }
@@ -272,7 +275,7 @@ fn Member.texts_without_name(self) -> List<List<u8>>? {
     start = if @roles[at - 1] is :other { words.first() else [] } else { [] }
     var end = if @roles.get(at) is some(:other) { words.last() else [] } else { [] }
     is_whole = not rest.last_items(1).any(names.is_word_byte)
-    if at < @roles.size and mark is :scene and is_whole { end = word }
+    if at < @roles.size and mark is :shot_or_take and is_whole { end = word }
     texts.push(concat([start, "*", end]))
   }
 
@@ -378,7 +381,7 @@ fn join_passes(take groups: List<Group>, pass_words: [Text]) -> List<Group> {
 fn Group.outline_again(edit self, pass_words: [Text]) {
   @members.sort_by(member => (member.sequence.before[..], member.sequence.after[..]))
   readings = @members.map(member => {
-    Reading { parts: names.parts_of(member.stem), roles: member.roles, episodes: member.episodes }
+    Reading { parts: names.parts_of(member.stem), marks: [], roles: member.roles }
   })
 
   (texts, roles) = passes.in_common(readings)

@@ -3,10 +3,11 @@ import graph { UnionFind }
 import system
 import ./inference { ExposurePosition, Position }
 import ./inventory { Inventory }
-import ./names { Mark, Parts }
+import ./marking { Mark }
+import ./names { Parts }
 import ./notation { Sequence }
 import ./passes { Reading, Role }
-import ./runs { Frame, Run, value_of }
+import ./runs { Frame, Run, Width, value_of }
 import ./spread
 
 // Names are compared with it a word at a time, so any other text would match nothing.
@@ -46,9 +47,18 @@ pub data Takes { takes: List<Take>, other_file_count: Size }
 // is their name without it, and with 0 for the frame.
 data Stem { first: Size, end: Size, text: List<u8> }
 
-// What each of a family's numbers counts, which of them are episodes, and whether its frame looks
-// like a shot's number.
-data Numbers { roles: List<Role>, episodes: Set<Size>, counts_shots: Bool }
+// The mark and the role of each of a family's numbers, and whether its frame looks like a shot's
+// number.
+data Numbers { marks: List<Mark>, roles: List<Role>, counts_shots: Bool }
+
+// Whether the rule for passes with names reads two families alike. They have as many numbers.
+fn Numbers.is_read_like(self, other: Numbers) -> Bool {
+  for index, mark in @marks {
+    if not mark.agrees_with(other.marks[index]) { return false }
+  }
+
+  @roles == other.roles
+}
 
 // The inventory's sequences, and what's known of them. Each stem has one of the families, and each
 // family has its `numbers`, unless its frames are passes.
@@ -79,7 +89,7 @@ type Family = [List<Frame>]
 fn pass_counter(family: Family, marks: [Mark], frame: Size) -> Size? {
   var guess: Size? = none
   for number, mark in reverse marks {
-    if number == frame or mark is :scene { continue }
+    if number == frame or mark.is_shot_or_take { continue }
     if family.all(values => values[number] >= first_pass_limit) { continue }
     if mark is :exposure { return number }
     if guess is none and varies(family, number) { guess = number }
@@ -117,7 +127,7 @@ fn roles_of(family: Family, marks: [Mark], frame: Size, chosen: ExposurePosition
     if is_exposure[number] { return Role.exposure }
 
     // A pass's folder often repeats one of its numbers.
-    is_repeat = marks[number] is not :scene
+    is_repeat = not marks[number].is_shot_or_take
       and varies(family, number)
       and repeats_exposure(family, number, is_exposure)
     if is_repeat { Role.exposure } else { Role.other }
@@ -243,37 +253,33 @@ fn have_one_stem(a: Sequence, b: Sequence, pass_words: [Text]) -> Bool {
     and cut_extension(a.after, pass_words).0 == cut_extension(b.after, pass_words).0
 }
 
-// Returns the numbers of a family for which e counts as ep does.
-fn episodes_of(sequences: [Sequence], stems: [Stem], members: [Size], frame: Size) -> Set<Size> {
-  var episodes = names.possible_episodes(stems[members[0]].text, frame)
+// Returns the length of each number's shortest spelling in a family.
+fn fewest_digits(
+  sequences: [Sequence],
+  stems: [Stem],
+  members: [Size],
+  frame: Size,
+) -> List<Width> {
+  var fewest = List<Width>.filled(names.number_count(stems[members[0]].text), runs.max_digits)
   for member in members {
-    if episodes.is_empty() { break }
-    names.each_number(stems[member].text, (index, start, end) => {
-      if index != frame and end - start == 1 { _ = episodes.swap_remove(index) }
+    names.each_number(stems[member].text, (number, start, end) => {
+      if number != frame { fewest[number] = min(fewest[number], end - start) }
     })
   }
 
   // A stem hasn't the frame's own digits.
-  if episodes.has(frame)
-      and runs_of(sequences, stems, members).any(run => run.width == 1 and run.first < 10) {
-    _ = episodes.swap_remove(frame)
+  for run in runs_of(sequences, stems, members) {
+    fewest[frame] = min(fewest[frame], max(run.width, runs.digit_count(run.first)))
   }
 
-  episodes
+  fewest
 }
 
 // Returns none if the only number that could be a frame is a pass.
 fn family_numbers(sequences: [Sequence], stems: [Stem], members: [Size], hints: Hints) -> Numbers? {
   first = stems[members[0]]
-  var marks = List<Mark>(), frame = 0, text_start = 0
-  names.each_number(first.text, (index, start, end) => {
-    marks.push(names.mark_after(first.text[text_start..start]))
-    if start == sequences[first.first].before.size { frame = index }
-    text_start = end
-  })
-
-  episodes = episodes_of(sequences, stems, members, frame)
-  for number in episodes { marks[number] = :scene }
+  frame = names.number_count(sequences[first.first].before)
+  marks = marking.marks_of(first.text, frame, () => fewest_digits(sequences, stems, members, frame))
   if marks[frame] is :exposure and counts_passes(sequences, stems, members, hints) { return none }
 
   family = spread.map(members, member => {
@@ -285,8 +291,8 @@ fn family_numbers(sequences: [Sequence], stems: [Stem], members: [Size], hints: 
 
   Numbers {
     roles: roles_of(family, marks, frame, hints.exposure),
-    episodes,
-    counts_shots: marks[frame] is :scene and counts_shots(sequences, stems, members, hints),
+    marks,
+    counts_shots: marks[frame].is_shot_or_take and counts_shots(sequences, stems, members, hints),
   }
 }
 
@@ -328,8 +334,8 @@ fn Archive.has_only_shots(self, group: Group) -> Bool {
 }
 
 fn Archive.reading(self, stem: Size) -> Reading {
-  Numbers { roles, episodes, .. } = @numbers_of(stem)
-  Reading { parts: names.parts_of(@stems[stem].text), roles, episodes }
+  Numbers { marks, roles, .. } = @numbers_of(stem)
+  Reading { parts: names.parts_of(@stems[stem].text), marks, roles }
 }
 
 // Writes a stem's outline with no padding, and a line feed for the frame. It has none if it has no
@@ -457,7 +463,7 @@ fn Archive.possible_rivals(self, stems: [Size]) -> List<Size> {
   for stem in stems {
     count = @numbers_of(stem).roles.size
     first = first_with_count.get_or_insert(count, stem)
-    if @numbers_of(first) != @numbers_of(stem) { mixed_counts.add(count) }
+    if not @numbers_of(first).is_read_like(@numbers_of(stem)) { mixed_counts.add(count) }
   }
 
   stems.filter(stem => mixed_counts.has(@numbers_of(stem).roles.size))
@@ -474,7 +480,9 @@ fn Archive.rivals_among(self, stems: [Size]) -> List<List<Size>> {
   for places in with_same_numbers {
     var ways = List<Size>()
     for at in places {
-      if ways.all(way => @numbers_of(way) != @numbers_of(stems[at])) { ways.push(stems[at]) }
+      if not ways.any(way => @numbers_of(way).is_read_like(@numbers_of(stems[at]))) {
+        ways.push(stems[at])
+      }
     }
 
     if ways.size == 1 { continue }

@@ -230,7 +230,7 @@ test "the names of passes only ever join whole takes" (
   for one in by_name.takes {
     added = one.sequences.filter(new => not by_number.takes.any(part => part.sequences.has(new)))
     expect added.size < one.sequences.size
-    expect added.all(sequence => names.mark_after(sequence.before) is :scene)
+    expect added.all(sequence => marking.mark_after(sequence.before) is :shot_or_take)
     brought_in += added.sum(sequence => sequence.file_count())
   }
 

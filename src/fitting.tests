@@ -1,9 +1,8 @@
+import ./hints { Hints }
 import ./samples { inventory_of, names_in }
 import ./shot_list
 
-fn takes_in(listed: [List<u8>]) -> List<Take> {
-  takes.of(inventory_of(listed), takes.Hints {}).takes
-}
+fn takes_in(listed: [List<u8>]) -> List<Take> { takes.of(inventory_of(listed), Hints {}).takes }
 
 // Whether the take that's made of these files has the text, as a name and as a pass.
 fn has(listed: [u8], text: Str) -> Bool {

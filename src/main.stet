@@ -4,6 +4,7 @@ import io
 import parallel
 import tasks
 import ./fitting { Fit }
+import ./hints { Hints, Word }
 import ./inference { ExposurePosition, Position }
 import ./inventory { Inventory }
 import ./notation
@@ -22,7 +23,7 @@ import ./takes { Take, Takes }
 data Options {
   frame: Position?,             // take the Nth number from the end of each name as the frame
   exposure: ExposurePosition?,  // take the Nth number from the end as the exposure, or none for 0
-  pass: List<takes.Word>,       // a word that names a lighting pass, such as key or fill
+  pass: List<Word>,             // a word that names a lighting pass, such as key or fill
   shots: cli.File?,             // a list of what was meant to be shot, for check and renumber
   command: Command,
 } where frame is none or frame != exposure, "--frame and --exposure pick the same number"
@@ -67,7 +68,7 @@ fn read_takes(file: cli.FileOrDash?, options: Options) -> Takes {
   reasons = refusals.of(found, options.pass)
   if not reasons.is_empty() { fail BadListing { reasons } }
 
-  hints = takes.Hints { frame: options.frame, exposure: options.exposure, pass_words: options.pass }
+  hints = Hints { frame: options.frame, exposure: options.exposure, pass_words: options.pass }
   takes.of(found, hints)
 }
 

@@ -1,5 +1,6 @@
 // The plain version of takes.of, which works everything out again for each sequence, on one core.
 import graph { UnionFind }
+import ./hints { Hints }
 import ./inference { ExposurePosition }
 import ./inventory { Inventory }
 import ./marking { Mark }
@@ -7,7 +8,7 @@ import ./names { Parts, without_padding }
 import ./notation { Sequence }
 import ./passes { Reading, Role }
 import ./runs { value_of }
-import ./takes { Hints, Take, Takes }
+import ./takes { Take, Takes }
 
 type Roles = List<Role>
 

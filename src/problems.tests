@@ -1,3 +1,4 @@
+import ./hints { Hints }
 import ./fitting
 import ./shot_list
 import ./samples {
@@ -8,7 +9,7 @@ import ./samples {
 data Problem { kind: Kind, files: Sequence }
 
 fn printed(listed: [List<u8>], shots: Str = "") -> List<u8> {
-  (all, lines) = (takes.of(inventory_of(listed), takes.Hints {}).takes, shot_list.parse(shots))
+  (all, lines) = (takes.of(inventory_of(listed), Hints {}).takes, shot_list.parse(shots))
   var out = List<u8>()
   for fit in fitting.of(all, lines).fits { write(edit out, fit.one, fit.wanted) }
   out
@@ -231,7 +232,7 @@ test "the problems match a plain version's" (
 ) {
   respelled = photos.map(((photo, padding)) => concat(["sh{0.zero_pad(padding)}_", photo.name()]))
   listed = names_of(bursts) + respelled
-  all = takes.of(inventory_of(listed), takes.Hints {}).takes
+  all = takes.of(inventory_of(listed), Hints {}).takes
   expect printed(listed) == plain_text(all.flat_map(one => plain_problems(one, none)))
 
   (text, frames) = line.0.cut_to(line.1)

@@ -1,7 +1,7 @@
 // Finds the mistakes that would make check or renumber give a wrong answer with no warning.
+import ./hints { Word }
 import ./inventory { Inventory }
 import ./names
-import ./takes { Word }
 
 // Returns a message for each reason not to go on.
 pub fn of(found: Inventory, pass_words: [Word]) -> List<Text> {
@@ -43,5 +43,5 @@ fn lists_word(found: Inventory, word: Word) -> Bool {
 }
 
 fn has_word(text: [u8], word: Word) -> Bool {
-  text.chunks_by(names.is_word_byte).any(piece => takes.is_pass_word(piece, [word]))
+  text.chunks_by(names.is_word_byte).any(piece => hints.is_match(piece, word))
 }

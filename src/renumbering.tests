@@ -5,7 +5,7 @@ import ./samples {
   photos_of,
 }
 import ./notation
-import ./takes { Hints }
+import ./hints { Hints }
 
 fn takes_in(listed: [List<u8>], hints: Hints = Hints {}) -> List<Take> {
   takes.of(inventory_of(listed), hints).takes

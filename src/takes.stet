@@ -1,7 +1,7 @@
 // Gathers the sequences that show the same poses under different lighting.
 import graph { UnionFind }
-import system
-import ./inference { ExposurePosition, Position }
+import ./hints { Hints }
+import ./inference { ExposurePosition }
 import ./inventory { Inventory }
 import ./marking { Mark }
 import ./names { Parts }
@@ -9,17 +9,6 @@ import ./notation { Sequence }
 import ./passes { Reading, Role }
 import ./runs { Frame, Run, Width, value_of }
 import ./spread
-
-// Names are compared with it a word at a time, so any other text would match nothing.
-pub type Word = Text
-  where not it.is_empty() and it.bytes.all(names.is_word_byte), "has to be one word of letters"
-
-// What the user has said about the names.
-pub data Hints {
-  frame: Position? = none,
-  exposure: ExposurePosition? = none,
-  pass_words: List<Word> = [],
-}
 
 // Sequences whose names differ only in pass, extension and padding. At least one of them holds
 // pictures. `before` and `after` are the text around the frame, with * for what differs.
@@ -46,6 +35,12 @@ pub data Takes { takes: List<Take>, other_file_count: Size }
 // Neighbors in the inventory that differ only in their extension, from `first` up to `end`. `text`
 // is their name without it, and with 0 for the frame.
 data Stem { first: Size, end: Size, text: List<u8> }
+
+fn Stem.extension_of(self, sequence: Sequence) -> [u8] {
+  from sequence
+
+  sequence.after[@text.size - sequence.before.size - 1..]
+}
 
 // The mark and the role of each of a family's numbers, and whether its frame looks like a shot's
 // number.
@@ -134,45 +129,11 @@ fn roles_of(family: Family, marks: [Mark], frame: Size, chosen: ExposurePosition
   })
 }
 
-// An argument's bytes come escaped if they aren't UTF-8, and a listing's don't.
-pub fn is_pass_word(word: [u8], pass_words: [Text]) -> Bool {
-  pass_words.any(known => {
-    word.equals_no_case_ascii(known)
-      or (not known.is_ascii() and word.equals_no_case_ascii(system.raw_name_bytes(known)))
-  })
-}
-
-// If a name's extension begins with a --pass, returns the name up to there. So with raw, that's
-// a.raw for each of a.raw, a.raw.exr and a.raw.xmp.
-fn through_pass(name: [u8], pass_words: [Text]) -> [u8]? {
-  from name
-
-  if pass_words.is_empty() { return none }
-  (stem, extension) = names.cut_extension(name)
-  word = (try extension.strip_prefix(".")).cut('.').0
-  if is_pass_word(word, pass_words) { name[..stem.size + 1 + word.size] } else { none }
-}
-
-// A --pass isn't part of the extension of a picture such as a.raw.exr.
-fn cut_extension(name: [u8], pass_words: [Text]) -> ([u8], [u8]) {
-  from name
-
-  has_pass = through_pass(name, pass_words) is not none and names.is_picture(name)
-  if has_pass { names.cut_last_extension(name) } else { names.cut_extension(name) }
-}
-
-fn write_without_passes(edit out: List<u8>, text: [u8], pass_words: [Text]) {
-  if pass_words.is_empty() { return out.extend(text) }
-  for word in text.chunks_by(names.is_word_byte) {
-    if is_pass_word(word, pass_words) { out.push('*') } else { out.extend(word) }
-  }
-}
-
 // Returns the text on each side of the frame, with * in place of each exposure.
-fn outline(parts: Parts, roles: [Role], pass_words: [Text]) -> (List<u8>, List<u8>) {
+fn outline(parts: Parts, roles: [Role], hints: Hints) -> (List<u8>, List<u8>) {
   var before = List<u8>(), text = List<u8>()
   for index, number in parts.numbers {
-    write_without_passes(edit text, parts.texts[index], pass_words)
+    hints.write_without_passes(edit text, parts.texts[index])
     match roles[index] {
       :frame => before = text.take()
       :exposure => text.push('*')
@@ -180,7 +141,7 @@ fn outline(parts: Parts, roles: [Role], pass_words: [Text]) -> (List<u8>, List<u
     }
   }
 
-  write_without_passes(edit text, parts.texts[parts.numbers.size], pass_words)
+  hints.write_without_passes(edit text, parts.texts[parts.numbers.size])
   (before, text)
 }
 
@@ -189,7 +150,7 @@ fn outline(parts: Parts, roles: [Role], pass_words: [Text]) -> (List<u8>, List<u
 fn counts_passes(sequences: [Sequence], stems: [Stem], members: [Size], hints: Hints) -> Bool {
   before = sequences[stems[members[0]].first].before
   if hints.frame is not none or hints.exposure is not none { return false }
-  if is_pass_word(names.cut_last_word(before).1, hints.pass_words) { return false }
+  if hints.is_pass(names.cut_last_word(before).1) { return false }
 
   all = runs_of(sequences, stems, members)
   all.all(run => run.width <= 2 and run.last < 100 and run.first < first_pass_limit)
@@ -201,7 +162,7 @@ fn counts_passes(sequences: [Sequence], stems: [Stem], members: [Size], hints: H
 fn counts_shots(sequences: [Sequence], stems: [Stem], members: [Size], hints: Hints) -> Bool {
   before = sequences[stems[members[0]].first].before
   word = names.cut_last_word(before).1
-  if hints.frame is not none or is_pass_word(word, hints.pass_words) { return false }
+  if hints.frame is not none or hints.is_pass(word) { return false }
 
   all = runs_of(sequences, stems, members)
   (word.equals_no_case_ascii("sh") or all.all(run => run.width <= 3 and run.last < 1000))
@@ -231,10 +192,10 @@ fn varies_as_a_frame(before: [u8], all: [Run]) -> Bool {
   false
 }
 
-fn stems_of(sequences: [Sequence], pass_words: [Text]) -> List<Stem> {
+fn stems_of(sequences: [Sequence], hints: Hints) -> List<Stem> {
   var spans = List<(Size, Size)>()
   for index, sequence in sequences {
-    if edit spans.last() is some(span) and have_one_stem(sequences[span.0], sequence, pass_words) {
+    if edit spans.last() is some(span) and have_one_stem(sequences[span.0], sequence, hints) {
       span.1 = index + 1
     } else {
       spans.push((index, index + 1))
@@ -242,15 +203,13 @@ fn stems_of(sequences: [Sequence], pass_words: [Text]) -> List<Stem> {
   }
 
   spread.map(spans, ((first, end)) => {
-    text =
-      concat([sequences[first].before, "0", cut_extension(sequences[first].after, pass_words).0])
+    text = concat([sequences[first].before, "0", hints.cut(sequences[first].after).stem])
     Stem { first, end, text }
   })
 }
 
-fn have_one_stem(a: Sequence, b: Sequence, pass_words: [Text]) -> Bool {
-  a.before == b.before
-    and cut_extension(a.after, pass_words).0 == cut_extension(b.after, pass_words).0
+fn have_one_stem(a: Sequence, b: Sequence, hints: Hints) -> Bool {
+  a.before == b.before and hints.cut(a.after).stem == hints.cut(b.after).stem
 }
 
 // Returns the length of each number's shortest spelling in a family.
@@ -297,7 +256,7 @@ fn family_numbers(sequences: [Sequence], stems: [Stem], members: [Size], hints: 
 }
 
 fn Archive.new(sequences: [Sequence], hints: Hints) -> Archive {
-  stems = stems_of(sequences, hints.pass_words)
+  stems = stems_of(sequences, hints)
   members = spread.grouped(stems.size, (stem, edit key) => {
     // The inventory may have given a.raw.exr and a.raw.exr.xmp different frames.
     frame_start = sequences[stems[stem].first].before.size
@@ -340,18 +299,12 @@ fn Archive.reading(self, stem: Size) -> Reading {
 
 // Writes a stem's outline with no padding, and a line feed for the frame. It has none if it has no
 // frame.
-fn Archive.write_key(
-  self,
-  edit key: List<u8>,
-  stem: Size,
-  pass_words: [Text],
-  with_exposures: Bool,
-) {
+fn Archive.write_key(self, edit key: List<u8>, stem: Size, hints: Hints, with_exposures: Bool) {
   Numbers { roles, .. } = @numbers[@families[stem]] else return
   text = @stems[stem].text
   var text_start = 0
   names.each_number(text, (index, start, end) => {
-    write_without_passes(edit key, text[text_start..start], pass_words)
+    hints.write_without_passes(edit key, text[text_start..start])
     match roles[index] {
       :frame => key.push('\n')
       :exposure if not with_exposures => key.push('*')
@@ -361,13 +314,13 @@ fn Archive.write_key(
     text_start = end
   })
 
-  write_without_passes(edit key, text[text_start..], pass_words)
+  hints.write_without_passes(edit key, text[text_start..])
 }
 
 pub fn of(take found: Inventory, hints: Hints) -> Takes {
   archive = Archive.new(found.sequences, hints)
   by_outline = spread.grouped(archive.stems.size, (stem, edit key) => {
-    archive.write_key(edit key, stem, hints.pass_words, with_exposures: false)
+    archive.write_key(edit key, stem, hints, with_exposures: false)
   })
 
   var groups = List<Group>()
@@ -375,7 +328,7 @@ pub fn of(take found: Inventory, hints: Hints) -> Takes {
 
   // Whole groups are joined, and only now, so that names can't split what numbers put together.
   if not hints.pass_words.is_empty() {
-    links = spread.map(groups, group => archive.links_of(group, hints.pass_words))
+    links = spread.map(groups, group => archive.links_of(group, hints))
     join(edit groups, links)
   }
 
@@ -388,7 +341,7 @@ pub fn of(take found: Inventory, hints: Hints) -> Takes {
   // Shots are left out last, and by whole takes, so that no pass stays while the others move.
   groups.retain(group => not archive.has_only_shots(group))
 
-  var takes = spread.map(groups, group => archive.empty_take(group, hints.pass_words))
+  var takes = spread.map(groups, group => archive.empty_take(group, hints))
   all_stems = take archive.stems
   for index, group in groups {
     edit one = takes[index]
@@ -407,11 +360,11 @@ fn Archive.has_one_pose(self, group: Group) -> Bool {
   group.stems.all(stem => are_all_at(@sequences_of(stem), pose))
 }
 
-fn Archive.links_of(self, group: Group, pass_words: [Text]) -> List<Link> {
+fn Archive.links_of(self, group: Group, hints: Hints) -> List<Link> {
   var links = List<Link>()
   for stem in group.stems {
     for sequence in @sequences_of(stem) {
-      after = through_pass(sequence.after, pass_words) else continue
+      after = hints.cut(sequence.after).namesake else continue
       links.push(:named_after(sequence.before, after))
     }
   }
@@ -420,23 +373,23 @@ fn Archive.links_of(self, group: Group, pass_words: [Text]) -> List<Link> {
   is_stray = not links.is_empty() and not group.stems.any(stem => @has_picture(stem))
   links.reserve_exact(group.stems.size)
   for stem in group.stems {
-    key = @key(stem, pass_words, with_exposures: true)
+    key = @key(stem, hints, with_exposures: true)
     if is_stray { links.push(:with_exposures(key + ".*")) }
     links.push(:with_exposures(key))
   }
 
   // No two groups have one outline, so only a stray's can match.
-  var shape = @key(group.stems[0], pass_words, with_exposures: false)
+  var shape = @key(group.stems[0], hints, with_exposures: false)
   if is_stray { shape.extend(".*") }
   if shape.ends_with(".*") { links.push(:outline(shape)) }
 
   links
 }
 
-fn Archive.key(self, stem: Size, pass_words: [Text], with_exposures: Bool) -> List<u8> {
+fn Archive.key(self, stem: Size, hints: Hints, with_exposures: Bool) -> List<u8> {
   var key = List<u8>()
   key.reserve(@stems[stem].text.size)
-  @write_key(edit key, stem, pass_words, with_exposures)
+  @write_key(edit key, stem, hints, with_exposures)
   key
 }
 
@@ -517,26 +470,31 @@ fn join<K: Key + Copy>(edit groups: List<Group>, take keys: List<List<K>>) {
 }
 
 // Returns a group's take, with room for its sequences.
-fn Archive.empty_take(self, group: Group, pass_words: [Text]) -> Take {
+fn Archive.empty_take(self, group: Group, hints: Hints) -> Take {
   first = @reading(group.stems[0])
   (before, after) = if group.is_joined {
     // A * goes in place of the words that differ, unless the user has said which those are.
     (starred, roles) = passes.in_common(group.stems.map(stem => @reading(stem)))
-    texts = if pass_words.is_empty() { starred.map(text => text[..]) } else { first.parts.texts }
-    outline(Parts { texts, numbers: first.parts.numbers }, roles, pass_words)
+    texts = if hints.pass_words.is_empty() {
+      starred.map(text => text[..])
+    } else {
+      first.parts.texts
+    }
+
+    outline(Parts { texts, numbers: first.parts.numbers }, roles, hints)
   } else {
-    outline(first.parts, first.roles, pass_words)
+    outline(first.parts, first.roles, hints)
   }
 
   var sequences = List<Sequence>()
   sequences.reserve_exact(group.stems.sum(stem => @sequences_of(stem).size))
-  Take { before, after: after + @shared_extension(group, pass_words), sequences }
+  Take { before, after: after + @shared_extension(group), sequences }
 }
 
-fn Archive.shared_extension(self, group: Group, pass_words: [Text]) -> [u8] {
-  first = cut_extension(@sequences_of(group.stems[0])[0].after, pass_words).1
+fn Archive.shared_extension(self, group: Group) -> [u8] {
+  first = @stems[group.stems[0]].extension_of(@sequences_of(group.stems[0])[0])
   is_shared = group.stems.all(stem => {
-    @sequences_of(stem).all(one => cut_extension(one.after, pass_words).1 == first)
+    @sequences_of(stem).all(one => @stems[stem].extension_of(one) == first)
   })
 
   if is_shared { first } else { ".*" }

@@ -1,9 +1,7 @@
 // The rule for lighting passes that have names, such as beauty and matte. README.md states it.
+import ./families { Role }
 import ./marking { Mark }
 import ./names { Parts, is_word_byte }
-
-// What one of a name's numbers counts.
-pub type Role = frame | exposure | other
 
 // A name without its extension, and the mark and the role of each of its numbers.
 pub data Reading { parts: Parts, marks: [Mark], roles: [Role] }

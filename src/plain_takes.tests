@@ -1,12 +1,13 @@
 // The plain version of takes.of, which works everything out again for each sequence, on one core.
 import graph { UnionFind }
+import ./families { Role }
 import ./hints { Hints }
 import ./inference { ExposurePosition }
 import ./inventory { Inventory }
 import ./marking { Mark }
 import ./names { Parts, without_padding }
 import ./notation { Sequence }
-import ./passes { Reading, Role }
+import ./passes { Reading }
 import ./runs { value_of }
 import ./takes { Take, Takes }
 
@@ -22,7 +23,7 @@ const first_pass_limit = 10
 
 // Returns which number tells the passes of a family apart. Without a word to go by, it's better to
 // mistake a take for a pass than the other way around, since that can't split a pose.
-fn pass_counter(family: [Parts], marks: [Mark], frame: Size) -> Size? {
+fn likeliest_exposure(family: [Parts], marks: [Mark], frame: Size) -> Size? {
   var guess: Size? = none
   for number in reverse 0..family[0].numbers.size {
     if number == frame { continue }
@@ -44,14 +45,14 @@ fn varies(family: [Parts], number: Size) -> Bool {
 // Returns what each number of a family counts.
 fn roles_of(family: [Parts], marks: [Mark], frame: Size, chosen: ExposurePosition?) -> List<Role> {
   count = family[0].numbers.size
-  counter = match chosen {
+  picked = match chosen {
     some(position) => if 1 <= position <= count { count - position } else { none }
-    none => pass_counter(family, marks, frame)
+    none => likeliest_exposure(family, marks, frame)
   }
 
   exposures = List.filled_by(count, number => number).filter(number => {
     is_marked = marks[number] is :exposure
-    number != frame and (number == counter or (is_marked and chosen is none))
+    number != frame and (number == picked or (is_marked and chosen is none))
   })
 
   List.filled_by(count, number => {
@@ -93,7 +94,7 @@ fn outline(parts: Parts, roles: [Role], pass_words: [Text]) -> (List<u8>, List<u
 }
 
 // In `pose7/light1.jpg` the only number that could be a frame is a pass.
-fn counts_passes(family: [Sequence], hints: Hints) -> Bool {
+fn frame_is_exposure(family: [Sequence], hints: Hints) -> Bool {
   before = family[0].before
   word = names.cut_last_word(before).1
   all = family.flat_map(sequence => sequence.runs)
@@ -109,7 +110,7 @@ fn counts_passes(family: [Sequence], hints: Hints) -> Bool {
 }
 
 // In `boards/sh010.jpg` the only number that could be a frame is a shot.
-fn counts_shots(family: [Sequence], hints: Hints) -> Bool {
+fn frame_is_shot(family: [Sequence], hints: Hints) -> Bool {
   before = family[0].before
   word = names.cut_last_word(before).1
   var numbers = List<Text>()
@@ -181,9 +182,9 @@ fn outlines(sequences: [Sequence], hints: Hints) -> List<Outline?> {
     numbers = List.filled_by(family[0].numbers.size, at => Size(at))
     episodes = Set.of(numbers.filter(at => is_episode(related, at, frame)))
     marks = numbers.map(at => mark_of(family[0].texts[at], episodes.has(at)))
-    if marks[frame] is :exposure and counts_passes(related, hints) { continue }
+    if marks[frame] is :exposure and frame_is_exposure(related, hints) { continue }
     roles = roles_of(family, marks, frame, hints.exposure)
-    is_shot = marks[frame] is :shot_or_take and counts_shots(related, hints)
+    is_shot = marks[frame] is :shot_or_take and frame_is_shot(related, hints)
     for index, member in members {
       (before, after) = outline(family[index], roles, hints.pass_words)
       found[member] = Outline { before, after, roles, episodes, is_shot }

@@ -1,13 +1,12 @@
 // Gathers the sequences that show the same poses under different lighting.
 import graph { UnionFind }
+import ./families { Family, Numbers, Role, Stem }
 import ./hints { Hints }
-import ./inference { ExposurePosition }
 import ./inventory { Inventory }
-import ./marking { Mark }
 import ./names { Parts }
 import ./notation { Sequence }
-import ./passes { Reading, Role }
-import ./runs { Frame, Run, Width, value_of }
+import ./passes { Reading }
+import ./runs { Frame }
 import ./spread
 
 // Sequences whose names differ only in pass, extension and padding. At least one of them holds
@@ -32,27 +31,13 @@ fn are_all_at(sequences: [Sequence], pose: Frame) -> Bool {
 // `other_file_count` is how many files are in no take.
 pub data Takes { takes: List<Take>, other_file_count: Size }
 
-// Neighbors in the inventory that differ only in their extension, from `first` up to `end`. `text`
-// is their name without it, and with 0 for the frame.
-data Stem { first: Size, end: Size, text: List<u8> }
-
-fn Stem.extension_of(self, sequence: Sequence) -> [u8] {
-  from sequence
-
-  sequence.after[@text.size - sequence.before.size - 1..]
-}
-
-// The mark and the role of each of a family's numbers, and whether its frame looks like a shot's
-// number.
-data Numbers { marks: List<Mark>, roles: List<Role>, counts_shots: Bool }
-
 // Whether the rule for passes with names reads two families alike. They have as many numbers.
-fn Numbers.is_read_like(self, other: Numbers) -> Bool {
-  for index, mark in @marks {
+fn are_read_alike(one: Numbers, other: Numbers) -> Bool {
+  for index, mark in one.marks {
     if not mark.agrees_with(other.marks[index]) { return false }
   }
 
-  @roles == other.roles
+  one.roles == other.roles
 }
 
 // The inventory's sequences, and what's known of them. Each stem has one of the families, and each
@@ -60,7 +45,7 @@ fn Numbers.is_read_like(self, other: Numbers) -> Bool {
 data Archive {
   sequences: [Sequence],
   stems: List<Stem>,
-  families: List<Size>,
+  family_of: List<Size>,
   numbers: List<Numbers?>,
 }
 
@@ -72,62 +57,6 @@ type Link =
   | outline(List<u8>)
   | with_exposures(List<u8>)         // A number may be the exposure in only some passes.
   | named_after(List<u8>, List<u8>)  // a.raw, a.raw.exr and a.raw.xmp stay together.
-
-// Passes are numbered from 0 or 1, so even if some are lost, the lowest number is below this.
-const first_pass_limit = 10
-
-// The values of each name's numbers.
-type Family = [List<Frame>]
-
-// Returns which number tells the passes of a family apart. Without a word to go by, it's better to
-// mistake a take for a pass than the other way around, since that can't split a pose.
-fn pass_counter(family: Family, marks: [Mark], frame: Size) -> Size? {
-  var guess: Size? = none
-  for number, mark in reverse marks {
-    if number == frame or mark.is_shot_or_take { continue }
-    if family.all(values => values[number] >= first_pass_limit) { continue }
-    if mark is :exposure { return number }
-    if guess is none and varies(family, number) { guess = number }
-  }
-
-  guess
-}
-
-fn varies(family: Family, number: Size) -> Bool {
-  family.any(values => values[number] != family[0][number])
-}
-
-// Whether the number always has the same value as one of the exposures.
-fn repeats_exposure(family: Family, number: Size, is_exposure: [Bool]) -> Bool {
-  for other in 0..is_exposure.size {
-    if is_exposure[other] and family.all(values => values[number] == values[other]) { return true }
-  }
-
-  false
-}
-
-// Returns what each number of a family counts.
-fn roles_of(family: Family, marks: [Mark], frame: Size, chosen: ExposurePosition?) -> List<Role> {
-  counter = match chosen {
-    some(position) => if 1 <= position <= marks.size { marks.size - position } else { none }
-    none => pass_counter(family, marks, frame)
-  }
-
-  is_exposure = List.filled_by(marks.size, number => {
-    number == counter or (marks[number] is :exposure and chosen is none)
-  })
-
-  List.filled_by(marks.size, number => {
-    if number == frame { return Role.frame }
-    if is_exposure[number] { return Role.exposure }
-
-    // A pass's folder often repeats one of its numbers.
-    is_repeat = not marks[number].is_shot_or_take
-      and varies(family, number)
-      and repeats_exposure(family, number, is_exposure)
-    if is_repeat { Role.exposure } else { Role.other }
-  })
-}
 
 // Returns the text on each side of the frame, with * in place of each exposure.
 fn outline(parts: Parts, roles: [Role], hints: Hints) -> (List<u8>, List<u8>) {
@@ -145,133 +74,16 @@ fn outline(parts: Parts, roles: [Role], hints: Hints) -> (List<u8>, List<u8>) {
   (before, text)
 }
 
-// In `pose7/light1.jpg` the only number that could be a frame is a pass. But light may also be the
-// name of a pass, so it's a frame after all if the user says so, or if it varies as one does.
-fn counts_passes(sequences: [Sequence], stems: [Stem], members: [Size], hints: Hints) -> Bool {
-  before = sequences[stems[members[0]].first].before
-  if hints.frame is not none or hints.exposure is not none { return false }
-  if hints.is_pass(names.cut_last_word(before).1) { return false }
-
-  all = runs_of(sequences, stems, members)
-  all.all(run => run.width <= 2 and run.last < 100 and run.first < first_pass_limit)
-    and not varies_as_a_frame(before, all)
-}
-
-// Whether a frame that follows a shot or take word is really a shot, as in `boards/sh010.jpg`, or
-// the like, as in `sh010_v005.psd`. After any word but sh, a long one isn't, as in `shot0001.jpg`.
-fn counts_shots(sequences: [Sequence], stems: [Stem], members: [Size], hints: Hints) -> Bool {
-  before = sequences[stems[members[0]].first].before
-  word = names.cut_last_word(before).1
-  if hints.frame is not none or hints.is_pass(word) { return false }
-
-  all = runs_of(sequences, stems, members)
-  (word.equals_no_case_ascii("sh") or all.all(run => run.width <= 3 and run.last < 1000))
-    and not varies_as_a_frame(before, all)
-}
-
-fn runs_of(sequences: [Sequence], stems: [Stem], members: [Size]) -> List<Run> {
-  var all = List<Run>()
-  for member in members {
-    for sequence in sequences[stems[member].first..stems[member].end] { all.extend(sequence.runs) }
-  }
-
-  all
-}
-
-// Whether the number that follows `before` is set apart, and has many values.
-fn varies_as_a_frame(before: [u8], all: [Run]) -> Bool {
-  if not names.ends_with_separator(before) { return false }
-  var values = Set<Int>()
-  for run in all {
-    for value in run.first..=run.last {
-      values.add(value)
-      if values.size == inference.many { return true }
-    }
-  }
-
-  false
-}
-
-fn stems_of(sequences: [Sequence], hints: Hints) -> List<Stem> {
-  var spans = List<(Size, Size)>()
-  for index, sequence in sequences {
-    if edit spans.last() is some(span) and have_one_stem(sequences[span.0], sequence, hints) {
-      span.1 = index + 1
-    } else {
-      spans.push((index, index + 1))
-    }
-  }
-
-  spread.map(spans, ((first, end)) => {
-    text = concat([sequences[first].before, "0", hints.cut(sequences[first].after).stem])
-    Stem { first, end, text }
-  })
-}
-
-fn have_one_stem(a: Sequence, b: Sequence, hints: Hints) -> Bool {
-  a.before == b.before and hints.cut(a.after).stem == hints.cut(b.after).stem
-}
-
-// Returns the length of each number's shortest spelling in a family.
-fn fewest_digits(
-  sequences: [Sequence],
-  stems: [Stem],
-  members: [Size],
-  frame: Size,
-) -> List<Width> {
-  var fewest = List<Width>.filled(names.number_count(stems[members[0]].text), runs.max_digits)
-  for member in members {
-    names.each_number(stems[member].text, (number, start, end) => {
-      if number != frame { fewest[number] = min(fewest[number], end - start) }
-    })
-  }
-
-  // A stem hasn't the frame's own digits.
-  for run in runs_of(sequences, stems, members) {
-    fewest[frame] = min(fewest[frame], max(run.width, runs.digit_count(run.first)))
-  }
-
-  fewest
-}
-
-// Returns none if the only number that could be a frame is a pass.
-fn family_numbers(sequences: [Sequence], stems: [Stem], members: [Size], hints: Hints) -> Numbers? {
-  first = stems[members[0]]
-  frame = names.number_count(sequences[first.first].before)
-  marks = marking.marks_of(first.text, frame, () => fewest_digits(sequences, stems, members, frame))
-  if marks[frame] is :exposure and counts_passes(sequences, stems, members, hints) { return none }
-
-  family = spread.map(members, member => {
-    text = stems[member].text
-    var values = List<Frame>.filled(marks.size, 0)
-    names.each_number(text, (index, start, end) => { values[index] = value_of(text[start..end]) })
-    values
-  })
-
-  Numbers {
-    roles: roles_of(family, marks, frame, hints.exposure),
-    marks,
-    counts_shots: marks[frame].is_shot_or_take and counts_shots(sequences, stems, members, hints),
-  }
-}
-
 fn Archive.new(sequences: [Sequence], hints: Hints) -> Archive {
-  stems = stems_of(sequences, hints)
-  members = spread.grouped(stems.size, (stem, edit key) => {
-    // The inventory may have given a.raw.exr and a.raw.exr.xmp different frames.
-    frame_start = sequences[stems[stem].first].before.size
-    names.write_template(edit key, stems[stem].text[..frame_start])
-    key.push('\n')
-    names.write_template(edit key, stems[stem].text[frame_start..])
-  })
-
-  var families = List<Size>.filled(stems.size, 0)
-  for family, indexes in members {
-    for stem in indexes { families[stem] = family }
+  stems = families.stems_of(sequences, hints)
+  all_members = families.members_of_each(sequences, stems)
+  var family_of = List<Size>.filled(stems.size, 0)
+  for family, members in all_members {
+    for stem in members { family_of[stem] = family }
   }
 
-  numbers = spread.map(members, indexes => family_numbers(sequences, stems, indexes, hints))
-  Archive { sequences, stems, families, numbers }
+  numbers = spread.map(all_members, members => Family { sequences, stems, members }.numbers(hints))
+  Archive { sequences, stems, family_of, numbers }
 }
 
 fn Archive.sequences_of(self, stem: Size) -> [Sequence] {
@@ -283,13 +95,13 @@ fn Archive.has_picture(self, stem: Size) -> Bool {
 }
 
 fn Archive.numbers_of(self, stem: Size) -> read Numbers {
-  @numbers[@families[stem]] else panic("a stem in a group has numbers")
+  @numbers[@family_of[stem]] else panic("a stem in a group has numbers")
 }
 
 // Whether all of a group's pictures are shots or the like, and not frames.
 fn Archive.has_only_shots(self, group: Group) -> Bool {
-  group.stems.any(stem => @numbers_of(stem).counts_shots)
-    and group.stems.all(stem => @numbers_of(stem).counts_shots or not @has_picture(stem))
+  group.stems.any(stem => @numbers_of(stem).frame_is_shot)
+    and group.stems.all(stem => @numbers_of(stem).frame_is_shot or not @has_picture(stem))
 }
 
 fn Archive.reading(self, stem: Size) -> Reading {
@@ -300,7 +112,7 @@ fn Archive.reading(self, stem: Size) -> Reading {
 // Writes a stem's outline with no padding, and a line feed for the frame. It has none if it has no
 // frame.
 fn Archive.write_key(self, edit key: List<u8>, stem: Size, hints: Hints, with_exposures: Bool) {
-  Numbers { roles, .. } = @numbers[@families[stem]] else return
+  Numbers { roles, .. } = @numbers[@family_of[stem]] else return
   text = @stems[stem].text
   var text_start = 0
   names.each_number(text, (index, start, end) => {
@@ -416,7 +228,7 @@ fn Archive.possible_rivals(self, stems: [Size]) -> List<Size> {
   for stem in stems {
     count = @numbers_of(stem).roles.size
     first = first_with_count.get_or_insert(count, stem)
-    if not @numbers_of(first).is_read_like(@numbers_of(stem)) { mixed_counts.add(count) }
+    if not are_read_alike(@numbers_of(first), @numbers_of(stem)) { mixed_counts.add(count) }
   }
 
   stems.filter(stem => mixed_counts.has(@numbers_of(stem).roles.size))
@@ -433,7 +245,7 @@ fn Archive.rivals_among(self, stems: [Size]) -> List<List<Size>> {
   for places in with_same_numbers {
     var ways = List<Size>()
     for at in places {
-      if not ways.any(way => @numbers_of(way).is_read_like(@numbers_of(stems[at]))) {
+      if not ways.any(way => are_read_alike(@numbers_of(way), @numbers_of(stems[at]))) {
         ways.push(stems[at])
       }
     }

@@ -1,5 +1,6 @@
 import ./plain_takes
 import ./samples { Burst, NamedPass, PassNaming, inventory_of, names_in, names_of, photos_of }
+import ./marking
 
 // Returns each take's outline and its number of sequences. A # stands for the frames from
 // 0001 to 0010.

@@ -106,59 +106,3 @@ fn Reading.key_beside(self, rival: Reading) -> List<u8>? {
   key = try Reading { parts: @parts, marks, roles }.key(with_exposures: true)
   key + roles.map(role => u8(Int(role)))
 }
-
-// Returns the texts of a take's names, with * for the words that differ, and their numbers' roles.
-pub fn in_common(readings: [Reading]) -> (List<List<u8>>, List<Role>) {
-  first = readings[0]
-
-  // A name may have a * of its own where the others have their exposure, and so a number fewer.
-  alike = readings.filter(reading => reading.roles.size == first.roles.size)
-  texts = List.filled_by(first.parts.texts.size, index => {
-    starred(alike.map(reading => reading.parts.texts[index]))
-  })
-
-  roles = List.filled_by(first.roles.size, index => {
-    is_exposure = alike.any(reading => reading.roles[index] is :exposure)
-    if first.roles[index] is :other and is_exposure { Role.exposure } else { first.roles[index] }
-  })
-
-  (texts, roles)
-}
-
-// A text's words, and what's between them.
-type Pieces = [[u8]]
-
-// Keeps the words and slashes that all the texts have, and puts a * where they differ between them.
-fn starred(texts: [[u8]]) -> List<u8> {
-  all = texts.map(text => text.chunks_by(is_word_byte))
-  ending = shared_ends(all.map(pieces => pieces[..])).1
-  var rests = all.map(pieces => pieces[..pieces.size - ending.size]), out = List<u8>()
-  for piece in all[0][..rests[0].size] {
-    is_landmark = is_word_byte(piece[0]) or piece.has('/')
-    if not is_landmark or not rests.all(rest => rest.has(piece)) { continue }
-    cuts = rests.map(rest => rest.find(piece) else panic("each text has the piece"))
-    write_difference(edit out, List.filled_by(rests.size, index => rests[index][..cuts[index]]))
-    out.extend(piece)
-    for index, cut in cuts { rests[index] = rests[index][cut + 1..] }
-  }
-
-  write_difference(edit out, rests)
-  for piece in ending { out.extend(piece) }
-  out
-}
-
-// Returns what all the texts start with, and what the rest of them all end with.
-fn shared_ends(all: [Pieces]) -> (Pieces, Pieces) {
-  var start = all[0]
-  for pieces in all { start = start.common_prefix(pieces) }
-  var end = all[0][start.size..]
-  for pieces in all { end = end.common_suffix(pieces[start.size..]) }
-  (start, end)
-}
-
-fn write_difference(edit out: List<u8>, all: [Pieces]) {
-  (start, end) = shared_ends(all)
-  for piece in start { out.extend(piece) }
-  if all.any(pieces => pieces.size > start.size) { out.push('*') }
-  for piece in end { out.extend(piece) }
-}

@@ -1,13 +1,13 @@
 // The plain version of takes.of, which works everything out again for each sequence, on one core.
 import graph { UnionFind }
 import ./families { Role }
+import ./headings
 import ./hints { Hints }
 import ./inference { ExposurePosition }
 import ./inventory { Inventory }
 import ./marking { Mark }
 import ./names { Parts, without_padding }
 import ./notation { Sequence }
-import ./passes { Reading }
 import ./runs { value_of }
 import ./takes { Take, Takes }
 
@@ -382,14 +382,14 @@ fn join_passes(take groups: List<Group>, pass_words: [Text]) -> List<Group> {
 // Puts the members back in the inventory's order, and a * in place of the words that differ.
 fn Group.outline_again(edit self, pass_words: [Text]) {
   @members.sort_by(member => (member.sequence.before[..], member.sequence.after[..]))
-  readings = @members.map(member => {
-    Reading { parts: names.parts_of(member.stem), marks: [], roles: member.roles }
+  all = @members.map(member => {
+    headings.Name { parts: names.parts_of(member.stem), roles: member.roles }
   })
 
-  (texts, roles) = passes.in_common(readings)
-  parts = Parts { texts: texts.map(text => text[..]), numbers: readings[0].parts.numbers }
+  (texts, roles) = headings.in_common(all)
+  parts = Parts { texts: texts.map(text => text[..]), numbers: all[0].parts.numbers }
   (before, after) =
-    outline(if pass_words.is_empty() { parts } else { readings[0].parts }, roles, pass_words)
+    outline(if pass_words.is_empty() { parts } else { all[0].parts }, roles, pass_words)
   @before = before
   @after = after
 }

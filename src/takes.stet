@@ -1,9 +1,11 @@
 // Gathers the sequences that show the same poses under different lighting.
 import graph { UnionFind }
-import ./families { Family, Numbers, Role, Stem }
+import ./archive { Archive, Group }
+import ./families { Numbers }
+import ./headings
 import ./hints { Hints }
 import ./inventory { Inventory }
-import ./names { Parts }
+import ./names
 import ./notation { Sequence }
 import ./passes { Reading }
 import ./runs { Frame }
@@ -40,80 +42,30 @@ fn are_read_alike(one: Numbers, other: Numbers) -> Bool {
   one.roles == other.roles
 }
 
-// The inventory's sequences, and what's known of them. Each stem has one of the families, and each
-// family has its `numbers`, unless its frames are passes.
-data Archive {
-  sequences: [Sequence],
-  stems: List<Stem>,
-  family_of: List<Size>,
-  numbers: List<Numbers?>,
-}
-
-// The stems of a take that's being gathered, in order. It `is_joined` if their outlines differ.
-data Group { stems: List<Size>, is_joined: Bool = false }
-
 // With --pass, two groups are one take if they have one of these in common.
 type Link =
   | outline(List<u8>)
   | with_exposures(List<u8>)         // A number may be the exposure in only some passes.
   | named_after(List<u8>, List<u8>)  // a.raw, a.raw.exr and a.raw.xmp stay together.
 
-// Returns the text on each side of the frame, with * in place of each exposure.
-fn outline(parts: Parts, roles: [Role], hints: Hints) -> (List<u8>, List<u8>) {
-  var before = List<u8>(), text = List<u8>()
-  for index, number in parts.numbers {
-    hints.write_without_passes(edit text, parts.texts[index])
-    match roles[index] {
-      :frame => before = text.take()
-      :exposure => text.push('*')
-      :other => text.extend(number)
-    }
-  }
-
-  hints.write_without_passes(edit text, parts.texts[parts.numbers.size])
-  (before, text)
-}
-
-fn Archive.new(sequences: [Sequence], hints: Hints) -> Archive {
-  stems = families.stems_of(sequences, hints)
-  all_members = families.members_of_each(sequences, stems)
-  var family_of = List<Size>.filled(stems.size, 0)
-  for family, members in all_members {
-    for stem in members { family_of[stem] = family }
-  }
-
-  numbers = spread.map(all_members, members => Family { sequences, stems, members }.numbers(hints))
-  Archive { sequences, stems, family_of, numbers }
-}
-
-fn Archive.sequences_of(self, stem: Size) -> [Sequence] {
-  @sequences[@stems[stem].first..@stems[stem].end]
-}
-
-fn Archive.has_picture(self, stem: Size) -> Bool {
-  @sequences_of(stem).any(one => names.is_picture(one.after))
-}
-
-fn Archive.numbers_of(self, stem: Size) -> read Numbers {
-  @numbers[@family_of[stem]] else panic("a stem in a group has numbers")
-}
-
 // Whether all of a group's pictures are shots or the like, and not frames.
-fn Archive.has_only_shots(self, group: Group) -> Bool {
-  group.stems.any(stem => @numbers_of(stem).frame_is_shot)
-    and group.stems.all(stem => @numbers_of(stem).frame_is_shot or not @has_picture(stem))
+fn has_only_shots(archive: Archive, group: Group) -> Bool {
+  group.stems.any(stem => archive.numbers_of(stem).frame_is_shot)
+    and group.stems.all(
+      stem => archive.numbers_of(stem).frame_is_shot or not archive.has_picture(stem)
+    )
 }
 
-fn Archive.reading(self, stem: Size) -> Reading {
-  Numbers { marks, roles, .. } = @numbers_of(stem)
-  Reading { parts: names.parts_of(@stems[stem].text), marks, roles }
+fn reading(archive: Archive, stem: Size) -> Reading {
+  Numbers { marks, roles, .. } = archive.numbers_of(stem)
+  Reading { parts: names.parts_of(archive.stems[stem].text), marks, roles }
 }
 
 // Writes a stem's outline with no padding, and a line feed for the frame. It has none if it has no
 // frame.
-fn Archive.write_key(self, edit key: List<u8>, stem: Size, hints: Hints, with_exposures: Bool) {
-  Numbers { roles, .. } = @numbers[@family_of[stem]] else return
-  text = @stems[stem].text
+fn write_key(archive: Archive, edit key: List<u8>, stem: Size, hints: Hints, with_exposures: Bool) {
+  Numbers { roles, .. } = archive.numbers[archive.family_of[stem]] else return
+  text = archive.stems[stem].text
   var text_start = 0
   names.each_number(text, (index, start, end) => {
     hints.write_without_passes(edit key, text[text_start..start])
@@ -132,7 +84,7 @@ fn Archive.write_key(self, edit key: List<u8>, stem: Size, hints: Hints, with_ex
 pub fn of(take found: Inventory, hints: Hints) -> Takes {
   archive = Archive.new(found.sequences, hints)
   by_outline = spread.grouped(archive.stems.size, (stem, edit key) => {
-    archive.write_key(edit key, stem, hints, with_exposures: false)
+    write_key(archive, edit key, stem, hints, with_exposures: false)
   })
 
   var groups = List<Group>()
@@ -140,20 +92,20 @@ pub fn of(take found: Inventory, hints: Hints) -> Takes {
 
   // Whole groups are joined, and only now, so that names can't split what numbers put together.
   if not hints.pass_words.is_empty() {
-    links = spread.map(groups, group => archive.links_of(group, hints))
+    links = spread.map(groups, group => links_of(archive, group, hints))
     join(edit groups, links)
   }
 
   groups.retain(group => group.stems.any(stem => archive.has_picture(stem)))
   if hints.pass_words.is_empty() and hints.exposure != 0 {
-    keys = archive.keys_by_pass_names(groups)
+    keys = keys_by_pass_names(archive, groups)
     join(edit groups, keys)
   }
 
   // Shots are left out last, and by whole takes, so that no pass stays while the others move.
-  groups.retain(group => not archive.has_only_shots(group))
+  groups.retain(group => not has_only_shots(archive, group))
 
-  var takes = spread.map(groups, group => archive.empty_take(group, hints))
+  var takes = spread.map(groups, group => empty_take(archive, group, hints))
   all_stems = take archive.stems
   for index, group in groups {
     edit one = takes[index]
@@ -167,55 +119,55 @@ pub fn of(take found: Inventory, hints: Hints) -> Takes {
   Takes { takes, other_file_count: found.loose.size + found.sequences.sum(one => one.file_count()) }
 }
 
-fn Archive.has_one_pose(self, group: Group) -> Bool {
-  pose = @sequences_of(group.stems[0])[0].runs[0].first
-  group.stems.all(stem => are_all_at(@sequences_of(stem), pose))
+fn has_one_pose(archive: Archive, group: Group) -> Bool {
+  pose = archive.sequences_of(group.stems[0])[0].runs[0].first
+  group.stems.all(stem => are_all_at(archive.sequences_of(stem), pose))
 }
 
-fn Archive.links_of(self, group: Group, hints: Hints) -> List<Link> {
+fn links_of(archive: Archive, group: Group, hints: Hints) -> List<Link> {
   var links = List<Link>()
   for stem in group.stems {
-    for sequence in @sequences_of(stem) {
+    for sequence in archive.sequences_of(stem) {
       after = hints.cut(sequence.after).namesake else continue
       links.push(:named_after(sequence.before, after))
     }
   }
 
   // A sidecar such as a.raw.xmp goes with a.jpg. If there's no such picture, raw is its pass.
-  is_stray = not links.is_empty() and not group.stems.any(stem => @has_picture(stem))
+  is_stray = not links.is_empty() and not group.stems.any(stem => archive.has_picture(stem))
   links.reserve_exact(group.stems.size)
   for stem in group.stems {
-    key = @key(stem, hints, with_exposures: true)
+    key = key_of(archive, stem, hints, with_exposures: true)
     if is_stray { links.push(:with_exposures(key + ".*")) }
     links.push(:with_exposures(key))
   }
 
   // No two groups have one outline, so only a stray's can match.
-  var shape = @key(group.stems[0], hints, with_exposures: false)
+  var shape = key_of(archive, group.stems[0], hints, with_exposures: false)
   if is_stray { shape.extend(".*") }
   if shape.ends_with(".*") { links.push(:outline(shape)) }
 
   links
 }
 
-fn Archive.key(self, stem: Size, hints: Hints, with_exposures: Bool) -> List<u8> {
+fn key_of(archive: Archive, stem: Size, hints: Hints, with_exposures: Bool) -> List<u8> {
   var key = List<u8>()
-  key.reserve(@stems[stem].text.size)
-  @write_key(edit key, stem, hints, with_exposures)
+  key.reserve(archive.stems[stem].text.size)
+  write_key(archive, edit key, stem, hints, with_exposures)
   key
 }
 
 // Returns each group's keys by the rule for passes with names.
-fn Archive.keys_by_pass_names(self, groups: [Group]) -> List<List<List<u8>>> {
+fn keys_by_pass_names(archive: Archive, groups: [Group]) -> List<List<List<u8>>> {
   joining = spread.map(groups, group => {
-    if @has_one_pose(group) { List<Size>() } else { group.stems }
+    if has_one_pose(archive, group) { List<Size>() } else { group.stems }
   })
 
-  rivals = @rivals_among(@possible_rivals(joining.flatten()))
+  rivals = rivals_among(archive, possible_rivals(archive, joining.flatten()))
   spread.map(joining, stems => {
     var keys = List<List<u8>>()
     for stem in stems {
-      @reading(stem).add_keys(edit keys, rivals[stem].map(rival => @reading(rival)))
+      reading(archive, stem).add_keys(edit keys, rivals[stem].map(rival => reading(archive, rival)))
     }
 
     keys
@@ -223,29 +175,33 @@ fn Archive.keys_by_pass_names(self, groups: [Group]) -> List<List<List<u8>>> {
 }
 
 // To save time, this leaves out a stem if all those that have as many numbers are read alike.
-fn Archive.possible_rivals(self, stems: [Size]) -> List<Size> {
+fn possible_rivals(archive: Archive, stems: [Size]) -> List<Size> {
   var first_with_count = Map<Size, Size>(), mixed_counts = Set<Size>()
   for stem in stems {
-    count = @numbers_of(stem).roles.size
+    count = archive.numbers_of(stem).roles.size
     first = first_with_count.get_or_insert(count, stem)
-    if not are_read_alike(@numbers_of(first), @numbers_of(stem)) { mixed_counts.add(count) }
+    if not are_read_alike(archive.numbers_of(first), archive.numbers_of(stem)) {
+      mixed_counts.add(count)
+    }
   }
 
-  stems.filter(stem => mixed_counts.has(@numbers_of(stem).roles.size))
+  stems.filter(stem => mixed_counts.has(archive.numbers_of(stem).roles.size))
 }
 
 // Where stems may be passes with the same numbers, but aren't all read alike, each gets a list with
 // one of them for each way that they're read. Any other stem's list is empty.
-fn Archive.rivals_among(self, stems: [Size]) -> List<List<Size>> {
+fn rivals_among(archive: Archive, stems: [Size]) -> List<List<Size>> {
   with_same_numbers = spread.grouped(stems.size, (at, edit key) => {
-    if @reading(stems[at]).loosest_key() is some(found) { key.extend(found) }
+    if reading(archive, stems[at]).loosest_key() is some(found) { key.extend(found) }
   })
 
-  var rivals = List<List<Size>>.filled(@stems.size, [])
+  var rivals = List<List<Size>>.filled(archive.stems.size, [])
   for places in with_same_numbers {
     var ways = List<Size>()
     for at in places {
-      if not ways.any(way => are_read_alike(@numbers_of(way), @numbers_of(stems[at]))) {
+      if not ways.any(
+        way => are_read_alike(archive.numbers_of(way), archive.numbers_of(stems[at]))
+      ) {
         ways.push(stems[at])
       }
     }
@@ -282,32 +238,9 @@ fn join<K: Key + Copy>(edit groups: List<Group>, take keys: List<List<K>>) {
 }
 
 // Returns a group's take, with room for its sequences.
-fn Archive.empty_take(self, group: Group, hints: Hints) -> Take {
-  first = @reading(group.stems[0])
-  (before, after) = if group.is_joined {
-    // A * goes in place of the words that differ, unless the user has said which those are.
-    (starred, roles) = passes.in_common(group.stems.map(stem => @reading(stem)))
-    texts = if hints.pass_words.is_empty() {
-      starred.map(text => text[..])
-    } else {
-      first.parts.texts
-    }
-
-    outline(Parts { texts, numbers: first.parts.numbers }, roles, hints)
-  } else {
-    outline(first.parts, first.roles, hints)
-  }
-
+fn empty_take(archive: Archive, group: Group, hints: Hints) -> Take {
+  (before, after) = headings.of(archive, group, hints)
   var sequences = List<Sequence>()
-  sequences.reserve_exact(group.stems.sum(stem => @sequences_of(stem).size))
-  Take { before, after: after + @shared_extension(group), sequences }
-}
-
-fn Archive.shared_extension(self, group: Group) -> [u8] {
-  first = @stems[group.stems[0]].extension_of(@sequences_of(group.stems[0])[0])
-  is_shared = group.stems.all(stem => {
-    @sequences_of(stem).all(one => @stems[stem].extension_of(one) == first)
-  })
-
-  if is_shared { first } else { ".*" }
+  sequences.reserve_exact(group.stems.sum(stem => archive.sequences_of(stem).size))
+  Take { before, after, sequences }
 }

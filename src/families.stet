@@ -10,7 +10,7 @@ import ./spread
 
 // Neighbors in the inventory that differ only in their extension, from `first` up to `end`. `text`
 // is their name without it, and with 0 for the frame.
-pub data Stem { first: Size, end: Size, text: List<u8> }
+pub data Stem { first: Size, end: Size, text: List<u8>, has_picture: Bool }
 
 pub fn Stem.extension_of(self, sequence: Sequence) -> [u8] {
   from sequence
@@ -30,7 +30,8 @@ pub fn stems_of(sequences: [Sequence], hints: Hints) -> List<Stem> {
 
   spread.map(spans, ((first, end)) => {
     text = concat([sequences[first].before, "0", hints.cut(sequences[first].after).stem])
-    Stem { first, end, text }
+    has_picture = sequences[first..end].any(one => names.is_picture(one.after))
+    Stem { first, end, text, has_picture }
   })
 }
 

@@ -35,6 +35,10 @@ pub spec fn Sequence.listing(self) -> [u8] { @lines_of(@runs) }
 
 pub fn Sequence.file_count(self) -> Size { @runs.sum(run => run.size()) }
 
+pub fn Sequence.has_only(self, frame: Frame) -> Bool {
+  @runs.all(run => run.first == frame and run.last == frame)
+}
+
 // Sequences are sorted by the text before the frame, and then by the text after it.
 pub fn Sequence.comes_before(self, other: Sequence) -> Bool {
   shared = @before.common_prefix(other.before).size

@@ -1,9 +1,8 @@
 // The command line, and all output.
 import cli
 import io
-import parallel
 import tasks
-import ./fitting { Fit }
+import ./fitting
 import ./hints { Hints, Word }
 import ./inference { ExposurePosition, Position }
 import ./inventory { Inventory }
@@ -12,12 +11,12 @@ import ./printer { Form, Printer }
 import ./problems
 import ./reading
 import ./refusals
-import ./renumbering { Clash, Miscount, Plan, Style }
+import ./renumbering { Style }
 import ./runs
 import ./script
 import ./shot_list
 import ./spread
-import ./takes { Take, Takes }
+import ./takes { Takes }
 
 // Folds a listing of picture files, with one name on each line, into numbered sequences.
 data Options {
@@ -65,7 +64,7 @@ fn read_shot_list(options: Options) -> List<shot_list.Line>? {
 
 fn read_takes(file: cli.FileOrDash?, options: Options) -> Takes {
   found = read_inventory(file, options)
-  reasons = refusals.of(found, options.pass)
+  reasons = refusals.of_listing(found, options.pass)
   if not reasons.is_empty() { fail BadListing { reasons } }
 
   hints = Hints { frame: options.frame, exposure: options.exposure, pass_words: options.pass }
@@ -124,61 +123,6 @@ fn check(found: Takes, shots: [shot_list.Line]) -> u8 {
   finish(if count == 0 { 0 } else { 1 })
 }
 
-type Outcome = planned(Plan) | refused(reasons: List<Text>)
-
-fn escaped(text: [u8]) -> Text {
-  var out = List<u8>()
-  notation.write_text(edit out, text)
-  out.into_text_lossy()
-}
-
-fn left_alone(one: Take, fault: Str) -> Text {
-  "{one.heading().utf8_lossy()} has {fault}, so it's left alone"
-}
-
-// A listed take is only planned if it has all of its passes, and ends up on just its frames.
-spec fn is_right_for(outcome: Outcome, fit: Fit) -> Bool {
-  :planned(plan) = outcome else return true
-  wanted = fit.wanted else return plan.is_safe_for(fit.one)
-  plan.is_safe_for(fit.one)
-    and plan.is_onto(fit.one, wanted.frames)
-    and wanted.absent_passes.size == 0
-}
-
-fn outcome_of(fit: Fit, style: Style) -> Outcome {
-  claim is_right_for(result, fit)
-
-  // A pass that turned up later would be out of step with the others.
-  var reasons = List<Text>()
-  if fit.wanted is some(wanted) {
-    reasons = wanted.absent_passes.map(pass => left_alone(fit.one, "no pass {escaped(pass)}"))
-  }
-
-  plan = renumbering.plan(fit.one, style, fit.wanted?.frames) catch e {
-    reasons.push(match e {
-      Clash(clash) => {
-        names = "{clash.first.utf8_lossy()} and {clash.second.utf8_lossy()}"
-        "{names} are the same frame, so their take is left alone"
-      }
-      Miscount(counts) => {
-        amount = if counts.poses < counts.frames { "few" } else { "many" }
-        left_alone(fit.one, "too {amount} poses, {counts.poses} where the list has {counts.frames}")
-      }
-    })
-
-    return :refused(reasons)
-  }
-
-  if reasons.is_empty() { :planned(plan) } else { :refused(reasons) }
-}
-
-fn outcomes_of(batch: [Fit], style: Style) -> List<Outcome> {
-  claim result.size == batch.size
-  claim every index, outcome in result { is_right_for(outcome, batch[index]) }
-
-  parallel.map(batch, fit => outcome_of(fit, style))
-}
-
 fn renumber(found: Takes, shots: [shot_list.Line]?, style: Style) -> u8 {
   var fitted = fitting.of(found.takes, shots else [])
   if shots is not none { fitted.fits.retain(fit => fit.wanted is not none) }
@@ -187,7 +131,7 @@ fn renumber(found: Takes, shots: [shot_list.Line]?, style: Style) -> u8 {
   io.with_stdout(add => {
     out.print(script.preamble, add)
     for batch in fitted.fits.chunks(takes_per_batch) {
-      for index, outcome in outcomes_of(batch, style) {
+      for index, outcome in refusals.outcomes_of(batch, style) {
         one = batch[index].one
         match outcome {
           :planned(plan) => count += script.print_take(one, plan, edit out, edit form, add)
@@ -203,9 +147,7 @@ fn renumber(found: Takes, shots: [shot_list.Line]?, style: Style) -> u8 {
     out.flush(add)
   })
 
-  for line in fitted.unfit {
-    io.print_error("frameseq: no take: {escaped(line.name)}, on line {line.number} of the list")
-  }
+  for line in fitted.unfit { io.print_error("frameseq: {refusals.no_take(line)}") }
 
   summarize("{count.with_noun("file", "files")} to rename", found)
   finish(if has_refusal or not fitted.unfit.is_empty() { 1 } else { 0 })

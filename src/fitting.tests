@@ -55,7 +55,7 @@ test "the last line that fits counts, and a plate is only listed by a name of it
   expect fitted("a_1.jpg a_2.xmp a_b_1.jpg", "a 1") == "a_#.*=1 a_b_#.jpg=0"
 }
 
-// The plain version tries each line on each file, in the ticket's words.
+// The plain version tries each line on each file, as README.md's section on shot lists says.
 
 fn plain_has(one: Take, text: [u8]) -> Bool {
   one.sequences.filter(sequence => names.is_picture(sequence.after)).any(sequence => {

@@ -90,7 +90,8 @@ test "a range with a step only takes frames that are padded as its first is" {
   expect refolded("1,01,3,03,5,05,7,07") == "1,01,3,03,5,05,7,07"
 }
 
-// The plain version follows the ticket's words, on the parts as they're spelled with no steps.
+// The plain version follows README.md's rule for frames on twos. It's given the parts as they're
+// spelled with no steps.
 fn plain_list(parts: [Text]) -> Text {
   var out = List<Text>(), at = 0
   while at < parts.size {

@@ -159,7 +159,7 @@ fn grouped_by_pass(pictures: Sequences) -> List<List<read Sequence>> {
 }
 
 // Whether any of the take's pictures has the frame.
-spec fn is_pose(one: Take, frame: Int) -> Bool {
+spec fn has_picture_at(one: Take, frame: Int) -> Bool {
   any sequence in one.sequences {
     names.is_picture(sequence.after) and has_frame(sequence.runs, frame)
   }
@@ -168,8 +168,8 @@ spec fn is_pose(one: Take, frame: Int) -> Bool {
 // A listed take should have its line's frames, and any other take those between two that it has.
 spec fn is_due(one: Take, wanted: Wanted?, frame: Int) -> Bool {
   if wanted is some(listed) { return listed.frames.has(frame) }
-  (any earlier: Int { earlier < frame and is_pose(one, earlier) })
-    and (any later: Int { later > frame and is_pose(one, later) })
+  (any earlier: Int { earlier < frame and has_picture_at(one, earlier) })
+    and (any later: Int { later > frame and has_picture_at(one, later) })
 }
 
 // Writes a line for each of the take's problems.
@@ -178,7 +178,7 @@ pub fn write(edit out: List<u8>, one: Take, wanted: Wanted? = none) {
   claim report(kind: :missing) called
   claim before report(_, kind, _, frames, _) {
     kind is not :missing or every frame: Int {
-      has_frame(frames, frame) == (is_due(one, wanted, frame) and not is_pose(one, frame))
+      has_frame(frames, frame) == (is_due(one, wanted, frame) and not has_picture_at(one, frame))
     }
   }
 
@@ -187,13 +187,13 @@ pub fn write(edit out: List<u8>, one: Take, wanted: Wanted? = none) {
   claim before report(_, kind, _, frames, _) {
     kind is not :extra
       or wanted is some(listed) and every frame: Int {
-        has_frame(frames, frame) == (is_pose(one, frame) and not listed.frames.has(frame))
+        has_frame(frames, frame) == (has_picture_at(one, frame) and not listed.frames.has(frame))
       }
   }
 
-  // Each pass is compared with all the poses.
-  claim before write_pass(_, _, poses, _) {
-    every frame: Int { has_frame(poses, frame) == is_pose(one, frame) }
+  // Each pass is compared with all the frames that have a picture.
+  claim before write_pass(_, _, pictured, _) {
+    every frame: Int { has_frame(pictured, frame) == has_picture_at(one, frame) }
   }
 
   var pictures = List<read Sequence>()
@@ -208,42 +208,42 @@ pub fn write(edit out: List<u8>, one: Take, wanted: Wanted? = none) {
   }
 
   width = usual_width(pictures)
-  poses = frames_in(pictures, width)
+  pictured = frames_in(pictures, width)
   if wanted is some(listed) {
     due = listed.frames.as_runs(width)
-    report(edit out, :missing, one.before, lacking(due, poses), one.after)
-    report(edit out, :extra, one.before, lacking(poses, due), one.after)
+    report(edit out, :missing, one.before, lacking(due, pictured), one.after)
+    report(edit out, :extra, one.before, lacking(pictured, due), one.after)
     for pass in listed.absent_passes { write_no_pass(edit out, pass, one) }
   } else {
-    span = Run { ..poses[0], last: poses[poses.size - 1].last }
-    prove has_frame(poses, span.first) and has_frame(poses, span.last)
-    report(edit out, :missing, one.before, lacking([span], poses), one.after)
+    span = Run { ..pictured[0], last: pictured[pictured.size - 1].last }
+    prove has_frame(pictured, span.first) and has_frame(pictured, span.last)
+    report(edit out, :missing, one.before, lacking([span], pictured), one.after)
   }
 
-  each_pass(pictures, spellings => write_pass(edit out, spellings, poses, width))
+  each_pass(pictures, spellings => write_pass(edit out, spellings, pictured, width))
 }
 
 // Writes the problems of one pass.
-fn write_pass(edit out: List<u8>, spellings: Sequences, poses: [Run], width: Width) {
-  proved require are_spaced(poses)
+fn write_pass(edit out: List<u8>, spellings: Sequences, pictured: [Run], width: Width) {
+  proved require are_spaced(pictured)
   proved require every frame: Int {
-    if is_present(spellings, frame) { has_frame(poses, frame) }
+    if is_present(spellings, frame) { has_frame(pictured, frame) }
   }
 
-  // A pass is incomplete at just the poses that it lacks.
+  // A pass is incomplete at just those of the `pictured` frames that it lacks.
   claim report(kind: :incomplete) called or every frame: Int {
-    if has_frame(poses, frame) { is_present(spellings, frame) }
+    if has_frame(pictured, frame) { is_present(spellings, frame) }
   }
 
   claim before report(_, kind, _, frames, _) {
     kind is not :incomplete or every frame: Int {
-      has_frame(frames, frame) == (has_frame(poses, frame) and not is_present(spellings, frame))
+      has_frame(frames, frame) == (has_frame(pictured, frame) and not is_present(spellings, frame))
     }
   }
 
   usual = spellings.find_max_by(spelling => spelling.file_count()) else panic("groups have items")
-  if spellings[usual].runs != poses {
-    absent = lacking(poses, frames_in(spellings, width))
+  if spellings[usual].runs != pictured {
+    absent = lacking(pictured, frames_in(spellings, width))
     report(edit out, :incomplete, spellings[usual].before, absent, spellings[usual].after)
   }
 

@@ -50,6 +50,7 @@ spec fn has_file(one: Take, sequence: Size, frame: Int, width: Width) -> Bool {
   }
 }
 
+// Whether any of the take's files has the frame, even if it's only a sidecar.
 spec fn is_pose(one: Take, frame: Int) -> Bool {
   any sequence in one.sequences { has_frame(sequence.runs, frame) }
 }

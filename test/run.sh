@@ -10,7 +10,8 @@ word=$(printf 'cl\351s')
 printf '%s\n' key_1.jpg key_2.jpg "${word}_1.jpg" > latin
 [ "$("$PROGRAM" check --pass key --pass "$word" latin)" = "incomplete: ${word}_[2].jpg" ]
 
-# The owner's cases give the script's opening lines, byte for byte.
+# The script's opening lines have to stay the same, byte for byte. This copy is kept apart from
+# src/preamble.sh, so that a slip there can't change both.
 cat > opening <<'END'
 #!/bin/sh
 set -eu

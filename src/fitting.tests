@@ -1,5 +1,5 @@
 import ./hints { Hints }
-import ./samples { inventory_of, names_in }
+import ./samples { Piece, inventory_of, names_in, spelled }
 import ./shot_list
 
 fn takes_in(listed: [List<u8>]) -> List<Take> { takes.of(inventory_of(listed), Hints {}).takes }
@@ -80,13 +80,6 @@ fn plain_fits(line: Line, one: Take, all: [Take]) -> Bool {
       or not all.any(other => plain_pose_count(other) > 1 and plain_has(other, line.name)))
 }
 
-type Piece = Int where 0 <= it < 12
-
-fn spelled(drawn: [Piece], count: Size) -> Text {
-  pieces = ["a", "a", "_", "_", "_", "sh1", "X2", "é", "/", "#", ".", "jpg"]
-  drawn.first_items(count).map(piece => pieces[piece]).join("")
-}
-
 table Files | endings: Str {
   plate     | "1.jpg"
   longer    | "1.jpg 2.jpg"
@@ -94,16 +87,19 @@ table Files | endings: Str {
 }
 
 test "the lines fit the takes that a plain version's do" (
-  drawn: List<(List<Piece>, Files)>,
-  written: List<(List<Piece>, List<Piece>)>,
+  drawn: List<(List<Piece<12>>, Files)>,
+  written: List<(List<Piece<12>>, List<Piece<12>>)>,
 ) {
+  pieces = ["a", "a", "_", "_", "_", "sh1", "X2", "é", "/", "#", ".", "jpg"]
   all = takes_in(drawn.flat_map(((stem, files)) => {
-    files.endings.words().map(ending => "{spelled(stem, 5)}000{ending}".into_bytes())
+    start = spelled(pieces, stem.first_items(5))
+    files.endings.words().map(ending => "{start}000{ending}".into_bytes())
   }))
 
   text = List.filled_by(written.size, at => {
     (name, pass) = written[at]
-    "{if name.is_empty() { "a" } else { spelled(name, 1 + at % 3) }} {at} {spelled(pass, 2)} cr2"
+    own_name = if name.is_empty() { "a" } else { spelled(pieces, name.first_items(1 + at % 3)) }
+    "{own_name} {at} {spelled(pieces, pass.first_items(2))} cr2"
   })
 
   lines = shot_list.parse(text.join("\n"))

@@ -1,6 +1,8 @@
 import random
 import ./listing { Scanner }
-import ./samples { Burst, expansion_of, inventory_of, listing_of, names_in, names_of }
+import ./samples {
+  Burst, Piece, expansion_of, inventory_of, listing_of, names_in, names_of, spelled,
+}
 
 fn printed(listed: [List<u8>]) -> List<u8> {
   var out = List<u8>()
@@ -221,11 +223,11 @@ test "no name is lost when the families are shared between the cores" {
   expect_round_trip(listed)
 }
 
-type Piece = Int where 0 <= it < 12
-
-test "the grouping matches a plain version's on odd names" (listed: List<(Piece, List<Piece>)>) {
+test "the grouping matches a plain version's on odd names" (
+  listed: List<(Piece<12>, List<Piece<12>>)>,
+) {
   pieces = ["0", "1", "9", "10", "_", ".", "/", "X", "sh", ".cr2", "a", "123456789"]
   expect_plain_grouping(listed.map(((first, more)) => {
-    ([first] + more).flat_map(piece => copy pieces[piece].bytes)
+    spelled(pieces, [first] + more).into_bytes()
   }))
 }

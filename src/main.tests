@@ -1,6 +1,7 @@
 // These tests run the real main on a simulated machine.
 import server/scenarios { CommandResult, run_command, write_file }
 import ./names
+import ./samples { Piece, spelled }
 
 fn with_tool(scene: fn()) {
   scenarios.run(main, autostart: false, files: [("folded", "a[09-10].png\n\nnotes")], scene)
@@ -401,18 +402,11 @@ test "a misspelled --pass is refused" with scenarios {
   })
 }
 
-type Piece = Int where 0 <= it < 12
-
-// Returns names that are each a few of the pieces.
-fn names_from(pieces: [Str], drawn: [List<Piece>]) -> List<Text> {
-  drawn.map(name => name.first_items(6).map(piece => pieces[piece]).join(""))
-}
-
 test "check and renumber go on just when each --pass is a word of some name" (
-  drawn: List<List<Piece>>,
+  drawn: List<List<Piece<12>>>,
 ) with scenarios {
   pieces = ["key", "KEY", "fill", "é", "s", "_", "/", "1", "20", ".jpg", ".txt", " "]
-  input = names_from(pieces, drawn).join("\n")
+  input = drawn.map(name => spelled(pieces, name.first_items(6))).join("\n")
   listed_words = input.lower_ascii().split_in(ascii_set("_/012. \n")).list()
   with_tool(() => {
     for words in [["Key", "fill"], ["keys", "jpg"], ["fillé", "s"], ["key", "key"]] {
@@ -567,10 +561,10 @@ table Ending | text: Str    | is_refused: Bool {
 }
 
 test "a listing is refused just when a name ends in a picture's extension and a carriage return" (
-  drawn: List<(List<Piece>, Ending)>,
+  drawn: List<(List<Piece<12>>, Ending)>,
 ) with scenarios {
   pieces = ["sh", "key", "é", "a", "_", "/", "1", "2", "20", ".", "\r", " "]
-  stems = names_from(pieces, drawn.map(one => one.0))
+  stems = drawn.map(one => spelled(pieces, one.0.first_items(6)))
   listed = List.filled_by(drawn.size, at => (stems[at] + "_" + drawn[at].1.text, drawn[at].1))
   harmless = listed.filter(one => not one.1.is_refused).map(one => "{one.0}\n").join("")
   with_tool(() => {

@@ -53,18 +53,27 @@ pub fn Burst.names(self) -> List<List<u8>> {
 
 pub fn names_of(bursts: [Burst]) -> List<List<u8>> { bursts.flat_map(burst => burst.names()) }
 
-pub type Piece = Int where 0 <= it < 14
+// Which of n pieces comes next in an odd name. Each test picks the pieces that its rule looks at.
+pub type Piece<n> = Int where 0 <= it < n
+
+pub fn spelled<n>(pieces: [Str; n], drawn: [Piece<n>]) -> Text {
+  drawn.map(piece => pieces[piece]).join("")
+}
 
 // Pictures whose names are a few of the pieces that the rules for names look at, around a number.
-pub data OddPictures { before: List<Piece>, after: List<Piece>, frames: List<(Small, Padding)> }
+pub data OddPictures {
+  before: List<Piece<14>>,
+  after: List<Piece<14>>,
+  frames: List<(Small, Padding)>,
+}
 
 pub fn odd_names(drawn: [OddPictures]) -> List<List<u8>> {
   pieces = [
     "0", "1", "_", ".", "/", "X", "sh", "key", "*", "'", ".cr2", ".xmp", "123456789", "12345678",
   ]
   drawn.flat_map(one => {
-    before = one.before.first_items(4).map(piece => pieces[piece]).join("")
-    after = one.after.first_items(2).map(piece => pieces[piece]).join("")
+    before = spelled(pieces, one.before.first_items(4))
+    after = spelled(pieces, one.after.first_items(2))
     one.frames.map(((frame, padding)) => concat([before, frame.zero_pad(padding), after, ".jpg"]))
   })
 }

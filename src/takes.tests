@@ -1,5 +1,7 @@
 import ./plain_takes
-import ./samples { Burst, NamedPass, PassNaming, inventory_of, names_in, names_of, photos_of }
+import ./samples {
+  Burst, NamedPass, PassNaming, Piece, inventory_of, names_in, names_of, photos_of, spelled,
+}
 import ./marking
 
 // Returns each take's outline and its number of sequences. A # stands for the frames from
@@ -207,22 +209,20 @@ test "every file is counted once" (bursts: List<Burst>) {
   expect in_takes + found.other_file_count == Set.of(listed).size
 }
 
-type Piece = Int where 0 <= it < 16
+// The pieces before a shot's frame, and those after it.
+type OddShot = (List<Piece<16>>, List<Piece<16>>)
 
-// Each name is a shot's, at two frames, with odd pieces on both sides of the frame.
-fn odd_names(drawn: [(List<Piece>, List<Piece>)]) -> List<List<u8>> {
+// Returns each shot's name at two frames.
+fn odd_shots(drawn: [OddShot]) -> List<List<u8>> {
   pieces = ["1", "2", "01", "_", "_", ".", "/", "*", "X", "t", "v", "a", "key", "é", ".xmp", ".cr2"]
   drawn.flat_map(((before, after)) => {
-    spelled = [before, after].map(side => side.first_items(4).map(piece => pieces[piece]).join(""))
-    ["10", "30"].map(frame => "sh1_{spelled[0]}_{frame}{spelled[1]}.jpg".into_bytes())
+    sides = [before, after].map(side => spelled(pieces, side.first_items(4)))
+    ["10", "30"].map(frame => "sh1_{sides[0]}_{frame}{sides[1]}.jpg".into_bytes())
   })
 }
 
-test "the names of passes only ever join whole takes" (
-  bursts: List<Burst>,
-  drawn: List<(List<Piece>, List<Piece>)>,
-) {
-  found = inventory_of(names_of(bursts) + odd_names(drawn))
+test "the names of passes only ever join whole takes" (bursts: List<Burst>, drawn: List<OddShot>) {
+  found = inventory_of(names_of(bursts) + odd_shots(drawn))
   by_number = of(found, Hints { pass_words: ["unused"] })
   by_name = of(found, Hints {})
 
@@ -251,7 +251,7 @@ fn files_by_take(listed: [List<u8>]) -> List<Set<List<u8>>> {
 }
 
 test "a letter with an accent is read like one without" (
-  drawn: List<(Piece, Piece, List<(samples.Small, samples.Small)>)>,
+  drawn: List<(Piece<16>, Piece<16>, List<(samples.Small, samples.Small)>)>,
 ) {
   // Each q is to get an accent, and most come just before a word that would mark a number.
   words = "qe_ ql ql_ qx qt_ qs_ qv qsh qpass_ qlight_ q_ q_X q_t _ _X _sh".words().list()
@@ -276,11 +276,11 @@ test "a word still marks a number straight after another script, or a dash" {
 
 test "the takes match a plain version's" (
   bursts: List<Burst>,
-  drawn: List<(List<Piece>, List<Piece>)>,
+  drawn: List<OddShot>,
   named: (List<NamedPass>, PassNaming),
 ) {
   photos = photos_of(named.0, named.1).map(photo => photo.name_at(photo.frame))
-  found = inventory_of(names_of(bursts) + odd_names(drawn) + photos)
+  found = inventory_of(names_of(bursts) + odd_shots(drawn) + photos)
   for hints in [Hints {}, Hints { pass_words: ["key", "matte"] }, Hints { exposure: 2 }] {
     expect of(found, hints) == plain_takes.takes_of(found, hints)
   }

@@ -1,8 +1,5 @@
-import ./hints { Hints }
-import ./samples { Piece, inventory_of, names_in, spelled }
+import ./samples { Piece, names_in, pose_count, spelled, takes_in }
 import ./shot_list
-
-fn takes_in(listed: [List<u8>]) -> List<Take> { takes.of(inventory_of(listed), Hints {}).takes }
 
 // Whether the take that's made of these files has the text, as a name and as a pass.
 fn has(listed: [u8], text: Str) -> Bool {
@@ -69,15 +66,10 @@ fn plain_has(one: Take, text: [u8]) -> Bool {
   })
 }
 
-fn plain_pose_count(one: Take) -> Size {
-  all = one.sequences.flat_map(sequence => sequence.runs)
-  Set.of(all.flat_map(run => List.filled_by(run.size(), step => run.first + step))).size
-}
-
 fn plain_fits(line: Line, one: Take, all: [Take]) -> Bool {
   plain_has(one, line.name)
-    and (plain_pose_count(one) > 1
-      or not all.any(other => plain_pose_count(other) > 1 and plain_has(other, line.name)))
+    and (pose_count(one) > 1
+      or not all.any(other => pose_count(other) > 1 and plain_has(other, line.name)))
 }
 
 table Files | endings: Str {

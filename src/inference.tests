@@ -1,3 +1,5 @@
+import ./samples { grid, listing_of, one_to, padded }
+
 // Returns which number is the frame in the first of the names.
 fn frame_in(listed: Str, chosen: Position? = none) -> Size? {
   all = listed.words().list()
@@ -9,26 +11,28 @@ fn frame_in(listed: Str, chosen: Position? = none) -> Size? {
   census.frame()
 }
 
-fn grid(rows: Size, columns: Size, name: fn(Int, Int) -> Text) -> Text {
-  List.filled_by(rows * columns, at => name(at / columns + 1, at % columns + 1)).join(" ")
+// The same, where A and B each count from 1 to their limit.
+fn frame_in_grid(pattern: Str, last_a: Size, last_b: Size) -> Size? {
+  listed = grid(pattern, padded(one_to(last_a), 1), padded(one_to(last_b), 1))
+  frame_in(listing_of(listed).into_text_lossy())
 }
 
 test "the number that varies most is the frame, and the last one wins a tie" {
   expect frame_in("1_5.jpg 2_5.jpg") == 0
   expect frame_in("1_5.jpg 1_6.jpg") == 1
   expect frame_in("1_5.jpg") == 1
-  expect frame_in(grid(30, 9, (frame, pass) => "{frame}_{pass}.jpg")) == 0
+  expect frame_in_grid("A_B.jpg", 30, 9) == 0
 }
 
 test "many shots don't outweigh their frames" {
-  expect frame_in(grid(40, 10, (shot, frame) => "{shot}_{frame}.jpg")) == 1
-  expect frame_in(grid(40, 2, (shot, frame) => "sh{shot}_{frame}.jpg")) == 1
+  expect frame_in_grid("A_B.jpg", 40, 10) == 1
+  expect frame_in_grid("shA_B.jpg", 40, 2) == 1
 }
 
 test "a word can rule a number out, unless there's no other" {
   expect frame_in("1_X1.jpg 1_X2.jpg") == 0
   expect frame_in("1_light_1.jpg 1_light_2.jpg") == 0
-  expect frame_in(grid(1, 10, (shot, frame) => "{shot}_light_{frame}.jpg")) == 1
+  expect frame_in_grid("A_light_B.jpg", 1, 10) == 1
   expect frame_in("shot1.jpg shot2.jpg") == 0
 }
 
@@ -45,7 +49,7 @@ test "the user can choose" {
 }
 
 test "a number that's ruled out doesn't settle the others" {
-  expect frame_in(grid(2, 10, (frame, shot) => "{frame}_1_sh{shot}.jpg")) == 0
+  expect frame_in_grid("A_1_shB.jpg", 2, 10) == 0
 }
 
 test "a sequence has as many values as frames, whether or not it has gaps" {

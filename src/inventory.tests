@@ -1,7 +1,8 @@
 import random
 import ./listing { Scanner }
 import ./samples {
-  Burst, Piece, expansion_of, inventory_of, listing_of, names_in, names_of, spelled,
+  Burst, Piece, expansion_of, grid, inventory_of, listing_of, names_in, names_of, one_to, padded,
+  spelled,
 }
 
 fn printed(listed: [List<u8>]) -> List<u8> {
@@ -180,11 +181,6 @@ fn Values.spelled(self) -> List<Text> {
   List.filled_by(@count, at => (max(10.pow(@power) - 2, 0) + at).zero_pad(@width))
 }
 
-// Returns a name for each pair of values, which go in place of A and B.
-fn grid(pattern: Str, first: [Text], second: [Text]) -> List<List<u8>> {
-  first.flat_map(a => second.map(b => pattern.replace("A", a).replace("B", b).into_bytes()))
-}
-
 type LightCount = Int where 1 <= it <= 99
 type LongWidth = Int where 4 <= it <= 5
 type ShortWidth = Int where 1 <= it <= 2
@@ -195,7 +191,7 @@ test "ten frames of four or five digits stay frames, however many lights or take
   first: u8,
 ) {
   frames = List.filled_by(10, at => (first + 3 * at).zero_pad(widths.0))
-  others = List.filled_by(count, at => (at + 1).zero_pad(widths.1))
+  others = padded(one_to(count), widths.1)
   for after in ["_light_B.jpg", ".Take-B.cr2", "_XB.jpg", " shot B_4k.exr"] {
     found = inventory_of(grid("sh010_A{after}", frames, others)).sequences
     expect found.size == count and found.all(sequence => sequence.before == "sh010_".bytes)

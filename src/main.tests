@@ -1,7 +1,7 @@
 // These tests run the real main on a simulated machine.
 import server/scenarios { CommandResult, run_command, write_file }
 import ./names
-import ./samples { Piece, spelled }
+import ./samples { Piece, Small, grid, listing_of, one_to, padded, spelled }
 
 fn with_tool(scene: fn()) {
   scenarios.run(main, autostart: false, files: [("folded", "a[09-10].png\n\nnotes")], scene)
@@ -313,7 +313,7 @@ test "a pass named light moves with the others, though its frames are short" wit
 // Lists two passes of twelve frames beside `others`, and expects them to be one take, though the
 // second has lost frame 2.
 fn expect_one_take(options: Str, first: Str, second: Str, others: [Str] = []) {
-  frames = List.filled_by(12, index => index + 1)
+  frames = one_to(12)
   passes = frames_of([(first, frames), (second, frames.filter(frame => frame != 2))])
   input = "{passes}\n{others.join("\n")}"
   takes_found = (1 + others.size).with_noun("take", "takes")
@@ -438,7 +438,6 @@ test "the number that --exposure picks isn't taken for the frame" with scenarios
 }
 
 type Place = Int where 1 <= it <= 2
-type Number = Int where 0 <= it <= 12
 
 // Returns the numbers of a name, from the end.
 fn numbers_in(name: Str) -> List<List<u8>> {
@@ -446,7 +445,7 @@ fn numbers_in(name: Str) -> List<List<u8>> {
 }
 
 test "whatever the numbers, --exposure keeps its own and leaves the other for the frame" (
-  drawn: List<(Number, Number)>,
+  drawn: List<(Small, Small)>,
   place: Place,
 ) with scenarios {
   with_tool(() => {
@@ -713,7 +712,7 @@ test "each of check's lines of frames can have a step" with scenarios {
       stderr: "2 problems in 1 take\n",
     }
 
-    on_ones = frames_of([("sh020_t01_X1_#.jpg", List.filled_by(12, index => index + 1))])
+    on_ones = frames_of([("sh020_t01_X1_#.jpg", one_to(12))])
     expect run_with_shots("check", "sh020 1-24x2\n", on_ones) == CommandResult {
       exit_code: 1,
       stdout: "missing: sh020_t01_X*_[0013-0023x2].jpg\nextra: sh020_t01_X*_[0002-0012x2].jpg\n",
@@ -883,11 +882,11 @@ table EpisodeLayout | text: Str            | is_before_shot: Bool | unless: Str 
   no_shot           | "WE_sc010_fish7_N_#" | false                | ""
 }
 
-data Episode { number: Number, width: Place, lost_frame: Number }
+data Episode { number: Small, width: Place, lost_frame: Small }
 
 fn Episode.listing(self, layout: EpisodeLayout) -> Text {
   pattern = layout.text.replace("E", @number.zero_pad(@width)) + ".jpg"
-  frames = List.filled_by(12, index => index + 1).filter(frame => frame != @lost_frame)
+  frames = one_to(12).filter(frame => frame != @lost_frame)
   listed = frames_of([(pattern, frames)])
   ["fox", "owl"].map(name => listed.replace("N", name)).join("\n")
 }
@@ -922,16 +921,10 @@ test "e is read rightly in every layout, with one to three episodes" with scenar
   })
 }
 
-// Lists each of the frames with each of the numbers, which goes in place of N with two digits.
-fn grid_of(pattern: Str, frames: List<Int>, numbers: [Int]) -> Text {
-  numbers.map(number => frames_of([(pattern.replace("N", number.zero_pad(2)), frames)])).join("\n")
-}
-
-fn one_to(last: Size) -> List<Int> { List.filled_by(last, index => index + 1) }
-
 test "a tenth light doesn't hide a lost pose, though lights alone are still frames" with scenarios {
-  lights = grid_of("sh010_#_light_N.jpg", one_to(11).filter(frame => frame != 5), one_to(10))
-  frames = grid_of("fox_#_light_N.jpg", [1080], one_to(11).filter(frame => frame != 4))
+  poses = padded(one_to(11).filter(frame => frame != 5), 4)
+  lights = listing_of(grid("sh010_B_light_A.jpg", padded(one_to(10), 2), poses)).into_text_lossy()
+  frames = frames_of([("fox_1080_light_#.jpg", one_to(11).filter(frame => frame != 4))], width: 2)
   with_tool(() => {
     expect run_command("check", "{frames}\n{lights}") == CommandResult {
       exit_code: 1,
@@ -947,12 +940,12 @@ test "a tenth light doesn't hide a lost pose, though lights alone are still fram
 }
 
 test "a tenth take isn't renumbered" with scenarios {
+  listed = grid("sh010_B_take_A.jpg", padded(one_to(9) + [12], 2), padded(one_to(10), 4))
   with_tool(() => {
-    expect run_command("renumber", grid_of("sh010_#_take_N.jpg", one_to(10), one_to(9) + [12]))
-      == CommandResult {
-        stdout: script.preamble.utf8_lossy(),
-        stderr: "0 files to rename in 10 takes\n",
-      }
+    expect run_command("renumber", listing_of(listed).into_text_lossy()) == CommandResult {
+      stdout: script.preamble.utf8_lossy(),
+      stderr: "0 files to rename in 10 takes\n",
+    }
   })
 }
 

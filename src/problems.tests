@@ -1,15 +1,14 @@
-import ./hints { Hints }
 import ./fitting
 import ./shot_list
 import ./samples {
-  Burst, Listed, NamedPass, OddPictures, PassNaming, inventory_of, names_in, names_of, odd_names,
-  photos_of, sequence_on,
+  Burst, Listed, NamedPass, OddPictures, Padding, PassNaming, names_in, names_of, odd_names,
+  photos_of, sequence_on, takes_in,
 }
 
 data Problem { kind: Kind, files: Sequence }
 
 fn printed(listed: [List<u8>], shots: Str = "") -> List<u8> {
-  (all, lines) = (takes.of(inventory_of(listed), Hints {}).takes, shot_list.parse(shots))
+  (all, lines) = (takes_in(listed), shot_list.parse(shots))
   var out = List<u8>()
   for fit in fitting.of(all, lines).fits { write(edit out, fit.one, fit.wanted) }
   out
@@ -54,7 +53,6 @@ expect checked("[a]1.jpg", `a 1 \ a b \`)
 
 type Pass = Int where 1 <= it <= 3
 type Number = Int where 0 <= it <= 14
-type Padding = Int where 1 <= it <= 3
 data Photo { pass: Pass, frame: Number, padding: Padding }
 
 fn Photo.name(self) -> List<u8> { "X{@pass}_{@frame.zero_pad(@padding)}.jpg".into_bytes() }
@@ -134,8 +132,8 @@ test "a named pass is incomplete just where it lacks a pose of its take" (
   expect incomplete == wanted.difference(Set.of(listed))
 }
 
-// Whether the sequence's ranges take in the name. They may be too long to expand.
-fn takes_in(files: Sequence, name: [u8]) -> Bool {
+// Whether the name is in the sequence's ranges. They may be too long to expand.
+fn covers(files: Sequence, name: [u8]) -> Bool {
   digits = name.strip_prefix(files.before)?.strip_suffix(files.after) else return false
   frame = digits.parse_digits(10) else return false
   files.runs.any(
@@ -149,7 +147,7 @@ test "no listed file is called absent, however odd the names" (drawn: List<OddPi
     // A * in a missing line stands for the take's passes, so that line doesn't spell a name.
     is_outline = concat([problem.files.before, problem.files.after]).has('*')
     if problem.kind is :missing and is_outline { continue }
-    expect listed.any(name => takes_in(problem.files, name)) == (problem.kind == :padding)
+    expect listed.any(name => covers(problem.files, name)) == (problem.kind == :padding)
   }
 }
 
@@ -232,7 +230,7 @@ test "the problems match a plain version's" (
 ) {
   respelled = photos.map(((photo, padding)) => concat(["sh{0.zero_pad(padding)}_", photo.name()]))
   listed = names_of(bursts) + respelled
-  all = takes.of(inventory_of(listed), Hints {}).takes
+  all = takes_in(listed)
   expect printed(listed) == plain_text(all.flat_map(one => plain_problems(one, none)))
 
   (text, frames) = line.0.cut_to(line.1)

@@ -1,15 +1,11 @@
 import ./printer { Form, Printer }
 import ./script
 import ./samples {
-  Burst, Listed, NamedPass, OddPictures, PassNaming, inventory_of, names_in, names_of, odd_names,
-  photos_of,
+  Burst, Digits, Listed, NamedPass, OddPictures, PassNaming, names_in, names_of, odd_names,
+  photos_of, pose_count, takes_in,
 }
 import ./notation
 import ./hints { Hints }
-
-fn takes_in(listed: [List<u8>], hints: Hints = Hints {}) -> List<Take> {
-  takes.of(inventory_of(listed), hints).takes
-}
 
 fn script_for(one: Take, style: Style, listed: read Frames? = none) -> (List<u8>, Int) {
   var printer = Printer.new(), form = Form.new(), out = List<u8>()
@@ -240,11 +236,6 @@ test "no file is overwritten with a shot list, however odd the names" (
   expect Set.of(disk.values()) == Set.of(names)
 }
 
-fn pose_count(one: Take) -> Size {
-  all = one.sequences.flat_map(sequence => sequence.runs)
-  Set.of(all.flat_map(run => List.filled_by(run.size(), step => run.first + step))).size
-}
-
 // One pass of a take. A # in its pattern stands for the frame.
 data Pass { pattern: Text, frames: List<Low> }
 
@@ -381,8 +372,6 @@ test "any --pass before the extension moves with its take, and so does each file
     }
   }
 }
-
-type Digits = Int where 1 <= it <= 4
 
 test "passes whose frames follow a shot or take word all move, or all stay" (
   lost: List<Low>,

@@ -1,9 +1,11 @@
 // Generated listings. Random bytes seldom look alike, so these are made of a few kinds of part.
+import ./hints { Hints }
 import ./inventory { Inventory }
 import ./listing
 import ./notation { Line, Sequence }
 import ./printer { Form, Printer }
 import ./runs { Run, digit_count }
+import ./takes { Take }
 
 // Each # is a number. The long ones put numbers on both sides of a 64-byte block's edge.
 pub table Layout | text: Str {
@@ -24,6 +26,7 @@ pub table Layout | text: Str {
 
 pub type Small = Int where 0 <= it <= 12
 pub type Padding = Int where 1 <= it <= 3
+pub type Digits = Int where 1 <= it <= 4
 
 // Names in which one number counts up from `first`, and the others are `others` in turn.
 pub data Burst {
@@ -78,12 +81,31 @@ pub fn odd_names(drawn: [OddPictures]) -> List<List<u8>> {
   })
 }
 
+pub fn one_to(last: Size) -> List<Int> { List.filled_by(last, index => index + 1) }
+
+pub fn padded(numbers: [Int], width: Size) -> List<Text> { numbers.map(one => one.zero_pad(width)) }
+
+// Returns a name for each pair of values, which go in place of A and B.
+pub fn grid(pattern: Str, first: [Text], second: [Text]) -> List<List<u8>> {
+  first.flat_map(a => second.map(b => pattern.replace("A", a).replace("B", b).into_bytes()))
+}
+
 pub fn listing_of(names: [List<u8>]) -> List<u8> { names.flat_map(name => concat([name, "\n"])) }
 
 pub fn inventory_of(names: [List<u8>]) -> Inventory {
   var scanner = listing.Scanner.new()
   scanner.add(listing_of(names))
   inventory.of([scanner.finish()], none)
+}
+
+pub fn takes_in(listed: [List<u8>], hints: Hints = Hints {}) -> List<Take> {
+  takes.of(inventory_of(listed), hints).takes
+}
+
+// Counts a frame at a time, so that it can check the program's own count.
+pub fn pose_count(one: Take) -> Size {
+  all = one.sequences.flat_map(sequence => sequence.runs)
+  Set.of(all.flat_map(run => List.filled_by(run.size(), step => run.first + step))).size
 }
 
 // Returns the names that expand prints for a line.

@@ -1,4 +1,4 @@
-import ./samples
+import ./samples { Small }
 
 // Spells each line that was read in one way, after its number.
 fn read_back(text: Str) -> Text {
@@ -35,8 +35,6 @@ test "each kind of bad line is refused" {
 }
 
 expect parse("# a\n\na 1\r\nb 2-1\nc") fails BadLine { number: 4, mistake: :backward }
-
-type Small = Int where 0 <= it <= 12
 
 test "parts are read just when each goes forward, and begins above the last" (
   drawn: List<(Small, Small, Small)>,

@@ -1,6 +1,7 @@
 import ./plain_takes
 import ./samples {
-  Burst, NamedPass, PassNaming, Piece, inventory_of, names_in, names_of, photos_of, spelled,
+  Burst, Digits, NamedPass, PassNaming, Piece, inventory_of, names_in, names_of, photos_of, spelled,
+  takes_in,
 }
 import ./marking
 
@@ -8,7 +9,7 @@ import ./marking
 // 0001 to 0010.
 fn outlined(listed: Str, hints: Hints = Hints {}) -> Text {
   frames = List.filled_by(10, index => listed.replace("#", (index + 1).zero_pad(4))).join(" ")
-  of(inventory_of(names_in(frames)), hints).takes
+  takes_in(names_in(frames), hints)
     .map(one => "{one.before.utf8_lossy()}#{one.after.utf8_lossy()}={one.sequences.size}")
     .join(" ")
 }
@@ -161,7 +162,6 @@ test "a short number after an exposure word is a frame if it's set apart and has
 
 const shot_words = "s sc scene seq sq sh SH shot t tk Take v ver version ep cam"
 
-type Digits = Int where 1 <= it <= 4
 type Step = Int where 1 <= it <= 150
 
 test "a number after a shot or take word is only a frame if something shows that it's one" (
@@ -245,7 +245,7 @@ test "the names of passes only ever join whole takes" (bursts: List<Burst>, draw
 
 // Returns each take as its set of files, with a # for the frame.
 fn files_by_take(listed: [List<u8>]) -> List<Set<List<u8>>> {
-  of(inventory_of(listed), Hints {}).takes.map(one => {
+  takes_in(listed).map(one => {
     Set.of(one.sequences.map(sequence => concat([sequence.before, "#", sequence.after])))
   })
 }

@@ -46,7 +46,7 @@ fn tally_of(samples: [Sample], names_per_batch: Size) -> Tally {
   tally
 }
 
-fn names_in(tallies: [Tally]) -> Set<List<u8>> {
+fn stored_names(tallies: [Tally]) -> Set<List<u8>> {
   var names = Set<List<u8>>()
   for part in 0..3 {
     each_sequence(tallies, part, 3, sequence => {
@@ -60,13 +60,13 @@ fn names_in(tallies: [Tally]) -> Set<List<u8>> {
 
 test "a tally gives back just the names that it was given" (samples: List<Sample>) {
   tally = tally_of(samples + samples, each(1, batch_size))
-  expect names_in([tally]) == Set.of(samples.map(sample => sample.name()))
+  expect stored_names([tally]) == Set.of(samples.map(sample => sample.name()))
 }
 
 test "several tallies give back the names of all" (first: List<Sample>, second: List<Sample>) {
   neighbors = first.map(sample => Sample { ..sample, number: sample.number / 2 * 2 })
   tallies = [first, second + neighbors, second].map(samples => tally_of(samples, batch_size))
-  expect names_in(tallies) == Set.of((first + second + neighbors).map(sample => sample.name()))
+  expect stored_names(tallies) == Set.of((first + second + neighbors).map(sample => sample.name()))
 }
 
 fn frame(number: Number, width: Padding = 5) -> Sample {
@@ -77,7 +77,7 @@ test "a thousand frames take one series, and large numbers none" {
   samples = List.filled_by(12_000, at => frame(at * 7 % 12_000))
   tally = tally_of(samples, batch_size)
   expect tally.size() == 10 and tally.scattered.size == 1
-  expect names_in([tally]) == Set.of(samples.map(sample => sample.name()))
+  expect stored_names([tally]) == Set.of(samples.map(sample => sample.name()))
 }
 
 test "the ragged parts of a series are joined, whichever tallies have them" {
@@ -114,7 +114,7 @@ test "no name is lost, whichever of eight tallies have a ragged part" (shares: [
     })
   })
 
-  expect names_in(samples.map(share => tally_of(share, batch_size)))
+  expect stored_names(samples.map(share => tally_of(share, batch_size)))
     == Set.of(samples.flatten().map(sample => sample.name()))
 }
 
@@ -132,14 +132,14 @@ test "series that have the same hash are told apart" {
   }
 
   expect tally.size() == samples.size
-  expect names_in([tally]) == Set.of(samples.map(sample => sample.name()))
+  expect stored_names([tally]) == Set.of(samples.map(sample => sample.name()))
 }
 
 test "many series outgrow their buckets" {
   samples = List.filled_by(3000, at => Sample { ..frame(at / 2), lead: 4 })
   tally = tally_of(samples, batch_size)
   expect tally.size() == 1500
-  expect names_in([tally]) == Set.of(samples.map(sample => sample.name()))
+  expect stored_names([tally]) == Set.of(samples.map(sample => sample.name()))
 }
 
 test "a counter's bytes give its value" {

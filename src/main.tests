@@ -1,28 +1,45 @@
-// These tests run the real main on a simulated machine.
+// These tests run the real main on a simulated machine. So do those in commands/, which have a file
+// for each subject, and share the helpers here.
 import server/scenarios { CommandResult, run_command, write_file }
 import ./names
 import ./samples { Piece, Small, grid, listing_of, one_to, padded, spelled }
 
-fn with_tool(scene: fn()) {
+pub fn with_tool(scene: fn()) {
   scenarios.run(main, autostart: false, files: [("folded", "a[09-10].png\n\nnotes")], scene)
 }
 
-test "expand reads a file or standard input" with scenarios {
-  with_tool(() => {
-    expect run_command("expand folded") == CommandResult { stdout: "a09.png\na10.png\nnotes\n" }
-    expect run_command("expand", input: "[1-2]\n") == CommandResult { stdout: "1\n2\n" }
-    expect run_command("expand -", input: "") == CommandResult {}
-  })
+// Returns a listing of each pattern at each of its frames. A # stands for the frame.
+pub fn frames_of(patterns: [(Str, List<Int>)], width: Size = 4) -> Text {
+  patterns
+    .flat_map(
+      ((pattern, frames)) => frames.map(frame => pattern.replace("#", frame.zero_pad(width)))
+    )
+    .join("\n")
 }
 
-test "expand reads a range with a step, if it ends on one" with scenarios {
-  with_tool(() => {
-    expect run_command("expand", input: "a[06-12x2]\n[1-8x2]\n") == CommandResult {
-      exit_code: 2,
-      stdout: "a06\na08\na10\na12\n",
-      stderr: "frameseq: line 2: a range has to end on one of its steps\n",
-    }
-  })
+// Runs a command with a shot list.
+pub fn run_with_shots(command: Str, shots: Str, input: Str) -> CommandResult {
+  write_file("shots", shots)
+  run_command("{command} --shots shots", input)
+}
+
+// Lists two passes of twelve frames beside `others`, and expects them to be one take, though the
+// second has lost frame 2.
+pub fn expect_one_take(options: Str, first: Str, second: Str, others: [Str] = []) {
+  frames = one_to(12)
+  passes = frames_of([(first, frames), (second, frames.filter(frame => frame != 2))])
+  input = "{passes}\n{others.join("\n")}"
+  takes_found = (1 + others.size).with_noun("take", "takes")
+  expect run_command("check {options}", input) == CommandResult {
+    exit_code: 1,
+    stdout: "incomplete: {second.replace("#", "[0002]")}\n",
+    stderr: "1 problem in {takes_found}\n",
+  }
+
+  expect run_command("renumber {options}", input) == CommandResult {
+    stdout: script.preamble.utf8_lossy(),
+    stderr: "0 files to rename in {takes_found}\n",
+  }
 }
 
 test "input that can't be read ends with 2" with scenarios {
@@ -37,17 +54,6 @@ test "input that can't be read ends with 2" with scenarios {
   })
 }
 
-test "ranges infers the frame, unless it's told" with scenarios {
-  input = "1_5.jpg\n2_5.jpg\nnotes"
-  with_tool(() => {
-    expect run_command("ranges", input) == CommandResult { stdout: "[1-2]_5.jpg\nnotes\n" }
-    expect run_command("ranges --frame 1", input)
-      == CommandResult { stdout: "1_[5].jpg\n2_[5].jpg\nnotes\n" }
-    expect run_command("ranges --frame 0", input).exit_code == 2
-    expect run_command("ranges") == CommandResult {}
-  })
-}
-
 test "empty lines are skipped, and any other byte is part of a name" with scenarios {
   input = "\n\na1.jpg\n\n \na2.jpg\r\n\r\nb"
   with_tool(() => {
@@ -55,46 +61,6 @@ test "empty lines are skipped, and any other byte is part of a name" with scenar
       == CommandResult { stdout: "a[1].jpg\na[2].jpg\\x0d\n\\x0d\n \nb\n" }
     expect run_command("check", "\n".repeat(100))
       == CommandResult { stderr: "0 problems in 0 takes\n" }
-  })
-}
-
-test "check ends with 1 if it finds a problem" with scenarios {
-  input = "key_1.jpg\nkey_2.jpg\nfill_1.jpg\nnotes\n"
-  left_out = "leaving out 1 name that isn't in a sequence of pictures"
-  with_tool(() => {
-    expect run_command("check", input)
-      == CommandResult { stderr: "0 problems in 2 takes, {left_out}\n" }
-    expect run_command("check --pass key --pass fill", input) == CommandResult {
-      exit_code: 1,
-      stdout: "incomplete: fill_[2].jpg\n",
-      stderr: "1 problem in 1 take, {left_out}\n",
-    }
-
-    expect run_command("check --exposure 0", "X1_1.jpg\nX1_2.jpg\nX2_1.jpg")
-      == CommandResult { stderr: "0 problems in 2 takes\n" }
-  })
-}
-
-test "renumber prints a script, and leaves out a take with a clash" with scenarios {
-  preamble = script.preamble.utf8_lossy()
-  with_tool(() => {
-    expect run_command("renumber --start 0 --width 2", "X1_00.jpg\nX1_5.jpg\nX2_5.jpg")
-      == CommandResult {
-        stdout: preamble
-          + "\n# X*_#.jpg\nmove_pose \\\n  'X1_5.jpg' 'X1_01.jpg' \\\n  'X2_5.jpg' 'X2_01.jpg'\n",
-        stderr: "2 files to rename in 1 take\n",
-      }
-
-    expect run_command("renumber", "a1.jpg\na01.jpg\na5.jpg\nb1.jpg\nb3.jpg") == CommandResult {
-      exit_code: 1,
-      stdout: preamble + "\n# b#.jpg\nmove_pose 'b3.jpg' 'b2.jpg'\n",
-      stderr: "frameseq: a1.jpg and a01.jpg are the same frame, so their take is left alone\n"
-        + "1 file to rename in 2 takes\n",
-    }
-
-    for wrong in ["--width 0", "--width 19", "--start -1", "--start 100000000000000001"] {
-      expect run_command("renumber {wrong}").exit_code == 2
-    }
   })
 }
 
@@ -142,82 +108,6 @@ test "a named pass that lost a frame stays with its poses" with scenarios {
       stdout: "incomplete: sh010_t01_X2_matte_[0002].jpg\n",
       stderr: "1 problem in 1 take\n",
     }
-  })
-}
-
-// Returns a listing of each pattern at each of its frames. A # stands for the frame.
-fn frames_of(patterns: [(Str, List<Int>)], width: Size = 4) -> Text {
-  patterns
-    .flat_map(
-      ((pattern, frames)) => frames.map(frame => pattern.replace("#", frame.zero_pad(width)))
-    )
-    .join("\n")
-}
-
-test "ranges writes frames on twos as one range" with scenarios {
-  on_twos = List.filled_by(12, index => 1001 + 2 * index)
-  input = frames_of([
-    ("sh020_t01_X1_#.cr2", on_twos.filter(frame => frame != 1013)),
-    ("sh020_t01_X2_#.cr2", on_twos),
-  ])
-  with_tool(() => {
-    expect run_command("ranges", input) == CommandResult {
-      stdout: "sh020_t01_X1_[1001-1011x2,1015-1023x2].cr2\nsh020_t01_X2_[1001-1023x2].cr2\n",
-    }
-  })
-}
-
-test "a range with no step gives up neither end" with scenarios {
-  input = frames_of([
-    ("a_#.jpg", [1, 3, 5, 7, 9, 11, 13, 15, 17, 19, 21, 23, 25, 26, 27, 28, 29, 30]),
-    ("b_#.jpg", [1, 2, 3, 4, 6, 8, 10]),
-    ("c_#.jpg", [1, 2, 3, 4, 6, 8, 10, 12]),
-    ("d_#.jpg", [1, 3, 5, 7, 8, 10, 12, 14]),
-  ])
-  with_tool(() => {
-    expect run_command("ranges", input) == CommandResult {
-      stdout: """
-        a_[0001-0023x2,0025-0030].jpg
-        b_[0001-0004,0006,0008,0010].jpg
-        c_[0001-0004,0006-0012x2].jpg
-        d_[0001,0003,0005,0007-0008,0010,0012,0014].jpg
-
-        """,
-    }
-  })
-}
-
-test "steps are taken from the left, and need four frames" with scenarios {
-  input = frames_of(
-    [
-      ("a_#.jpg", [1, 3, 5, 7, 10, 13, 16]),
-      ("b_#.jpg", [1, 3, 5, 8, 11, 14]),
-      ("c_#.jpg", [19, 16, 13, 10, 7, 5, 3, 1]),
-      ("d_#.jpg", [1, 3, 5]),
-    ],
-    width: 3,
-  )
-  with_tool(() => {
-    expect run_command("ranges", input) == CommandResult {
-      stdout: """
-        a_[001-007x2,010,013,016].jpg
-        b_[001,003,005-014x3].jpg
-        c_[001-007x2,010-019x3].jpg
-        d_[001,003,005].jpg
-
-        """,
-    }
-  })
-}
-
-test "a step isn't padded, and the frames of its range may gain a digit" with scenarios {
-  boards = frames_of([("boards/sh#.jpg", List.filled_by(12, index => 10 + 10 * index))], width: 3)
-  walk = frames_of([("walk_#.png", [2, 4, 6, 8, 10, 12])], width: 1)
-  input = "{boards}\n{walk}\n"
-  with_tool(() => {
-    found = run_command("ranges", input)
-    expect found == CommandResult { stdout: "boards/sh[010-120x10].jpg\nwalk_[2-12x2].png\n" }
-    expect run_command("expand", found.stdout) == CommandResult { stdout: input }
   })
 }
 
@@ -308,25 +198,6 @@ test "a pass named light moves with the others, though its frames are short" wit
       stderr: "2 files to rename in 1 take\n",
     }
   })
-}
-
-// Lists two passes of twelve frames beside `others`, and expects them to be one take, though the
-// second has lost frame 2.
-fn expect_one_take(options: Str, first: Str, second: Str, others: [Str] = []) {
-  frames = one_to(12)
-  passes = frames_of([(first, frames), (second, frames.filter(frame => frame != 2))])
-  input = "{passes}\n{others.join("\n")}"
-  takes_found = (1 + others.size).with_noun("take", "takes")
-  expect run_command("check {options}", input) == CommandResult {
-    exit_code: 1,
-    stdout: "incomplete: {second.replace("#", "[0002]")}\n",
-    stderr: "1 problem in {takes_found}\n",
-  }
-
-  expect run_command("renumber {options}", input) == CommandResult {
-    stdout: script.preamble.utf8_lossy(),
-    stderr: "0 files to rename in {takes_found}\n",
-  }
 }
 
 test "another shot doesn't split passes that have the same numbers" with scenarios {
@@ -572,256 +443,6 @@ test "a listing is refused just when a name ends in a picture's extension and a 
       for (name, _) in listed.filter(one => one.1.is_refused).first_items(3) {
         expect run_command(command, harmless + name)
           == CommandResult { exit_code: 2, stderr: cr_lf_message }
-      }
-    }
-  })
-}
-
-test "a .sr2 and a .hif are pictures" with scenarios {
-  input = frames_of([
-    ("sh010/hif/#.HIF", [1, 2]),
-    ("sh010/jpg/#.jpg", [1, 2, 3]),
-    ("sh010/raw/#.sr2", [1, 3]),
-  ])
-  with_tool(() => {
-    expect run_command("check", input) == CommandResult {
-      exit_code: 1,
-      stdout: "incomplete: sh010/hif/[0003].HIF\nincomplete: sh010/raw/[0002].sr2\n",
-      stderr: "2 problems in 1 take\n",
-    }
-  })
-}
-
-// Runs a command with a shot list.
-fn run_with_shots(command: Str, shots: Str, input: Str) -> CommandResult {
-  write_file("shots", shots)
-  run_command("{command} --shots shots", input)
-}
-
-test "a bad or unreadable shot list ends with 2, and so does --start beside one" with scenarios {
-  input = "sh010_0001.jpg\nsh010_0003.jpg\n"
-  with_tool(() => {
-    for command in ["check", "renumber"] {
-      expect run_with_shots(command, "# reel one\nsh010 1-24x2,24-30\nsh020\n", input)
-        == CommandResult {
-          exit_code: 2,
-          stderr: "frameseq: line 2 of the shot list: "
-            + "each part has to begin above the one before it\n",
-        }
-
-      expect run_command("{command} --shots x", input)
-        == CommandResult { exit_code: 2, stderr: "frameseq: \"x\": no such file or folder\n" }
-    }
-
-    found = run_with_shots("renumber --start 1", "sh010 1-2\n", input)
-    expect (found.exit_code, found.stdout) == (2, "")
-    expect found.stderr.contains("--start can't be given with --shots")
-  })
-}
-
-test "ranges and expand ignore a shot list" with scenarios {
-  input = "sh010_0001.jpg\nsh010_0003.jpg\n"
-  with_tool(() => {
-    for command in ["ranges", "expand"] {
-      expect run_with_shots(command, "sh010", input) == run_command(command, input)
-      expect run_command("{command} --shots x", input) == run_command(command, input)
-    }
-  })
-}
-
-test "check ends with each line that fits no take, though not one that's overridden"
-    with scenarios {
-  shots = "sh030 1\nsh010 1-9\nsh010 1-3\n[a]\\\u{1} 1\nsh030 2\n"
-  with_tool(() => {
-    expect run_with_shots("check", shots, frames_of([("sh010_#.jpg", [1, 3])])) == CommandResult {
-      exit_code: 1,
-      stdout: "missing: sh010_[0002].jpg\nno take: sh030\n"
-        + `no take: \[a\]\\\x01`
-        + "\nno take: sh030\n",
-      stderr: "4 problems in 1 take\n",
-    }
-  })
-}
-
-test "check finds lost last frames, passes and shots" with scenarios {
-  shots = "sh010_t02 1001-1006 X1 X2 X3 cr2\nsh030 1-24\nsh040 1-3\n"
-  input = frames_of([
-    ("sh010_t01_X1_#.jpg", [1001, 1003]),
-    ("sh010_t02_X1_#.jpg", [1002, 1003, 1004]),
-    ("sh010_t02_X3_#.jpg", [1002, 1004]),
-    ("sh040_t01_X1_#.jpg", [1]),
-  ])
-  with_tool(() => {
-    expect run_with_shots("check", shots, "{input}\nboards/sh030.jpg\n") == CommandResult {
-      exit_code: 1,
-      stdout: """
-        missing: sh010_t01_X*_[1002].jpg
-        missing: sh010_t02_X*_[1001,1005-1006].jpg
-        no pass: X2 in sh010_t02_X*_#.jpg
-        no pass: cr2 in sh010_t02_X*_#.jpg
-        incomplete: sh010_t02_X3_[1003].jpg
-        missing: sh040_t01_X*_[0002-0003].jpg
-        no take: sh030
-
-        """,
-      stderr: "7 problems in 3 takes, leaving out 1 name that isn't in a sequence of pictures\n",
-    }
-  })
-}
-
-test "a shot list doesn't join passes, so X1 and matte need a line each" with scenarios {
-  input = frames_of([("sh010_X1_#.jpg", [1, 2]), ("sh010_matte_#.jpg", [1, 2])])
-  with_tool(() => {
-    expect run_with_shots("check", "sh010 1-2 X1 matte\n", input) == CommandResult {
-      exit_code: 1,
-      stdout: "no pass: matte in sh010_X*_#.jpg\nno pass: X1 in sh010_matte_#.jpg\n",
-      stderr: "2 problems in 2 takes\n",
-    }
-
-    expect run_with_shots("check", "sh010_X1 1-2\nsh010_matte 1-2\n", input)
-      == CommandResult { stderr: "0 problems in 2 takes\n" }
-  })
-}
-
-test "check compares a take on twos with its listed frames" with scenarios {
-  input = frames_of([
-    ("sh020_key_#.jpg", [1, 2, 3, 7, 8, 9, 10, 11, 12]),
-    ("sh020_fill_#.jpg", [1, 3, 7, 8, 9, 10, 11]),
-  ])
-  with_tool(() => {
-    expect run_with_shots("check", "sh020 1-6x2,7-9,12\n", "{input}\nsh020_fill_12.jpg\n")
-      == CommandResult {
-        exit_code: 1,
-        stdout: "missing: sh020_*_[0005].jpg\nextra: sh020_*_[0002,0010-0011].jpg\n"
-          + "incomplete: sh020_fill_[0002].jpg\nmixed padding: sh020_fill_[12].jpg\n",
-        stderr: "4 problems in 1 take\n",
-      }
-  })
-}
-
-test "each of check's lines of frames can have a step" with scenarios {
-  with_tool(() => {
-    on_fours = frames_of([
-      ("sh010_t01_X1_#.jpg", [1, 3, 5, 7, 9, 11, 13, 15, 17]),
-      ("sh010_t01_X2_#.jpg", [1, 5, 9, 13, 17]),
-    ])
-    expect run_command("check", on_fours) == CommandResult {
-      exit_code: 1,
-      stdout: "missing: sh010_t01_X*_[0002-0016x2].jpg\n"
-        + "incomplete: sh010_t01_X2_[0003-0015x4].jpg\n",
-      stderr: "2 problems in 1 take\n",
-    }
-
-    on_ones = frames_of([("sh020_t01_X1_#.jpg", one_to(12))])
-    expect run_with_shots("check", "sh020 1-24x2\n", on_ones) == CommandResult {
-      exit_code: 1,
-      stdout: "missing: sh020_t01_X*_[0013-0023x2].jpg\nextra: sh020_t01_X*_[0002-0012x2].jpg\n",
-      stderr: "2 problems in 1 take\n",
-    }
-
-    usual = frames_of([("sh030_t01_X1_#.jpg", [1, 3, 5, 7]), ("sh030_t01_X2_#.jpg", [1, 3, 5, 7])])
-    short = frames_of([("sh030_t01_X3_#.jpg", [1, 3, 5, 7])], width: 2)
-    expect run_command("check", "{usual}\n{short}") == CommandResult {
-      exit_code: 1,
-      stdout: "missing: sh030_t01_X*_[0002,0004,0006].jpg\n"
-        + "mixed padding: sh030_t01_X3_[01-07x2].jpg\n",
-      stderr: "2 problems in 1 take\n",
-    }
-  })
-}
-
-test "check passes a delivery that has what's listed, beside a plate and other shots"
-    with scenarios {
-  shots =
-    "# name\tframes\tpasses\r\n\r\nsh010\t0001-0006x2\tkey\r\n  sh010_t02  1-2\r\n0003 7-8\r\n"
-  input = frames_of([
-    ("sh010_t01_key#.jpg", [1, 3, 5]),
-    ("sh010_t01_plate#.jpg", [1]),
-    ("sh010_t02_rim#.jpg", [1, 2]),
-    ("sh010a_t01_key#.jpg", [1, 2, 3, 4]),
-    ("0003/pose_#.jpg", [7, 8]),
-  ])
-  with_tool(() => {
-    expect run_with_shots("check", shots, input)
-      == CommandResult { stderr: "0 problems in 5 takes\n" }
-  })
-}
-
-test "renumber moves only listed takes, onto their listed frames" with scenarios {
-  input = frames_of([
-    ("sh010_t01_X1_#.jpg", [1, 2, 3]),
-    ("sh010_t01_X2_#.jpg", [1, 2, 3]),
-    ("sh020_t01_X1_#.jpg", [1, 3, 5]),
-  ])
-  preamble = script.preamble.utf8_lossy()
-  with_tool(() => {
-    expect run_with_shots("renumber", "sh010_t01_X1 1-6x2 X2\n", input) == CommandResult {
-      stdout: preamble
-        + "\n# sh010_t01_X*_#.jpg\nmove_pose \\\n"
-        + "  'sh010_t01_X1_0003.jpg' 'sh010_t01_X1_0005.jpg' \\\n"
-        + "  'sh010_t01_X2_0003.jpg' 'sh010_t01_X2_0005.jpg'\n"
-        + "move_pose \\\n"
-        + "  'sh010_t01_X1_0002.jpg' 'sh010_t01_X1_0003.jpg' \\\n"
-        + "  'sh010_t01_X2_0002.jpg' 'sh010_t01_X2_0003.jpg'\n",
-      stderr: "4 files to rename in 2 takes\n",
-    }
-
-    // An empty list has no takes, and a clash doesn't matter in one that isn't listed.
-    expect run_with_shots("renumber", "", "{input}\na1.jpg\na01.jpg")
-      == CommandResult { stdout: preamble, stderr: "0 files to rename in 3 takes\n" }
-  })
-}
-
-test "renumber refuses a take with too few poses, and the others go ahead" with scenarios {
-  input = frames_of([("sh010_t01_#.jpg", [1, 2, 4])])
-    + "\nsh020_t01_01.jpg\nsh020_t01_02.jpg\nsh020_t01_04.jpg\n"
-  with_tool(() => {
-    expect run_with_shots("renumber", "sh010 1-4\nsh020 99-101\n", input) == CommandResult {
-      exit_code: 1,
-      stdout: script.preamble.utf8_lossy()
-        + "\n# sh020_t01_#.jpg\n"
-        + "move_pose 'sh020_t01_04.jpg' 'sh020_t01_101.jpg'\n"
-        + "move_pose 'sh020_t01_02.jpg' 'sh020_t01_100.jpg'\n"
-        + "move_pose 'sh020_t01_01.jpg' 'sh020_t01_099.jpg'\n",
-      stderr: "frameseq: sh010_t01_#.jpg has too few poses, 3 where the list has 4, "
-        + "so it's left alone\n3 files to rename in 2 takes\n",
-    }
-  })
-}
-
-test "renumber refuses a take that lacks a pass, and moves a listed plate" with scenarios {
-  input = frames_of([("sh010_t01_key_#.jpg", [2, 3]), ("sh010_t01_plate_#.jpg", [7])])
-  with_tool(() => {
-    expect run_with_shots("renumber", "sh010 1-2 key matte\nsh010_t01_plate 1\n", input)
-      == CommandResult {
-        exit_code: 1,
-        stdout: script.preamble.utf8_lossy()
-          + "\n# sh010_t01_plate_#.jpg\n"
-          + "move_pose 'sh010_t01_plate_0007.jpg' 'sh010_t01_plate_0001.jpg'\n",
-        stderr: "frameseq: sh010_t01_key_#.jpg has no pass matte, so it's left alone\n"
-          + "1 file to rename in 2 takes\n",
-      }
-  })
-}
-
-test "renumber gives each way that a take differs from its line, and each unfit line"
-    with scenarios {
-  input = "a1.jpg\na01.jpg\na5.jpg\n"
-  with_tool(() => {
-    for (shots, reasons) in [
-      ("a 1-2", "a1.jpg and a01.jpg are the same frame, so their take is left alone"),
-      ("\n[b] 1", `no take: \[b\], on line 2 of the list`),
-      (
-        "a 7 [x] y",
-        `a#.jpg has no pass \[x\], so it's left alone`
-          + "\nframeseq: a#.jpg has no pass y, so it's left alone"
-          + "\nframeseq: a#.jpg has too many poses, 2 where the list has 1, so it's left alone",
-      ),
-    ] {
-      expect run_with_shots("renumber", shots, input) == CommandResult {
-        exit_code: 1,
-        stdout: script.preamble.utf8_lossy(),
-        stderr: "frameseq: {reasons}\n0 files to rename in 1 take\n",
       }
     }
   })

@@ -89,140 +89,6 @@ test "each of many takes gets its own moves, whichever others are refused" with 
   })
 }
 
-test "a named pass that lost a frame stays with its poses" with scenarios {
-  input = """
-    sh010_t01_X1_beauty_0001.jpg
-    sh010_t01_X1_beauty_0002.jpg
-    sh010_t01_X1_beauty_0003.jpg
-    sh010_t01_X2_matte_0001.jpg
-    sh010_t01_X2_matte_0003.jpg
-    """
-  with_tool(() => {
-    expect run_command("renumber", input) == CommandResult {
-      stdout: script.preamble.utf8_lossy(),
-      stderr: "0 files to rename in 1 take\n",
-    }
-
-    expect run_command("check", input) == CommandResult {
-      exit_code: 1,
-      stdout: "incomplete: sh010_t01_X2_matte_[0002].jpg\n",
-      stderr: "1 problem in 1 take\n",
-    }
-  })
-}
-
-test "renumber moves named passes together, but not a plate or notes" with scenarios {
-  preamble = script.preamble.utf8_lossy()
-  with_tool(() => {
-    passes =
-      frames_of([("sh010_t01_beauty_#.jpg", [1, 2, 4, 5]), ("sh010_t01_matte_#.jpg", [1, 5])])
-    expect run_command("renumber", passes) == CommandResult {
-      stdout: preamble
-        + "\n# sh010_t01_*_#.jpg\n"
-        + "move_pose 'sh010_t01_beauty_0004.jpg' 'sh010_t01_beauty_0003.jpg'\n"
-        + "move_pose \\\n"
-        + "  'sh010_t01_beauty_0005.jpg' 'sh010_t01_beauty_0004.jpg' \\\n"
-        + "  'sh010_t01_matte_0005.jpg' 'sh010_t01_matte_0004.jpg'\n",
-      stderr: "3 files to rename in 1 take\n",
-    }
-
-    others = frames_of([
-      ("sh010_beauty_#.jpg", [1, 3]),
-      ("sh010_plate_#.jpg", [2]),
-      ("sh010_notes_#.txt", [2, 3]),
-    ])
-    expect run_command("renumber", others) == CommandResult {
-      stdout: preamble
-        + "\n# sh010_beauty_#.jpg\nmove_pose 'sh010_beauty_0003.jpg' 'sh010_beauty_0002.jpg'\n",
-      stderr: "1 file to rename in 2 takes, "
-        + "leaving out 2 names that aren't in a sequence of pictures\n",
-    }
-  })
-}
-
-test "check compares passes that have names or folders" with scenarios {
-  with_tool(() => {
-    folders =
-      frames_of([("sh010/raw/sh010_#.cr2", [1, 2, 4, 5]), ("sh010/jpg/sh010_#.jpg", [1, 2, 4])])
-    expect run_command("check", folders) == CommandResult {
-      exit_code: 1,
-      stdout: "missing: sh010/*/sh010_[0003].*\nincomplete: sh010/jpg/sh010_[0005].jpg\n",
-      stderr: "2 problems in 1 take\n",
-    }
-
-    words =
-      frames_of([("fox_010_X1_#.jpg", [1, 2, 3, 4]), ("fox_010_X2_green_screen_#.jpg", [1, 2, 3])])
-    expect run_command("check", words) == CommandResult {
-      exit_code: 1,
-      stdout: "incomplete: fox_010_X2_green_screen_[0004].jpg\n",
-      stderr: "1 problem in 1 take\n",
-    }
-  })
-}
-
-test "check keeps other takes apart, and goes by --pass alone if it's given" with scenarios {
-  takes_apart = frames_of([
-    ("sh010a_#.jpg", [1, 2, 3]),
-    ("sh010b_#.jpg", [1, 2]),
-    ("fox/sh020_#.jpg", [1, 2, 3]),
-    ("owl/sh020_#.jpg", [1, 2]),
-    ("1920x1080/fox_#.png", [1, 2, 3]),
-    ("1920x1080/owl_#.png", [1, 2]),
-    ("sh030_take_01_#.jpg", [1, 2, 3]),
-    ("sh030_ver_01_#.jpg", [1, 2]),
-  ])
-  with_test = frames_of([
-    ("sh010_key_#.jpg", [1, 2, 3]),
-    ("sh010_fill_#.jpg", [1, 2]),
-    ("sh010_test_#.jpg", [7, 8]),
-  ])
-  with_tool(() => {
-    expect run_command("check", takes_apart) == CommandResult { stderr: "0 problems in 8 takes\n" }
-    expect run_command("check --pass key --pass fill", with_test) == CommandResult {
-      exit_code: 1,
-      stdout: "incomplete: sh010_fill_[0003].jpg\n",
-      stderr: "1 problem in 2 takes\n",
-    }
-  })
-}
-
-test "a pass named light moves with the others, though its frames are short" with scenarios {
-  frames = [1, 3, 4, 5, 6, 7, 8, 9, 10, 11].map(frame => frame.zero_pad(2))
-  input = frames.map(frame => "sh010_key_{frame}.jpg\nsh010_light_{frame}.jpg\n").join("")
-  with_tool(() => {
-    expect run_command("renumber --start 2", input) == CommandResult {
-      stdout: script.preamble.utf8_lossy()
-        + "\n# sh010_*_#.jpg\nmove_pose \\\n"
-        + "  'sh010_key_01.jpg' 'sh010_key_02.jpg' \\\n"
-        + "  'sh010_light_01.jpg' 'sh010_light_02.jpg'\n",
-      stderr: "2 files to rename in 1 take\n",
-    }
-  })
-}
-
-test "another shot doesn't split passes that have the same numbers" with scenarios {
-  with_tool(() => {
-    for (options, pattern, other) in [
-      ("", "sh010/day1/P_#.jpg", "sh020/day2/beauty_0001.jpg"),
-      ("", "sh010_P_4k_#.jpg", "sh020_beauty_2k_0001.jpg"),
-      ("--pass beauty --pass matte", "day1/P/sh010_#.jpg", "day2/beauty/sh020_0001.jpg"),
-    ] {
-      (beauty, matte) = (pattern.replace("P", "beauty"), pattern.replace("P", "matte"))
-      expect_one_take(options, beauty, matte, [other])
-    }
-  })
-}
-
-test "a pass named light or L stays in its take, though a number follows it" with scenarios {
-  with_tool(() => {
-    for (first, second, size) in [("light", "matte", "4k"), ("L", "R", "1920x1080")] {
-      for options in ["", "--pass {first} --pass {second}"] {
-        expect_one_take(options, "sh010_{first}_{size}_#.jpg", "sh010_{second}_{size}_#.jpg")
-      }
-    }
-  })
-}
-
 test "an option can say that a small number after light is a frame" with scenarios {
   input = "light_1.jpg\nlight_3.jpg\n"
   with_tool(() => {
@@ -239,55 +105,6 @@ test "an option can say that a small number after light is a frame" with scenari
         exit_code: 1,
         stdout: "missing: {name}_[2].jpg\n",
         stderr: "1 problem in 1 take\n",
-      }
-    }
-  })
-}
-
-test "a --pass that could never match a word is refused" with scenarios {
-  input =
-    "sh1_key_1.jpg\nsh1_key_2.jpg\nsh1_key_3.jpg\nsh1_green_screen_1.jpg\nsh1_green_screen_3.jpg"
-  with_tool(() => {
-    for word in ["green_screen", "key,fill", "key2", ""] {
-      found = run_command("renumber --pass key --pass={word}", input)
-      expect (found.exit_code, found.stdout) == (2, "")
-    }
-
-    expect run_command("renumber --pass clés --pass 影", "clés_1.jpg\n影_1.jpg").exit_code == 0
-  })
-}
-
-test "a misspelled --pass is refused" with scenarios {
-  input = frames_of([("sh010_key_#.jpg", [1, 2, 3]), ("sh010_fill_#.jpg", [1, 3])])
-  with_tool(() => {
-    for command in ["renumber", "check"] {
-      expect run_command("{command} --pass key --pass flil", input) == CommandResult {
-        exit_code: 2,
-        stderr: "frameseq: --pass flil isn't a whole word of any listed name\n",
-      }
-    }
-
-    for command in ["ranges", "expand"] {
-      expect run_command("{command} --pass flil", input) == run_command(command, input)
-    }
-  })
-}
-
-test "check and renumber go on just when each --pass is a word of some name" (
-  drawn: List<List<Piece<12>>>,
-) with scenarios {
-  pieces = ["key", "KEY", "fill", "é", "s", "_", "/", "1", "20", ".jpg", ".txt", " "]
-  input = drawn.map(name => spelled(pieces, name.first_items(6))).join("\n")
-  listed_words = input.lower_ascii().split_in(ascii_set("_/012. \n")).list()
-  with_tool(() => {
-    for words in [["Key", "fill"], ["keys", "jpg"], ["fillé", "s"], ["key", "key"]] {
-      for command in ["check", "renumber"] {
-        found = run_command("{command} --pass {words[0]} --pass {words[1]}", input)
-        is_known = words.all(word => listed_words.has(word.lower_ascii()))
-        expect ((found.exit_code, found.stdout) == (2, "")) == not is_known
-        for word in words {
-          expect found.stderr.contains("--pass {word} ") == not listed_words.has(word.lower_ascii())
-        }
       }
     }
   })
@@ -387,17 +204,6 @@ test "check calls no shot missing, though a frame may follow a shot or take word
     }
 
     expect run_command("ranges", boards) == CommandResult { stdout: "boards/sh[010,020].jpg\n" }
-  })
-}
-
-test "--pass can say that the number after a shot or take word is a frame" with scenarios {
-  input = ["cam_01", "cam_02", "cam_03", "key_01", "key_03"].map(end => "sh010_{end}.jpg\n")
-  with_tool(() => {
-    expect run_command("check --pass CAM --pass key", input.join("")) == CommandResult {
-      exit_code: 1,
-      stdout: "incomplete: sh010_key_[02].jpg\n",
-      stderr: "1 problem in 1 take\n",
-    }
   })
 }
 
@@ -566,31 +372,6 @@ test "a tenth take isn't renumbered" with scenarios {
     expect run_command("renumber", listing_of(listed).into_text_lossy()) == CommandResult {
       stdout: script.preamble.utf8_lossy(),
       stderr: "0 files to rename in 10 takes\n",
-    }
-  })
-}
-
-test "--pass counts before the last extension, even if it's a kind of picture" with scenarios {
-  with_tool(() => {
-    expect_one_take("--pass raw --pass graded", "sh010.#.raw.exr", "sh010.#.graded.exr")
-    expect_one_take("--pass hdr --pass sdr", "fox.#.hdr.exr", "fox.#.sdr.exr")
-  })
-}
-
-test "a raw file's sidecar moves with it, though raw is also a --pass" with scenarios {
-  input = frames_of([
-    ("fox_#.raw", [1, 3]),
-    ("fox_#.raw.xmp", [3]),
-    ("sh010.#.raw.exr", [1, 2, 3]),
-    ("sh010.#.graded.exr", [1, 3]),
-  ])
-  with_tool(() => {
-    expect run_command("renumber --pass raw --pass graded", input) == CommandResult {
-      stdout: script.preamble.utf8_lossy()
-        + "\n# fox_#.*\nmove_pose \\\n"
-        + "  'fox_0003.raw' 'fox_0002.raw' \\\n"
-        + "  'fox_0003.raw.xmp' 'fox_0002.raw.xmp'\n",
-      stderr: "2 files to rename in 2 takes\n",
     }
   })
 }

@@ -45,7 +45,7 @@ Options is cli.Cli {
 }
 
 // The cores work on this many takes at once, and then those are printed.
-const takes_per_batch = 256
+pub const takes_per_batch = 256
 
 // A batch's problems are held until they're printed, and every listed frame may be among them.
 const listed_frames_per_batch = 5_000_000

@@ -1,7 +1,6 @@
 // ranges and expand.
 import server/scenarios { CommandResult, run_command }
 import /src/main { frames_of, with_tool }
-import /src/samples { padded }
 
 test "ranges infers the frame, unless it's told" with scenarios {
   input = "1_5.jpg\n2_5.jpg\nnotes"

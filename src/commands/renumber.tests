@@ -1,6 +1,6 @@
 // renumber. shot_lists.tests has more.
 import server/scenarios { CommandResult, run_command }
-import /src/main { with_tool }
+import /src/main { takes_per_batch, with_tool }
 import /src/script
 
 test "renumber prints a script, and leaves out a take with a clash" with scenarios {
@@ -22,6 +22,31 @@ test "renumber prints a script, and leaves out a take with a clash" with scenari
 
     for wrong in ["--width 0", "--width 19", "--start -1", "--start 100000000000000001"] {
       expect run_command("renumber {wrong}").exit_code == 2
+    }
+  })
+}
+
+test "each of many takes gets its own moves, whichever others are refused" with scenarios {
+  var input = "", moves = "", clashes = ""
+  count = takes_per_batch + 20
+  for index in 0..count {
+    shot = "sh{index.zero_pad(3)}_"
+    last = 3 + index % 7
+    input.add("{shot}1.jpg\n{shot}{last}.jpg\n")
+    if index % 130 == 5 {
+      input.add("{shot}01.jpg\n")
+      clashes.add("frameseq: {shot}1.jpg and {shot}01.jpg are the same frame, ")
+      clashes.add("so their take is left alone\n")
+    } else {
+      moves.add("\n# {shot}#.jpg\nmove_pose '{shot}{last}.jpg' '{shot}2.jpg'\n")
+    }
+  }
+
+  with_tool(() => {
+    expect run_command("renumber", input) == CommandResult {
+      exit_code: 1,
+      stdout: script.preamble.utf8_lossy() + moves,
+      stderr: clashes + "{count - 3} files to rename in {count} takes\n",
     }
   })
 }

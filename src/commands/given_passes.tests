@@ -88,3 +88,22 @@ test "a raw file's sidecar moves with it, though raw is also a --pass" with scen
     }
   })
 }
+
+test "passes whose names follow an episode need --pass" with scenarios {
+  input = frames_of([
+    ("E01/key/sh010_#.jpg", [1, 2, 3]),
+    ("E01/fill/sh010_#.jpg", [1, 3]),
+    ("E02/key/sh010_#.jpg", [1, 2]),
+    ("E02/fill/sh010_#.jpg", [1, 2]),
+  ])
+  with_tool(() => {
+    expect run_command("check", input).stderr == "1 problem in 4 takes\n"
+    expect run_command("check --pass key --pass fill", input) == CommandResult {
+      exit_code: 1,
+      stdout: "incomplete: E01/fill/sh010_[0002].jpg\n",
+      stderr: "1 problem in 2 takes\n",
+    }
+
+    expect_one_take("--pass key --pass fill", "e01sh010_key_#.jpg", "e01sh010_fill_#.jpg")
+  })
+}

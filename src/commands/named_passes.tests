@@ -136,3 +136,35 @@ test "a pass named light or L stays in its take, though a number follows it" wit
     }
   })
 }
+
+test "--frame joins passes in which different numbers would be the frame" with scenarios {
+  input = frames_of(
+    [
+      ("sh010_0001_light_#.jpg", [1, 2, 3]),
+      ("sh010_0001_matte_#.jpg", [1, 2, 3]),
+      ("sh010_0002_light_#.jpg", [1, 2, 3]),
+      ("sh010_0002_matte_#.jpg", [1, 2]),
+    ],
+    width: 2,
+  )
+  with_tool(() => {
+    expect run_command("check", input).stderr == "1 problem in 2 takes\n"
+    expect run_command("check --frame 2", input) == CommandResult {
+      exit_code: 1,
+      stdout: "incomplete: sh010_[0002]_matte_03.jpg\n",
+      stderr: "1 problem in 1 take\n",
+    }
+  })
+}
+
+test "--exposure joins passes that have different numbers for their exposures" with scenarios {
+  input = frames_of([("sh010_X1_light_4k_#.jpg", [1, 2, 3]), ("sh010_X2_matte_4k_#.jpg", [1, 3])])
+  with_tool(() => {
+    expect run_command("check", input).stderr == "1 problem in 2 takes\n"
+    expect run_command("check --exposure 3", input) == CommandResult {
+      exit_code: 1,
+      stdout: "incomplete: sh010_X2_matte_4k_[0002].jpg\n",
+      stderr: "1 problem in 1 take\n",
+    }
+  })
+}

@@ -1,5 +1,5 @@
 // ranges and expand.
-import server/scenarios { CommandResult, run_command }
+import server/scenarios { CommandResult, run_command, write_file }
 import /src/main { frames_of, with_tool }
 
 test "ranges infers the frame, unless it's told" with scenarios {
@@ -93,6 +93,43 @@ test "expand reads a range with a step, if it ends on one" with scenarios {
     expect run_command("expand", input: "a[06-12x2]\n[1-8x2]\n") == CommandResult {
       exit_code: 2,
       stdout: "a06\na08\na10\na12\n",
+      stderr: "frameseq: line 2: a range has to end on one of its steps\n",
+    }
+  })
+}
+
+test "ranges escapes brackets and drops repeats, and expand reads escapes" with scenarios {
+  with_tool(() => {
+    write_file(
+      "listing",
+      """
+        notes.txt
+        fox [a]_0002.jpg
+        fox [a]_0001.jpg
+        fox [a]_0001.jpg
+
+        fox [a]_03.jpg
+        fox [a]_0001.cr2
+
+        """,
+    )
+    expect run_command("ranges listing") == CommandResult {
+      stdout: "fox \\[a\\]_[0001].cr2\nfox \\[a\\]_[0001-0002,03].jpg\nnotes.txt\n",
+    }
+
+    expect run_command("expand", "a\\[1\\]_[08-10,7].png\n\nwalk_[2-12x5].png\nread\\x09me\n")
+      == CommandResult {
+        stdout: "a[1]_08.png\na[1]_09.png\na[1]_10.png\na[1]_7.png\n"
+          + "walk_2.png\nwalk_7.png\nwalk_12.png\nread\tme\n",
+      }
+  })
+}
+
+test "expand prints nothing after a bad line" with scenarios {
+  with_tool(() => {
+    expect run_command("expand", "a[06-12x2].jpg\nb[1-8x2].jpg\nc[1].jpg\n") == CommandResult {
+      exit_code: 2,
+      stdout: "a06.jpg\na08.jpg\na10.jpg\na12.jpg\n",
       stderr: "frameseq: line 2: a range has to end on one of its steps\n",
     }
   })

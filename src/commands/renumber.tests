@@ -1,6 +1,6 @@
 // renumber. shot_lists.tests has more.
 import server/scenarios { CommandResult, run_command }
-import /src/main { takes_per_batch, with_tool }
+import /src/main { frames_of, takes_per_batch, with_tool }
 import /src/script
 
 test "renumber prints a script, and leaves out a take with a clash" with scenarios {
@@ -47,6 +47,40 @@ test "each of many takes gets its own moves, whichever others are refused" with 
       exit_code: 1,
       stdout: script.preamble.utf8_lossy() + moves,
       stderr: clashes + "{count - 3} files to rename in {count} takes\n",
+    }
+  })
+}
+
+test "the poses that go up move first, and a quote in a name is escaped" with scenarios {
+  input = frames_of([("it's_X1_#.jpg", [1, 2, 9]), ("it's_X2_#.jpg", [1, 9])], width: 1)
+  moves = [
+    "",
+    "# it's_X*_#.jpg",
+    `move_pose 'it'\''s_X1_2.jpg' 'it'\''s_X1_04.jpg'`,
+    `move_pose \`,
+    `  'it'\''s_X1_1.jpg' 'it'\''s_X1_03.jpg' \`,
+    `  'it'\''s_X2_1.jpg' 'it'\''s_X2_03.jpg'`,
+    `move_pose \`,
+    `  'it'\''s_X1_9.jpg' 'it'\''s_X1_05.jpg' \`,
+    `  'it'\''s_X2_9.jpg' 'it'\''s_X2_05.jpg'`,
+  ]
+  with_tool(() => {
+    expect run_command("renumber --start 3 --width 2", input) == CommandResult {
+      stdout: script.preamble.utf8_lossy() + moves.join("\n") + "\n",
+      stderr: "5 files to rename in 1 take\n",
+    }
+  })
+}
+
+test "a clash in one shot doesn't stop the next" with scenarios {
+  input = "sh010_0001.jpg\nsh010_001.jpg\nsh010_0003.jpg\nsh020_0001.jpg\nsh020_0003.jpg\n"
+  with_tool(() => {
+    expect run_command("renumber", input) == CommandResult {
+      exit_code: 1,
+      stdout: script.preamble.utf8_lossy()
+        + "\n# sh020_#.jpg\nmove_pose 'sh020_0003.jpg' 'sh020_0002.jpg'\n",
+      stderr: "frameseq: sh010_001.jpg and sh010_0001.jpg are the same frame, "
+        + "so their take is left alone\n1 file to rename in 2 takes\n",
     }
   })
 }

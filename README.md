@@ -1,41 +1,84 @@
 # frameseq
 
-Folds a listing of picture files into numbered sequences, shows what's missing, and proposes a tidy
-renumbering. It reads one name per line, from a file or standard input, and changes no file itself.
+frameseq finds the lost files of a stop-motion shoot, and tidies the numbers of the rest. It reads a
+listing with one file name on each line, and changes no file itself. To rename files, it prints a
+shell script for you to read and then run.
 
-Build it with `stet build -o frameseq`, and try it on a small listing:
+- A **pose** is one position of the puppets. Its number in a file's name is the **frame**.
+- A **pass** is one lighting setup, and each pose is photographed once in each pass. A pass may have
+  a number, as X1 and X2 do, which is its **exposure**. Or it may have a name, such as matte.
+- A **take** is one attempt at a shot, with all of its poses in all of its passes.
+- A **sidecar** is a file that goes with a picture, as 0003.cr2.xmp does with 0003.cr2.
 
-    $ printf 'sh010_t01_%s.jpg\n' X1_0001 X1_0002 X1_0004 X2_0001 X2_04 > listing
-    $ ./frameseq ranges listing
-    sh010_t01_X1_[0001-0002,0004].jpg
-    sh010_t01_X2_[0001,04].jpg
-    $ ./frameseq ranges listing | ./frameseq expand | cmp - listing
+It's proved that the moves planned for a take keep each of its poses whole and in order, and put no
+pose on another's number. But frameseq has to guess from the names which files make up a take, and
+that's only tested. [What's proved and what's tested](#whats-proved-and-whats-tested) has the rest.
+
+## Checking and renumbering a shoot
+Build the program with `stet build -o frameseq`. To try it, make a take with two passes. Pose 3 has
+been deleted, the second pass has lost pose 2, and one file has too few zeros.
+
+    $ mkdir fox
+    $ touch fox/sh010_X1_0001.jpg fox/sh010_X1_0002.jpg fox/sh010_X1_0004.jpg
+    $ touch fox/sh010_X2_0001.jpg fox/sh010_X2_04.jpg
+
+List the files, and check them.
+
+    $ find fox -type f > listing
     $ ./frameseq check listing
-    missing: sh010_t01_X*_[0003].jpg
-    incomplete: sh010_t01_X2_[0002].jpg
-    mixed padding: sh010_t01_X2_[04].jpg
+    missing: fox/sh010_X*_[0003].jpg
+    incomplete: fox/sh010_X2_[0002].jpg
+    mixed padding: fox/sh010_X2_[04].jpg
     3 problems in 1 take
+
+Print the script, and read it. It begins with the functions that move files. Then each take that
+needs tidying has a heading, and a command for each pose that moves.
+
     $ ./frameseq renumber listing > tidy.sh
     2 files to rename in 1 take
     $ tail -n 4 tidy.sh
-    # sh010_t01_X*_#.jpg
+    # fox/sh010_X*_#.jpg
     move_pose \
-      'sh010_t01_X1_0004.jpg' 'sh010_t01_X1_0003.jpg' \
-      'sh010_t01_X2_04.jpg' 'sh010_t01_X2_0003.jpg'
+      'fox/sh010_X1_0004.jpg' 'fox/sh010_X1_0003.jpg' \
+      'fox/sh010_X2_04.jpg' 'fox/sh010_X2_0003.jpg'
 
-For real files, pipe in `find . -type f`.
+In a heading, `#` is what was taken for the frame, and `*` is the exposure or the words that differ
+between passes. This one is right, and both passes move together. With your own files, read
+[Limits](#limits) first.
 
-- **ranges** prints each sequence on a line, and then the names with no frame. A range is padded as
-  its first number is. Brackets, backslashes and control bytes in a name are escaped with `\`.
-- **expand** turns those lines back into names.
+Run the script in the folder where the listing was made. Then list the files and check them again.
+
+    $ sh tidy.sh
+    $ find fox -type f > listing
+    $ ./frameseq check listing
+    incomplete: fox/sh010_X2_[0002].jpg
+    1 problem in 1 take
+
+The gap is closed and the padding is even. The lost picture is still reported, since no renumbering
+can bring it back.
+
+## The commands
+Each command reads a file, or standard input if none is named.
+
 - **check** lists the frames that no pass of a take has (missing), those that one pass lacks
   (incomplete), and the files that are padded unlike the rest of their take.
 - **renumber** prints a script that numbers each take's poses from 1 (`--start N`), with no gaps and
-  one padding (`--width N`). Read it first: in each heading, `#` is what was taken for the frame and
-  `*` for the exposure, or the words that differ between passes. Then run it with `sh`, where the
-  listing was made.
+  one padding (`--width N`).
+- **ranges** prints each *sequence* on a line, and then the names with no frame. A sequence is the
+  names that differ only in their frame. A range is padded as its first number is. Brackets,
+  backslashes and control bytes in a name are escaped with `\`.
+- **expand** turns those lines back into names.
 
-Both can also go by a shot list, as below.
+Here are the ranges of the files above, and the names of one pass again.
+
+    $ ./frameseq ranges listing
+    fox/sh010_X1_[0001-0003].jpg
+    fox/sh010_X2_[0001,0003].jpg
+    $ ./frameseq ranges listing | grep X2 | ./frameseq expand
+    fox/sh010_X2_0001.jpg
+    fox/sh010_X2_0003.jpg
+
+check and renumber can also go by a [shot list](#shot-lists).
 
 The exit code is 1 if check finds a problem or renumber has to refuse a take, and 2 for a wrong
 option or input that can't be read. check and renumber also print nothing and exit with 2 if the
@@ -263,10 +306,9 @@ These can get past check:
 Each proof is of one stage, for every input on which that stage finishes. No proof follows a name
 all the way from the listing to the output, so each part below says where its proofs stop.
 
-A *sequence* is the names that differ only in their frame, and a *run* is one or more consecutive
-frames of it. The proofs about renumbering and check begin with a take. **Which number is the frame,
-and which files make up a take, are only tested.** So a pass that's put in another take can still be
-split from its poses.
+A *run* is one or more consecutive frames of a sequence. The proofs about renumbering and check
+begin with a take. **Which number is the frame, and which files make up a take, are only tested.**
+So a pass that's put in another take can still be split from its poses.
 
 ### Renumbering
 **Proved,** of the moves that are planned for any one take:

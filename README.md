@@ -10,9 +10,10 @@ shell script for you to read and then run.
 - A **take** is one attempt at a shot, with all of its poses in all of its passes.
 - A **sidecar** is a file that goes with a picture, as 0003.cr2.xmp does with 0003.cr2.
 
-It's proved that the moves planned for a take keep each of its poses whole and in order, and put no
-pose on another's number. But frameseq has to guess from the names which files make up a take, and
-that's only tested. [What's proved and what's tested](#whats-proved-and-whats-tested) has the rest.
+It's proved that the moves planned for a take keep its poses whole and in order, and never put a
+pose on a number that another still has. But frameseq has to guess from the names which files make
+up a take, and that's only tested. [What's proved and what's tested](#whats-proved-and-whats-tested)
+has the rest.
 
 ## Checking and renumbering a shoot
 Build the program with `stet build -o frameseq`. To try it, make a take with two passes. Pose 3 has
@@ -44,7 +45,7 @@ needs tidying has a heading, and a command for each pose that moves.
 
 In a heading, `#` is what was taken for the frame, and `*` is the exposure or the words that differ
 between passes. This one is right, and both passes move together. With your own files, read
-[Limits](#limits) first.
+[Before you run a script](#before-you-run-a-script) first.
 
 Run the script in the folder where the listing was made. Then list the files and check them again.
 
@@ -56,6 +57,105 @@ Run the script in the folder where the listing was made. Then list the files and
 
 The gap is closed and the padding is even. The lost picture is still reported, since no renumbering
 can bring it back.
+
+## Before you run a script
+A pose is *split* if some of its files get a new number and others don't get the same one. That
+mostly happens when passes that belong together are taken for different takes. They aren't refused,
+but renumbered separately, with no warning. So look for a pass with a heading of its own, see that
+each heading's commands name every pass, and compare the summary's counts of takes and of names left
+out with what you expect.
+
+### How a pose can be split
+The likeliest ways come first. `--frame N` and `--exposure N` pick the Nth number from the end of a
+name, not counting its extension.
+
+1. **A pass's name isn't where [the rule for such names](#passes-with-names) looks.** The cure is to
+   name every pass, as in `--pass key --pass fill`. It's needed for all of these:
+   - In `fox_key_0001` and `fox_fill_0001`, no number is marked as the rule asks.
+   - In `key/sh010_0001` and `fill/sh010_0001`, the name comes before the marked number.
+   - In `E01/key/sh010_0001` and `E01/fill/sh010_0001`, it does too, since an episode isn't marked
+     as the rule asks. Nor is sq01.
+   - In `e01sh010_key_0001` and `e01sh010_fill_0001`, sh follows a digit, so it doesn't count
+     either.
+   - In `sh010key_0001` and `sh010fill_0001`, the name touches the shot's number.
+   - In `sh010_key1_0001` and `sh010_fill1_0001`, it touches a number that isn't seen to be the
+     exposure in both.
+   - In `sh010_cam_0001`, beside `sh010_key_0001`, a shot or take word marks the frame. If the frame
+     is short, that pass may be left out.
+   - In `sh010_light_01`, beside `sh010_key_01`, the short number is taken for an exposure, so that
+     pass is left out, unless the number is set apart and has ten values.
+2. **One pass has a number more than another.** `sh010_X1_0001` never joins `sh010_matte_0001`, and
+   a folder named cr2 never joins one named jpg, even with `--pass`. Nor does ev0 join ev-2. No
+   option cures this, so name the passes alike first.
+3. **A sidecar stays behind.** That happens to sidecars in a folder of their own, and to names such
+   as 0003.jpg.out.pp3, 0003.cr2.xmp.bak, 0003.cr2_original and 0003_01.cr2.xmp. If the folders
+   differ in just a word, as jpg/ and xmp/ do, give each as a `--pass`. Move the others by hand.
+4. **A pass has one pose left.** It looks like a clean plate, so it stays where it is while the
+   others move. The cure is to give every pass as a `--pass`.
+5. **`--pass` misses a pass.** It turns off the rule for names, so a pass that you don't give is a
+   take of its own. So is one with no word, such as sh010_0001 beside sh010_matte_0001, and one with
+   two, such as green_screen. Those only join by the rule, so leave out `--pass` for them. Also,
+   `--pass éclairage` misses Éclairage, and isn't refused if another name has it in small letters.
+   Give both spellings.
+6. **An exposure with no word before it isn't found.** It's only seen if it varies among names with
+   the same text, so `sh010_1_key_0001` and `sh010_2_fill_0001` need `--exposure 2`. Another number
+   can also be taken for it, so `sh010_1_0001_4k` and `sh010_2_0001_4k` need `--exposure 3` once any
+   shot has 2k.
+7. **Different numbers are taken for the frame in different passes.** In `sh010_0001_light_01` it's
+   the long number. But matte marks nothing, so in `sh010_0001_matte_01` it's the short one, if that
+   has as many values as the long one, or ten. `--pass` doesn't help, and the cure is `--frame 2`.
+8. **Different numbers are taken for exposures in different passes.** Those only join if a name in
+   each has all the same numbers. So `sh010_X1_light_4k_0001` beside `sh010_X2_matte_4k_0001` needs
+   `--exposure 3`, and `--pass` doesn't help.
+9. **`--exposure` is wrong for some take.** It applies to the whole listing, and it isn't refused,
+   even if no name has that many numbers. List just the takes that need it.
+10. **Exposures are taken for episodes.** If `E01/sh010_0001` and `E02/sh010_0001` are two passes,
+    they need `--exposure 3`.
+11. **A pass named light has fewer than ten poses, and more takes than that.** It's left out while
+    the others move, even with `--pass`. The cure is `--frame 1`.
+12. **The listing begins with a byte order mark.** That's part of the first name, so that file stays
+    behind. Save the listing without one.
+13. **The script is cut short at the end of a line.** It then moves half a pose, and exits with 0.
+    renumber exits with 2 if it can't write the whole script, so only run it after a 0 or a 1.
+14. **The script can't finish a pose.** KILL or a power cut can leave one pose half moved, with no
+    message. So can another program that takes one of the pose's old names just before a move fails.
+    The script then overwrites nothing and stops, but that file keeps its new name, and isn't named.
+    Look at the pose that was moving, and move its files back by hand.
+
+### How the wrong thing can be renamed
+- The rule for names can join too much. It takes `sh010_fox_0001` and `sh010_owl_0001`, or a test
+  beside its shot, for passes of one take. Then check calls them incomplete, and renumber only
+  closes the gaps that they share. Name the real passes with `--pass`, or give `--exposure 0` if
+  there are none.
+- `--frame` applies to the whole listing, as `--exposure` does, so `--frame 1` renumbers
+  boards/sh010.jpg too. List just the takes that need it.
+- Ten lights, as in `sh010_0001_light_01` to `light_10`, are taken for frames if there are fewer
+  than ten poses, or the frames have three or six digits. The cure is `--frame 2`.
+- Years and times of day can be taken for frames, so keep such names out of the listing. check's
+  output and memory then grow as the square of their count: 10,000 names took 1.1 GB of each.
+- Sound and movies that are named like a take's pictures, such as sh010_01.wav, are poses of it.
+- Poses go by the frame's number alone. An in-between such as 1005a or 0005.5 loses its place, and
+  so do the frames after a camera's counter wraps.
+- Links aren't updated, so a held frame should be a copy or a hard link.
+- A folder for each pose isn't supported.
+- A Mac's `._` files are a take of their own.
+- A pass isn't left out for its shot or take word if the rest of its take has frames. So
+  t1_fill_take_01 moves with t1_key_take_0001, but so does sh010_comp_v001 with sh010_paint_v0001.
+- With a shot list, renumber only counts a take's poses, so a spare pose can hide a lost one. That
+  includes a pose that only a sidecar has. Run check first.
+- A line of a shot list with one frame can rename a size, as the 4 of sh030_0001_4k.jpg.
+
+### If the script stops
+It stops if a file has gone, a name has come into use, a move fails, or it gets HUP, INT, QUIT, PIPE
+or TERM. The pose in hand is then wholly moved or wholly put back, even if nothing reads the
+script's messages, and no later pose moves. If work is left, it prints `stopped: ` and the reason,
+and exits with 1. Move back by hand any file that it says it couldn't put back. Then list the files
+and renumber again, with the same options, to finish the job. A take with few poses may be read
+differently by then, so if its heading has changed or gone, give `--frame`.
+
+Until that second run, a take can be partly moved, even if it's in a shot list. The half-done job is
+judged afresh. With sh010_take_01 to 05 and sh020_take_06 to 10, the first move leaves nine values,
+so a second run leaves them all out. Poses stay whole, and `--frame 1` finishes the job.
 
 ## The commands
 Each command reads a file, or standard input if none is named.
@@ -95,16 +195,15 @@ frame stands out:
 A range with no step gives up neither end, so `1-4,6,8,10` stays as it is. Working from the left,
 each range is as long as it can be, so `1,3,5,7,10,13,16` is written as `1-7x2,10,13,16`.
 
-### If the script stops
-It stops if a file has gone, a name has come into use, a move fails, or it gets HUP, INT, QUIT, PIPE
-or TERM. The pose in hand is then wholly moved or wholly put back, even if nothing reads the
-script's messages, and no later pose moves. If work is left, it prints `stopped: ` and the reason,
-and exits with 1. Move back by hand any file that it says it couldn't put back. Then list the files
-and renumber again, with the same options, to finish the job. A take with few poses may be read
-differently by then, so if its heading has changed or gone, give `--frame`.
-
-KILL or a power cut can still leave one pose half moved, with no message. So can another program
-that takes one of the pose's old names just before a move fails.
+### What check can miss
+- It exits with 0 if it can't make out any name, as with UTF-16 or `find -print0`. The summary then
+  says `in 0 takes`.
+- In fox_4k_shot0001.jpg the 4 is taken for the frame, until you give `--frame 1`.
+- A missing line is about the take's pictures alone, so its `*` may fit a sidecar or a plate.
+- A take with one pose left isn't checked against its shot's line in a shot list, if another take is
+  longer.
+- If two lines of a shot list fit different files of one take, the first is dropped without a word.
+- A shot list whose lines end in CR alone is one line, so it's empty if it begins with a comment.
 
 ## Shot lists
 Names can't show that a take has lost its last frames, that a pass or a shot has gone, or that a
@@ -140,6 +239,11 @@ there's just one. It refuses a take with more or fewer poses than listed frames,
 a listed pass, which would be out of step once it's found. It names those on standard error, with
 each line that fits no take, and exits with 1. The other takes go ahead.
 
+A name or a pass in a shot list can't have a space in it, and a list doesn't join passes. Those that
+are renumbered separately, as in a shot with one pose, each lack the others' names until you give
+`--pass`. Passes that `--pass` can't join, such as X1 and matte, need a line each, as in
+`sh010_X1 1-24` and `sh010_matte 1-24`. One of them then moves even if the other is refused.
+
 ## How names are read
 Names that differ only in their numbers and extension are judged together.
 
@@ -148,16 +252,17 @@ values. Ten values are as good as more, and the last number wins a tie. A number
 the words below is the last choice, unless `_`, `-`, `.` or a space comes between and it has ten
 values.
 
-- Shots and takes: s, sc, scene, seq, sq, sh, shot, t, tk, take, v, ver, version, ep, cam
-- Exposures: x, e, ex, exp, exposure, l, light, pass
+- The *shot or take words* are s, sc, scene, seq, sq, sh, shot, t, tk, take, v, ver, version, ep and
+  cam.
+- The *exposure words* are x, e, ex, exp, exposure, l, light and pass.
+
+Such a word *marks* the number after it.
 
 **A tenth light or take.** If a number after one of those words has at most two digits in all of the
 names judged together, it stays the last choice beside a number of the file's own name that follows
 no such word and has ten values of four or five digits. So sh010_0024_light_12 is frame 24, while
-light_01 to light_10 with no such number are frames. That's a guess. With fewer than ten poses, or
-frames of three or six digits, ten lights are still taken for frames until you give `--frame 2`. And
-if 0010_light_01 is the first frame of one of ten shots, the shots are taken for frames until you
-give `--frame 1`.
+light_01 to light_10 with no such number are frames. That's a guess. If 0010_light_01 is the first
+frame of one of ten shots, the shots are taken for frames until you give `--frame 1`.
 
 **Shot, take and version numbers** aren't frames, even with no other number in the name. check and
 renumber leave out sh010.jpg and sh010_v005.psd, and count them in the summary. That's when the
@@ -172,9 +277,8 @@ and always repeats an exposure, as a folder's may, counts too, unless a shot or 
 **Episodes.** The word e counts just as ep does if its number has at least two digits in all of the
 names judged together, and comes before the path's first number, other than the frame, that sh or
 shot marks. So s01e01_sh010 and s01e02_sh010 are two takes, but e is an exposure in E1/sh010 and in
-sh010/e01/sh010. That's a guess. If E01/sh010_0001.jpg and E02/sh010_0001.jpg are exposures, they're
-renumbered separately until you give `--exposure 3`. Episodes with one digit, or with no such shot,
-are one take until `--exposure` picks the real exposure, or is 0.
+sh010/e01/sh010. That's a guess. Episodes with one digit, or with no such shot, are one take until
+`--exposure` picks the real exposure, or is 0.
 
 **A take** is the files that differ only in frame, exposure, padding and extension, and in the name
 of their pass, as below.
@@ -197,8 +301,9 @@ and so are `sh010/raw/0001.cr2` and `sh010/jpg/0001.jpg`. The rule is:
 1. Find the first number, other than the frame, that's marked by sh, shot, t, tk, take or an
    exposure word. A word straight after a digit, as in 1920x1080, doesn't count.
 2. After that number, in folders too, the text between numbers names the pass, and so does the text
-   before the extension. It may be several words, or none. Takes that differ only in that text are
-   one take. Their numbers must still match one for one, apart from frame and exposure.
+   before the extension, as in sh010_0001_matte.jpg. It may be several words, or none. Takes that
+   differ only in that text are one take. Their numbers must still match one for one, apart from
+   frame and exposure.
 3. Two things there still tell takes apart: a shot or take word from the list above that marks a
    number, as in take_01 and ver_01, and letters that touch a number other than the frame or
    exposure, as in sh010a.
@@ -212,95 +317,12 @@ By this rule or by `--pass`, two takes are one if a name in each differs only in
 its frame, padding and extension, whichever of its numbers are taken for exposures. So
 `sh010_light_4k_0001.jpg` joins `sh010_matte_4k_0001.jpg`.
 
-### When `--pass` is still needed
-Names can't always settle this, so read the script's headings. If you use `--pass`, give every pass,
-as in `--pass key --pass fill`. Each has to be one word of letters, which counts anywhere before a
-name's last extension, even if it's a kind of picture, as in sh010.0001.raw.exr. A to Z match in
-capitals or not, but other letters don't, so give both éclairage and Éclairage. If a `--pass` isn't
-a whole word of any listed name, check and renumber name it, print nothing else, and exit with 2.
-
-| These passes are renumbered separately | Because |
-|-|-|
-| `fox_key_0001`, `fox_fill_0001` | No number is marked as the rule asks. |
-| `key/sh010_0001`, `fill/sh010_0001` | The name comes before the marked number. |
-| `e01sh010_key_0001`, `e01sh010_fill_0001` | sh follows a digit, and an episode isn't marked as the rule asks. Nor is sq01. |
-| `E01/key/sh010_0001`, `E01/fill/sh010_0001` | An episode isn't marked as the rule asks, so the name comes before the marked number. |
-| `sh010key_0001`, `sh010fill_0001` | The name touches the shot's number. |
-| `sh010_key1_0001`, `sh010_fill1_0001` | The name touches a number, which isn't seen to be the exposure in both. |
-| `sh010_cam_0001`, `sh010_key_0001` | A shot or take word marks the frame. If it's short, that pass may be left out, as above. |
-| `sh010_light_01`, `sh010_key_01` | A short number after an exposure word is taken for an exposure, and left out, unless it's set apart and has ten values. |
-| A pass with one pose left | It looks like a plate, so it stays where it is while the others move. |
-
-The rule can also join too much. It takes `sh010_fox_0001` and `sh010_owl_0001`, or a test beside
-its shot, for passes of one take. Then check calls them incomplete, and renumber only closes the
-gaps that they share. Name the real passes with `--pass`, or give `--exposure 0` if there are none.
-
-`--pass` doesn't help where the numbers differ:
-- `sh010_1_key_0001` and `sh010_2_fill_0001` need `--exposure 2`, since an unmarked number is only
-  seen to be the exposure if it varies among names with the same text.
-- If two takes have different numbers for their exposures, they only join if a name in each has all
-  the same numbers. So `sh010_X1_light_4k_0001` and `sh010_X2_matte_4k_0001` need `--exposure 3`.
-- `sh010_X1_0001` and `sh010_matte_0001` never join, since one has a number more. Nor do passes in
-  which different numbers were taken for the frame, until you give `--frame`. So
-  `sh010_0001_light_01` and `sh010_0001_matte_01` need `--frame 2` if both of their numbers have ten
-  values.
-
-## Limits
-- Takes that only look like passes of each other aren't refused, but renumbered separately. X1
-  doesn't join matte, nor does ev0 join ev-2.
-- A `--pass` is one word, so green_screen only joins by the rule for passes with names.
-- Text after the last number names a pass, as in sh010_0001_matte.jpg.
-- A missing line is about the take's pictures alone, so its `*` may fit a sidecar or a plate.
-- Links aren't updated, so a held frame should be a copy or a hard link.
-- Sidecars in a folder of their own stay where they are.
-- A folder for each pose isn't supported.
-- Years and times of day can be taken for frames, so keep such names out of the listing. check's
-  output and memory then grow as the square of their count: 10,000 names took 1.1 GB of each.
-- A name or a pass in a shot list can't have a space in it.
-- renumber only counts a listed take's poses, so a spare pose can hide a lost one. That includes a
-  pose that only a sidecar has. Run check first.
-- A shot list doesn't join passes. Those that are renumbered separately, as in a shot with one pose,
-  each lack the others' names until you give `--pass`. Passes that `--pass` can't join, such as X1
-  and matte, need a line each, as in `sh010_X1 1-24` and `sh010_matte 1-24`. One of them then moves
-  even if the other is refused.
-- A script that stops can leave a listed take partly moved, until a second run finishes the job.
-- If another program takes a file's old name in the middle of a pose, and a move then fails, the
-  script overwrites nothing and stops. But that file keeps its new name, and isn't named.
-- A pass isn't left out for its shot or take word if the rest of its take has frames. So
-  t1_fill_take_01 moves with t1_key_take_0001, but so does sh010_comp_v001 with sh010_paint_v0001.
-- A half-done job is judged afresh. With sh010_take_01 to 05 and sh020_take_06 to 10, the first move
-  leaves nine values, so a second run leaves them all out. Poses stay whole, and `--frame 1`
-  finishes the job.
-
-These can split a pose, with no warning:
-- A pass with no word, such as sh010_0001 beside sh010_matte_0001, doesn't join under `--pass`.
-- `--pass éclairage` misses Éclairage, and isn't refused if another name has it in small letters.
-- A folder named cr2 has a number more than one named jpg, so even `--pass` can't join them.
-- Another number can be taken for an unmarked exposure. sh010_1_0001_4k and sh010_2_0001_4k need
-  `--exposure 3` once any shot has 2k.
-- If a pass named light has fewer than ten poses, and more takes than that, it's left out while the
-  others move, even with `--pass`. Give `--frame 1`.
-- A wrong `--exposure` isn't refused, even if no name has that many numbers.
-- A byte order mark in a listing is part of the first name, so that file stays behind.
-- So do sidecars such as 0003.jpg.out.pp3, 0003.cr2.xmp.bak, 0003.cr2_original and 0003_01.cr2.xmp.
-- A script that's cut short at the end of a line moves half a pose, and exits with 0.
-
-These can rename the wrong thing:
-- `--frame` and `--exposure` apply to the whole listing, so `--frame 1` renumbers boards/sh010.jpg
-  too. List just the takes that need them.
-- Sound and movies that are named like a take's pictures, such as sh010_01.wav, are poses of it.
-- Poses go by the frame's number alone. An in-between such as 1005a or 0005.5 loses its place, and
-  so do the frames after a camera's counter wraps.
-- A line of a shot list with one frame can rename a size, as the 4 of sh030_0001_4k.jpg.
-- A Mac's `._` files are a take of their own.
-
-These can get past check:
-- It exits with 0 if it can't make out any name, as with UTF-16 or `find -print0`. The summary then
-  says `in 0 takes`.
-- In fox_4k_shot0001.jpg the 4 is taken for the frame, until you give `--frame 1`.
-- A take with one pose left isn't checked against its shot's line, if another take is longer.
-- If two lines fit different files of one take, the first is dropped without a word.
-- A shot list whose lines end in CR alone is one line, so it's empty if it begins with a comment.
+### Naming the passes with `--pass`
+Names can't always settle which passes belong together. If you use `--pass`, give every pass, as in
+`--pass key --pass fill`. Each has to be one word of letters, which counts anywhere before a name's
+last extension, even if it's a kind of picture, as in sh010.0001.raw.exr. A to Z match in capitals
+or not, but other letters don't. If a `--pass` isn't a whole word of any listed name, check and
+renumber name it, print nothing else, and exit with 2.
 
 ## What's proved and what's tested
 Each proof is of one stage, for every input on which that stage finishes. No proof follows a name
@@ -311,7 +333,7 @@ begin with a take. **Which number is the frame, and which files make up a take, 
 So a pass that's put in another take can still be split from its poses.
 
 ### Renumbering
-**Proved,** of the moves that are planned for any one take:
+These are **proved** of the moves that are planned for any one take:
 - They cover every pose, with all of its files in that take and no others. The exception is a take
   that has just one pose and isn't listed.
 - The new numbers keep the poses in their order.
@@ -323,12 +345,13 @@ So a pass that's put in another take can still be split from its poses.
 - A take's part of the script is just those moves, in that order. It has one command for each pose
   with names to change, and changes only the frame's digits.
 
-**Only tested:** that the right takes are planned and printed, with the options that you gave, that
-none is refused without cause, that two sequences never share a name, the choice of padding, that
-the shell reads the quoted names back, and the script's checks as it runs.
+It's **only tested** that the right takes are planned and printed, with the options that you gave,
+that none is refused without cause, that two sequences never share a name, and that the shell reads
+the quoted names back. The choice of padding, and the script's checks as it runs, are only tested
+too.
 
 ### The round trip
-**Proved:**
+These are **proved**:
 - A sequence, or a name with no frame, is written as one line. Expanding that line gives just the
   same names, in order, leading zeros included.
 - Given a sequence's runs, and working from the left, four or more single frames that rise by one
@@ -338,47 +361,48 @@ the shell reads the quoted names back, and the script's checks as it runs.
 - Storing names in the program's table adds just those, and loses none that it had. The runs that
   are read from an entry of the table have just the frames that were stored there.
 
-**Only tested:** storing the start of a name of 60 bytes or more, turning the table's entries back
-into names, merging the cores' tables, and gathering and sorting the sequences. It's also only
-tested that runs are in rising order and join consecutive frames, that ranges prints every sequence
-and expand reads every line, and how expand reads or refuses a line that ranges wouldn't print.
+These are **only tested**: storing the start of a name of 60 bytes or more, turning the table's
+entries back into names, merging the cores' tables, and gathering and sorting the sequences. It's
+also only tested that runs are in rising order and join consecutive frames, that ranges prints every
+sequence and expand reads every line, and how expand reads or refuses a line that ranges wouldn't
+print.
 
 ### check
-**Proved,** for any one take:
+These are **proved** for any one take:
 - The missing frames are just those that no picture has, between two that some picture has. For a
   listed take, they're just its line's frames that no picture has.
 - A listed take's extra frames are just those that a picture has and its line doesn't.
-- Given a pass's files, it's incomplete at just the poses that it lacks.
+- Given a pass's files, it's incomplete at just the frames that it lacks and another picture has.
 - Given a run and a padding, the frames that are found not to fit are just those that the padding
   would spell differently.
 
-**Only tested:** which files are pictures, which make up a pass, that every take and pass is
-checked, the name and padding that a line is printed with, and which files are reported as mixed
+These are **only tested**: which files are pictures, which make up a pass, that every take and pass
+is checked, the name and padding that a line is printed with, and which files are reported as mixed
 padding.
 
 ### Shot lists
-**Proved:** a search of a path finds a name or a pass just when it's there with no letter or digit
-touching it.
+It's **proved** that a search of a path finds a name or a pass just when it's there with no letter
+or digit touching it.
 
-**Only tested:** reading the list, what counts as a letter or a digit, that the right paths are
-searched for every name and pass, which line counts for a take, and the `no pass` and `no take`
-lines.
+These are **only tested**: reading the list, what counts as a letter or a digit, that the right
+paths are searched for every name and pass, which line counts for a take, and the `no pass` and
+`no take` lines.
 
 ### The vector masks
 Names are read in batches, or as a *streak* of neighbors that are alike but for a *counter* of up to
 three digits.
 
-**Proved:**
+These are **proved**:
 - A batch is cut into just the lines that a plain scan for line feeds finds. What's kept of each
   line stands for exactly its last 59 bytes.
 - A streak takes in just the lines that a comparison of each byte would, reads their counters
   rightly, and ends at the first line that differs.
 
-**Only tested:** cutting the input into pieces, that every batch and streak reaches the table, and
-the text that's stored for a streak.
+These are **only tested**: cutting the input into pieces, that every batch and streak reaches the
+table, and the text that's stored for a streak.
 
 ### The whole program
-**Only tested,** mostly on generated listings:
+These are **only tested**, mostly on generated listings:
 - Expanding the ranges gives back the names.
 - The scanner, the choice of frame, the grouping, the takes, the problems and the script match plain
   versions.
@@ -402,8 +426,9 @@ the text that's stored for a streak.
 - A `--pass` is refused just when no name has its word, and a listing just when it has CR LF.
 - The kinds of picture are just those above, and each moves with its pose.
 - What's printed reaches standard output, and the summaries and exit codes are right.
+- The examples on this page that begin with `$` print what they show.
 
-**Checked at run time:** indexes, arithmetic, and that a stored frame fits its number of digits.
+Indexes, arithmetic, and that a stored frame fits its number of digits are **checked at run time**.
 
 Claims are at the top of their functions, and the lemmas behind them are in src/proofs.
 
@@ -436,9 +461,21 @@ Memory goes by the number of sequences and gaps, and not of names, with three ex
 A file is shared between up to 8 cores, and if it's shuffled, each of them keeps all the sequences.
 `STET_CORES=1` halves the memory then.
 
-- Vector masks find each name's digits, and compare it with its neighbors (src/listing.stet and
-  src/streaks.stet). Its frame then becomes one bit in a table (src/tally.stet).
-- Output is spelled once for many frames, and copied with the last digits filled in
-  (src/printer.stet).
+## The code
+A listing goes through these steps, each with its files in src.
 
-test/archive.sh runs every command on such an archive, and slow/archive.sh on one of the full size.
+1. Vector masks find each name's digits, and compare it with its neighbors (listing.stet and
+   streaks.stet). Its frame then becomes one bit in a table (tally.stet).
+2. inventory.stet groups the names into sequences, and inference.stet picks the frame.
+3. takes.stet gathers the sequences into takes. marking.stet says what marks a number, and
+   families.stet what each number means. joining.stet joins the passes that given_passes.stet or
+   named_passes.stet links, and headings.stet spells the take's name.
+4. fitting.stet matches the takes with a shot list. problems.stet checks a take, renumbering.stet
+   plans its moves, and refusals.stet decides what's refused.
+5. Output is spelled once for many frames, and copied with the last digits filled in (printer.stet).
+
+A module's tests are beside it, and those that run whole commands are in src/main.tests and
+src/commands. The plain versions in the tests check the code, so keep them apart from it, however
+alike they look. test/archive.sh runs every command on a studio's archive, and slow/archive.sh on
+one of the full size. Before a change lands, run `stet prove --thorough` and
+`stet test --thorough --scripts`.

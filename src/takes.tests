@@ -84,6 +84,10 @@ test "numbers, shot and take words, and letters that touch a number tell takes a
   expect is_apart("sh1_a20_#", each("sh1_b20_#", "sh1_a_20_#"))
 }
 
+test "a shot or take word that ends a longer word of a pass's name doesn't tell takes apart" {
+  expect outlined("sh1_影s_#.jpg sh1_key_#.jpg") == "sh1_*_#.jpg=2"
+}
+
 test "an unmarked number may be the exposure in just one of the passes" {
   expect outlined("t1_key_1_#.jpg t1_key_2_#.jpg t1_fill_2_#.jpg") == "t1_*_*_#.jpg=3"
   expect outlined("t1_X1_#.jpg t1_X2_#.jpg t1_1_fill_#.jpg t1_2_rim_#.jpg") == "t1_**_*#.jpg=4"
